@@ -2,9 +2,6 @@
 
 import addr { Endpoint }
 
-// The server listens on this many ports in a row.
-pub const port_count = 4
-
 pub const max_datagram_size = 1438
 
 // A probe's sender may be forged, so it's padded to be at least as long as its reply.
