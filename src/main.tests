@@ -31,7 +31,7 @@ test "each port tells a caller the address that it sees" {
     udp_listen_at("ann", 4000)
     id = id_of("ann")
     for position in 0..4 {
-      expect probe("ann", id, position) == "seen {id} 127.0.0.1:4000"
+      expect probe("ann", id, position).starts_with("seen {id} 127.0.0.1:4000 {position},")
     }
   })
 }

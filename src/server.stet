@@ -2,6 +2,8 @@
 
 import net
 import tasks
+import ./router { Position, Probe }
+import ./stamp { Stamper }
 import ./wire
 
 // Only a send to a full socket waits, so more tasks than this would just hold more datagrams.
@@ -9,10 +11,16 @@ const tasks_per_socket = 64
 
 data Datagram { sender: net.Peer, bytes: List<u8> }
 
+// One of the server's ports.
+type Listener { socket: read net.Socket, position: Position, stamper: read Stamper }
+
 // Returns true if it was canceled, and false if a socket failed.
 pub fn serve(sockets: [net.Socket]) -> Bool {
+  require sockets.size == router.port_count
+
+  stamper = Stamper.new(Clock.monotonic())
   _ = tasks.map_index(sockets.size, position => {
-    serve_socket(sockets[position])
+    Listener { socket: sockets[position], position, stamper }.serve()
     tasks.cancel_siblings()
   })
 
@@ -20,12 +28,12 @@ pub fn serve(sockets: [net.Socket]) -> Bool {
 }
 
 // Each datagram is a unit of work, so a panic loses only that one.
-fn serve_socket(socket: net.Socket) {
+fn Listener.serve(self) {
   tasks.workers<Datagram>(
     max_tasks: tasks_per_socket,
     limits: tasks.request_limits,
-    () => next_datagram(socket),
-    datagram => handle_datagram(socket, datagram),
+    () => next_datagram(@socket),
+    datagram => @handle(datagram) catch _ {},
   )
 }
 
@@ -40,15 +48,19 @@ fn next_datagram(socket: net.Socket) -> tasks.Next<Datagram> {
   }
 }
 
-fn handle_datagram(socket: net.Socket, datagram: Datagram) {
+// Fails only if the key can't be used in time, as during a shutdown. The datagram is then lost.
+fn Listener.handle(self, datagram: Datagram) {
   request = wire.parse(datagram.bytes) else return
   outside = datagram.sender.endpoint() else panic("a UDP sender has an address")
   reply: wire.Reply = match request.command {
-    :probe => :seen(outside)
+    :probe => {
+      probe = Probe { position: @position, outside }
+      :seen(outside, @stamper.issue(request.id, probe, Clock.monotonic()))
+    }
     :malformed => :bad
   }
 
-  reply_to_stranger(socket, datagram, wire.encode(request.id, reply))
+  reply_to_stranger(@socket, datagram, wire.encode(request.id, reply))
 }
 
 // Replies to a sender whose address may be forged. A reply that's no longer than its request is of

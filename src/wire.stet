@@ -18,7 +18,7 @@ pub type Command =
 
 pub data Request { id: Id, command: Command }
 
-pub type Reply = seen(outside: Endpoint) | bad
+pub type Reply = seen(outside: Endpoint, stamp: Text) | bad
 
 // Returns none for a datagram that isn't meant for this server. No reply parses as a request, so
 // two servers can't be made to answer each other forever.
@@ -35,7 +35,7 @@ pub fn parse(datagram: [u8]) -> Request? {
 
 pub fn encode(id: Id, reply: Reply) -> List<u8> {
   match reply {
-    :seen(outside) => concat(["seen {id} {outside}"])
+    :seen(outside, stamp) => concat(["seen {id} {outside} {stamp}"])
     :bad => concat(["bad {id}"])
   }
 }
