@@ -7,6 +7,7 @@ import serving
 import tasks
 import ./router
 import ./server
+import ./state { Shared }
 
 // Introduces callers to each other over UDP, and relays for those that can't connect directly.
 data Options is cli.Cli {
@@ -25,7 +26,9 @@ fn main() -> u8 {
   }
 
   Console.line("ready")
-  was_told_to_stop =
-    tasks.cancel_when(() => server.serve(sockets), () => { _ = Signal.wait_for_term() })
-  if was_told_to_stop { 0 } else { io.report(1, "introducer: a socket failed") }
+  with Shared = state.new() {
+    was_told_to_stop =
+      tasks.cancel_when(() => server.serve(sockets), () => { _ = Signal.wait_for_term() })
+    if was_told_to_stop { 0 } else { io.report(1, "introducer: a socket failed") }
+  }
 }

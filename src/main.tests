@@ -1,7 +1,7 @@
 // These tests run the real main on a simulated network and clock.
 import codec
 import server/scenarios {
-  checkpoint, run_command, send_sigterm, udp_connect_to, udp_listen_at, write_bytes,
+  checkpoint, run_command, send_sigterm, udp_connect_to, udp_listen_at, wait, write_bytes,
 }
 import ./wire
 
@@ -24,6 +24,41 @@ fn id_of(name: Str) -> Text { codec.hex(name).pad_start(32, '0') }
 
 fn probe(socket: Str, id: Str, position: Int) -> Text {
   send(socket, "probe {id}".pad_end(wire.min_probe_size), position)
+}
+
+fn receive(socket: Str) -> Text { send(socket, "") }
+
+// Probes as if from behind a router, which gives the server's ports these outside ports in turn.
+// The caller's own name then stands for the first of them. Returns the stamps.
+fn probe_from(name: Str, outside_ports: [Int]) -> Text {
+  var stamps = List<Text>()
+  for position, port in outside_ports {
+    socket = if port == outside_ports[0] { copy name } else { "{name}-{port}" }
+    if position == 0 or socket != name {
+      udp_listen_at(socket, net.Port.of(port) else panic("no port"))
+    }
+
+    stamps.push(probe(socket, id_of(name), position).words().last() else panic("no stamp"))
+  }
+
+  stamps.join(" ")
+}
+
+// Sends a request with the named caller's id, and returns the reply without that id.
+fn call(name: Str, verb: Str, arguments: Str = "") -> Text {
+  without_id(name, send(name, "{verb} {id_of(name)} {arguments}"))
+}
+
+fn next_for(name: Str) -> Text { without_id(name, receive(name)) }
+
+fn without_id(name: Str, reply: Str) -> Text {
+  expect reply == "" or reply.words().get(1) == id_of(name)
+  reply.replace(" {id_of(name)}", "")
+}
+
+// Probes from behind a fixed router, and asks.
+fn ask(name: Str, peer: Str, port: Int) -> Text {
+  call(name, "ask", "{name} {peer} - {probe_from(name, [port; 4])}")
 }
 
 test "each port tells a caller the address that it sees" {
@@ -49,6 +84,78 @@ test "a datagram that isn't a request gets no reply" {
     for text in ["hello", "probe", "probe 12", "bad {id}", "seen {id} 127.0.0.1:4000"] {
       expect send("ann", text.pad_end(300)) == ""
     }
+  })
+}
+
+test "a caller that asks first waits, and is told its router's type" {
+  with_server(() => {
+    callers: List<(Text, List<Int>, Text)> = [
+      ("ann", [4000, 4000, 4000, 4000], "fixed"),
+      ("bob", [5000, 5002, 5004, 5006], "stepping+2"),
+      ("cy", [6000, 31_000, 2000, 45_000], "random"),
+      ("di", [7000, 7001], "unknown"),
+    ]
+    for (name, outside_ports, router) in callers {
+      stamps = probe_from(name, outside_ports)
+      expect call(name, "ask", "{name} zed - {stamps}") == "waiting {router}"
+      expect call(name, "poll") == "waiting {router}"
+    }
+  })
+}
+
+test "two callers that ask for each other get mirrored plans, and can ask for them again" {
+  with_server(() => {
+    anns_ask = "ann bob 192.168.0.2:7 {probe_from("ann", [4000; 4])}"
+    bobs_ask = "bob ann 192.168.0.3:7 {probe_from("bob", [5000, 5001])}"
+    anns_plan = "plan fixed unknown 192.168.0.2:7,192.168.0.3:7 127.0.0.1:4000,127.0.0.1:5000"
+    bobs_plan = "plan unknown fixed 192.168.0.3:7,192.168.0.2:7 127.0.0.1:5000,127.0.0.1:4000"
+    expect call("ann", "ask", anns_ask) == "waiting fixed"
+    expect call("bob", "ask", bobs_ask) == bobs_plan
+    expect next_for("ann") == anns_plan
+
+    expect call("ann", "poll") == anns_plan
+    expect call("bob", "ask", bobs_ask) == bobs_plan
+    expect next_for("ann") == ""
+  })
+}
+
+test "asking for someone isn't enough, unless they ask back" {
+  with_server(() => {
+    expect ask("ann", "bob", 4000) == "waiting fixed"
+    expect ask("eve", "ann", 6000) == "waiting fixed"
+    expect next_for("ann") == ""
+  })
+}
+
+test "a waiting caller keeps its place, and its id keeps its names" {
+  with_server(() => {
+    stamps = probe_from("ann", [4000; 4])
+    expect call("ann", "ask", "ann bob - {stamps}") == "waiting fixed"
+    expect call("eve", "ask", "ann bob - {probe_from("eve", [6000; 4])}") == "refused taken"
+    expect call("ann", "ask", "ann cy - {stamps}") == "refused id_in_use"
+    expect ask("bob", "ann", 5000) == "plan fixed fixed 127.0.0.1:5000,127.0.0.1:4000"
+  })
+}
+
+test "an ask needs fresh stamps of its own, with one from its address at the main port" {
+  with_server(() => {
+    stamps = probe_from("ann", [4000; 4])
+    id = id_of("ann")
+    expect send("eve", "ask {id} ann bob - {stamps}") == "refused {id} unverified"
+    expect call("ann", "ask", "ann bob - {stamps} x") == "refused unverified"
+    expect call("ann", "ask", "ann bob - {stamps.words().list()[1..].join(" ")}")
+      == "refused unverified"
+    expect send("ann", "ask {id} ann bob - {stamps}", position: 1) == "bad {id}"
+    wait(20s)
+    expect call("ann", "ask", "ann bob - {stamps}") == "refused unverified"
+    expect call("ann", "poll") == "gone"
+  })
+}
+
+test "an id is no use from another address" {
+  with_server(() => {
+    _ = ask("ann", "bob", 4000)
+    expect send("eve", "poll {id_of("ann")}") == "gone {id_of("ann")}"
   })
 }
 

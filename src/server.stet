@@ -1,10 +1,18 @@
 // Reads datagrams from the sockets, and sends the replies.
 
+import addr { Endpoint }
 import net
+import shared_state
 import tasks
+import ./plan { Profile }
 import ./router { Position, Probe }
 import ./stamp { Stamper }
-import ./wire
+import ./state { Caller, Message, Shared }
+import ./wire { Ask, Command, Refusal, Reply, Request }
+
+// The other ports only answer probes. Many routers let in nothing but replies from the port that a
+// caller wrote to, so one port carries all the rest.
+const main_position = 0
 
 // Only a send to a full socket waits, so more tasks than this would just hold more datagrams.
 const tasks_per_socket = 64
@@ -50,17 +58,58 @@ fn next_datagram(socket: net.Socket) -> tasks.Next<Datagram> {
 
 // Fails only if the key can't be used in time, as during a shutdown. The datagram is then lost.
 fn Listener.handle(self, datagram: Datagram) {
-  request = wire.parse(datagram.bytes) else return
-  outside = datagram.sender.endpoint() else panic("a UDP sender has an address")
-  reply: wire.Reply = match request.command {
-    :probe => {
-      probe = Probe { position: @position, outside }
-      :seen(outside, @stamper.issue(request.id, probe, Clock.monotonic()))
-    }
-    :malformed => :bad
+  Request { id, command } = wire.parse(datagram.bytes) else return
+  caller = Caller { address: datagram.sender, id }
+  if command is :probe {
+    return reply_to_stranger(@socket, datagram, wire.encode(id, @answer_probe(caller)))
   }
 
-  reply_to_stranger(@socket, datagram, wire.encode(request.id, reply))
+  messages = @run(caller, command) catch Refusal(reason) {
+    return reply_to_stranger(@socket, datagram, wire.encode(id, :refused(reason)))
+  }
+
+  send_to_callers(@socket, messages)
+}
+
+fn Listener.answer_probe(self, caller: Caller) -> Reply {
+  probe = Probe { position: @position, outside: outside_of(caller) }
+  :seen(probe.outside, @stamper.issue(caller.id, probe, Clock.monotonic()))
+}
+
+fn Listener.run(self, caller: Caller, command: Command) -> List<Message> {
+  if @position != main_position { fail Refusal.bad }
+  match command {
+    :ask(ask) => {
+      profile = @verify(caller, ask)
+      shared_state.change(Shared, (state, _) => state.ask(caller, ask.names, profile))
+    }
+    :poll => shared_state.change(Shared, (state, _) => state.poll(caller))
+    :probe | :malformed => fail Refusal.bad
+  }
+}
+
+// Returns none unless every stamp is good, and one shows that the caller receives what this port
+// sends to its address.
+fn Listener.verify(self, caller: Caller, ask: Ask) -> Profile? {
+  var probes = List<Probe>()
+  for stamp in ask.stamps {
+    probes.push(try @stamper.check(caller.id, stamp, Clock.monotonic()))
+  }
+
+  outside = outside_of(caller)
+  if not probes.has(Probe { position: @position, outside }) { return none }
+  Profile { outside, local: ask.local, router: router.classify(probes) }
+}
+
+fn outside_of(caller: Caller) -> Endpoint {
+  caller.address.endpoint() else panic("a UDP sender has an address")
+}
+
+// A send that fails is one more lost datagram, which the protocol allows for.
+fn send_to_callers(socket: net.Socket, messages: [Message]) {
+  for Message { to, reply } in messages {
+    _ = Udp.reply(socket, to.address, wire.encode(to.id, reply))
+  }
 }
 
 // Replies to a sender whose address may be forged. A reply that's no longer than its request is of
@@ -68,6 +117,5 @@ fn Listener.handle(self, datagram: Datagram) {
 fn reply_to_stranger(socket: net.Socket, request: Datagram, reply: [u8]) {
   claim before Udp.reply(_, to, bytes) { to == request.sender and bytes.size <= request.bytes.size }
 
-  // A send that fails is one more lost datagram, and the caller will try again.
   if reply.size <= request.bytes.size { _ = Udp.reply(socket, request.sender, reply) }
 }

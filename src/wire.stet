@@ -1,6 +1,9 @@
 // The protocol's messages, and their text. README.md describes each one.
 
 import addr { Endpoint }
+import ./plan { Pair }
+import ./router { Router }
+import ./session { Path }
 
 pub const max_datagram_size = 1438
 
@@ -8,34 +11,88 @@ pub const max_datagram_size = 1438
 pub const min_probe_size = 256
 
 const id_size = 32
+const max_name_size = 64
 
 // A caller makes up a random id for each introduction, and every message in it carries that id.
 pub type Id = Text where it.size == id_size and it.bytes.all(b => b is '0'..='9' | 'a'..='f')
 
+pub type Name = Text where 1 <= it.size <= max_name_size and it.bytes.all(b => b is '!'..='~')
+
+// A caller's own name, and that of the peer that it asks for.
+pub data Names { own: Name, peer: Name }
+
+pub data Ask { names: Names, local: Endpoint?, stamps: List<Text> }
+
 pub type Command =
   | probe
+  | ask(Ask)
+  | poll
   | malformed  // It has a known verb and an id, but the rest is wrong.
 
 pub data Request { id: Id, command: Command }
 
-pub type Reply = seen(outside: Endpoint, stamp: Text) | bad
+pub type Refusal =
+  | bad         // The request is malformed or out of place.
+  | gone        // The server doesn't know this id at this address.
+  | unverified  // The stamps don't prove the caller's address.
+  | taken       // Another caller is waiting with the same two names.
+  | id_in_use   // The id has already asked with other names.
+
+pub type Reply =
+  | seen(outside: Endpoint, stamp: Text)
+  | waiting(Router)
+  | plan(own: Router, peer: Router, attempts: List<Pair>)
+  | confirmed(Path)
+  | refused(Refusal)
 
 // Returns none for a datagram that isn't meant for this server. No reply parses as a request, so
 // two servers can't be made to answer each other forever.
 pub fn parse(datagram: [u8]) -> Request? {
   (verb, after_verb) = datagram.cut(' ')
-  id = try Id.of(try (try (try after_verb).words().first()).utf8())
+  header = try after_verb
+  id = try Id.of(try (try header.slice(0, id_size)).utf8())
+  rest = header[id_size..]
+  if rest.first() is some(separator) and not separator.is_space() { return none }
   command: Command? = match try verb.utf8() {
     "probe" => if datagram.size >= min_probe_size { :probe } else { none }
+    "ask" => parse_ask(rest)
+    "poll" => if rest.trim().is_empty() { :poll } else { none }
     else => return none
   }
 
   Request { id, command: command else :malformed }
 }
 
+fn parse_ask(arguments: [u8]) -> Command? {
+  words = (try arguments.utf8()).words().list()
+  [own, peer, local, _, ..] = words[..] else return none
+  if own == peer { return none }
+  :ask(Ask {
+    names: Names { own: try Name.of(own), peer: try Name.of(peer) },
+    local: if local == "-" { none } else { try parse_local(local) },
+    stamps: words[3..].map(word => copy word),
+  })
+}
+
+fn parse_local(text: Str) -> Endpoint? {
+  Endpoint { address, port } = try addr.parse_endpoint(text)
+  if port == 0 { none } else { Endpoint { address: address.unmapped(), port } }
+}
+
 pub fn encode(id: Id, reply: Reply) -> List<u8> {
   match reply {
     :seen(outside, stamp) => concat(["seen {id} {outside} {stamp}"])
-    :bad => concat(["bad {id}"])
+    :waiting(router) => concat(["waiting {id} {router.word()}"])
+    :plan(own, peer, attempts) =>
+      concat(["plan {id} {own.word()} {peer.word()} {attempts.map(pair_text).join(" ")}"])
+    :confirmed(:direct(number, pair)) => concat(["direct {id} {number} {pair_text(pair)}"])
+    :confirmed(:relay) => concat(["relay {id}"])
+
+    // These two are short enough to answer even the shortest request.
+    :refused(:bad) => concat(["bad {id}"])
+    :refused(:gone) => concat(["gone {id}"])
+    :refused(reason) => concat(["refused {id} {reason.name}"])
   }
 }
+
+fn pair_text(pair: Pair) -> Text { "{pair.own},{pair.peer}" }

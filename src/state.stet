@@ -1,0 +1,110 @@
+// Who is waiting for whom, and who has been introduced. Each rule returns the messages to send.
+
+import net
+import shared_state { SharedState, Table, Visitor }
+import ./plan { Profile }
+import ./router { Router }
+import ./session { Session, Side }
+import ./wire { Id, Names, Refusal, Reply }
+
+pub shared port Shared = SharedState<State>
+
+// An id only counts from the address that it was verified at, so the two are one key.
+pub data Caller { address: net.Peer, id: Id }
+
+pub data Message { to: Caller, reply: Reply }
+
+type MeetingId = distinct Int
+
+type Place = waiting(Profile) | introduced(meeting: MeetingId, side: Side)
+
+data Visit { names: Names, place: Place }
+
+data Party { caller: Caller, router: Router }
+
+// The first party is the one that was waiting.
+data Meeting { first: Party, second: Party, session: Session }
+
+pub type State {
+  visits: Table<Caller, Visit> = Table(),
+  waiting: Table<Names, Caller> = Table(),
+  meetings: Table<MeetingId, Meeting> = Table(),
+  meetings_begun: Int = 0,
+}
+
+fn State.visit_tables(edit self, edit visitor: Visitor) {
+  @visits.visit(edit visitor)
+  @waiting.visit(edit visitor)
+  @meetings.visit(edit visitor)
+}
+
+pub fn new() -> SharedState<State> { shared_state.new(State {}, State.visit_tables) }
+
+// `profile` is none if the caller's stamps don't prove its address. A repeated ask doesn't need
+// them, since they may have gone stale while it waited.
+pub fn State.ask(edit self, caller: Caller, names: Names, profile: Profile?) -> List<Message>
+    fails Refusal {
+  if @visits.get(caller) is some(visit) {
+    if visit.names != names { fail :id_in_use }
+    return @poll(caller)
+  }
+
+  verified = profile else fail :unverified
+  if @waiting.has(names) { fail :taken }
+  if @waiting.get(Names { own: names.peer, peer: names.own }) is some(peer) {
+    return @introduce(peer, caller, names, verified)
+  }
+
+  @waiting.put(names, caller)
+  @visits.put(caller, Visit { names, place: :waiting(verified) })
+  @poll(caller)
+}
+
+fn State.introduce(
+  edit self,
+  first: Caller,
+  second: Caller,
+  names: Names,
+  profile: Profile,
+) -> List<Message> {
+  id = MeetingId(@meetings_begun)
+  @meetings_begun += 1
+  edit first_visit = @visits.at_to_edit(first)
+  :waiting(first_profile) = replace(edit first_visit.place, :introduced(id, :first))
+    else panic("a caller on the waiting list is waiting")
+  @waiting.remove(first_visit.names)
+  @visits.put(second, Visit { names, place: :introduced(id, :second) })
+
+  meeting = Meeting {
+    first: Party { caller: first, router: first_profile.router },
+    second: Party { caller: second, router: profile.router },
+    session: Session.new(plan.attempts(first_profile, profile)),
+  }
+
+  @meetings.put(id, meeting)
+  meeting.tell_both()
+}
+
+// Repeats whatever the caller last needed to hear, in case that was lost.
+pub fn State.poll(edit self, caller: Caller) -> List<Message> fails Refusal {
+  visit = @visits.get(caller) else fail :gone
+  match visit.place {
+    :waiting(profile) => [Message { to: caller, reply: :waiting(profile.router) }]
+    :introduced(id, side) => [@meetings.at(id).tell(side)]
+  }
+}
+
+fn Meeting.party(self, side: Side) -> read Party {
+  if side is :first { @first } else { @second }
+}
+
+fn Meeting.tell(self, side: Side) -> Message {
+  reply: Reply = match @session.status(side) {
+    :trying(pairs) => :plan(@party(side).router, @party(side.other()).router, pairs)
+    :settled(path) => :confirmed(path)
+  }
+
+  Message { to: @party(side).caller, reply }
+}
+
+fn Meeting.tell_both(self) -> List<Message> { [@tell(:first), @tell(:second)] }

@@ -1,0 +1,53 @@
+const id: Id = "0123456789abcdef0123456789abcdef"
+
+fn command_of(verb: Str, rest: [u8]) -> Command? { parse(concat([verb, " {id}", rest]))?.command }
+
+test "an ask has two names, a local address or a dash, and stamps" {
+  names = Names { own: "ann", peer: "bob" }
+  expect command_of("ask", " ann bob - a b\n")
+    == :ask(Ask { names, local: none, stamps: ["a", "b"] })
+
+  local = addr.parse_endpoint("10.0.0.2:7")
+  expect command_of("ask", " ann bob {each("10.0.0.2:7", "[::ffff:10.0.0.2]:7")} a")
+    == :ask(Ask { names, local, stamps: ["a"] })
+  expect command_of("ask", " {"a".repeat(64)} bob - a") is some(:ask(_))
+}
+
+test "a request with the wrong arguments is malformed" {
+  for rest in [
+    "",
+    " ann bob -",
+    " ann ann - a",
+    " é bob - a",
+    " ann bob here a",
+    " ann bob 10.0.0.2:0 a",
+  ] {
+    expect command_of("ask", rest) == :malformed
+  }
+
+  expect command_of("ask", " {"a".repeat(65)} bob - a") == :malformed
+  expect command_of("poll", " now") == :malformed
+}
+
+test "an id is exactly 32 lower-case hex digits" {
+  expect parse("poll {id}\n") == Request { id, command: :poll }
+  for wrong in ["{id}0", copy id[1..], id.upper_ascii()] { expect parse("poll {wrong}") is none }
+}
+
+test "any bytes can be parsed, and the request is long enough to be refused" (rest: List<u8>) {
+  datagram = concat([each("probe", "ask", "poll"), " {id}", rest])
+  command = parse(datagram)?.command else return
+  refusal: Refusal = if command is :malformed { :bad } else { :gone }
+  expect encode(id, :refused(refusal)).size <= datagram.size
+}
+
+test "no reply can be taken for a request" (reply: Reply) {
+  expect parse(encode(id, reply)) is none
+}
+
+test "the longest plan fits in any IPv6 network's packet" {
+  end = Endpoint { address: :v6(u64.max_value(), u64.max_value()), port: 65_535 }
+  router = Router.stepping(256, 1)
+  attempts = List.filled(plan.max_attempts, Pair { own: end, peer: end })
+  expect encode(id, :plan(router, router, attempts)).size <= 1280 - 48
+}
