@@ -61,6 +61,13 @@ fn ask(name: Str, peer: Str, port: Int) -> Text {
   call(name, "ask", "{name} {peer} - {probe_from(name, [port; 4])}")
 }
 
+// Leaves ann and bob with a plan of two attempts, between their local and their outside addresses.
+fn introduce_neighbors() {
+  _ = call("ann", "ask", "ann bob 10.0.0.2:7 {probe_from("ann", [4000; 4])}")
+  expect call("bob", "ask", "bob ann 10.0.0.3:7 {probe_from("bob", [5000; 4])}").starts_with("plan")
+  expect next_for("ann").starts_with("plan")
+}
+
 test "each port tells a caller the address that it sees" {
   with_server(() => {
     udp_listen_at("ann", 4000)
@@ -156,6 +163,74 @@ test "an id is no use from another address" {
   with_server(() => {
     _ = ask("ann", "bob", 4000)
     expect send("eve", "poll {id_of("ann")}") == "gone {id_of("ann")}"
+  })
+}
+
+test "both callers are told the path, and no later report undoes it" {
+  with_server(() => {
+    introduce_neighbors()
+    anns_path = "direct 2 127.0.0.1:4000,127.0.0.1:5000"
+    bobs_path = "direct 2 127.0.0.1:5000,127.0.0.1:4000"
+    expect call("ann", "report", "2=5000").starts_with("plan")
+    expect call("bob", "report", "2=4000 1=failed") == bobs_path
+    expect next_for("ann") == anns_path
+
+    for report in ["1=7", "2=failed", "2=5000", "1=7 2=failed"] {
+      expect call("ann", "report", report) == anns_path
+      expect call("bob", "report", report) == bobs_path
+    }
+
+    wait(15s)
+    expect next_for("ann") == "" and call("bob", "poll") == bobs_path
+  })
+}
+
+test "callers that stay silent are given the relay after ten seconds" {
+  with_server(() => {
+    introduce_neighbors()
+    wait(9s)
+    expect next_for("ann") == ""
+    wait(1s)
+    expect next_for("ann") == "relay" and next_for("bob") == "relay"
+    expect call("ann", "report", "1=7") == "relay" and call("bob", "report", "1=7") == "relay"
+  })
+}
+
+test "a report needs an attempt to be about" {
+  with_server(() => {
+    expect call("cy", "report", "1=7") == "gone"
+    _ = ask("cy", "di", 6000)
+    expect call("cy", "report", "1=7") == "bad"
+    introduce_neighbors()
+    expect call("ann", "report", "1=failed 2=failed 3=failed") == "bad"
+    expect call("ann", "poll").starts_with("plan")
+  })
+}
+
+// Just the order of the tasks changes from run to run.
+test "callers that ask and report at the same time settle on one path" {
+  with_server(() => {
+    names: [Str; 3] = ["ann", "bob", "eve"]
+    asks = [
+      "ann bob - {probe_from("ann", [4000; 4])}",
+      "bob ann - {probe_from("bob", [5000; 4])}",
+      "eve ann - {probe_from("eve", [6000; 4])}",
+    ]
+    simulate(only: [], () => {
+      _ = tasks.map_index(3, i => call(names[i], "ask", asks[i]))
+      _ = tasks.map_index(3, i => {
+        _ = call(names[i], "report", "1={if i == 0 { 5000 } else { 4000 }}")
+        _ = call(names[i], "report", "1=failed")
+      })
+    })
+
+    for name in names {
+      while next_for(name) != "" {}
+    }
+
+    expect call("ann", "poll") == "direct 1 127.0.0.1:4000,127.0.0.1:5000"
+    expect call("bob", "poll") == "direct 1 127.0.0.1:5000,127.0.0.1:4000"
+    expect call("eve", "poll") == "waiting fixed"
   })
 }
 

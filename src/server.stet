@@ -17,6 +17,8 @@ const main_position = 0
 // Only a send to a full socket waits, so more tasks than this would just hold more datagrams.
 const tasks_per_socket = 64
 
+const timer_interval = 100ms
+
 data Datagram { sender: net.Peer, bytes: List<u8> }
 
 // One of the server's ports.
@@ -27,12 +29,28 @@ pub fn serve(sockets: [net.Socket]) -> Bool {
   require sockets.size == router.port_count
 
   stamper = Stamper.new(Clock.monotonic())
+  tasks.cancel_when(() => serve_ports(sockets, stamper), () => keep_time(sockets[main_position]))
+  tasks.is_canceled()
+}
+
+fn serve_ports(sockets: [net.Socket], stamper: Stamper) {
   _ = tasks.map_index(sockets.size, position => {
     Listener { socket: sockets[position], position, stamper }.serve()
     tasks.cancel_siblings()
   })
+}
 
-  tasks.is_canceled()
+// A panic here ends the process. The timer that caused it would stay first in line, so to carry on
+// would leave a server that answers but never meets a deadline.
+fn keep_time(socket: net.Socket) {
+  while tasks.sleep(timer_interval) is :woke { run_timers(socket) }
+}
+
+fn run_timers(socket: net.Socket) {
+  while tasks.yield_now() {
+    messages = shared_state.change(Shared, (state, _) => state.run_next_timer(Clock.monotonic()))
+    send_to_callers(socket, messages else return)
+  }
 }
 
 // Each datagram is a unit of work, so a panic loses only that one.
@@ -81,9 +99,13 @@ fn Listener.run(self, caller: Caller, command: Command) -> List<Message> {
   match command {
     :ask(ask) => {
       profile = @verify(caller, ask)
-      shared_state.change(Shared, (state, _) => state.ask(caller, ask.names, profile))
+      shared_state.change(
+        Shared,
+        (state, _) => state.ask(caller, ask.names, profile, Clock.monotonic()),
+      )
     }
     :poll => shared_state.change(Shared, (state, _) => state.poll(caller))
+    :report(findings) => shared_state.change(Shared, (state, _) => state.report(caller, findings))
     :probe | :malformed => fail Refusal.bad
   }
 }

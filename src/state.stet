@@ -1,11 +1,14 @@
 // Who is waiting for whom, and who has been introduced. Each rule returns the messages to send.
 
 import net
-import shared_state { SharedState, Table, Visitor }
+import shared_state { Queue, SharedState, Table, Visitor }
 import ./plan { Profile }
 import ./router { Router }
-import ./session { Session, Side }
+import ./session { Finding, Session, Side }
 import ./wire { Id, Names, Refusal, Reply }
+
+// An attempt that both callers haven't reported on by then has failed.
+const time_for_attempts = 10s
 
 pub shared port Shared = SharedState<State>
 
@@ -30,20 +33,27 @@ pub type State {
   waiting: Table<Names, Caller> = Table(),
   meetings: Table<MeetingId, Meeting> = Table(),
   meetings_begun: Int = 0,
+  deadlines: Queue<(MonotonicTime, MeetingId)> = Queue(),  // earliest first
 }
 
 fn State.visit_tables(edit self, edit visitor: Visitor) {
   @visits.visit(edit visitor)
   @waiting.visit(edit visitor)
   @meetings.visit(edit visitor)
+  @deadlines.visit(edit visitor)
 }
 
 pub fn new() -> SharedState<State> { shared_state.new(State {}, State.visit_tables) }
 
 // `profile` is none if the caller's stamps don't prove its address. A repeated ask doesn't need
 // them, since they may have gone stale while it waited.
-pub fn State.ask(edit self, caller: Caller, names: Names, profile: Profile?) -> List<Message>
-    fails Refusal {
+pub fn State.ask(
+  edit self,
+  caller: Caller,
+  names: Names,
+  profile: Profile?,
+  now: MonotonicTime,
+) -> List<Message> fails Refusal {
   if @visits.get(caller) is some(visit) {
     if visit.names != names { fail :id_in_use }
     return @poll(caller)
@@ -52,7 +62,7 @@ pub fn State.ask(edit self, caller: Caller, names: Names, profile: Profile?) -> 
   verified = profile else fail :unverified
   if @waiting.has(names) { fail :taken }
   if @waiting.get(Names { own: names.peer, peer: names.own }) is some(peer) {
-    return @introduce(peer, caller, names, verified)
+    return @introduce(peer, caller, names, verified, now)
   }
 
   @waiting.put(names, caller)
@@ -66,6 +76,7 @@ fn State.introduce(
   second: Caller,
   names: Names,
   profile: Profile,
+  now: MonotonicTime,
 ) -> List<Message> {
   id = MeetingId(@meetings_begun)
   @meetings_begun += 1
@@ -82,6 +93,7 @@ fn State.introduce(
   }
 
   @meetings.put(id, meeting)
+  @deadlines.push_back((now + time_for_attempts, id))
   meeting.tell_both()
 }
 
@@ -92,6 +104,32 @@ pub fn State.poll(edit self, caller: Caller) -> List<Message> fails Refusal {
     :waiting(profile) => [Message { to: caller, reply: :waiting(profile.router) }]
     :introduced(id, side) => [@meetings.at(id).tell(side)]
   }
+}
+
+// Both callers hear of a path as soon as it's confirmed. Otherwise a report is answered like a
+// poll.
+pub fn State.report(edit self, caller: Caller, findings: [Finding]) -> List<Message> fails Refusal {
+  visit = @visits.get(caller) else fail :gone
+  :introduced(id, side) = visit.place else fail :bad
+  edit meeting = @meetings.at_to_edit(id)
+  was_settled = meeting.session.is_settled()
+  meeting.session.report(side, findings) catch _ { fail :bad }
+  if meeting.session.is_settled() and not was_settled {
+    meeting.tell_both()
+  } else {
+    [meeting.tell(side)]
+  }
+}
+
+// Does one thing whose time has come, or returns none if there's nothing to do yet.
+pub fn State.run_next_timer(edit self, now: MonotonicTime) -> List<Message>? {
+  (deadline, id) = try @deadlines.first()
+  if now < deadline { return none }
+  _ = @deadlines.pop_front()
+  edit meeting = @meetings.at_to_edit(id)
+  if meeting.session.is_settled() { return [] }
+  meeting.session.pass_deadline()
+  meeting.tell_both()
 }
 
 fn Meeting.party(self, side: Side) -> read Party {

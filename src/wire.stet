@@ -3,7 +3,7 @@
 import addr { Endpoint }
 import ./plan { Pair }
 import ./router { Router }
-import ./session { Path }
+import ./session { Finding, Outcome, Path, SourcePort }
 
 pub const max_datagram_size = 1438
 
@@ -27,6 +27,7 @@ pub type Command =
   | probe
   | ask(Ask)
   | poll
+  | report(List<Finding>)
   | malformed  // It has a known verb and an id, but the rest is wrong.
 
 pub data Request { id: Id, command: Command }
@@ -57,6 +58,7 @@ pub fn parse(datagram: [u8]) -> Request? {
     "probe" => if datagram.size >= min_probe_size { :probe } else { none }
     "ask" => parse_ask(rest)
     "poll" => if rest.trim().is_empty() { :poll } else { none }
+    "report" => parse_report(rest)
     else => return none
   }
 
@@ -77,6 +79,24 @@ fn parse_ask(arguments: [u8]) -> Command? {
 fn parse_local(text: Str) -> Endpoint? {
   Endpoint { address, port } = try addr.parse_endpoint(text)
   if port == 0 { none } else { Endpoint { address: address.unmapped(), port } }
+}
+
+fn parse_report(arguments: [u8]) -> Command? {
+  var findings = List<Finding>()
+  for word in (try arguments.utf8()).words() {
+    (number, said) = word.cut('=')
+    findings.push(Finding {
+      number: try number.parse_digits(10),
+      outcome: try parse_outcome(try said),
+    })
+  }
+
+  if findings.is_empty() { none } else { :report(findings) }
+}
+
+fn parse_outcome(text: Str) -> Outcome? {
+  if text == "failed" { return :failed }
+  :heard(try SourcePort.of(try text.parse_digits(10)))
 }
 
 pub fn encode(id: Id, reply: Reply) -> List<u8> {

@@ -13,6 +13,16 @@ test "an ask has two names, a local address or a dash, and stamps" {
   expect command_of("ask", " {"a".repeat(64)} bob - a") is some(:ask(_))
 }
 
+test "a report has a port or a failure for each attempt that it names" {
+  expect command_of("report", " 2=failed 1=65535") == :report([
+    Finding { number: 2, outcome: :failed },
+    Finding { number: 1, outcome: :heard(65_535) },
+  ])
+  for rest in ["", " 1", " 1=", " 1=0", " 1=65536", " -1=5", " 1=5 2=ok", " {"9".repeat(30)}=5"] {
+    expect command_of("report", rest) == :malformed
+  }
+}
+
 test "a request with the wrong arguments is malformed" {
   for rest in [
     "",
@@ -35,7 +45,7 @@ test "an id is exactly 32 lower-case hex digits" {
 }
 
 test "any bytes can be parsed, and the request is long enough to be refused" (rest: List<u8>) {
-  datagram = concat([each("probe", "ask", "poll"), " {id}", rest])
+  datagram = concat([each("probe", "ask", "poll", "report"), " {id}", rest])
   command = parse(datagram)?.command else return
   refusal: Refusal = if command is :malformed { :bad } else { :gone }
   expect encode(id, :refused(refusal)).size <= datagram.size
