@@ -207,6 +207,47 @@ test "a report needs an attempt to be about" {
   })
 }
 
+test "packets are relayed only once every attempt has failed, and only to the peer" {
+  with_server(() => {
+    expect ask("eve", "ann", 6000) == "waiting fixed"
+    introduce_neighbors()
+    expect call("ann", "report", "1=failed").starts_with("plan")
+    expect call("ann", "send", "too soon").starts_with("plan")
+    expect next_for("bob") == ""
+
+    expect call("bob", "report", "2=failed") == "relay" and next_for("ann") == "relay"
+    expect call("ann", "send", " hello\n") == "" and next_for("bob") == "data  hello\n"
+    expect call("bob", "send", "hi") == "" and next_for("ann") == "data hi"
+
+    expect call("eve", "send", "psst") == "waiting fixed"
+    expect send("eve", "send {id_of("ann")} psst") == "gone {id_of("ann")}"
+    expect next_for("ann") == "" and next_for("bob") == ""
+  })
+}
+
+test "nothing is relayed for callers with a direct path" {
+  with_server(() => {
+    introduce_neighbors()
+    _ = call("ann", "report", "1=7")
+    _ = call("bob", "report", "1=7")
+    expect next_for("ann").starts_with("direct 1")
+    expect call("bob", "send", "hi").starts_with("direct 1") and next_for("ann") == ""
+  })
+}
+
+test "a payload can have up to 1,400 bytes" {
+  with_server(() => {
+    introduce_neighbors()
+    expect call("bob", "report", "1=failed 2=failed") == "relay" and next_for("ann") == "relay"
+    for size in [0, 1400] {
+      _ = call("ann", "send", "x".repeat(size))
+      expect next_for("bob") == "data {"x".repeat(size)}"
+    }
+
+    expect call("ann", "send", "x".repeat(1401)) == "" and next_for("bob") == ""
+  })
+}
+
 // Just the order of the tasks changes from run to run.
 test "callers that ask and report at the same time settle on one path" {
   with_server(() => {

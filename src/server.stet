@@ -106,6 +106,7 @@ fn Listener.run(self, caller: Caller, command: Command) -> List<Message> {
     }
     :poll => shared_state.change(Shared, (state, _) => state.poll(caller))
     :report(findings) => shared_state.change(Shared, (state, _) => state.report(caller, findings))
+    :send(payload) => shared_state.change(Shared, (state, _) => state.send(caller, payload))
     :probe | :malformed => fail Refusal.bad
   }
 }

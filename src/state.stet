@@ -121,6 +121,18 @@ pub fn State.report(edit self, caller: Caller, findings: [Finding]) -> List<Mess
   }
 }
 
+// Carries a payload to the caller's peer. Unless their path is the relay, it's dropped, and the
+// caller is answered as for a poll.
+pub fn State.send(edit self, caller: Caller, payload: [u8]) -> List<Message> fails Refusal {
+  visit = @visits.get(caller) else fail :gone
+  if visit.place is :introduced(id, side)
+      and @meetings.at(id).session.status(side) is :settled(:relay) {
+    return [Message { to: @meetings.at(id).party(side.other()).caller, reply: :relayed(payload) }]
+  }
+
+  @poll(caller)
+}
+
 // Does one thing whose time has come, or returns none if there's nothing to do yet.
 pub fn State.run_next_timer(edit self, now: MonotonicTime) -> List<Message>? {
   (deadline, id) = try @deadlines.first()

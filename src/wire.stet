@@ -5,13 +5,15 @@ import ./plan { Pair }
 import ./router { Router }
 import ./session { Finding, Outcome, Path, SourcePort }
 
-pub const max_datagram_size = 1438
-
 // A probe's sender may be forged, so it's padded to be at least as long as its reply.
 pub const min_probe_size = 256
 
 const id_size = 32
 const max_name_size = 64
+
+// With its header, this fits in one Ethernet frame, even over IPv6.
+const max_payload_size = 1400
+pub const max_datagram_size = "send ".size + id_size + 1 + max_payload_size
 
 // A caller makes up a random id for each introduction, and every message in it carries that id.
 pub type Id = Text where it.size == id_size and it.bytes.all(b => b is '0'..='9' | 'a'..='f')
@@ -28,6 +30,7 @@ pub type Command =
   | ask(Ask)
   | poll
   | report(List<Finding>)
+  | send(payload: List<u8>)
   | malformed  // It has a known verb and an id, but the rest is wrong.
 
 pub data Request { id: Id, command: Command }
@@ -44,6 +47,7 @@ pub type Reply =
   | waiting(Router)
   | plan(own: Router, peer: Router, attempts: List<Pair>)
   | confirmed(Path)
+  | relayed(payload: List<u8>)
   | refused(Refusal)
 
 // Returns none for a datagram that isn't meant for this server. No reply parses as a request, so
@@ -59,6 +63,7 @@ pub fn parse(datagram: [u8]) -> Request? {
     "ask" => parse_ask(rest)
     "poll" => if rest.trim().is_empty() { :poll } else { none }
     "report" => parse_report(rest)
+    "send" => rest.strip_prefix(" ").map(payload => :send(payload))
     else => return none
   }
 
@@ -107,6 +112,7 @@ pub fn encode(id: Id, reply: Reply) -> List<u8> {
       concat(["plan {id} {own.word()} {peer.word()} {attempts.map(pair_text).join(" ")}"])
     :confirmed(:direct(number, pair)) => concat(["direct {id} {number} {pair_text(pair)}"])
     :confirmed(:relay) => concat(["relay {id}"])
+    :relayed(payload) => concat(["data {id} ", payload])
 
     // These two are short enough to answer even the shortest request.
     :refused(:bad) => concat(["bad {id}"])

@@ -23,6 +23,11 @@ test "a report has a port or a failure for each attempt that it names" {
   }
 }
 
+test "a payload is any bytes after one space" (payload: List<u8>) {
+  expect command_of("send", concat([" ", payload])) == :send(payload)
+  expect encode(id, :relayed(payload)) == concat(["data {id} ", payload])
+}
+
 test "a request with the wrong arguments is malformed" {
   for rest in [
     "",
@@ -36,6 +41,7 @@ test "a request with the wrong arguments is malformed" {
   }
 
   expect command_of("ask", " {"a".repeat(65)} bob - a") == :malformed
+  expect command_of("send", "") == :malformed
   expect command_of("poll", " now") == :malformed
 }
 
@@ -45,7 +51,7 @@ test "an id is exactly 32 lower-case hex digits" {
 }
 
 test "any bytes can be parsed, and the request is long enough to be refused" (rest: List<u8>) {
-  datagram = concat([each("probe", "ask", "poll", "report"), " {id}", rest])
+  datagram = concat([each("probe", "ask", "poll", "report", "send"), " {id}", rest])
   command = parse(datagram)?.command else return
   refusal: Refusal = if command is :malformed { :bad } else { :gone }
   expect encode(id, :refused(refusal)).size <= datagram.size
