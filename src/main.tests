@@ -248,6 +248,49 @@ test "a payload can have up to 1,400 bytes" {
   })
 }
 
+test "a caller can wait for as long as it keeps asking, and its names are free once it stops" {
+  with_server(() => {
+    request = "ann bob - {probe_from("ann", [4000; 4])}"
+    for _ in 0..3 {
+      expect call("ann", "ask", request) == "waiting fixed"
+      wait(29s)
+    }
+
+    wait(2s)
+    expect call("ann", "poll") == "gone"
+    expect call("ann", "ask", request) == "refused unverified"
+    expect call("amy", "ask", "ann bob - {probe_from("amy", [6000; 4])}") == "waiting fixed"
+  })
+}
+
+test "a caller that was about to be forgotten gets the whole time for its attempts" {
+  with_server(() => {
+    _ = ask("ann", "bob", 4000)
+    wait(28s)
+    expect ask("bob", "ann", 5000).starts_with("plan") and next_for("ann").starts_with("plan")
+    wait(9s)
+    expect call("ann", "poll").starts_with("plan")
+  })
+}
+
+test "the relay lasts while both callers use it, and ends when either goes quiet" {
+  with_server(() => {
+    introduce_neighbors()
+    expect call("bob", "report", "1=failed 2=failed") == "relay" and next_for("ann") == "relay"
+    for _ in 0..3 {
+      wait(25s)
+      expect call("bob", "poll") == "relay"
+      expect call("ann", "send", "hi") == "" and next_for("bob") == "data hi"
+    }
+
+    wait(25s)
+    expect call("ann", "send", "hi") == "" and next_for("bob") == "data hi"
+    wait(5s)
+    expect call("ann", "send", "hi") == "gone" and next_for("bob") == ""
+    expect call("bob", "poll") == "gone"
+  })
+}
+
 // Just the order of the tasks changes from run to run.
 test "callers that ask and report at the same time settle on one path" {
   with_server(() => {

@@ -7,7 +7,7 @@ import tasks
 import ./plan { Profile }
 import ./router { Position, Probe }
 import ./stamp { Stamper }
-import ./state { Caller, Message, Shared }
+import ./state { Caller, Message, Shared, State }
 import ./wire { Ask, Command, Refusal, Reply, Request }
 
 // The other ports only answer probes. Many routers let in nothing but replies from the port that a
@@ -48,7 +48,7 @@ fn keep_time(socket: net.Socket) {
 
 fn run_timers(socket: net.Socket) {
   while tasks.yield_now() {
-    messages = shared_state.change(Shared, (state, _) => state.run_next_timer(Clock.monotonic()))
+    messages = change((edit state, now) => state.run_next_timer(now))
     send_to_callers(socket, messages else return)
   }
 }
@@ -99,16 +99,18 @@ fn Listener.run(self, caller: Caller, command: Command) -> List<Message> {
   match command {
     :ask(ask) => {
       profile = @verify(caller, ask)
-      shared_state.change(
-        Shared,
-        (state, _) => state.ask(caller, ask.names, profile, Clock.monotonic()),
-      )
+      change((edit state, now) => state.ask(caller, ask.names, profile, now))
     }
-    :poll => shared_state.change(Shared, (state, _) => state.poll(caller))
-    :report(findings) => shared_state.change(Shared, (state, _) => state.report(caller, findings))
-    :send(payload) => shared_state.change(Shared, (state, _) => state.send(caller, payload))
+    :poll => change((edit state, now) => state.poll(caller, now))
+    :report(findings) => change((edit state, now) => state.report(caller, findings, now))
+    :send(payload) => change((edit state, now) => state.send(caller, payload, now))
     :probe | :malformed => fail Refusal.bad
   }
+}
+
+// The clock is read inside the change, so the state's queues get their times in order.
+fn change<R: Owned, E>(rule: pure fn(edit State, MonotonicTime) -> R fails E) -> R fails E {
+  shared_state.change(Shared, (state, _) => rule(edit state, Clock.monotonic()))
 }
 
 // Returns none unless every stamp is good, and one shows that the caller receives what this port

@@ -1,7 +1,7 @@
 // Who is waiting for whom, and who has been introduced. Each rule returns the messages to send.
 
 import net
-import shared_state { Queue, SharedState, Table, Visitor }
+import shared_state { KeyQueue, Queue, SharedState, Table, Visitor }
 import ./plan { Profile }
 import ./router { Router }
 import ./session { Finding, Session, Side }
@@ -9,6 +9,10 @@ import ./wire { Id, Names, Refusal, Reply }
 
 // An attempt that both callers haven't reported on by then has failed.
 const time_for_attempts = 10s
+
+// A caller is forgotten after this long. That's longer than a stamp lasts, so a late copy of an ask
+// can't begin a second meeting, to which the first one's late reports would then apply.
+const max_silence = 30s
 
 pub shared port Shared = SharedState<State>
 
@@ -21,7 +25,7 @@ type MeetingId = distinct Int
 
 type Place = waiting(Profile) | introduced(meeting: MeetingId, side: Side)
 
-data Visit { names: Names, place: Place }
+data Visit { names: Names, place: Place, last_heard: MonotonicTime }
 
 data Party { caller: Caller, router: Router }
 
@@ -30,6 +34,7 @@ data Meeting { first: Party, second: Party, session: Session }
 
 pub type State {
   visits: Table<Caller, Visit> = Table(),
+  by_last_heard: KeyQueue<Caller> = KeyQueue(),  // earliest first
   waiting: Table<Names, Caller> = Table(),
   meetings: Table<MeetingId, Meeting> = Table(),
   meetings_begun: Int = 0,
@@ -38,6 +43,7 @@ pub type State {
 
 fn State.visit_tables(edit self, edit visitor: Visitor) {
   @visits.visit(edit visitor)
+  @by_last_heard.visit(edit visitor)
   @waiting.visit(edit visitor)
   @meetings.visit(edit visitor)
   @deadlines.visit(edit visitor)
@@ -56,7 +62,7 @@ pub fn State.ask(
 ) -> List<Message> fails Refusal {
   if @visits.get(caller) is some(visit) {
     if visit.names != names { fail :id_in_use }
-    return @poll(caller)
+    return @poll(caller, now)
   }
 
   verified = profile else fail :unverified
@@ -66,8 +72,8 @@ pub fn State.ask(
   }
 
   @waiting.put(names, caller)
-  @visits.put(caller, Visit { names, place: :waiting(verified) })
-  @poll(caller)
+  @admit(caller, Visit { names, place: :waiting(verified), last_heard: now })
+  [@status(caller, :waiting(verified))]
 }
 
 fn State.introduce(
@@ -80,11 +86,14 @@ fn State.introduce(
 ) -> List<Message> {
   id = MeetingId(@meetings_begun)
   @meetings_begun += 1
+
+  // The first caller's time starts again, so that the meeting lasts past its deadline.
+  :waiting(first_profile) =
+    @hear_from(first, now) else panic("the waiting list has only waiting callers")
   edit first_visit = @visits.at_to_edit(first)
-  :waiting(first_profile) = replace(edit first_visit.place, :introduced(id, :first))
-    else panic("a caller on the waiting list is waiting")
+  first_visit.place = :introduced(id, :first)
   @waiting.remove(first_visit.names)
-  @visits.put(second, Visit { names, place: :introduced(id, :second) })
+  @admit(second, Visit { names, place: :introduced(id, :second), last_heard: now })
 
   meeting = Meeting {
     first: Party { caller: first, router: first_profile.router },
@@ -98,19 +107,35 @@ fn State.introduce(
 }
 
 // Repeats whatever the caller last needed to hear, in case that was lost.
-pub fn State.poll(edit self, caller: Caller) -> List<Message> fails Refusal {
-  visit = @visits.get(caller) else fail :gone
-  match visit.place {
-    :waiting(profile) => [Message { to: caller, reply: :waiting(profile.router) }]
-    :introduced(id, side) => [@meetings.at(id).tell(side)]
+pub fn State.poll(edit self, caller: Caller, now: MonotonicTime) -> List<Message> fails Refusal {
+  [@status(caller, @hear_from(caller, now))]
+}
+
+fn State.status(self, caller: Caller, place: Place) -> Message {
+  match place {
+    :waiting(profile) => Message { to: caller, reply: :waiting(profile.router) }
+    :introduced(id, side) => @meetings.at(id).tell(side)
   }
+}
+
+// Puts off forgetting the caller, and returns its place.
+fn State.hear_from(edit self, caller: Caller, now: MonotonicTime) -> Place fails Refusal {
+  edit visit = @visits.get_to_edit(caller) else fail :gone
+  visit.last_heard = now
+  @by_last_heard.remove(caller)
+  @by_last_heard.push_back(caller)
+  visit.place
 }
 
 // Both callers hear of a path as soon as it's confirmed. Otherwise a report is answered like a
 // poll.
-pub fn State.report(edit self, caller: Caller, findings: [Finding]) -> List<Message> fails Refusal {
-  visit = @visits.get(caller) else fail :gone
-  :introduced(id, side) = visit.place else fail :bad
+pub fn State.report(
+  edit self,
+  caller: Caller,
+  findings: [Finding],
+  now: MonotonicTime,
+) -> List<Message> fails Refusal {
+  :introduced(id, side) = @hear_from(caller, now) else fail :bad
   edit meeting = @meetings.at_to_edit(id)
   was_settled = meeting.session.is_settled()
   meeting.session.report(side, findings) catch _ { fail :bad }
@@ -123,25 +148,58 @@ pub fn State.report(edit self, caller: Caller, findings: [Finding]) -> List<Mess
 
 // Carries a payload to the caller's peer. Unless their path is the relay, it's dropped, and the
 // caller is answered as for a poll.
-pub fn State.send(edit self, caller: Caller, payload: [u8]) -> List<Message> fails Refusal {
-  visit = @visits.get(caller) else fail :gone
-  if visit.place is :introduced(id, side)
-      and @meetings.at(id).session.status(side) is :settled(:relay) {
+pub fn State.send(edit self, caller: Caller, payload: [u8], now: MonotonicTime) -> List<Message>
+    fails Refusal {
+  place = @hear_from(caller, now)
+  if place is :introduced(id, side) and @meetings.at(id).session.status(side) is :settled(:relay) {
     return [Message { to: @meetings.at(id).party(side.other()).caller, reply: :relayed(payload) }]
   }
 
-  @poll(caller)
+  [@status(caller, place)]
 }
 
 // Does one thing whose time has come, or returns none if there's nothing to do yet.
 pub fn State.run_next_timer(edit self, now: MonotonicTime) -> List<Message>? {
-  (deadline, id) = try @deadlines.first()
-  if now < deadline { return none }
-  _ = @deadlines.pop_front()
-  edit meeting = @meetings.at_to_edit(id)
-  if meeting.session.is_settled() { return [] }
-  meeting.session.pass_deadline()
-  meeting.tell_both()
+  // Deadlines go first, so that a meeting is never forgotten while it still has one.
+  if @deadlines.first() is some((deadline, id)) and deadline <= now {
+    _ = @deadlines.pop_front()
+    return @meetings.at_to_edit(id).pass_deadline()
+  }
+
+  quietest = try @by_last_heard.first()
+  if now - @visits.at(quietest).last_heard < max_silence { return none }
+  @end_visit(quietest)
+  []
+}
+
+// A meeting ends with either of its callers, so nothing is relayed to an address that has left.
+fn State.end_visit(edit self, caller: Caller) {
+  visit = @visits.at(caller)
+  match visit.place {
+    :waiting(_) => @waiting.remove(visit.names)
+    :introduced(id, side) => {
+      @forget(@meetings.at(id).party(side.other()).caller)
+      @meetings.remove(id)
+    }
+  }
+
+  @forget(caller)
+}
+
+fn State.admit(edit self, caller: Caller, take visit: Visit) {
+  @visits.put(caller, visit)
+  @by_last_heard.push_back(caller)
+}
+
+fn State.forget(edit self, caller: Caller) {
+  @visits.remove(caller)
+  @by_last_heard.remove(caller)
+}
+
+fn Meeting.pass_deadline(edit self) -> List<Message> {
+  if @session.is_settled() { return [] }
+  @session.pass_deadline()
+  @tell_both()
 }
 
 fn Meeting.party(self, side: Side) -> read Party {
