@@ -1,6 +1,5 @@
 // Reads datagrams from the sockets, and sends the replies.
 
-import addr { Endpoint }
 import net
 import shared_state
 import tasks
@@ -90,7 +89,7 @@ fn Listener.handle(self, datagram: Datagram) {
 }
 
 fn Listener.answer_probe(self, caller: Caller) -> Reply {
-  probe = Probe { position: @position, outside: outside_of(caller) }
+  probe = Probe { position: @position, outside: caller.outside() }
   :seen(probe.outside, @stamper.issue(caller.id, probe, Clock.monotonic()))
 }
 
@@ -121,13 +120,9 @@ fn Listener.verify(self, caller: Caller, ask: Ask) -> Profile? {
     probes.push(try @stamper.check(caller.id, stamp, Clock.monotonic()))
   }
 
-  outside = outside_of(caller)
+  outside = caller.outside()
   if not probes.has(Probe { position: @position, outside }) { return none }
   Profile { outside, local: ask.local, router: router.classify(probes) }
-}
-
-fn outside_of(caller: Caller) -> Endpoint {
-  caller.address.endpoint() else panic("a UDP sender has an address")
 }
 
 // A send that fails is one more lost datagram, which the protocol allows for.

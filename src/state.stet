@@ -1,5 +1,6 @@
 // Who is waiting for whom, and who has been introduced. Each rule returns the messages to send.
 
+import addr { Endpoint }
 import net
 import shared_state { KeyQueue, Queue, SharedState, Table, Visitor }
 import ./plan { Profile }
@@ -14,10 +15,22 @@ const time_for_attempts = 10s
 // can't begin a second meeting, to which the first one's late reports would then apply.
 const max_silence = 30s
 
+data Limits { callers: Int = 100_000, callers_per_network: Int = 1000 }
+
 pub shared port Shared = SharedState<State>
 
 // An id only counts from the address that it was verified at, so the two are one key.
 pub data Caller { address: net.Peer, id: Id }
+
+pub fn Caller.outside(self) -> Endpoint {
+  @address.endpoint() else panic("a UDP sender has an address")
+}
+
+// One customer has one IPv4 address, but may have a whole /48 of IPv6 addresses.
+fn Caller.network(self) -> addr.Net {
+  address = @outside().address
+  addr.Net.new(address, if address is :v4(_) { 32 } else { 48 }) else panic("the prefix fits")
+}
 
 pub data Message { to: Caller, reply: Reply }
 
@@ -33,8 +46,10 @@ data Party { caller: Caller, router: Router }
 data Meeting { first: Party, second: Party, session: Session }
 
 pub type State {
+  limits: Limits = Limits {},
   visits: Table<Caller, Visit> = Table(),
   by_last_heard: KeyQueue<Caller> = KeyQueue(),  // earliest first
+  callers_by_network: Table<addr.Net, Int> = Table(),
   waiting: Table<Names, Caller> = Table(),
   meetings: Table<MeetingId, Meeting> = Table(),
   meetings_begun: Int = 0,
@@ -44,6 +59,7 @@ pub type State {
 fn State.visit_tables(edit self, edit visitor: Visitor) {
   @visits.visit(edit visitor)
   @by_last_heard.visit(edit visitor)
+  @callers_by_network.visit(edit visitor)
   @waiting.visit(edit visitor)
   @meetings.visit(edit visitor)
   @deadlines.visit(edit visitor)
@@ -67,6 +83,7 @@ pub fn State.ask(
 
   verified = profile else fail :unverified
   if @waiting.has(names) { fail :taken }
+  if not @has_room_for(caller) { fail :full }
   if @waiting.get(Names { own: names.peer, peer: names.own }) is some(peer) {
     return @introduce(peer, caller, names, verified, now)
   }
@@ -186,7 +203,13 @@ fn State.end_visit(edit self, caller: Caller) {
   @forget(caller)
 }
 
+fn State.has_room_for(self, caller: Caller) -> Bool {
+  neighbors = @callers_by_network.get(caller.network()) else 0
+  @visits.size() < @limits.callers and neighbors < @limits.callers_per_network
+}
+
 fn State.admit(edit self, caller: Caller, take visit: Visit) {
+  @callers_by_network.get_or_insert(caller.network(), 0) += 1
   @visits.put(caller, visit)
   @by_last_heard.push_back(caller)
 }
@@ -194,6 +217,10 @@ fn State.admit(edit self, caller: Caller, take visit: Visit) {
 fn State.forget(edit self, caller: Caller) {
   @visits.remove(caller)
   @by_last_heard.remove(caller)
+  network = caller.network()
+  edit count = @callers_by_network.at_to_edit(network)
+  count -= 1
+  if count == 0 { @callers_by_network.remove(network) }
 }
 
 fn Meeting.pass_deadline(edit self) -> List<Message> {
