@@ -1,4 +1,5 @@
 import net { fake_sender }
+import random
 import ./stamp
 
 expect time_for_attempts < max_silence and stamp.lifetime < max_silence
@@ -48,4 +49,189 @@ test "IPv6 addresses share a quota across their /48" {
   expect state.lets_in("[2001:db8:1:1::1]:1", now)
   expect not state.lets_in("[2001:db8:1:2::2]:1", now)
   expect state.lets_in("[2001:db8:2:1::1]:1", now)
+}
+
+// What follows is a plain model of the README's rules, for six callers behind one fixed router.
+// Their plans have two attempts, between local and then outside addresses.
+
+const names_of: [(Str, Str); 6] = [
+  ("ann", "bob"),
+  ("bob", "ann"),
+  ("ann", "bob"),
+  ("bob", "ann"),
+  ("cy", "ann"),
+  ("ann", "cy"),
+]
+
+type Who = Int where 0 <= it < 6
+type Action = ask | poll | send | report(first: Bool?, second: Bool?)
+type Step = call(Who, Action) | wait(seconds: Pause)
+type Pause = Int where 1 <= it <= 30
+
+type Guest {
+  last_heard: Int,
+  peer: Who? = none,
+  introduced_at: Int = 0,
+  was_heard: [Bool?; 2] = [none; 2],
+  verdict: Int? = none,  // an attempt's number, or 0 for the relay
+}
+
+type Model { guests: Map<Who, Guest> = Map(), now: Int = 0 }
+
+fn address_in_attempt(who: Who, number: Int) -> Text {
+  if number == 1 { "10.0.0.1:{who + 1}" } else { "1.1.1.1:{who + 1}" }
+}
+
+fn Model.status(self, who: Who) -> Text {
+  peer = @guests[who].peer else return "{who} waiting fixed"
+  pairs = [1, 2].map(n => "{address_in_attempt(who, n)},{address_in_attempt(peer, n)}")
+  match @guests[who].verdict {
+    none => "{who} plan fixed fixed {pairs.join(" ")}"
+    some(0) => "{who} relay"
+    some(number) => "{who} direct {number} {pairs[number - 1]}"
+  }
+}
+
+// Returns true if that confirmed a path.
+fn Model.settle(edit self, who: Who) -> Bool {
+  guest = copy @guests[who]
+  peer = guest.peer else return false
+  if guest.verdict is not none { return false }
+  reports = [0, 1].map(i => [guest.was_heard[i], @guests[peer].was_heard[i]])
+  best = reports.find_where(both => both.all(said => said == true))
+  is_decided = reports[..best else 2].all(both => both.has(false))
+  if not is_decided and @now < guest.introduced_at + 10 { return false }
+  for each_one in [who, peer] { @guests[each_one].verdict = (best else -1) + 1 }
+  true
+}
+
+fn Model.ask(edit self, who: Who) -> List<Text> {
+  waiting = @guests.keys().filter(other => @guests[other].peer is none)
+  if waiting.any(other => names_of[other] == names_of[who]) { return ["{who} taken"] }
+  @guests[who] = Guest { last_heard: @now }
+  (own, wanted) = names_of[who]
+  peer = waiting.first_where(other => names_of[other] == (wanted, own)) else return [@status(who)]
+  @guests[who] = Guest { last_heard: @now, peer, introduced_at: @now }
+  @guests[peer] = Guest { last_heard: @now, peer: who, introduced_at: @now }
+  [@status(who), @status(peer)]
+}
+
+fn Model.call(edit self, who: Who, action: Action) -> List<Text> {
+  if not @guests.has(who) {
+    return if action is :ask { @ask(who) } else { ["{who} gone"] }
+  }
+
+  if action is :report(first, second) {
+    peer = @guests[who].peer else return ["{who} bad"]
+    @guests[who].last_heard = @now
+    for i, said in [first, second] {
+      if said is not none and @guests[who].was_heard[i] != true { @guests[who].was_heard[i] = said }
+    }
+
+    if @settle(who) { return [@status(who), @status(peer)] }
+  }
+
+  @guests[who].last_heard = @now
+  if action is :send and @guests[who].verdict == 0 and @guests[who].peer is some(peer) {
+    return ["{peer} data from {who}"]
+  }
+
+  [@status(who)]
+}
+
+fn Model.wait(edit self, seconds: Int) -> List<Text> {
+  @now += seconds
+  var messages = List<Text>()
+  for who in @guests.keys() {
+    if @settle(who) and @guests[who].peer is some(peer) {
+      messages += [@status(who), @status(peer)]
+    }
+  }
+
+  quiet = @guests.keys().filter(who => @now - @guests[who].last_heard >= 30)
+  @guests.retain((who, guest) => not quiet.has(who) and not quiet.any(other => guest.peer == other))
+  messages
+}
+
+fn describe(message: Message) -> Text {
+  text = wire.encode(message.to.id, message.reply).utf8_lossy().replace(" {message.to.id}", "")
+  "{message.to.outside().port - 1} {text.trim()}"
+}
+
+// `peer` is only used to say which port a report heard from.
+fn State.call(edit self, who: Who, action: Action, peer: Who, now: MonotonicTime) -> List<Message> {
+  caller = caller_at(address_in_attempt(who, 2))
+  match action {
+    :ask => {
+      local = addr.parse_endpoint(address_in_attempt(who, 1))
+      names = Names { own: names_of[who].0, peer: names_of[who].1 }
+      @ask(caller, names, Profile { ..fixed_profile(caller), local }, now)
+    }
+    :poll => @poll(caller, now)
+    :send => @send(caller, "from {who}", now)
+    :report(first, second) => {
+      var findings = List<Finding>()
+      for i, said in [first, second] {
+        was_heard = said else continue
+        outcome: session.Outcome = if was_heard { :heard(u16(peer + 1)) } else { :failed }
+        findings.push(Finding { number: i + 1, outcome })
+      }
+
+      @report(caller, findings, now)
+    }
+  }
+}
+
+fn compare_with_model(steps: [Step]) {
+  start = Clock.monotonic()
+  var state = State {}, model = Model {}
+  for step in steps {
+    match step {
+      :call(who, action) => {
+        peer = model.guests.get(who)?.peer else who
+
+        // As in the server, a refused request changes nothing.
+        var draft = copy state
+        replies: List<Text> = {
+          messages = draft.call(who, action, peer, start + 1s * model.now)
+          state = draft
+          messages.map(describe)
+        } catch reason {
+          ["{who} {reason.name}"]
+        }
+
+        expect replies.sorted() == model.call(who, action).sorted()
+      }
+      :wait(seconds) => {
+        expected = model.wait(seconds)
+        expect state.run_timers(start + 1s * model.now).map(describe).sorted() == expected.sorted()
+      }
+    }
+  }
+
+  // Nothing is left once everyone has gone quiet.
+  _ = state.run_timers(start + 1s * model.now + 30s)
+  expect state.visits.is_empty() and state.by_last_heard.is_empty() and state.waiting.is_empty()
+  expect state.meetings.is_empty() and state.deadlines.is_empty()
+  expect state.callers_by_network.is_empty()
+}
+
+test "the state agrees with the model" (steps: List<Step>) { compare_with_model(steps) }
+
+// Generated lists are seldom long enough to take several meetings from start to end.
+test "the state agrees with the model through a long run" {
+  var rng = random.new(1), steps = List<Step>()
+  said: [Bool?; 3] = [none, true, false]
+  for _ in 0..5000 {
+    who = rng.below(6)
+    steps.push(match rng.below(10) {
+      0 => :wait(1 + rng.below(20))
+      1 | 2 | 3 => :call(who, :ask)
+      4 => :call(who, :poll)
+      5 => :call(who, :send)
+      else => :call(who, :report(said[rng.below(3)], said[rng.below(3)]))
+    })
+  }
+
+  compare_with_model(steps)
 }
