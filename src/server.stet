@@ -27,6 +27,8 @@ type Listener { socket: read net.Socket, position: Position, stamper: read Stamp
 pub fn serve(sockets: [net.Socket]) -> Bool {
   require sockets.size == router.port_count
 
+  claim never uses Udp.reply except [send_to_callers, reply_to_stranger]
+
   stamper = Stamper.new(Clock.monotonic())
   tasks.cancel_when(() => serve_ports(sockets, stamper), () => keep_time(sockets[main_position]))
   tasks.is_canceled()
@@ -125,7 +127,8 @@ fn Listener.verify(self, caller: Caller, ask: Ask) -> Profile? {
   Profile { outside, local: ask.local, router: router.classify(probes) }
 }
 
-// A send that fails is one more lost datagram, which the protocol allows for.
+// The state only has messages for callers whose addresses were verified. A send that fails is one
+// more lost datagram, which the protocol allows for.
 fn send_to_callers(socket: net.Socket, messages: [Message]) {
   for Message { to, reply } in messages {
     _ = Udp.reply(socket, to.address, wire.encode(to.id, reply))

@@ -71,7 +71,7 @@ spec fn is_as_heard(pair: Pair, attempt: Attempt) -> Bool {
 }
 
 // The plan and the path are each kept once, as the first caller sees them.
-pub type Session { attempts: List<Attempt>, is_overdue: Bool, path: Path? }
+pub type Session { attempts: List<Attempt>, is_overdue: Bool, pub readonly path: Path? }
   // The path is the best attempt that worked for both, or the relay if they all failed.
   claim is_right(@path, @attempts, @is_overdue)
 

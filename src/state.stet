@@ -55,6 +55,21 @@ pub type State {
   meetings_begun: Int = 0,
   deadlines: Queue<(MonotonicTime, MeetingId)> = Queue(),  // earliest first
 }
+  // Nobody holds the id that the next meeting will get.
+  claim every id: MeetingId {
+    if @meetings.has(id) { Int(id) < @meetings_begun }
+  }
+
+  // A confirmed path stays as it is for as long as its meeting is kept.
+  claim every method except [visit_tables] {
+    every id: MeetingId {
+      if (old @meetings).get(id) is some(before) and @meetings.get(id) is some(after) {
+        after.first == before.first
+          and after.second == before.second
+          and (before.session.path is none or after.session.path == before.session.path)
+      }
+    }
+  }
 
 fn State.visit_tables(edit self, edit visitor: Visitor) {
   @visits.visit(edit visitor)
@@ -76,6 +91,15 @@ pub fn State.ask(
   profile: Profile?,
   now: MonotonicTime,
 ) -> List<Message> fails Refusal {
+  // A new caller is only introduced to the one that's waiting with its two names the other way
+  // round.
+  claim if succeeds and not (old @visits).has(caller) {
+    profile is not none and match (old @waiting).get(Names { own: names.peer, peer: names.own }) {
+      some(peer) => result.size == 2 and result[0].to == peer and result[1].to == caller
+      none => result.size == 1 and result[0].to == caller and result[0].reply is :waiting(_)
+    }
+  }
+
   if @visits.get(caller) is some(visit) {
     if visit.names != names { fail :id_in_use }
     return @poll(caller, now)
@@ -163,10 +187,25 @@ pub fn State.report(
   }
 }
 
+// The other party to the caller's meeting, if their confirmed path is the relay.
+spec fn State.relay_peer(self, caller: Caller) -> Caller? {
+  :introduced(id, side) = (try @visits.get(caller)).place else return none
+  meeting = try @meetings.get(id)
+  if meeting.session.path is not some(:relay) { return none }
+  if side is :first { meeting.second.caller } else { meeting.first.caller }
+}
+
 // Carries a payload to the caller's peer. Unless their path is the relay, it's dropped, and the
 // caller is answered as for a poll.
 pub fn State.send(edit self, caller: Caller, payload: [u8], now: MonotonicTime) -> List<Message>
     fails Refusal {
+  claim if succeeds {
+    result.size == 1 and match (old self).relay_peer(caller) {
+      some(peer) => result[0].to == peer and result[0].reply is :relayed(sent) and sent == payload
+      none => result[0].reply is not :relayed(_)
+    }
+  }
+
   place = @hear_from(caller, now)
   if place is :introduced(id, side) and @meetings.at(id).session.status(side) is :settled(:relay) {
     return [Message { to: @meetings.at(id).party(side.other()).caller, reply: :relayed(payload) }]
@@ -234,6 +273,12 @@ fn Meeting.party(self, side: Side) -> read Party {
 }
 
 fn Meeting.tell(self, side: Side) -> Message {
+  claim result.to == if side is :first { @first.caller } else { @second.caller }
+  claim match @session.status(side) {
+    :trying(pairs) => result.reply is :plan(_, _, sent) and sent == pairs
+    :settled(path) => result.reply == :confirmed(path)
+  }
+
   reply: Reply = match @session.status(side) {
     :trying(pairs) => :plan(@party(side).router, @party(side.other()).router, pairs)
     :settled(path) => :confirmed(path)
