@@ -11,7 +11,7 @@ pub fn Side.other(self) -> Side {
 
 pub type SourcePort = u16 where it > 0
 
-// A caller that heard its peer says from which port, since a router may not use the planned one.
+// A caller that heard its peer answer says from which port, since it may not be the planned one.
 pub type Outcome = failed | heard(SourcePort)
 
 // What one caller says about one attempt. Attempts are numbered from 1.

@@ -1,0 +1,162 @@
+// Puts two callers behind simulated routers, and has them probe, try their plan and report as
+// README.md says. That shows whether the plans get through, which no claim about a plan does.
+import addr { Endpoint }
+import random
+import ./plan { Pair, Profile }
+import ./router { Probe }
+import ./session { Finding, Outcome, Path, Session, Side }
+
+type Ports = fixed | stepping(Int) | random
+
+// Who may send in through a port: anyone, the hosts that it has sent to, or just the ports there.
+type Filter = open | by_host | by_port
+
+data Packet { from: Endpoint, to: Endpoint, number: Int, is_pong: Bool }
+
+type Home {
+  host: u32,
+  ports: Ports,
+  filter: Filter,
+  rng: random.Rng,
+  last_port: Int = 20_000,
+  port_for: Map<Endpoint, u16> = Map(),
+  targets: List<Endpoint> = [],  // where each attempt's pings go
+  has_pong: Set<Int> = Set(),
+}
+
+fn home(host: u32, ports: Ports, filter: Filter = :by_port) -> Home {
+  Home { host, ports, filter, rng: random.new(host) }
+}
+
+// Returns the outside address that a packet for `to` leaves from.
+fn Home.open(edit self, to: Endpoint) -> Endpoint {
+  if not @port_for.has(to) {
+    match @ports {
+      :fixed => {}
+      :stepping(step) => @last_port += step
+      :random => @last_port = 1024 + @rng.below(60_000)
+    }
+
+    @port_for[to] = u16(@last_port)
+  }
+
+  Endpoint { address: :v4(@host), port: @port_for[to] }
+}
+
+fn Home.lets_in(self, from: Endpoint, to: Endpoint) -> Bool {
+  to.address == :v4(@host)
+    and @port_for.any(
+      (remote, port) => port == to.port and match @filter {
+        :open => true
+        :by_host => remote.address == from.address
+        :by_port => remote == from
+      }
+    )
+}
+
+// After the probes, other traffic takes `drift` of the router's ports.
+fn Home.probe(edit self, drift: Int) -> Profile {
+  var probes = List<Probe>()
+  for position in 0..4 {
+    probes.push(Probe {
+      position,
+      outside: @open(Endpoint { address: :v4(9), port: u16(position) }),
+    })
+  }
+
+  for port in 0..drift { _ = @open(Endpoint { address: :v4(8), port: u16(port) }) }
+  Profile { outside: probes[0].outside, local: none, router: router.classify(probes) }
+}
+
+fn Home.ping_all(edit self) -> List<Packet> {
+  var pings = List<Packet>()
+  for index, to in copy @targets {
+    pings.push(Packet { from: @open(to), to, number: index + 1, is_pong: false })
+  }
+
+  pings
+}
+
+// Returns the pong, if the packet was a ping that got in.
+fn Home.receive(edit self, packet: Packet) -> Packet? {
+  Packet { from, to, number, is_pong } = packet
+  if not @lets_in(from, to) { return none }
+  if is_pong {
+    if from == @targets[number - 1] { @has_pong.add(number) }
+    return none
+  }
+
+  if not @has_pong.has(number) { @targets[number - 1] = from }
+  Packet { from: @open(from), to: from, number, is_pong: true }
+}
+
+fn Home.findings(self) -> List<Finding> {
+  List.filled_by(@targets.size, index => {
+    outcome: Outcome = if @has_pong.has(index + 1) { :heard(@targets[index].port) } else { :failed }
+    Finding { number: index + 1, outcome }
+  })
+}
+
+fn targets_of(session: Session, side: Side) -> List<Endpoint> {
+  :trying(pairs) = session.status(side) else panic("there's something to try")
+  pairs.map(pair => pair.peer)
+}
+
+fn deliver(edit from: Home, edit to: Home, pings: [Packet]) {
+  for ping in pings {
+    if to.receive(ping) is some(pong) { _ = from.receive(pong) }
+  }
+}
+
+// Returns whether the callers get a direct path, and checks that one carries packets both ways.
+fn connects(take first: Home, take second: Home, drifts: (Int, Int) = (0, 0)) -> Bool {
+  var ann = first, bob = second
+  var session = Session.new(plan.attempts(ann.probe(drifts.0), bob.probe(drifts.1)))
+  ann.targets = targets_of(session, :first)
+  bob.targets = targets_of(session, :second)
+  for _ in 0..4 {
+    (anns_pings, bobs_pings) = (ann.ping_all(), bob.ping_all())
+    deliver(edit ann, edit bob, anns_pings)
+    deliver(edit bob, edit ann, bobs_pings)
+  }
+
+  session.report(:first, ann.findings())
+  session.report(:second, bob.findings())
+  match session.path else panic("every attempt was reported") {
+    :direct(_, Pair { own, peer }) => {
+      expect bob.lets_in(ann.open(peer), peer) and ann.lets_in(bob.open(own), own)
+      true
+    }
+    :relay => false
+  }
+}
+
+test "two fixed routers always connect" {
+  expect connects(home(1, :fixed, each(Filter.all)), home(2, :fixed, each(Filter.all)))
+}
+
+test "a stepping router reaches a fixed one after up to eight steps of other traffic" {
+  (step, drift) = (each(1, 2, 100), each(0..=9))
+  expect connects(home(1, :stepping(step)), home(2, :fixed), (drift, 0)) == (drift <= 8)
+  expect connects(home(1, :fixed), home(2, :stepping(step)), (0, drift)) == (drift <= 8)
+}
+
+test "two stepping routers connect after up to two steps of other traffic each" {
+  drifts = (each(0..=2), each(0..=2))
+  expect connects(home(1, :stepping(1)), home(2, :stepping(each(1, 4))), drifts)
+}
+
+test "a random router reaches a fixed one, unless that filters by port" {
+  filter = each(Filter.all)
+  expect connects(home(1, :random), home(2, :fixed, filter)) == (filter is not :by_port)
+}
+
+test "strict routers get the relay if one is random" {
+  expect not connects(home(1, :random), home(2, each(Ports.random, :stepping(1))))
+}
+
+test "whatever the routers are, a direct path carries packets both ways" {
+  first = home(1, each(Ports.fixed, :stepping(1), :random), each(Filter.all))
+  second = home(2, each(Ports.fixed, :stepping(1), :random), each(Filter.all))
+  for drift in 0..16 { _ = connects(first, second, (drift / 4, drift % 4)) }
+}
