@@ -1,0 +1,137 @@
+#!/usr/bin/env python3
+"""A small IPv4 caller. It's introduced to a peer, and greets it over the path that they get."""
+import argparse
+import secrets
+import socket
+import sys
+import time
+
+ROUND = 0.2  # seconds between repeats of anything that may be lost
+PING_ROUNDS = 10
+
+
+def parse_address(text):
+    host, port = text.rsplit(":", 1)
+    return socket.gethostbyname(host), int(port)
+
+
+class Caller:
+    def __init__(self, server):
+        self.server = server
+        self.id = secrets.token_hex(16)
+        self.socket = socket.socket(socket.AF_INET, socket.SOCK_DGRAM)
+        self.socket.bind(("", 0))
+
+    def request(self, verb, arguments, position=0):
+        text = f"{verb} {self.id} {arguments}"
+        self.socket.sendto(text.encode(), (self.server[0], self.server[1] + position))
+
+    def receive_round(self):
+        """Yields the sender, verb and arguments of each datagram that arrives within a round."""
+        end = time.monotonic() + ROUND
+        while (left := end - time.monotonic()) > 0:
+            self.socket.settimeout(left)
+            try:
+                datagram, sender = self.socket.recvfrom(2048)
+            except socket.timeout:
+                return
+            match datagram.decode(errors="replace").split():
+                case ["refused" | "gone" | "bad" as verb, self.id, *reason]:
+                    sys.exit(" ".join(["the server said:", verb, *reason]))
+                case [verb, self.id, *arguments]:
+                    yield sender, verb, arguments
+                case ["ping" | "pong" | "hello" as verb, *arguments]:
+                    yield sender, verb, arguments
+
+    def probe(self):
+        stamps = {}
+        for _ in range(5):
+            for position in range(4):
+                self.request("probe", " " * 256, position)
+            for sender, verb, arguments in self.receive_round():
+                if verb == "seen":
+                    stamps[sender] = arguments[1]
+            if len(stamps) == 4:
+                break
+        if self.server not in stamps:
+            sys.exit("the server didn't answer")
+        return " ".join(stamps.values())
+
+    def local_address(self):
+        with socket.socket(socket.AF_INET, socket.SOCK_DGRAM) as route:
+            route.connect(self.server)
+            return f"{route.getsockname()[0]}:{self.socket.getsockname()[1]}"
+
+    def ask(self, name, peer):
+        """Returns where each attempt is to go, by its number."""
+        request = f"{name} {peer} {self.local_address()} {self.probe()}"
+        while True:
+            self.request("ask", request)
+            for _, verb, arguments in self.receive_round():
+                if verb == "relay":
+                    return {}
+                if verb == "plan":
+                    print(f"routers: mine is {arguments[0]}, {peer}'s is {arguments[1]}")
+                    pairs = enumerate(arguments[2:], 1)
+                    return {str(n): parse_address(pair.split(",")[1]) for n, pair in pairs}
+
+    def settle(self, targets, is_blocked):
+        """Tries the attempts. Returns the peer's confirmed address, or none for the relay."""
+        results, rounds = {}, 0
+        while True:
+            if not is_blocked:
+                for number, target in targets.items():
+                    self.socket.sendto(f"ping {number}".encode(), target)
+            for sender, verb, arguments in self.receive_round():
+                match verb, arguments:
+                    case "relay", []:
+                        return None
+                    case "direct", [_, pair]:
+                        return parse_address(pair.split(",")[1])
+                    case "ping", [n] if n in targets and sender[0] == targets[n][0]:
+                        if n not in results:
+                            targets[n] = sender
+                        if not is_blocked:
+                            self.socket.sendto(f"pong {n}".encode(), sender)
+                    case "pong", [n] if sender == targets.get(n):
+                        results[n] = sender[1]
+            rounds += 1
+            if rounds >= PING_ROUNDS:
+                results = {n: results.get(n, "failed") for n in targets}
+            report = " ".join(f"{n}={result}" for n, result in results.items())
+            self.request("report" if report else "poll", report)
+
+    def greet(self, name, path):
+        """Returns the peer's greeting. It sends its own several times, in case some are lost."""
+        greeting = None
+        for rounds in range(50):
+            if path:
+                self.socket.sendto(f"hello from {name}".encode(), path)
+            else:
+                self.request("send", f"hello from {name}")
+            for sender, verb, arguments in self.receive_round():
+                if verb == "data":
+                    greeting = " ".join(arguments)
+                elif verb == "hello" and sender == path:
+                    greeting = " ".join([verb, *arguments])
+            if greeting and rounds >= 4:
+                return greeting
+        sys.exit("the peer didn't answer")
+
+
+def main():
+    parser = argparse.ArgumentParser(description=__doc__)
+    parser.add_argument("server", type=parse_address, help="HOST:PORT")
+    parser.add_argument("name")
+    parser.add_argument("peer")
+    parser.add_argument("--blocked", action="store_true", help="act as if no attempt got through")
+    options = parser.parse_args()
+
+    caller = Caller(options.server)
+    path = caller.settle(caller.ask(options.name, options.peer), options.blocked)
+    print(f"path: direct to {path[0]}:{path[1]}" if path else "path: relay")
+    print(caller.greet(options.name, path))
+
+
+if __name__ == "__main__":
+    main()

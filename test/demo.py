@@ -1,0 +1,44 @@
+#!/usr/bin/env python3
+"""Runs the built server with two pairs of demo callers, of which one can't connect directly."""
+import os
+import pathlib
+import re
+import subprocess
+import sys
+
+PORT = os.environ["PORT"]
+COMMAND = [os.environ["PROGRAM"], "--host", "127.0.0.1", "--port", PORT]
+CALLER = pathlib.Path(__file__).resolve().parent.parent / "demo" / "caller.py"
+
+
+def start_caller(*arguments):
+    command = [sys.executable, CALLER, f"127.0.0.1:{PORT}", *arguments]
+    return subprocess.Popen(command, stdout=subprocess.PIPE, text=True)
+
+
+def expect_output(caller, peer, path):
+    output, _ = caller.communicate(timeout=30)
+    expected = f"routers: mine is fixed, {peer}'s is fixed\npath: {path}\nhello from {peer}\n"
+    assert caller.returncode == 0 and re.fullmatch(expected, output), output
+
+
+server = subprocess.Popen(COMMAND, stdout=subprocess.PIPE, text=True)
+callers = []
+try:
+    assert server.stdout.readline() == "ready\n"
+    callers += [start_caller("ann", "bob"), start_caller("bob", "ann")]
+    callers += [start_caller("cy", "di"), start_caller("di", "cy", "--blocked")]
+    ann, bob, cy, di = callers
+    expect_output(ann, "bob", r"direct to 127\.0\.0\.1:\d+")
+    expect_output(bob, "ann", r"direct to 127\.0\.0\.1:\d+")
+    expect_output(cy, "di", "relay")
+    expect_output(di, "cy", "relay")
+
+    second_server = subprocess.run(COMMAND, capture_output=True, text=True, timeout=10)
+    assert second_server.returncode == 1 and PORT in second_server.stderr, second_server
+
+    server.terminate()
+    assert server.wait(timeout=10) == 0
+finally:
+    for process in [server, *callers]:
+        process.kill()
