@@ -1,0 +1,127 @@
+#!/usr/bin/env python3
+"""Fills the built server with callers, and relays the largest packets through it while it's full.
+
+The callers come from many loopback addresses, which only Linux has without setting them up.
+"""
+import os
+import random
+import socket
+import subprocess
+import sys
+import time
+
+PORT = int(os.environ["PORT"])
+NETWORKS, CALLERS_PER_NETWORK = 100, 1000
+BATCH = 50  # requests in flight, which is few enough that no socket's buffer overflows
+
+
+def open_socket(network):
+    client = socket.socket(socket.AF_INET, socket.SOCK_DGRAM)
+    client.bind((f"127.0.1.{network + 1}", 0))
+    client.settimeout(10)
+    return client
+
+
+def exchange(sender, requests, receiver=None):
+    for request in requests:
+        sender.sendto(request, ("127.0.0.1", PORT))
+    return [(receiver or sender).recv(2048) for _ in requests]
+
+
+def id_of(number):
+    return b"%032x" % number
+
+
+def ask(client, numbers):
+    """Caller 2n asks for caller 2n + 1, and the other way round, by the longest names."""
+    seen = exchange(client, [(b"probe " + id_of(n)).ljust(256) for n in numbers])
+    stamps = {words[1]: words[3] for words in map(bytes.split, seen)}
+    return exchange(client, [
+        b"ask %s %064d %064d - %s" % (id_of(n), n, n ^ 1, stamps[id_of(n)]) for n in numbers
+    ])
+
+
+def receive_all(client):
+    client.setblocking(False)
+    try:
+        while True:
+            client.recv(2048)
+    except BlockingIOError:
+        client.settimeout(10)
+
+
+def fill(clients):
+    for pair in range(NETWORKS // 2):
+        left, right = clients[2 * pair], clients[2 * pair + 1]
+        first = 2 * pair * CALLERS_PER_NETWORK
+        for start in range(first, first + 2 * CALLERS_PER_NETWORK, 2 * BATCH):
+            evens = range(start, start + 2 * BATCH, 2)
+            assert all(reply.startswith(b"waiting ") for reply in ask(left, evens))
+            assert all(reply.startswith(b"plan ") for reply in ask(right, [n + 1 for n in evens]))
+            assert all(left.recv(2048).startswith(b"plan ") for _ in evens)
+        if pair == 0:
+            assert ask(left, [10**9])[0].endswith(b" full"), "one network has a quota"
+
+
+def send_junk(client):
+    rng = random.Random(1)
+    for _ in range(200):
+        for _ in range(BATCH):
+            verb = rng.choice([b"probe", b"ask", b"poll", b"report", b"send", b"\xff"])
+            junk = bytes(rng.choices(b"  1=,-:[a\xff", k=rng.choice([0, 5, 40, 1400, 2000])))
+            client.sendto(b"%s %s %s" % (verb, id_of(7), junk), ("127.0.0.1", PORT))
+
+        # The server has read the batch by the time that it answers this.
+        client.sendto(b"poll " + id_of(8), ("127.0.0.1", PORT))
+        while client.recv(2048) != b"gone " + id_of(8):
+            pass
+
+
+def relay(left, right, number):
+    expected = b"relay " + id_of(number)
+    left.sendto(b"report %s 1=failed" % id_of(number), ("127.0.0.1", PORT))
+    while left.recv(2048) != expected:
+        pass
+    time.sleep(0.2)
+    receive_all(left)
+    receive_all(right)
+
+    # Other callers on these sockets may reach their deadline meanwhile, so only data is compared.
+    payloads = [os.urandom(1400) for _ in range(20)]
+    for _ in range(1000):
+        for payload in payloads:
+            left.sendto(b"send %s %s" % (id_of(number), payload), ("127.0.0.1", PORT))
+        for payload in payloads:
+            while (reply := right.recv(2048)).startswith(b"relay "):
+                pass
+            assert reply == b"data %s %s" % (id_of(number + 1), payload)
+
+
+def timed(label, work, *arguments):
+    start = time.monotonic()
+    work(*arguments)
+    print(f"{label}: {time.monotonic() - start:.1f}s")
+
+
+if sys.platform != "linux":
+    with open(os.environ["SKIP_FILE"], "w") as file:
+        file.write("it needs Linux's loopback addresses")
+    sys.exit(0)
+
+command = [os.environ["PROGRAM"], "--host", "127.0.0.1", "--port", str(PORT)]
+server = subprocess.Popen(command, stdout=subprocess.PIPE, stderr=subprocess.PIPE, text=True)
+try:
+    assert server.stdout.readline() == "ready\n"
+    clients = [open_socket(network) for network in range(NETWORKS + 1)]
+    timed("100,000 callers", fill, clients)
+    assert ask(clients[-1], [10**9])[0].endswith(b" full"), "the server has a quota"
+    timed("20,000 packets", relay, clients[-3], clients[-2], NETWORKS * CALLERS_PER_NETWORK - 2)
+    send_junk(clients[-1])
+    server.terminate()
+    assert server.wait(timeout=10) == 0
+
+    # The runtime mentions the first oversized datagram. Any other line would be a panic's.
+    log = server.stderr.read().splitlines()
+    assert len(log) == 1 and "over the 1438 bytes" in log[0], log
+finally:
+    server.kill()
