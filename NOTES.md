@@ -17,3 +17,23 @@
 5. My packets are relayed only after the direct attempts have failed, and only to my peer.
 6. Nobody learns my address from the server unless I asked for their name and they asked for mine.
 7. Nobody can use the server to flood me by forging my address.
+
+## Other rules that a user would notice
+- A step is 1 to 256 ports, and other traffic may take up to eight steps during the probes. A router
+  that counts down, wraps past port 65535 or changes its outside address looks random.
+- The server takes the order of the probes from its own ports, and not from when they arrive. A
+  stepping router that's probed in another order, or with a port left out, may look random.
+- A plan allows for eight steps of other traffic after the probes if one router steps, and two each
+  if both do. A caller's probes aren't renewed while it waits, so a long wait makes a miss likelier.
+- No port above 65535 is predicted, so such a plan is shorter.
+- A local address is used only if it's private, and differs from the peer's.
+- An IPv4 caller and an IPv6 caller have nothing to try, so they get the relay at once.
+- Until there's a path, a caller's success on an attempt outweighs its own report of failure,
+  whichever comes first. Of two successes, the first one's port stands.
+- A report that names an attempt outside the plan is refused whole.
+- The first caller to wait with a pair of names keeps them until it's introduced or forgotten. After
+  an introduction they're free at once. Names are compared exactly, and a caller can't ask for
+  itself.
+- A caller whose outside address changes is `gone`, and has to begin again with a new id.
+- A refused request doesn't count as keeping in touch, and nor does a probe or receiving data.
+- A caller isn't told when it's forgotten, until its next request gets `gone`.
