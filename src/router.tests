@@ -1,4 +1,3 @@
-import arrays
 import random
 
 const lost = 0
@@ -8,7 +7,7 @@ fn probe(position: Position, port: u16, host: u32 = 1) -> Probe {
 }
 
 // Takes the outside port that each of the server's ports saw.
-fn classify_ports(ports: [u16; 4]) -> Router {
+fn classify_ports(ports: [u16]) -> Router {
   var probes = List<Probe>()
   for position, port in ports {
     if port != lost { probes.push(probe(position, port)) }
@@ -70,7 +69,7 @@ test "every step is recognized, in any order and with any one probe lost" (step:
 test "random ports aren't mistaken for steps" {
   var rng = random.new(1)
   for _ in 0..1000 {
-    ports = arrays.map([0; 4], _ => u16(1024 + rng.below(64_512)))
+    ports = List.filled_by(port_count, _ => u16(1024 + rng.below(64_512)))
     expect classify_ports(ports) == :random
   }
 }
