@@ -28,6 +28,48 @@ spec fn may_offer(caller: Profile, other: Profile, endpoint: Endpoint) -> Bool {
     or (caller.router is :stepping(_, _) and endpoint.address == caller.outside.address)
 }
 
+// Whether two callers are behind one router, and have local addresses that could reach each other.
+spec fn are_neighbors(own: Profile, peer: Profile) -> Bool {
+  own.outside.address == peer.outside.address
+    and own.local is some(a)
+    and peer.local is some(b)
+    and a != b
+    and (a.address is :v4(_)) == (b.address is :v4(_))
+    and a.address.scope() is :private
+    and b.address.scope() is :private
+}
+
+// For each prediction in turn, how many steps each router has taken since its last probe.
+spec fn steps_to_try(own: Router, peer: Router) -> [(Int, Int)] {
+  match (own is :stepping(_, _), peer is :stepping(_, _)) {
+    (true, true) => [(1, 1), (2, 3), (3, 5), (5, 4), (6, 6), (7, 8), (9, 7), (10, 9), (11, 11)]
+    (true, false) => [(1, 0), (2, 0), (3, 0), (4, 0), (5, 0), (6, 0), (7, 0), (8, 0), (9, 0)]
+    (false, true) => [(0, 1), (0, 2), (0, 3), (0, 4), (0, 5), (0, 6), (0, 7), (0, 8), (0, 9)]
+    (false, false) => []
+  }
+}
+
+spec fn port_after(caller: Profile, steps: Int) -> Int {
+  if caller.router is :stepping(step, last) { last + steps * step } else { caller.outside.port }
+}
+
+spec fn is_after(pair: Pair, own: Profile, peer: Profile, steps: (Int, Int)) -> Bool {
+  pair.own.address == own.outside.address
+    and pair.own.port == port_after(own, steps.0)
+    and pair.peer.address == peer.outside.address
+    and pair.peer.port == port_after(peer, steps.1)
+}
+
+// Whether `pairs` are the predictions in their order, as far as both routers have ports.
+spec fn are_predictions(pairs: [Pair], own: Profile, peer: Profile) -> Bool {
+  steps = steps_to_try(own.router, peer.router)
+  pairs.size <= steps.size
+    and (every i in 0..pairs.size { is_after(pairs[i], own, peer, steps[i]) })
+    and if steps.get(pairs.size) is some(next) {
+      port_after(own, next.0) > 65_535 or port_after(peer, next.1) > 65_535
+    }
+}
+
 // Returns the attempts as `own` sees them, best first.
 pub fn attempts(own: Profile, peer: Profile) -> List<Pair> {
   claim result.size <= max_attempts
@@ -38,15 +80,67 @@ pub fn attempts(own: Profile, peer: Profile) -> List<Pair> {
   // There's always something to try, unless one caller has IPv4 and the other has IPv6.
   claim result.is_empty() == (is_v4(own.outside.address) != is_v4(peer.outside.address))
 
+  // The local addresses come first, then the predictions, and then the addresses that were seen,
+  // unless they've come up already.
+  claim if not result.is_empty() {
+    local = if are_neighbors(own, peer) and own.local is some(a) and peer.local is some(b) {
+      [Pair { own: a, peer: b }]
+    } else {
+      []
+    }
+
+    earlier = local + predictions(own, peer)
+    seen = Pair { own: own.outside, peer: peer.outside }
+    result == if earlier.has(seen) { earlier } else { earlier + [seen] }
+  }
+
   if is_v4(own.outside.address) != is_v4(peer.outside.address) { return [] }
   var pairs = List<Pair>()
   if local_pair(own, peer) is some(pair) { pairs.push(pair) }
-
-  // Each prediction counts on those before it having been tried, so none can be skipped.
-  for index in 0..max_predictions { pairs.push(predicted_pair(own, peer, index) else break) }
-
+  pairs.append(predictions(own, peer))
   pairs.push_unique(Pair { own: own.outside, peer: peer.outside })
   pairs
+}
+
+// Each prediction counts on those before it having been tried, so none can be skipped.
+fn predictions(own: Profile, peer: Profile) -> List<Pair> {
+  claim are_predictions(result, own, peer)
+
+  var pairs = List<Pair>()
+  for index in 0..max_predictions { pairs.push(predicted_pair(own, peer, index) else break) }
+  pairs
+}
+
+// The next two say that the predictions can get through, whatever their ports and order are. Other
+// traffic has taken `drift` steps since the probes.
+
+// A router that steps opens one port towards a peer that doesn't, and the plan has that port.
+pub proof fn one_stepping_router_is_found(stepping: Profile, other: Profile, drift: Int) {
+  require stepping.router is :stepping(_, _) and other.router is not :stepping(_, _)
+  require (stepping.outside.address is :v4(_)) == (other.outside.address is :v4(_))
+  require 0 <= drift <= 8 and port_after(stepping, drift + 1) <= 65_535
+
+  claim any pair in attempts(stepping, other) { is_after(pair, stepping, other, (drift + 1, 0)) }
+  claim any pair in attempts(other, stepping) { is_after(pair, other, stepping, (0, drift + 1)) }
+}
+
+// Two routers that step each open a port for every prediction, since no destination comes twice.
+// One prediction has the very ports that they open for it.
+pub proof fn two_stepping_routers_meet(own: Profile, peer: Profile, drifts: (Int, Int)) {
+  require own.router is :stepping(_, _) and peer.router is :stepping(_, _)
+  require 0 <= drifts.0 <= 2 and 0 <= drifts.1 <= 2
+  require port_after(own, 11) <= 65_535 and port_after(peer, 11) <= 65_535
+
+  spec pairs = predictions(own, peer)
+  claim every i in 0..pairs.size {
+    every j in 0..i {
+      pairs[i].own != pairs[j].own and pairs[i].peer != pairs[j].peer
+    }
+  }
+
+  claim any i in 0..pairs.size {
+    is_after(pairs[i], own, peer, (drifts.0 + i + 1, drifts.1 + i + 1))
+  }
 }
 
 fn is_v4(address: Addr) -> Bool { address is :v4(_) }
