@@ -77,15 +77,17 @@ pub type Session { attempts: List<Attempt>, is_overdue: Bool, pub readonly path:
 
   // A confirmed path never changes, and nor does the plan.
   claim every method { old @path is none or @path == old @path }
-  claim every method { @pairs() == (old self).pairs() }
+  claim every method { @planned() == (old self).planned() }
 
 pub fn Session.new(pairs: [Pair]) -> Session {
-  claim result.pairs() == pairs and not result.is_overdue
+  claim result.planned() == pairs and not result.is_overdue
   claim every attempt in result.attempts { attempt.first is none and attempt.second is none }
 
   attempts = pairs.map(pair => Attempt { pair })
   Session { path: choose_path(attempts, false), attempts, is_overdue: false }
 }
+
+pub spec fn Session.planned(self) -> [Pair] { @attempts.map(attempt => attempt.pair) }
 
 fn Session.pairs(self) -> List<Pair> { @attempts.map(attempt => attempt.pair) }
 
@@ -94,7 +96,7 @@ pub fn Session.is_settled(self) -> Bool { @path is not none }
 pub fn Session.status(self, side: Side) -> Status {
   claim (result is :settled(_)) == (@path is not none)
   claim if side is :first and result is :settled(path) { @path == path }
-  claim if side is :first and result is :trying(pairs) { pairs == @pairs() }
+  claim if side is :first and result is :trying(pairs) { pairs == @planned() }
 
   match (@path, side) {
     (none, :first) => :trying(@pairs())

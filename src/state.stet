@@ -1,9 +1,11 @@
 // Who is waiting for whom, and who has been introduced. Each rule returns the messages to send.
 
+part state_terms
+
 import addr { Endpoint }
 import net
 import shared_state { KeyQueue, Queue, SharedState, Table, Visitor }
-import ./plan { Profile }
+import ./plan { Pair, Profile }
 import ./router { Router }
 import ./session { Finding, Session, Side }
 import ./wire { Id, Names, Refusal, Reply }
@@ -60,16 +62,40 @@ pub type State {
     if @meetings.has(id) { Int(id) < @meetings_begun }
   }
 
-  // A confirmed path stays as it is for as long as its meeting is kept.
-  claim every method except [visit_tables] {
-    every id: MeetingId {
-      if (old @meetings).get(id) is some(before) and @meetings.get(id) is some(after) {
-        after.first == before.first
-          and after.second == before.second
-          and (before.session.path is none or after.session.path == before.session.path)
+  // Each caller is where its visit says: listed as waiting with its own names and address, or on
+  // its own side of a meeting.
+  claim every caller: Caller {
+    if @visits.get(caller) is some(visit) {
+      match visit.place {
+        :waiting(profile) =>
+          @waiting.get(visit.names) == caller and caller.address.endpoint() == profile.outside
+        :introduced(id, side) =>
+          @meetings.get(id) is some(meeting) and party_on(meeting, side).caller == caller
       }
     }
   }
+
+  // Whoever is listed as waiting asked with those names, and hasn't been introduced or forgotten.
+  claim every names: Names {
+    if @waiting.get(names) is some(caller) {
+      @visits.get(caller) is some(visit) and visit.names == names and visit.place is :waiting(_)
+    }
+  }
+
+  // A meeting's two callers are both still in it, and each asked for the other's name.
+  claim every id: MeetingId {
+    if @meetings.get(id) is some(meeting) {
+      @visits.get(meeting.first.caller) is some(first)
+        and @visits.get(meeting.second.caller) is some(second)
+        and first.place == :introduced(id, :first)
+        and second.place == :introduced(id, :second)
+        and ask_for_each_other(first.names, second.names)
+    }
+  }
+
+  // A caller keeps its place, and a meeting its callers, its plan and its confirmed path.
+  claim every method { keeps_places(old self, self) }
+  claim every method { keeps_meetings(old self, self) }
 
 fn State.visit_tables(edit self, edit visitor: Visitor) {
   @visits.visit(edit visitor)
@@ -91,6 +117,8 @@ pub fn State.ask(
   profile: Profile?,
   now: MonotonicTime,
 ) -> List<Message> fails Refusal {
+  proved require if profile is some(own) { caller.address.endpoint() == own.outside }
+
   // A new caller is only introduced to the one that's waiting with its two names the other way
   // round.
   claim if succeeds and not (old @visits).has(caller) {
@@ -113,7 +141,8 @@ pub fn State.ask(
   }
 
   @waiting.put(names, caller)
-  @admit(caller, Visit { names, place: :waiting(verified), last_heard: now })
+  @visits.put(caller, Visit { names, place: :waiting(verified), last_heard: now })
+  @start_tracking(caller)
   [@status(caller, :waiting(verified))]
 }
 
@@ -125,25 +154,25 @@ fn State.introduce(
   profile: Profile,
   now: MonotonicTime,
 ) -> List<Message> {
-  id = MeetingId(@meetings_begun)
-  @meetings_begun += 1
+  proved require @waiting.get(Names { own: names.peer, peer: names.own }) == first
+  proved require not @visits.has(second)
+
+  claim succeeds and result.size == 2 and result[0].to == first and result[1].to == second
 
   // The first caller's time starts again, so that the meeting lasts past its deadline.
   :waiting(first_profile) =
     @hear_from(first, now) else panic("the waiting list has only waiting callers")
+  id = MeetingId(@meetings_begun)
+  @meetings_begun += 1
   edit first_visit = @visits.at_to_edit(first)
   first_visit.place = :introduced(id, :first)
   @waiting.remove(first_visit.names)
-  @admit(second, Visit { names, place: :introduced(id, :second), last_heard: now })
+  @visits.put(second, Visit { names, place: :introduced(id, :second), last_heard: now })
 
-  meeting = Meeting {
-    first: Party { caller: first, router: first_profile.router },
-    second: Party { caller: second, router: profile.router },
-    session: Session.new(plan.attempts(first_profile, profile)),
-  }
-
+  meeting = Meeting.new(first, first_profile, second, profile)
   @meetings.put(id, meeting)
   @deadlines.push_back((now + time_for_attempts, id))
+  @start_tracking(second)
   meeting.tell_both()
 }
 
@@ -161,6 +190,17 @@ fn State.status(self, caller: Caller, place: Place) -> Message {
 
 // Puts off forgetting the caller, and returns its place.
 fn State.hear_from(edit self, caller: Caller, now: MonotonicTime) -> Place fails Refusal {
+  claim match (old @visits).get(caller) {
+    some(visit) => succeeds
+      and result == visit.place
+      and @visits.get(caller) == Visit { ..visit, last_heard: now }
+    none => fails :gone and not @visits.has(caller)
+  }
+
+  claim every other: Caller {
+    other == caller or identical(@visits.get(other), (old @visits).get(other))
+  }
+
   edit visit = @visits.get_to_edit(caller) else fail :gone
   visit.last_heard = now
   @by_last_heard.remove(caller)
@@ -230,16 +270,19 @@ pub fn State.run_next_timer(edit self, now: MonotonicTime) -> List<Message>? {
 
 // A meeting ends with either of its callers, so nothing is relayed to an address that has left.
 fn State.end_visit(edit self, caller: Caller) {
-  visit = @visits.at(caller)
+  visit = copy @visits.at(caller)
+  @visits.remove(caller)
   match visit.place {
     :waiting(_) => @waiting.remove(visit.names)
     :introduced(id, side) => {
-      @forget(@meetings.at(id).party(side.other()).caller)
+      peer = @meetings.at(id).party(side.other()).caller
+      @visits.remove(peer)
       @meetings.remove(id)
+      @stop_tracking(peer)
     }
   }
 
-  @forget(caller)
+  @stop_tracking(caller)
 }
 
 fn State.has_room_for(self, caller: Caller) -> Bool {
@@ -247,19 +290,34 @@ fn State.has_room_for(self, caller: Caller) -> Bool {
   @visits.size() < @limits.callers and neighbors < @limits.callers_per_network
 }
 
-fn State.admit(edit self, caller: Caller, take visit: Visit) {
+// Counts the caller towards its network's quota, and begins to time its silence.
+fn State.start_tracking(edit self, caller: Caller) {
   @callers_by_network.get_or_insert(caller.network(), 0) += 1
-  @visits.put(caller, visit)
   @by_last_heard.push_back(caller)
 }
 
-fn State.forget(edit self, caller: Caller) {
-  @visits.remove(caller)
+fn State.stop_tracking(edit self, caller: Caller) {
   @by_last_heard.remove(caller)
   network = caller.network()
   edit count = @callers_by_network.at_to_edit(network)
   count -= 1
   if count == 0 { @callers_by_network.remove(network) }
+}
+
+fn Meeting.new(
+  first: Caller,
+  first_profile: Profile,
+  second: Caller,
+  second_profile: Profile,
+) -> Meeting {
+  claim result.first == Party { caller: first, router: first_profile.router }
+  claim result.second == Party { caller: second, router: second_profile.router }
+
+  Meeting {
+    first: Party { caller: first, router: first_profile.router },
+    second: Party { caller: second, router: second_profile.router },
+    session: Session.new(plan.attempts(first_profile, second_profile)),
+  }
 }
 
 fn Meeting.pass_deadline(edit self) -> List<Message> {

@@ -1,0 +1,104 @@
+// The terms that the state's claims are written in, and what follows from those claims. None of
+// this runs, and it's kept apart from the code's own helpers so that one slip can't change both.
+
+part of state
+
+spec fn ask_for_each_other(a: Names, b: Names) -> Bool { a.own == b.peer and a.peer == b.own }
+
+spec fn party_on(meeting: Meeting, side: Side) -> Party {
+  if side is :first { meeting.first } else { meeting.second }
+}
+
+spec fn party_opposite(meeting: Meeting, side: Side) -> Party {
+  if side is :first { meeting.second } else { meeting.first }
+}
+
+// The caller's meeting and its side of it, if it has been introduced.
+spec fn State.seat_of(self, caller: Caller) -> (Meeting, Side)? {
+  :introduced(id, side) = (try @visits.get(caller)).place else return none
+  (try @meetings.get(id), side)
+}
+
+spec fn State.peer_of(self, caller: Caller) -> Caller? {
+  (meeting, side) = try @seat_of(caller)
+  party_opposite(meeting, side).caller
+}
+
+// What the caller is to be told, or none if it isn't known.
+spec fn State.status_of(self, caller: Caller) -> Reply? {
+  if (try @visits.get(caller)).place is :waiting(profile) { return :waiting(profile.router) }
+  (meeting, side) = try @seat_of(caller)
+  status_in(meeting, side)
+}
+
+spec fn status_in(meeting: Meeting, side: Side) -> Reply {
+  opaque
+
+  claim result is :plan(_, _, _) | :confirmed(_)
+  claim (result is :confirmed(_)) == (meeting.session.path is not none)
+
+  match meeting.session.status(side) {
+    :trying(pairs) =>
+      :plan(party_on(meeting, side).router, party_opposite(meeting, side).router, pairs)
+    :settled(path) => :confirmed(path)
+  }
+}
+
+// Each caller that's still known has the same names. It's waiting with the same profile, or has
+// just been introduced, or is in the same meeting on the same side.
+spec fn keeps_places(earlier: State, later: State) -> Bool {
+  every caller: Caller {
+    if earlier.visits.get(caller) is some(before) and later.visits.get(caller) is some(after) {
+      after.names == before.names
+        and (after.place == before.place
+          or (before.place is :waiting(_) and after.place is :introduced(_, _)))
+    }
+  }
+}
+
+// Each meeting that's still kept has the same callers and plan, and any path that it had.
+spec fn keeps_meetings(earlier: State, later: State) -> Bool {
+  every id: MeetingId {
+    if earlier.meetings.get(id) is some(before) and later.meetings.get(id) is some(after) {
+      after.first == before.first
+        and after.second == before.second
+        and after.session.planned() == before.session.planned()
+        and (before.session.path is none or after.session.path == before.session.path)
+    }
+  }
+}
+
+// Every method of the state meets these conditions. So none changes a caller's peer, nor the plan
+// or the path that it has been told, except that a plan gives way to a path.
+pub proof fn nothing_told_is_revised(earlier: State, later: State, caller: Caller) {
+  require keeps_places(earlier, later) and keeps_meetings(earlier, later)
+  require earlier.peer_of(caller) is not none and later.visits.has(caller)
+
+  claim later.peer_of(caller) == earlier.peer_of(caller)
+  claim later.status_of(caller) == earlier.status_of(caller)
+    or (earlier.status_of(caller) is some(:plan(_, _, _))
+      and later.status_of(caller) is some(:confirmed(_)))
+}
+
+spec fn are_mirrored(a: Pair, b: Pair) -> Bool { a.own == b.peer and a.peer == b.own }
+
+// In any state, a caller and its peer asked for each other, and have the same attempts in the same
+// order, or the same path, with the ends swapped.
+pub proof fn peers_agree(state: State, caller: Caller, peer: Caller) {
+  require state.peer_of(caller) == peer
+
+  claim peer != caller and state.peer_of(peer) == caller
+  claim state.visits.get(caller) is some(a)
+    and state.visits.get(peer) is some(b)
+    and ask_for_each_other(a.names, b.names)
+  claim match (state.status_of(caller), state.status_of(peer)) {
+    (some(:plan(a_own, a_peer, a)), some(:plan(b_own, b_peer, b))) => a_own == b_peer
+      and a_peer == b_own
+      and a.size == b.size
+      and every i in 0..a.size { are_mirrored(a[i], b[i]) }
+    (some(:confirmed(:direct(m, a))), some(:confirmed(:direct(n, b)))) =>
+      m == n and are_mirrored(a, b)
+    (some(:confirmed(:relay)), some(:confirmed(:relay))) => true
+    else => false
+  }
+}
