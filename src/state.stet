@@ -178,10 +178,22 @@ fn State.introduce(
 
 // Repeats whatever the caller last needed to hear, in case that was lost.
 pub fn State.poll(edit self, caller: Caller, now: MonotonicTime) -> List<Message> fails Refusal {
+  claim if (old @visits).has(caller) {
+    succeeds and @tells_only(caller, result)
+  } else {
+    fails :gone
+  }
+
+  claim only_hears_from(old self, self, caller, now)
+
   [@status(caller, @hear_from(caller, now))]
 }
 
 fn State.status(self, caller: Caller, place: Place) -> Message {
+  proved require @visits.get(caller)?.place == place
+
+  claim result.to == caller and @status_of(caller) == result.reply
+
   match place {
     :waiting(profile) => Message { to: caller, reply: :waiting(profile.router) }
     :introduced(id, side) => @meetings.at(id).tell(side)
@@ -190,16 +202,13 @@ fn State.status(self, caller: Caller, place: Place) -> Message {
 
 // Puts off forgetting the caller, and returns its place.
 fn State.hear_from(edit self, caller: Caller, now: MonotonicTime) -> Place fails Refusal {
-  claim match (old @visits).get(caller) {
-    some(visit) => succeeds
-      and result == visit.place
-      and @visits.get(caller) == Visit { ..visit, last_heard: now }
-    none => fails :gone and not @visits.has(caller)
+  claim if (old @visits).has(caller) {
+    succeeds and @visits.get(caller)?.place == result
+  } else {
+    fails :gone
   }
 
-  claim every other: Caller {
-    other == caller or identical(@visits.get(other), (old @visits).get(other))
-  }
+  claim only_hears_from(old self, self, caller, now)
 
   edit visit = @visits.get_to_edit(caller) else fail :gone
   visit.last_heard = now
@@ -216,6 +225,27 @@ pub fn State.report(
   findings: [Finding],
   now: MonotonicTime,
 ) -> List<Message> fails Refusal {
+  // The findings go to the caller's own side of its own meeting.
+  claim match (old self).seat_of(caller) {
+    some((meeting, side)) => match after_report(meeting.session, side, findings) {
+      some(session) => succeeds and @seat_of(caller) == (Meeting { ..meeting, session }, side)
+      none => fails :bad
+    }
+    none => if (old @visits).has(caller) { fails :bad } else { fails :gone }
+  }
+
+  claim if succeeds {
+    if (old self).has_path(caller) == @has_path(caller) {
+      @tells_only(caller, result)
+    } else {
+      @tells_both(caller, result)
+    }
+  }
+
+  claim every other: Caller {
+    other == caller or (old self).peer_of(caller) == other or is_same_for(old self, self, other)
+  }
+
   :introduced(id, side) = @hear_from(caller, now) else fail :bad
   edit meeting = @meetings.at_to_edit(id)
   was_settled = meeting.session.is_settled()
@@ -227,24 +257,24 @@ pub fn State.report(
   }
 }
 
-// The other party to the caller's meeting, if their confirmed path is the relay.
-spec fn State.relay_peer(self, caller: Caller) -> Caller? {
-  :introduced(id, side) = (try @visits.get(caller)).place else return none
-  meeting = try @meetings.get(id)
-  if meeting.session.path is not some(:relay) { return none }
-  if side is :first { meeting.second.caller } else { meeting.first.caller }
-}
-
 // Carries a payload to the caller's peer. Unless their path is the relay, it's dropped, and the
 // caller is answered as for a poll.
 pub fn State.send(edit self, caller: Caller, payload: [u8], now: MonotonicTime) -> List<Message>
     fails Refusal {
-  claim if succeeds {
-    result.size == 1 and match (old self).relay_peer(caller) {
-      some(peer) => result[0].to == peer and result[0].reply is :relayed(sent) and sent == payload
-      none => result[0].reply is not :relayed(_)
+  claim match (old self).relay_peer(caller) {
+    some(peer) => succeeds
+      and result.size == 1
+      and result[0].to == peer
+      and result[0].reply is :relayed(sent)
+      and sent == payload
+    none => if (old @visits).has(caller) {
+      succeeds and @tells_only(caller, result)
+    } else {
+      fails :gone
     }
   }
+
+  claim only_hears_from(old self, self, caller, now)
 
   place = @hear_from(caller, now)
   if place is :introduced(id, side) and @meetings.at(id).session.status(side) is :settled(:relay) {
@@ -332,10 +362,7 @@ fn Meeting.party(self, side: Side) -> read Party {
 
 fn Meeting.tell(self, side: Side) -> Message {
   claim result.to == if side is :first { @first.caller } else { @second.caller }
-  claim match @session.status(side) {
-    :trying(pairs) => result.reply is :plan(_, _, sent) and sent == pairs
-    :settled(path) => result.reply == :confirmed(path)
-  }
+  claim result.reply == status_in(self, side)
 
   reply: Reply = match @session.status(side) {
     :trying(pairs) => :plan(@party(side).router, @party(side.other()).router, pairs)

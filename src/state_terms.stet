@@ -24,6 +24,16 @@ spec fn State.peer_of(self, caller: Caller) -> Caller? {
   party_opposite(meeting, side).caller
 }
 
+spec fn State.has_path(self, caller: Caller) -> Bool {
+  @seat_of(caller) is some((meeting, _)) and meeting.session.path is not none
+}
+
+// The caller's peer, if their confirmed path is the relay.
+spec fn State.relay_peer(self, caller: Caller) -> Caller? {
+  (meeting, side) = try @seat_of(caller)
+  if meeting.session.path is some(:relay) { party_opposite(meeting, side).caller } else { none }
+}
+
 // What the caller is to be told, or none if it isn't known.
 spec fn State.status_of(self, caller: Caller) -> Reply? {
   if (try @visits.get(caller)).place is :waiting(profile) { return :waiting(profile.router) }
@@ -42,6 +52,47 @@ spec fn status_in(meeting: Meeting, side: Side) -> Reply {
       :plan(party_on(meeting, side).router, party_opposite(meeting, side).router, pairs)
     :settled(path) => :confirmed(path)
   }
+}
+
+// Whether the messages give the caller its status, and nothing else to anyone.
+spec fn State.tells_only(self, caller: Caller, messages: [Message]) -> Bool {
+  messages.size == 1 and messages[0].to == caller and @status_of(caller) == messages[0].reply
+}
+
+// Whether the messages give the caller and its peer each its own status, and nothing else.
+spec fn State.tells_both(self, caller: Caller, messages: [Message]) -> Bool {
+  @seat_of(caller) is some((meeting, _))
+    and messages.size == 2
+    and messages[0].to == meeting.first.caller
+    and messages[1].to == meeting.second.caller
+    and @status_of(messages[0].to) == messages[0].reply
+    and @status_of(messages[1].to) == messages[1].reply
+}
+
+// Whether two states have the same record of the caller, and of its meeting.
+spec fn is_same_for(a: State, b: State, caller: Caller) -> Bool {
+  identical(a.visits.get(caller), b.visits.get(caller))
+    and identical(a.seat_of(caller), b.seat_of(caller))
+}
+
+// Whether the only change to any caller or meeting is that this caller was last heard `now`.
+spec fn only_hears_from(earlier: State, later: State, caller: Caller, now: MonotonicTime) -> Bool {
+  identical(later.meetings, earlier.meetings)
+    and identical(later.waiting, earlier.waiting)
+    and (every other: Caller {
+      other == caller or identical(later.visits.get(other), earlier.visits.get(other))
+    })
+    and match earlier.visits.get(caller) {
+      some(visit) => later.visits.get(caller) == Visit { ..visit, last_heard: now }
+      none => not later.visits.has(caller)
+    }
+}
+
+// Returns none if the session refuses the report.
+fn after_report(session: Session, side: Side, findings: [Finding]) -> Session? {
+  var after = session
+  after.report(side, findings) catch _ { return none }
+  after
 }
 
 // Each caller that's still known has the same names. It's waiting with the same profile, or has
