@@ -119,12 +119,22 @@ pub fn State.ask(
 ) -> List<Message> fails Refusal {
   proved require if profile is some(own) { caller.address.endpoint() == own.outside }
 
-  // A new caller is only introduced to the one that's waiting with its two names the other way
-  // round.
-  claim if succeeds and not (old @visits).has(caller) {
-    profile is not none and match (old @waiting).get(Names { own: names.peer, peer: names.own }) {
-      some(peer) => result.size == 2 and result[0].to == peer and result[1].to == caller
-      none => result.size == 1 and result[0].to == caller and result[0].reply is :waiting(_)
+  claim match (old self).refusal_of_ask(caller, names, profile) {
+    some(reason) => fails reason
+    none => succeeds
+  }
+
+  // A repeated ask is a poll. A new caller is introduced to the one that's waiting with its two
+  // names the other way round, or else waits, and nobody else is affected.
+  claim if succeeds {
+    match ((old @visits).has(caller), profile, (old self).waiting_for(names)) {
+      (true, _, _) => @tells_only(caller, result) and only_hears_from(old self, self, caller, now)
+      (false, some(own), some(peer)) =>
+        @tells_both(caller, result) and introduces(old self, self, peer, caller, names, own, now)
+      (false, some(own), none) => @tells_only(caller, result)
+        and @visits.get(caller) == Visit { names, place: :waiting(own), last_heard: now }
+        and every other: Caller { other == caller or is_same_for(old self, self, other) }
+      (false, none, _) => false
     }
   }
 
@@ -154,10 +164,11 @@ fn State.introduce(
   profile: Profile,
   now: MonotonicTime,
 ) -> List<Message> {
-  proved require @waiting.get(Names { own: names.peer, peer: names.own }) == first
+  proved require @waiting_for(names) == first
   proved require not @visits.has(second)
 
-  claim succeeds and result.size == 2 and result[0].to == first and result[1].to == second
+  claim succeeds and @tells_both(second, result)
+  claim introduces(old self, self, first, second, names, profile, now)
 
   // The first caller's time starts again, so that the meeting lasts past its deadline.
   :waiting(first_profile) =
@@ -342,6 +353,7 @@ fn Meeting.new(
 ) -> Meeting {
   claim result.first == Party { caller: first, router: first_profile.router }
   claim result.second == Party { caller: second, router: second_profile.router }
+  claim result.session == Session.new(plan.attempts(first_profile, second_profile))
 
   Meeting {
     first: Party { caller: first, router: first_profile.router },

@@ -54,6 +54,20 @@ spec fn status_in(meeting: Meeting, side: Side) -> Reply {
   }
 }
 
+spec fn State.waiting_for(self, names: Names) -> Caller? {
+  @waiting.get(Names { own: names.peer, peer: names.own })
+}
+
+spec fn State.refusal_of_ask(self, caller: Caller, names: Names, profile: Profile?) -> Refusal? {
+  if @visits.get(caller) is some(visit) {
+    return if visit.names == names { none } else { :id_in_use }
+  }
+
+  if profile is none { return :unverified }
+  if @waiting.has(names) { return :taken }
+  if @has_room_for(caller) { none } else { :full }
+}
+
 // Whether the messages give the caller its status, and nothing else to anyone.
 spec fn State.tells_only(self, caller: Caller, messages: [Message]) -> Bool {
   messages.size == 1 and messages[0].to == caller and @status_of(caller) == messages[0].reply
@@ -85,6 +99,30 @@ spec fn only_hears_from(earlier: State, later: State, caller: Caller, now: Monot
     and match earlier.visits.get(caller) {
       some(visit) => later.visits.get(caller) == Visit { ..visit, last_heard: now }
       none => not later.visits.has(caller)
+    }
+}
+
+// Whether the only change is a new meeting, planned from the profile that `first` was waiting with
+// and the one that `second` brings.
+spec fn introduces(
+  earlier: State,
+  later: State,
+  first: Caller,
+  second: Caller,
+  names: Names,
+  profile: Profile,
+  now: MonotonicTime,
+) -> Bool {
+  earlier.visits.get(first)?.place is some(:waiting(first_profile))
+    and later.seat_of(second) is some((meeting, :second))
+    and meeting.first == Party { caller: first, router: first_profile.router }
+    and meeting.second == Party { caller: second, router: profile.router }
+    and meeting.session == Session.new(plan.attempts(first_profile, profile))
+    and later.visits.get(second)?.names == names
+    and later.visits.get(first)?.last_heard == now
+    and later.visits.get(second)?.last_heard == now
+    and every other: Caller {
+      other == first or other == second or is_same_for(earlier, later, other)
     }
 }
 
