@@ -93,6 +93,13 @@ pub type State {
     }
   }
 
+  // Only the timer forgets a caller.
+  claim every method except [run_next_timer, end_visit] {
+    every caller: Caller {
+      if (old @visits).has(caller) { @visits.has(caller) }
+    }
+  }
+
   // A caller keeps its place, and a meeting its callers, its plan and its confirmed path.
   claim every method { keeps_places(old self, self) }
   claim every method { keeps_meetings(old self, self) }
@@ -297,6 +304,20 @@ pub fn State.send(edit self, caller: Caller, payload: [u8], now: MonotonicTime) 
 
 // Does one thing whose time has come, or returns none if there's nothing to do yet.
 pub fn State.run_next_timer(edit self, now: MonotonicTime) -> List<Message>? {
+  // Both callers are told of a path that a deadline confirms, and nobody else is affected.
+  // Otherwise callers are only forgotten, after a silence of theirs or their peer's.
+  claim if result is some(messages) and messages.first() is some(Message { to, .. }) {
+    @tells_both(to, messages)
+      and not (old self).has_path(to)
+      and @has_path(to)
+      and passes_deadline(old self, self, to)
+  } else {
+    every caller: Caller {
+      is_same_for(old self, self, caller)
+        or (not @visits.has(caller) and (old self).may_forget(caller, now))
+    }
+  }
+
   // Deadlines go first, so that a meeting is never forgotten while it still has one.
   if @deadlines.first() is some((deadline, id)) and deadline <= now {
     _ = @deadlines.pop_front()
@@ -311,6 +332,14 @@ pub fn State.run_next_timer(edit self, now: MonotonicTime) -> List<Message>? {
 
 // A meeting ends with either of its callers, so nothing is relayed to an address that has left.
 fn State.end_visit(edit self, caller: Caller) {
+  claim every other: Caller {
+    if other == caller or (old self).peer_of(other) == caller {
+      not @visits.has(other)
+    } else {
+      is_same_for(old self, self, other)
+    }
+  }
+
   visit = copy @visits.at(caller)
   @visits.remove(caller)
   match visit.place {

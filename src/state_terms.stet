@@ -133,6 +133,30 @@ fn after_report(session: Session, side: Side, findings: [Finding]) -> Session? {
   after
 }
 
+fn after_deadline(session: Session) -> Session {
+  var after = session
+  after.pass_deadline()
+  after
+}
+
+// Whether the only change is that the deadline of the caller's meeting has passed.
+spec fn passes_deadline(earlier: State, later: State, caller: Caller) -> Bool {
+  earlier.seat_of(caller) is some((meeting, side))
+    and later.seat_of(caller)
+      == (Meeting { ..meeting, session: after_deadline(meeting.session) }, side)
+    and every other: Caller {
+      other == caller or earlier.peer_of(caller) == other or is_same_for(earlier, later, other)
+    }
+}
+
+spec fn State.may_forget(self, caller: Caller, now: MonotonicTime) -> Bool {
+  @is_silent(caller, now) or (@peer_of(caller) is some(peer) and @is_silent(peer, now))
+}
+
+spec fn State.is_silent(self, caller: Caller, now: MonotonicTime) -> Bool {
+  @visits.get(caller) is some(visit) and now - visit.last_heard >= 30s
+}
+
 // Each caller that's still known has the same names. It's waiting with the same profile, or has
 // just been introduced, or is in the same meeting on the same side.
 spec fn keeps_places(earlier: State, later: State) -> Bool {
