@@ -45,7 +45,7 @@ data Visit { names: Names, place: Place, last_heard: MonotonicTime }
 data Party { caller: Caller, router: Router }
 
 // The first party is the one that was waiting.
-data Meeting { first: Party, second: Party, session: Session }
+data Meeting { first: Party, second: Party, session: Session, deadline: MonotonicTime }
 
 pub type State {
   limits: Limits = Limits {},
@@ -55,7 +55,7 @@ pub type State {
   waiting: Table<Names, Caller> = Table(),
   meetings: Table<MeetingId, Meeting> = Table(),
   meetings_begun: Int = 0,
-  deadlines: Queue<(MonotonicTime, MeetingId)> = Queue(),  // earliest first
+  by_deadline: Queue<MeetingId> = Queue(),  // earliest first
 }
   // Nobody holds the id that the next meeting will get.
   claim every id: MeetingId {
@@ -110,7 +110,7 @@ fn State.visit_tables(edit self, edit visitor: Visitor) {
   @callers_by_network.visit(edit visitor)
   @waiting.visit(edit visitor)
   @meetings.visit(edit visitor)
-  @deadlines.visit(edit visitor)
+  @by_deadline.visit(edit visitor)
 }
 
 pub fn new() -> SharedState<State> { shared_state.new(State {}, State.visit_tables) }
@@ -187,9 +187,9 @@ fn State.introduce(
   @waiting.remove(first_visit.names)
   @visits.put(second, Visit { names, place: :introduced(id, :second), last_heard: now })
 
-  meeting = Meeting.new(first, first_profile, second, profile)
+  meeting = Meeting.new(first, first_profile, second, profile, now)
   @meetings.put(id, meeting)
-  @deadlines.push_back((now + time_for_attempts, id))
+  @by_deadline.push_back(id)
   @start_tracking(second)
   meeting.tell_both()
 }
@@ -310,7 +310,7 @@ pub fn State.run_next_timer(edit self, now: MonotonicTime) -> List<Message>? {
     @tells_both(to, messages)
       and not (old self).has_path(to)
       and @has_path(to)
-      and passes_deadline(old self, self, to)
+      and passes_deadline(old self, self, to, now)
   } else {
     every caller: Caller {
       is_same_for(old self, self, caller)
@@ -319,8 +319,8 @@ pub fn State.run_next_timer(edit self, now: MonotonicTime) -> List<Message>? {
   }
 
   // Deadlines go first, so that a meeting is never forgotten while it still has one.
-  if @deadlines.first() is some((deadline, id)) and deadline <= now {
-    _ = @deadlines.pop_front()
+  if @by_deadline.first() is some(id) and @meetings.at(id).deadline <= now {
+    _ = @by_deadline.pop_front()
     return @meetings.at_to_edit(id).pass_deadline()
   }
 
@@ -379,15 +379,18 @@ fn Meeting.new(
   first_profile: Profile,
   second: Caller,
   second_profile: Profile,
+  now: MonotonicTime,
 ) -> Meeting {
   claim result.first == Party { caller: first, router: first_profile.router }
   claim result.second == Party { caller: second, router: second_profile.router }
   claim result.session == Session.new(plan.attempts(first_profile, second_profile))
+  claim result.deadline == now + 10s
 
   Meeting {
     first: Party { caller: first, router: first_profile.router },
     second: Party { caller: second, router: second_profile.router },
     session: Session.new(plan.attempts(first_profile, second_profile)),
+    deadline: now + time_for_attempts,
   }
 }
 

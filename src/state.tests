@@ -212,7 +212,7 @@ fn compare_with_model(steps: [Step]) {
   // Nothing is left once everyone has gone quiet.
   _ = state.run_timers(start + 1s * model.now + 30s)
   expect state.visits.is_empty() and state.by_last_heard.is_empty() and state.waiting.is_empty()
-  expect state.meetings.is_empty() and state.deadlines.is_empty()
+  expect state.meetings.is_empty() and state.by_deadline.is_empty()
   expect state.callers_by_network.is_empty()
 }
 

@@ -117,6 +117,7 @@ spec fn introduces(
     and later.seat_of(second) is some((meeting, :second))
     and meeting.first == Party { caller: first, router: first_profile.router }
     and meeting.second == Party { caller: second, router: profile.router }
+    and meeting.deadline == now + 10s
     and meeting.session == Session.new(plan.attempts(first_profile, profile))
     and later.visits.get(second)?.names == names
     and later.visits.get(first)?.last_heard == now
@@ -140,8 +141,9 @@ fn after_deadline(session: Session) -> Session {
 }
 
 // Whether the only change is that the deadline of the caller's meeting has passed.
-spec fn passes_deadline(earlier: State, later: State, caller: Caller) -> Bool {
+spec fn passes_deadline(earlier: State, later: State, caller: Caller, now: MonotonicTime) -> Bool {
   earlier.seat_of(caller) is some((meeting, side))
+    and meeting.deadline <= now
     and later.seat_of(caller)
       == (Meeting { ..meeting, session: after_deadline(meeting.session) }, side)
     and every other: Caller {
@@ -169,12 +171,13 @@ spec fn keeps_places(earlier: State, later: State) -> Bool {
   }
 }
 
-// Each meeting that's still kept has the same callers and plan, and any path that it had.
+// Each meeting that's still kept has the same callers, deadline and plan, and any path that it had.
 spec fn keeps_meetings(earlier: State, later: State) -> Bool {
   every id: MeetingId {
     if earlier.meetings.get(id) is some(before) and later.meetings.get(id) is some(after) {
       after.first == before.first
         and after.second == before.second
+        and after.deadline == before.deadline
         and after.session.planned() == before.session.planned()
         and (before.session.path is none or after.session.path == before.session.path)
     }
