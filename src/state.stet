@@ -252,6 +252,7 @@ pub fn State.report(
     none => if (old @visits).has(caller) { fails :bad } else { fails :gone }
   }
 
+  claim if succeeds { @visits.get(caller)?.last_heard == now }
   claim if succeeds {
     if (old self).has_path(caller) == @has_path(caller) {
       @tells_only(caller, result)
@@ -265,14 +266,7 @@ pub fn State.report(
   }
 
   :introduced(id, side) = @hear_from(caller, now) else fail :bad
-  edit meeting = @meetings.at_to_edit(id)
-  was_settled = meeting.session.is_settled()
-  meeting.session.report(side, findings) catch _ { fail :bad }
-  if meeting.session.is_settled() and not was_settled {
-    meeting.tell_both()
-  } else {
-    [meeting.tell(side)]
-  }
+  @meetings.at_to_edit(id).report(side, findings)
 }
 
 // Carries a payload to the caller's peer. Unless their path is the relay, it's dropped, and the
@@ -394,6 +388,28 @@ fn Meeting.new(
   }
 }
 
+fn Meeting.report(edit self, side: Side, findings: [Finding]) -> List<Message> fails Refusal {
+  claim match after_report(old @session, side, findings) {
+    some(session) => succeeds and self == Meeting { ..old self, session }
+    none => fails :bad and self == old self
+  }
+
+  claim keeps_meeting(old self, self)
+  claim if succeeds {
+    if @session.path == old @session.path {
+      result.size == 1 and is_status_in(result[0], self, side)
+    } else {
+      result.size == 2
+        and is_status_in(result[0], self, :first)
+        and is_status_in(result[1], self, :second)
+    }
+  }
+
+  was_settled = @session.is_settled()
+  @session.report(side, findings) catch _ { fail :bad }
+  if @session.is_settled() and not was_settled { @tell_both() } else { [@tell(side)] }
+}
+
 fn Meeting.pass_deadline(edit self) -> List<Message> {
   if @session.is_settled() { return [] }
   @session.pass_deadline()
@@ -405,8 +421,7 @@ fn Meeting.party(self, side: Side) -> read Party {
 }
 
 fn Meeting.tell(self, side: Side) -> Message {
-  claim result.to == if side is :first { @first.caller } else { @second.caller }
-  claim result.reply == status_in(self, side)
+  claim is_status_in(result, self, side)
 
   reply: Reply = match @session.status(side) {
     :trying(pairs) => :plan(@party(side).router, @party(side.other()).router, pairs)

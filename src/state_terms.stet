@@ -54,6 +54,10 @@ spec fn status_in(meeting: Meeting, side: Side) -> Reply {
   }
 }
 
+spec fn is_status_in(message: Message, meeting: Meeting, side: Side) -> Bool {
+  message.to == party_on(meeting, side).caller and message.reply == status_in(meeting, side)
+}
+
 spec fn State.waiting_for(self, names: Names) -> Caller? {
   @waiting.get(Names { own: names.peer, peer: names.own })
 }
@@ -171,17 +175,21 @@ spec fn keeps_places(earlier: State, later: State) -> Bool {
   }
 }
 
-// Each meeting that's still kept has the same callers, deadline and plan, and any path that it had.
 spec fn keeps_meetings(earlier: State, later: State) -> Bool {
   every id: MeetingId {
     if earlier.meetings.get(id) is some(before) and later.meetings.get(id) is some(after) {
-      after.first == before.first
-        and after.second == before.second
-        and after.deadline == before.deadline
-        and after.session.planned() == before.session.planned()
-        and (before.session.path is none or after.session.path == before.session.path)
+      keeps_meeting(before, after)
     }
   }
+}
+
+// The meeting has the same callers, deadline and plan, and any path that it had.
+spec fn keeps_meeting(before: Meeting, after: Meeting) -> Bool {
+  after.first == before.first
+    and after.second == before.second
+    and after.deadline == before.deadline
+    and after.session.planned() == before.session.planned()
+    and (before.session.path is none or after.session.path == before.session.path)
 }
 
 // Every method of the state meets these conditions. So none changes a caller's peer, nor the plan
