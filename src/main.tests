@@ -166,6 +166,47 @@ test "an id is no use from another address" {
   })
 }
 
+// Eve tries ann's name, and even her id. Returns all that eve is sent.
+fn pry(eves_ask: Str) -> List<Text> {
+  id = id_of("ann")
+  var replies: List<Text> = [
+    call("eve", "ask", eves_ask),
+    call("eve", "poll"),
+    call("eve", "send", "psst"),
+  ]
+  for request in ["poll {id}", "report {id} 1=failed", "send {id} psst", "ask {id} {eves_ask}"] {
+    replies.push(without_id("ann", send("eve", request)))
+  }
+
+  replies + [next_for("eve")]
+}
+
+test "a stranger is sent the same wherever ann is, and whatever she has reached" {
+  anns_ports = each([4000; 4], [4100, 4101, 4102, 4103], [4200, 31_000, 2000, 45_000])
+  anns_local = each("-", "10.0.0.2:7")
+  with_server(() => {
+    eves_ask = "eve ann 10.0.0.9:7 {probe_from("eve", [6000; 4])}"
+    nothing_of_ann: List<Text> = [
+      "waiting fixed", "waiting fixed", "waiting fixed", "gone", "gone", "gone",
+      "refused unverified", "",
+    ]
+    expect pry(eves_ask) == nothing_of_ann
+
+    anns_ask = "ann bob {anns_local} {probe_from("ann", anns_ports)}"
+    expect call("ann", "ask", anns_ask).starts_with("waiting")
+    expect pry(eves_ask) == nothing_of_ann
+
+    expect ask("bob", "ann", 5000).starts_with("plan") and next_for("ann").starts_with("plan")
+    expect pry(eves_ask) == nothing_of_ann
+
+    wait(10s)
+    expect next_for("ann") == "relay" and next_for("bob") == "relay"
+    expect call("ann", "send", "hi") == "" and next_for("bob") == "data hi"
+    expect pry(eves_ask) == nothing_of_ann
+    expect next_for("ann") == "" and next_for("bob") == ""
+  })
+}
+
 test "both callers are told the path, and no later report undoes it" {
   with_server(() => {
     introduce_neighbors()

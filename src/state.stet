@@ -1,6 +1,6 @@
 // Who is waiting for whom, and who has been introduced. Each rule returns the messages to send.
 
-part state_terms
+part state_terms, state_privacy
 
 import addr { Endpoint }
 import net

@@ -1,0 +1,83 @@
+// Proves that what a caller is answered doesn't depend on anyone but itself and its peer, so it
+// can't give away anyone else's address. Nothing calls these functions.
+
+part of state
+
+pub type Answer = sent(List<Message>) | refused(Refusal)
+
+fn answer_of(request: fn() -> List<Message> fails Refusal) -> Answer {
+  :sent(request() catch reason { return :refused(reason) })
+}
+
+// Each of these makes one request of two states that have the same record of the caller and of its
+// meeting. Everyone else may be at any address in either, or not there at all.
+
+pub fn poll_hides_others(edit a: State, edit b: State, caller: Caller, now: MonotonicTime) -> Bool
+    fails nothing {
+  proved require is_same_for(a, b, caller)
+
+  claim result
+
+  answer_of(() => a.poll(caller, now)) == answer_of(() => b.poll(caller, now))
+}
+
+pub fn report_hides_others(
+  edit a: State,
+  edit b: State,
+  caller: Caller,
+  findings: [Finding],
+  now: MonotonicTime,
+) -> Bool fails nothing {
+  proved require is_same_for(a, b, caller)
+
+  claim result
+
+  answer_of(() => a.report(caller, findings, now))
+    == answer_of(() => b.report(caller, findings, now))
+}
+
+pub fn send_hides_others(
+  edit a: State,
+  edit b: State,
+  caller: Caller,
+  payload: [u8],
+  now: MonotonicTime,
+) -> Bool fails nothing {
+  proved require is_same_for(a, b, caller)
+
+  claim result
+
+  answer_of(() => a.send(caller, payload, now)) == answer_of(() => b.send(caller, payload, now))
+}
+
+// An ask also shows whether its names are taken, whether there's room, and who asked back.
+pub fn ask_hides_others(
+  edit a: State,
+  edit b: State,
+  caller: Caller,
+  names: Names,
+  profile: Profile?,
+  now: MonotonicTime,
+) -> Bool fails nothing {
+  proved require if profile is some(own) { caller.address.endpoint() == own.outside }
+  proved require is_same_for(a, b, caller)
+  proved require a.waiting.has(names) == b.waiting.has(names)
+  proved require a.waiting_for(names) == b.waiting_for(names)
+  proved require if a.waiting_for(names) is some(peer) { is_same_for(a, b, peer) }
+
+  claim result
+
+  if a.has_room_for(caller) != b.has_room_for(caller) { return true }
+  in_a = answer_of(() => a.ask(caller, names, profile, now))
+  in_b = answer_of(() => b.ask(caller, names, profile, now))
+  if in_a is :sent(_) {
+    prove in_b is :sent(_)
+    prove a.seat_of(caller) == b.seat_of(caller)
+    prove a.status_of(caller) == b.status_of(caller)
+    prove if a.peer_of(caller) is some(peer) {
+      a.seat_of(peer) == b.seat_of(peer) and a.status_of(peer) == b.status_of(peer)
+    }
+  }
+
+  in_a == in_b
+}
