@@ -126,6 +126,32 @@ test "two callers that ask for each other get mirrored plans, and can ask for th
   })
 }
 
+test "a stepping router's next ports are in both plans, whichever caller asks first" {
+  is_ann_first = each(true, false)
+  with_server(() => {
+    anns_ask = "ann bob - {probe_from("ann", [4000, 4002, 4004, 4006])}"
+    tried = [4008, 4010, 4012, 4014, 4016, 4018, 4020, 4022, 4024, 4000]
+    if is_ann_first { _ = call("ann", "ask", anns_ask) }
+    _ = ask("bob", "ann", 5000)
+    anns_plan = if is_ann_first { next_for("ann") } else { call("ann", "ask", anns_ask) }
+    anns_pairs = tried.map(port => "127.0.0.1:{port},127.0.0.1:5000")
+    bobs_pairs = tried.map(port => "127.0.0.1:5000,127.0.0.1:{port}")
+    expect anns_plan == "plan stepping+2 fixed {anns_pairs.join(" ")}"
+    expect call("bob", "poll") == "plan fixed stepping+2 {bobs_pairs.join(" ")}"
+  })
+}
+
+test "two ports' stamps get no prediction, even if they're repeated, or more come later" {
+  with_server(() => {
+    stamps = probe_from("ann", [4000, 4001, 4002, 4003])
+    two = stamps.words().list()[..2].join(" ")
+    expect call("ann", "ask", "ann bob - {two} {two}") == "waiting unknown"
+    expect call("ann", "ask", "ann bob - {stamps}") == "waiting unknown"
+    expect ask("bob", "ann", 5000) == "plan fixed unknown 127.0.0.1:5000,127.0.0.1:4000"
+    expect next_for("ann") == "plan unknown fixed 127.0.0.1:4000,127.0.0.1:5000"
+  })
+}
+
 test "asking for someone isn't enough, unless they ask back" {
   with_server(() => {
     expect ask("ann", "bob", 4000) == "waiting fixed"

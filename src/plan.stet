@@ -1,7 +1,7 @@
 // Plans the direct connection attempts between two callers.
 
 import addr { Addr, Endpoint }
-import ./router { Router }
+import ./router { Probe, Router }
 
 // Other traffic may move a stepping router on before the attempts begin. That's its drift, in
 // steps. If both routers step, the plan covers this many drifts for each, in every combination.
@@ -109,6 +109,21 @@ fn predictions(own: Profile, peer: Profile) -> List<Pair> {
   var pairs = List<Pair>()
   for index in 0..max_predictions { pairs.push(predicted_pair(own, peer, index) else break) }
   pairs
+}
+
+// A caller whose router was classified from too few probes is only tried at addresses of its own,
+// whichever side of the plan it's on.
+pub proof fn too_few_probes_mean_no_guess(probes: [Probe], caller: Profile, other: Profile) {
+  require caller.router == router.classify(probes) and not router.has_three_ports(probes)
+
+  claim caller.router is :unknown
+  claim every pair in attempts(caller, other) {
+    pair.own == caller.outside or caller.local == pair.own
+  }
+
+  claim every pair in attempts(other, caller) {
+    pair.peer == caller.outside or caller.local == pair.peer
+  }
 }
 
 // The next two say that the predictions can get through, whatever their ports and order are. Other

@@ -25,7 +25,7 @@ pub type Router =
   | stepping(step: Step, last_port: u16)  // Each new destination gets a port that's a step higher.
   | random
 
-spec fn has_three_ports(probes: [Probe]) -> Bool {
+pub spec fn has_three_ports(probes: [Probe]) -> Bool {
   any a in probes {
     any b in probes {
       any c in probes { a.position < b.position < c.position }

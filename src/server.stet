@@ -28,6 +28,7 @@ pub fn serve(sockets: [net.Socket]) -> Bool {
   require sockets.size == router.port_count
 
   claim never uses Udp.reply except [send_to_callers, reply_to_stranger]
+  claim never uses send_to_callers except [Listener.handle, run_timers]
 
   stamper = Stamper.new(Clock.monotonic())
   tasks.cancel_when(() => serve_ports(sockets, stamper), () => keep_time(sockets[main_position]))
@@ -48,6 +49,10 @@ fn keep_time(socket: net.Socket) {
 }
 
 fn run_timers(socket: net.Socket) {
+  claim before send_to_callers(_, messages) {
+    last State.run_next_timer returned some(due) and due == messages
+  }
+
   while tasks.yield_now() {
     messages = change((edit state, now) => state.run_next_timer(now))
     send_to_callers(socket, messages else return)
@@ -77,6 +82,22 @@ fn next_datagram(socket: net.Socket) -> tasks.Next<Datagram> {
 
 // Fails only if the key can't be used in time, as during a shutdown. The datagram is then lost.
 fn Listener.handle(self, datagram: Datagram) {
+  // A request is run as its sender's, and all that the state answers is sent.
+  claim before Listener.run(_, caller, command) {
+    caller.address == datagram.sender
+      and wire.parse(datagram.bytes) == Request { id: caller.id, command }
+  }
+
+  claim before send_to_callers(_, messages) {
+    last Listener.run returned answer and answer == messages
+  }
+
+  claim after Listener.run returned _ { send_to_callers called }
+
+  // Any other sender gets at most one reply, which is measured against its own datagram.
+  claim before reply_to_stranger(_, request, _) { request == datagram }
+  claim reply_to_stranger.calls.size + send_to_callers.calls.size <= 1
+
   Request { id, command } = wire.parse(datagram.bytes) else return
   caller = Caller { address: datagram.sender, id }
   if command is :probe {
@@ -91,11 +112,53 @@ fn Listener.handle(self, datagram: Datagram) {
 }
 
 fn Listener.answer_probe(self, caller: Caller) -> Reply {
+  // A stamp is for the port that the probe reached, and the address that it came from.
+  claim before Stamper.issue(_, id, probe, _) {
+    id == caller.id and probe.position == @position and caller.address.endpoint() == probe.outside
+  }
+
   probe = Probe { position: @position, outside: caller.outside() }
   :seen(probe.outside, @stamper.issue(caller.id, probe, Clock.monotonic()))
 }
 
 fn Listener.run(self, caller: Caller, command: Command) -> List<Message> {
+  // An ask brings the profile that its own stamps gave, at the main port.
+  claim before State.ask(_, asker, names, profile, _) {
+    @position == main_position
+      and command is :ask(ask)
+      and asker == caller
+      and names == ask.names
+      and last Listener.verify(_, verified, shown) returned given
+      and verified == caller
+      and shown == ask
+      and given == profile
+  }
+
+  claim before State.report(_, asker, findings, _) {
+    asker == caller and command is :report(said) and said == findings
+  }
+
+  claim before State.send(_, asker, payload, _) {
+    asker == caller and command is :send(given) and given == payload
+  }
+
+  // Each command gets the answer of its own rule.
+  claim if succeeds and command is :ask(_) {
+    last State.ask returned answer and identical(answer, result)
+  }
+
+  claim if succeeds and command is :poll {
+    last State.poll(_, asker, _) returned answer and asker == caller and identical(answer, result)
+  }
+
+  claim if succeeds and command is :report(_) {
+    last State.report returned answer and identical(answer, result)
+  }
+
+  claim if succeeds and command is :send(_) {
+    last State.send returned answer and identical(answer, result)
+  }
+
   if @position != main_position { fail Refusal.bad }
   match command {
     :ask(ask) => {
@@ -117,11 +180,20 @@ fn change<R: Owned, E>(rule: pure fn(edit State, MonotonicTime) -> R fails E) ->
 // Returns none unless every stamp is good, and one shows that the caller receives what this port
 // sends to its address.
 fn Listener.verify(self, caller: Caller, ask: Ask) -> Profile? {
-  var probes = List<Probe>()
-  for stamp in ask.stamps {
-    probes.push(try @stamper.check(caller.id, stamp, Clock.monotonic()))
+  claim if succeeds {
+    last Stamper.check_all(_, id, stamps, _) returned checked
+      and id == caller.id
+      and stamps == ask.stamps
+      and if checked is some(probes)
+          and caller.address.endpoint() is some(outside)
+          and probes.has(Probe { position: @position, outside }) {
+            result == Profile { outside, local: ask.local, router: router.classify(probes) }
+          } else {
+            result is none
+          }
   }
 
+  probes = try @stamper.check_all(caller.id, ask.stamps, Clock.monotonic())
   outside = caller.outside()
   if not probes.has(Probe { position: @position, outside }) { return none }
   Profile { outside, local: ask.local, router: router.classify(probes) }
@@ -130,6 +202,15 @@ fn Listener.verify(self, caller: Caller, ask: Ask) -> Profile? {
 // The state only has messages for callers whose addresses were verified. A send that fails is one
 // more lost datagram, which the protocol allows for.
 fn send_to_callers(socket: net.Socket, messages: [Message]) {
+  // Each message goes to its own caller's address, with that caller's id.
+  claim before Udp.reply(_, to, bytes) {
+    messages.get(Udp.reply.calls.size) is some(message)
+      and to == message.to.address
+      and bytes == wire.encode(message.to.id, message.reply)
+  }
+
+  claim Udp.reply.calls.size == messages.size
+
   for Message { to, reply } in messages {
     _ = Udp.reply(socket, to.address, wire.encode(to.id, reply))
   }
@@ -139,6 +220,7 @@ fn send_to_callers(socket: net.Socket, messages: [Message]) {
 // no use for flooding that address.
 fn reply_to_stranger(socket: net.Socket, request: Datagram, reply: [u8]) {
   claim before Udp.reply(_, to, bytes) { to == request.sender and bytes.size <= request.bytes.size }
+  claim Udp.reply.calls.size <= 1
 
   if reply.size <= request.bytes.size { _ = Udp.reply(socket, request.sender, reply) }
 }

@@ -34,6 +34,29 @@ pub fn Stamper.check(self, id: Id, stamp: Str, now: MonotonicTime) -> Probe? {
   if now - @started - issued < lifetime { probe } else { none }
 }
 
+// Returns none unless every stamp is good.
+pub fn Stamper.check_all(self, id: Id, stamps: [Text], now: MonotonicTime) -> List<Probe>? {
+  // There's one probe for each stamp, and it's the one that was found in that stamp.
+  claim before Stamper.check(_, checked_id, stamp, at) {
+    checked_id == id and stamps.get(Stamper.check.calls.size) == stamp and at == now
+  }
+
+  claim if succeeds {
+    match result {
+      some(probes) => probes.size == stamps.size
+        and Stamper.check.calls.size == stamps.size
+        and every i in 0..probes.size {
+          Stamper.check.calls[i].result is some(some(probe)) and probe == probes[i]
+        }
+      none => Stamper.check returned none
+    }
+  }
+
+  var probes = List<Probe>()
+  for stamp in stamps { probes.push(try @check(id, stamp, now)) }
+  probes
+}
+
 fn signed_message(id: Id, note: Str) -> keys.Message { "probe {id} {note}" }
 
 fn parse_note(note: Str) -> (Probe, Duration)? {

@@ -93,6 +93,13 @@ pub type State {
     }
   }
 
+  // Only an ask adds a caller, so every caller that's written to has had its address verified.
+  claim every method except [ask, introduce] {
+    every caller: Caller {
+      if @visits.has(caller) { (old @visits).has(caller) }
+    }
+  }
+
   // Only the timer forgets a caller.
   claim every method except [run_next_timer, end_visit] {
     every caller: Caller {
