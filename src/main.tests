@@ -94,6 +94,33 @@ test "a datagram that isn't a request gets no reply" {
   })
 }
 
+test "a forged request brings its victim one reply at most, and no more bytes than it had" {
+  with_server(() => {
+    // The forger has good stamps for this id, but only from its own address.
+    (id, stamps) = (id_of("eve"), probe_from("eve", [6000; 4]))
+    expect call("eve", "ask", "eve bob - {stamps}") == "waiting fixed"
+    expect ask("bob", "eve", 5000).starts_with("plan")
+    requests: List<(Text, Text)> = [
+      ("probe {id}", "bad {id}"),
+      ("poll {id}", "gone {id}"),
+      ("send {id} ", "gone {id}"),
+      ("report {id} 1=7", "gone {id}"),
+      ("ask {id}", "bad {id}"),
+      ("ask {id} a b - x", ""),
+      ("ask {id} bob eve - {stamps}", "refused {id} unverified"),
+    ]
+    for (request, reply) in requests {
+      expect send("ann", request) == reply and reply.size <= request.size
+    }
+
+    expect probe("ann", id, 0).size <= wire.min_probe_size
+
+    // Nothing follows later, at the meeting's deadline or its end.
+    wait(40s)
+    expect receive("ann") == ""
+  })
+}
+
 test "a caller that asks first waits, and is told its router's type" {
   with_server(() => {
     callers: List<(Text, List<Int>, Text)> = [
@@ -249,6 +276,42 @@ test "both callers are told the path, and no later report undoes it" {
 
     wait(15s)
     expect next_for("ann") == "" and call("bob", "poll") == bobs_path
+  })
+}
+
+test "late copies of its requests can't give a caller a second meeting, or another path" {
+  with_server(() => {
+    anns_ask = "ann bob - {probe_from("ann", [4000; 4])}"
+    anns_path = "direct 1 127.0.0.1:4000,127.0.0.1:5000"
+    _ = call("ann", "ask", anns_ask)
+    expect ask("bob", "ann", 5000).starts_with("plan") and next_for("ann").starts_with("plan")
+    _ = call("bob", "report", "1=4000")
+    expect call("ann", "report", "1=5000") == anns_path
+
+    // The names are free again, and someone else is waiting with bob's.
+    expect call("eve", "ask", "bob ann - {probe_from("eve", [6000; 4])}") == "waiting fixed"
+    expect call("ann", "ask", anns_ask) == anns_path
+    wait(20s)
+    expect call("ann", "ask", anns_ask) == anns_path and call("eve", "poll") == "waiting fixed"
+
+    // Bob has gone quiet, which ends the meeting.
+    wait(11s)
+    expect call("ann", "ask", anns_ask) == "refused unverified"
+    expect call("ann", "report", "1=failed") == "gone"
+    expect next_for("eve") == "" and call("eve", "poll") == "waiting fixed"
+  })
+}
+
+test "a refused request doesn't count as keeping in touch" {
+  with_server(() => {
+    introduce_neighbors()
+    wait(25s)
+    expect next_for("ann") == "relay" and next_for("bob") == "relay"
+    expect call("bob", "poll") == "relay"
+    expect call("ann", "report", "3=failed") == "bad"
+    expect call("ann", "ask", "ann cy - {probe_from("ann", [4000])}") == "refused id_in_use"
+    wait(6s)
+    expect call("ann", "poll") == "gone"
   })
 }
 
