@@ -122,53 +122,62 @@ fn Listener.answer_probe(self, caller: Caller) -> Reply {
 }
 
 fn Listener.run(self, caller: Caller, command: Command) -> List<Message> {
-  // An ask brings the profile that its own stamps gave, at the main port.
-  claim before State.ask(_, asker, names, profile, _) {
+  // Only the main port takes commands, and an ask brings the profile that its own stamps gave.
+  claim before apply(_, asker, applied, profile, _) {
     @position == main_position
-      and command is :ask(ask)
       and asker == caller
-      and names == ask.names
-      and last Listener.verify(_, verified, shown) returned given
-      and verified == caller
-      and shown == ask
-      and given == profile
+      and applied == command
+      and if command is :ask(ask) {
+        last Listener.verify(_, verified, shown) returned given
+          and verified == caller
+          and shown == ask
+          and given == profile
+      }
   }
 
-  claim before State.report(_, asker, findings, _) {
-    asker == caller and command is :report(said) and said == findings
-  }
-
-  claim before State.send(_, asker, payload, _) {
-    asker == caller and command is :send(given) and given == payload
-  }
-
-  // Each command gets the answer of its own rule.
-  claim if succeeds and command is :ask(_) {
-    last State.ask returned answer and identical(answer, result)
-  }
-
-  claim if succeeds and command is :poll {
-    last State.poll(_, asker, _) returned answer and asker == caller and identical(answer, result)
-  }
-
-  claim if succeeds and command is :report(_) {
-    last State.report returned answer and identical(answer, result)
-  }
-
-  claim if succeeds and command is :send(_) {
-    last State.send returned answer and identical(answer, result)
-  }
+  claim if succeeds { last apply returned answer and identical(answer, result) }
 
   if @position != main_position { fail Refusal.bad }
-  match command {
-    :ask(ask) => {
-      profile = @verify(caller, ask)
-      change((edit state, now) => state.ask(caller, ask.names, profile, now))
+  profile = if command is :ask(ask) { @verify(caller, ask) } else { none }
+  change((edit state, now) => apply(edit state, caller, command, profile, now))
+}
+
+fn apply(
+  edit state: State,
+  caller: Caller,
+  command: Command,
+  profile: Profile?,
+  now: MonotonicTime,
+) -> List<Message> fails Refusal {
+  proved require if profile is some(own) { caller.address.endpoint() == own.outside }
+
+  // Each command gets the answer of its own rule, as this caller's.
+  claim if succeeds {
+    match command {
+      :ask(ask) => last State.ask(_, asker, names, given, at) returned answer
+        and (asker, names, given, at) == (caller, ask.names, profile, now)
+        and identical(answer, result)
+      :poll => last State.poll(_, asker, at) returned answer
+        and (asker, at) == (caller, now)
+        and identical(answer, result)
+      :report(findings) => last State.report(_, asker, given, at) returned answer
+        and (asker, at) == (caller, now)
+        and given == findings
+        and identical(answer, result)
+      :send(payload) => last State.send(_, asker, given, at) returned answer
+        and (asker, at) == (caller, now)
+        and given == payload
+        and identical(answer, result)
+      :probe | :malformed => false
     }
-    :poll => change((edit state, now) => state.poll(caller, now))
-    :report(findings) => change((edit state, now) => state.report(caller, findings, now))
-    :send(payload) => change((edit state, now) => state.send(caller, payload, now))
-    :probe | :malformed => fail Refusal.bad
+  }
+
+  match command {
+    :ask(ask) => state.ask(caller, ask.names, profile, now)
+    :poll => state.poll(caller, now)
+    :report(findings) => state.report(caller, findings, now)
+    :send(payload) => state.send(caller, payload, now)
+    :probe | :malformed => fail :bad
   }
 }
 
