@@ -326,6 +326,19 @@ test "callers that stay silent are given the relay after ten seconds" {
   })
 }
 
+test "many meetings that reach their deadline together are all told on time" {
+  with_server(() => {
+    for n in 0..20 {
+      _ = ask("a{n}", "b{n}", 4000 + n)
+      expect ask("b{n}", "a{n}", 5000 + n).starts_with("plan")
+    }
+
+    // The meeting that began last is the last in line.
+    wait(10_100ms)
+    for n in reverse 0..20 { expect next_for("b{n}") == "relay" }
+  })
+}
+
 test "a report needs an attempt to be about" {
   with_server(() => {
     expect call("cy", "report", "1=7") == "gone"

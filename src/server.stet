@@ -30,6 +30,9 @@ pub fn serve(sockets: [net.Socket]) -> Bool {
   claim never uses Udp.reply except [send_to_callers, reply_to_stranger]
   claim never uses send_to_callers except [Listener.handle, run_timers]
 
+  // A deadline's news comes from the main port too, or many routers wouldn't let it in.
+  claim before keep_time(socket) { identical(socket, sockets[main_position]) }
+
   stamper = Stamper.new(Clock.monotonic())
   tasks.cancel_when(() => serve_ports(sockets, stamper), () => keep_time(sockets[main_position]))
   tasks.is_canceled()

@@ -48,6 +48,8 @@ test "IPv6 addresses share a quota across their /48" {
   var state = State { limits: Limits { callers_per_network: 1 } }
   expect state.lets_in("[2001:db8:1:1::1]:1", now)
   expect not state.lets_in("[2001:db8:1:2::2]:1", now)
+  expect not state.lets_in("[2001:db8:1:ffff::2]:1", now)
+  expect state.lets_in("[2001:db8:0:1::1]:1", now)
   expect state.lets_in("[2001:db8:2:1::1]:1", now)
 }
 
