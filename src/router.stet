@@ -83,6 +83,7 @@ pub fn classify(probes: [Probe]) -> Router {
 
   // A router that climbs by 2 also fits a step of 1 with some skipped, so the largest step wins.
   for step in reverse 1..=max_step {
+    // No larger step fitted.
     invariant every larger in step + 1..=max_step { not climbs_by(probes, larger) }
 
     if probes.all(a => probes.all(b => fits_step(a, b, step))) {

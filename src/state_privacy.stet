@@ -70,6 +70,8 @@ pub fn ask_hides_others(
   if a.has_room_for(caller) != b.has_room_for(caller) { return true }
   in_a = answer_of(() => a.ask(caller, names, profile, now))
   in_b = answer_of(() => b.ask(caller, names, profile, now))
+
+  // An accepted ask leaves the caller and any peer with the same status in both states.
   if in_a is :sent(_) {
     prove in_b is :sent(_)
     prove a.seat_of(caller) == b.seat_of(caller)
