@@ -8,6 +8,12 @@
   sent. Otherwise one lost caller would leave the other with no answer.
 - **How few probes are too few?** We say fewer than three different server ports, since any two
   outside ports that rise look like a step.
+- **Is it a leak that an ask can be `taken` or `full`?** We say no. `taken` shows that someone is
+  waiting with two names, to a caller that knows both. `full` lets a caller count the others on its
+  own network, though not learn their names or ports.
+- **Does rule 7 cover an address that the forger once had?** We say no. An address is verified only
+  at the first ask. Whoever could receive there then, or has seen the id, can keep that caller alive
+  with forged polls, and have plans and relayed packets sent to it.
 
 ## Rules that must always hold
 1. My peer and I get the same attempts in the same order, mirrored.
@@ -35,5 +41,7 @@
   an introduction they're free at once. Names are compared exactly, and a caller can't ask for
   itself.
 - A caller whose outside address changes is `gone`, and has to begin again with a new id.
+- A repeated ask keeps the first one's type and local address, even if it brings more stamps.
+- A refusal that would be longer than its request isn't sent.
 - A refused request doesn't count as keeping in touch, and nor does a probe or receiving data.
 - A caller isn't told when it's forgotten, until its next request gets `gone`.

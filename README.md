@@ -71,30 +71,54 @@ with other names) or `full` (100,000 callers, or 1,000 from one IPv4 address or 
 Names aren't authenticated, and relayed packets aren't encrypted or rationed.
 
 ## What's proved and what's tested
+The proofs begin at a parsed request and the probes that its stamps were found to hold. They end at
+each message's addressee and contents, before those are written as text. They take it as given that
+the library's shared state keeps each successful change and drops the others. The numbers below are
+those of the rules in NOTES.md.
+
 Proved, for all inputs:
-- A meeting's two callers get the same attempts in the same order, or the same path, mirrored.
-- A direct path is the best attempt that both reported as working, with the ports that they
-  reported. The relay is chosen only if no attempt worked for both, and each was reported as failed
-  or the deadline has passed. A caller's report never counts as its peer's.
-- A confirmed path never changes while the server remembers the meeting.
-- A router's type is unknown exactly when fewer than three ports were probed, and fixed exactly when
-  three or more were and they all saw one address. It's stepping only if its ports climbed.
-- A plan predicts ports only for a stepping router, and shows a local address only to a caller
-  behind the same outside address.
-- A new caller is introduced only to the one that's listed as waiting with its names reversed.
-- A payload is passed on only if the sender's path is the relay, and then unchanged, to the other
-  caller in its meeting.
+- **The same plan and path (1, 2).** A caller and its peer have the same attempts in the same order,
+  or the same path, mirrored. An accepted ask, poll or report is answered with the caller's own
+  status, from its own side of its own meeting. A new plan or path is addressed to both callers,
+  whether an ask, a report or the deadline brought it about.
+- **The right path (2, 5).** A direct path is the best attempt that both reported as working, with
+  the ports that they reported. The relay is chosen only if no attempt worked for both, and each was
+  reported as failed or ten seconds have passed. A report counts only for its sender's side.
+- **Nothing is undone (3).** While the server remembers a caller that it has introduced, its
+  meeting, side, peer and plan never change, and nor does its path once that's confirmed. A caller
+  is forgotten only 30 seconds or more after it, or its peer, was last heard from.
+- **No guess (4).** A new caller's type is worked out from just the probes in its ask's stamps, and
+  its plan from that type. The type is unknown exactly when they cover fewer than three ports, and
+  the plan then has only the caller's seen address and its local one.
+- **The router's type.** With three ports or more, it's fixed exactly when they all saw one address.
+  It's stepping exactly when a step of 1 to 256 fits, and has the largest that does. A router that
+  climbs evenly gets its own step, even with one probe lost.
+- **The plan.** It has the local addresses if the callers are neighbors, then exactly the predicted
+  ports in their order, and then the seen addresses if they're new. Unless ports run out, it covers
+  up to eight steps of other traffic if one router steps, and two each if both do. It's empty
+  exactly when one caller has IPv4 and the other IPv6.
+- **The relay (5).** A payload is passed on exactly when its sender's path is the relay, and then
+  unchanged, to its peer alone.
+- **Privacy (6).** A meeting's callers each asked for the other's name. A new, verified caller is
+  introduced to whoever is waiting for it, unless its names are taken or there's no room. The
+  state's answer to a request, even a refusal, depends on no caller but the sender and its peer,
+  except that an ask shows whether its names are `taken` and whether the server is `full`. No
+  request changes the status of anyone but those two. How long a reply takes isn't covered.
+- **No flood (7).** A caller is only added by an ask with a stamp from its own address at the first
+  port, and the state only writes to such callers. Anyone else gets one reply at most to a datagram.
 
 Checked on every call: the reply to a probe or a refused request is no longer than the request, so
 a forged sender gains nothing by it.
 
 Only tested:
-- Reading and writing the messages' text, and checking stamps, which is what verifies an address.
-- Keeping the lists of who is waiting and who is in which meeting, handing each request to its
-  caller's side of that meeting, the deadline's timing, and forgetting callers. These are compared
+- Reading and writing the messages' text, and signing and checking a stamp, which is what verifies
+  an address.
+- That the server gives each socket its position and each rule the time, passes on the state's
+  refusals as they are, and sends all that its timer returns.
+- That deadlines and forgetting come on time, and that the timer never panics. These are compared
   with a plain model. The quotas have examples.
-- Passing a caller's probes to the classifier, and its type on to the plan.
-- Finding a router's step, and that the plans get through. That's tried on simulated routers of each
-  type and filter, and has never been tried on real ones.
+- That a late copy of an ask can't begin a second meeting once the first is forgotten.
+- That the plans get through. That's tried on simulated routers of each type and filter, and has
+  never been tried on real ones.
 - Load. The built server takes 100,000 callers and then relays full-size packets. Measured by hand,
   that takes about two seconds and 85 MB, with one attempt in each plan.
