@@ -3,6 +3,8 @@
 
 The callers come from many loopback addresses, which only Linux has without setting them up.
 """
+import contextlib
+import itertools
 import os
 import random
 import socket
@@ -103,25 +105,60 @@ def timed(label, work, *arguments):
     print(f"{label}: {time.monotonic() - start:.1f}s")
 
 
+@contextlib.contextmanager
+def running_server(**variables):
+    """Yields a list, which has the lines of the server's log once it has been stopped."""
+    command = [os.environ["PROGRAM"], "--host", "127.0.0.1", "--port", str(PORT)]
+    pipes = {"stdout": subprocess.PIPE, "stderr": subprocess.PIPE, "text": True}
+    server, log = subprocess.Popen(command, env=os.environ | variables, **pipes), []
+    try:
+        assert server.stdout.readline() == "ready\n"
+        yield log
+        server.terminate()
+        assert server.wait(timeout=10) == 0
+        log += server.stderr.read().splitlines()
+    finally:
+        server.kill()
+
+
+def test_every_place_taken():
+    with running_server() as log:
+        clients = [open_socket(network) for network in range(NETWORKS + 1)]
+        timed("100,000 callers", fill, clients)
+        assert ask(clients[-1], [10**9])[0].endswith(b" full"), "the server has a quota"
+        timed("20,000 packets", relay, clients[-3], clients[-2], NETWORKS * CALLERS_PER_NETWORK - 2)
+        send_junk(clients[-1])
+
+    # The runtime mentions the first oversized datagram. Any other line would be a panic's.
+    assert len(log) == 1 and "over the 1438 bytes" in log[0], log
+
+
+def add_callers_until_full():
+    """Adds callers whose peers never come, until one is refused. Returns how many got a place."""
+    for count in itertools.count(0, BATCH):
+        with open_socket(2 + count // CALLERS_PER_NETWORK) as client:
+            replies = ask(client, [2 + 2 * n for n in range(count, count + BATCH)])
+        refusals = [reply for reply in replies if not reply.startswith(b"waiting ")]
+        if refusals:
+            assert all(reply.endswith(b" full") for reply in refusals), refusals
+            return count + BATCH - len(refusals)
+
+
+def test_short_of_memory(megabytes):
+    with running_server(STET_MEMORY=f"{megabytes}M") as log:
+        left, right = open_socket(0), open_socket(1)
+        assert ask(left, [0])[0].startswith(b"waiting ") and ask(right, [1])[0].startswith(b"plan ")
+        assert 450 * megabytes <= add_callers_until_full() < NETWORKS * CALLERS_PER_NETWORK - 2
+        relay(left, right, 0)
+
+    # The runtime may warn that memory is short.
+    assert all(line.startswith("memory: ") for line in log), log
+
+
 if sys.platform != "linux":
     with open(os.environ["SKIP_FILE"], "w") as file:
         file.write("it needs Linux's loopback addresses")
     sys.exit(0)
 
-command = [os.environ["PROGRAM"], "--host", "127.0.0.1", "--port", str(PORT)]
-server = subprocess.Popen(command, stdout=subprocess.PIPE, stderr=subprocess.PIPE, text=True)
-try:
-    assert server.stdout.readline() == "ready\n"
-    clients = [open_socket(network) for network in range(NETWORKS + 1)]
-    timed("100,000 callers", fill, clients)
-    assert ask(clients[-1], [10**9])[0].endswith(b" full"), "the server has a quota"
-    timed("20,000 packets", relay, clients[-3], clients[-2], NETWORKS * CALLERS_PER_NETWORK - 2)
-    send_junk(clients[-1])
-    server.terminate()
-    assert server.wait(timeout=10) == 0
-
-    # The runtime mentions the first oversized datagram. Any other line would be a panic's.
-    log = server.stderr.read().splitlines()
-    assert len(log) == 1 and "over the 1438 bytes" in log[0], log
-finally:
-    server.kill()
+test_every_place_taken()
+test_short_of_memory(32)
