@@ -1,5 +1,6 @@
 // These tests run the real main on a simulated network and clock.
 import codec
+import runtime
 import server/scenarios {
   checkpoint, run_command, send_sigterm, udp_connect_to, udp_listen_at, wait, write_bytes,
 }
@@ -431,6 +432,40 @@ test "the relay lasts while both callers use it, and ends when either goes quiet
     wait(5s)
     expect call("ann", "send", "hi") == "gone" and next_for("bob") == ""
     expect call("bob", "poll") == "gone"
+  })
+}
+
+test "a shortage of memory turns new callers away, and changes no other answer" {
+  with_server(() => {
+    anns_ask = "ann bob - {probe_from("ann", [4000; 4])}"
+    bobs_ask = "bob ann - {probe_from("bob", [5000; 4])}"
+    requests: List<(Text, Text)> = [("poll", ""), ("ask", anns_ask), ("send", "too soon")]
+    anns_plan = "plan fixed fixed 127.0.0.1:4000,127.0.0.1:5000"
+
+    runtime.simulate_memory_shortage(true)
+    expect call("ann", "ask", anns_ask) == "refused full" and call("ann", "poll") == "gone"
+    runtime.simulate_memory_shortage(false)
+    expect call("ann", "ask", anns_ask) == "waiting fixed"
+
+    runtime.simulate_memory_shortage(true)
+    for (verb, arguments) in requests { expect call("ann", verb, arguments) == "waiting fixed" }
+    expect call("bob", "ask", bobs_ask) == "refused full" and next_for("ann") == ""
+    runtime.simulate_memory_shortage(false)
+    expect call("bob", "ask", bobs_ask).starts_with("plan") and next_for("ann") == anns_plan
+
+    runtime.simulate_memory_shortage(true)
+    for (verb, arguments) in requests { expect call("ann", verb, arguments) == anns_plan }
+    if each(true, false) {
+      expect call("ann", "report", "1=failed") == "relay"
+    } else {
+      wait(10s)
+      expect next_for("ann") == "relay"
+    }
+
+    expect next_for("bob") == "relay"
+    expect call("ann", "send", "hi") == "" and next_for("bob") == "data hi"
+    wait(31s)
+    expect call("ann", "poll") == "gone"
   })
 }
 
