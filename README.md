@@ -66,7 +66,9 @@ The server answers `bad ID` to a request that's malformed or out of place, and `
 doesn't know the id at that address. It ignores a datagram with no known verb and id, or of over
 1,438 bytes, which leaves 1,400 for a payload. An ask is refused as `unverified` (a stamp is forged,
 stale or missing), `taken` (someone is waiting with the same names), `id_in_use` (the id has asked
-with other names) or `full` (100,000 callers, or 1,000 from one IPv4 address or IPv6 /48).
+with other names) or `full` (100,000 callers, 1,000 from one IPv4 address or IPv6 /48, or 65% of the
+memory limit). That limit is the container's unless `STET_MEMORY` sets it, and `200M` holds all
+100,000.
 
 Names aren't authenticated, and relayed packets aren't encrypted or rationed.
 

@@ -1,6 +1,7 @@
 // Reads datagrams from the sockets, and sends the replies.
 
 import net
+import serving
 import shared_state
 import tasks
 import ./plan { Profile }
@@ -17,6 +18,10 @@ const main_position = 0
 const tasks_per_socket = 64
 
 const timer_interval = 100ms
+
+// New callers are refused past this much of the process's memory limit. Past 75% the shared state
+// would panic on adding one, and the gap leaves room for its tables to double.
+const max_memory_percent = 65
 
 data Datagram { sender: net.Peer, bytes: List<u8> }
 
@@ -126,7 +131,7 @@ fn Listener.answer_probe(self, caller: Caller) -> Reply {
 
 fn Listener.run(self, caller: Caller, command: Command) -> List<Message> {
   // Only the main port takes commands, and an ask brings the profile that its own stamps gave.
-  claim before apply(_, asker, applied, profile, _) {
+  claim before apply(_, asker, applied, profile, _, _) {
     @position == main_position
       and asker == caller
       and applied == command
@@ -142,7 +147,8 @@ fn Listener.run(self, caller: Caller, command: Command) -> List<Message> {
 
   if @position != main_position { fail Refusal.bad }
   profile = if command is :ask(ask) { @verify(caller, ask) } else { none }
-  change((edit state, now) => apply(edit state, caller, command, profile, now))
+  has_memory = not serving.lasts_past(max_memory_percent, pages: 0)
+  change((edit state, now) => apply(edit state, caller, command, profile, has_memory, now))
 }
 
 fn apply(
@@ -150,6 +156,7 @@ fn apply(
   caller: Caller,
   command: Command,
   profile: Profile?,
+  has_memory: Bool,
   now: MonotonicTime,
 ) -> List<Message> fails Refusal {
   proved require if profile is some(own) { caller.address.endpoint() == own.outside }
@@ -157,8 +164,8 @@ fn apply(
   // Each command gets the answer of its own rule, as this caller's.
   claim if succeeds {
     match command {
-      :ask(ask) => last State.ask(_, asker, names, given, at) returned answer
-        and (asker, names, given, at) == (caller, ask.names, profile, now)
+      :ask(ask) => last State.ask(_, asker, names, given, can_grow, at) returned answer
+        and (asker, names, given, can_grow, at) == (caller, ask.names, profile, has_memory, now)
         and identical(answer, result)
       :poll => last State.poll(_, asker, at) returned answer
         and (asker, at) == (caller, now)
@@ -176,7 +183,7 @@ fn apply(
   }
 
   match command {
-    :ask(ask) => state.ask(caller, ask.names, profile, now)
+    :ask(ask) => state.ask(caller, ask.names, profile, has_memory, now)
     :poll => state.poll(caller, now)
     :report(findings) => state.report(caller, findings, now)
     :send(payload) => state.send(caller, payload, now)

@@ -123,17 +123,19 @@ fn State.visit_tables(edit self, edit visitor: Visitor) {
 pub fn new() -> SharedState<State> { shared_state.new(State {}, State.visit_tables) }
 
 // `profile` is none if the caller's stamps don't prove its address. A repeated ask doesn't need
-// them, since they may have gone stale while it waited.
+// them, since they may have gone stale while it waited. `has_memory` is whether the process can
+// hold another caller.
 pub fn State.ask(
   edit self,
   caller: Caller,
   names: Names,
   profile: Profile?,
+  has_memory: Bool,
   now: MonotonicTime,
 ) -> List<Message> fails Refusal {
   proved require if profile is some(own) { caller.address.endpoint() == own.outside }
 
-  claim match (old self).refusal_of_ask(caller, names, profile) {
+  claim match (old self).refusal_of_ask(caller, names, profile, has_memory) {
     some(reason) => fails reason
     none => succeeds
   }
@@ -159,7 +161,7 @@ pub fn State.ask(
 
   verified = profile else fail :unverified
   if @waiting.has(names) { fail :taken }
-  if not @has_room_for(caller) { fail :full }
+  if not (has_memory and @has_room_for(caller)) { fail :full }
   if @waiting.get(Names { own: names.peer, peer: names.own }) is some(peer) {
     return @introduce(peer, caller, names, verified, now)
   }

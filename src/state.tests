@@ -17,7 +17,7 @@ fn fixed_profile(caller: Caller) -> Profile {
 fn State.lets_in(edit self, address: Str, now: MonotonicTime) -> Bool {
   caller = caller_at(address)
   names = Names { own: address, peer: "nobody" }
-  _ = @ask(caller, names, fixed_profile(caller), now) catch :full { return false }
+  _ = @ask(caller, names, fixed_profile(caller), has_memory: true, now) catch :full { return false }
   true
 }
 
@@ -167,7 +167,7 @@ fn State.call(edit self, who: Who, action: Action, peer: Who, now: MonotonicTime
     :ask => {
       local = addr.parse_endpoint(address_in_attempt(who, 1))
       names = Names { own: names_of[who].0, peer: names_of[who].1 }
-      @ask(caller, names, Profile { ..fixed_profile(caller), local }, now)
+      @ask(caller, names, Profile { ..fixed_profile(caller), local }, has_memory: true, now)
     }
     :poll => @poll(caller, now)
     :send => @send(caller, "from {who}", now)

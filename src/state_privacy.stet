@@ -57,6 +57,7 @@ pub fn ask_hides_others(
   caller: Caller,
   names: Names,
   profile: Profile?,
+  has_memory: Bool,
   now: MonotonicTime,
 ) -> Bool fails nothing {
   proved require if profile is some(own) { caller.address.endpoint() == own.outside }
@@ -68,8 +69,8 @@ pub fn ask_hides_others(
   claim result
 
   if a.has_room_for(caller) != b.has_room_for(caller) { return true }
-  in_a = answer_of(() => a.ask(caller, names, profile, now))
-  in_b = answer_of(() => b.ask(caller, names, profile, now))
+  in_a = answer_of(() => a.ask(caller, names, profile, has_memory, now))
+  in_b = answer_of(() => b.ask(caller, names, profile, has_memory, now))
 
   // An accepted ask leaves the caller and any peer with the same status in both states.
   if in_a is :sent(_) {

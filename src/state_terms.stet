@@ -62,14 +62,20 @@ spec fn State.waiting_for(self, names: Names) -> Caller? {
   @waiting.get(Names { own: names.peer, peer: names.own })
 }
 
-spec fn State.refusal_of_ask(self, caller: Caller, names: Names, profile: Profile?) -> Refusal? {
+spec fn State.refusal_of_ask(
+  self,
+  caller: Caller,
+  names: Names,
+  profile: Profile?,
+  has_memory: Bool,
+) -> Refusal? {
   if @visits.get(caller) is some(visit) {
     return if visit.names == names { none } else { :id_in_use }
   }
 
   if profile is none { return :unverified }
   if @waiting.has(names) { return :taken }
-  if @has_room_for(caller) { none } else { :full }
+  if has_memory and @has_room_for(caller) { none } else { :full }
 }
 
 // Whether the messages give the caller its status, and nothing else to anyone.

@@ -40,7 +40,7 @@ pub type Refusal =
   | gone        // The server doesn't know this id at this address.
   | unverified  // The stamps don't prove the caller's address.
   | taken       // Another caller is waiting with the same two names.
-  | full        // The server has too many callers, in all or from this network.
+  | full        // The server has too many callers: in all, from this network or for its memory.
   | id_in_use   // The id has already asked with other names.
 
 pub type Reply =
