@@ -18,6 +18,7 @@ type Home {
   ports: Ports,
   filter: Filter,
   rng: random.Rng,
+  lost_probe: Int? = none,  // This one gets past the router, but its stamp never arrives.
   last_port: Int = 20_000,
   port_for: Map<Endpoint, u16> = Map(),
   targets: List<Endpoint> = [],  // where each attempt's pings go
@@ -58,10 +59,8 @@ fn Home.lets_in(self, from: Endpoint, to: Endpoint) -> Bool {
 fn Home.probe(edit self, drift: Int) -> Profile {
   var probes = List<Probe>()
   for position in 0..4 {
-    probes.push(Probe {
-      position,
-      outside: @open(Endpoint { address: :v4(9), port: u16(position) }),
-    })
+    outside = @open(Endpoint { address: :v4(9), port: u16(position) })
+    if @lost_probe != position { probes.push(Probe { position, outside }) }
   }
 
   for port in 0..drift { _ = @open(Endpoint { address: :v4(8), port: u16(port) }) }
@@ -139,6 +138,10 @@ test "a stepping router reaches a fixed one after up to eight steps of other tra
   (step, drift) = (each(1, 2, 100), each(0..=9))
   expect connects(home(1, :stepping(step)), home(2, :fixed), (drift, 0)) == (drift <= 8)
   expect connects(home(1, :fixed), home(2, :stepping(step)), (0, drift)) == (drift <= 8)
+}
+
+test "a stepping router whose last probe was lost is still allowed eight steps" {
+  expect connects(Home { ..home(1, :stepping(1)), lost_probe: 3 }, home(2, :fixed), (8, 0))
 }
 
 test "two stepping routers connect after up to two steps of other traffic each" {
