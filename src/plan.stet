@@ -139,6 +139,43 @@ pub proof fn one_stepping_router_is_found(stepping: Profile, other: Profile, dri
   claim any pair in attempts(other, stepping) { is_after(pair, other, stepping, (0, drift + 1)) }
 }
 
+// The same from the caller's side, whichever stamp it lost. Its router gave the four probes ports
+// from `caller.outside` up, and then other traffic took `traffic` steps.
+pub proof fn lost_probe_costs_no_steps(
+  probes: [Probe],
+  step: Int,
+  caller: Profile,
+  other: Profile,
+  traffic: Int,
+) {
+  require 1 <= step <= 256 and router.has_three_ports(probes)
+  require every probe in probes {
+    probe.outside.address == caller.outside.address
+      and probe.outside.port == caller.outside.port + probe.position * step
+  }
+
+  require caller.router == router.classify(probes) and other.router is not :stepping(_, _)
+  require (caller.outside.address is :v4(_)) == (other.outside.address is :v4(_))
+  require 0 <= traffic <= 8 and caller.outside.port + (4 + traffic) * step <= 65_535
+
+  spec opened = caller.outside.port + (4 + traffic) * step
+  claim any pair in attempts(caller, other) { joins(pair, caller, opened, other) }
+  claim any pair in attempts(other, caller) { joins(pair.mirrored(), caller, opened, other) }
+
+  router.steady_step_is_found(probes, caller.outside, step)
+
+  // To the server, the step of a lost last probe is one more of drift.
+  spec drift = if any probe in probes { probe.position == 3 } { traffic } else { traffic + 1 }
+  prove port_after(caller, drift + 1) == opened
+  one_stepping_router_is_found(caller, other, drift)
+}
+
+spec fn joins(pair: Pair, caller: Profile, port: Int, other: Profile) -> Bool {
+  pair.own.address == caller.outside.address
+    and pair.own.port == port
+    and pair.peer == other.outside
+}
+
 // Two routers that step each open a port for every prediction, since no destination comes twice.
 // One prediction has the very ports that they open for it.
 pub proof fn two_stepping_routers_meet(own: Profile, peer: Profile, drifts: (Int, Int)) {
