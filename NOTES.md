@@ -14,6 +14,10 @@
 - **Does rule 7 cover an address that the forger once had?** We say no. An address is verified only
   at the first ask. Whoever could receive there then, or has seen the id, can keep that caller alive
   with forged polls, and have plans and relayed packets sent to it.
+- **Should two stepping routers be allowed a step for a lost last probe, as one is?** We say no. It
+  only matters if they've taken over four steps in all. Listing each case wouldn't fit in an IPv6
+  packet. Ten predictions in another order could cover them, but callers would then mostly meet by
+  aiming an attempt at another port than planned.
 
 ## Rules that must always hold
 1. My peer and I get the same attempts in the same order, mirrored.
@@ -30,7 +34,8 @@
 - The server takes the order of the probes from its own ports, and not from when they arrive. A
   stepping router that's probed in another order, or with a port left out, may look random.
 - A plan allows for eight steps of other traffic after the probes if one router steps, and two each
-  if both do. A caller's probes aren't renewed while it waits, so a long wait makes a miss likelier.
+  if both do, of which a lost last probe takes one. A caller's probes aren't renewed while it waits,
+  so a long wait makes a miss likelier.
 - No port above 65535 is predicted, so such a plan is shorter.
 - A local address is used only if it's private, and differs from the peer's.
 - An IPv4 caller and an IPv6 caller have nothing to try, so they get the relay at once.

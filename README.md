@@ -56,7 +56,7 @@ is delivered again. So repeat a request, or poll, about every second until there
 | `TYPE` | The probes showed | The plan tries |
 |-|-|-|
 | `fixed` | one outside port | that port |
-| `stepping+N` | ports that climb by N | up to nine ports ahead, and then the one that was seen |
+| `stepping+N` | ports that climb by N | up to ten ports ahead, and then the one that was seen |
 | `random` | anything else | the port that was seen |
 | `unknown` | fewer than three of the server's ports | the port that was seen |
 
@@ -97,8 +97,9 @@ Proved, for all inputs:
   climbs evenly gets its own step, even with one probe lost.
 - **The plan.** It has the local addresses if the callers are neighbors, then exactly the predicted
   ports in their order, and then the seen addresses if they're new. Unless ports run out, it covers
-  up to eight steps of other traffic if one router steps, and two each if both do. It's empty
-  exactly when one caller has IPv4 and the other IPv6.
+  up to eight steps of other traffic if one router climbs evenly, even with a probe lost. If both
+  step, it covers two steps each since their last stamps. It's empty exactly when one caller has
+  IPv4 and the other IPv6.
 - **The relay (5).** A payload is passed on exactly when its sender's path is the relay, and then
   unchanged, to its peer alone.
 - **Privacy (6).** A meeting's callers each asked for the other's name. A new, verified caller is

@@ -158,7 +158,7 @@ test "a stepping router's next ports are in both plans, whichever caller asks fi
   is_ann_first = each(true, false)
   with_server(() => {
     anns_ask = "ann bob - {probe_from("ann", [4000, 4002, 4004, 4006])}"
-    tried = [4008, 4010, 4012, 4014, 4016, 4018, 4020, 4022, 4024, 4000]
+    tried = [4008, 4010, 4012, 4014, 4016, 4018, 4020, 4022, 4024, 4026, 4000]
     if is_ann_first { _ = call("ann", "ask", anns_ask) }
     _ = ask("bob", "ann", 5000)
     anns_plan = if is_ann_first { next_for("ann") } else { call("ann", "ask", anns_ask) }

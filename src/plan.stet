@@ -6,7 +6,10 @@ import ./router { Probe, Router }
 // Other traffic may move a stepping router on before the attempts begin. That's its drift, in
 // steps. If both routers step, the plan covers this many drifts for each, in every combination.
 const drifts_each = 3
-const max_predictions = drifts_each * drifts_each
+
+// If one steps, it covers up to eight steps of other traffic, and one more that a lost last probe
+// may have taken. A longer plan wouldn't fit in an IPv6 packet.
+const max_predictions = 10
 
 // The local addresses, the predicted ones, and those that the server saw.
 pub const max_attempts = 1 + max_predictions + 1
@@ -39,12 +42,12 @@ spec fn are_neighbors(own: Profile, peer: Profile) -> Bool {
     and b.address.scope() is :private
 }
 
-// For each prediction in turn, how many steps each router has taken since its last probe.
+// For each prediction in turn, how many steps each router has taken since its last stamp.
 spec fn steps_to_try(own: Router, peer: Router) -> [(Int, Int)] {
   match (own is :stepping(_, _), peer is :stepping(_, _)) {
     (true, true) => [(1, 1), (2, 3), (3, 5), (5, 4), (6, 6), (7, 8), (9, 7), (10, 9), (11, 11)]
-    (true, false) => [(1, 0), (2, 0), (3, 0), (4, 0), (5, 0), (6, 0), (7, 0), (8, 0), (9, 0)]
-    (false, true) => [(0, 1), (0, 2), (0, 3), (0, 4), (0, 5), (0, 6), (0, 7), (0, 8), (0, 9)]
+    (true, false) => range_list(1, 11).map(steps => (steps, 0))
+    (false, true) => range_list(1, 11).map(steps => (0, steps))
     (false, false) => []
   }
 }
@@ -126,14 +129,14 @@ pub proof fn too_few_probes_mean_no_guess(probes: [Probe], caller: Profile, othe
   }
 }
 
-// The next two say that the predictions can get through, whatever their ports and order are. Other
-// traffic has taken `drift` steps since the probes.
+// The next three say that the predictions can get through, whatever their ports and order are. A
+// router has taken `drift` steps since the last probe that the server has a stamp for.
 
 // A router that steps opens one port towards a peer that doesn't, and the plan has that port.
 pub proof fn one_stepping_router_is_found(stepping: Profile, other: Profile, drift: Int) {
   require stepping.router is :stepping(_, _) and other.router is not :stepping(_, _)
   require (stepping.outside.address is :v4(_)) == (other.outside.address is :v4(_))
-  require 0 <= drift <= 8 and port_after(stepping, drift + 1) <= 65_535
+  require 0 <= drift <= 9 and port_after(stepping, drift + 1) <= 65_535
 
   claim any pair in attempts(stepping, other) { is_after(pair, stepping, other, (drift + 1, 0)) }
   claim any pair in attempts(other, stepping) { is_after(pair, other, stepping, (0, drift + 1)) }
@@ -209,13 +212,16 @@ fn local_pair(own: Profile, peer: Profile) -> Pair? {
   if is_usable { pair } else { none }
 }
 
-// Returns none if neither router steps, or one would run out of ports.
+// Returns none if there's no more to predict, or a router would run out of ports.
 fn predicted_pair(own: Profile, peer: Profile, index: Int) -> Pair? {
   next = index + 1
   (own_steps, peer_steps) = match (own.router, peer.router) {
     // Each attempt has a new destination, so it takes both routers one step on, and can try another
     // pair of drifts. That only holds if no port comes up twice, which is so in this order.
-    (:stepping(_, _), :stepping(_, _)) => (next + index / drifts_each, next + index % drifts_each)
+    (:stepping(_, _), :stepping(_, _)) => {
+      if index >= drifts_each * drifts_each { return none }
+      (next + index / drifts_each, next + index % drifts_each)
+    }
 
     // The stepping router has one destination and so opens one port, which these search for.
     (:stepping(_, _), _) | (_, :stepping(_, _)) => (next, next)

@@ -20,7 +20,7 @@ test "routers that don't step are tried only where they were seen" {
 }
 
 test "a stepping router's next ports are tried, nearest first" {
-  ports: List<u16> = [208, 210, 212, 214, 216, 218, 220, 222, 224, 200]
+  ports: List<u16> = [208, 210, 212, 214, 216, 218, 220, 222, 224, 226, 200]
   expect planned_ports(:fixed, :stepping(2, 206)) == ports.map(port => (u16(100), port))
   expect planned_ports(:stepping(2, 206), :unknown)[..2] == [(208, 200), (210, 200)]
 }

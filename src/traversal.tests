@@ -134,10 +134,10 @@ test "two fixed routers always connect" {
   expect connects(home(1, :fixed, each(Filter.all)), home(2, :fixed, each(Filter.all)))
 }
 
-test "a stepping router reaches a fixed one after up to eight steps of other traffic" {
-  (step, drift) = (each(1, 2, 100), each(0..=9))
-  expect connects(home(1, :stepping(step)), home(2, :fixed), (drift, 0)) == (drift <= 8)
-  expect connects(home(1, :fixed), home(2, :stepping(step)), (0, drift)) == (drift <= 8)
+test "a stepping router reaches a fixed one after up to nine steps of other traffic" {
+  (step, drift) = (each(1, 2, 100), each(0..=10))
+  expect connects(home(1, :stepping(step)), home(2, :fixed), (drift, 0)) == (drift <= 9)
+  expect connects(home(1, :fixed), home(2, :stepping(step)), (0, drift)) == (drift <= 9)
 }
 
 test "a stepping router whose last probe was lost is still allowed eight steps" {
@@ -147,6 +147,17 @@ test "a stepping router whose last probe was lost is still allowed eight steps" 
 test "two stepping routers connect after up to two steps of other traffic each" {
   drifts = (each(0..=2), each(0..=2))
   expect connects(home(1, :stepping(1)), home(2, :stepping(each(1, 4))), drifts)
+}
+
+// NOTES.md has an open question about the cases that don't connect.
+test "if both routers step, a lost last probe takes one of the four steps that they have in all" {
+  drifts = (each(0..=2), each(0..=2))
+  for lost in [[1, 2], [3, 1], [2, 3], [3, 3]] {
+    ann = Home { ..home(1, :stepping(1)), lost_probe: lost[0] }
+    bob = Home { ..home(2, :stepping(4)), lost_probe: lost[1] }
+    steps = drifts.0 + drifts.1 + lost.count(position => position == 3)
+    expect connects(ann, bob, drifts) == (steps <= 4)
+  }
 }
 
 test "a random router reaches a fixed one, unless that filters by port" {
