@@ -1,0 +1,98 @@
+#!/usr/bin/env python3
+"""Runs two demo callers behind one stepping router, which loops their packets back to its network.
+
+The router's ports are sockets on a loopback address of its own, which only Linux has without
+setting it up.
+"""
+import itertools
+import os
+import pathlib
+import select
+import socket
+import subprocess
+import sys
+from concurrent.futures import ThreadPoolExecutor
+
+sys.dont_write_bytecode = True
+sys.path.insert(0, str(pathlib.Path(__file__).resolve().parent.parent / "demo"))
+from caller import Caller
+
+SERVER = ("127.0.0.1", int(os.environ["PORT"]))
+
+# How two bursts may reach the router, as a sort key for the nth packet of a side. Ann is side 0.
+ORDERS = {
+    "by turns from ann": lambda side, n: (n, side),
+    "by turns from bob": lambda side, n: (n, -side),
+}
+
+# The order of the probes, and that of the pings.
+CASES = [("by turns from ann", "by turns from bob")]
+
+
+class SocketBehindRouter:
+    """Takes the router's next port for each new destination, and lets only that destination in."""
+
+    def __init__(self, host, ports):
+        self.host, self.ports, self.sockets, self.timeout = host, ports, {}, None
+
+    def open(self, destination):
+        if destination not in self.sockets:
+            self.sockets[destination] = socket.socket(socket.AF_INET, socket.SOCK_DGRAM)
+            self.sockets[destination].bind((self.host, next(self.ports)))
+        return self.sockets[destination]
+
+    def sendto(self, datagram, destination):
+        self.open(destination).sendto(datagram, destination)
+
+    def recvfrom(self, size):
+        ready, _, _ = select.select(self.sockets.values(), [], [], self.timeout)
+        if not ready:
+            raise socket.timeout
+        datagram, sender = ready[0].recvfrom(size)
+        return datagram if self.sockets.get(sender) is ready[0] else b"", sender
+
+    def settimeout(self, timeout):
+        self.timeout = timeout
+
+    def getsockname(self):
+        return "0.0.0.0", 7
+
+
+def side_by_side(work, items):
+    with ThreadPoolExecutor(len(items)) as pool:
+        return list(pool.map(work, items))
+
+
+def open_ports(callers, bursts, order):
+    packets = [(side, n) for side, burst in enumerate(bursts) for n in range(len(burst))]
+    for side, n in sorted(packets, key=lambda packet: ORDERS[order](*packet)):
+        callers[side].socket.open(bursts[side][n])
+
+
+def meet(case):
+    probe_order, ping_order = CASES[case]
+    names, ports = [f"ann{case}", f"bob{case}"], itertools.count(2000)
+    callers = [Caller(SERVER), Caller(SERVER)]
+    for caller in callers:
+        caller.socket = SocketBehindRouter(f"127.0.2.{case + 1}", ports)
+
+    open_ports(callers, [[(SERVER[0], SERVER[1] + n) for n in range(4)]] * 2, probe_order)
+    targets = side_by_side(lambda side: callers[side].ask(names[side], names[1 - side]), [0, 1])
+    open_ports(callers, [list(each.values()) for each in targets], ping_order)
+    paths = side_by_side(lambda side: callers[side].settle(targets[side], False), [0, 1])
+    greetings = side_by_side(lambda side: callers[side].greet(names[side], paths[side]), [0, 1])
+    assert greetings == [f"hello from {name}" for name in names[::-1]], (CASES[case], greetings)
+
+
+if sys.platform != "linux":
+    with open(os.environ["SKIP_FILE"], "w") as file:
+        file.write("it needs Linux's loopback addresses")
+    sys.exit(0)
+
+command = [os.environ["PROGRAM"], "--host", SERVER[0], "--port", str(SERVER[1])]
+server = subprocess.Popen(command, stdout=subprocess.PIPE, text=True)
+try:
+    assert server.stdout.readline() == "ready\n"
+    side_by_side(meet, range(len(CASES)))
+finally:
+    server.kill()
