@@ -21,12 +21,14 @@ SERVER = ("127.0.0.1", int(os.environ["PORT"]))
 
 # How two bursts may reach the router, as a sort key for the nth packet of a side. Ann is side 0.
 ORDERS = {
+    "ann first": lambda side, n: (side, n),
+    "bob first": lambda side, n: (-side, n),
     "by turns from ann": lambda side, n: (n, side),
     "by turns from bob": lambda side, n: (n, -side),
 }
 
 # The order of the probes, and that of the pings.
-CASES = [("by turns from ann", "by turns from bob")]
+CASES = list(itertools.product(ORDERS, ORDERS))
 
 
 class SocketBehindRouter:
@@ -70,6 +72,7 @@ def open_ports(callers, bursts, order):
 
 
 def meet(case):
+    """Whichever path the callers get, each has to hear the other over it."""
     probe_order, ping_order = CASES[case]
     names, ports = [f"ann{case}", f"bob{case}"], itertools.count(2000)
     callers = [Caller(SERVER), Caller(SERVER)]
