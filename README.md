@@ -46,7 +46,8 @@ is delivered again. So repeat a request, or poll, about every second until there
 3. **Try** the plan. Ping each attempt's `PEER` address in one burst and in order, since a stepping
    router's ports are predicted for that order, and repeat that for a few seconds. Answer the peer's
    pings. If one comes from another port than planned, aim that attempt there. The server never sees
-   these packets, so their form is the app's choice.
+   these packets, so their form is the app's choice. But each has to show its attempt and who sent
+   it. Ignore any that aren't the peer's, since a planned address may be a stranger's, or your own.
 4. **Report** `N=PORT` when attempt N's ping is answered from the port that it went to, and
    `N=failed` on giving up. The server confirms the best attempt that worked for both, once each
    better one has failed for either. After ten seconds it takes silence for failure.

@@ -1,6 +1,7 @@
 #!/usr/bin/env python3
 """A small IPv4 caller. It's introduced to a peer, and greets it over the path that they get."""
 import argparse
+import hashlib
 import secrets
 import socket
 import sys
@@ -15,9 +16,15 @@ def parse_address(text):
     return socket.gethostbyname(host), int(port)
 
 
+def tag(sender, receiver):
+    """Marks who a ping or a pong is from. One may reach a stranger, so the names are hashed."""
+    return hashlib.sha256(f"{sender} {receiver}".encode()).hexdigest()
+
+
 class Caller:
-    def __init__(self, server):
-        self.server = server
+    def __init__(self, server, name, peer):
+        self.server, self.name, self.peer = server, name, peer
+        self.own_tag, self.peer_tag = tag(name, peer), tag(peer, name)
         self.id = secrets.token_hex(16)
         self.socket = socket.socket(socket.AF_INET, socket.SOCK_DGRAM)
         self.socket.bind(("", 0))
@@ -62,16 +69,16 @@ class Caller:
             route.connect(self.server)
             return f"{route.getsockname()[0]}:{self.socket.getsockname()[1]}"
 
-    def ask(self, name, peer):
+    def ask(self):
         """Returns where each attempt is to go, by its number."""
-        request = f"{name} {peer} {self.local_address()} {self.probe()}"
+        request = f"{self.name} {self.peer} {self.local_address()} {self.probe()}"
         while True:
             self.request("ask", request)
             for _, verb, arguments in self.receive_round():
                 if verb == "relay":
                     return {}
                 if verb == "plan":
-                    print(f"routers: mine is {arguments[0]}, {peer}'s is {arguments[1]}")
+                    print(f"routers: mine is {arguments[0]}, {self.peer}'s is {arguments[1]}")
                     pairs = enumerate(arguments[2:], 1)
                     return {str(n): parse_address(pair.split(",")[1]) for n, pair in pairs}
 
@@ -81,19 +88,19 @@ class Caller:
         while True:
             if not is_blocked:
                 for number, target in targets.items():
-                    self.socket.sendto(f"ping {number}".encode(), target)
+                    self.socket.sendto(f"ping {number} {self.own_tag}".encode(), target)
             for sender, verb, arguments in self.receive_round():
                 match verb, arguments:
                     case "relay", []:
                         return None
                     case "direct", [_, pair]:
                         return parse_address(pair.split(",")[1])
-                    case "ping", [n] if n in targets and sender[0] == targets[n][0]:
+                    case "ping", [n, self.peer_tag] if n in targets and sender[0] == targets[n][0]:
                         if n not in results:
                             targets[n] = sender
                         if not is_blocked:
-                            self.socket.sendto(f"pong {n}".encode(), sender)
-                    case "pong", [n] if sender == targets.get(n):
+                            self.socket.sendto(f"pong {n} {self.own_tag}".encode(), sender)
+                    case "pong", [n, self.peer_tag] if sender == targets.get(n):
                         results[n] = sender[1]
             rounds += 1
             if rounds >= PING_ROUNDS:
@@ -101,14 +108,14 @@ class Caller:
             report = " ".join(f"{n}={result}" for n, result in results.items())
             self.request("report" if report else "poll", report)
 
-    def greet(self, name, path):
+    def greet(self, path):
         """Returns the peer's greeting. It sends its own several times, in case some are lost."""
         greeting = None
         for rounds in range(50):
             if path:
-                self.socket.sendto(f"hello from {name}".encode(), path)
+                self.socket.sendto(f"hello from {self.name}".encode(), path)
             else:
-                self.request("send", f"hello from {name}")
+                self.request("send", f"hello from {self.name}")
             for sender, verb, arguments in self.receive_round():
                 if verb == "data":
                     greeting = " ".join(arguments)
@@ -127,10 +134,10 @@ def main():
     parser.add_argument("--blocked", action="store_true", help="act as if no attempt got through")
     options = parser.parse_args()
 
-    caller = Caller(options.server)
-    path = caller.settle(caller.ask(options.name, options.peer), options.blocked)
+    caller = Caller(options.server, options.name, options.peer)
+    path = caller.settle(caller.ask(), options.blocked)
     print(f"path: direct to {path[0]}:{path[1]}" if path else "path: relay")
-    print(caller.greet(options.name, path))
+    print(caller.greet(path))
 
 
 if __name__ == "__main__":

@@ -60,9 +60,9 @@ class SocketBehindRouter:
         return "0.0.0.0", 7
 
 
-def side_by_side(work, items):
-    with ThreadPoolExecutor(len(items)) as pool:
-        return list(pool.map(work, items))
+def side_by_side(work, *columns):
+    with ThreadPoolExecutor(len(columns[0])) as pool:
+        return list(pool.map(work, *columns))
 
 
 def open_ports(callers, bursts, order):
@@ -74,17 +74,17 @@ def open_ports(callers, bursts, order):
 def meet(case):
     """Whichever path the callers get, each has to hear the other over it."""
     probe_order, ping_order = CASES[case]
-    names, ports = [f"ann{case}", f"bob{case}"], itertools.count(2000)
-    callers = [Caller(SERVER), Caller(SERVER)]
+    ann, bob, ports = f"ann{case}", f"bob{case}", itertools.count(2000)
+    callers = [Caller(SERVER, ann, bob), Caller(SERVER, bob, ann)]
     for caller in callers:
         caller.socket = SocketBehindRouter(f"127.0.2.{case + 1}", ports)
 
     open_ports(callers, [[(SERVER[0], SERVER[1] + n) for n in range(4)]] * 2, probe_order)
-    targets = side_by_side(lambda side: callers[side].ask(names[side], names[1 - side]), [0, 1])
+    targets = side_by_side(Caller.ask, callers)
     open_ports(callers, [list(each.values()) for each in targets], ping_order)
-    paths = side_by_side(lambda side: callers[side].settle(targets[side], False), [0, 1])
-    greetings = side_by_side(lambda side: callers[side].greet(names[side], paths[side]), [0, 1])
-    assert greetings == [f"hello from {name}" for name in names[::-1]], (CASES[case], greetings)
+    paths = side_by_side(Caller.settle, callers, targets, [False, False])
+    greetings = side_by_side(Caller.greet, callers, paths)
+    assert greetings == [f"hello from {bob}", f"hello from {ann}"], (CASES[case], greetings)
 
 
 if sys.platform != "linux":
