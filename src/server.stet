@@ -35,6 +35,14 @@ pub fn serve(sockets: [net.Socket]) -> Bool {
   claim never uses Udp.reply except [send_to_callers, reply_to_stranger]
   claim never uses send_to_callers except [Listener.handle, run_timers]
 
+  // A request only reaches the state by way of the checks on its sender, its port and its stamps.
+  claim never uses Listener.run except [Listener.handle]
+  claim never uses apply except [Listener.run]
+  claim never uses State.ask except [apply]
+  claim never uses State.poll except [apply]
+  claim never uses State.report except [apply]
+  claim never uses State.send except [apply]
+
   // A deadline's news comes from the main port too, or many routers wouldn't let it in.
   claim before keep_time(socket) { identical(socket, sockets[main_position]) }
 
@@ -90,7 +98,11 @@ fn next_datagram(socket: net.Socket) -> tasks.Next<Datagram> {
 
 // Fails only if the key can't be used in time, as during a shutdown. The datagram is then lost.
 fn Listener.handle(self, datagram: Datagram) {
-  // A request is run as its sender's, and all that the state answers is sent.
+  // Every command is run, as its sender's, and all that the state answers is sent.
+  claim if wire.parse(datagram.bytes) is some(request) and request.command is not :probe {
+    Listener.run called
+  }
+
   claim before Listener.run(_, caller, command) {
     caller.address == datagram.sender
       and wire.parse(datagram.bytes) == Request { id: caller.id, command }
@@ -143,6 +155,8 @@ fn Listener.run(self, caller: Caller, command: Command) -> List<Message> {
       }
   }
 
+  // It leaves every refusal at that port to `apply`.
+  claim if @position == main_position { apply called or Listener.verify failed }
   claim if succeeds { last apply returned answer and identical(answer, result) }
 
   if @position != main_position { fail Refusal.bad }
@@ -161,7 +175,17 @@ fn apply(
 ) -> List<Message> fails Refusal {
   proved require if profile is some(own) { caller.address.endpoint() == own.outside }
 
-  // Each command gets the answer of its own rule, as this caller's.
+  // A command makes one ask or report at most, and is refused only if its own rule refuses it.
+  claim State.ask.calls.size + State.report.calls.size <= 1
+  claim fails == match command {
+    :ask(_) => State.ask failed
+    :poll => State.poll failed
+    :report(_) => State.report failed
+    :send(_) => State.send failed
+    :probe | :malformed => true
+  }
+
+  // Otherwise it gets the answer of that rule, as this caller's.
   claim if succeeds {
     match command {
       :ask(ask) => last State.ask(_, asker, names, given, can_grow, at) returned answer
