@@ -13,7 +13,14 @@
   own network, though not learn their names or ports.
 - **Does rule 7 cover an address that the forger once had?** We say no. An address is verified only
   at the first ask. Whoever could receive there then, or has seen the id, can keep that caller alive
-  with forged polls, and have plans and relayed packets sent to it.
+  with forged polls, and have plans and relayed packets sent to it. For ten seconds of each meeting,
+  a 37-byte poll then brings a plan 15 times its size, or more over IPv6. To stop that, polls would
+  have to be padded and carry a fresh stamp.
+- **Should a waiting caller's peer be let in when the server is `full`?** We say no. So if a
+  network's 1,000 places all go to callers that wait for neighbors, none is introduced until one
+  gives up. One socket can take all 1,000. The alternative is to keep some places for peers.
+- **Should the relay be rationed?** We say no. Any two callers can report failure and then use as
+  much of the server's bandwidth as they like, on the port that every caller needs.
 - **Should two stepping routers be allowed a step for a lost last probe, as one is?** We say no. It
   only matters if they've taken over four steps in all. Listing each case wouldn't fit in an IPv6
   packet. Ten predictions in another order could cover them, but callers would then mostly meet by
@@ -38,6 +45,8 @@
   so a long wait makes a miss likelier.
 - No port above 65535 is predicted, so such a plan is shorter.
 - A local address is used only if it's private, and differs from the peer's.
+- Two callers behind one stepping router use up each other's predicted ports, so they usually get
+  the relay unless their local addresses work.
 - An IPv4 caller and an IPv6 caller have nothing to try, so they get the relay at once.
 - Until there's a path, a caller's success on an attempt outweighs its own report of failure,
   whichever comes first. Of two successes, the first one's port stands.

@@ -7,8 +7,11 @@ connection attempts of two callers that ask for each other, and relays only when
     tmp/main --host 127.0.0.1 --port 7000
 
 It listens on four ports in a row, here 7000 to 7003, prints `ready`, and runs until SIGTERM or
-SIGINT. It keeps nothing across a restart. In public, give it the address that callers write to, or
-`::` for both IPv4 and IPv6. To try it, run each of these in a terminal of its own:
+SIGINT. It keeps nothing across a restart. In public, give it the address that callers write to.
+`::` serves both IPv4 and IPv6, but use it only on a machine with one address of each kind. With
+more, a busy server may send plans and relayed packets from the wrong one, which routers drop.
+
+To try it, run each of these in a terminal of its own:
 
     python3 demo/caller.py 127.0.0.1:7000 ann bob
     python3 demo/caller.py 127.0.0.1:7000 bob ann
@@ -80,13 +83,16 @@ the library's shared state keeps each successful change and drops the others. Th
 those of the rules in NOTES.md.
 
 Proved, for all inputs:
+- **Every request counts.** Each ask, poll, report or send at the first port gets to its rule, and
+  only that rule refuses it.
 - **The same plan and path (1, 2).** A caller and its peer have the same attempts in the same order,
   or the same path, mirrored. An accepted ask, poll or report is answered with the caller's own
   status, from its own side of its own meeting. A new plan or path is addressed to both callers,
   whether an ask, a report or the deadline brought it about.
 - **The right path (2, 5).** A direct path is the best attempt that both reported as working, with
   the ports that they reported. The relay is chosen only if no attempt worked for both, and each was
-  reported as failed or ten seconds have passed. A report counts only for its sender's side.
+  reported as failed or ten seconds have passed. A report counts only for its sender's side,
+  and is taken at its word.
 - **Nothing is undone (3).** While the server remembers a caller that it has introduced, its
   meeting, side, peer and plan never change, and nor does its path once that's confirmed. A caller
   is forgotten only 30 seconds or more after it, or its peer, was last heard from.
@@ -110,6 +116,7 @@ Proved, for all inputs:
   request changes the status of anyone but those two. How long a reply takes isn't covered.
 - **No flood (7).** A caller is only added by an ask with a stamp from its own address at the first
   port, and the state only writes to such callers. Anyone else gets one reply at most to a datagram.
+  That doesn't protect an address that the forger once had (see NOTES.md).
 
 Checked on every call: the reply to a probe or a refused request is no longer than the request, so
 a forged sender gains nothing by it.
@@ -120,9 +127,11 @@ Only tested:
 - That the server gives each socket its position and each rule the time, passes on the state's
   refusals as they are, and sends all that its timer returns.
 - That deadlines and forgetting come on time, and that the timer never panics. These are compared
-  with a plain model. The quotas have examples.
+  with a plain model.
+- When there's room for a caller, under the quotas and the memory limit. The proofs would allow a
+  server that was always `full`.
 - That a late copy of an ask can't begin a second meeting once the first is forgotten.
-- That the plans get through. That's tried on simulated routers of each type and filter, and has
-  never been tried on real ones.
+- That the plans get through. That's tried on simulated routers of each type and filter, and with
+  two demo callers behind one router. It has never been tried on real ones.
 - Load. The built server takes 100,000 callers and then relays full-size packets. Measured by hand,
-  that takes about two seconds and 85 MB, with one attempt in each plan.
+  that takes about two seconds and 85 MB with one attempt in each plan, or 105 MB with eleven.
