@@ -84,7 +84,7 @@ those of the rules in NOTES.md.
 
 Proved, for all inputs:
 - **Every request counts.** Each ask, poll, report or send at the first port gets to its rule, and
-  only that rule refuses it.
+  only that rule refuses it. But an ask is lost if its stamps can't be checked, as in a shutdown.
 - **The same plan and path (1, 2).** A caller and its peer have the same attempts in the same order,
   or the same path, mirrored. An accepted ask, poll or report is answered with the caller's own
   status, from its own side of its own meeting. A new plan or path is addressed to both callers,
