@@ -122,6 +122,19 @@ test "a forged request brings its victim one reply at most, and no more bytes th
   })
 }
 
+test "forged requests don't keep a caller at an address that it has left" {
+  (verb, arguments) = each(("poll", ""), ("send", ""), ("ask", "ann bob - x"))
+  with_server(() => {
+    expect ask("ann", "bob", 4000) == "waiting fixed"
+    for _ in 0..9 {
+      wait(10s)
+      _ = call("ann", verb, arguments)
+    }
+
+    expect ask("bob", "ann", 5000) == "waiting fixed" and next_for("ann") == ""
+  })
+}
+
 test "a caller that asks first waits, and is told its router's type" {
   with_server(() => {
     callers: List<(Text, List<Int>, Text)> = [
