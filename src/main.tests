@@ -135,6 +135,62 @@ test "forged requests don't keep a caller at an address that it has left" {
   })
 }
 
+// What a forger can send in ann's name, if it has all that ann was sent before she left.
+type Forgery = poll(Shown) | ask(Shown) | report(has_worked: Bool) | send
+type Shown = nothing | junk | anns_old | from_elsewhere | bobs
+type Forgeries = List<Forgery> where it.size <= 4
+type Arrival = Int where 0 <= it <= 50
+
+fn new_stamp(socket: Str, id: Str) -> Text {
+  while receive(socket) != "" {}
+  probe(socket, id, 0).words().last() else panic("no stamp")
+}
+
+fn stamp_to_show(shown: Shown, anns_old: Str) -> Text {
+  match shown {
+    :nothing => ""
+    :junk => "x"
+    :anns_old => anns_old
+    :from_elsewhere => new_stamp("eve", id_of("ann"))
+    :bobs => new_stamp("bob", id_of("bob"))
+  }
+}
+
+fn forge(forgery: Forgery, anns_old: Str) -> Text {
+  id = id_of("ann")
+  match forgery {
+    :poll(shown) => "poll {id} {stamp_to_show(shown, anns_old)}"
+    :ask(shown) => "ask {id} ann bob - {stamp_to_show(shown, anns_old)}"
+    :report(has_worked) => "report {id} 1={if has_worked { "5000" } else { "failed" }}"
+    :send => "send {id} x"
+  }
+}
+
+// Bob is in league with the forger. He comes when he likes, and does all he can to stay.
+test "whatever is forged, a caller is forgotten within 80 seconds of its latest stamp" (
+  forgeries: Forgeries,
+  bobs_arrival: Arrival,
+) {
+  with_server(() => {
+    udp_listen_at("bob", 5000)
+    issued = checkpoint().at
+    stamp = probe_from("ann", [4000])
+    expect call("ann", "ask", "ann bob - {stamp}") == "waiting unknown"
+    while checkpoint().at - issued < 80_200 {
+      for forgery in forgeries { _ = send("ann", forge(forgery, stamp)) }
+      if checkpoint().at - issued >= 1000 * bobs_arrival {
+        _ = call("bob", "ask", "bob ann - {new_stamp("bob", id_of("bob"))}")
+      }
+
+      wait(3s)
+    }
+
+    while receive("ann") != "" {}
+    _ = call("bob", "send", "flood")
+    expect next_for("ann") == "" and call("ann", "report", "1=failed") == "gone"
+  })
+}
+
 test "a caller that asks first waits, and is told its router's type" {
   with_server(() => {
     callers: List<(Text, List<Int>, Text)> = [

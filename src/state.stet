@@ -100,6 +100,9 @@ pub type State {
     }
   }
 
+  // Nothing but an ask or a poll puts off forgetting a caller.
+  claim every method except [ask, poll, introduce, hear_from] { keeps_silences(old self, self) }
+
   // Only the timer forgets a caller.
   claim every method except [run_next_timer, end_visit] {
     every caller: Caller {
@@ -134,6 +137,9 @@ pub fn State.ask(
   now: MonotonicTime,
 ) -> List<Message> fails Refusal {
   proved require if profile is some(own) { caller.address.endpoint() == own.outside }
+
+  // A sender that may be forged can neither add a caller nor keep one.
+  claim if profile is none { fails and identical(self, old self) }
 
   claim match (old self).refusal_of_ask(caller, names, profile, has_memory) {
     some(reason) => fails reason

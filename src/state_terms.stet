@@ -169,6 +169,15 @@ spec fn State.is_silent(self, caller: Caller, now: MonotonicTime) -> Bool {
   @visits.get(caller) is some(visit) and now - visit.last_heard >= 30s
 }
 
+// Each caller that's still known was last heard from at the same time.
+spec fn keeps_silences(earlier: State, later: State) -> Bool {
+  every caller: Caller {
+    if earlier.visits.get(caller) is some(before) and later.visits.get(caller) is some(after) {
+      after.last_heard == before.last_heard
+    }
+  }
+}
+
 // Each caller that's still known has the same names. It's waiting with the same profile, or has
 // just been introduced, or is in the same meeting on the same side.
 spec fn keeps_places(earlier: State, later: State) -> Bool {
