@@ -11,11 +11,6 @@
 - **Is it a leak that an ask can be `taken` or `full`?** We say no. `taken` shows that someone is
   waiting with two names, to a caller that knows both. `full` lets a caller count the others on its
   own network, though not learn their names or ports.
-- **Does rule 7 cover an address that the forger once had?** We say no. An address is verified only
-  at the first ask. Whoever could receive there then, or has seen the id, can keep that caller alive
-  with forged polls, and have plans and relayed packets sent to it. For ten seconds of each meeting,
-  a 37-byte poll then brings a plan 15 times its size, or more over IPv6. To stop that, polls would
-  have to be padded and carry a fresh stamp.
 - **Should a waiting caller's peer be let in when the server is `full`?** We say no. So if a
   network's 1,000 places all go to callers that wait for neighbors, none is introduced until one
   gives up. One socket can take all 1,000. The alternative is to keep some places for peers.
@@ -33,7 +28,8 @@
 4. If I sent too few probes, my router's type is unknown, and none of my ports is guessed.
 5. My packets are relayed only after the direct attempts have failed, and only to my peer.
 6. Nobody learns my address from the server unless I asked for their name and they asked for mine.
-7. Nobody can use the server to flood me by forging my address.
+7. Nobody can use the server to flood me by forging my address, even if it was once theirs. A caller
+   is forgotten within 80 seconds of its latest stamp's issue, give or take the timer's tick.
 
 ## Other rules that a user would notice
 - A step is 1 to 256 ports, and other traffic may take up to eight steps during the probes. A router
@@ -55,7 +51,8 @@
   an introduction they're free at once. Names are compared exactly, and a caller can't ask for
   itself.
 - A caller whose outside address changes is `gone`, and has to begin again with a new id.
-- A repeated ask keeps the first one's type and local address, even if it brings more stamps.
+- A repeated ask keeps the first one's type and local address, even if it brings more stamps. With
+  other names it's `id_in_use`, whatever its stamps.
 - A refusal that would be longer than its request isn't sent.
 - A refused request doesn't count as keeping in touch, and nor does a probe or receiving data.
 - A caller isn't told when it's forgotten, until its next request gets `gone`.

@@ -29,7 +29,7 @@ Every message to or from it has that id. Only probes go to the upper three ports
 | `probe ID`, padded with spaces to 256 bytes | `seen ID ADDRESS STAMP` |
 | `ask ID NAME PEER LOCAL STAMP…` | its status, or `refused ID REASON` |
 | `report ID N=PORT N=failed …` | its status |
-| `poll ID` | its status |
+| `poll ID STAMP` | its status, or `refused ID unverified` |
 | `send ID PAYLOAD` | `data ID PAYLOAD` to its peer if their path is the relay, or else its status |
 
 | Status | Meaning |
@@ -40,12 +40,13 @@ Every message to or from it has that id. Only probes go to the upper three ports
 | `relay ID` | The attempts failed, so use `send`. |
 
 A new status goes to both callers at once. Any request is safe to repeat, though a repeated `send`
-is delivered again. So repeat a request, or poll, about every second until there's a path. Ignore a
-`waiting` or a `plan` that arrives after a later status.
+is delivered again. So repeat an ask until it's answered, and then poll about every second until
+there's a path. Ignore a `waiting` or a `plan` that arrives after a later status.
 
 1. **Probe** the four ports in one burst, lowest first, and keep the stamps. They last 20 seconds.
 2. **Ask** with all the stamps, which have to include the first port's. A name is 1 to 64 printable
-   ASCII characters. `LOCAL` is the socket's own address, such as `192.168.0.2:5000`, or `-`.
+   ASCII characters. `LOCAL` is the socket's own address, such as `192.168.0.2:5000`, or `-`. A
+   repeated ask needs good stamps too.
 3. **Try** the plan. Ping each attempt's `PEER` address in one burst and in order, since a stepping
    router's ports are predicted for that order, and repeat that for a few seconds. Answer the peer's
    pings. If one comes from another port than planned, aim that attempt there. The server never sees
@@ -54,8 +55,11 @@ is delivered again. So repeat a request, or poll, about every second until there
 4. **Report** `N=PORT` when attempt N's ping is answered from the port that it went to, and
    `N=failed` on giving up. The server confirms the best attempt that worked for both, once each
    better one has failed for either. After ten seconds it takes silence for failure.
-5. **Keep in touch** while waiting or relaying. After 30 seconds of silence from a caller, the
-   server forgets it and its peer. A direct path doesn't need the server any more.
+5. **Keep in touch** while waiting, trying or relaying. At least every five seconds, probe the first
+   port again from the same socket, and poll with the stamp that comes back. Only an accepted ask or
+   poll counts, and a report or a send doesn't. The server forgets a caller and its peer 30 seconds
+   after either was last in touch, though an introduction starts the waiting caller's 30 seconds
+   again. A direct path doesn't need the server any more.
 
 | `TYPE` | The probes showed | The plan tries |
 |-|-|-|
@@ -73,6 +77,10 @@ stale or missing), `taken` (someone is waiting with the same names), `id_in_use`
 with other names) or `full` (100,000 callers, 1,000 from one IPv4 address or IPv6 /48, or 65% of the
 memory limit). That limit is the container's unless `STET_MEMORY` sets it, and `200M` holds all
 100,000.
+
+A poll with no stamp, or several, is `bad`, and one with an unknown id is `gone` whatever its stamp.
+Otherwise it's `unverified` unless the stamp is the first port's, for this id and this sender's
+address and port, and under 20 seconds old.
 
 Names aren't authenticated, and relayed packets aren't encrypted or rationed.
 

@@ -9,6 +9,7 @@ import time
 
 ROUND = 0.2  # seconds between repeats of anything that may be lost
 PING_ROUNDS = 10
+POLL_INTERVAL = 1  # seconds
 
 
 def parse_address(text):
@@ -28,13 +29,22 @@ class Caller:
         self.id = secrets.token_hex(16)
         self.socket = socket.socket(socket.AF_INET, socket.SOCK_DGRAM)
         self.socket.bind(("", 0))
+        self.has_place = False  # whether it has a place at the server to keep
+        self.next_probe = 0
 
     def request(self, verb, arguments, position=0):
         text = f"{verb} {self.id} {arguments}"
         self.socket.sendto(text.encode(), (self.server[0], self.server[1] + position))
 
     def receive_round(self):
-        """Yields the sender, verb and arguments of each datagram that arrives within a round."""
+        """Yields the sender, verb and arguments of each datagram that arrives within a round.
+
+        Once the caller has a place, this also keeps it in touch. It probes the first port now and
+        then, and polls as each stamp arrives, so that a lost probe never leaves it with a stale one.
+        """
+        if self.has_place and time.monotonic() >= self.next_probe:
+            self.request("probe", " " * 256)
+            self.next_probe = time.monotonic() + POLL_INTERVAL
         end = time.monotonic() + ROUND
         while (left := end - time.monotonic()) > 0:
             self.socket.settimeout(left)
@@ -45,6 +55,8 @@ class Caller:
             match datagram.decode(errors="replace").split():
                 case ["refused" | "gone" | "bad" as verb, self.id, *reason]:
                     sys.exit(" ".join(["the server said:", verb, *reason]))
+                case ["seen", self.id, _, stamp] if self.has_place and sender == self.server:
+                    self.request("poll", stamp)
                 case [verb, self.id, *arguments]:
                     yield sender, verb, arguments
                 case ["ping" | "pong" | "hello" as verb, *arguments]:
@@ -73,8 +85,11 @@ class Caller:
         """Returns where each attempt is to go, by its number."""
         request = f"{self.name} {self.peer} {self.local_address()} {self.probe()}"
         while True:
-            self.request("ask", request)
+            if not self.has_place:
+                self.request("ask", request)
             for _, verb, arguments in self.receive_round():
+                if verb in ("waiting", "plan", "relay"):
+                    self.has_place = True
                 if verb == "relay":
                     return {}
                 if verb == "plan":
@@ -105,12 +120,13 @@ class Caller:
             rounds += 1
             if rounds >= PING_ROUNDS:
                 results = {n: results.get(n, "failed") for n in targets}
-            report = " ".join(f"{n}={result}" for n, result in results.items())
-            self.request("report" if report else "poll", report)
+            if results:
+                self.request("report", " ".join(f"{n}={result}" for n, result in results.items()))
 
     def greet(self, path):
         """Returns the peer's greeting. It sends its own several times, in case some are lost."""
         greeting = None
+        self.has_place = path is None  # A direct path doesn't need the server any more.
         for rounds in range(50):
             if path:
                 self.socket.sendto(f"hello from {self.name}".encode(), path)

@@ -57,6 +57,20 @@ fn without_id(name: Str, reply: Str) -> Text {
   reply.replace(" {id_of(name)}", "")
 }
 
+// Probes the first port from the socket, with the named caller's id. Nothing may be left unread.
+fn new_stamp(socket: Str, name: Str) -> Text {
+  seen = probe(socket, id_of(name), 0)
+  expect seen.starts_with("seen ")
+  seen.words().last() else panic("no stamp")
+}
+
+// Keeps in touch, and returns the reply.
+fn poll(name: Str) -> Text { call(name, "poll", new_stamp(name, name)) }
+
+fn discard_unread(name: Str) {
+  while receive(name) != "" {}
+}
+
 // Probes from behind a fixed router, and asks.
 fn ask(name: Str, peer: Str, port: Int) -> Text {
   call(name, "ask", "{name} {peer} - {probe_from(name, [port; 4])}")
@@ -103,7 +117,8 @@ test "a forged request brings its victim one reply at most, and no more bytes th
     expect ask("bob", "eve", 5000).starts_with("plan")
     requests: List<(Text, Text)> = [
       ("probe {id}", "bad {id}"),
-      ("poll {id}", "gone {id}"),
+      ("poll {id}", "bad {id}"),
+      ("poll {id} x", "gone {id}"),
       ("send {id} ", "gone {id}"),
       ("report {id} 1=7", "gone {id}"),
       ("ask {id}", "bad {id}"),
@@ -123,7 +138,7 @@ test "a forged request brings its victim one reply at most, and no more bytes th
 }
 
 test "forged requests don't keep a caller at an address that it has left" {
-  (verb, arguments) = each(("poll", ""), ("send", ""), ("ask", "ann bob - x"))
+  (verb, arguments) = each(("poll", ""), ("poll", "x"), ("send", ""), ("ask", "ann bob - x"))
   with_server(() => {
     expect ask("ann", "bob", 4000) == "waiting fixed"
     for _ in 0..9 {
@@ -141,9 +156,9 @@ type Shown = nothing | junk | anns_old | from_elsewhere | bobs
 type Forgeries = List<Forgery> where it.size <= 4
 type Arrival = Int where 0 <= it <= 50
 
-fn new_stamp(socket: Str, id: Str) -> Text {
-  while receive(socket) != "" {}
-  probe(socket, id, 0).words().last() else panic("no stamp")
+fn bobs_stamp() -> Text {
+  discard_unread("bob")
+  new_stamp("bob", "bob")
 }
 
 fn stamp_to_show(shown: Shown, anns_old: Str) -> Text {
@@ -151,8 +166,8 @@ fn stamp_to_show(shown: Shown, anns_old: Str) -> Text {
     :nothing => ""
     :junk => "x"
     :anns_old => anns_old
-    :from_elsewhere => new_stamp("eve", id_of("ann"))
-    :bobs => new_stamp("bob", id_of("bob"))
+    :from_elsewhere => new_stamp("eve", "ann")
+    :bobs => bobs_stamp()
   }
 }
 
@@ -179,13 +194,13 @@ test "whatever is forged, a caller is forgotten within 80 seconds of its latest 
     while checkpoint().at - issued < 80_200 {
       for forgery in forgeries { _ = send("ann", forge(forgery, stamp)) }
       if checkpoint().at - issued >= 1000 * bobs_arrival {
-        _ = call("bob", "ask", "bob ann - {new_stamp("bob", id_of("bob"))}")
+        _ = call("bob", "ask", "bob ann - {bobs_stamp()}")
       }
 
       wait(3s)
     }
 
-    while receive("ann") != "" {}
+    discard_unread("ann")
     _ = call("bob", "send", "flood")
     expect next_for("ann") == "" and call("ann", "report", "1=failed") == "gone"
   })
@@ -202,7 +217,7 @@ test "a caller that asks first waits, and is told its router's type" {
     for (name, outside_ports, router) in callers {
       stamps = probe_from(name, outside_ports)
       expect call(name, "ask", "{name} zed - {stamps}") == "waiting {router}"
-      expect call(name, "poll") == "waiting {router}"
+      expect poll(name) == "waiting {router}"
     }
   })
 }
@@ -217,7 +232,7 @@ test "two callers that ask for each other get mirrored plans, and can ask for th
     expect call("bob", "ask", bobs_ask) == bobs_plan
     expect next_for("ann") == anns_plan
 
-    expect call("ann", "poll") == anns_plan
+    expect poll("ann") == anns_plan
     expect call("bob", "ask", bobs_ask) == bobs_plan
     expect next_for("ann") == ""
   })
@@ -229,12 +244,13 @@ test "a stepping router's next ports are in both plans, whichever caller asks fi
     anns_ask = "ann bob - {probe_from("ann", [4000, 4002, 4004, 4006])}"
     tried = [4008, 4010, 4012, 4014, 4016, 4018, 4020, 4022, 4024, 4026, 4000]
     if is_ann_first { _ = call("ann", "ask", anns_ask) }
-    _ = ask("bob", "ann", 5000)
+    bobs_answer = ask("bob", "ann", 5000)
     anns_plan = if is_ann_first { next_for("ann") } else { call("ann", "ask", anns_ask) }
+    bobs_plan = if is_ann_first { bobs_answer } else { next_for("bob") }
     anns_pairs = tried.map(port => "127.0.0.1:{port},127.0.0.1:5000")
     bobs_pairs = tried.map(port => "127.0.0.1:5000,127.0.0.1:{port}")
     expect anns_plan == "plan stepping+2 fixed {anns_pairs.join(" ")}"
-    expect call("bob", "poll") == "plan fixed stepping+2 {bobs_pairs.join(" ")}"
+    expect bobs_plan == "plan fixed stepping+2 {bobs_pairs.join(" ")}" and poll("bob") == bobs_plan
   })
 }
 
@@ -278,26 +294,23 @@ test "an ask needs fresh stamps of its own, with one from its address at the mai
     expect send("ann", "ask {id} ann bob - {stamps}", position: 1) == "bad {id}"
     wait(20s)
     expect call("ann", "ask", "ann bob - {stamps}") == "refused unverified"
-    expect call("ann", "poll") == "gone"
+    expect poll("ann") == "gone"
   })
 }
 
 test "an id is no use from another address" {
   with_server(() => {
     _ = ask("ann", "bob", 4000)
-    expect send("eve", "poll {id_of("ann")}") == "gone {id_of("ann")}"
+    expect send("eve", "poll {id_of("ann")} {new_stamp("eve", "ann")}") == "gone {id_of("ann")}"
   })
 }
 
 // Eve tries ann's name, and even her id. Returns all that eve is sent.
 fn pry(eves_ask: Str) -> List<Text> {
   id = id_of("ann")
-  var replies: List<Text> = [
-    call("eve", "ask", eves_ask),
-    call("eve", "poll"),
-    call("eve", "send", "psst"),
-  ]
-  for request in ["poll {id}", "report {id} 1=failed", "send {id} psst", "ask {id} {eves_ask}"] {
+  var replies: List<Text> = [call("eve", "ask", eves_ask), poll("eve"), call("eve", "send", "psst")]
+  polling = "poll {id} {new_stamp("eve", "ann")}"
+  for request in [polling, "report {id} 1=failed", "send {id} psst", "ask {id} {eves_ask}"] {
     replies.push(without_id("ann", send("eve", request)))
   }
 
@@ -345,7 +358,7 @@ test "both callers are told the path, and no later report undoes it" {
     }
 
     wait(15s)
-    expect next_for("ann") == "" and call("bob", "poll") == bobs_path
+    expect next_for("ann") == "" and poll("bob") == bobs_path
   })
 }
 
@@ -362,13 +375,14 @@ test "late copies of its requests can't give a caller a second meeting, or anoth
     expect call("eve", "ask", "bob ann - {probe_from("eve", [6000; 4])}") == "waiting fixed"
     expect call("ann", "ask", anns_ask) == anns_path
     wait(20s)
-    expect call("ann", "ask", anns_ask) == anns_path and call("eve", "poll") == "waiting fixed"
+    expect call("ann", "ask", anns_ask) == "refused unverified"
+    expect poll("ann") == anns_path and poll("eve") == "waiting fixed"
 
     // Bob has gone quiet, which ends the meeting.
     wait(11s)
     expect call("ann", "ask", anns_ask) == "refused unverified"
     expect call("ann", "report", "1=failed") == "gone"
-    expect next_for("eve") == "" and call("eve", "poll") == "waiting fixed"
+    expect next_for("eve") == "" and poll("eve") == "waiting fixed"
   })
 }
 
@@ -377,11 +391,11 @@ test "a refused request doesn't count as keeping in touch" {
     introduce_neighbors()
     wait(25s)
     expect next_for("ann") == "relay" and next_for("bob") == "relay"
-    expect call("bob", "poll") == "relay"
+    expect poll("bob") == "relay"
     expect call("ann", "report", "3=failed") == "bad"
     expect call("ann", "ask", "ann cy - {probe_from("ann", [4000])}") == "refused id_in_use"
     wait(6s)
-    expect call("ann", "poll") == "gone"
+    expect poll("ann") == "gone"
   })
 }
 
@@ -416,7 +430,7 @@ test "a report needs an attempt to be about" {
     expect call("cy", "report", "1=7") == "bad"
     introduce_neighbors()
     expect call("ann", "report", "1=failed 2=failed 3=failed") == "bad"
-    expect call("ann", "poll").starts_with("plan")
+    expect poll("ann").starts_with("plan")
   })
 }
 
@@ -463,14 +477,16 @@ test "a payload can have up to 1,400 bytes" {
 
 test "a caller can wait for as long as it keeps asking, and its names are free once it stops" {
   with_server(() => {
-    request = "ann bob - {probe_from("ann", [4000; 4])}"
+    var request = "ann bob - {probe_from("ann", [4000; 4])}"
+    expect call("ann", "ask", request) == "waiting fixed"
     for _ in 0..3 {
+      request = "ann bob - {new_stamp("ann", "ann")}"
       expect call("ann", "ask", request) == "waiting fixed"
       wait(29s)
     }
 
     wait(2s)
-    expect call("ann", "poll") == "gone"
+    expect poll("ann") == "gone"
     expect call("ann", "ask", request) == "refused unverified"
     expect call("amy", "ask", "ann bob - {probe_from("amy", [6000; 4])}") == "waiting fixed"
   })
@@ -482,25 +498,26 @@ test "a caller that was about to be forgotten gets the whole time for its attemp
     wait(28s)
     expect ask("bob", "ann", 5000).starts_with("plan") and next_for("ann").starts_with("plan")
     wait(9s)
-    expect call("ann", "poll").starts_with("plan")
+    expect poll("ann").starts_with("plan")
   })
 }
 
-test "the relay lasts while both callers use it, and ends when either goes quiet" {
+test "the relay lasts while both callers keep in touch, and ends when either goes quiet" {
   with_server(() => {
     introduce_neighbors()
     expect call("bob", "report", "1=failed 2=failed") == "relay" and next_for("ann") == "relay"
     for _ in 0..3 {
       wait(25s)
-      expect call("bob", "poll") == "relay"
+      expect poll("ann") == "relay" and poll("bob") == "relay"
       expect call("ann", "send", "hi") == "" and next_for("bob") == "data hi"
     }
 
     wait(25s)
+    expect poll("ann") == "relay"
     expect call("ann", "send", "hi") == "" and next_for("bob") == "data hi"
     wait(5s)
     expect call("ann", "send", "hi") == "gone" and next_for("bob") == ""
-    expect call("bob", "poll") == "gone"
+    expect poll("bob") == "gone"
   })
 }
 
@@ -508,11 +525,15 @@ test "a shortage of memory turns new callers away, and changes no other answer" 
   with_server(() => {
     anns_ask = "ann bob - {probe_from("ann", [4000; 4])}"
     bobs_ask = "bob ann - {probe_from("bob", [5000; 4])}"
-    requests: List<(Text, Text)> = [("poll", ""), ("ask", anns_ask), ("send", "too soon")]
+    requests: List<(Text, Text)> = [
+      ("poll", new_stamp("ann", "ann")),
+      ("ask", anns_ask),
+      ("send", "too soon"),
+    ]
     anns_plan = "plan fixed fixed 127.0.0.1:4000,127.0.0.1:5000"
 
     runtime.simulate_memory_shortage(true)
-    expect call("ann", "ask", anns_ask) == "refused full" and call("ann", "poll") == "gone"
+    expect call("ann", "ask", anns_ask) == "refused full" and poll("ann") == "gone"
     runtime.simulate_memory_shortage(false)
     expect call("ann", "ask", anns_ask) == "waiting fixed"
 
@@ -534,7 +555,7 @@ test "a shortage of memory turns new callers away, and changes no other answer" 
     expect next_for("bob") == "relay"
     expect call("ann", "send", "hi") == "" and next_for("bob") == "data hi"
     wait(31s)
-    expect call("ann", "poll") == "gone"
+    expect poll("ann") == "gone"
   })
 }
 
@@ -555,13 +576,10 @@ test "callers that ask and report at the same time settle on one path" {
       })
     })
 
-    for name in names {
-      while next_for(name) != "" {}
-    }
-
-    expect call("ann", "poll") == "direct 1 127.0.0.1:4000,127.0.0.1:5000"
-    expect call("bob", "poll") == "direct 1 127.0.0.1:5000,127.0.0.1:4000"
-    expect call("eve", "poll") == "waiting fixed"
+    for name in names { discard_unread(name) }
+    expect poll("ann") == "direct 1 127.0.0.1:4000,127.0.0.1:5000"
+    expect poll("bob") == "direct 1 127.0.0.1:5000,127.0.0.1:4000"
+    expect poll("eve") == "waiting fixed"
   })
 }
 

@@ -1,5 +1,6 @@
 // Reads datagrams from the sockets, and sends the replies.
 
+import addr { Endpoint }
 import net
 import serving
 import shared_state
@@ -8,7 +9,7 @@ import ./plan { Profile }
 import ./router { Position, Probe }
 import ./stamp { Stamper }
 import ./state { Caller, Message, Shared, State }
-import ./wire { Ask, Command, Refusal, Reply, Request }
+import ./wire { Command, Refusal, Reply, Request }
 
 // The other ports only answer probes. Many routers let in nothing but replies from the port that a
 // caller wrote to, so one port carries all the rest.
@@ -142,17 +143,17 @@ fn Listener.answer_probe(self, caller: Caller) -> Reply {
 }
 
 fn Listener.run(self, caller: Caller, command: Command) -> List<Message> {
-  // Only the main port takes commands, and an ask brings the profile that its own stamps gave.
+  // Only the main port takes commands, and an ask or a poll brings what its own stamps gave.
   claim before apply(_, asker, applied, profile, _, _) {
-    @position == main_position
-      and asker == caller
-      and applied == command
-      and if command is :ask(ask) {
-        last Listener.verify(_, verified, shown) returned given
-          and verified == caller
-          and shown == ask
-          and given == profile
-      }
+    @position == main_position and asker == caller and applied == command and match command {
+      :ask(ask) => last Listener.verify(_, verified, shown, local) returned given
+        and (verified, local, given) == (caller, ask.local, profile)
+        and shown == ask.stamps
+      :poll(stamp) => last Listener.verify(_, verified, shown, _) returned given
+        and (verified, given) == (caller, profile)
+        and shown == [stamp]
+      else => profile is none
+    }
   }
 
   // It leaves every refusal at that port to `apply`.
@@ -160,7 +161,12 @@ fn Listener.run(self, caller: Caller, command: Command) -> List<Message> {
   claim if succeeds { last apply returned answer and identical(answer, result) }
 
   if @position != main_position { fail Refusal.bad }
-  profile = if command is :ask(ask) { @verify(caller, ask) } else { none }
+  profile = match command {
+    :ask(ask) => @verify(caller, ask.stamps, ask.local)
+    :poll(stamp) => @verify(caller, [stamp], local: none)
+    else => none
+  }
+
   has_memory = not serving.lasts_past(max_memory_percent, pages: 0)
   change((edit state, now) => apply(edit state, caller, command, profile, has_memory, now))
 }
@@ -179,7 +185,7 @@ fn apply(
   claim State.ask.calls.size + State.report.calls.size <= 1
   claim fails == match command {
     :ask(_) => State.ask failed
-    :poll => State.poll failed
+    :poll(_) => State.poll failed
     :report(_) => State.report failed
     :send(_) => State.send failed
     :probe | :malformed => true
@@ -191,15 +197,15 @@ fn apply(
       :ask(ask) => last State.ask(_, asker, names, given, can_grow, at) returned answer
         and (asker, names, given, can_grow, at) == (caller, ask.names, profile, has_memory, now)
         and identical(answer, result)
-      :poll => last State.poll(_, asker, at) returned answer
-        and (asker, at) == (caller, now)
+      :poll(_) => last State.poll(_, asker, is_verified, at) returned answer
+        and (asker, is_verified, at) == (caller, profile is not none, now)
         and identical(answer, result)
-      :report(findings) => last State.report(_, asker, given, at) returned answer
-        and (asker, at) == (caller, now)
+      :report(findings) => last State.report(_, asker, given) returned answer
+        and asker == caller
         and given == findings
         and identical(answer, result)
-      :send(payload) => last State.send(_, asker, given, at) returned answer
-        and (asker, at) == (caller, now)
+      :send(payload) => last State.send(_, asker, given) returned answer
+        and asker == caller
         and given == payload
         and identical(answer, result)
       :probe | :malformed => false
@@ -208,9 +214,9 @@ fn apply(
 
   match command {
     :ask(ask) => state.ask(caller, ask.names, profile, has_memory, now)
-    :poll => state.poll(caller, now)
-    :report(findings) => state.report(caller, findings, now)
-    :send(payload) => state.send(caller, payload, now)
+    :poll(_) => state.poll(caller, is_verified: profile is not none, now)
+    :report(findings) => state.report(caller, findings)
+    :send(payload) => state.send(caller, payload)
     :probe | :malformed => fail :bad
   }
 }
@@ -222,24 +228,24 @@ fn change<R: Owned, E>(rule: pure fn(edit State, MonotonicTime) -> R fails E) ->
 
 // Returns none unless every stamp is good, and one shows that the caller receives what this port
 // sends to its address.
-fn Listener.verify(self, caller: Caller, ask: Ask) -> Profile? {
+fn Listener.verify(self, caller: Caller, stamps: [Text], local: Endpoint?) -> Profile? {
   claim if succeeds {
-    last Stamper.check_all(_, id, stamps, _) returned checked
+    last Stamper.check_all(_, id, shown, _) returned checked
       and id == caller.id
-      and stamps == ask.stamps
+      and shown == stamps
       and if checked is some(probes)
           and caller.address.endpoint() is some(outside)
           and probes.has(Probe { position: @position, outside }) {
-            result == Profile { outside, local: ask.local, router: router.classify(probes) }
+            result == Profile { outside, local, router: router.classify(probes) }
           } else {
             result is none
           }
   }
 
-  probes = try @stamper.check_all(caller.id, ask.stamps, Clock.monotonic())
+  probes = try @stamper.check_all(caller.id, stamps, Clock.monotonic())
   outside = caller.outside()
   if not probes.has(Probe { position: @position, outside }) { return none }
-  Profile { outside, local: ask.local, router: router.classify(probes) }
+  Profile { outside, local, router: router.classify(probes) }
 }
 
 // The state only has messages for callers whose addresses were verified. A send that fails is one

@@ -13,8 +13,9 @@ import ./wire { Id, Names, Refusal, Reply }
 // An attempt that both callers haven't reported on by then has failed.
 const time_for_attempts = 10s
 
-// A caller is forgotten after this long. That's longer than a stamp lasts, so a late copy of an ask
-// can't begin a second meeting, to which the first one's late reports would then apply.
+// A caller is forgotten this long after it was last in touch. That's longer than a stamp lasts, so
+// a late copy of an ask from before a meeting can't begin a second one, to which the first one's
+// late reports would then apply.
 const max_silence = 30s
 
 data Limits { callers: Int = 100_000, callers_per_network: Int = 1000 }
@@ -125,9 +126,8 @@ fn State.visit_tables(edit self, edit visitor: Visitor) {
 
 pub fn new() -> SharedState<State> { shared_state.new(State {}, State.visit_tables) }
 
-// `profile` is none if the caller's stamps don't prove its address. A repeated ask doesn't need
-// them, since they may have gone stale while it waited. `has_memory` is whether the process can
-// hold another caller.
+// `profile` is none if the caller's stamps don't prove its address. `has_memory` is whether the
+// process can hold another caller.
 pub fn State.ask(
   edit self,
   caller: Caller,
@@ -150,19 +150,20 @@ pub fn State.ask(
   // names the other way round, or else waits, and nobody else is affected.
   claim if succeeds {
     match ((old @visits).has(caller), profile, (old self).waiting_for(names)) {
-      (true, _, _) => @tells_only(caller, result) and only_hears_from(old self, self, caller, now)
+      (true, some(_), _) =>
+        @tells_only(caller, result) and only_hears_from(old self, self, caller, now)
       (false, some(own), some(peer)) =>
         @tells_both(caller, result) and introduces(old self, self, peer, caller, names, own, now)
       (false, some(own), none) => @tells_only(caller, result)
         and @visits.get(caller) == Visit { names, place: :waiting(own), last_heard: now }
         and every other: Caller { other == caller or is_same_for(old self, self, other) }
-      (false, none, _) => false
+      (_, none, _) => false
     }
   }
 
   if @visits.get(caller) is some(visit) {
     if visit.names != names { fail :id_in_use }
-    return @poll(caller, now)
+    return @poll(caller, is_verified: profile is not none, now)
   }
 
   verified = profile else fail :unverified
@@ -192,9 +193,10 @@ fn State.introduce(
   claim succeeds and @tells_both(second, result)
   claim introduces(old self, self, first, second, names, profile, now)
 
+  :waiting(first_profile) = @place_of(first) else panic("the waiting list has only waiting callers")
+
   // The first caller's time starts again, so that the meeting lasts past its deadline.
-  :waiting(first_profile) =
-    @hear_from(first, now) else panic("the waiting list has only waiting callers")
+  @hear_from(first, now)
   id = MeetingId(@meetings_begun)
   @meetings_begun += 1
   edit first_visit = @visits.at_to_edit(first)
@@ -209,17 +211,28 @@ fn State.introduce(
   meeting.tell_both()
 }
 
-// Repeats whatever the caller last needed to hear, in case that was lost.
-pub fn State.poll(edit self, caller: Caller, now: MonotonicTime) -> List<Message> fails Refusal {
-  claim if (old @visits).has(caller) {
-    succeeds and @tells_only(caller, result)
-  } else {
-    fails :gone
+// Keeps the caller in touch, and repeats whatever it last needed to hear, in case that was lost.
+// `is_verified` is whether it has shown that it still receives at its address.
+pub fn State.poll(edit self, caller: Caller, is_verified: Bool, now: MonotonicTime) -> List<Message>
+    fails Refusal {
+  claim match ((old @visits).has(caller), is_verified) {
+    (false, _) => fails :gone
+    (true, false) => fails :unverified
+    (true, true) => succeeds and @tells_only(caller, result)
   }
 
-  claim only_hears_from(old self, self, caller, now)
+  claim if succeeds { only_hears_from(old self, self, caller, now) }
+  claim if fails { identical(self, old self) }
 
-  [@status(caller, @hear_from(caller, now))]
+  place = @place_of(caller)
+  if not is_verified { fail :unverified }
+  @hear_from(caller, now)
+  [@status(caller, place)]
+}
+
+fn State.place_of(self, caller: Caller) -> Place fails Refusal {
+  visit = @visits.get(caller) else fail :gone
+  visit.place
 }
 
 fn State.status(self, caller: Caller, place: Place) -> Message {
@@ -233,31 +246,20 @@ fn State.status(self, caller: Caller, place: Place) -> Message {
   }
 }
 
-// Puts off forgetting the caller, and returns its place.
-fn State.hear_from(edit self, caller: Caller, now: MonotonicTime) -> Place fails Refusal {
-  claim if (old @visits).has(caller) {
-    succeeds and @visits.get(caller)?.place == result
-  } else {
-    fails :gone
-  }
+// Puts off forgetting the caller.
+fn State.hear_from(edit self, caller: Caller, now: MonotonicTime) {
+  proved require @visits.has(caller)
 
   claim only_hears_from(old self, self, caller, now)
 
-  edit visit = @visits.get_to_edit(caller) else fail :gone
-  visit.last_heard = now
+  @visits.at_to_edit(caller).last_heard = now
   @by_last_heard.remove(caller)
   @by_last_heard.push_back(caller)
-  visit.place
 }
 
-// Both callers hear of a path as soon as it's confirmed. Otherwise a report is answered like a
-// poll.
-pub fn State.report(
-  edit self,
-  caller: Caller,
-  findings: [Finding],
-  now: MonotonicTime,
-) -> List<Message> fails Refusal {
+// Both callers hear of a path as soon as it's confirmed. Otherwise a report is answered with its
+// sender's status.
+pub fn State.report(edit self, caller: Caller, findings: [Finding]) -> List<Message> fails Refusal {
   // The findings go to the caller's own side of its own meeting.
   claim match (old self).seat_of(caller) {
     some((meeting, side)) => match after_report(meeting.session, side, findings) {
@@ -267,7 +269,6 @@ pub fn State.report(
     none => if (old @visits).has(caller) { fails :bad } else { fails :gone }
   }
 
-  claim if succeeds { @visits.get(caller)?.last_heard == now }
   claim if succeeds {
     if (old self).has_path(caller) == @has_path(caller) {
       @tells_only(caller, result)
@@ -280,30 +281,23 @@ pub fn State.report(
     other == caller or (old self).peer_of(caller) == other or is_same_for(old self, self, other)
   }
 
-  :introduced(id, side) = @hear_from(caller, now) else fail :bad
+  :introduced(id, side) = @place_of(caller) else fail :bad
   @meetings.at_to_edit(id).report(side, findings)
 }
 
 // Carries a payload to the caller's peer. Unless their path is the relay, it's dropped, and the
-// caller is answered as for a poll.
-pub fn State.send(edit self, caller: Caller, payload: [u8], now: MonotonicTime) -> List<Message>
-    fails Refusal {
-  claim match (old self).relay_peer(caller) {
+// caller is answered with its status.
+pub fn State.send(self, caller: Caller, payload: [u8]) -> List<Message> fails Refusal {
+  claim match @relay_peer(caller) {
     some(peer) => succeeds
       and result.size == 1
       and result[0].to == peer
       and result[0].reply is :relayed(sent)
       and sent == payload
-    none => if (old @visits).has(caller) {
-      succeeds and @tells_only(caller, result)
-    } else {
-      fails :gone
-    }
+    none => if @visits.has(caller) { succeeds and @tells_only(caller, result) } else { fails :gone }
   }
 
-  claim only_hears_from(old self, self, caller, now)
-
-  place = @hear_from(caller, now)
+  place = @place_of(caller)
   if place is :introduced(id, side) and @meetings.at(id).session.status(side) is :settled(:relay) {
     return [Message { to: @meetings.at(id).party(side.other()).caller, reply: :relayed(payload) }]
   }

@@ -66,7 +66,13 @@ const names_of: [(Str, Str); 6] = [
 ]
 
 type Who = Int where 0 <= it < 6
-type Action = ask | poll | send | report(first: Bool?, second: Bool?)
+
+type Action =
+  | ask(is_verified: Bool)
+  | poll(is_verified: Bool)
+  | send
+  | report(first: Bool?, second: Bool?)
+
 type Step = call(Who, Action) | wait(seconds: Pause)
 type Pause = Int where 1 <= it <= 30
 
@@ -119,13 +125,15 @@ fn Model.ask(edit self, who: Who) -> List<Text> {
 }
 
 fn Model.call(edit self, who: Who, action: Action) -> List<Text> {
+  if action is :ask(false) { return ["{who} unverified"] }
   if not @guests.has(who) {
-    return if action is :ask { @ask(who) } else { ["{who} gone"] }
+    return if action is :ask(_) { @ask(who) } else { ["{who} gone"] }
   }
 
+  if action is :poll(false) { return ["{who} unverified"] }
+  if action is :ask(_) | :poll(_) { @guests[who].last_heard = @now }
   if action is :report(first, second) {
     peer = @guests[who].peer else return ["{who} bad"]
-    @guests[who].last_heard = @now
     for i, said in [first, second] {
       if said is not none and @guests[who].was_heard[i] != true { @guests[who].was_heard[i] = said }
     }
@@ -133,7 +141,6 @@ fn Model.call(edit self, who: Who, action: Action) -> List<Text> {
     if @settle(who) { return [@status(who), @status(peer)] }
   }
 
-  @guests[who].last_heard = @now
   if action is :send and @guests[who].verdict == 0 and @guests[who].peer is some(peer) {
     return ["{peer} data from {who}"]
   }
@@ -164,13 +171,14 @@ fn describe(message: Message) -> Text {
 fn State.call(edit self, who: Who, action: Action, peer: Who, now: MonotonicTime) -> List<Message> {
   caller = caller_at(address_in_attempt(who, 2))
   match action {
-    :ask => {
+    :ask(is_verified) => {
       local = addr.parse_endpoint(address_in_attempt(who, 1))
       names = Names { own: names_of[who].0, peer: names_of[who].1 }
-      @ask(caller, names, Profile { ..fixed_profile(caller), local }, has_memory: true, now)
+      profile = if is_verified { Profile { ..fixed_profile(caller), local } } else { none }
+      @ask(caller, names, profile, has_memory: true, now)
     }
-    :poll => @poll(caller, now)
-    :send => @send(caller, "from {who}", now)
+    :poll(is_verified) => @poll(caller, is_verified, now)
+    :send => @send(caller, "from {who}")
     :report(first, second) => {
       var findings = List<Finding>()
       for i, said in [first, second] {
@@ -179,7 +187,7 @@ fn State.call(edit self, who: Who, action: Action, peer: Who, now: MonotonicTime
         findings.push(Finding { number: i + 1, outcome })
       }
 
-      @report(caller, findings, now)
+      @report(caller, findings)
     }
   }
 }
@@ -228,8 +236,8 @@ test "the state agrees with the model through a long run" {
     who = rng.below(6)
     steps.push(match rng.below(10) {
       0 => :wait(1 + rng.below(20))
-      1 | 2 | 3 => :call(who, :ask)
-      4 => :call(who, :poll)
+      1 | 2 | 3 => :call(who, :ask(rng.below(4) > 0))
+      4 => :call(who, :poll(rng.below(4) > 0))
       5 => :call(who, :send)
       else => :call(who, :report(said[rng.below(3)], said[rng.below(3)]))
     })

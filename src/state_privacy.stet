@@ -12,13 +12,19 @@ fn answer_of(request: fn() -> List<Message> fails Refusal) -> Answer {
 // Each of these makes one request of two states that have the same record of the caller and of its
 // meeting. Everyone else may be at any address in either, or not there at all.
 
-pub fn poll_hides_others(edit a: State, edit b: State, caller: Caller, now: MonotonicTime) -> Bool
-    fails nothing {
+pub fn poll_hides_others(
+  edit a: State,
+  edit b: State,
+  caller: Caller,
+  is_verified: Bool,
+  now: MonotonicTime,
+) -> Bool fails nothing {
   proved require is_same_for(a, b, caller)
 
   claim result
 
-  answer_of(() => a.poll(caller, now)) == answer_of(() => b.poll(caller, now))
+  answer_of(() => a.poll(caller, is_verified, now))
+    == answer_of(() => b.poll(caller, is_verified, now))
 }
 
 pub fn report_hides_others(
@@ -26,28 +32,20 @@ pub fn report_hides_others(
   edit b: State,
   caller: Caller,
   findings: [Finding],
-  now: MonotonicTime,
 ) -> Bool fails nothing {
   proved require is_same_for(a, b, caller)
 
   claim result
 
-  answer_of(() => a.report(caller, findings, now))
-    == answer_of(() => b.report(caller, findings, now))
+  answer_of(() => a.report(caller, findings)) == answer_of(() => b.report(caller, findings))
 }
 
-pub fn send_hides_others(
-  edit a: State,
-  edit b: State,
-  caller: Caller,
-  payload: [u8],
-  now: MonotonicTime,
-) -> Bool fails nothing {
+pub fn send_hides_others(a: State, b: State, caller: Caller, payload: [u8]) -> Bool fails nothing {
   proved require is_same_for(a, b, caller)
 
   claim result
 
-  answer_of(() => a.send(caller, payload, now)) == answer_of(() => b.send(caller, payload, now))
+  answer_of(() => a.send(caller, payload)) == answer_of(() => b.send(caller, payload))
 }
 
 // An ask also shows whether its names are taken, whether there's room, and who asked back.

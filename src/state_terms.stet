@@ -70,7 +70,8 @@ spec fn State.refusal_of_ask(
   has_memory: Bool,
 ) -> Refusal? {
   if @visits.get(caller) is some(visit) {
-    return if visit.names == names { none } else { :id_in_use }
+    if visit.names != names { return :id_in_use }
+    return if profile is none { :unverified } else { none }
   }
 
   if profile is none { return :unverified }

@@ -28,7 +28,7 @@ pub data Ask { names: Names, local: Endpoint?, stamps: List<Text> }
 pub type Command =
   | probe
   | ask(Ask)
-  | poll
+  | poll(stamp: Text)
   | report(List<Finding>)
   | send(payload: List<u8>)
   | malformed  // It has a known verb and an id, but the rest is wrong.
@@ -62,7 +62,7 @@ pub fn parse(datagram: [u8]) -> Request? {
   command: Command? = match try verb.utf8() {
     "probe" => if datagram.size >= min_probe_size { :probe } else { none }
     "ask" => parse_ask(rest)
-    "poll" => if rest.trim().is_empty() { :poll } else { none }
+    "poll" => parse_poll(rest)
     "report" => parse_report(rest)
     "send" => rest.strip_prefix(" ").map(payload => :send(payload))
     else => return none
@@ -85,6 +85,12 @@ fn parse_ask(arguments: [u8]) -> Command? {
 fn parse_local(text: Str) -> Endpoint? {
   Endpoint { address, port } = try addr.parse_endpoint(text)
   if port == 0 { none } else { Endpoint { address: address.unmapped(), port } }
+}
+
+// Any one word will do, since an unknown id is `gone` whatever its stamp.
+fn parse_poll(arguments: [u8]) -> Command? {
+  [stamp] = arguments.words().list()[..] else return none
+  :poll(stamp.utf8_lossy())
 }
 
 fn parse_report(arguments: [u8]) -> Command? {

@@ -13,6 +13,11 @@ test "an ask has two names, a local address or a dash, and stamps" {
   expect command_of("ask", " {"a".repeat(64)} bob - a") is some(:ask(_))
 }
 
+test "a poll has one stamp, which needn't be text" {
+  expect command_of("poll", "  a  ") == :poll("a")
+  expect command_of("poll", [' ', 0xff]) is some(:poll(_))
+}
+
 test "a report has a port or a failure for each attempt that it names" {
   expect command_of("report", " 2=failed 1=65535") == :report([
     Finding { number: 2, outcome: :failed },
@@ -42,12 +47,12 @@ test "a request with the wrong arguments is malformed" {
 
   expect command_of("ask", " {"a".repeat(65)} bob - a") == :malformed
   expect command_of("send", "") == :malformed
-  expect command_of("poll", " now") == :malformed
+  expect command_of("poll", each("", " ", " a b")) == :malformed
 }
 
 test "an id is exactly 32 lower-case hex digits" {
-  expect parse("poll {id}\n") == Request { id, command: :poll }
-  for wrong in ["{id}0", copy id[1..], id.upper_ascii()] { expect parse("poll {wrong}") is none }
+  expect parse("poll {id} a\n") == Request { id, command: :poll("a") }
+  for wrong in ["{id}0", copy id[1..], id.upper_ascii()] { expect parse("poll {wrong} a") is none }
 }
 
 test "any bytes can be parsed, and the request is long enough to be refused" (rest: List<u8>) {

@@ -74,7 +74,7 @@ def send_junk(client):
             client.sendto(b"%s %s %s" % (verb, id_of(7), junk), ("127.0.0.1", PORT))
 
         # The server has read the batch by the time that it answers this.
-        client.sendto(b"poll " + id_of(8), ("127.0.0.1", PORT))
+        client.sendto(b"poll %s x" % id_of(8), ("127.0.0.1", PORT))
         while client.recv(2048) != b"gone " + id_of(8):
             pass
 
