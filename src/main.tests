@@ -67,6 +67,13 @@ fn new_stamp(socket: Str, name: Str) -> Text {
 // Keeps in touch, and returns the reply.
 fn poll(name: Str) -> Text { call(name, "poll", new_stamp(name, name)) }
 
+// Waits until this many seconds after `start`, which is a checkpoint's time.
+fn wait_until(start: Int, seconds: Int) {
+  left = start + 1000 * seconds - checkpoint().at
+  expect left >= 0
+  wait(Duration.from_ms(left))
+}
+
 fn discard_unread(name: Str) {
   while receive(name) != "" {}
 }
@@ -298,6 +305,52 @@ test "an ask needs fresh stamps of its own, with one from its address at the mai
   })
 }
 
+test "a poll needs one stamp, which lasts 20 seconds" {
+  with_server(() => {
+    start = checkpoint().at
+    stamps = probe_from("ann", [4000; 4])
+    [first, second, ..] = stamps.words().list()[..] else panic("too few stamps")
+    expect call("ann", "ask", "ann bob - {stamps}") == "waiting fixed"
+    expect call("ann", "poll") == "bad" and call("ann", "poll", "{first} {second}") == "bad"
+    wait_until(start, 19)
+    expect call("ann", "poll", first) == "waiting fixed"
+    wait_until(start, 21)
+    expect call("ann", "poll", first) == "refused unverified"
+    expect poll("ann") == "waiting fixed"
+  })
+}
+
+test "a poll's stamp has to be the first port's, for its own id and outside port" {
+  with_server(() => {
+    stamps = probe_from("ann", [4000; 4])
+    [first, second, ..] = stamps.words().list()[..] else panic("too few stamps")
+    expect call("ann", "ask", "ann bob - {stamps}") == "waiting fixed"
+    udp_listen_at("eve", 4001)
+    for stamp in [copy second, new_stamp("ann", "amy"), new_stamp("eve", "ann")] {
+      expect call("ann", "poll", stamp) == "refused unverified"
+    }
+
+    expect send("eve", "poll {id_of("ann")} {first}") == "gone {id_of("ann")}"
+  })
+}
+
+test "a repeated ask needs a good stamp too, and keeps the first one's type and local address" {
+  with_server(() => {
+    start = checkpoint().at
+    stamps = probe_from("ann", [4000, 4001, 4002, 4003])
+    expect call("ann", "ask", "ann bob 10.0.0.2:7 {stamps}") == "waiting stepping+1"
+    wait_until(start, 21)
+    expect call("ann", "ask", "ann bob 10.0.0.2:7 {stamps}") == "refused unverified"
+    expect call("ann", "ask", "ann cy 10.0.0.2:7 {stamps}") == "refused id_in_use"
+
+    fresh = new_stamp("ann", "ann")
+    expect call("ann", "ask", "ann bob - {fresh} {stamps}") == "refused unverified"
+    expect call("ann", "ask", "ann bob 10.0.0.9:7 {fresh}") == "waiting stepping+1"
+    expect call("bob", "ask", "bob ann 10.0.0.3:7 {probe_from("bob", [5000; 4])}")
+      .starts_with("plan fixed stepping+1 10.0.0.3:7,10.0.0.2:7 ")
+  })
+}
+
 test "an id is no use from another address" {
   with_server(() => {
     _ = ask("ann", "bob", 4000)
@@ -518,6 +571,59 @@ test "the relay lasts while both callers keep in touch, and ends when either goe
     wait(5s)
     expect call("ann", "send", "hi") == "gone" and next_for("bob") == ""
     expect poll("bob") == "gone"
+  })
+}
+
+test "sending doesn't keep a caller in touch" {
+  with_server(() => {
+    stamps = (probe_from("ann", [4000; 4]), probe_from("bob", [5000; 4]))
+    _ = call("ann", "ask", "ann bob - {stamps.0}")
+    start = checkpoint().at
+    expect call("bob", "ask", "bob ann - {stamps.1}").starts_with("plan")
+    expect next_for("ann").starts_with("plan")
+    wait_until(start, 1)
+    expect call("bob", "report", "1=failed") == "relay" and next_for("ann") == "relay"
+    for second in 2..=29 {
+      wait_until(start, second)
+      expect call("ann", "send", "hi") == "" and next_for("bob") == "data hi"
+      if second % 5 == 0 { expect poll("bob") == "relay" }
+    }
+
+    wait_until(start, 31)
+    expect call("ann", "send", "hi") == "gone" and poll("bob") == "gone"
+  })
+}
+
+test "one stamp, and a peer that comes at the last moment, keep a caller for under 80 seconds" {
+  with_server(() => {
+    start = checkpoint().at
+    stamp = probe_from("ann", [4000])
+    expect call("ann", "ask", "ann bob - {stamp}") == "waiting unknown"
+    wait_until(start, 19)
+    expect call("ann", "poll", stamp) == "waiting unknown"
+    for second in 21..=77 {
+      wait_until(start, second)
+      if second == 48 {
+        expect call("bob", "ask", "bob ann - {probe_from("bob", [5000])}").starts_with("plan")
+        expect next_for("ann").starts_with("plan")
+      }
+
+      if second == 59 {
+        expect next_for("ann") == "relay" and next_for("bob") == "relay"
+      }
+
+      if second == 55 { expect poll("bob").starts_with("plan") }
+      if second >= 60 and second % 5 == 0 { expect poll("bob") == "relay" }
+      if second == 77 {
+        expect call("bob", "send", "hi") == "" and next_for("ann") == "data hi"
+      }
+
+      // At 58, the notice of the relay may come before the refusal.
+      if second != 58 { expect call("ann", "poll", stamp) == "refused unverified" }
+    }
+
+    wait_until(start, 79)
+    expect call("bob", "send", "hi") == "gone" and next_for("ann") == ""
   })
 }
 

@@ -1,10 +1,14 @@
 #!/usr/bin/env python3
-"""Runs the built server with two pairs of demo callers, of which one can't connect directly."""
+"""Runs the built server with three pairs of demo callers.
+
+One pair can't connect directly, and in another a caller waits 45 seconds for its peer.
+"""
 import os
 import pathlib
 import re
 import subprocess
 import sys
+import time
 
 PORT = os.environ["PORT"]
 COMMAND = [os.environ["PROGRAM"], "--host", "127.0.0.1", "--port", PORT]
@@ -28,7 +32,9 @@ try:
     assert server.stdout.readline() == "ready\n"
     callers += [start_caller("ann", "bob"), start_caller("bob", "ann")]
     callers += [start_caller("cy", "di"), start_caller("di", "cy", "--blocked")]
-    ann, bob, cy, di = callers
+    callers += [start_caller("early", "late")]
+    late_start = time.monotonic() + 45
+    ann, bob, cy, di, early = callers
     expect_output(ann, "bob", r"direct to 127\.0\.0\.1:\d+")
     expect_output(bob, "ann", r"direct to 127\.0\.0\.1:\d+")
     expect_output(cy, "di", "relay")
@@ -36,6 +42,11 @@ try:
 
     second_server = subprocess.run(COMMAND, capture_output=True, text=True, timeout=10)
     assert second_server.returncode == 1 and PORT in second_server.stderr, second_server
+
+    time.sleep(max(late_start - time.monotonic(), 0))
+    callers += [late := start_caller("late", "early")]
+    expect_output(early, "late", r"direct to 127\.0\.0\.1:\d+")
+    expect_output(late, "early", r"direct to 127\.0\.0\.1:\d+")
 
     server.terminate()
     assert server.wait(timeout=10) == 0
