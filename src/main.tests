@@ -90,6 +90,15 @@ fn introduce_neighbors() {
   expect next_for("ann").starts_with("plan")
 }
 
+// Leaves ann, whose router steps, and bob with a plan of eleven attempts. Returns ann's.
+fn introduce_with_long_plan() -> Text {
+  _ = call("ann", "ask", "ann bob - {probe_from("ann", [20_000, 20_001, 20_002, 20_003])}")
+  expect ask("bob", "ann", 30_000).starts_with("plan")
+  anns_plan = next_for("ann")
+  expect anns_plan.starts_with("plan stepping+1 fixed ") and anns_plan.count(",") == 11
+  anns_plan
+}
+
 test "each port tells a caller the address that it sees" {
   with_server(() => {
     udp_listen_at("ann", 4000)
@@ -210,6 +219,21 @@ test "whatever is forged, a caller is forgotten within 80 seconds of its latest 
     discard_unread("ann")
     _ = call("bob", "send", "flood")
     expect next_for("ann") == "" and call("ann", "report", "1=failed") == "gone"
+  })
+}
+
+test "a short report or send isn't answered with a longer status, but a new path is told" {
+  with_server(() => {
+    anns_plan = introduce_with_long_plan()
+    expect call("ann", "send", "x") == "" and call("ann", "report", "1=failed") == ""
+    expect poll("ann") == anns_plan
+    expect call("ann", "report", "2=30000") == ""
+
+    bobs_path = "direct 2 127.0.0.1:30000,127.0.0.1:20005"
+    expect call("bob", "report", "2=20005") == bobs_path
+    expect next_for("ann") == "direct 2 127.0.0.1:20005,127.0.0.1:30000"
+    expect call("bob", "report", "2=20005") == ""
+    expect without_id("bob", send("bob", "report {id_of("bob")} 2=20005".pad_end(256))) == bobs_path
   })
 }
 
