@@ -2,7 +2,7 @@
 import codec
 import runtime
 import server/scenarios {
-  checkpoint, run_command, send_sigterm, udp_connect_to, udp_listen_at, wait, write_bytes,
+  checkpoint, close, run_command, send_sigterm, udp_connect_to, udp_listen_at, wait, write_bytes,
 }
 import ./wire
 
@@ -234,6 +234,55 @@ test "a short report or send isn't answered with a longer status, but a new path
     expect next_for("ann") == "direct 2 127.0.0.1:20005,127.0.0.1:30000"
     expect call("bob", "report", "2=20005") == ""
     expect without_id("bob", send("bob", "report {id_of("bob")} 2=20005".pad_end(256))) == bobs_path
+  })
+}
+
+type Stage = waiting | trying | direct | relay
+type Padding = Int where 0 <= it <= 600
+
+fn bring_ann_to(stage: Stage) {
+  if stage is :waiting {
+    _ = ask("ann", "bob", 20_000)
+    return
+  }
+
+  _ = introduce_with_long_plan()
+  if stage is :direct {
+    _ = call("ann", "report", "1=30000")
+    _ = call("bob", "report", "1=20004")
+  }
+
+  if stage is :relay { wait(11s) }
+  discard_unread("ann")
+}
+
+// None of these forgeries can confirm a path, since bob reports nothing more.
+test "a request without a good stamp is only sent what fits in its own length" (
+  stage: Stage,
+  forgery: Forgery,
+  padding: Padding,
+) {
+  with_server(() => {
+    udp_listen_at("ann", 20_000)
+    stale = new_stamp("ann", "ann")
+    close("ann")
+    wait(20s)
+    bring_ann_to(stage)
+    id = id_of("ann")
+    status = send("ann", "poll {id} {new_stamp("ann", "ann")}")
+    answer = match (forgery, stage) {
+      (:poll(:nothing) | :ask(:nothing), _) | (:report(_), :waiting) => "bad {id}"
+      (:poll(_) | :ask(_), _) => "refused {id} unverified"
+      (:send, :relay) => ""
+      else => status
+    }
+
+    forged = forge(forgery, anns_old: stale)
+    for size in [padding, answer.size - 1, answer.size] {
+      request = forged.pad_end(size)
+      expect send("ann", request) == if answer.size <= request.size { answer[..] } else { "" }
+      expect receive("ann") == ""
+    }
   })
 }
 

@@ -115,6 +115,12 @@ fn Listener.handle(self, datagram: Datagram) {
 
   claim after Listener.run returned _ { send_to_callers called }
 
+  // Unless the request has a good stamp, all that's sent unmeasured is a payload on its way to the
+  // peer, or a new path, which is the only status that goes to two callers.
+  claim before send_to_callers(_, messages) {
+    last Listener.verify returned some(_) or is_payload_or_new_path(messages)
+  }
+
   // Any other sender gets at most one reply, which is measured against its own datagram.
   claim before reply_to_stranger(_, request, _) { request == datagram }
   claim reply_to_stranger.calls.size + send_to_callers.calls.size <= 1
@@ -130,6 +136,11 @@ fn Listener.handle(self, datagram: Datagram) {
   }
 
   send_to_callers(@socket, messages)
+}
+
+spec fn is_payload_or_new_path(messages: [Message]) -> Bool {
+  (messages.size == 1 and messages[0].reply is :relayed(_))
+    or (messages.size == 2 and every message in messages { message.reply is :confirmed(_) })
 }
 
 fn Listener.answer_probe(self, caller: Caller) -> Reply {
