@@ -28,8 +28,9 @@
 4. If I sent too few probes, my router's type is unknown, and none of my ports is guessed.
 5. My packets are relayed only after the direct attempts have failed, and only to my peer.
 6. Nobody learns my address from the server unless I asked for their name and they asked for mine.
-7. Nobody can use the server to flood me by forging my address, even if it was once theirs. A caller
-   is forgotten within 80 seconds of its latest stamp's issue, give or take the timer's tick.
+7. Nobody can use the server to flood me by forging my address, even if it was once theirs. A request
+   without a good stamp gets no reply longer than itself, but for the one notice of a new path. A
+   caller is forgotten within 80 seconds of its latest stamp's issue, give or take the timer's tick.
 
 ## Other rules that a user would notice
 - A step is 1 to 256 ports, and other traffic may take up to eight steps during the probes. A router

@@ -28,9 +28,9 @@ Every message to or from it has that id. Only probes go to the upper three ports
 |-|-|
 | `probe ID`, padded with spaces to 256 bytes | `seen ID ADDRESS STAMP` |
 | `ask ID NAME PEER LOCAL STAMP…` | its status, or `refused ID REASON` |
-| `report ID N=PORT N=failed …` | its status |
+| `report ID N=PORT N=failed …` | its status, if that fits |
 | `poll ID STAMP` | its status, or `refused ID unverified` |
-| `send ID PAYLOAD` | `data ID PAYLOAD` to its peer if their path is the relay, or else its status |
+| `send ID PAYLOAD` | `data ID PAYLOAD` to its peer if their path is the relay, or else its status, if that fits |
 
 | Status | Meaning |
 |-|-|
@@ -42,6 +42,10 @@ Every message to or from it has that id. Only probes go to the upper three ports
 A new status goes to both callers at once. Any request is safe to repeat, though a repeated `send`
 is delivered again. So repeat an ask until it's answered, and then poll about every second until
 there's a path. Ignore a `waiting` or a `plan` that arrives after a later status.
+
+A report or a send has no stamp, so the status that would only answer one isn't sent if it's longer
+than that request. The request still takes effect. To learn of a path whose notice was lost, poll,
+or pad the report with spaces.
 
 1. **Probe** the four ports in one burst, lowest first, and keep the stamps. They last 20 seconds.
 2. **Ask** with all the stamps, which have to include the first port's. A name is 1 to 64 printable

@@ -50,6 +50,11 @@ fn call(name: Str, verb: Str, arguments: Str = "") -> Text {
   without_id(name, send(name, "{verb} {id_of(name)} {arguments}"))
 }
 
+// Pads a report or a send, so that its sender's status fits unless that's a long plan.
+fn call_padded(name: Str, verb: Str, arguments: Str) -> Text {
+  call(name, verb, arguments.pad_end(256))
+}
+
 fn next_for(name: Str) -> Text { without_id(name, receive(name)) }
 
 fn without_id(name: Str, reply: Str) -> Text {
@@ -434,7 +439,11 @@ test "an id is no use from another address" {
 // Eve tries ann's name, and even her id. Returns all that eve is sent.
 fn pry(eves_ask: Str) -> List<Text> {
   id = id_of("ann")
-  var replies: List<Text> = [call("eve", "ask", eves_ask), poll("eve"), call("eve", "send", "psst")]
+  var replies: List<Text> = [
+    call("eve", "ask", eves_ask),
+    poll("eve"),
+    call_padded("eve", "send", "psst"),
+  ]
   polling = "poll {id} {new_stamp("eve", "ann")}"
   for request in [polling, "report {id} 1=failed", "send {id} psst", "ask {id} {eves_ask}"] {
     replies.push(without_id("ann", send("eve", request)))
@@ -474,13 +483,13 @@ test "both callers are told the path, and no later report undoes it" {
     introduce_neighbors()
     anns_path = "direct 2 127.0.0.1:4000,127.0.0.1:5000"
     bobs_path = "direct 2 127.0.0.1:5000,127.0.0.1:4000"
-    expect call("ann", "report", "2=5000").starts_with("plan")
+    expect call_padded("ann", "report", "2=5000").starts_with("plan")
     expect call("bob", "report", "2=4000 1=failed") == bobs_path
     expect next_for("ann") == anns_path
 
     for report in ["1=7", "2=failed", "2=5000", "1=7 2=failed"] {
-      expect call("ann", "report", report) == anns_path
-      expect call("bob", "report", report) == bobs_path
+      expect call_padded("ann", "report", report) == anns_path
+      expect call_padded("bob", "report", report) == bobs_path
     }
 
     wait(15s)
@@ -564,15 +573,15 @@ test "packets are relayed only once every attempt has failed, and only to the pe
   with_server(() => {
     expect ask("eve", "ann", 6000) == "waiting fixed"
     introduce_neighbors()
-    expect call("ann", "report", "1=failed").starts_with("plan")
-    expect call("ann", "send", "too soon").starts_with("plan")
+    expect call_padded("ann", "report", "1=failed").starts_with("plan")
+    expect call_padded("ann", "send", "too soon").starts_with("plan")
     expect next_for("bob") == ""
 
     expect call("bob", "report", "2=failed") == "relay" and next_for("ann") == "relay"
     expect call("ann", "send", " hello\n") == "" and next_for("bob") == "data  hello\n"
     expect call("bob", "send", "hi") == "" and next_for("ann") == "data hi"
 
-    expect call("eve", "send", "psst") == "waiting fixed"
+    expect call_padded("eve", "send", "psst") == "waiting fixed"
     expect send("eve", "send {id_of("ann")} psst") == "gone {id_of("ann")}"
     expect next_for("ann") == "" and next_for("bob") == ""
   })
@@ -584,7 +593,7 @@ test "nothing is relayed for callers with a direct path" {
     _ = call("ann", "report", "1=7")
     _ = call("bob", "report", "1=7")
     expect next_for("ann").starts_with("direct 1")
-    expect call("bob", "send", "hi").starts_with("direct 1") and next_for("ann") == ""
+    expect call_padded("bob", "send", "hi").starts_with("direct 1") and next_for("ann") == ""
   })
 }
 
@@ -707,7 +716,7 @@ test "a shortage of memory turns new callers away, and changes no other answer" 
     requests: List<(Text, Text)> = [
       ("poll", new_stamp("ann", "ann")),
       ("ask", anns_ask),
-      ("send", "too soon"),
+      ("send", "too soon".pad_end(256)),
     ]
     anns_plan = "plan fixed fixed 127.0.0.1:4000,127.0.0.1:5000"
 

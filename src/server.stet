@@ -99,7 +99,7 @@ fn next_datagram(socket: net.Socket) -> tasks.Next<Datagram> {
 
 // Fails only if the key can't be used in time, as during a shutdown. The datagram is then lost.
 fn Listener.handle(self, datagram: Datagram) {
-  // Every command is run, as its sender's, and all that the state answers is sent.
+  // Every command is run, as its sender's.
   claim if wire.parse(datagram.bytes) is some(request) and request.command is not :probe {
     Listener.run called
   }
@@ -109,11 +109,20 @@ fn Listener.handle(self, datagram: Datagram) {
       and wire.parse(datagram.bytes) == Request { id: caller.id, command }
   }
 
+  // All that the state answers is sent, except that a report's or a send's own status has to fit.
   claim before send_to_callers(_, messages) {
     last Listener.run returned answer and answer == messages
   }
 
-  claim after Listener.run returned _ { send_to_callers called }
+  claim after Listener.run returned _ { send_to_callers called or reply_to_stranger called }
+  claim before reply_to_stranger(_, _, reply) {
+    if last Listener.run(_, caller, command) returned answer {
+      command is :report(_) | :send(_)
+        and answer.size == 1
+        and answer[0].to == caller
+        and reply == wire.encode(caller.id, answer[0].reply)
+    }
+  }
 
   // Unless the request has a good stamp, all that's sent unmeasured is a payload on its way to the
   // peer, or a new path, which is the only status that goes to two callers.
@@ -121,7 +130,7 @@ fn Listener.handle(self, datagram: Datagram) {
     last Listener.verify returned some(_) or is_payload_or_new_path(messages)
   }
 
-  // Any other sender gets at most one reply, which is measured against its own datagram.
+  // Anything else is one reply at most, which is measured against the datagram that it answers.
   claim before reply_to_stranger(_, request, _) { request == datagram }
   claim reply_to_stranger.calls.size + send_to_callers.calls.size <= 1
 
@@ -135,12 +144,22 @@ fn Listener.handle(self, datagram: Datagram) {
     return reply_to_stranger(@socket, datagram, wire.encode(id, :refused(reason)))
   }
 
+  // These two carry no stamp, so whoever has the address now may not be their sender.
+  if command is :report(_) | :send(_) and messages[..] is [status] and status.to == caller {
+    return reply_to_stranger(@socket, datagram, wire.encode(id, status.reply))
+  }
+
   send_to_callers(@socket, messages)
 }
 
 spec fn is_payload_or_new_path(messages: [Message]) -> Bool {
   (messages.size == 1 and messages[0].reply is :relayed(_))
     or (messages.size == 2 and every message in messages { message.reply is :confirmed(_) })
+}
+
+spec fn is_answer_without_stamp(messages: [Message], caller: Caller, command: Command) -> Bool {
+  command is :report(_) | :send(_)
+    and ((messages.size == 1 and messages[0].to == caller) or is_payload_or_new_path(messages))
 }
 
 fn Listener.answer_probe(self, caller: Caller) -> Reply {
@@ -170,6 +189,9 @@ fn Listener.run(self, caller: Caller, command: Command) -> List<Message> {
   // It leaves every refusal at that port to `apply`.
   claim if @position == main_position { apply called or Listener.verify failed }
   claim if succeeds { last apply returned answer and identical(answer, result) }
+  claim if succeeds {
+    last Listener.verify returned some(_) or is_answer_without_stamp(result, caller, command)
+  }
 
   if @position != main_position { fail Refusal.bad }
   profile = match command {
@@ -191,6 +213,8 @@ fn apply(
   now: MonotonicTime,
 ) -> List<Message> fails Refusal {
   proved require if profile is some(own) { caller.address.endpoint() == own.outside }
+
+  claim if succeeds and profile is none { is_answer_without_stamp(result, caller, command) }
 
   // A command makes one ask or report at most, and is refused only if its own rule refuses it.
   claim State.ask.calls.size + State.report.calls.size <= 1
@@ -279,8 +303,11 @@ fn send_to_callers(socket: net.Socket, messages: [Message]) {
 // Replies to a sender whose address may be forged. A reply that's no longer than its request is of
 // no use for flooding that address.
 fn reply_to_stranger(socket: net.Socket, request: Datagram, reply: [u8]) {
-  claim before Udp.reply(_, to, bytes) { to == request.sender and bytes.size <= request.bytes.size }
-  claim Udp.reply.calls.size <= 1
+  claim before Udp.reply(_, to, bytes) {
+    to == request.sender and bytes == reply and bytes.size <= request.bytes.size
+  }
+
+  claim Udp.reply.calls.size == if reply.size <= request.bytes.size { 1 } else { 0 }
 
   if reply.size <= request.bytes.size { _ = Udp.reply(socket, request.sender, reply) }
 }
