@@ -1,3 +1,4 @@
+import codec
 import net { fake_sender }
 import random
 import ./stamp
@@ -51,6 +52,35 @@ test "IPv6 addresses share a quota across their /48" {
   expect not state.lets_in("[2001:db8:1:ffff::2]:1", now)
   expect state.lets_in("[2001:db8:0:1::1]:1", now)
   expect state.lets_in("[2001:db8:2:1::1]:1", now)
+}
+
+// Asks from this address with an id of its own for each name, and returns each reply's first word.
+fn State.ask_from(edit self, address: Str, own: Str, peer: Str) -> Text {
+  caller = Caller { ..caller_at(address), id: codec.hex(own).pad_start(32, '0') }
+  messages = @ask(
+    caller,
+    Names { own, peer },
+    fixed_profile(caller),
+    has_memory: true,
+    Clock.monotonic(),
+  ) catch reason {
+    return reason.name
+  }
+
+  messages.map(message => copy describe(message).words().list()[1]).join(" ")
+}
+
+test "a caller that's waited for gets in, though its network's places are all taken" {
+  (crowded, elsewhere) = ("1.1.1.1:1", "2.2.2.2:1")
+  var state = State {}
+  for n in 0..1000 { expect state.ask_from(crowded, "w{n}", "p{n}") == "waiting" }
+  for n in 0..1000 {
+    expect state.ask_from(crowded, "p{n}", "w{n}") == "plan plan"
+  }
+
+  expect state.ask_from(crowded, "near", "far") == "full"
+  expect state.ask_from(elsewhere, "far", "near") == "waiting"
+  expect state.ask_from(crowded, "near", "far") == "plan plan"
 }
 
 // What follows is a plain model of the README's rules, for six callers behind one fixed router.
