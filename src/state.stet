@@ -83,6 +83,11 @@ pub type State {
     }
   }
 
+  // Two callers are never left waiting for each other.
+  claim every names: Names {
+    if @waiting.has(names) and names.own != names.peer { @waiting_for(names) is none }
+  }
+
   // A meeting's two callers are both still in it, and each asked for the other's name.
   claim every id: MeetingId {
     if @meetings.get(id) is some(meeting) {
@@ -140,6 +145,11 @@ pub fn State.ask(
 
   // A sender that may be forged can neither add a caller nor keep one.
   claim if profile is none { fails and identical(self, old self) }
+
+  // However many neighbors a caller has, they can't keep it from a peer that's waiting for it.
+  claim if (old self).is_awaited(caller, names) and profile is not none {
+    succeeds == (has_memory and (old @visits).size() < @limits.callers)
+  }
 
   claim match (old self).refusal_of_ask(caller, names, profile, has_memory) {
     some(reason) => fails reason

@@ -114,7 +114,10 @@ type Guest {
   verdict: Int? = none,  // an attempt's number, or 0 for the relay
 }
 
-type Model { guests: Map<Who, Guest> = Map(), now: Int = 0 }
+// The server and the callers' one network each have this many places.
+type Places = Int where 1 <= it <= 6
+
+type Model { in_all: Places, in_network: Places, guests: Map<Who, Guest> = Map(), now: Int = 0 }
 
 fn address_in_attempt(who: Who, number: Int) -> Text {
   if number == 1 { "10.0.0.1:{who + 1}" } else { "1.1.1.1:{who + 1}" }
@@ -146,9 +149,14 @@ fn Model.settle(edit self, who: Who) -> Bool {
 fn Model.ask(edit self, who: Who) -> List<Text> {
   waiting = @guests.keys().filter(other => @guests[other].peer is none)
   if waiting.any(other => names_of[other] == names_of[who]) { return ["{who} taken"] }
-  @guests[who] = Guest { last_heard: @now }
+  if @guests.size >= @in_all { return ["{who} full"] }
   (own, wanted) = names_of[who]
-  peer = waiting.first_where(other => names_of[other] == (wanted, own)) else return [@status(who)]
+  peer = waiting.first_where(other => names_of[other] == (wanted, own)) else {
+    if @guests.size >= @in_network { return ["{who} full"] }
+    @guests[who] = Guest { last_heard: @now }
+    return [@status(who)]
+  }
+
   @guests[who] = Guest { last_heard: @now, peer, introduced_at: @now }
   @guests[peer] = Guest { last_heard: @now, peer: who, introduced_at: @now }
   [@status(who), @status(peer)]
@@ -222,9 +230,10 @@ fn State.call(edit self, who: Who, action: Action, peer: Who, now: MonotonicTime
   }
 }
 
-fn compare_with_model(steps: [Step]) {
+fn compare_with_model(steps: [Step], in_all: Places, in_network: Places) {
   start = Clock.monotonic()
-  var state = State {}, model = Model {}
+  var state = State { limits: Limits { callers: in_all, callers_per_network: in_network } }
+  var model = Model { in_all, in_network }
   for step in steps {
     match step {
       :call(who, action) => {
@@ -256,7 +265,15 @@ fn compare_with_model(steps: [Step]) {
   expect state.callers_by_network.is_empty()
 }
 
-test "the state agrees with the model" (steps: List<Step>) { compare_with_model(steps) }
+test "the state agrees with the model" (steps: List<Step>) { compare_with_model(steps, 6, 6) }
+
+test "the state agrees with the model when places are short" (
+  steps: List<Step>,
+  in_all: Places,
+  in_network: Places,
+) {
+  compare_with_model(steps, in_all, in_network)
+}
 
 // Generated lists are seldom long enough to take several meetings from start to end.
 test "the state agrees with the model through a long run" {
@@ -273,5 +290,6 @@ test "the state agrees with the model through a long run" {
     })
   }
 
-  compare_with_model(steps)
+  (in_all, in_network) = each((6, 6), (6, 1), (6, 3), (3, 2))
+  compare_with_model(steps, in_all, in_network)
 }

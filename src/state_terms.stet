@@ -62,6 +62,11 @@ spec fn State.waiting_for(self, names: Names) -> Caller? {
   @waiting.get(Names { own: names.peer, peer: names.own })
 }
 
+// Whether the caller is new, and someone else is waiting for it.
+spec fn State.is_awaited(self, caller: Caller, names: Names) -> Bool {
+  not @visits.has(caller) and names.own != names.peer and @waiting_for(names) is not none
+}
+
 spec fn State.refusal_of_ask(
   self,
   caller: Caller,
