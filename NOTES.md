@@ -11,9 +11,6 @@
 - **Is it a leak that an ask can be `taken` or `full`?** We say no. `taken` shows that someone is
   waiting with two names, to a caller that knows both. `full` lets a caller count the others on its
   own network, though not learn their names or ports.
-- **Should a waiting caller's peer be let in when the server is `full`?** We say no. So if a
-  network's 1,000 places all go to callers that wait for neighbors, none is introduced until one
-  gives up. One socket can take all 1,000. The alternative is to keep some places for peers.
 - **Should the relay be rationed?** We say no. Any two callers can report failure and then use as
   much of the server's bandwidth as they like, on the port that every caller needs.
 - **Should two stepping routers be allowed a step for a lost last probe, as one is?** We say no. It
@@ -31,6 +28,7 @@
 7. Nobody can use the server to flood me by forging my address, even if it was once theirs. A request
    without a good stamp gets no reply longer than itself, but for the one notice of a new path. A
    caller is forgotten within 80 seconds of its latest stamp's issue, give or take the timer's tick.
+8. If my peer is waiting for me, my neighbors' use of our network's places doesn't keep us apart.
 
 ## Other rules that a user would notice
 - A step is 1 to 256 ports, and other traffic may take up to eight steps during the probes. A router

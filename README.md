@@ -80,7 +80,8 @@ doesn't know the id at that address. It ignores a datagram with no known verb an
 stale or missing), `taken` (someone is waiting with the same names), `id_in_use` (the id has asked
 with other names) or `full` (100,000 callers, 1,000 from one IPv4 address or IPv6 /48, or 65% of the
 memory limit). That limit is the container's unless `STET_MEMORY` sets it, and `200M` holds all
-100,000.
+100,000. A caller whose peer is already waiting for it isn't refused for its network's 1,000, though
+it counts towards them once it's in.
 
 A poll with no stamp, or several, is `bad`, and one with an unknown id is `gone` whatever its stamp.
 Otherwise it's `unverified` unless the stamp is the first port's, for this id and this sender's

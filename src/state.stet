@@ -178,10 +178,9 @@ pub fn State.ask(
 
   verified = profile else fail :unverified
   if @waiting.has(names) { fail :taken }
-  if not (has_memory and @has_room_for(caller)) { fail :full }
-  if @waiting.get(Names { own: names.peer, peer: names.own }) is some(peer) {
-    return @introduce(peer, caller, names, verified, now)
-  }
+  awaiting = @waiting.get(Names { own: names.peer, peer: names.own })
+  if not (has_memory and @has_room_for(caller, is_awaited: awaiting is not none)) { fail :full }
+  if awaiting is some(peer) { return @introduce(peer, caller, names, verified, now) }
 
   @waiting.put(names, caller)
   @visits.put(caller, Visit { names, place: :waiting(verified), last_heard: now })
@@ -368,9 +367,11 @@ fn State.end_visit(edit self, caller: Caller) {
   @stop_tracking(caller)
 }
 
-fn State.has_room_for(self, caller: Caller) -> Bool {
+// A network's quota only turns away a caller that would have to wait. Each that's let in past it
+// joins one that was within its own network's quota.
+fn State.has_room_for(self, caller: Caller, is_awaited: Bool) -> Bool {
   neighbors = @callers_by_network.get(caller.network()) else 0
-  @visits.size() < @limits.callers and neighbors < @limits.callers_per_network
+  @visits.size() < @limits.callers and (is_awaited or neighbors < @limits.callers_per_network)
 }
 
 // Counts the caller towards its network's quota, and begins to time its silence.

@@ -66,7 +66,8 @@ pub fn ask_hides_others(
 
   claim result
 
-  if a.has_room_for(caller) != b.has_room_for(caller) { return true }
+  is_awaited = a.waiting.has(Names { own: names.peer, peer: names.own })
+  if a.has_room_for(caller, is_awaited) != b.has_room_for(caller, is_awaited) { return true }
   in_a = answer_of(() => a.ask(caller, names, profile, has_memory, now))
   in_b = answer_of(() => b.ask(caller, names, profile, has_memory, now))
 

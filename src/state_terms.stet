@@ -81,7 +81,8 @@ spec fn State.refusal_of_ask(
 
   if profile is none { return :unverified }
   if @waiting.has(names) { return :taken }
-  if has_memory and @has_room_for(caller) { none } else { :full }
+  is_awaited = @waiting_for(names) is not none
+  if has_memory and @has_room_for(caller, is_awaited) { none } else { :full }
 }
 
 // Whether the messages give the caller its status, and nothing else to anyone.

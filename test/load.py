@@ -133,6 +133,31 @@ def test_every_place_taken():
     assert len(log) == 1 and "over the 1438 bytes" in log[0], log
 
 
+def introduce(client, numbers):
+    """Asks for callers that are waiting at the same socket, so both plans come to it."""
+    replies = ask(client, numbers) + [client.recv(2048) for _ in numbers]
+    told = {reply.split()[1] for reply in replies if reply.startswith(b"plan ")}
+    assert told == {id_of(n ^ side) for n in numbers for side in (0, 1)}, replies
+
+
+def test_awaited_peers():
+    with running_server() as log:
+        crowded, elsewhere = open_socket(0), open_socket(1)
+        batches = [range(n, n + 2 * BATCH, 2) for n in range(0, 2 * CALLERS_PER_NETWORK, 2 * BATCH)]
+        for evens in batches:
+            assert all(reply.startswith(b"waiting ") for reply in ask(crowded, evens))
+        for evens in batches:
+            introduce(crowded, [n + 1 for n in evens])
+
+        near, far = 10**9, 10**9 + 1
+        assert ask(crowded, [near])[0].endswith(b" full")
+        assert ask(elsewhere, [far])[0].startswith(b"waiting ")
+        assert ask(crowded, [near])[0].startswith(b"plan ")
+        assert elsewhere.recv(2048).startswith(b"plan ")
+
+    assert not log, log
+
+
 def add_callers_until_full():
     """Adds callers whose peers never come, until one is refused. Returns how many got a place."""
     for count in itertools.count(0, BATCH):
@@ -161,4 +186,5 @@ if sys.platform != "linux":
     sys.exit(0)
 
 test_every_place_taken()
+test_awaited_peers()
 test_short_of_memory(32)
