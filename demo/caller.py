@@ -9,7 +9,6 @@ import time
 
 ROUND = 0.2  # seconds between repeats of anything that may be lost
 PING_ROUNDS = 10
-POLL_INTERVAL = 1  # seconds
 
 
 def parse_address(text):
@@ -30,7 +29,6 @@ class Caller:
         self.socket = socket.socket(socket.AF_INET, socket.SOCK_DGRAM)
         self.socket.bind(("", 0))
         self.has_place = False  # whether it has a place at the server to keep
-        self.next_probe = 0
 
     def request(self, verb, arguments, position=0):
         text = f"{verb} {self.id} {arguments}"
@@ -39,12 +37,11 @@ class Caller:
     def receive_round(self):
         """Yields the sender, verb and arguments of each datagram that arrives within a round.
 
-        Once the caller has a place, this also keeps it in touch. It probes the first port now and
-        then, and polls as each stamp arrives, so that a lost probe never leaves it with a stale one.
+        Once the caller has a place, this also keeps it in touch. It probes the first port, and polls
+        as each stamp arrives, so a lost probe never leaves it polling with a stale one.
         """
-        if self.has_place and time.monotonic() >= self.next_probe:
+        if self.has_place:
             self.request("probe", " " * 256)
-            self.next_probe = time.monotonic() + POLL_INTERVAL
         end = time.monotonic() + ROUND
         while (left := end - time.monotonic()) > 0:
             self.socket.settimeout(left)
