@@ -1,22 +1,11 @@
 # Notes
 
 ## Open questions about the spec
-- **Who may use a name?** The spec has no accounts, so names aren't authenticated. Whoever knows
-  both names of a pair can ask as either. Apps should pick names that can't be guessed, and
-  authenticate each other over the path that they get.
-- **Has an attempt failed if nobody reports on it?** We say yes, ten seconds after the plan was
-  sent. Otherwise one lost caller would leave the other with no answer.
-- **How few probes are too few?** We say fewer than three different server ports, since any two
-  outside ports that rise look like a step.
-- **Is it a leak that an ask can be `taken` or `full`?** We say no. `taken` shows that someone is
-  waiting with two names, to a caller that knows both. `full` lets a caller count the others on its
-  own network, though not learn their names or ports.
-- **Should the relay be rationed?** We say no. Any two callers can report failure and then use as
-  much of the server's bandwidth as they like, on the port that every caller needs.
-- **Should two stepping routers be allowed a step for a lost last probe, as one is?** We say no. It
-  only matters if they've taken over four steps in all. Listing each case wouldn't fit in an IPv6
-  packet. Ten predictions in another order could cover them, but callers would then mostly meet by
-  aiming an attempt at another port than planned.
+- **Should a late copy of a repeated ask be refused once its meeting is forgotten?** We say no, since
+  the server would have to remember the ids that it has forgotten. A meeting ends with either caller,
+  so stamps that the other fetched late in it may still be good. A copy of an ask with those then
+  counts as a first ask, and could begin a second meeting under the same id. Polls can't do that, so
+  README.md tells apps to keep in touch by polling.
 
 ## Rules that must always hold
 1. My peer and I get the same attempts in the same order, mirrored.
@@ -31,13 +20,19 @@
 8. If my peer is waiting for me, my neighbors' use of our network's places doesn't keep us apart.
 
 ## Other rules that a user would notice
+- Names aren't authenticated, so whoever knows both names of a pair can ask as either.
+- `taken` shows a caller that knows two names that someone is waiting with them, and `full` lets it
+  count the others on its own network. Neither counts as a leak under rule 6.
+- An attempt that's unreported ten seconds after the plan was sent has failed.
+- Probes of fewer than three different server ports are too few.
+- The relay isn't rationed.
 - A step is 1 to 256 ports, and other traffic may take up to eight steps during the probes. A router
   that counts down, wraps past port 65535 or changes its outside address looks random.
 - The server takes the order of the probes from its own ports, and not from when they arrive. A
   stepping router that's probed in another order, or with a port left out, may look random.
 - A plan allows for eight steps of other traffic after the probes if one router steps, and two each
-  if both do, of which a lost last probe takes one. A caller's probes aren't renewed while it waits,
-  so a long wait makes a miss likelier.
+  if both do. Two stepping routers get no extra step for a lost last probe, so that takes one of the
+  two. New stamps don't renew a waiting caller's type or ports, so a long wait makes a miss likelier.
 - No port above 65535 is predicted, so such a plan is shorter.
 - A local address is used only if it's private, and differs from the peer's.
 - Two callers behind one stepping router use up each other's predicted ports, so they usually get
