@@ -1,11 +1,11 @@
 # Notes
 
 ## Open questions about the spec
-- **Should a late copy of a repeated ask be refused once its meeting is forgotten?** We say no, since
-  the server would have to remember the ids that it has forgotten. A meeting ends with either caller,
-  so stamps that the other fetched late in it may still be good. A copy of an ask with those then
-  counts as a first ask, and could begin a second meeting under the same id. Polls can't do that, so
-  README.md tells apps to keep in touch by polling.
+- **Should a late copy of a repeated ask be refused once its meeting is forgotten?** We say no,
+  since the server would have to remember the ids that it has forgotten. A meeting ends with either
+  caller, so stamps that the other fetched late in it may still be good. A copy of an ask with those
+  then counts as a first ask, and could begin a second meeting under the same id. Polls can't do
+  that, so README.md tells apps to keep in touch by polling.
 
 ## Rules that must always hold
 1. My peer and I get the same attempts in the same order, mirrored.
@@ -14,9 +14,10 @@
 4. If I sent too few probes, my router's type is unknown, and none of my ports is guessed.
 5. My packets are relayed only after the direct attempts have failed, and only to my peer.
 6. Nobody learns my address from the server unless I asked for their name and they asked for mine.
-7. Nobody can use the server to flood me by forging my address, even if it was once theirs. A request
-   without a good stamp gets no reply longer than itself, but for the one notice of a new path. A
-   caller is forgotten within 80 seconds of its latest stamp's issue, give or take the timer's tick.
+7. Nobody can use the server to flood me by forging my address, even if it was once theirs. A
+   request without a good stamp gets no reply longer than itself, but for the one notice of a new
+   path. A caller is forgotten within 80 seconds of its latest stamp's issue, give or take the
+   timer's tick.
 8. If my peer is waiting for me, my neighbors' use of our network's places doesn't keep us apart.
 
 ## Other rules that a user would notice
@@ -32,7 +33,8 @@
   stepping router that's probed in another order, or with a port left out, may look random.
 - A plan allows for eight steps of other traffic after the probes if one router steps, and two each
   if both do. Two stepping routers get no extra step for a lost last probe, so that takes one of the
-  two. New stamps don't renew a waiting caller's type or ports, so a long wait makes a miss likelier.
+  two. New stamps don't renew a waiting caller's type or ports, so a long wait makes a miss
+  likelier.
 - No port above 65535 is predicted, so such a plan is shorter.
 - A local address is used only if it's private, and differs from the peer's.
 - Two callers behind one stepping router use up each other's predicted ports, so they usually get

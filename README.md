@@ -87,7 +87,8 @@ A poll with no stamp, or several, is `bad`, and one with an unknown id is `gone`
 Otherwise it's `unverified` unless the stamp is the first port's, for this id and this sender's
 address and port, and under 20 seconds old.
 
-Names aren't authenticated, and relayed packets aren't encrypted or rationed.
+Names aren't authenticated, so pick ones that can't be guessed, and authenticate the peer over the
+path. Relayed packets aren't encrypted or rationed.
 
 ## What's proved and what's tested
 The proofs begin at a parsed request and the probes that its stamps were found to hold. They end at
@@ -97,18 +98,19 @@ those of the rules in NOTES.md.
 
 Proved, for all inputs:
 - **Every request counts.** Each ask, poll, report or send at the first port gets to its rule, and
-  only that rule refuses it. But an ask is lost if its stamps can't be checked, as in a shutdown.
+  only that rule refuses it. But an ask or a poll is lost if its stamps can't be checked, as in a
+  shutdown.
 - **The same plan and path (1, 2).** A caller and its peer have the same attempts in the same order,
   or the same path, mirrored. An accepted ask, poll or report is answered with the caller's own
-  status, from its own side of its own meeting. A new plan or path is addressed to both callers,
-  whether an ask, a report or the deadline brought it about.
+  status, from its own side of its own meeting, unless that's too long for the report. A new plan or
+  path is addressed to both callers, whether an ask, a report or the deadline brought it about.
 - **The right path (2, 5).** A direct path is the best attempt that both reported as working, with
   the ports that they reported. The relay is chosen only if no attempt worked for both, and each was
   reported as failed or ten seconds have passed. A report counts only for its sender's side,
   and is taken at its word.
 - **Nothing is undone (3).** While the server remembers a caller that it has introduced, its
   meeting, side, peer and plan never change, and nor does its path once that's confirmed. A caller
-  is forgotten only 30 seconds or more after it, or its peer, was last heard from.
+  is forgotten only 30 seconds or more after it, or its peer, was last in touch.
 - **No guess (4).** A new caller's type is worked out from just the probes in its ask's stamps, and
   its plan from that type. The type is unknown exactly when they cover fewer than three ports, and
   the plan then has only the caller's seen address and its local one.
@@ -127,24 +129,29 @@ Proved, for all inputs:
   state's answer to a request, even a refusal, depends on no caller but the sender and its peer,
   except that an ask shows whether its names are `taken` and whether the server is `full`. No
   request changes the status of anyone but those two. How long a reply takes isn't covered.
-- **No flood (7).** A caller is only added by an ask with a stamp from its own address at the first
-  port, and the state only writes to such callers. Anyone else gets one reply at most to a datagram.
-  That doesn't protect an address that the forger once had (see NOTES.md).
+- **No flood (7).** A caller is only added or kept in touch by an ask or a poll with a stamp from
+  its own address at the first port, except that its introduction starts its time again, once. The
+  state only writes to such callers. A request without such a stamp brings one reply at most, or
+  else a relayed payload for the peer, or the notice of a new path to both callers.
+- **An awaited peer gets in (8).** A new, verified caller whose peer is waiting for it is introduced
+  exactly when the server as a whole has a place and the memory, however full its network is.
 
-Checked on every call: the reply to a probe or a refused request is no longer than the request, so
-a forged sender gains nothing by it.
+Checked on every call: that one reply to a request without a good stamp, such as a probe, a report
+or a send, is no longer than the request. Nor is any refusal.
 
 Only tested:
 - Reading and writing the messages' text, and signing and checking a stamp, which is what verifies
-  an address.
+  an address. That includes a stamp's 20 seconds.
 - That the server gives each socket its position and each rule the time, passes on the state's
   refusals as they are, and sends all that its timer returns.
 - That deadlines and forgetting come on time, and that the timer never panics. These are compared
-  with a plain model.
-- When there's room for a caller, under the quotas and the memory limit. The proofs would allow a
-  server that was always `full`.
-- That a late copy of an ask can't begin a second meeting once the first is forgotten.
+  with a plain model. So the 80 seconds of rule 7 are tested too, against generated forgeries. Until
+  they're up, a peer can still relay to an address that its caller has left.
+- The quotas' sizes, counting each network's callers, and telling when memory is short. The proofs
+  would allow a server that was always `full`.
+- That a late copy of an ask from before a meeting can't begin a second one once that's forgotten.
+  One with newer stamps can (see NOTES.md).
 - That the plans get through. That's tried on simulated routers of each type and filter, and with
   two demo callers behind one router. It has never been tried on real ones.
 - Load. The built server takes 100,000 callers and then relays full-size packets. Measured by hand,
-  that takes about two seconds and 85 MB with one attempt in each plan, or 105 MB with eleven.
+  that takes about three seconds and 85 MB with one attempt in each plan, or 105 MB with eleven.

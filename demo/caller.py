@@ -37,8 +37,8 @@ class Caller:
     def receive_round(self):
         """Yields the sender, verb and arguments of each datagram that arrives within a round.
 
-        Once the caller has a place, this also keeps it in touch. It probes the first port, and polls
-        as each stamp arrives, so a lost probe never leaves it polling with a stale one.
+        Once the caller has a place, this also keeps it in touch. It probes the first port, and
+        polls as each stamp arrives, so a lost probe never leaves it polling with a stale one.
         """
         if self.has_place:
             self.request("probe", " " * 256)
