@@ -177,9 +177,15 @@ type Shown = nothing | junk | anns_old | from_elsewhere | bobs
 type Forgeries = List<Forgery> where it.size <= 4
 type Arrival = Int where 0 <= it <= 50
 
+// A deadline's notice may come at any time, so this reads past any status to the probe's reply.
 fn bobs_stamp() -> Text {
-  discard_unread("bob")
-  new_stamp("bob", "bob")
+  var reply = probe("bob", id_of("bob"), 0)
+  while not reply.starts_with("seen ") {
+    expect reply != ""
+    reply = receive("bob")
+  }
+
+  reply.words().last() else panic("no stamp")
 }
 
 fn stamp_to_show(shown: Shown, anns_old: Str) -> Text {
