@@ -1,11 +1,10 @@
 # Notes
 
 ## Open questions about the spec
-- **Should a late copy of a repeated ask be refused once its meeting is forgotten?** We say no,
-  since the server would have to remember the ids that it has forgotten. A meeting ends with either
-  caller, so stamps that the other fetched late in it may still be good. A copy of an ask with those
-  then counts as a first ask, and could begin a second meeting under the same id. Polls can't do
-  that, so README.md tells apps to keep in touch by polling.
+- **Should a late copy of a `pinned` move be refused once its meeting has the relay?** We say no,
+  since a refused move changes nothing, and a relaying caller may move. So while its stamps last,
+  such a copy moves a caller that had gone on with its old socket. README.md tells apps to keep the
+  new socket for that long.
 
 ## Rules that must always hold
 1. My peer and I get the same attempts in the same order, mirrored.
@@ -19,6 +18,10 @@
    path. A caller is forgotten within 80 seconds of its latest stamp's issue, give or take the
    timer's tick.
 8. If my peer is waiting for me, my neighbors' use of our network's places doesn't keep us apart.
+9. Only someone with my id and a fresh stamp from my address can move my place. Afterwards nothing
+   that's meant for me goes to the address that I left.
+10. A move never changes who my peer is, a plan that was sent or a confirmed path. A refused move
+    changes nothing.
 
 ## Other rules that a user would notice
 - Names aren't authenticated, so whoever knows both names of a pair can ask as either.
@@ -33,8 +36,11 @@
   stepping router that's probed in another order, or with a port left out, may look random.
 - A plan allows for eight steps of other traffic after the probes if one router steps, and two each
   if both do. Two stepping routers get no extra step for a lost last probe, so that takes one of the
-  two. New stamps don't renew a waiting caller's type or ports, so a long wait makes a miss
-  likelier.
+  two. Only a move renews a waiting caller's type and ports.
+- An introduction pauses for up to three seconds if the waiting caller's router steps, and its ask
+  or latest move was accepted over a second ago. The pause ends at the timer's next tick after that,
+  and a move that beats the tick is in time.
+- The end of a pause doesn't count as keeping in touch, and a move counts only for the one that moves.
 - No port above 65535 is predicted, so such a plan is shorter.
 - A local address is used only if it's private, and differs from the peer's.
 - Two callers behind one stepping router use up each other's predicted ports, so they usually get
@@ -46,7 +52,12 @@
 - The first caller to wait with a pair of names keeps them until it's introduced or forgotten. After
   an introduction they're free at once. Names are compared exactly, and a caller can't ask for
   itself.
-- A caller whose outside address changes is `gone`, and has to begin again with a new id.
+- A caller whose outside address changes is `gone` there, unless it moves. It can move while it's
+  waiting, told to refresh or relaying, and otherwise has to begin again with a new id.
+- An ask with good stamps under a forgotten id is a first ask, also after a move. So a late copy of
+  an ask can begin a second meeting under the same id, while its stamps last.
+- An address is what a stamp shows, which is an IP address and a port. The same link-local address
+  on two of the server's interfaces counts as one.
 - A repeated ask keeps the first one's type and local address, even if it brings more stamps. With
   other names it's `id_in_use`, whatever its stamps.
 - A refusal that would be longer than its request isn't sent.
