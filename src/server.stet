@@ -8,7 +8,7 @@ import tasks
 import ./plan { Profile }
 import ./router { Position, Probe }
 import ./stamp { Stamper }
-import ./state { Caller, Message, Shared, State }
+import ./state { Caller, Message, Shared, State, is_at }
 import ./wire { Command, Refusal, Reply, Request }
 
 // The other ports only answer probes. Many routers let in nothing but replies from the port that a
@@ -104,10 +104,13 @@ fn Listener.handle(self, datagram: Datagram) {
     Listener.run called
   }
 
-  claim before Listener.run(_, caller, command) {
-    caller.address == datagram.sender
+  claim before Listener.run(_, caller, route, command) {
+    route == datagram.sender
+      and route.endpoint() == caller.outside
       and wire.parse(datagram.bytes) == Request { id: caller.id, command }
   }
+
+  claim before Listener.answer_probe(_, caller) { datagram.sender.endpoint() == caller.outside }
 
   // All that the state answers is sent, except that a report's or a send's own status has to fit.
   claim before send_to_callers(_, messages) {
@@ -116,7 +119,7 @@ fn Listener.handle(self, datagram: Datagram) {
 
   claim after Listener.run returned _ { send_to_callers called or reply_to_stranger called }
   claim before reply_to_stranger(_, _, reply) {
-    if last Listener.run(_, caller, command) returned answer {
+    if last Listener.run(_, caller, _, command) returned answer {
       command is :report(_) | :send(_)
         and answer.size == 1
         and answer[0].to == caller
@@ -135,12 +138,13 @@ fn Listener.handle(self, datagram: Datagram) {
   claim reply_to_stranger.calls.size + send_to_callers.calls.size <= 1
 
   Request { id, command } = wire.parse(datagram.bytes) else return
-  caller = Caller { address: datagram.sender, id }
+  outside = datagram.sender.endpoint() else panic("a UDP sender has an address")
+  caller = Caller { outside, id }
   if command is :probe {
     return reply_to_stranger(@socket, datagram, wire.encode(id, @answer_probe(caller)))
   }
 
-  messages = @run(caller, command) catch Refusal(reason) {
+  messages = @run(caller, datagram.sender, command) catch Refusal(reason) {
     return reply_to_stranger(@socket, datagram, wire.encode(id, :refused(reason)))
   }
 
@@ -165,16 +169,18 @@ spec fn is_answer_without_stamp(messages: [Message], caller: Caller, command: Co
 fn Listener.answer_probe(self, caller: Caller) -> Reply {
   // A stamp is for the port that the probe reached, and the address that it came from.
   claim before Stamper.issue(_, id, probe, _) {
-    id == caller.id and probe.position == @position and caller.address.endpoint() == probe.outside
+    id == caller.id and probe.position == @position and probe.outside == caller.outside
   }
 
-  probe = Probe { position: @position, outside: caller.outside() }
+  probe = Probe { position: @position, outside: caller.outside }
   :seen(probe.outside, @stamper.issue(caller.id, probe, Clock.monotonic()))
 }
 
-fn Listener.run(self, caller: Caller, command: Command) -> List<Message> {
+fn Listener.run(self, caller: Caller, route: net.Peer, command: Command) -> List<Message> {
+  proved require route.endpoint() == caller.outside
+
   // Only the main port takes commands, and an ask or a poll brings what its own stamps gave.
-  claim before apply(_, asker, applied, profile, _, _) {
+  claim before apply(_, asker, _, applied, profile, _, _) {
     @position == main_position and asker == caller and applied == command and match command {
       :ask(ask) => last Listener.verify(_, verified, shown, local) returned given
         and (verified, local, given) == (caller, ask.local, profile)
@@ -201,18 +207,19 @@ fn Listener.run(self, caller: Caller, command: Command) -> List<Message> {
   }
 
   has_memory = not serving.lasts_past(max_memory_percent, pages: 0)
-  change((edit state, now) => apply(edit state, caller, command, profile, has_memory, now))
+  change((edit state, now) => apply(edit state, caller, route, command, profile, has_memory, now))
 }
 
 fn apply(
   edit state: State,
   caller: Caller,
+  route: net.Peer,
   command: Command,
   profile: Profile?,
   has_memory: Bool,
   now: MonotonicTime,
 ) -> List<Message> fails Refusal {
-  proved require if profile is some(own) { caller.address.endpoint() == own.outside }
+  proved require is_at(caller, route, profile)
 
   claim if succeeds and profile is none { is_answer_without_stamp(result, caller, command) }
 
@@ -229,7 +236,7 @@ fn apply(
   // Otherwise it gets the answer of that rule, as this caller's.
   claim if succeeds {
     match command {
-      :ask(ask) => last State.ask(_, asker, names, given, can_grow, at) returned answer
+      :ask(ask) => last State.ask(_, asker, _, names, given, can_grow, at) returned answer
         and (asker, names, given, can_grow, at) == (caller, ask.names, profile, has_memory, now)
         and identical(answer, result)
       :poll(_) => last State.poll(_, asker, is_verified, at) returned answer
@@ -248,7 +255,7 @@ fn apply(
   }
 
   match command {
-    :ask(ask) => state.ask(caller, ask.names, profile, has_memory, now)
+    :ask(ask) => state.ask(caller, route, ask.names, profile, has_memory, now)
     :poll(_) => state.poll(caller, is_verified: profile is not none, now)
     :report(findings) => state.report(caller, findings)
     :send(payload) => state.send(caller, payload)
@@ -269,16 +276,15 @@ fn Listener.verify(self, caller: Caller, stamps: [Text], local: Endpoint?) -> Pr
       and id == caller.id
       and shown == stamps
       and if checked is some(probes)
-          and caller.address.endpoint() is some(outside)
-          and probes.has(Probe { position: @position, outside }) {
-            result == Profile { outside, local, router: router.classify(probes) }
+          and probes.has(Probe { position: @position, outside: caller.outside }) {
+            result == Profile { outside: caller.outside, local, router: router.classify(probes) }
           } else {
             result is none
           }
   }
 
   probes = try @stamper.check_all(caller.id, stamps, Clock.monotonic())
-  outside = caller.outside()
+  outside = caller.outside
   if not probes.has(Probe { position: @position, outside }) { return none }
   Profile { outside, local, router: router.classify(probes) }
 }
@@ -289,14 +295,15 @@ fn send_to_callers(socket: net.Socket, messages: [Message]) {
   // Each message goes to its own caller's address, with that caller's id.
   claim before Udp.reply(_, to, bytes) {
     messages.get(Udp.reply.calls.size) is some(message)
-      and to == message.to.address
+      and to == message.route
+      and to.endpoint() == message.to.outside
       and bytes == wire.encode(message.to.id, message.reply)
   }
 
   claim Udp.reply.calls.size == messages.size
 
-  for Message { to, reply } in messages {
-    _ = Udp.reply(socket, to.address, wire.encode(to.id, reply))
+  for Message { to, route, reply } in messages {
+    _ = Udp.reply(socket, route, wire.encode(to.id, reply))
   }
 }
 

@@ -23,27 +23,35 @@ data Limits { callers: Int = 100_000, callers_per_network: Int = 1000 }
 pub shared port Shared = SharedState<State>
 
 // An id only counts from the address that it was verified at, so the two are one key.
-pub data Caller { address: net.Peer, id: Id }
-
-pub fn Caller.outside(self) -> Endpoint {
-  @address.endpoint() else panic("a UDP sender has an address")
-}
+pub data Caller { outside: Endpoint, id: Id }
 
 // One customer has one IPv4 address, but may have a whole /48 of IPv6 addresses.
 fn Caller.network(self) -> addr.Net {
-  address = @outside().address
+  address = @outside.address
   addr.Net.new(address, if address is :v4(_) { 32 } else { 48 }) else panic("the prefix fits")
 }
 
-pub data Message { to: Caller, reply: Reply }
+// A socket can only send to a sender that it has heard, and not to any address. `route` is that
+// sender, from the ask or the move that put the caller where it is.
+pub type Message {
+  pub readonly to: Caller,
+  pub readonly route: net.Peer,
+  pub readonly reply: Reply,
+}
+  claim @route.endpoint() == @to.outside
 
 type MeetingId = distinct Int
 
-type Place = waiting(Profile) | introduced(meeting: MeetingId, side: Side)
+// What a caller showed of itself as it took its place.
+type Arrival { route: net.Peer, profile: Profile }
+  claim @route.endpoint() == @profile.outside
+
+type Place = waiting(Arrival) | introduced(meeting: MeetingId, side: Side)
 
 data Visit { names: Names, place: Place, last_heard: MonotonicTime }
 
-data Party { caller: Caller, router: Router }
+type Party { caller: Caller, route: net.Peer, router: Router }
+  claim @route.endpoint() == @caller.outside
 
 // The first party is the one that was waiting.
 data Meeting { first: Party, second: Party, session: Session, deadline: MonotonicTime }
@@ -68,8 +76,8 @@ pub type State {
   claim every caller: Caller {
     if @visits.get(caller) is some(visit) {
       match visit.place {
-        :waiting(profile) =>
-          @waiting.get(visit.names) == caller and caller.address.endpoint() == profile.outside
+        :waiting(arrival) =>
+          @waiting.get(visit.names) == caller and caller.outside == arrival.profile.outside
         :introduced(id, side) =>
           @meetings.get(id) is some(meeting) and party_on(meeting, side).caller == caller
       }
@@ -136,12 +144,13 @@ pub fn new() -> SharedState<State> { shared_state.new(State {}, State.visit_tabl
 pub fn State.ask(
   edit self,
   caller: Caller,
+  route: net.Peer,
   names: Names,
   profile: Profile?,
   has_memory: Bool,
   now: MonotonicTime,
 ) -> List<Message> fails Refusal {
-  proved require if profile is some(own) { caller.address.endpoint() == own.outside }
+  proved require is_at(caller, route, profile)
 
   // A sender that may be forged can neither add a caller nor keep one.
   claim if profile is none { fails and identical(self, old self) }
@@ -162,10 +171,11 @@ pub fn State.ask(
     match ((old @visits).has(caller), profile, (old self).waiting_for(names)) {
       (true, some(_), _) =>
         @tells_only(caller, result) and only_hears_from(old self, self, caller, now)
-      (false, some(own), some(peer)) =>
-        @tells_both(caller, result) and introduces(old self, self, peer, caller, names, own, now)
+      (false, some(own), some(peer)) => @tells_both(caller, result)
+        and introduces(old self, self, peer, caller, names, Arrival { route, profile: own }, now)
       (false, some(own), none) => @tells_only(caller, result)
-        and @visits.get(caller) == Visit { names, place: :waiting(own), last_heard: now }
+        and @visits.get(caller)
+          == Visit { names, place: :waiting(Arrival { route, profile: own }), last_heard: now }
         and every other: Caller { other == caller or is_same_for(old self, self, other) }
       (_, none, _) => false
     }
@@ -176,16 +186,16 @@ pub fn State.ask(
     return @poll(caller, is_verified: profile is not none, now)
   }
 
-  verified = profile else fail :unverified
+  arrival = Arrival { route, profile: profile else fail :unverified }
   if @waiting.has(names) { fail :taken }
   awaiting = @waiting.get(Names { own: names.peer, peer: names.own })
   if not (has_memory and @has_room_for(caller, is_awaited: awaiting is not none)) { fail :full }
-  if awaiting is some(peer) { return @introduce(peer, caller, names, verified, now) }
+  if awaiting is some(peer) { return @introduce(peer, caller, names, arrival, now) }
 
   @waiting.put(names, caller)
-  @visits.put(caller, Visit { names, place: :waiting(verified), last_heard: now })
+  @visits.put(caller, Visit { names, place: :waiting(arrival), last_heard: now })
   @start_tracking(caller)
-  [@status(caller, :waiting(verified))]
+  [@status(caller, :waiting(arrival))]
 }
 
 fn State.introduce(
@@ -193,16 +203,16 @@ fn State.introduce(
   first: Caller,
   second: Caller,
   names: Names,
-  profile: Profile,
+  arrival: Arrival,
   now: MonotonicTime,
 ) -> List<Message> {
   proved require @waiting_for(names) == first
-  proved require not @visits.has(second)
+  proved require not @visits.has(second) and second.outside == arrival.profile.outside
 
   claim succeeds and @tells_both(second, result)
-  claim introduces(old self, self, first, second, names, profile, now)
+  claim introduces(old self, self, first, second, names, arrival, now)
 
-  :waiting(first_profile) = @place_of(first) else panic("the waiting list has only waiting callers")
+  :waiting(first_arrival) = @place_of(first) else panic("the waiting list has only waiting callers")
 
   // The first caller's time starts again, so that the meeting lasts past its deadline.
   @hear_from(first, now)
@@ -213,7 +223,7 @@ fn State.introduce(
   @waiting.remove(first_visit.names)
   @visits.put(second, Visit { names, place: :introduced(id, :second), last_heard: now })
 
-  meeting = Meeting.new(first, first_profile, second, profile, now)
+  meeting = Meeting.new(first, first_arrival, second, arrival, now)
   @meetings.put(id, meeting)
   @by_deadline.push_back(id)
   @start_tracking(second)
@@ -247,10 +257,14 @@ fn State.place_of(self, caller: Caller) -> Place fails Refusal {
 fn State.status(self, caller: Caller, place: Place) -> Message {
   proved require @visits.get(caller)?.place == place
 
-  claim result.to == caller and @status_of(caller) == result.reply
+  claim result.to == caller and @is_status(result)
 
   match place {
-    :waiting(profile) => Message { to: caller, reply: :waiting(profile.router) }
+    :waiting(Arrival { route, profile, .. }) => Message {
+      to: caller,
+      route,
+      reply: :waiting(profile.router),
+    }
     :introduced(id, side) => @meetings.at(id).tell(side)
   }
 }
@@ -308,7 +322,7 @@ pub fn State.send(self, caller: Caller, payload: [u8]) -> List<Message> fails Re
 
   place = @place_of(caller)
   if place is :introduced(id, side) and @meetings.at(id).session.status(side) is :settled(:relay) {
-    return [Message { to: @meetings.at(id).party(side.other()).caller, reply: :relayed(payload) }]
+    return [@meetings.at(id).party(side.other()).message(:relayed(payload))]
   }
 
   [@status(caller, place)]
@@ -388,22 +402,35 @@ fn State.stop_tracking(edit self, caller: Caller) {
   if count == 0 { @callers_by_network.remove(network) }
 }
 
+fn Party.new(caller: Caller, arrival: Arrival) -> Party {
+  proved require caller.outside == arrival.profile.outside
+
+  Party { caller, route: arrival.route, router: arrival.profile.router }
+}
+
+fn Party.message(self, take reply: Reply) -> Message {
+  Message { to: @caller, route: @route, reply }
+}
+
 fn Meeting.new(
   first: Caller,
-  first_profile: Profile,
+  first_arrival: Arrival,
   second: Caller,
-  second_profile: Profile,
+  second_arrival: Arrival,
   now: MonotonicTime,
 ) -> Meeting {
-  claim result.first == Party { caller: first, router: first_profile.router }
-  claim result.second == Party { caller: second, router: second_profile.router }
-  claim result.session == Session.new(plan.attempts(first_profile, second_profile))
+  proved require first.outside == first_arrival.profile.outside
+  proved require second.outside == second_arrival.profile.outside
+
+  claim is_party(result.first, first, first_arrival)
+  claim is_party(result.second, second, second_arrival)
+  claim result.session == Session.new(plan.attempts(first_arrival.profile, second_arrival.profile))
   claim result.deadline == now + 10s
 
   Meeting {
-    first: Party { caller: first, router: first_profile.router },
-    second: Party { caller: second, router: second_profile.router },
-    session: Session.new(plan.attempts(first_profile, second_profile)),
+    first: Party.new(first, first_arrival),
+    second: Party.new(second, second_arrival),
+    session: Session.new(plan.attempts(first_arrival.profile, second_arrival.profile)),
     deadline: now + time_for_attempts,
   }
 }
@@ -448,7 +475,7 @@ fn Meeting.tell(self, side: Side) -> Message {
     :settled(path) => :confirmed(path)
   }
 
-  Message { to: @party(side).caller, reply }
+  @party(side).message(reply)
 }
 
 fn Meeting.tell_both(self) -> List<Message> { [@tell(:first), @tell(:second)] }

@@ -6,19 +6,31 @@ import ./stamp
 expect time_for_attempts < max_silence and stamp.lifetime < max_silence
 
 fn caller_at(text: Str) -> Caller {
-  Endpoint { address, port } = addr.parse_endpoint(text) else panic("bad address: {text}")
-  Caller { address: fake_sender(address.bytes(), port), id: "0123456789abcdef0123456789abcdef" }
+  outside = addr.parse_endpoint(text) else panic("bad address: {text}")
+  Caller { outside, id: "0123456789abcdef0123456789abcdef" }
 }
 
+fn Caller.route(self) -> net.Peer { fake_sender(@outside.address.bytes(), @outside.port) }
+
 fn fixed_profile(caller: Caller) -> Profile {
-  Profile { outside: caller.outside(), local: none, router: :fixed }
+  Profile { outside: caller.outside, local: none, router: :fixed }
 }
 
 // Returns whether a new caller at this address gets a place to wait.
 fn State.lets_in(edit self, address: Str, now: MonotonicTime) -> Bool {
   caller = caller_at(address)
   names = Names { own: address, peer: "nobody" }
-  _ = @ask(caller, names, fixed_profile(caller), has_memory: true, now) catch :full { return false }
+  _ = @ask(
+    caller,
+    caller.route(),
+    names,
+    fixed_profile(caller),
+    has_memory: true,
+    now,
+  ) catch :full {
+    return false
+  }
+
   true
 }
 
@@ -59,6 +71,7 @@ fn State.ask_from(edit self, address: Str, own: Str, peer: Str) -> Text {
   caller = Caller { ..caller_at(address), id: codec.hex(own).pad_start(32, '0') }
   messages = @ask(
     caller,
+    caller.route(),
     Names { own, peer },
     fixed_profile(caller),
     has_memory: true,
@@ -202,7 +215,7 @@ fn Model.wait(edit self, seconds: Int) -> List<Text> {
 
 fn describe(message: Message) -> Text {
   text = wire.encode(message.to.id, message.reply).utf8_lossy().replace(" {message.to.id}", "")
-  "{message.to.outside().port - 1} {text.trim()}"
+  "{message.to.outside.port - 1} {text.trim()}"
 }
 
 // `peer` is only used to say which port a report heard from.
@@ -213,7 +226,7 @@ fn State.call(edit self, who: Who, action: Action, peer: Who, now: MonotonicTime
       local = addr.parse_endpoint(address_in_attempt(who, 1))
       names = Names { own: names_of[who].0, peer: names_of[who].1 }
       profile = if is_verified { Profile { ..fixed_profile(caller), local } } else { none }
-      @ask(caller, names, profile, has_memory: true, now)
+      @ask(caller, caller.route(), names, profile, has_memory: true, now)
     }
     :poll(is_verified) => @poll(caller, is_verified, now)
     :send => @send(caller, "from {who}")

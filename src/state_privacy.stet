@@ -53,12 +53,13 @@ pub fn ask_hides_others(
   edit a: State,
   edit b: State,
   caller: Caller,
+  route: net.Peer,
   names: Names,
   profile: Profile?,
   has_memory: Bool,
   now: MonotonicTime,
 ) -> Bool fails nothing {
-  proved require if profile is some(own) { caller.address.endpoint() == own.outside }
+  proved require is_at(caller, route, profile)
   proved require is_same_for(a, b, caller)
   proved require a.waiting.has(names) == b.waiting.has(names)
   proved require a.waiting_for(names) == b.waiting_for(names)
@@ -68,8 +69,8 @@ pub fn ask_hides_others(
 
   is_awaited = a.waiting.has(Names { own: names.peer, peer: names.own })
   if a.has_room_for(caller, is_awaited) != b.has_room_for(caller, is_awaited) { return true }
-  in_a = answer_of(() => a.ask(caller, names, profile, has_memory, now))
-  in_b = answer_of(() => b.ask(caller, names, profile, has_memory, now))
+  in_a = answer_of(() => a.ask(caller, route, names, profile, has_memory, now))
+  in_b = answer_of(() => b.ask(caller, route, names, profile, has_memory, now))
 
   // An accepted ask leaves the caller and any peer with the same status in both states.
   if in_a is :sent(_) {

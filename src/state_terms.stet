@@ -5,6 +5,15 @@ part of state
 
 spec fn ask_for_each_other(a: Names, b: Names) -> Bool { a.own == b.peer and a.peer == b.own }
 
+// Whether the route, and any profile, are those of the caller's own address.
+pub spec fn is_at(caller: Caller, route: net.Peer, profile: Profile?) -> Bool {
+  route.endpoint() == caller.outside and if profile is some(own) { own.outside == caller.outside }
+}
+
+spec fn is_party(party: Party, caller: Caller, arrival: Arrival) -> Bool {
+  party.caller == caller and party.route == arrival.route and party.router == arrival.profile.router
+}
+
 spec fn party_on(meeting: Meeting, side: Side) -> Party {
   if side is :first { meeting.first } else { meeting.second }
 }
@@ -36,7 +45,10 @@ spec fn State.relay_peer(self, caller: Caller) -> Caller? {
 
 // What the caller is to be told, or none if it isn't known.
 spec fn State.status_of(self, caller: Caller) -> Reply? {
-  if (try @visits.get(caller)).place is :waiting(profile) { return :waiting(profile.router) }
+  if (try @visits.get(caller)).place is :waiting(arrival) {
+    return :waiting(arrival.profile.router)
+  }
+
   (meeting, side) = try @seat_of(caller)
   status_in(meeting, side)
 }
@@ -55,7 +67,9 @@ spec fn status_in(meeting: Meeting, side: Side) -> Reply {
 }
 
 spec fn is_status_in(message: Message, meeting: Meeting, side: Side) -> Bool {
-  message.to == party_on(meeting, side).caller and message.reply == status_in(meeting, side)
+  message.to == party_on(meeting, side).caller
+    and message.route == party_on(meeting, side).route
+    and message.reply == status_in(meeting, side)
 }
 
 spec fn State.waiting_for(self, names: Names) -> Caller? {
@@ -85,9 +99,20 @@ spec fn State.refusal_of_ask(
   if has_memory and @has_room_for(caller, is_awaited) { none } else { :full }
 }
 
+spec fn State.route_to(self, caller: Caller) -> net.Peer? {
+  if (try @visits.get(caller)).place is :waiting(arrival) { return arrival.route }
+  (meeting, side) = try @seat_of(caller)
+  party_on(meeting, side).route
+}
+
+// Whether the message gives a known caller its own status.
+spec fn State.is_status(self, message: Message) -> Bool {
+  @status_of(message.to) == message.reply and @route_to(message.to) == message.route
+}
+
 // Whether the messages give the caller its status, and nothing else to anyone.
 spec fn State.tells_only(self, caller: Caller, messages: [Message]) -> Bool {
-  messages.size == 1 and messages[0].to == caller and @status_of(caller) == messages[0].reply
+  messages.size == 1 and messages[0].to == caller and @is_status(messages[0])
 }
 
 // Whether the messages give the caller and its peer each its own status, and nothing else.
@@ -96,8 +121,8 @@ spec fn State.tells_both(self, caller: Caller, messages: [Message]) -> Bool {
     and messages.size == 2
     and messages[0].to == meeting.first.caller
     and messages[1].to == meeting.second.caller
-    and @status_of(messages[0].to) == messages[0].reply
-    and @status_of(messages[1].to) == messages[1].reply
+    and @is_status(messages[0])
+    and @is_status(messages[1])
 }
 
 // Whether two states have the same record of the caller, and of its meeting.
@@ -127,15 +152,15 @@ spec fn introduces(
   first: Caller,
   second: Caller,
   names: Names,
-  profile: Profile,
+  arrival: Arrival,
   now: MonotonicTime,
 ) -> Bool {
-  earlier.visits.get(first)?.place is some(:waiting(first_profile))
+  earlier.visits.get(first)?.place is some(:waiting(first_arrival))
     and later.seat_of(second) is some((meeting, :second))
-    and meeting.first == Party { caller: first, router: first_profile.router }
-    and meeting.second == Party { caller: second, router: profile.router }
+    and is_party(meeting.first, first, first_arrival)
+    and is_party(meeting.second, second, arrival)
     and meeting.deadline == now + 10s
-    and meeting.session == Session.new(plan.attempts(first_profile, profile))
+    and meeting.session == Session.new(plan.attempts(first_arrival.profile, arrival.profile))
     and later.visits.get(second)?.names == names
     and later.visits.get(first)?.last_heard == now
     and later.visits.get(second)?.last_heard == now
