@@ -107,26 +107,32 @@ pub type State {
     }
   }
 
-  // Only an ask adds a caller, so every caller that's written to has had its address verified.
-  claim every method except [ask, introduce] {
+  // Only an ask or a move gives a place, so every caller that's written to has had its address
+  // verified.
+  claim every method except [ask, introduce, move, transfer] {
     every caller: Caller {
       if @visits.has(caller) { (old @visits).has(caller) }
     }
   }
 
-  // Nothing but an ask or a poll puts off forgetting a caller.
-  claim every method except [ask, poll, introduce, hear_from] { keeps_silences(old self, self) }
+  // Nothing but an ask, a poll or a move puts off forgetting a caller.
+  claim every method except [ask, poll, move, introduce, hear_from] {
+    keeps_silences(old self, self)
+  }
 
-  // Only the timer forgets a caller.
-  claim every method except [run_next_timer, end_visit] {
+  // Only the timer forgets a caller, except that a move forgets its old id.
+  claim every method except [run_next_timer, end_visit, move, transfer] {
     every caller: Caller {
       if (old @visits).has(caller) { @visits.has(caller) }
     }
   }
 
-  // A caller keeps its place, and a meeting its callers, its plan and its confirmed path.
+  // A caller keeps its place, and a meeting its plan and its confirmed path.
   claim every method { keeps_places(old self, self) }
   claim every method { keeps_meetings(old self, self) }
+
+  // Only a move changes the id or the address of a meeting's caller.
+  claim every method except [move, transfer] { keeps_parties(old self, self) }
 
 fn State.visit_tables(edit self, edit visitor: Visitor) {
   @visits.visit(edit visitor)
@@ -230,6 +236,52 @@ fn State.introduce(
   meeting.tell_both()
 }
 
+// Gives `caller` the place that `former` has. `former` is none if the old stamp won't do, and
+// `profile` is none if the new ones won't.
+pub fn State.move(
+  edit self,
+  former: Caller?,
+  caller: Caller,
+  route: net.Peer,
+  profile: Profile?,
+  now: MonotonicTime,
+) -> List<Message> fails Refusal {
+  proved require is_at(caller, route, profile)
+
+  claim match (old self).refusal_of_move(former, caller, profile) {
+    some(reason) => fails reason and identical(self, old self)
+    none => succeeds
+  }
+
+  mover = former else fail :unverified
+  arrival = Arrival { route, profile: profile else fail :unverified }
+  if @visits.has(caller) { return @poll(caller, is_verified: true, now) }
+  if @place_of(mover) is :introduced(id, _) and not @meetings.at(id).is_relaying() { fail :pinned }
+  if not @has_room_to_move(mover, caller) { fail :full }
+
+  @transfer(mover, caller, arrival, now)
+  [@status(caller, @visits.at(caller).place)]
+}
+
+fn State.transfer(edit self, former: Caller, caller: Caller, arrival: Arrival, now: MonotonicTime) {
+  proved require @visits.has(former)
+  proved require not @visits.has(caller) and caller.outside == arrival.profile.outside
+
+  var visit = Visit { ..@visits.at(former), last_heard: now }
+  match visit.place {
+    :waiting(_) => {
+      visit.place = :waiting(arrival)
+      @waiting.put(visit.names, caller)
+    }
+    :introduced(id, side) => @meetings.at_to_edit(id).move(side, caller, arrival)
+  }
+
+  @visits.remove(former)
+  @visits.put(caller, visit)
+  @stop_tracking(former)
+  @start_tracking(caller)
+}
+
 // Keeps the caller in touch, and repeats whatever it last needed to hear, in case that was lost.
 // `is_verified` is whether it has shown that it still receives at its address.
 pub fn State.poll(edit self, caller: Caller, is_verified: Bool, now: MonotonicTime) -> List<Message>
@@ -321,7 +373,7 @@ pub fn State.send(self, caller: Caller, payload: [u8]) -> List<Message> fails Re
   }
 
   place = @place_of(caller)
-  if place is :introduced(id, side) and @meetings.at(id).session.status(side) is :settled(:relay) {
+  if place is :introduced(id, side) and @meetings.at(id).is_relaying() {
     return [@meetings.at(id).party(side.other()).message(:relayed(payload))]
   }
 
@@ -381,11 +433,19 @@ fn State.end_visit(edit self, caller: Caller) {
   @stop_tracking(caller)
 }
 
-// A network's quota only turns away a caller that would have to wait. Each that's let in past it
-// joins one that was within its own network's quota.
+// A network's quota only turns away a new caller that would have to wait. Each that's let in past
+// it joins one that was within its own network's quota.
 fn State.has_room_for(self, caller: Caller, is_awaited: Bool) -> Bool {
-  neighbors = @callers_by_network.get(caller.network()) else 0
-  @visits.size() < @limits.callers and (is_awaited or neighbors < @limits.callers_per_network)
+  @visits.size() < @limits.callers and (is_awaited or @has_room_in(caller.network()))
+}
+
+// A move adds no caller, so only the quota of a network that it enters can stop it.
+fn State.has_room_to_move(self, former: Caller, caller: Caller) -> Bool {
+  caller.network() == former.network() or @has_room_in(caller.network())
+}
+
+fn State.has_room_in(self, network: addr.Net) -> Bool {
+  (@callers_by_network.get(network) else 0) < @limits.callers_per_network
 }
 
 // Counts the caller towards its network's quota, and begins to time its silence.
@@ -433,6 +493,15 @@ fn Meeting.new(
     session: Session.new(plan.attempts(first_arrival.profile, second_arrival.profile)),
     deadline: now + time_for_attempts,
   }
+}
+
+fn Meeting.is_relaying(self) -> Bool { @session.path is some(:relay) }
+
+fn Meeting.move(edit self, side: Side, caller: Caller, arrival: Arrival) {
+  proved require caller.outside == arrival.profile.outside
+
+  party = Party { ..@party(side), caller, route: arrival.route }
+  if side is :first { @first = party } else { @second = party }
 }
 
 fn Meeting.report(edit self, side: Side, findings: [Finding]) -> List<Message> fails Refusal {

@@ -96,23 +96,130 @@ test "a caller that's waited for gets in, though its network's places are all ta
   expect state.ask_from(crowded, "near", "far") == "plan plan"
 }
 
-// What follows is a plain model of the README's rules, for six callers behind one fixed router.
-// Their plans have two attempts, between local and then outside addresses.
+// Follows callers at any addresses through time. Each is known by a label, which stands for its id.
+type Story { state: State = State {}, start: MonotonicTime, now: MonotonicTime }
 
-const names_of: [(Str, Str); 6] = [
+fn Story.new() -> Story { Story { start: Clock.monotonic(), now: Clock.monotonic() } }
+
+fn labeled(label: Str, address: Str) -> Caller {
+  Caller { ..caller_at(address), id: codec.hex(label.pad_end(16)) }
+}
+
+fn lines_of(request: fn() -> List<Message> fails Refusal) -> List<Text> {
+  messages = request() catch reason { return [reason.name] }
+  messages.map(message => {
+    label = (codec.from_hex(message.to.id) else panic("an id is hex")).utf8_lossy()
+    text = wire.encode(message.to.id, message.reply).utf8_lossy().replace(" {message.to.id}", "")
+    "{label.trim()} at {message.route.endpoint() else panic("no address")}: {text}"
+  })
+}
+
+fn Story.wait_until(edit self, time: Duration) -> List<Text> {
+  @now = @start + time
+  lines_of(() => @state.run_timers(@now))
+}
+
+fn Story.ask(
+  edit self,
+  caller: Caller,
+  own: Str,
+  peer: Str,
+  router: Router = :fixed,
+) -> List<Text> {
+  profile = Profile { ..fixed_profile(caller), router }
+  lines_of(() => @state.ask(caller, caller.route(), Names { own, peer }, profile, true, @now))
+}
+
+fn Story.move(edit self, former: Caller, caller: Caller, router: Router = :fixed) -> List<Text> {
+  profile = Profile { ..fixed_profile(caller), router }
+  lines_of(() => @state.move(former, caller, caller.route(), profile, @now))
+}
+
+fn Story.poll(edit self, caller: Caller) -> List<Text> {
+  lines_of(() => @state.poll(caller, is_verified: true, @now))
+}
+
+fn Story.send(self, caller: Caller) -> List<Text> { lines_of(() => @state.send(caller, "hi")) }
+
+test "a caller that moves twice is planned for at its third address alone" {
+  var story = Story()
+  first = labeled("ann", "198.51.100.1:20000")
+  (second, third) = (labeled("ann2", "192.0.2.2:2"), labeled("ann3", "192.0.2.3:3"))
+  _ = story.ask(first, "ann", "bob", :unknown)
+  expect story.move(first, second) == ["ann2 at 192.0.2.2:2: waiting fixed"]
+  expect story.move(second, third, :random) == ["ann3 at 192.0.2.3:3: waiting random"]
+  expect story.move(first, second) == ["gone"] and story.poll(second) == ["gone"]
+  expect story.ask(labeled("bob", "203.0.113.2:30000"), "bob", "ann") == [
+    "ann3 at 192.0.2.3:3: plan random fixed 192.0.2.3:3,203.0.113.2:30000",
+    "bob at 203.0.113.2:30000: plan fixed random 203.0.113.2:30000,192.0.2.3:3",
+  ]
+}
+
+test "a move is only refused for the quota of a network that it enters" {
+  var story = Story { ..Story(), state: State { limits: Limits { callers: 1002 } } }
+  for n in 0..1000 {
+    _ = story.ask(labeled("w{n}", "1.1.1.1:1"), "w{n}", "nobody")
+  }
+
+  (ann, bob) = (labeled("ann", "2.2.2.2:1"), labeled("bob", "[2001:db8::1]:1"))
+  _ = story.ask(ann, "ann", "bob")
+  _ = story.ask(bob, "bob", "ann")
+  expect story.move(labeled("w0", "1.1.1.1:1"), labeled("x0", "1.1.1.1:2"))
+    == ["x0 at 1.1.1.1:2: waiting fixed"]
+
+  in_crowd = labeled("ann2", "1.1.1.1:3")
+  expect story.move(ann, in_crowd) == ["full"]
+  expect story.send(ann) == ["bob at [2001:db8::1]:1: data hi"]
+  expect story.send(bob) == ["ann at 2.2.2.2:1: data hi"]
+
+  expect story.move(labeled("w1", "1.1.1.1:1"), labeled("x1", "3.3.3.3:1"))
+    == ["x1 at 3.3.3.3:1: waiting fixed"]
+  expect story.move(ann, in_crowd) == ["ann2 at 1.1.1.1:3: relay"]
+  expect story.send(bob) == ["ann2 at 1.1.1.1:3: data hi"]
+  expect story.move(bob, labeled("bob2", "1.1.1.1:4")) == ["full"]
+}
+
+// What follows is a plain model of the README's rules, for callers at eight sockets. Six are behind
+// one router, so their plans have two attempts, between local and then outside addresses. The last
+// two have a network each, and one of those has IPv6.
+
+// The names that each socket asks with. A caller that moves there brings its own.
+const names_of: [(Str, Str); 8] = [
   ("ann", "bob"),
   ("bob", "ann"),
   ("ann", "bob"),
   ("bob", "ann"),
   ("cy", "ann"),
   ("ann", "cy"),
+  ("bob", "ann"),
+  ("ann", "bob"),
 ]
 
-type Who = Int where 0 <= it < 6
+type Who = Int where 0 <= it < 8
+
+table host_of(who: Who) -> Str {
+  6    => "2.2.2.2"
+  7    => "[2001:db8::1]"
+  else => "1.1.1.1"
+}
+
+fn outside_of(who: Who) -> Text { "{host_of(who)}:{who + 1}" }
+fn local_of(who: Who) -> Text { "10.0.0.1:{who + 1}" }
+
+fn attempts_between(who: Who, peer: Who) -> List<Text> {
+  if who == 7 or peer == 7 { return [] }
+  outside = "{outside_of(who)},{outside_of(peer)}"
+  if host_of(who) == host_of(peer) {
+    ["{local_of(who)},{local_of(peer)}", outside]
+  } else {
+    [outside]
+  }
+}
 
 type Action =
   | ask(is_verified: Bool)
   | poll(is_verified: Bool)
+  | move(from: Who?, is_verified: Bool)
   | send
   | report(first: Bool?, second: Bool?)
 
@@ -120,25 +227,29 @@ type Step = call(Who, Action) | wait(seconds: Pause)
 type Pause = Int where 1 <= it <= 30
 
 type Guest {
+  asked_as: Who,
   last_heard: Int,
   peer: Who? = none,
-  introduced_at: Int = 0,
+  planned_at: Int = 0,
+  attempts: List<Text> = [],
   was_heard: [Bool?; 2] = [none; 2],
   verdict: Int? = none,  // an attempt's number, or 0 for the relay
 }
 
-// The server and the callers' one network each have this many places.
-type Places = Int where 1 <= it <= 6
+// The server, or each network, has this many places.
+type Places = Int where 1 <= it <= 8
 
 type Model { in_all: Places, in_network: Places, guests: Map<Who, Guest> = Map(), now: Int = 0 }
 
-fn address_in_attempt(who: Who, number: Int) -> Text {
-  if number == 1 { "10.0.0.1:{who + 1}" } else { "1.1.1.1:{who + 1}" }
+fn Model.names(self, who: Who) -> (Str, Str) { names_of[@guests[who].asked_as] }
+
+fn Model.is_crowded(self, who: Who) -> Bool {
+  @guests.keys().count(other => host_of(other) == host_of(who)) >= @in_network
 }
 
 fn Model.status(self, who: Who) -> Text {
   peer = @guests[who].peer else return "{who} waiting fixed"
-  pairs = [1, 2].map(n => "{address_in_attempt(who, n)},{address_in_attempt(peer, n)}")
+  pairs = @guests[who].attempts
   match @guests[who].verdict {
     none => "{who} plan fixed fixed {pairs.join(" ")}"
     some(0) => "{who} relay"
@@ -151,40 +262,74 @@ fn Model.settle(edit self, who: Who) -> Bool {
   guest = copy @guests[who]
   peer = guest.peer else return false
   if guest.verdict is not none { return false }
-  reports = [0, 1].map(i => [guest.was_heard[i], @guests[peer].was_heard[i]])
+  reports =
+    List.filled_by(guest.attempts.size, i => [guest.was_heard[i], @guests[peer].was_heard[i]])
   best = reports.find_where(both => both.all(said => said == true))
-  is_decided = reports[..best else 2].all(both => both.has(false))
-  if not is_decided and @now < guest.introduced_at + 10 { return false }
+  is_decided = reports[..best else reports.size].all(both => both.has(false))
+  if not is_decided and @now < guest.planned_at + 10 { return false }
   for each_one in [who, peer] { @guests[each_one].verdict = (best else -1) + 1 }
   true
 }
 
 fn Model.ask(edit self, who: Who) -> List<Text> {
   waiting = @guests.keys().filter(other => @guests[other].peer is none)
-  if waiting.any(other => names_of[other] == names_of[who]) { return ["{who} taken"] }
+  if waiting.any(other => @names(other) == names_of[who]) { return ["{who} taken"] }
   if @guests.size >= @in_all { return ["{who} full"] }
   (own, wanted) = names_of[who]
-  peer = waiting.first_where(other => names_of[other] == (wanted, own)) else {
-    if @guests.size >= @in_network { return ["{who} full"] }
-    @guests[who] = Guest { last_heard: @now }
+  peer = waiting.first_where(other => @names(other) == (wanted, own)) else {
+    if @is_crowded(who) { return ["{who} full"] }
+    @guests[who] = Guest { asked_as: who, last_heard: @now }
     return [@status(who)]
   }
 
-  @guests[who] = Guest { last_heard: @now, peer, introduced_at: @now }
-  @guests[peer] = Guest { last_heard: @now, peer: who, introduced_at: @now }
+  @guests[who] = Guest { asked_as: who, last_heard: @now, peer }
+  @guests[peer] = Guest { ..@guests[peer], last_heard: @now, peer: who }
+  @plan(who, peer)
+}
+
+fn Model.plan(edit self, who: Who, peer: Who) -> List<Text> {
+  for (one, other) in [(who, peer), (peer, who)] {
+    @guests[one] = Guest {
+      ..@guests[one],
+      attempts: attempts_between(one, other),
+      planned_at: @now,
+    }
+  }
+
+  _ = @settle(who)
   [@status(who), @status(peer)]
 }
 
+fn Model.move(edit self, from: Who, who: Who) -> List<Text> {
+  guest = copy (@guests.get(from) else return ["{who} gone"])
+  if @status(from).words().get(1) is some("plan" | "direct") { return ["{who} pinned"] }
+  if host_of(who) != host_of(from) and @is_crowded(who) { return ["{who} full"] }
+  _ = @guests.swap_remove(from)
+  @guests[who] = Guest { ..guest, last_heard: @now }
+  if guest.peer is some(peer) { @guests[peer].peer = who }
+  [@status(who)]
+}
+
 fn Model.call(edit self, who: Who, action: Action) -> List<Text> {
-  if action is :ask(false) { return ["{who} unverified"] }
+  if action is :ask(_) and @guests.has(who) and @names(who) != names_of[who] {
+    return ["{who} id_in_use"]
+  }
+
+  if action is :ask(false) | :move(none, _) | :move(_, false) { return ["{who} unverified"] }
   if not @guests.has(who) {
-    return if action is :ask(_) { @ask(who) } else { ["{who} gone"] }
+    return match action {
+      :ask(_) => @ask(who)
+      :move(some(from), _) => @move(from, who)
+      else => ["{who} gone"]
+    }
   }
 
   if action is :poll(false) { return ["{who} unverified"] }
-  if action is :ask(_) | :poll(_) { @guests[who].last_heard = @now }
+  if action is :ask(_) | :poll(_) | :move(_, _) { @guests[who].last_heard = @now }
   if action is :report(first, second) {
     peer = @guests[who].peer else return ["{who} bad"]
+    is_outside_plan = [first, second][@guests[who].attempts.size..].any(said => said is not none)
+    if is_outside_plan { return ["{who} bad"] }
     for i, said in [first, second] {
       if said is not none and @guests[who].was_heard[i] != true { @guests[who].was_heard[i] = said }
     }
@@ -220,14 +365,16 @@ fn describe(message: Message) -> Text {
 
 // `peer` is only used to say which port a report heard from.
 fn State.call(edit self, who: Who, action: Action, peer: Who, now: MonotonicTime) -> List<Message> {
-  caller = caller_at(address_in_attempt(who, 2))
+  caller = caller_at(outside_of(who))
+  profile = Profile { ..fixed_profile(caller), local: addr.parse_endpoint(local_of(who)) }
+  shown = if action is :ask(true) | :move(_, true) { profile } else { none }
   match action {
-    :ask(is_verified) => {
-      local = addr.parse_endpoint(address_in_attempt(who, 1))
+    :ask(_) => {
       names = Names { own: names_of[who].0, peer: names_of[who].1 }
-      profile = if is_verified { Profile { ..fixed_profile(caller), local } } else { none }
-      @ask(caller, caller.route(), names, profile, has_memory: true, now)
+      @ask(caller, caller.route(), names, shown, has_memory: true, now)
     }
+    :move(from, _) =>
+      @move(from.map(other => caller_at(outside_of(other))), caller, caller.route(), shown, now)
     :poll(is_verified) => @poll(caller, is_verified, now)
     :send => @send(caller, "from {who}")
     :report(first, second) => {
@@ -278,7 +425,7 @@ fn compare_with_model(steps: [Step], in_all: Places, in_network: Places) {
   expect state.callers_by_network.is_empty()
 }
 
-test "the state agrees with the model" (steps: List<Step>) { compare_with_model(steps, 6, 6) }
+test "the state agrees with the model" (steps: List<Step>) { compare_with_model(steps, 8, 8) }
 
 test "the state agrees with the model when places are short" (
   steps: List<Step>,
@@ -292,17 +439,18 @@ test "the state agrees with the model when places are short" (
 test "the state agrees with the model through a long run" {
   var rng = random.new(1), steps = List<Step>()
   said: [Bool?; 3] = [none, true, false]
-  for _ in 0..5000 {
-    who = rng.below(6)
-    steps.push(match rng.below(10) {
+  for _ in 0..10_000 {
+    who = rng.below(8)
+    steps.push(match rng.below(13) {
       0 => :wait(1 + rng.below(20))
       1 | 2 | 3 => :call(who, :ask(rng.below(4) > 0))
       4 => :call(who, :poll(rng.below(4) > 0))
       5 => :call(who, :send)
+      6 | 7 | 8 => :call(who, :move(Who.of(rng.below(9)), rng.below(8) > 0))
       else => :call(who, :report(said[rng.below(3)], said[rng.below(3)]))
     })
   }
 
-  (in_all, in_network) = each((6, 6), (6, 1), (6, 3), (3, 2))
+  (in_all, in_network) = each((8, 8), (8, 1), (8, 3), (3, 2))
   compare_with_model(steps, in_all, in_network)
 }

@@ -99,6 +99,20 @@ spec fn State.refusal_of_ask(
   if has_memory and @has_room_for(caller, is_awaited) { none } else { :full }
 }
 
+spec fn State.refusal_of_move(
+  self,
+  former: Caller?,
+  caller: Caller,
+  profile: Profile?,
+) -> Refusal? {
+  mover = former else return :unverified
+  if profile is none { return :unverified }
+  if @visits.has(caller) { return none }
+  if not @visits.has(mover) { return :gone }
+  if @status_of(mover) is some(:plan(_, _, _) | :confirmed(:direct(_, _))) { return :pinned }
+  if @has_room_to_move(mover, caller) { none } else { :full }
+}
+
 spec fn State.route_to(self, caller: Caller) -> net.Peer? {
   if (try @visits.get(caller)).place is :waiting(arrival) { return arrival.route }
   (meeting, side) = try @seat_of(caller)
@@ -230,22 +244,30 @@ spec fn keeps_meetings(earlier: State, later: State) -> Bool {
   }
 }
 
-// The meeting has the same callers, deadline and plan, and any path that it had.
+spec fn keeps_parties(earlier: State, later: State) -> Bool {
+  every id: MeetingId {
+    if earlier.meetings.get(id) is some(before) and later.meetings.get(id) is some(after) {
+      after.first == before.first and after.second == before.second
+    }
+  }
+}
+
+// The meeting has the same routers, deadline and plan, and any path that it had.
 spec fn keeps_meeting(before: Meeting, after: Meeting) -> Bool {
-  after.first == before.first
-    and after.second == before.second
+  after.first.router == before.first.router
+    and after.second.router == before.second.router
     and after.deadline == before.deadline
     and after.session.planned() == before.session.planned()
     and (before.session.path is none or after.session.path == before.session.path)
 }
 
-// Every method of the state meets these conditions. So none changes a caller's peer, nor the plan
-// or the path that it has been told, except that a plan gives way to a path.
+// Every method of the state meets these conditions. So none changes the plan or the path that a
+// caller has been told, except that a plan gives way to a path. Only a move changes its peer's id.
 pub proof fn nothing_told_is_revised(earlier: State, later: State, caller: Caller) {
   require keeps_places(earlier, later) and keeps_meetings(earlier, later)
   require earlier.peer_of(caller) is not none and later.visits.has(caller)
 
-  claim later.peer_of(caller) == earlier.peer_of(caller)
+  claim if keeps_parties(earlier, later) { later.peer_of(caller) == earlier.peer_of(caller) }
   claim later.status_of(caller) == earlier.status_of(caller)
     or (earlier.status_of(caller) is some(:plan(_, _, _))
       and later.status_of(caller) is some(:confirmed(_)))

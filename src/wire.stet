@@ -42,6 +42,7 @@ pub type Refusal =
   | taken       // Another caller is waiting with the same two names.
   | full        // The server has too many callers: in all, from this network or for its memory.
   | id_in_use   // The id has already asked with other names.
+  | pinned      // The caller can't move, since its peer counts on its address.
 
 pub type Reply =
   | seen(outside: Endpoint, stamp: Text)
