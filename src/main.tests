@@ -88,6 +88,11 @@ fn ask(name: Str, peer: Str, port: Int) -> Text {
   call(name, "ask", "{name} {peer} - {probe_from(name, [port; 4])}")
 }
 
+// A move's arguments, with a new stamp for `former`, and probes from these ports as `name`.
+fn move_from(former: Str, name: Str, outside_ports: [Int], local: Str = "-") -> Text {
+  "{id_of(former)} {new_stamp(former, former)} {local} {probe_from(name, outside_ports)}"
+}
+
 // Leaves ann and bob with a plan of two attempts, between their local and their outside addresses.
 fn introduce_neighbors() {
   _ = call("ann", "ask", "ann bob 10.0.0.2:7 {probe_from("ann", [4000; 4])}")
@@ -145,6 +150,8 @@ test "a forged request brings its victim one reply at most, and no more bytes th
       ("ask {id}", "bad {id}"),
       ("ask {id} a b - x", ""),
       ("ask {id} bob eve - {stamps}", "refused {id} unverified"),
+      ("move {id}", "bad {id}"),
+      ("move {id} {id_of("bob")} {new_stamp("bob", "bob")} - {stamps}", "refused {id} unverified"),
     ]
     for (request, reply) in requests {
       expect send("ann", request) == reply and reply.size <= request.size
@@ -172,7 +179,7 @@ test "forged requests don't keep a caller at an address that it has left" {
 }
 
 // What a forger can send in ann's name, if it has all that ann was sent before she left.
-type Forgery = poll(Shown) | ask(Shown) | report(has_worked: Bool) | send
+type Forgery = poll(Shown) | ask(Shown) | move(Shown) | report(has_worked: Bool) | send
 type Shown = nothing | junk | anns_old | from_elsewhere | bobs
 type Forgeries = List<Forgery> where it.size <= 4
 type Arrival = Int where 0 <= it <= 50
@@ -203,6 +210,8 @@ fn forge(forgery: Forgery, anns_old: Str) -> Text {
   match forgery {
     :poll(shown) => "poll {id} {stamp_to_show(shown, anns_old)}"
     :ask(shown) => "ask {id} ann bob - {stamp_to_show(shown, anns_old)}"
+    :move(shown) =>
+      "move {id} {id_of("eve")} {new_stamp("eve", "eve")} - {stamp_to_show(shown, anns_old)}"
     :report(has_worked) => "report {id} 1={if has_worked { "5000" } else { "failed" }}"
     :send => "send {id} x"
   }
@@ -282,8 +291,8 @@ test "a request without a good stamp is only sent what fits in its own length" (
     id = id_of("ann")
     status = send("ann", "poll {id} {new_stamp("ann", "ann")}")
     answer = match (forgery, stage) {
-      (:poll(:nothing) | :ask(:nothing), _) | (:report(_), :waiting) => "bad {id}"
-      (:poll(_) | :ask(_), _) => "refused {id} unverified"
+      (:poll(:nothing) | :ask(:nothing) | :move(:nothing), _) | (:report(_), :waiting) => "bad {id}"
+      (:poll(_) | :ask(_) | :move(_), _) => "refused {id} unverified"
       (:send, :relay) => ""
       else => status
     }
@@ -750,6 +759,116 @@ test "a shortage of memory turns new callers away, and changes no other answer" 
     expect call("ann", "send", "hi") == "" and next_for("bob") == "data hi"
     wait(31s)
     expect poll("ann") == "gone"
+  })
+}
+
+test "a waiting caller moves with its names, and the rest comes from its latest move alone" {
+  with_server(() => {
+    start = checkpoint().at
+    expect call("ann", "ask", "ann bob 10.0.0.1:7 {probe_from("ann", [4000])}") == "waiting unknown"
+    wait_until(start, 1)
+    first_move = move_from("ann", "ann2", [4100; 4])
+    for _ in 0..2 { expect call("ann2", "move", first_move) == "waiting fixed" }
+    expect poll("ann") == "gone"
+    expect call("eve", "ask", "ann bob - {probe_from("eve", [6000; 4])}") == "refused taken"
+
+    wait_until(start, 2)
+    expect call("ann3", "move", move_from("ann2", "ann3", [4200], "10.0.0.3:7"))
+      == "waiting unknown"
+    wait_until(start, 3)
+    expect call("ann2", "move", first_move) == "gone"
+    expect call("bob", "ask", "bob ann 10.0.0.9:7 {probe_from("bob", [5000; 4])}")
+      == "plan fixed unknown 10.0.0.9:7,10.0.0.3:7 127.0.0.1:5000,127.0.0.1:4200"
+    expect next_for("ann3").starts_with("plan") and next_for("ann") == "" and next_for("ann2") == ""
+  })
+}
+
+test "a relay carries on through a move, which keeps its caller in touch" {
+  with_server(() => {
+    start = checkpoint().at
+    introduce_neighbors()
+    expect call("bob", "report", "1=failed 2=failed") == "relay" and next_for("ann") == "relay"
+    (mover, peer) = each(("ann", "bob"), ("bob", "ann"))
+    wait_until(start, 10)
+    old_stamp = new_stamp(mover, mover)
+    expect call(mover, "poll", old_stamp) == "relay" and poll(peer) == "relay"
+
+    wait_until(start, 25)
+    expect call("new", "move", "{id_of(mover)} {old_stamp} - {probe_from("new", [7000])}")
+      == "relay"
+    expect next_for(peer) == ""
+    expect call("new", "send", "hi") == "" and next_for(peer) == "data hi"
+    expect call(peer, "send", "ho") == "" and next_for("new") == "data ho" and next_for(mover) == ""
+    expect call(mover, "send", "hi") == "gone"
+
+    wait_until(start, 35)
+    expect poll(peer) == "relay"
+    wait_until(start, 54)
+    expect call(peer, "send", "ho") == "" and next_for("new") == "data ho"
+    wait_until(start, 56)
+    expect call(peer, "send", "ho") == "gone"
+  })
+}
+
+test "a move needs a fresh stamp of the first port's for each of its ids and addresses" {
+  with_server(() => {
+    start = checkpoint().at
+    _ = call("ann", "ask", "ann bob - {probe_from("ann", [20_000, 20_001, 20_002, 20_003])}")
+    (old_id, stale) = (id_of("ann"), new_stamp("ann", "ann"))
+    wait_until(start, 21)
+    (fresh, stamps) = (new_stamp("ann", "ann"), probe_from("new", [7000; 4]))
+    of_second_port = probe("ann", old_id, 1).words().last() else panic("no stamp")
+    moves: List<(Text, Text)> = [
+      ("{old_id} {stale} - {stamps}", "refused unverified"),
+      ("{old_id} {of_second_port} - {stamps}", "refused unverified"),
+      ("{old_id} {new_stamp("ann", "amy")} - {stamps}", "refused unverified"),
+      ("{old_id} {fresh} - {stamps.words().list()[1..].join(" ")}", "refused unverified"),
+      ("{old_id} {fresh} - {stamps} x", "refused unverified"),
+      ("{old_id} {fresh} - {new_stamp("ann", "new")}", "refused unverified"),
+      ("{old_id} {new_stamp("new", "ann")} - {stamps}", "gone"),
+      ("{id_of("new")} {fresh} - {stamps}", "bad"),
+    ]
+    for (arguments, reply) in moves {
+      expect call("new", "move", arguments) == reply
+      expect poll("ann") == "waiting stepping+1" and poll("new") == "gone"
+    }
+
+    good = "{old_id} {fresh} - {stamps}"
+    expect without_id("new", send("new", "move {id_of("new")} {good}", position: 1)) == "bad"
+    expect call("new", "move", good) == "waiting fixed"
+
+    // A repeat needs good stamps too, and its probes don't count.
+    expect call("new", "move", "{old_id} {stale} - {stamps}") == "refused unverified"
+    expect call("new", "move", "{old_id} {fresh} - {new_stamp("new", "new")}") == "waiting fixed"
+  })
+}
+
+test "a caller with a plan or a direct path can't move" {
+  with_server(() => {
+    bring_ann_to(each(Stage.trying, :direct))
+    status = poll("ann")
+    expect call("new", "move", move_from("ann", "new", [7000; 4])) == "refused pinned"
+    expect poll("ann") == status and poll("new") == "gone"
+  })
+}
+
+test "an ask under the id that a move left behind is a first ask" {
+  with_server(() => {
+    anns_ask = "ann bob - {probe_from("ann", [4000; 4])}"
+    expect call("ann", "ask", anns_ask) == "waiting fixed"
+    expect call("new", "move", move_from("ann", "new", [7000; 4])) == "waiting fixed"
+    expect call("ann", "ask", anns_ask) == "refused taken"
+    expect ask("bob", "ann", 5000) == "plan fixed fixed 127.0.0.1:5000,127.0.0.1:7000"
+    expect call("ann", "ask", anns_ask) == "waiting fixed"
+  })
+}
+
+test "a shortage of memory doesn't stop a move" {
+  (stage, status) = each((Stage.waiting, "waiting fixed"), (:relay, "relay"))
+  with_server(() => {
+    bring_ann_to(stage)
+    runtime.simulate_memory_shortage(true)
+    expect call("new", "move", move_from("ann", "new", [7000; 4])) == status
   })
 }
 

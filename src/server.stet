@@ -9,7 +9,7 @@ import ./plan { Profile }
 import ./router { Position, Probe }
 import ./stamp { Stamper }
 import ./state { Caller, Message, Shared, State, is_at }
-import ./wire { Command, Refusal, Reply, Request }
+import ./wire { Command, Move, Refusal, Reply, Request }
 
 // The other ports only answer probes. Many routers let in nothing but replies from the port that a
 // caller wrote to, so one port carries all the rest.
@@ -41,6 +41,7 @@ pub fn serve(sockets: [net.Socket]) -> Bool {
   claim never uses apply except [Listener.run]
   claim never uses State.ask except [apply]
   claim never uses State.poll except [apply]
+  claim never uses State.move except [apply]
   claim never uses State.report except [apply]
   claim never uses State.send except [apply]
 
@@ -179,8 +180,8 @@ fn Listener.answer_probe(self, caller: Caller) -> Reply {
 fn Listener.run(self, caller: Caller, route: net.Peer, command: Command) -> List<Message> {
   proved require route.endpoint() == caller.outside
 
-  // Only the main port takes commands, and an ask or a poll brings what its own stamps gave.
-  claim before apply(_, asker, _, applied, profile, _, _) {
+  // Only the main port takes commands, and each brings what its own stamps gave.
+  claim before apply(_, asker, _, applied, profile, former, _, _) {
     @position == main_position and asker == caller and applied == command and match command {
       :ask(ask) => last Listener.verify(_, verified, shown, local) returned given
         and (verified, local, given) == (caller, ask.local, profile)
@@ -188,12 +189,20 @@ fn Listener.run(self, caller: Caller, route: net.Peer, command: Command) -> List
       :poll(stamp) => last Listener.verify(_, verified, shown, _) returned given
         and (verified, given) == (caller, profile)
         and shown == [stamp]
+      :move(move) => last Listener.verify(_, verified, shown, local) returned given
+        and (verified, local, given) == (caller, move.local, profile)
+        and shown == move.stamps
+        and last Listener.verify_former(_, checked) returned found
+        and (checked, found) == (move, former)
       else => profile is none
     }
   }
 
   // It leaves every refusal at that port to `apply`.
-  claim if @position == main_position { apply called or Listener.verify failed }
+  claim if @position == main_position {
+    apply called or Listener.verify failed or Listener.verify_former failed
+  }
+
   claim if succeeds { last apply returned answer and identical(answer, result) }
   claim if succeeds {
     last Listener.verify returned some(_) or is_answer_without_stamp(result, caller, command)
@@ -203,11 +212,15 @@ fn Listener.run(self, caller: Caller, route: net.Peer, command: Command) -> List
   profile = match command {
     :ask(ask) => @verify(caller, ask.stamps, ask.local)
     :poll(stamp) => @verify(caller, [stamp], local: none)
+    :move(move) => @verify(caller, move.stamps, move.local)
     else => none
   }
 
+  former = if command is :move(move) { @verify_former(move) } else { none }
   has_memory = not serving.lasts_past(max_memory_percent, pages: 0)
-  change((edit state, now) => apply(edit state, caller, route, command, profile, has_memory, now))
+  change(
+    (edit state, now) => apply(edit state, caller, route, command, profile, former, has_memory, now)
+  )
 }
 
 fn apply(
@@ -216,6 +229,7 @@ fn apply(
   route: net.Peer,
   command: Command,
   profile: Profile?,
+  former: Caller?,
   has_memory: Bool,
   now: MonotonicTime,
 ) -> List<Message> fails Refusal {
@@ -223,11 +237,13 @@ fn apply(
 
   claim if succeeds and profile is none { is_answer_without_stamp(result, caller, command) }
 
-  // A command makes one ask or report at most, and is refused only if its own rule refuses it.
-  claim State.ask.calls.size + State.report.calls.size <= 1
+  // A command makes one ask, move or report at most, and is refused only if its own rule refuses
+  // it.
+  claim State.ask.calls.size + State.move.calls.size + State.report.calls.size <= 1
   claim fails == match command {
     :ask(_) => State.ask failed
     :poll(_) => State.poll failed
+    :move(_) => State.move failed
     :report(_) => State.report failed
     :send(_) => State.send failed
     :probe | :malformed => true
@@ -241,6 +257,9 @@ fn apply(
         and identical(answer, result)
       :poll(_) => last State.poll(_, asker, is_verified, at) returned answer
         and (asker, is_verified, at) == (caller, profile is not none, now)
+        and identical(answer, result)
+      :move(_) => last State.move(_, from, to, _, given, at) returned answer
+        and (from, to, given, at) == (former, caller, profile, now)
         and identical(answer, result)
       :report(findings) => last State.report(_, asker, given) returned answer
         and asker == caller
@@ -257,6 +276,7 @@ fn apply(
   match command {
     :ask(ask) => state.ask(caller, route, ask.names, profile, has_memory, now)
     :poll(_) => state.poll(caller, is_verified: profile is not none, now)
+    :move(_) => state.move(former, caller, route, profile, now)
     :report(findings) => state.report(caller, findings)
     :send(payload) => state.send(caller, payload)
     :probe | :malformed => fail :bad
@@ -287,6 +307,24 @@ fn Listener.verify(self, caller: Caller, stamps: [Text], local: Endpoint?) -> Pr
   outside = caller.outside
   if not probes.has(Probe { position: @position, outside }) { return none }
   Profile { outside, local, router: router.classify(probes) }
+}
+
+// Returns the caller that the move's old stamp was issued to, if that's a good one of this port's.
+fn Listener.verify_former(self, move: Move) -> Caller? {
+  claim if succeeds {
+    last Stamper.check(_, id, shown, _) returned checked
+      and id == move.old_id
+      and shown == move.old_stamp
+      and if checked is some(probe) and probe.position == @position {
+        result == Caller { outside: probe.outside, id: move.old_id }
+      } else {
+        result is none
+      }
+  }
+
+  probe = try @stamper.check(move.old_id, move.old_stamp, Clock.monotonic())
+  if probe.position != @position { return none }
+  Caller { outside: probe.outside, id: move.old_id }
 }
 
 // The state only has messages for callers whose addresses were verified. A send that fails is one

@@ -25,10 +25,13 @@ pub data Names { own: Name, peer: Name }
 
 pub data Ask { names: Names, local: Endpoint?, stamps: List<Text> }
 
+pub data Move { old_id: Id, old_stamp: Text, local: Endpoint?, stamps: List<Text> }
+
 pub type Command =
   | probe
   | ask(Ask)
   | poll(stamp: Text)
+  | move(Move)
   | report(List<Finding>)
   | send(payload: List<u8>)
   | malformed  // It has a known verb and an id, but the rest is wrong.
@@ -64,6 +67,7 @@ pub fn parse(datagram: [u8]) -> Request? {
     "probe" => if datagram.size >= min_probe_size { :probe } else { none }
     "ask" => parse_ask(rest)
     "poll" => parse_poll(rest)
+    "move" => parse_move(id, rest)
     "report" => parse_report(rest)
     "send" => rest.strip_prefix(" ").map(payload => :send(payload))
     else => return none
@@ -78,6 +82,18 @@ fn parse_ask(arguments: [u8]) -> Command? {
   if own == peer { return none }
   :ask(Ask {
     names: Names { own: try Name.of(own), peer: try Name.of(peer) },
+    local: if local == "-" { none } else { try parse_local(local) },
+    stamps: words[3..].map(word => copy word),
+  })
+}
+
+fn parse_move(id: Id, arguments: [u8]) -> Command? {
+  words = (try arguments.utf8()).words().list()
+  [old_id, old_stamp, local, _, ..] = words[..] else return none
+  if old_id == id { return none }
+  :move(Move {
+    old_id: try Id.of(old_id),
+    old_stamp,
     local: if local == "-" { none } else { try parse_local(local) },
     stamps: words[3..].map(word => copy word),
   })

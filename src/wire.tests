@@ -13,6 +13,19 @@ test "an ask has two names, a local address or a dash, and stamps" {
   expect command_of("ask", " {"a".repeat(64)} bob - a") is some(:ask(_))
 }
 
+test "a move has another id and its stamp, a local address or a dash, and stamps" {
+  old_id: Id = "f".repeat(32)
+  expect command_of("move", " {old_id} a - b c\n")
+    == :move(Move { old_id, old_stamp: "a", local: none, stamps: ["b", "c"] })
+
+  local = addr.parse_endpoint("10.0.0.2:7")
+  expect command_of("move", " {old_id} a 10.0.0.2:7 b")
+    == :move(Move { old_id, old_stamp: "a", local, stamps: ["b"] })
+  for rest in ["", " {old_id} a -", " {old_id} a here b", " {old_id}f a - b", " {id} a - b"] {
+    expect command_of("move", rest) == :malformed
+  }
+}
+
 test "a poll has one stamp, which needn't be text" {
   expect command_of("poll", "  a  ") == :poll("a")
   expect command_of("poll", [' ', 0xff]) is some(:poll(_))
@@ -56,7 +69,7 @@ test "an id is exactly 32 lower-case hex digits" {
 }
 
 test "any bytes can be parsed, and the request is long enough to be refused" (rest: List<u8>) {
-  datagram = concat([each("probe", "ask", "poll", "report", "send"), " {id}", rest])
+  datagram = concat([each("probe", "ask", "poll", "move", "report", "send"), " {id}", rest])
   command = parse(datagram)?.command else return
   refusal: Refusal = if command is :malformed { :bad } else { :gone }
   expect encode(id, :refused(refusal)).size <= datagram.size
