@@ -439,8 +439,9 @@ test "a repeated ask needs a good stamp too, and keeps the first one's type and 
     fresh = new_stamp("ann", "ann")
     expect call("ann", "ask", "ann bob - {fresh} {stamps}") == "refused unverified"
     expect call("ann", "ask", "ann bob 10.0.0.9:7 {fresh}") == "waiting stepping+1"
-    expect call("bob", "ask", "bob ann 10.0.0.3:7 {probe_from("bob", [5000; 4])}")
-      .starts_with("plan fixed stepping+1 10.0.0.3:7,10.0.0.2:7 ")
+    expect call("bob", "ask", "bob ann 10.0.0.3:7 {probe_from("bob", [5000; 4])}") == "found"
+    wait(3100ms)
+    expect next_for("bob").starts_with("plan fixed stepping+1 10.0.0.3:7,10.0.0.2:7 ")
   })
 }
 

@@ -97,12 +97,16 @@ pub fn attempts(own: Profile, peer: Profile) -> List<Pair> {
     result == if earlier.has(seen) { earlier } else { earlier + [seen] }
   }
 
-  if is_v4(own.outside.address) != is_v4(peer.outside.address) { return [] }
+  if not has_attempts(own, peer) { return [] }
   var pairs = List<Pair>()
   if local_pair(own, peer) is some(pair) { pairs.push(pair) }
   pairs.append(predictions(own, peer))
   pairs.push_unique(Pair { own: own.outside, peer: peer.outside })
   pairs
+}
+
+pub fn has_attempts(own: Profile, peer: Profile) -> Bool {
+  is_v4(own.outside.address) == is_v4(peer.outside.address)
 }
 
 // Each prediction counts on those before it having been tried, so none can be skipped.

@@ -4,7 +4,7 @@ part state_terms, state_privacy
 
 import addr { Endpoint }
 import net
-import shared_state { KeyQueue, Queue, SharedState, Table, Visitor }
+import shared_state { KeyQueue, SharedState, Table, Visitor }
 import ./plan { Pair, Profile }
 import ./router { Router }
 import ./session { Finding, Session, Side }
@@ -12,6 +12,12 @@ import ./wire { Id, Names, Refusal, Reply }
 
 // An attempt that both callers haven't reported on by then has failed.
 const time_for_attempts = 10s
+
+// Other traffic uses up a stepping router's predicted ports, so older probes are asked for again.
+const max_arrival_age = 1s
+
+// A caller that hasn't brought new probes by then is planned for from its old ones.
+const time_to_refresh = 3s
 
 // A caller is forgotten this long after it was last in touch. That's longer than a stamp lasts, so
 // a late copy of an ask from before a meeting can't begin a second one, to which the first one's
@@ -42,8 +48,8 @@ pub type Message {
 
 type MeetingId = distinct Int
 
-// What a caller showed of itself as it took its place.
-type Arrival { route: net.Peer, profile: Profile }
+// What a caller showed of itself in its first ask, or its latest move.
+type Arrival { route: net.Peer, profile: Profile, at: MonotonicTime }
   claim @route.endpoint() == @profile.outside
 
 type Place = waiting(Arrival) | introduced(meeting: MeetingId, side: Side)
@@ -53,8 +59,10 @@ data Visit { names: Names, place: Place, last_heard: MonotonicTime }
 type Party { caller: Caller, route: net.Peer, router: Router }
   claim @route.endpoint() == @caller.outside
 
-// The first party is the one that was waiting.
-data Meeting { first: Party, second: Party, session: Session, deadline: MonotonicTime }
+type Stage = paused(first: Profile, second: Profile) | planned(Session)
+
+// The first party is the one that was waiting. The deadline ends the pause, or else the attempts.
+data Meeting { first: Party, second: Party, stage: Stage, deadline: MonotonicTime }
 
 pub type State {
   limits: Limits = Limits {},
@@ -64,7 +72,8 @@ pub type State {
   waiting: Table<Names, Caller> = Table(),
   meetings: Table<MeetingId, Meeting> = Table(),
   meetings_begun: Int = 0,
-  by_deadline: Queue<MeetingId> = Queue(),  // earliest first
+  by_pause_end: KeyQueue<MeetingId> = KeyQueue(),  // paused meetings, earliest first
+  by_deadline: KeyQueue<MeetingId> = KeyQueue(),   // planned meetings, earliest first
 }
   // Nobody holds the id that the next meeting will get.
   claim every id: MeetingId {
@@ -140,6 +149,7 @@ fn State.visit_tables(edit self, edit visitor: Visitor) {
   @callers_by_network.visit(edit visitor)
   @waiting.visit(edit visitor)
   @meetings.visit(edit visitor)
+  @by_pause_end.visit(edit visitor)
   @by_deadline.visit(edit visitor)
 }
 
@@ -178,10 +188,21 @@ pub fn State.ask(
       (true, some(_), _) =>
         @tells_only(caller, result) and only_hears_from(old self, self, caller, now)
       (false, some(own), some(peer)) => @tells_both(caller, result)
-        and introduces(old self, self, peer, caller, names, Arrival { route, profile: own }, now)
+        and introduces(
+          old self,
+          self,
+          peer,
+          caller,
+          names,
+          Arrival { route, profile: own, at: now },
+          now,
+        )
       (false, some(own), none) => @tells_only(caller, result)
-        and @visits.get(caller)
-          == Visit { names, place: :waiting(Arrival { route, profile: own }), last_heard: now }
+        and @visits.get(caller) == Visit {
+          names,
+          place: :waiting(Arrival { route, profile: own, at: now }),
+          last_heard: now,
+        }
         and every other: Caller { other == caller or is_same_for(old self, self, other) }
       (_, none, _) => false
     }
@@ -192,7 +213,7 @@ pub fn State.ask(
     return @poll(caller, is_verified: profile is not none, now)
   }
 
-  arrival = Arrival { route, profile: profile else fail :unverified }
+  arrival = Arrival { route, profile: profile else fail :unverified, at: now }
   if @waiting.has(names) { fail :taken }
   awaiting = @waiting.get(Names { own: names.peer, peer: names.own })
   if not (has_memory and @has_room_for(caller, is_awaited: awaiting is not none)) { fail :full }
@@ -231,7 +252,7 @@ fn State.introduce(
 
   meeting = Meeting.new(first, first_arrival, second, arrival, now)
   @meetings.put(id, meeting)
-  @by_deadline.push_back(id)
+  if meeting.is_paused() { @by_pause_end.push_back(id) } else { @by_deadline.push_back(id) }
   @start_tracking(second)
   meeting.tell_both()
 }
@@ -254,17 +275,20 @@ pub fn State.move(
   }
 
   mover = former else fail :unverified
-  arrival = Arrival { route, profile: profile else fail :unverified }
+  arrival = Arrival { route, profile: profile else fail :unverified, at: now }
   if @visits.has(caller) { return @poll(caller, is_verified: true, now) }
-  if @place_of(mover) is :introduced(id, _) and not @meetings.at(id).is_relaying() { fail :pinned }
+  place = @place_of(mover)
+  if place is :introduced(id, side) and not @meetings.at(id).lets_move(side) { fail :pinned }
   if not @has_room_to_move(mover, caller) { fail :full }
 
   @transfer(mover, caller, arrival, now)
+  if place is :introduced(id, _) and @meetings.at(id).is_paused() { return @end_pause(id, now) }
   [@status(caller, @visits.at(caller).place)]
 }
 
 fn State.transfer(edit self, former: Caller, caller: Caller, arrival: Arrival, now: MonotonicTime) {
   proved require @visits.has(former)
+  proved require not @is_pinned(former)
   proved require not @visits.has(caller) and caller.outside == arrival.profile.outside
 
   var visit = Visit { ..@visits.at(former), last_heard: now }
@@ -280,6 +304,14 @@ fn State.transfer(edit self, former: Caller, caller: Caller, arrival: Arrival, n
   @visits.put(caller, visit)
   @stop_tracking(former)
   @start_tracking(caller)
+}
+
+fn State.end_pause(edit self, id: MeetingId, now: MonotonicTime) -> List<Message> {
+  @by_pause_end.remove(id)
+  @by_deadline.push_back(id)
+  edit meeting = @meetings.at_to_edit(id)
+  meeting.make_plan(now)
+  meeting.tell_both()
 }
 
 // Keeps the caller in touch, and repeats whatever it last needed to hear, in case that was lost.
@@ -337,8 +369,9 @@ fn State.hear_from(edit self, caller: Caller, now: MonotonicTime) {
 pub fn State.report(edit self, caller: Caller, findings: [Finding]) -> List<Message> fails Refusal {
   // The findings go to the caller's own side of its own meeting.
   claim match (old self).seat_of(caller) {
-    some((meeting, side)) => match after_report(meeting.session, side, findings) {
-      some(session) => succeeds and @seat_of(caller) == (Meeting { ..meeting, session }, side)
+    some((meeting, side)) => match after_report(meeting.stage, side, findings) {
+      some(session) =>
+        succeeds and @seat_of(caller) == (Meeting { ..meeting, stage: :planned(session) }, side)
       none => fails :bad
     }
     none => if (old @visits).has(caller) { fails :bad } else { fails :gone }
@@ -382,12 +415,12 @@ pub fn State.send(self, caller: Caller, payload: [u8]) -> List<Message> fails Re
 
 // Does one thing whose time has come, or returns none if there's nothing to do yet.
 pub fn State.run_next_timer(edit self, now: MonotonicTime) -> List<Message>? {
-  // Both callers are told of a path that a deadline confirms, and nobody else is affected.
+  // Both callers are told of a plan or a path that a deadline brings, and nobody else is affected.
   // Otherwise callers are only forgotten, after a silence of theirs or their peer's.
   claim if result is some(messages) and messages.first() is some(Message { to, .. }) {
     @tells_both(to, messages)
       and not (old self).has_path(to)
-      and @has_path(to)
+      and ((old self).is_paused(to) or @has_path(to))
       and passes_deadline(old self, self, to, now)
   } else {
     every caller: Caller {
@@ -396,7 +429,11 @@ pub fn State.run_next_timer(edit self, now: MonotonicTime) -> List<Message>? {
     }
   }
 
-  // Deadlines go first, so that a meeting is never forgotten while it still has one.
+  // Pauses go first, so that a meeting is never forgotten while it's still paused.
+  if @by_pause_end.first() is some(id) and @meetings.at(id).deadline <= now {
+    return @end_pause(id, now)
+  }
+
   if @by_deadline.first() is some(id) and @meetings.at(id).deadline <= now {
     _ = @by_deadline.pop_front()
     return @meetings.at_to_edit(id).pass_deadline()
@@ -427,6 +464,9 @@ fn State.end_visit(edit self, caller: Caller) {
       @visits.remove(peer)
       @meetings.remove(id)
       @stop_tracking(peer)
+
+      // If the server stalled during a pause, the attempts' deadline may still be ahead.
+      @by_deadline.remove(id)
     }
   }
 
@@ -462,6 +502,10 @@ fn State.stop_tracking(edit self, caller: Caller) {
   if count == 0 { @callers_by_network.remove(network) }
 }
 
+fn Arrival.is_stale(self, now: MonotonicTime) -> Bool {
+  @profile.router is :stepping(_, _) and now - @at > max_arrival_age
+}
+
 fn Party.new(caller: Caller, arrival: Arrival) -> Party {
   proved require caller.outside == arrival.profile.outside
 
@@ -482,37 +526,60 @@ fn Meeting.new(
   proved require first.outside == first_arrival.profile.outside
   proved require second.outside == second_arrival.profile.outside
 
-  claim is_party(result.first, first, first_arrival)
-  claim is_party(result.second, second, second_arrival)
-  claim result.session == Session.new(plan.attempts(first_arrival.profile, second_arrival.profile))
-  claim result.deadline == now + 10s
+  claim is_new_meeting(result, first, first_arrival, second, second_arrival, now)
 
-  Meeting {
+  var meeting = Meeting {
     first: Party.new(first, first_arrival),
     second: Party.new(second, second_arrival),
-    session: Session.new(plan.attempts(first_arrival.profile, second_arrival.profile)),
-    deadline: now + time_for_attempts,
+    stage: :paused(first_arrival.profile, second_arrival.profile),
+    deadline: now + time_to_refresh,
+  }
+
+  is_worth_pausing =
+    first_arrival.is_stale(now) and plan.has_attempts(first_arrival.profile, second_arrival.profile)
+  if not is_worth_pausing { meeting.make_plan(now) }
+  meeting
+}
+
+fn Meeting.make_plan(edit self, now: MonotonicTime) {
+  claim ends_pause(old self, self, now)
+
+  :paused(first, second) = @stage else panic("a meeting is only planned once")
+  @stage = :planned(Session.new(plan.attempts(first, second)))
+  @deadline = now + time_for_attempts
+}
+
+fn Meeting.is_paused(self) -> Bool { @stage is :paused(_, _) }
+
+fn Meeting.is_relaying(self) -> Bool {
+  @stage is :planned(session) and session.path is some(:relay)
+}
+
+fn Meeting.lets_move(self, side: Side) -> Bool {
+  @is_relaying() or (@is_paused() and side is :first)
+}
+
+fn Meeting.move(edit self, side: Side, caller: Caller, arrival: Arrival) {
+  proved require @lets_move(side) and caller.outside == arrival.profile.outside
+
+  if @stage is :paused(_, second) {
+    @stage = :paused(arrival.profile, second)
+    @first = Party.new(caller, arrival)
+  } else {
+    party = Party { ..@party(side), caller, route: arrival.route }
+    if side is :first { @first = party } else { @second = party }
   }
 }
 
-fn Meeting.is_relaying(self) -> Bool { @session.path is some(:relay) }
-
-fn Meeting.move(edit self, side: Side, caller: Caller, arrival: Arrival) {
-  proved require caller.outside == arrival.profile.outside
-
-  party = Party { ..@party(side), caller, route: arrival.route }
-  if side is :first { @first = party } else { @second = party }
-}
-
 fn Meeting.report(edit self, side: Side, findings: [Finding]) -> List<Message> fails Refusal {
-  claim match after_report(old @session, side, findings) {
-    some(session) => succeeds and self == Meeting { ..old self, session }
+  claim match after_report(old @stage, side, findings) {
+    some(session) => succeeds and self == Meeting { ..old self, stage: :planned(session) }
     none => fails :bad and self == old self
   }
 
   claim keeps_meeting(old self, self)
   claim if succeeds {
-    if @session.path == old @session.path {
+    if path_in(self) == path_in(old self) {
       result.size == 1 and is_status_in(result[0], self, side)
     } else {
       result.size == 2
@@ -521,14 +588,16 @@ fn Meeting.report(edit self, side: Side, findings: [Finding]) -> List<Message> f
     }
   }
 
-  was_settled = @session.is_settled()
-  @session.report(side, findings) catch _ { fail :bad }
-  if @session.is_settled() and not was_settled { @tell_both() } else { [@tell(side)] }
+  :planned(session) = edit @stage else fail :bad
+  was_settled = session.is_settled()
+  session.report(side, findings) catch _ { fail :bad }
+  if session.is_settled() and not was_settled { @tell_both() } else { [@tell(side)] }
 }
 
 fn Meeting.pass_deadline(edit self) -> List<Message> {
-  if @session.is_settled() { return [] }
-  @session.pass_deadline()
+  :planned(session) = edit @stage else panic("the time for attempts starts with the plan")
+  if session.is_settled() { return [] }
+  session.pass_deadline()
   @tell_both()
 }
 
@@ -539,9 +608,12 @@ fn Meeting.party(self, side: Side) -> read Party {
 fn Meeting.tell(self, side: Side) -> Message {
   claim is_status_in(result, self, side)
 
-  reply: Reply = match @session.status(side) {
-    :trying(pairs) => :plan(@party(side).router, @party(side.other()).router, pairs)
-    :settled(path) => :confirmed(path)
+  reply: Reply = match @stage {
+    :paused(_, _) => if side is :first { :refresh } else { :found }
+    :planned(session) => match session.status(side) {
+      :trying(pairs) => :plan(@party(side).router, @party(side.other()).router, pairs)
+      :settled(path) => :confirmed(path)
+    }
   }
 
   @party(side).message(reply)

@@ -3,7 +3,7 @@ import net { fake_sender }
 import random
 import ./stamp
 
-expect time_for_attempts < max_silence and stamp.lifetime < max_silence
+expect time_to_refresh + time_for_attempts < max_silence and stamp.lifetime < max_silence
 
 fn caller_at(text: Str) -> Caller {
   outside = addr.parse_endpoint(text) else panic("bad address: {text}")
@@ -179,6 +179,49 @@ test "a move is only refused for the quota of a network that it enters" {
   expect story.move(bob, labeled("bob2", "1.1.1.1:4")) == ["full"]
 }
 
+test "an introduction pauses only for a stepping router that arrived over a second ago" {
+  var story = Story()
+  router = each(Router.stepping(1, 20_003), :fixed, :random, :unknown)
+  age = each(500ms, 1s, 1001ms, 29s)
+  _ = story.ask(labeled("ann", "198.51.100.1:20000"), "ann", "bob", router)
+  _ = story.wait_until(age)
+  lines = story.ask(
+    labeled("bob", "203.0.113.2:30000"),
+    "bob",
+    "ann",
+    each(Router.fixed, :stepping(1, 30_003)),
+  )
+  if router is :stepping(_, _) and age > 1s {
+    expect lines == ["ann at 198.51.100.1:20000: refresh", "bob at 203.0.113.2:30000: found"]
+  } else {
+    expect lines.size == 2 and lines.all(line => line.contains(": plan "))
+  }
+}
+
+test "IPv4 and IPv6 get the relay at once, at an introduction or after a refresh" {
+  var story = Story()
+  (ann, cy) = (labeled("ann", "198.51.100.1:20000"), labeled("cy", "198.51.100.2:20000"))
+  _ = story.ask(ann, "ann", "bob", :stepping(1, 20_003))
+  _ = story.ask(cy, "cy", "di", :stepping(1, 20_003))
+  _ = story.wait_until(20s)
+  expect story.ask(labeled("bob", "[2001:db8::1]:1"), "bob", "ann")
+    == ["ann at 198.51.100.1:20000: relay", "bob at [2001:db8::1]:1: relay"]
+
+  _ = story.ask(labeled("di", "203.0.113.2:30000"), "di", "cy")
+  expect story.move(cy, labeled("cy2", "[2001:db8::2]:1"))
+    == ["cy2 at [2001:db8::2]:1: relay", "di at 203.0.113.2:30000: relay"]
+}
+
+test "a server that stalls during a pause forgets the meeting's deadline along with it" {
+  var story = Story()
+  ann = labeled("ann", "198.51.100.1:20000")
+  _ = story.ask(ann, "ann", "bob", :stepping(1, 20_003))
+  _ = story.wait_until(2s)
+  _ = story.ask(labeled("bob", "203.0.113.2:30000"), "bob", "ann")
+  expect story.wait_until(40s).size == 2 and story.poll(ann) == ["gone"]
+  expect story.wait_until(60s) == []
+}
+
 // What follows is a plain model of the README's rules, for callers at eight sockets. Six are behind
 // one router, so their plans have two attempts, between local and then outside addresses. The last
 // two have a network each, and one of those has IPv6.
@@ -206,6 +249,13 @@ table host_of(who: Who) -> Str {
 fn outside_of(who: Who) -> Text { "{host_of(who)}:{who + 1}" }
 fn local_of(who: Who) -> Text { "10.0.0.1:{who + 1}" }
 
+// These routers have no ports left to predict, which keeps the plans short.
+fn is_stepping(who: Who) -> Bool { who is 0 | 1 | 2 | 6 | 7 }
+
+fn type_of(who: Who) -> Str {
+  if is_stepping(who) { "stepping+1" } else { "fixed" }
+}
+
 fn attempts_between(who: Who, peer: Who) -> List<Text> {
   if who == 7 or peer == 7 { return [] }
   outside = "{outside_of(who)},{outside_of(peer)}"
@@ -229,7 +279,9 @@ type Pause = Int where 1 <= it <= 30
 type Guest {
   asked_as: Who,
   last_heard: Int,
+  arrived_at: Int = 0,
   peer: Who? = none,
+  pause: (Text, Int)? = none,  // its status, and when the pause ends
   planned_at: Int = 0,
   attempts: List<Text> = [],
   was_heard: [Bool?; 2] = [none; 2],
@@ -248,10 +300,11 @@ fn Model.is_crowded(self, who: Who) -> Bool {
 }
 
 fn Model.status(self, who: Who) -> Text {
-  peer = @guests[who].peer else return "{who} waiting fixed"
+  peer = @guests[who].peer else return "{who} waiting {type_of(who)}"
+  if @guests[who].pause is some((status, _)) { return "{who} {status}" }
   pairs = @guests[who].attempts
   match @guests[who].verdict {
-    none => "{who} plan fixed fixed {pairs.join(" ")}"
+    none => "{who} plan {type_of(who)} {type_of(peer)} {pairs.join(" ")}"
     some(0) => "{who} relay"
     some(number) => "{who} direct {number} {pairs[number - 1]}"
   }
@@ -261,7 +314,7 @@ fn Model.status(self, who: Who) -> Text {
 fn Model.settle(edit self, who: Who) -> Bool {
   guest = copy @guests[who]
   peer = guest.peer else return false
-  if guest.verdict is not none { return false }
+  if guest.verdict is not none or guest.pause is not none { return false }
   reports =
     List.filled_by(guest.attempts.size, i => [guest.was_heard[i], @guests[peer].was_heard[i]])
   best = reports.find_where(both => both.all(said => said == true))
@@ -278,12 +331,19 @@ fn Model.ask(edit self, who: Who) -> List<Text> {
   (own, wanted) = names_of[who]
   peer = waiting.first_where(other => @names(other) == (wanted, own)) else {
     if @is_crowded(who) { return ["{who} full"] }
-    @guests[who] = Guest { asked_as: who, last_heard: @now }
+    @guests[who] = Guest { asked_as: who, last_heard: @now, arrived_at: @now }
     return [@status(who)]
   }
 
   @guests[who] = Guest { asked_as: who, last_heard: @now, peer }
   @guests[peer] = Guest { ..@guests[peer], last_heard: @now, peer: who }
+  is_stale = is_stepping(peer) and @now - @guests[peer].arrived_at > 1
+  if is_stale and not attempts_between(who, peer).is_empty() {
+    @guests[peer].pause = ("refresh", @now + 3)
+    @guests[who].pause = ("found", @now + 3)
+    return [@status(who), @status(peer)]
+  }
+
   @plan(who, peer)
 }
 
@@ -293,6 +353,7 @@ fn Model.plan(edit self, who: Who, peer: Who) -> List<Text> {
       ..@guests[one],
       attempts: attempts_between(one, other),
       planned_at: @now,
+      pause: none,
     }
   }
 
@@ -302,11 +363,15 @@ fn Model.plan(edit self, who: Who, peer: Who) -> List<Text> {
 
 fn Model.move(edit self, from: Who, who: Who) -> List<Text> {
   guest = copy (@guests.get(from) else return ["{who} gone"])
-  if @status(from).words().get(1) is some("plan" | "direct") { return ["{who} pinned"] }
+  if @status(from).words().get(1) is some("found" | "plan" | "direct") { return ["{who} pinned"] }
   if host_of(who) != host_of(from) and @is_crowded(who) { return ["{who} full"] }
   _ = @guests.swap_remove(from)
-  @guests[who] = Guest { ..guest, last_heard: @now }
-  if guest.peer is some(peer) { @guests[peer].peer = who }
+  @guests[who] = Guest { ..guest, last_heard: @now, arrived_at: @now }
+  if guest.peer is some(peer) {
+    @guests[peer].peer = who
+    if guest.pause is not none { return @plan(who, peer) }
+  }
+
   [@status(who)]
 }
 
@@ -329,7 +394,7 @@ fn Model.call(edit self, who: Who, action: Action) -> List<Text> {
   if action is :report(first, second) {
     peer = @guests[who].peer else return ["{who} bad"]
     is_outside_plan = [first, second][@guests[who].attempts.size..].any(said => said is not none)
-    if is_outside_plan { return ["{who} bad"] }
+    if is_outside_plan or @guests[who].pause is not none { return ["{who} bad"] }
     for i, said in [first, second] {
       if said is not none and @guests[who].was_heard[i] != true { @guests[who].was_heard[i] = said }
     }
@@ -348,6 +413,10 @@ fn Model.wait(edit self, seconds: Int) -> List<Text> {
   @now += seconds
   var messages = List<Text>()
   for who in @guests.keys() {
+    if @guests[who].pause is some((_, end)) and end <= @now and @guests[who].peer is some(peer) {
+      messages += @plan(who, peer)
+    }
+
     if @settle(who) and @guests[who].peer is some(peer) {
       messages += [@status(who), @status(peer)]
     }
@@ -366,7 +435,8 @@ fn describe(message: Message) -> Text {
 // `peer` is only used to say which port a report heard from.
 fn State.call(edit self, who: Who, action: Action, peer: Who, now: MonotonicTime) -> List<Message> {
   caller = caller_at(outside_of(who))
-  profile = Profile { ..fixed_profile(caller), local: addr.parse_endpoint(local_of(who)) }
+  router: Router = if is_stepping(who) { :stepping(1, 65_535) } else { :fixed }
+  profile = Profile { outside: caller.outside, local: addr.parse_endpoint(local_of(who)), router }
   shown = if action is :ask(true) | :move(_, true) { profile } else { none }
   match action {
     :ask(_) => {
@@ -421,7 +491,9 @@ fn compare_with_model(steps: [Step], in_all: Places, in_network: Places) {
   // Nothing is left once everyone has gone quiet.
   _ = state.run_timers(start + 1s * model.now + 30s)
   expect state.visits.is_empty() and state.by_last_heard.is_empty() and state.waiting.is_empty()
-  expect state.meetings.is_empty() and state.by_deadline.is_empty()
+  expect state.meetings.is_empty()
+    and state.by_pause_end.is_empty()
+    and state.by_deadline.is_empty()
   expect state.callers_by_network.is_empty()
 }
 
@@ -441,12 +513,13 @@ test "the state agrees with the model through a long run" {
   said: [Bool?; 3] = [none, true, false]
   for _ in 0..10_000 {
     who = rng.below(8)
-    steps.push(match rng.below(13) {
+    steps.push(match rng.below(14) {
       0 => :wait(1 + rng.below(20))
       1 | 2 | 3 => :call(who, :ask(rng.below(4) > 0))
       4 => :call(who, :poll(rng.below(4) > 0))
       5 => :call(who, :send)
       6 | 7 | 8 => :call(who, :move(Who.of(rng.below(9)), rng.below(8) > 0))
+      9 => :wait(1 + rng.below(2))
       else => :call(who, :report(said[rng.below(3)], said[rng.below(3)]))
     })
   }

@@ -33,14 +33,22 @@ spec fn State.peer_of(self, caller: Caller) -> Caller? {
   party_opposite(meeting, side).caller
 }
 
+spec fn path_in(meeting: Meeting) -> session.Path? {
+  if meeting.stage is :planned(planned) { planned.path } else { none }
+}
+
+spec fn State.is_paused(self, caller: Caller) -> Bool {
+  @seat_of(caller) is some((meeting, _)) and meeting.stage is :paused(_, _)
+}
+
 spec fn State.has_path(self, caller: Caller) -> Bool {
-  @seat_of(caller) is some((meeting, _)) and meeting.session.path is not none
+  @seat_of(caller) is some((meeting, _)) and path_in(meeting) is not none
 }
 
 // The caller's peer, if their confirmed path is the relay.
 spec fn State.relay_peer(self, caller: Caller) -> Caller? {
   (meeting, side) = try @seat_of(caller)
-  if meeting.session.path is some(:relay) { party_opposite(meeting, side).caller } else { none }
+  if path_in(meeting) is some(:relay) { party_opposite(meeting, side).caller } else { none }
 }
 
 // What the caller is to be told, or none if it isn't known.
@@ -56,10 +64,17 @@ spec fn State.status_of(self, caller: Caller) -> Reply? {
 spec fn status_in(meeting: Meeting, side: Side) -> Reply {
   opaque
 
-  claim result is :plan(_, _, _) | :confirmed(_)
-  claim (result is :confirmed(_)) == (meeting.session.path is not none)
+  claim if meeting.stage is :paused(_, _) {
+    if side is :first { result is :refresh } else { result is :found }
+  } else {
+    result is :plan(_, _, _) | :confirmed(_)
+  }
 
-  match meeting.session.status(side) {
+  claim (result is :confirmed(_)) == (path_in(meeting) is not none)
+  claim (result is :confirmed(:relay)) == (path_in(meeting) is some(:relay))
+
+  :planned(planned) = meeting.stage else return if side is :first { :refresh } else { :found }
+  match planned.status(side) {
     :trying(pairs) =>
       :plan(party_on(meeting, side).router, party_opposite(meeting, side).router, pairs)
     :settled(path) => :confirmed(path)
@@ -99,6 +114,10 @@ spec fn State.refusal_of_ask(
   if has_memory and @has_room_for(caller, is_awaited) { none } else { :full }
 }
 
+spec fn State.is_pinned(self, caller: Caller) -> Bool {
+  @status_of(caller) is some(:found | :plan(_, _, _) | :confirmed(:direct(_, _)))
+}
+
 spec fn State.refusal_of_move(
   self,
   former: Caller?,
@@ -109,7 +128,7 @@ spec fn State.refusal_of_move(
   if profile is none { return :unverified }
   if @visits.has(caller) { return none }
   if not @visits.has(mover) { return :gone }
-  if @status_of(mover) is some(:plan(_, _, _) | :confirmed(:direct(_, _))) { return :pinned }
+  if @is_pinned(mover) { return :pinned }
   if @has_room_to_move(mover, caller) { none } else { :full }
 }
 
@@ -158,8 +177,49 @@ spec fn only_hears_from(earlier: State, later: State, caller: Caller, now: Monot
     }
 }
 
-// Whether the only change is a new meeting, planned from the profile that `first` was waiting with
-// and the one that `second` brings.
+// Whether the meeting has a plan from these profiles, whose ten seconds begin `now`.
+spec fn is_planned_from(
+  meeting: Meeting,
+  first: Profile,
+  second: Profile,
+  now: MonotonicTime,
+) -> Bool {
+  meeting.stage == :planned(Session.new(plan.attempts(first, second)))
+    and meeting.deadline == now + 10s
+}
+
+// A meeting begins with a pause if the waiting caller's router steps, it arrived over a second ago
+// and there's something to try. Otherwise it begins with its plan.
+spec fn is_new_meeting(
+  meeting: Meeting,
+  first: Caller,
+  first_arrival: Arrival,
+  second: Caller,
+  second_arrival: Arrival,
+  now: MonotonicTime,
+) -> Bool {
+  (waited, came) = (first_arrival.profile, second_arrival.profile)
+  pauses = waited.router is :stepping(_, _)
+    and now - first_arrival.at > 1s
+    and (waited.outside.address is :v4(_)) == (came.outside.address is :v4(_))
+  is_party(meeting.first, first, first_arrival)
+    and is_party(meeting.second, second, second_arrival)
+    and if pauses {
+      meeting.stage == :paused(waited, came) and meeting.deadline == now + 3s
+    } else {
+      is_planned_from(meeting, waited, came, now)
+    }
+}
+
+spec fn ends_pause(before: Meeting, after: Meeting, now: MonotonicTime) -> Bool {
+  before.stage is :paused(first, second)
+    and is_planned_from(after, first, second, now)
+    and after.first == before.first
+    and after.second == before.second
+}
+
+// Whether the only change is a new meeting, from what `first` was waiting with and what `second`
+// brings.
 spec fn introduces(
   earlier: State,
   later: State,
@@ -171,10 +231,7 @@ spec fn introduces(
 ) -> Bool {
   earlier.visits.get(first)?.place is some(:waiting(first_arrival))
     and later.seat_of(second) is some((meeting, :second))
-    and is_party(meeting.first, first, first_arrival)
-    and is_party(meeting.second, second, arrival)
-    and meeting.deadline == now + 10s
-    and meeting.session == Session.new(plan.attempts(first_arrival.profile, arrival.profile))
+    and is_new_meeting(meeting, first, first_arrival, second, arrival, now)
     and later.visits.get(second)?.names == names
     and later.visits.get(first)?.last_heard == now
     and later.visits.get(second)?.last_heard == now
@@ -183,8 +240,9 @@ spec fn introduces(
     }
 }
 
-// Returns none if the session refuses the report.
-fn after_report(session: Session, side: Side, findings: [Finding]) -> Session? {
+// Returns none if there's no plan yet, or the session refuses the report.
+fn after_report(stage: Stage, side: Side, findings: [Finding]) -> Session? {
+  :planned(session) = stage else return none
   var after = session
   after.report(side, findings) catch _ { return none }
   after
@@ -200,8 +258,12 @@ fn after_deadline(session: Session) -> Session {
 spec fn passes_deadline(earlier: State, later: State, caller: Caller, now: MonotonicTime) -> Bool {
   earlier.seat_of(caller) is some((meeting, side))
     and meeting.deadline <= now
-    and later.seat_of(caller)
-      == (Meeting { ..meeting, session: after_deadline(meeting.session) }, side)
+    and later.seat_of(caller) is some((after, same_side))
+    and same_side == side
+    and match meeting.stage {
+      :paused(_, _) => ends_pause(meeting, after, now)
+      :planned(session) => after == Meeting { ..meeting, stage: :planned(after_deadline(session)) }
+    }
     and every other: Caller {
       other == caller or earlier.peer_of(caller) == other or is_same_for(earlier, later, other)
     }
@@ -252,13 +314,15 @@ spec fn keeps_parties(earlier: State, later: State) -> Bool {
   }
 }
 
-// The meeting has the same routers, deadline and plan, and any path that it had.
+// A meeting that had a plan has the same routers, deadline and plan, and any path that it had.
 spec fn keeps_meeting(before: Meeting, after: Meeting) -> Bool {
-  after.first.router == before.first.router
+  :planned(earlier) = before.stage else return true
+  after.stage is :planned(later)
+    and after.first.router == before.first.router
     and after.second.router == before.second.router
     and after.deadline == before.deadline
-    and after.session.planned() == before.session.planned()
-    and (before.session.path is none or after.session.path == before.session.path)
+    and later.planned() == earlier.planned()
+    and (earlier.path is none or later.path == earlier.path)
 }
 
 // Every method of the state meets these conditions. So none changes the plan or the path that a
@@ -269,6 +333,7 @@ pub proof fn nothing_told_is_revised(earlier: State, later: State, caller: Calle
 
   claim if keeps_parties(earlier, later) { later.peer_of(caller) == earlier.peer_of(caller) }
   claim later.status_of(caller) == earlier.status_of(caller)
+    or earlier.status_of(caller) is some(:refresh | :found)
     or (earlier.status_of(caller) is some(:plan(_, _, _))
       and later.status_of(caller) is some(:confirmed(_)))
 }
@@ -276,7 +341,7 @@ pub proof fn nothing_told_is_revised(earlier: State, later: State, caller: Calle
 spec fn are_mirrored(a: Pair, b: Pair) -> Bool { a.own == b.peer and a.peer == b.own }
 
 // In any state, a caller and its peer asked for each other, and have the same attempts in the same
-// order, or the same path, with the ends swapped.
+// order, or the same path, with the ends swapped. Or else neither has a plan yet.
 pub proof fn peers_agree(state: State, caller: Caller, peer: Caller) {
   require state.peer_of(caller) == peer
 
@@ -292,6 +357,7 @@ pub proof fn peers_agree(state: State, caller: Caller, peer: Caller) {
     (some(:confirmed(:direct(m, a))), some(:confirmed(:direct(n, b)))) =>
       m == n and are_mirrored(a, b)
     (some(:confirmed(:relay)), some(:confirmed(:relay))) => true
+    (some(:refresh), some(:found)) | (some(:found), some(:refresh)) => true
     else => false
   }
 }

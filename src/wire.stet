@@ -50,6 +50,8 @@ pub type Refusal =
 pub type Reply =
   | seen(outside: Endpoint, stamp: Text)
   | waiting(Router)
+  | refresh  // The peer has come, and the plan waits for this caller to move with new probes.
+  | found    // The plan waits for the peer to refresh.
   | plan(own: Router, peer: Router, attempts: List<Pair>)
   | confirmed(Path)
   | relayed(payload: List<u8>)
@@ -132,6 +134,8 @@ pub fn encode(id: Id, reply: Reply) -> List<u8> {
   match reply {
     :seen(outside, stamp) => concat(["seen {id} {outside} {stamp}"])
     :waiting(router) => concat(["waiting {id} {router.word()}"])
+    :refresh => concat(["refresh {id}"])
+    :found => concat(["found {id}"])
     :plan(own, peer, attempts) =>
       concat(["plan {id} {own.word()} {peer.word()} {attempts.map(pair_text).join(" ")}"])
     :confirmed(:direct(number, pair)) => concat(["direct {id} {number} {pair_text(pair)}"])
