@@ -88,6 +88,8 @@ fn ask(name: Str, peer: Str, port: Int) -> Text {
   call(name, "ask", "{name} {peer} - {probe_from(name, [port; 4])}")
 }
 
+fn climbing_from(port: Int) -> List<Int> { List.filled_by(4, position => port + position) }
+
 // A move's arguments, with a new stamp for `former`, and probes from these ports as `name`.
 fn move_from(former: Str, name: Str, outside_ports: [Int], local: Str = "-") -> Text {
   "{id_of(former)} {new_stamp(former, former)} {local} {probe_from(name, outside_ports)}"
@@ -257,12 +259,26 @@ test "a short report or send isn't answered with a longer status, but a new path
   })
 }
 
-type Stage = waiting | trying | direct | relay
+type Stage = waiting | refresh | found | trying | direct | relay
 type Padding = Int where 0 <= it <= 600
 
 fn bring_ann_to(stage: Stage) {
   if stage is :waiting {
     _ = ask("ann", "bob", 20_000)
+    return
+  }
+
+  if stage is :refresh | :found {
+    (first, second) = if stage is :refresh { ("ann", "bob") } else { ("bob", "ann") }
+    (firsts_port, seconds_port) = if stage is :refresh {
+      (20_000, 30_000)
+    } else {
+      (30_000, 20_000)
+    }
+
+    _ = call(first, "ask", "{first} {second} - {probe_from(first, climbing_from(firsts_port))}")
+    wait(1100ms)
+    expect ask(second, first, seconds_port) == "found" and next_for(first) == "refresh"
     return
   }
 
@@ -291,7 +307,8 @@ test "a request without a good stamp is only sent what fits in its own length" (
     id = id_of("ann")
     status = send("ann", "poll {id} {new_stamp("ann", "ann")}")
     answer = match (forgery, stage) {
-      (:poll(:nothing) | :ask(:nothing) | :move(:nothing), _) | (:report(_), :waiting) => "bad {id}"
+      (:poll(:nothing) | :ask(:nothing) | :move(:nothing), _)
+        | (:report(_), :waiting | :refresh | :found) => "bad {id}"
       (:poll(_) | :ask(_) | :move(_), _) => "refused {id} unverified"
       (:send, :relay) => ""
       else => status
@@ -870,6 +887,146 @@ test "a shortage of memory doesn't stop a move" {
     bring_ann_to(stage)
     runtime.simulate_memory_shortage(true)
     expect call("new", "move", move_from("ann", "new", [7000; 4])) == status
+  })
+}
+
+// Ann asks from behind a stepping router, and keeps in touch. Returns when she asked.
+fn leave_ann_waiting(seconds: Int) -> Int {
+  _ = call("ann", "ask", "ann bob - {probe_from("ann", climbing_from(20_000))}")
+  start = checkpoint().at
+  for second in 0..seconds by 5 {
+    wait_until(start, second + 1)
+    expect poll("ann") == "waiting stepping+1"
+  }
+
+  wait_until(start, seconds)
+  start
+}
+
+// Ann's plan and bob's, if her probes were seen from this port up.
+fn plans_from(port: Int) -> (Text, Text) {
+  tried = List.filled_by(10, n => port + 4 + n) + [port]
+  anns_pairs = tried.map(anns => "127.0.0.1:{anns},127.0.0.1:30000")
+  bobs_pairs = tried.map(anns => "127.0.0.1:30000,127.0.0.1:{anns}")
+  ("plan stepping+1 fixed {anns_pairs.join(" ")}", "plan fixed stepping+1 {bobs_pairs.join(" ")}")
+}
+
+test "a caller that refreshes is planned for from its new probes" {
+  with_server(() => {
+    start = leave_ann_waiting(40)
+    expect ask("bob", "ann", 30_000) == "found" and next_for("ann") == "refresh"
+    expect poll("ann") == "refresh" and poll("bob") == "found"
+    expect call("bob", "report", "1=failed") == "bad"
+    expect call_padded("bob", "send", "hi") == "found" and next_for("ann") == ""
+
+    wait_until(start, 41)
+    (anns_plan, bobs_plan) = plans_from(20_100)
+    move = move_from("ann", "new", climbing_from(20_100))
+    expect call("new", "move", move) == anns_plan and next_for("bob") == bobs_plan
+    expect call("new", "move", move) == anns_plan and next_for("bob") == ""
+
+    wait_until(start, 50)
+    wait(700ms)
+    expect next_for("bob") == ""
+    wait(400ms)
+    expect next_for("new") == "relay" and next_for("bob") == "relay" and next_for("ann") == ""
+  })
+}
+
+test "a caller that doesn't refresh in three seconds is planned for from its old probes" {
+  with_server(() => {
+    start = leave_ann_waiting(40)
+    expect ask("bob", "ann", 30_000) == "found" and next_for("ann") == "refresh"
+    wait_until(start, 41)
+    expect call("bob2", "move", move_from("bob", "bob2", [31_000; 4])) == "refused pinned"
+    expect call("eve", "ask", "ann bob - {probe_from("eve", [6000; 4])}") == "waiting fixed"
+
+    wait_until(start, 42)
+    wait(800ms)
+    expect poll("ann") == "refresh" and poll("bob") == "found"
+    wait(400ms)
+    (anns_plan, bobs_plan) = plans_from(20_000)
+    expect next_for("ann") == anns_plan and next_for("bob") == bobs_plan
+
+    wait_until(start, 44)
+    expect call("new", "move", move_from("ann", "new", climbing_from(20_100))) == "refused pinned"
+    expect poll("ann") == anns_plan
+
+    wait_until(start, 52)
+    wait(700ms)
+    expect next_for("bob") == ""
+    wait(500ms)
+    expect next_for("ann") == "relay" and next_for("bob") == "relay" and next_for("new") == ""
+  })
+}
+
+test "a recent move spares a caller the pause, and a repeated ask doesn't" {
+  with_server(() => {
+    start = leave_ann_waiting(39)
+    wait(500ms)
+    has_moved = each(true, false)
+    status = if has_moved {
+      call("new", "move", move_from("ann", "new", climbing_from(20_100)))
+    } else {
+      call("ann", "ask", "ann bob - {new_stamp("ann", "ann")}")
+    }
+
+    expect status == "waiting stepping+1"
+    wait_until(start, 40)
+    bobs_status = ask("bob", "ann", 30_000)
+    if has_moved {
+      expect (next_for("new"), bobs_status) == plans_from(20_100)
+    } else {
+      expect next_for("ann") == "refresh" and bobs_status == "found"
+    }
+  })
+}
+
+test "a repeated move doesn't spare a caller the pause" {
+  with_server(() => {
+    _ = leave_ann_waiting(5)
+    move = move_from("ann", "new", climbing_from(20_100))
+    expect call("new", "move", move) == "waiting stepping+1"
+    wait(2s)
+    expect call("new", "move", move) == "waiting stepping+1"
+    expect ask("bob", "ann", 30_000) == "found" and next_for("new") == "refresh"
+  })
+}
+
+test "a pause starts the waiting caller's 30 seconds again, and its end doesn't" {
+  with_server(() => {
+    start = leave_ann_waiting(0)
+    wait_until(start, 29)
+    expect ask("bob", "ann", 30_000) == "found"
+    wait_until(start, 58)
+    discard_unread("bob")
+    expect poll("bob") == "relay"
+    wait_until(start, 60)
+    expect poll("bob") == "gone"
+  })
+}
+
+test "of two moves that race each other and an introduction, one gets the place" {
+  with_server(() => {
+    _ = leave_ann_waiting(5)
+    requests: List<(Text, Text, Text)> = [
+      ("ann2", "move", move_from("ann", "ann2", climbing_from(20_100))),
+      ("ann3", "move", move_from("ann", "ann3", climbing_from(20_200))),
+      ("bob", "ask", "bob ann - {probe_from("bob", [30_000; 4])}"),
+    ]
+    simulate(only: [], () => {
+      _ = tasks.map(requests, ((name, verb, arguments)) => call(name, verb, arguments))
+    })
+
+    for name in ["ann", "ann2", "ann3", "bob"] { discard_unread(name) }
+    (winner, loser, port) = if poll("ann2") == "gone" {
+      ("ann3", "ann2", 20_200)
+    } else {
+      ("ann2", "ann3", 20_100)
+    }
+
+    expect (poll(winner), poll("bob")) == plans_from(port)
+    expect poll(loser) == "gone" and poll("ann") == "gone"
   })
 }
 
