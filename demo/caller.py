@@ -21,20 +21,26 @@ def tag(sender, receiver):
     return hashlib.sha256(f"{sender} {receiver}".encode()).hexdigest()
 
 
+def open_socket():
+    opened = socket.socket(socket.AF_INET, socket.SOCK_DGRAM)
+    opened.bind(("", 0))
+    return opened
+
+
 class Caller:
-    def __init__(self, server, name, peer):
+    def __init__(self, server, name, peer, open_socket=open_socket):
         self.server, self.name, self.peer = server, name, peer
         self.own_tag, self.peer_tag = tag(name, peer), tag(peer, name)
         self.id = secrets.token_hex(16)
-        self.socket = socket.socket(socket.AF_INET, socket.SOCK_DGRAM)
-        self.socket.bind(("", 0))
+        self.open_socket, self.socket = open_socket, open_socket()
+        self.stamp = None  # the latest from the first port
         self.has_place = False  # whether it has a place at the server to keep
 
     def request(self, verb, arguments, position=0):
         text = f"{verb} {self.id} {arguments}"
         self.socket.sendto(text.encode(), (self.server[0], self.server[1] + position))
 
-    def receive_round(self):
+    def receive_round(self, seconds=ROUND, expects_refusal=False):
         """Yields the sender, verb and arguments of each datagram that arrives within a round.
 
         Once the caller has a place, this also keeps it in touch. It probes the first port, and
@@ -42,7 +48,7 @@ class Caller:
         """
         if self.has_place:
             self.request("probe", " " * 256)
-        end = time.monotonic() + ROUND
+        end = time.monotonic() + seconds
         while (left := end - time.monotonic()) > 0:
             self.socket.settimeout(left)
             try:
@@ -50,9 +56,10 @@ class Caller:
             except socket.timeout:
                 return
             match datagram.decode(errors="replace").split():
-                case ["refused" | "gone" | "bad" as verb, self.id, *reason]:
+                case ["refused" | "gone" | "bad" as verb, self.id, *reason] if not expects_refusal:
                     sys.exit(" ".join(["the server said:", verb, *reason]))
                 case ["seen", self.id, _, stamp] if self.has_place and sender == self.server:
+                    self.stamp = stamp
                     self.request("poll", stamp)
                 case [verb, self.id, *arguments]:
                     yield sender, verb, arguments
@@ -60,6 +67,7 @@ class Caller:
                     yield sender, verb, arguments
 
     def probe(self):
+        """Returns the stamps, or none if the first port didn't answer."""
         stamps = {}
         for _ in range(5):
             for position in range(4):
@@ -70,7 +78,8 @@ class Caller:
             if len(stamps) == 4:
                 break
         if self.server not in stamps:
-            sys.exit("the server didn't answer")
+            return None
+        self.stamp = stamps[self.server]
         return " ".join(stamps.values())
 
     def local_address(self):
@@ -80,19 +89,44 @@ class Caller:
 
     def ask(self):
         """Returns where each attempt is to go, by its number."""
-        request = f"{self.name} {self.peer} {self.local_address()} {self.probe()}"
+        stamps = self.probe() or sys.exit("the server didn't answer")
+        request = f"{self.name} {self.peer} {self.local_address()} {stamps}"
+
+        # Each new socket takes more of the ports that the old one's plan counts on.
+        may_refresh = True
         while True:
             if not self.has_place:
                 self.request("ask", request)
             for _, verb, arguments in self.receive_round():
-                if verb in ("waiting", "plan", "relay"):
+                if verb in ("waiting", "refresh", "found", "plan", "relay"):
                     self.has_place = True
+                if verb == "refresh" and may_refresh:
+                    may_refresh = False
+                    verb, arguments = self.refresh()
                 if verb == "relay":
                     return {}
                 if verb == "plan":
                     print(f"routers: mine is {arguments[0]}, {self.peer}'s is {arguments[1]}")
                     pairs = enumerate(arguments[2:], 1)
                     return {str(n): parse_address(pair.split(",")[1]) for n, pair in pairs}
+
+    def refresh(self):
+        """Moves to a new socket and id, unless it's too late. Returns the reply that decided it."""
+        fresh, stamps = Caller(self.server, self.name, self.peer, self.open_socket), None
+        while True:
+            if stamps := stamps or fresh.probe():
+                fresh.request("move", f"{self.id} {self.stamp} {fresh.local_address()} {stamps}")
+                for _, verb, arguments in fresh.receive_round(expects_refusal=True):
+                    if verb in ("plan", "relay"):
+                        self.id, self.socket, self.stamp = fresh.id, fresh.socket, fresh.stamp
+                    if verb in ("plan", "relay", "refused", "gone", "bad"):
+                        return verb, arguments
+
+            # A plan for the old socket means that it's too late. `gone` may only mean that the
+            # move's answer was lost, which repeating the move will show.
+            for _, verb, arguments in self.receive_round(ROUND / 10, expects_refusal=True):
+                if verb in ("plan", "relay"):
+                    return verb, arguments
 
     def settle(self, targets, is_blocked):
         """Tries the attempts. Returns the peer's confirmed address, or none for the relay."""

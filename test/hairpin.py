@@ -4,11 +4,10 @@
 The router's ports are sockets on a loopback address of its own, which only Linux has without
 setting it up.
 """
+import functools
 import itertools
 import os
 import pathlib
-import select
-import socket
 import subprocess
 import sys
 from concurrent.futures import ThreadPoolExecutor
@@ -16,6 +15,7 @@ from concurrent.futures import ThreadPoolExecutor
 sys.dont_write_bytecode = True
 sys.path.insert(0, str(pathlib.Path(__file__).resolve().parent.parent / "demo"))
 from caller import Caller
+from support.routers import SocketBehindRouter
 
 SERVER = ("127.0.0.1", int(os.environ["PORT"]))
 
@@ -29,35 +29,6 @@ ORDERS = {
 
 # The order of the probes, and that of the pings.
 CASES = list(itertools.product(ORDERS, ORDERS))
-
-
-class SocketBehindRouter:
-    """Takes the router's next port for each new destination, and lets only that destination in."""
-
-    def __init__(self, host, ports):
-        self.host, self.ports, self.sockets, self.timeout = host, ports, {}, None
-
-    def open(self, destination):
-        if destination not in self.sockets:
-            self.sockets[destination] = socket.socket(socket.AF_INET, socket.SOCK_DGRAM)
-            self.sockets[destination].bind((self.host, next(self.ports)))
-        return self.sockets[destination]
-
-    def sendto(self, datagram, destination):
-        self.open(destination).sendto(datagram, destination)
-
-    def recvfrom(self, size):
-        ready, _, _ = select.select(self.sockets.values(), [], [], self.timeout)
-        if not ready:
-            raise socket.timeout
-        datagram, sender = ready[0].recvfrom(size)
-        return datagram if self.sockets.get(sender) is ready[0] else b"", sender
-
-    def settimeout(self, timeout):
-        self.timeout = timeout
-
-    def getsockname(self):
-        return "0.0.0.0", 7
 
 
 def side_by_side(work, *columns):
@@ -75,9 +46,8 @@ def meet(case):
     """Whichever path the callers get, each has to hear the other over it."""
     probe_order, ping_order = CASES[case]
     ann, bob, ports = f"ann{case}", f"bob{case}", itertools.count(2000)
-    callers = [Caller(SERVER, ann, bob), Caller(SERVER, bob, ann)]
-    for caller in callers:
-        caller.socket = SocketBehindRouter(f"127.0.2.{case + 1}", ports)
+    open_socket = functools.partial(SocketBehindRouter, f"127.0.2.{case + 1}", ports)
+    callers = [Caller(SERVER, ann, bob, open_socket), Caller(SERVER, bob, ann, open_socket)]
 
     open_ports(callers, [[(SERVER[0], SERVER[1] + n) for n in range(4)]] * 2, probe_order)
     targets = side_by_side(Caller.ask, callers)

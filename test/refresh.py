@@ -1,0 +1,104 @@
+#!/usr/bin/env python3
+"""Runs demo callers that wait behind a busy stepping router, and so are told to refresh.
+
+The routers' ports are on loopback addresses of their own, which only Linux has without setting
+them up.
+"""
+import collections
+import itertools
+import os
+import pathlib
+import subprocess
+import sys
+import time
+from multiprocessing.pool import ThreadPool
+
+sys.dont_write_bytecode = True
+sys.path.insert(0, str(pathlib.Path(__file__).resolve().parent.parent / "demo"))
+from caller import Caller
+from support.routers import SocketBehindFixedRouter, SocketBehindRouter
+
+SERVER = ("127.0.0.1", int(os.environ["PORT"]))
+ALL = 10**9
+
+# How many datagrams with each verb are lost at ann's old socket and at her new one, how many ports
+# other traffic takes, and then whether she ends up on the new socket, and with a direct path.
+Case = collections.namedtuple("Case", "old_losses new_losses traffic moves is_direct")
+CASES = [
+    Case({}, {}, 50, True, True),
+    Case({"refresh": 1}, {"plan": 1}, 50, True, True),
+    Case({"waiting": ALL}, {"seen": 2, "move": 1, "plan": 3}, 50, True, True),
+    Case({}, {"move": ALL}, 0, False, True),
+    Case({}, {"move": ALL}, 50, False, False),
+    Case({}, {"seen": ALL}, 0, False, True),
+]
+
+
+class LossySocket(SocketBehindRouter):
+    def __init__(self, host, ports, losses):
+        super().__init__(host, ports)
+        self.losses = collections.Counter(losses)
+
+    def loses(self, datagram):
+        verb = datagram.decode().partition(" ")[0]
+        self.losses[verb] -= 1
+        return self.losses[verb] >= 0
+
+    def sendto(self, datagram, destination):
+        if not self.loses(datagram):
+            super().sendto(datagram, destination)
+
+    def recvfrom(self, size):
+        datagram, sender = super().recvfrom(size)
+        return b"" if self.loses(datagram) else datagram, sender
+
+
+class LateSocket(SocketBehindRouter):
+    """Holds a move back until the pause is over, so that it's refused."""
+
+    def sendto(self, datagram, destination):
+        if datagram.startswith(b"move "):
+            time.sleep(3.3)
+        super().sendto(datagram, destination)
+
+
+def run(caller):
+    path = caller.settle(caller.ask(), False)
+    return path is not None, caller.greet(path)
+
+
+def meet(number, case, is_late=False):
+    ann_name, bob_name = f"ann{number}", f"bob{number}"
+    host, ports = f"127.0.3.{number + 1}", itertools.count(2000)
+    old = LossySocket(host, ports, case.old_losses)
+    new = LateSocket(host, ports) if is_late else LossySocket(host, ports, case.new_losses)
+    bobs = SocketBehindFixedRouter(f"127.0.4.{number + 1}", iter([3000]))
+    ann = Caller(SERVER, ann_name, bob_name, [new, old].pop)
+    bob = Caller(SERVER, bob_name, ann_name, [bobs].pop)
+
+    with ThreadPool(2) as pool:
+        runs = [pool.apply_async(run, [ann])]
+        time.sleep(5)
+        for _ in range(case.traffic):
+            next(ports)
+        runs.append(pool.apply_async(run, [bob]))
+        results = [each.get(timeout=30) for each in runs]
+
+    expected = [(case.is_direct, f"hello from {name}") for name in (bob_name, ann_name)]
+    assert results == expected and (ann.socket is new) == case.moves, (case, results)
+
+
+if sys.platform != "linux":
+    with open(os.environ["SKIP_FILE"], "w") as file:
+        file.write("it needs Linux's loopback addresses")
+    sys.exit(0)
+
+command = [os.environ["PROGRAM"], "--host", SERVER[0], "--port", str(SERVER[1])]
+server = subprocess.Popen(command, stdout=subprocess.PIPE, text=True)
+try:
+    assert server.stdout.readline() == "ready\n"
+    meetings = [*enumerate(CASES), (len(CASES), Case({}, {}, 0, False, True), True)]
+    with ThreadPool(len(meetings)) as pool:
+        pool.starmap(meet, meetings)
+finally:
+    server.kill()
