@@ -274,6 +274,44 @@ pub fn State.move(
     none => succeeds
   }
 
+  // A repeated move is a poll. Otherwise the peer is only told anything if the move ends a pause.
+  claim if succeeds and former is some(left) and profile is some(own) {
+    if (old @visits).has(caller) {
+      @tells_only(caller, result) and only_hears_from(old self, self, caller, now)
+    } else {
+      hands_over(old self, self, left, caller, Arrival { route, profile: own, at: now })
+        and if (old self).is_paused(left) {
+          @tells_both(caller, result)
+        } else {
+          @tells_only(caller, result)
+        }
+    }
+  }
+
+  // A pause ends with a plan from the move's probes, and a relay carries on as it was.
+  claim if succeeds
+      and not (old @visits).has(caller)
+      and former is some(left)
+      and profile is some(own) {
+    if (old self).seat_of(left) is some((before, _)) {
+      @seat_of(caller) is some((after, _)) and match before.stage {
+        :paused(_, peers) =>
+          is_planned_from(after, own, peers, now) and after.first.router == own.router
+        :planned(_) => after.stage == before.stage and keeps_meeting(before, after)
+      }
+    }
+  }
+
+  // Nobody loses a place but the caller that the old stamp names, and that keeps its peer and
+  // relay.
+  claim every other: Caller {
+    if (old @visits).has(other) and not @visits.has(other) {
+      former == other
+        and @peer_of(caller) == (old self).peer_of(other)
+        and if (old self).has_path(other) { @relay_peer(caller) is not none }
+    }
+  }
+
   mover = former else fail :unverified
   arrival = Arrival { route, profile: profile else fail :unverified, at: now }
   if @visits.has(caller) { return @poll(caller, is_verified: true, now) }
@@ -281,17 +319,26 @@ pub fn State.move(
   if place is :introduced(id, side) and not @meetings.at(id).lets_move(side) { fail :pinned }
   if not @has_room_to_move(mover, caller) { fail :full }
 
-  @transfer(mover, caller, arrival, now)
+  @transfer(mover, caller, arrival)
   if place is :introduced(id, _) and @meetings.at(id).is_paused() { return @end_pause(id, now) }
   [@status(caller, @visits.at(caller).place)]
 }
 
-fn State.transfer(edit self, former: Caller, caller: Caller, arrival: Arrival, now: MonotonicTime) {
+fn State.transfer(edit self, former: Caller, caller: Caller, arrival: Arrival) {
   proved require @visits.has(former)
   proved require not @is_pinned(former)
   proved require not @visits.has(caller) and caller.outside == arrival.profile.outside
 
-  var visit = Visit { ..@visits.at(former), last_heard: now }
+  claim hands_over(old self, self, former, caller, arrival)
+  claim if (old self).seat_of(former) is some((before, _)) {
+    @seat_of(caller) is some((after, _)) and match before.stage {
+      :paused(_, peers) =>
+        after.stage == :paused(arrival.profile, peers) and is_party(after.first, caller, arrival)
+      :planned(_) => after.stage == before.stage
+    }
+  }
+
+  var visit = Visit { ..@visits.at(former), last_heard: arrival.at }
   match visit.place {
     :waiting(_) => {
       visit.place = :waiting(arrival)
@@ -307,6 +354,16 @@ fn State.transfer(edit self, former: Caller, caller: Caller, arrival: Arrival, n
 }
 
 fn State.end_pause(edit self, id: MeetingId, now: MonotonicTime) -> List<Message> {
+  claim identical(@visits, old @visits)
+  claim every other: MeetingId {
+    other == id or identical(@meetings.get(other), (old @meetings).get(other))
+  }
+
+  claim (old @meetings).get(id) is some(before)
+    and @meetings.get(id) is some(after)
+    and ends_pause(before, after, now)
+    and @tells_both(after.first.caller, result)
+
   @by_pause_end.remove(id)
   @by_deadline.push_back(id)
   edit meeting = @meetings.at_to_edit(id)

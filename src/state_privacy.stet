@@ -48,6 +48,25 @@ pub fn send_hides_others(a: State, b: State, caller: Caller, payload: [u8]) -> B
   answer_of(() => a.send(caller, payload)) == answer_of(() => b.send(caller, payload))
 }
 
+// Two states that agree on a caller's place give it, and any peer, the same statuses.
+proof fn same_place_same_news(
+  a: State,
+  b: State,
+  caller: Caller,
+  from_a: [Message],
+  from_b: [Message],
+) {
+  require a.seat_of(caller) == b.seat_of(caller)
+  require a.status_of(caller) == b.status_of(caller) and a.route_to(caller) == b.route_to(caller)
+
+  claim if a.tells_only(caller, from_a) and b.tells_only(caller, from_b) { from_a == from_b }
+  claim if a.tells_both(caller, from_a) and b.tells_both(caller, from_b) { from_a == from_b }
+
+  prove if a.peer_of(caller) is some(peer) {
+    a.seat_of(peer) == b.seat_of(peer) and a.status_of(peer) == b.status_of(peer)
+  }
+}
+
 // An ask also shows whether its names are taken, whether there's room, and who asked back.
 pub fn ask_hides_others(
   edit a: State,
@@ -73,13 +92,52 @@ pub fn ask_hides_others(
   in_b = answer_of(() => b.ask(caller, route, names, profile, has_memory, now))
 
   // An accepted ask leaves the caller and any peer with the same status in both states.
-  if in_a is :sent(_) {
-    prove in_b is :sent(_)
+  prove (in_a is :sent(_)) == (in_b is :sent(_))
+  if in_a is :sent(from_a) and in_b is :sent(from_b) {
+    prove (a.tells_only(caller, from_a) and b.tells_only(caller, from_b))
+      or (a.tells_both(caller, from_a) and b.tells_both(caller, from_b))
     prove a.seat_of(caller) == b.seat_of(caller)
     prove a.status_of(caller) == b.status_of(caller)
-    prove if a.peer_of(caller) is some(peer) {
-      a.seat_of(peer) == b.seat_of(peer) and a.status_of(peer) == b.status_of(peer)
-    }
+    prove a.route_to(caller) == b.route_to(caller)
+    proof same_place_same_news(a, b, caller, from_a, from_b)
+  }
+
+  in_a == in_b
+}
+
+// A move also shows the place that its old stamp names, and whether there's room.
+pub fn move_hides_others(
+  edit a: State,
+  edit b: State,
+  former: Caller?,
+  caller: Caller,
+  route: net.Peer,
+  profile: Profile?,
+  now: MonotonicTime,
+) -> Bool fails nothing {
+  proved require is_at(caller, route, profile)
+  proved require is_same_for(a, b, caller)
+  proved require if former is some(mover) { is_same_for(a, b, mover) }
+
+  claim result
+
+  if former is some(mover)
+      and a.has_room_to_move(mover, caller) != b.has_room_to_move(mover, caller) {
+    return true
+  }
+
+  in_a = answer_of(() => a.move(former, caller, route, profile, now))
+  in_b = answer_of(() => b.move(former, caller, route, profile, now))
+
+  // An accepted move leaves the caller and any peer with the same status in both states.
+  prove (in_a is :sent(_)) == (in_b is :sent(_))
+  if in_a is :sent(from_a) and in_b is :sent(from_b) {
+    prove (a.tells_only(caller, from_a) and b.tells_only(caller, from_b))
+      or (a.tells_both(caller, from_a) and b.tells_both(caller, from_b))
+    prove a.seat_of(caller) == b.seat_of(caller)
+    prove a.status_of(caller) == b.status_of(caller)
+    prove a.route_to(caller) == b.route_to(caller)
+    proof same_place_same_news(a, b, caller, from_a, from_b)
   }
 
   in_a == in_b

@@ -240,6 +240,35 @@ spec fn introduces(
     }
 }
 
+// Whether `former` is forgotten, and `caller` is in touch with its names and its place. Nobody else
+// is affected, except that a peer's meeting now has `caller` on the other side.
+spec fn hands_over(
+  earlier: State,
+  later: State,
+  former: Caller,
+  caller: Caller,
+  arrival: Arrival,
+) -> Bool {
+  earlier.visits.get(former) is some(before)
+    and later.visits.get(caller) is some(after)
+    and not later.visits.has(former)
+    and after.names == before.names
+    and after.last_heard == arrival.at
+    and after.place == (if before.place is :waiting(_) { :waiting(arrival) } else { before.place })
+    and later.route_to(caller) == arrival.route
+    and (if earlier.seat_of(former) is some((meeting, side)) {
+      later.seat_of(caller) is some((moved, _))
+        and party_opposite(moved, side) == party_opposite(meeting, side)
+    })
+    and every other: Caller {
+      if earlier.peer_of(former) == other {
+        identical(later.visits.get(other), earlier.visits.get(other))
+      } else {
+        other == former or other == caller or is_same_for(earlier, later, other)
+      }
+    }
+}
+
 // Returns none if there's no plan yet, or the session refuses the report.
 fn after_report(stage: Stage, side: Side, findings: [Finding]) -> Session? {
   :planned(session) = stage else return none
