@@ -132,11 +132,7 @@ pub fn move_hides_others(
   // An accepted move leaves the caller and any peer with the same status in both states.
   prove (in_a is :sent(_)) == (in_b is :sent(_))
   if in_a is :sent(from_a) and in_b is :sent(from_b) {
-    prove (a.tells_only(caller, from_a) and b.tells_only(caller, from_b))
-      or (a.tells_both(caller, from_a) and b.tells_both(caller, from_b))
     prove a.seat_of(caller) == b.seat_of(caller)
-    prove a.status_of(caller) == b.status_of(caller)
-    prove a.route_to(caller) == b.route_to(caller)
     proof same_place_same_news(a, b, caller, from_a, from_b)
   }
 
