@@ -15,18 +15,19 @@ import time
 PORT = int(os.environ["PORT"])
 NETWORKS, CALLERS_PER_NETWORK = 100, 1000
 BATCH = 50  # requests in flight, which is few enough that no socket's buffer overflows
+MOVED = 10**12
 
 
-def open_socket(network):
+def open_socket(network, port=0):
     client = socket.socket(socket.AF_INET, socket.SOCK_DGRAM)
-    client.bind((f"127.0.1.{network + 1}", 0))
+    client.bind((f"127.0.1.{network + 1}", port))
     client.settimeout(10)
     return client
 
 
-def exchange(sender, requests, receiver=None):
+def exchange(sender, requests, receiver=None, position=0):
     for request in requests:
-        sender.sendto(request, ("127.0.0.1", PORT))
+        sender.sendto(request, ("127.0.0.1", PORT + position))
     return [(receiver or sender).recv(2048) for _ in requests]
 
 
@@ -34,12 +35,30 @@ def id_of(number):
     return b"%032x" % number
 
 
-def ask(client, numbers):
+def probe(clients, numbers):
+    """Returns each caller's stamps, from a probe of the server's nth port by the nth socket."""
+    stamps = {id_of(n): [] for n in numbers}
+    for position, client in enumerate(clients):
+        probes = [(b"probe " + id_of(n)).ljust(256) for n in numbers]
+        for words in map(bytes.split, exchange(client, probes, position=position)):
+            stamps[words[1]].append(words[3])
+    return {n: b" ".join(stamps[id_of(n)]) for n in numbers}
+
+
+def ask(client, numbers, later_ports=()):
     """Caller 2n asks for caller 2n + 1, and the other way round, by the longest names."""
-    seen = exchange(client, [(b"probe " + id_of(n)).ljust(256) for n in numbers])
-    stamps = {words[1]: words[3] for words in map(bytes.split, seen)}
+    stamps = probe([client, *later_ports], numbers)
     return exchange(client, [
-        b"ask %s %064d %064d - %s" % (id_of(n), n, n ^ 1, stamps[id_of(n)]) for n in numbers
+        b"ask %s %064d %064d - %s" % (id_of(n), n, n ^ 1, stamps[n]) for n in numbers
+    ])
+
+
+def move(old, new, numbers):
+    """Caller n becomes caller MOVED + n."""
+    before, after = probe([old], numbers), probe([new], [MOVED + n for n in numbers])
+    return exchange(new, [
+        b"move %s %s %s - %s" % (id_of(MOVED + n), id_of(n), before[n], after[MOVED + n])
+        for n in numbers
     ])
 
 
@@ -143,7 +162,7 @@ def introduce(client, numbers):
 def test_awaited_peers():
     with running_server() as log:
         crowded, elsewhere = open_socket(0), open_socket(1)
-        batches = [range(n, n + 2 * BATCH, 2) for n in range(0, 2 * CALLERS_PER_NETWORK, 2 * BATCH)]
+        batches = batches_in(0)
         for evens in batches:
             assert all(reply.startswith(b"waiting ") for reply in ask(crowded, evens))
         for evens in batches:
@@ -154,6 +173,54 @@ def test_awaited_peers():
         assert ask(elsewhere, [far])[0].startswith(b"waiting ")
         assert ask(crowded, [near])[0].startswith(b"plan ")
         assert elsewhere.recv(2048).startswith(b"plan ")
+
+    assert not log, log
+
+
+def batches_in(network):
+    """The even callers that fill a network."""
+    first, end = (2 * n * CALLERS_PER_NETWORK for n in (network, network + 1))
+    return [range(start, start + 2 * BATCH, 2) for start in range(first, end, 2 * BATCH)]
+
+
+def verbs(replies):
+    return {reply.split()[0] for reply in replies}
+
+
+def test_move_into_full_network():
+    with running_server() as log:
+        crowded, also_crowded, left, right = map(open_socket, [0, 0, 1, 2])
+        for evens in batches_in(0):
+            assert verbs(ask(crowded, evens)) == {b"waiting"}
+        assert verbs(move(crowded, also_crowded, [0])) == {b"waiting"}
+
+        mover = 10**9
+        assert verbs(ask(left, [mover]) + ask(right, [mover + 1])) == {b"waiting", b"plan"}
+        relay(left, right, mover)
+        assert move(left, also_crowded, [mover])[0].endswith(b" full")
+        assert verbs(exchange(left, [b"send %s hi" % id_of(mover)], right)) == {b"data"}
+        assert verbs(move(crowded, right, [2])) == {b"waiting"}
+        assert verbs(move(left, also_crowded, [mover])) == {b"relay"}
+
+    assert not log, log
+
+
+def test_every_caller_refreshes():
+    with running_server() as log:
+        waiting = range(NETWORKS // 2)
+        steps = [[open_socket(network, port) for port in (2000, 2001, 2002)] for network in waiting]
+        for network in waiting:
+            for evens in batches_in(network):
+                assert verbs(ask(steps[network][0], evens, steps[network][1:])) == {b"waiting"}
+
+        time.sleep(1.1)
+        for network in waiting:
+            old, new = steps[network][0], open_socket(network)
+            peer = open_socket(NETWORKS - network)
+            for evens in batches_in(network):
+                assert verbs(ask(peer, [n + 1 for n in evens])) == {b"found"}
+                assert verbs(old.recv(2048) for _ in evens) == {b"refresh"}
+                assert verbs(move(old, new, evens) + [peer.recv(2048) for _ in evens]) == {b"plan"}
 
     assert not log, log
 
@@ -175,6 +242,7 @@ def test_short_of_memory(megabytes):
         assert ask(left, [0])[0].startswith(b"waiting ") and ask(right, [1])[0].startswith(b"plan ")
         assert 450 * megabytes <= add_callers_until_full() < NETWORKS * CALLERS_PER_NETWORK - 2
         relay(left, right, 0)
+        assert verbs(move(left, open_socket(NETWORKS), [0])) == {b"relay"}
 
     # The runtime may warn that memory is short.
     assert all(line.startswith("memory: ") for line in log), log
@@ -187,4 +255,6 @@ if sys.platform != "linux":
 
 test_every_place_taken()
 test_awaited_peers()
+test_move_into_full_network()
+timed("50,000 refreshes", test_every_caller_refreshes)
 test_short_of_memory(32)
