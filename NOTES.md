@@ -4,7 +4,7 @@
 - **Should a late copy of a `pinned` move be refused once its meeting has the relay?** We say no,
   since a refused move changes nothing, and a relaying caller may move. So while its stamps last,
   such a copy moves a caller that had gone on with its old socket. README.md tells apps to keep the
-  new socket for that long.
+  new socket for that long, which the demo doesn't.
 
 ## Rules that must always hold
 1. My peer and I get the same attempts in the same order, mirrored.
@@ -40,7 +40,7 @@
 - An introduction pauses for up to three seconds if the waiting caller's router steps, and its ask
   or latest move was accepted over a second ago. The pause ends at the timer's next tick after that,
   and a move that beats the tick is in time.
-- The end of a pause doesn't count as keeping in touch, and a move counts only for the one that moves.
+- The end of a pause doesn't count as keeping in touch, and a move counts only for its sender.
 - No port above 65535 is predicted, so such a plan is shorter.
 - A local address is used only if it's private, and differs from the peer's.
 - Two callers behind one stepping router use up each other's predicted ports, so they usually get

@@ -22,7 +22,7 @@ them fall back on the relay.
 ## The protocol
 Each message is one datagram of words with spaces between them. For each introduction, a caller
 opens a new socket and makes up an `ID` of 32 random lower-case hex digits, which it keeps secret.
-Every message to or from it has that id. Only probes go to the upper three ports.
+Every message to or from it has that id, until it moves. Only probes go to the upper three ports.
 
 | A caller sends | The server answers |
 |-|-|
@@ -30,18 +30,21 @@ Every message to or from it has that id. Only probes go to the upper three ports
 | `ask ID NAME PEER LOCAL STAMP…` | its status, or `refused ID REASON` |
 | `report ID N=PORT N=failed …` | its status, if that fits |
 | `poll ID STAMP` | its status, or `refused ID unverified` |
+| `move ID OLD_ID OLD_STAMP LOCAL STAMP…` | its status, or `refused ID REASON` |
 | `send ID PAYLOAD` | `data ID PAYLOAD` to its peer if their path is the relay, or else its status, if that fits |
 
 | Status | Meaning |
 |-|-|
 | `waiting ID TYPE` | The peer hasn't asked yet. |
+| `refresh ID` | The peer has asked, but your probes are old. Move to a new socket within three seconds. |
+| `found ID` | The peer is refreshing, so the plan will come within three seconds. |
 | `plan ID TYPE PEER_TYPE OWN,PEER …` | Try these pairs of addresses. They're best first, and numbered from 1. |
 | `direct ID N OWN,PEER` | Attempt N is confirmed, between these addresses. |
 | `relay ID` | The attempts failed, so use `send`. |
 
 A new status goes to both callers at once. Any request is safe to repeat, though a repeated `send`
 is delivered again. So repeat an ask until it's answered, and then poll about every second until
-there's a path. Ignore a `waiting` or a `plan` that arrives after a later status.
+there's a path. Ignore a status that arrives after a later one.
 
 A report or a send has no stamp, so the status that would only answer one isn't sent if it's longer
 than that request. The request still takes effect. To learn of a path whose notice was lost, poll,
@@ -58,12 +61,12 @@ or pad the report with spaces.
    it. Ignore any that aren't the peer's, since a planned address may be a stranger's, or your own.
 4. **Report** `N=PORT` when attempt N's ping is answered from the port that it went to, and
    `N=failed` on giving up. The server confirms the best attempt that worked for both, once each
-   better one has failed for either. After ten seconds it takes silence for failure.
+   better one has failed for either. Ten seconds after the plan it takes silence for failure.
 5. **Keep in touch** while waiting, trying or relaying. At least every five seconds, probe the first
-   port again from the same socket, and poll with the stamp that comes back. Only an accepted ask or
-   poll counts, and a report or a send doesn't. The server forgets a caller and its peer 30 seconds
-   after either was last in touch, though an introduction starts the waiting caller's 30 seconds
-   again. A direct path doesn't need the server any more.
+   port again from the same socket, and poll with the stamp that comes back. Only an accepted ask,
+   poll or move counts, and a report or a send doesn't. The server forgets a caller and its peer 30
+   seconds after either was last in touch, though an introduction starts the waiting caller's 30
+   seconds again. A direct path doesn't need the server any more.
 
 | `TYPE` | The probes showed | The plan tries |
 |-|-|-|
@@ -90,6 +93,47 @@ address and port, and under 20 seconds old.
 Names aren't authenticated, so pick ones that can't be guessed, and authenticate the peer over the
 path. Relayed packets aren't encrypted or rationed.
 
+### Moving
+To take your place to a new socket or address, make up a new id, probe with it from there, and send
+`move` from there until it's answered. `OLD_STAMP` is a first port's stamp for `OLD_ID`, under 20
+seconds old, and it names the old address. `LOCAL` and the other stamps are as in a first ask.
+Replies have the new id. The first of these that applies decides:
+
+| If | The answer is |
+|-|-|
+| It's malformed, or the ids are equal | `bad` |
+| Any stamp won't do | `unverified` |
+| `ID` is already known at the sender's address | its status, since a repeat is only a poll |
+| `OLD_ID` is unknown at the old address | `gone` |
+| That caller's status is `found`, `plan` or `direct` | `pinned` |
+| It would enter another network that has 1,000 callers or more | `full` |
+| None of those | its status, and it has moved |
+
+A caller that moves keeps its names and any peer, and counts only towards its new network. Its old
+id is forgotten. If it has no path yet, its type, ports and local address come from the move alone.
+A refused move changes nothing.
+
+**To refresh.** While you wait, other traffic uses up a stepping router's predicted ports. So if
+yours steps, and your peer comes over a second after your first ask or latest move, you get
+`refresh` in place of a plan, and it gets `found`. An IPv4 caller and an IPv6 one get the relay at
+once instead. During the pause your names are free, a report is `bad` and nothing is relayed.
+
+1. Open one new socket, however often you're told `refresh`, since each takes more ports. Probe all
+   four ports from it, and move. The answer is the plan, or `relay` if there's nothing to try.
+2. Keep polling on the old socket until the move is answered. `gone` there may only mean that you've
+   moved and the answer was lost, so go on repeating the move.
+3. After three seconds you both get the plan from your old probes. So if the move is refused, or a
+   plan reaches the old socket, go on with the old socket and id.
+4. In that case, keep the new socket for 20 seconds. A late copy of the move can still take effect
+   once you have the relay, and then `relay` comes to the new socket, and the old id is `gone`.
+
+**To keep your relay when your address changes.** Always keep the latest stamp that you polled with.
+When your network changes, or a probe is seen at a new address, move with the last stamp from the
+old address. You have 20 seconds from its issue, and one new stamp from the first port is enough.
+The answer is `relay`, and your peer is told nothing. Payloads that went to the old address
+meanwhile are lost. If a repeat of the move is `unverified`, poll under the new id, since an earlier
+copy may have worked.
+
 ## What's proved and what's tested
 The proofs begin at a parsed request and the probes that its stamps were found to hold. They end at
 each message's addressee and contents, before those are written as text. They take it as given that
@@ -97,23 +141,26 @@ the library's shared state keeps each successful change and drops the others. Th
 those of the rules in NOTES.md.
 
 Proved, for all inputs:
-- **Every request counts.** Each ask, poll, report or send at the first port gets to its rule, and
-  only that rule refuses it. But an ask or a poll is lost if its stamps can't be checked, as in a
+- **Every request counts.** Each ask, poll, move, report or send at the first port gets to its rule,
+  and only that rule refuses it. But a request is lost if its stamps can't be checked, as in a
   shutdown.
 - **The same plan and path (1, 2).** A caller and its peer have the same attempts in the same order,
-  or the same path, mirrored. An accepted ask, poll or report is answered with the caller's own
-  status, from its own side of its own meeting, unless that's too long for the report. A new plan or
-  path is addressed to both callers, whether an ask, a report or the deadline brought it about.
+  or the same path, mirrored, or else one has `refresh` and the other `found`. An accepted ask,
+  poll, move or report is answered with the caller's own status, from its own side of its own
+  meeting, unless that's too long for the report. A new pause, plan or path is addressed to both
+  callers, whether a request or a deadline brought it about.
 - **The right path (2, 5).** A direct path is the best attempt that both reported as working, with
   the ports that they reported. The relay is chosen only if no attempt worked for both, and each was
   reported as failed or ten seconds have passed. A report counts only for its sender's side,
   and is taken at its word.
-- **Nothing is undone (3).** While the server remembers a caller that it has introduced, its
-  meeting, side, peer and plan never change, and nor does its path once that's confirmed. A caller
-  is forgotten only 30 seconds or more after it, or its peer, was last in touch.
-- **No guess (4).** A new caller's type is worked out from just the probes in its ask's stamps, and
-  its plan from that type. The type is unknown exactly when they cover fewer than three ports, and
-  the plan then has only the caller's seen address and its local one.
+- **Nothing is undone (3).** While the server remembers a caller that it has introduced, its meeting
+  and side never change, and nor do its plan and its path once it has them. Only a move changes its
+  peer's id or address. Unless it moves, an id is forgotten only 30 seconds or more after its
+  caller, or the peer, was last in touch.
+- **No guess (4).** A caller's type is worked out from just the probes in the stamps of its first
+  ask, or of its latest move before the plan, and its plan from that type. The type is unknown
+  exactly when they cover fewer than three ports, and the plan then has only the caller's seen
+  address and its local one.
 - **The router's type.** With three ports or more, it's fixed exactly when they all saw one address.
   It's stepping exactly when a step of 1 to 256 fits, and has the largest that does. A router that
   climbs evenly gets its own step, even with one probe lost.
@@ -126,32 +173,44 @@ Proved, for all inputs:
   unchanged, to its peer alone.
 - **Privacy (6).** A meeting's callers each asked for the other's name. A new, verified caller is
   introduced to whoever is waiting for it, unless its names are taken or there's no room. The
-  state's answer to a request, even a refusal, depends on no caller but the sender and its peer,
-  except that an ask shows whether its names are `taken` and whether the server is `full`. No
-  request changes the status of anyone but those two. How long a reply takes isn't covered.
-- **No flood (7).** A caller is only added or kept in touch by an ask or a poll with a stamp from
-  its own address at the first port, except that its introduction starts its time again, once. The
-  state only writes to such callers. A request without such a stamp brings one reply at most, or
+  state's answer to a request, even a refusal, depends on no caller but the sender, the one that a
+  move's old stamp names, and their peers. But an ask shows whether its names are `taken`, and an
+  ask or a move whether it's `full`. No request changes the status of anyone else. How long a reply
+  takes isn't covered.
+- **No flood (7).** A caller is only added or kept in touch by an ask, a poll or a move with a stamp
+  from its own address at the first port, except that its introduction starts its time again, once.
+  The state only writes to such callers. A request without such a stamp brings one reply at most, or
   else a relayed payload for the peer, or the notice of a new path to both callers.
 - **An awaited peer gets in (8).** A new, verified caller whose peer is waiting for it is introduced
   exactly when the server as a whole has a place and the memory, however full its network is.
+- **Moving (9, 10).** A move is refused in the order above, and then changes nothing. It only takes
+  the place of the id and address that its old stamp was issued to, at the first port. That id is
+  then unknown there, so the state writes nothing more to it unless it takes a new place. The caller
+  keeps its names, its peer and any relay, and its peer is only told anything if a pause ends.
+- **Refreshing.** An introduction pauses exactly when the waiting caller's router steps, its first
+  ask or latest move is over a second old, and both have IPv4 or both IPv6. Its move then brings the
+  plan from the new probes at once. The plan from the old ones comes no sooner than three seconds
+  in. Either way, the ten seconds start with the plan.
 
 Checked on every call: that one reply to a request without a good stamp, such as a probe, a report
 or a send, is no longer than the request. Nor is any refusal.
 
 Only tested:
 - Reading and writing the messages' text, and signing and checking a stamp, which is what verifies
-  an address. That includes a stamp's 20 seconds.
+  an address. That includes a stamp's 20 seconds, and that a move's two ids differ.
 - That the server gives each socket its position and each rule the time, passes on the state's
   refusals as they are, and sends all that its timer returns.
-- That deadlines and forgetting come on time, and that the timer never panics. These are compared
-  with a plain model. So the 80 seconds of rule 7 are tested too, against generated forgeries. Until
-  they're up, a peer can still relay to an address that its caller has left.
+- That a pause's end, deadlines and forgetting come on time, and that the timer never panics. These
+  are compared with a plain model. So the 80 seconds of rule 7 are tested too, against generated
+  forgeries. Until they're up, a peer can still relay to an address that its caller has left without
+  moving.
 - The quotas' sizes, counting each network's callers, and telling when memory is short. The proofs
   would allow a server that was always `full`.
 - That a late copy of an ask from before a meeting can't begin a second one once that's forgotten.
-  One with newer stamps can (see NOTES.md).
+  One with newer stamps can, and so can one after a move (see NOTES.md).
 - That the plans get through. That's tried on simulated routers of each type and filter, and with
-  two demo callers behind one router. It has never been tried on real ones.
+  demo callers that share a router, or refresh behind a busy one. It has never been tried on real
+  ones.
 - Load. The built server takes 100,000 callers and then relays full-size packets. Measured by hand,
-  that takes about three seconds and 85 MB with one attempt in each plan, or 105 MB with eleven.
+  that takes about three seconds and 90 MB with one attempt in each plan, or 115 MB with eleven.
+  It's also filled with 50,000 pairs that all refresh, which takes about six seconds.

@@ -21,7 +21,7 @@ const time_to_refresh = 3s
 
 // A caller is forgotten this long after it was last in touch. That's longer than a stamp lasts, so
 // a late copy of an ask from before a meeting can't begin a second one, to which the first one's
-// late reports would then apply.
+// late reports would then apply. An id that's left behind by a move is forgotten at once, though.
 const max_silence = 30s
 
 data Limits { callers: Int = 100_000, callers_per_network: Int = 1000 }
