@@ -1,10 +1,13 @@
 # Notes
 
 ## Open questions about the spec
-- **Should a late copy of a `pinned` move be refused once its meeting has the relay?** We say no,
-  since a refused move changes nothing, and a relaying caller may move. So while its stamps last,
-  such a copy moves a caller that had gone on with its old socket. README.md tells apps to keep the
-  new socket for that long, which the demo doesn't.
+- **How long does a caller with a direct path keep its place once its peer has left?** A leave
+  doesn't end a direct path, and the peer may still have to poll for it (rule 2). We keep that peer
+  until it leaves too, or has itself been silent for 30 seconds.
+- **Should anything limit the callers that get in past their network's 1,000?** Each used to need a
+  peer that held a place within a quota. That peer can now leave once they've reported a direct
+  path, and wait for another. So someone with two addresses can take all 100,000 places. Rule 8 and
+  the rules for leaving call for each step of that, so we've added no limit.
 
 ## Rules that must always hold
 1. My peer and I get the same attempts in the same order, mirrored.
@@ -22,6 +25,10 @@
    that's meant for me goes to the address that I left.
 10. A move never changes who my peer is, a plan that was sent or a confirmed path. A refused move
     changes nothing.
+11. Only someone with my id and a fresh stamp from my address can leave for me. A refused leave
+    changes nothing.
+12. A leave changes the status of nobody but its sender and that caller's peer.
+13. Once I've left, the server only answers what I send, unless I take a new place.
 
 ## Other rules that a user would notice
 - Names aren't authenticated, so whoever knows both names of a pair can ask as either.
@@ -54,12 +61,17 @@
   itself.
 - A caller whose outside address changes is `gone` there, unless it moves. It can move while it's
   waiting, told to refresh or relaying, and otherwise has to begin again with a new id.
-- An ask with good stamps under a forgotten id is a first ask, also after a move. So a late copy of
-  an ask can begin a second meeting under the same id, while its stamps last.
+- A late copy of a `pinned` move takes effect once its meeting has the relay, while its stamps last.
+  The demo doesn't allow for that.
+- An ask with good stamps under a forgotten id is a first ask, also after a move or a leave. So a
+  late copy of an ask can take a new place or begin a second meeting under the same id, while its
+  stamps last. A late copy of a leave likewise ends a new place that has the same id and address.
 - An address is what a stamp shows, which is an IP address and a port. The same link-local address
   on two of the server's interfaces counts as one.
 - A repeated ask keeps the first one's type and local address, even if it brings more stamps. With
   other names it's `id_in_use`, whatever its stamps.
 - A refusal that would be longer than its request isn't sent.
 - A refused request doesn't count as keeping in touch, and nor does a probe or receiving data.
-- A caller isn't told when it's forgotten, until its next request gets `gone`.
+- A caller that's forgotten after a silence isn't told, until its next request gets `gone`.
+- A demo caller whose peer leaves before they have a direct path, or before a relayed greeting has
+  come, exits with status 1 and doesn't ask again. Ctrl-C gives status 130, and SIGTERM 143.
