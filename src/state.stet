@@ -21,7 +21,7 @@ const time_to_refresh = 3s
 
 // A caller is forgotten this long after it was last in touch. That's longer than a stamp lasts, so
 // a late copy of an ask from before a meeting can't begin a second one, to which the first one's
-// late reports would then apply. An id that's left behind by a move is forgotten at once, though.
+// late reports would then apply. A move or a leave has an id forgotten at once, though.
 const max_silence = 30s
 
 data Limits { callers: Int = 100_000, callers_per_network: Int = 1000 }
@@ -62,7 +62,13 @@ type Party { caller: Caller, route: net.Peer, router: Router }
 type Stage = paused(first: Profile, second: Profile) | planned(Session)
 
 // The first party is the one that was waiting. The deadline ends the pause, or else the attempts.
-data Meeting { first: Party, second: Party, stage: Stage, deadline: MonotonicTime }
+data Meeting {
+  first: Party,
+  second: Party,
+  stage: Stage,
+  deadline: MonotonicTime,
+  vacated: Side? = none,  // the side whose caller has left, which only a direct path outlasts
+}
 
 pub type State {
   limits: Limits = Limits {},
@@ -87,8 +93,9 @@ pub type State {
       match visit.place {
         :waiting(arrival) =>
           @waiting.get(visit.names) == caller and caller.outside == arrival.profile.outside
-        :introduced(id, side) =>
-          @meetings.get(id) is some(meeting) and party_on(meeting, side).caller == caller
+        :introduced(id, side) => @meetings.get(id) is some(meeting)
+          and party_on(meeting, side).caller == caller
+          and meeting.vacated != side
       }
     }
   }
@@ -105,14 +112,23 @@ pub type State {
     if @waiting.has(names) and names.own != names.peer { @waiting_for(names) is none }
   }
 
-  // A meeting's two callers are both still in it, and each asked for the other's name.
+  // Until one leaves, a meeting's two callers are both in it, and each asked for the other's name.
   claim every id: MeetingId {
-    if @meetings.get(id) is some(meeting) {
+    if @meetings.get(id) is some(meeting) and meeting.vacated is none {
       @visits.get(meeting.first.caller) is some(first)
         and @visits.get(meeting.second.caller) is some(second)
         and first.place == :introduced(id, :first)
         and second.place == :introduced(id, :second)
         and ask_for_each_other(first.names, second.names)
+    }
+  }
+
+  // A meeting that one caller has left has a direct path, and the other is still in it.
+  claim every id: MeetingId {
+    if @meetings.get(id) is some(meeting) and meeting.vacated is some(side) {
+      path_in(meeting) is some(:direct(_, _))
+        and @visits.get(party_opposite(meeting, side).caller) is some(visit)
+        and visit.place == :introduced(id, side.other())
     }
   }
 
@@ -129,8 +145,8 @@ pub type State {
     keeps_silences(old self, self)
   }
 
-  // Only the timer forgets a caller, except that a move forgets its old id.
-  claim every method except [run_next_timer, end_visit, move, transfer] {
+  // Only the timer or a leave forgets a caller, except that a move forgets its old id.
+  claim every method except [run_next_timer, leave, end_visit, move, transfer] {
     every caller: Caller {
       if (old @visits).has(caller) { @visits.has(caller) }
     }
@@ -390,6 +406,38 @@ pub fn State.poll(edit self, caller: Caller, is_verified: Bool, now: MonotonicTi
   [@status(caller, place)]
 }
 
+// Forgets the caller at once. That ends a pause, attempts or a relay, but a peer keeps a direct
+// path, since it may have yet to hear of it. `is_verified` is as for a poll.
+pub fn State.leave(edit self, caller: Caller, is_verified: Bool) -> List<Message> fails Refusal {
+  place = @place_of(caller)
+  if not is_verified { fail :unverified }
+  gone = Reply.refused(:gone)
+  match place {
+    :waiting(arrival) => {
+      @end_visit(caller)
+      [Message { to: caller, route: arrival.route, reply: gone }]
+    }
+    :introduced(id, side) => {
+      answer = @meetings.at(id).party(side).message(gone)
+      if not @meetings.at(id).is_direct() {
+        notice = @meetings.at(id).party(side.other()).message(gone)
+        @end_visit(caller)
+        return [answer, notice]
+      }
+
+      if @meetings.at(id).vacated is none {
+        @meetings.at_to_edit(id).vacated = side
+        @visits.remove(caller)
+        @stop_tracking(caller)
+      } else {
+        @end_visit(caller)
+      }
+
+      [answer]
+    }
+  }
+}
+
 fn State.place_of(self, caller: Caller) -> Place fails Refusal {
   visit = @visits.get(caller) else fail :gone
   visit.place
@@ -502,7 +550,8 @@ pub fn State.run_next_timer(edit self, now: MonotonicTime) -> List<Message>? {
   []
 }
 
-// A meeting ends with either of its callers, so nothing is relayed to an address that has left.
+// Forgets the caller with its meeting, and any peer that's still in that, so nothing is relayed to
+// an address that has left.
 fn State.end_visit(edit self, caller: Caller) {
   claim every other: Caller {
     if other == caller or (old self).peer_of(other) == caller {
@@ -518,12 +567,16 @@ fn State.end_visit(edit self, caller: Caller) {
     :waiting(_) => @waiting.remove(visit.names)
     :introduced(id, side) => {
       peer = @meetings.at(id).party(side.other()).caller
-      @visits.remove(peer)
+      has_peer_left = @meetings.at(id).vacated is not none
       @meetings.remove(id)
-      @stop_tracking(peer)
-
-      // If the server stalled during a pause, the attempts' deadline may still be ahead.
+      @by_pause_end.remove(id)
       @by_deadline.remove(id)
+
+      // A peer that has left may have a new place under the same id.
+      if not has_peer_left {
+        @visits.remove(peer)
+        @stop_tracking(peer)
+      }
     }
   }
 
@@ -610,6 +663,10 @@ fn Meeting.is_paused(self) -> Bool { @stage is :paused(_, _) }
 
 fn Meeting.is_relaying(self) -> Bool {
   @stage is :planned(session) and session.path is some(:relay)
+}
+
+fn Meeting.is_direct(self) -> Bool {
+  @stage is :planned(session) and session.path is some(:direct(_, _))
 }
 
 fn Meeting.lets_move(self, side: Side) -> Bool {

@@ -139,6 +139,10 @@ fn Story.poll(edit self, caller: Caller) -> List<Text> {
   lines_of(() => @state.poll(caller, is_verified: true, @now))
 }
 
+fn Story.leave(edit self, caller: Caller) -> List<Text> {
+  lines_of(() => @state.leave(caller, is_verified: true))
+}
+
 fn Story.send(self, caller: Caller) -> List<Text> { lines_of(() => @state.send(caller, "hi")) }
 
 test "a caller that moves twice is planned for at its third address alone" {
@@ -222,6 +226,55 @@ test "a server that stalls during a pause forgets the meeting's deadline along w
   expect story.wait_until(60s) == []
 }
 
+test "a leave frees one of its network's places, however often it's repeated" {
+  var story = Story()
+  for n in 0..1000 {
+    _ = story.ask(labeled("w{n}", "1.1.1.1:1"), "w{n}", "nobody")
+  }
+
+  (leaver, ann) = (labeled("w7", "1.1.1.1:1"), labeled("ann", "1.1.1.1:2"))
+  expect story.ask(ann, "ann", "bob") == ["full"]
+  expect story.leave(leaver) == ["w7 at 1.1.1.1:1: gone"]
+  for _ in 0..2 { expect story.leave(leaver) == ["gone"] }
+  expect story.ask(ann, "ann", "bob") == ["ann at 1.1.1.1:2: waiting fixed"]
+  expect story.ask(labeled("cy", "1.1.1.1:3"), "cy", "di") == ["full"]
+}
+
+// Gives ann and bob a direct path, and has her leave. Returns the two of them.
+fn Story.leave_direct_path(edit self) -> (Caller, Caller) {
+  (ann, bob) = (labeled("ann", "1.1.1.1:1"), labeled("bob", "2.2.2.2:1"))
+  _ = @ask(ann, "ann", "bob")
+  _ = @ask(bob, "bob", "ann")
+  for caller in [ann, bob] {
+    _ = @state.report(caller, [Finding { number: 1, outcome: :heard(1) }])
+  }
+
+  expect @leave(ann) == ["ann at 1.1.1.1:1: gone"]
+  (ann, bob)
+}
+
+test "a caller whose peer has left keeps its direct path until its own silence" {
+  var story = Story()
+  (_, bob) = story.leave_direct_path()
+  for time in [0s, 29s, 58s] {
+    expect story.wait_until(time) == []
+    expect story.poll(bob) == ["bob at 2.2.2.2:1: direct 1 2.2.2.2:1,1.1.1.1:1"]
+  }
+
+  expect story.wait_until(88s) == [] and story.poll(bob) == ["gone"]
+  expect story.state.meetings.is_empty() and story.state.callers_by_network.is_empty()
+}
+
+test "the end of a meeting that a caller has left spares its new place under the same id" {
+  var story = Story()
+  (ann, bob) = story.leave_direct_path()
+  _ = story.wait_until(5s)
+  expect story.ask(ann, "ann", "cy") == ["ann at 1.1.1.1:1: waiting fixed"]
+  if each(true, false) { expect story.leave(bob) == ["bob at 2.2.2.2:1: gone"] }
+  expect story.wait_until(30s) == [] and story.poll(bob) == ["gone"]
+  expect story.poll(ann) == ["ann at 1.1.1.1:1: waiting fixed"]
+}
+
 // What follows is a plain model of the README's rules, for callers at eight sockets. Six are behind
 // one router, so their plans have two attempts, between local and then outside addresses. The last
 // two have a network each, and one of those has IPv6.
@@ -269,6 +322,7 @@ fn attempts_between(who: Who, peer: Who) -> List<Text> {
 type Action =
   | ask(is_verified: Bool)
   | poll(is_verified: Bool)
+  | leave(is_verified: Bool)
   | move(from: Who?, is_verified: Bool)
   | send
   | report(first: Bool?, second: Bool?)
@@ -281,6 +335,7 @@ type Guest {
   last_heard: Int,
   arrived_at: Int = 0,
   peer: Who? = none,
+  has_peer_left: Bool = false,
   pause: (Text, Int)? = none,  // its status, and when the pause ends
   planned_at: Int = 0,
   attempts: List<Text> = [],
@@ -375,6 +430,20 @@ fn Model.move(edit self, from: Who, who: Who) -> List<Text> {
   [@status(who)]
 }
 
+fn Model.leave(edit self, who: Who) -> List<Text> {
+  var forgotten: List<Who> = [who]
+  if @guests[who].peer is some(peer) and not @guests[who].has_peer_left {
+    if @status(who).words().get(1) is some("refresh" | "found" | "plan" | "relay") {
+      forgotten.push(peer)
+    } else {
+      @guests[peer].has_peer_left = true
+    }
+  }
+
+  @guests.retain((other, _) => not forgotten.has(other))
+  forgotten.map(other => "{other} gone")
+}
+
 fn Model.call(edit self, who: Who, action: Action) -> List<Text> {
   if action is :ask(_) and @guests.has(who) and @names(who) != names_of[who] {
     return ["{who} id_in_use"]
@@ -389,7 +458,8 @@ fn Model.call(edit self, who: Who, action: Action) -> List<Text> {
     }
   }
 
-  if action is :poll(false) { return ["{who} unverified"] }
+  if action is :poll(false) | :leave(false) { return ["{who} unverified"] }
+  if action is :leave(_) { return @leave(who) }
   if action is :ask(_) | :poll(_) | :move(_, _) { @guests[who].last_heard = @now }
   if action is :report(first, second) {
     peer = @guests[who].peer else return ["{who} bad"]
@@ -423,7 +493,10 @@ fn Model.wait(edit self, seconds: Int) -> List<Text> {
   }
 
   quiet = @guests.keys().filter(who => @now - @guests[who].last_heard >= 30)
-  @guests.retain((who, guest) => not quiet.has(who) and not quiet.any(other => guest.peer == other))
+  @guests.retain(
+    (who, guest) => not quiet.has(who)
+      and (guest.has_peer_left or not quiet.any(other => guest.peer == other))
+  )
   messages
 }
 
@@ -446,6 +519,7 @@ fn State.call(edit self, who: Who, action: Action, peer: Who, now: MonotonicTime
     :move(from, _) =>
       @move(from.map(other => caller_at(outside_of(other))), caller, caller.route(), shown, now)
     :poll(is_verified) => @poll(caller, is_verified, now)
+    :leave(is_verified) => @leave(caller, is_verified)
     :send => @send(caller, "from {who}")
     :report(first, second) => {
       var findings = List<Finding>()
@@ -511,15 +585,19 @@ test "the state agrees with the model when places are short" (
 test "the state agrees with the model through a long run" {
   var rng = random.new(1), steps = List<Step>()
   said: [Bool?; 3] = [none, true, false]
+
+  // Leaves cut meetings short, so there's also a run without any.
+  kinds = each(14, 15)
   for _ in 0..10_000 {
     who = rng.below(8)
-    steps.push(match rng.below(14) {
+    steps.push(match rng.below(kinds) {
       0 => :wait(1 + rng.below(20))
       1 | 2 | 3 => :call(who, :ask(rng.below(4) > 0))
       4 => :call(who, :poll(rng.below(4) > 0))
       5 => :call(who, :send)
       6 | 7 | 8 => :call(who, :move(Who.of(rng.below(9)), rng.below(8) > 0))
       9 => :wait(1 + rng.below(2))
+      14 => :call(who, :leave(rng.below(4) > 0))
       else => :call(who, :report(said[rng.below(3)], said[rng.below(3)]))
     })
   }

@@ -28,9 +28,10 @@ spec fn State.seat_of(self, caller: Caller) -> (Meeting, Side)? {
   (try @meetings.get(id), side)
 }
 
+// A caller that has left is no longer the other's peer, even if it asks again under the same id.
 spec fn State.peer_of(self, caller: Caller) -> Caller? {
   (meeting, side) = try @seat_of(caller)
-  party_opposite(meeting, side).caller
+  if meeting.vacated is none { party_opposite(meeting, side).caller } else { none }
 }
 
 spec fn path_in(meeting: Meeting) -> session.Path? {
