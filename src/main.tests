@@ -72,6 +72,8 @@ fn new_stamp(socket: Str, name: Str) -> Text {
 // Keeps in touch, and returns the reply.
 fn poll(name: Str) -> Text { call(name, "poll", new_stamp(name, name)) }
 
+fn leave(name: Str) -> Text { call(name, "leave", new_stamp(name, name)) }
+
 // Waits until this many seconds after `start`, which is a checkpoint's time.
 fn wait_until(start: Int, seconds: Int) {
   left = start + 1000 * seconds - checkpoint().at
@@ -147,6 +149,8 @@ test "a forged request brings its victim one reply at most, and no more bytes th
       ("probe {id}", "bad {id}"),
       ("poll {id}", "bad {id}"),
       ("poll {id} x", "gone {id}"),
+      ("leave {id}", "bad {id}"),
+      ("leave {id} x", "gone {id}"),
       ("send {id} ", "gone {id}"),
       ("report {id} 1=7", "gone {id}"),
       ("ask {id}", "bad {id}"),
@@ -181,7 +185,14 @@ test "forged requests don't keep a caller at an address that it has left" {
 }
 
 // What a forger can send in ann's name, if it has all that ann was sent before she left.
-type Forgery = poll(Shown) | ask(Shown) | move(Shown) | report(has_worked: Bool) | send
+type Forgery =
+  | poll(Shown)
+  | leave(Shown)
+  | ask(Shown)
+  | move(Shown)
+  | report(has_worked: Bool)
+  | send
+
 type Shown = nothing | junk | anns_old | from_elsewhere | bobs
 type Forgeries = List<Forgery> where it.size <= 4
 type Arrival = Int where 0 <= it <= 50
@@ -211,6 +222,7 @@ fn forge(forgery: Forgery, anns_old: Str) -> Text {
   id = id_of("ann")
   match forgery {
     :poll(shown) => "poll {id} {stamp_to_show(shown, anns_old)}"
+    :leave(shown) => "leave {id} {stamp_to_show(shown, anns_old)}"
     :ask(shown) => "ask {id} ann bob - {stamp_to_show(shown, anns_old)}"
     :move(shown) =>
       "move {id} {id_of("eve")} {new_stamp("eve", "eve")} - {stamp_to_show(shown, anns_old)}"
@@ -307,9 +319,9 @@ test "a request without a good stamp is only sent what fits in its own length" (
     id = id_of("ann")
     status = send("ann", "poll {id} {new_stamp("ann", "ann")}")
     answer = match (forgery, stage) {
-      (:poll(:nothing) | :ask(:nothing) | :move(:nothing), _)
+      (:poll(:nothing) | :leave(:nothing) | :ask(:nothing) | :move(:nothing), _)
         | (:report(_), :waiting | :refresh | :found) => "bad {id}"
-      (:poll(_) | :ask(_) | :move(_), _) => "refused {id} unverified"
+      (:poll(_) | :leave(_) | :ask(_) | :move(_), _) => "refused {id} unverified"
       (:send, :relay) => ""
       else => status
     }
@@ -1051,6 +1063,140 @@ test "callers that ask and report at the same time settle on one path" {
     expect poll("ann") == "direct 1 127.0.0.1:4000,127.0.0.1:5000"
     expect poll("bob") == "direct 1 127.0.0.1:5000,127.0.0.1:4000"
     expect poll("eve") == "waiting fixed"
+  })
+}
+
+test "a waiting caller that leaves frees its names at once, and a late copy does no harm" {
+  with_server(() => {
+    expect ask("ann", "bob", 4000) == "waiting fixed"
+    stamp = new_stamp("ann", "ann")
+    for verb in ["leave", "leave", "poll"] { expect call("ann", verb, stamp) == "gone" }
+    expect call("new", "ask", "ann bob - {probe_from("new", [7000; 4])}") == "waiting fixed"
+    expect call("ann", "leave", stamp) == "gone" and poll("new") == "waiting fixed"
+    expect ask("bob", "ann", 5000) == "plan fixed fixed 127.0.0.1:5000,127.0.0.1:7000"
+    expect next_for("ann") == ""
+  })
+}
+
+test "a leave is checked as a poll is, and a refused one changes nothing" {
+  with_server(() => {
+    expect ask("ann", "bob", 4000) == "waiting fixed"
+    (id, stale) = (id_of("ann"), new_stamp("ann", "ann"))
+    wait(21s)
+    fresh = new_stamp("ann", "ann")
+    of_second_port = probe("ann", id, 1).words().last() else panic("no stamp")
+    udp_listen_at("eve", 4001)
+    leaves: List<(Text, Int, Text, Text)> = [
+      ("ann", 0, "", "bad"),
+      ("ann", 0, "{fresh} {fresh}", "bad"),
+      ("ann", 1, fresh, "bad"),
+      ("ann", 1, of_second_port, "bad"),
+      ("ann", 0, stale, "refused unverified"),
+      ("ann", 0, of_second_port, "refused unverified"),
+      ("ann", 0, new_stamp("ann", "amy"), "refused unverified"),
+      ("ann", 0, new_stamp("eve", "ann"), "refused unverified"),
+      ("eve", 0, fresh, "gone"),
+      ("eve", 0, new_stamp("eve", "ann"), "gone"),
+    ]
+    for (socket, position, stamps, reply) in leaves {
+      expect without_id("ann", send(socket, "leave {id} {stamps}", position)) == reply
+      expect poll("ann") == "waiting fixed"
+    }
+  })
+}
+
+test "a leave ends the attempts, and spares a third caller that's waiting with the same names" {
+  with_server(() => {
+    introduce_neighbors()
+    expect call("eve", "ask", "ann bob - {probe_from("eve", [6000; 4])}") == "waiting fixed"
+    expect leave("ann") == "gone" and next_for("bob") == "gone"
+    expect call("bob", "report", "1=7") == "gone"
+    wait(11s)
+    for name in ["ann", "bob", "eve"] { expect next_for(name) == "" }
+    expect call("bob2", "ask", "bob ann - {probe_from("bob2", [7000; 4])}")
+      == "plan fixed fixed 127.0.0.1:7000,127.0.0.1:6000"
+    expect next_for("eve") == "plan fixed fixed 127.0.0.1:6000,127.0.0.1:7000"
+  })
+}
+
+test "either caller's leave ends a pause, attempts or a relay, and each gets just one `gone`" {
+  stage = each(Stage.refresh, :trying, :relay)
+  (leaver, peer) = each(("ann", "bob"), ("bob", "ann"))
+  with_server(() => {
+    bring_ann_to(stage)
+    discard_unread("bob")
+    expect leave(leaver) == "gone" and next_for(peer) == "gone"
+    expect leave(leaver) == "gone"
+    expect call("new", "move", move_from("ann", "new", climbing_from(20_100))) == "gone"
+    wait(40s)
+    for name in ["ann", "bob", "new"] { expect next_for(name) == "" and poll(name) == "gone" }
+  })
+}
+
+test "after a move, only the new id can leave, or is told that its peer has left" {
+  with_server(() => {
+    introduce_neighbors()
+    expect call("bob", "report", "1=failed 2=failed") == "relay" and next_for("ann") == "relay"
+    expect call("new", "move", move_from("ann", "new", [7000])) == "relay"
+    expect leave("ann") == "gone"
+    expect call("new", "send", "hi") == "" and next_for("bob") == "data hi"
+    expect call("bob", "send", "ho") == "" and next_for("new") == "data ho"
+
+    expect leave("bob") == "gone" and next_for("new") == "gone" and next_for("ann") == ""
+    expect call("new", "send", "hi") == "gone" and next_for("bob") == ""
+  })
+}
+
+test "a caller that missed its direct path can still learn of it after its peer has left" {
+  (leaver, peer, path) = each(
+    ("ann", "bob", "direct 1 127.0.0.1:30000,127.0.0.1:20004"),
+    ("bob", "ann", "direct 1 127.0.0.1:20004,127.0.0.1:30000"),
+  )
+  with_server(() => {
+    bring_ann_to(:direct)
+    expect leave(leaver) == "gone" and next_for(peer) == "" and poll(leaver) == "gone"
+    expect poll(peer) == path
+    expect call_padded(peer, "report", "1=failed") == path
+      and call_padded(peer, "send", "hi") == path
+    wait(each(0s, 11s))
+    expect poll(peer) == path and leave(peer) == "gone" and poll(peer) == "gone"
+    wait(40s)
+    expect next_for(leaver) == "" and poll(peer) == "gone"
+  })
+}
+
+test "a shortage of memory doesn't stop a leave" {
+  with_server(() => {
+    bring_ann_to(each(Stage.all))
+    runtime.simulate_memory_shortage(true)
+    expect leave("ann") == "gone" and poll("ann") == "gone"
+  })
+}
+
+// Each request is a caller's name, a verb and its arguments. Their replies are thrown away.
+fn race(requests: [(Text, Text, Text)]) {
+  simulate(only: [], () => {
+    _ = tasks.map(requests, ((name, verb, arguments)) => call(name, verb, arguments))
+  })
+
+  for (name, _, _) in requests { discard_unread(name) }
+}
+
+test "a leave that races an introduction never leaves the peer with a plan for nobody" {
+  with_server(() => {
+    _ = ask("ann", "bob", 4000)
+    bobs_ask = "bob ann - {probe_from("bob", [5000; 4])}"
+    race([("ann", "leave", new_stamp("ann", "ann")), ("bob", "ask", bobs_ask)])
+    expect poll("ann") == "gone" and call("bob", "ask", bobs_ask) == "waiting fixed"
+  })
+}
+
+test "two callers that leave at the same time are both forgotten" {
+  with_server(() => {
+    bring_ann_to(each(Stage.refresh, :trying, :direct, :relay))
+    discard_unread("bob")
+    race([("ann", "leave", new_stamp("ann", "ann")), ("bob", "leave", new_stamp("bob", "bob"))])
+    expect poll("ann") == "gone" and poll("bob") == "gone"
   })
 }
 

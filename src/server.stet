@@ -41,6 +41,7 @@ pub fn serve(sockets: [net.Socket]) -> Bool {
   claim never uses apply except [Listener.run]
   claim never uses State.ask except [apply]
   claim never uses State.poll except [apply]
+  claim never uses State.leave except [apply]
   claim never uses State.move except [apply]
   claim never uses State.report except [apply]
   claim never uses State.send except [apply]
@@ -186,7 +187,7 @@ fn Listener.run(self, caller: Caller, route: net.Peer, command: Command) -> List
       :ask(ask) => last Listener.verify(_, verified, shown, local) returned given
         and (verified, local, given) == (caller, ask.local, profile)
         and shown == ask.stamps
-      :poll(stamp) => last Listener.verify(_, verified, shown, _) returned given
+      :poll(stamp) | :leave(stamp) => last Listener.verify(_, verified, shown, _) returned given
         and (verified, given) == (caller, profile)
         and shown == [stamp]
       :move(move) => last Listener.verify(_, verified, shown, local) returned given
@@ -211,7 +212,7 @@ fn Listener.run(self, caller: Caller, route: net.Peer, command: Command) -> List
   if @position != main_position { fail Refusal.bad }
   profile = match command {
     :ask(ask) => @verify(caller, ask.stamps, ask.local)
-    :poll(stamp) => @verify(caller, [stamp], local: none)
+    :poll(stamp) | :leave(stamp) => @verify(caller, [stamp], local: none)
     :move(move) => @verify(caller, move.stamps, move.local)
     else => none
   }
@@ -237,12 +238,17 @@ fn apply(
 
   claim if succeeds and profile is none { is_answer_without_stamp(result, caller, command) }
 
-  // A command makes one ask, move or report at most, and is refused only if its own rule refuses
-  // it.
-  claim State.ask.calls.size + State.move.calls.size + State.report.calls.size <= 1
+  // A command makes one ask, leave, move or report at most, and is refused only if its own rule
+  // refuses it.
+  claim State.ask.calls.size
+      + State.leave.calls.size
+      + State.move.calls.size
+      + State.report.calls.size
+    <= 1
   claim fails == match command {
     :ask(_) => State.ask failed
     :poll(_) => State.poll failed
+    :leave(_) => State.leave failed
     :move(_) => State.move failed
     :report(_) => State.report failed
     :send(_) => State.send failed
@@ -257,6 +263,9 @@ fn apply(
         and identical(answer, result)
       :poll(_) => last State.poll(_, asker, is_verified, at) returned answer
         and (asker, is_verified, at) == (caller, profile is not none, now)
+        and identical(answer, result)
+      :leave(_) => last State.leave(_, leaver, is_verified) returned answer
+        and (leaver, is_verified) == (caller, profile is not none)
         and identical(answer, result)
       :move(_) => last State.move(_, from, to, _, given, at) returned answer
         and (from, to, given, at) == (former, caller, profile, now)
@@ -276,6 +285,7 @@ fn apply(
   match command {
     :ask(ask) => state.ask(caller, route, ask.names, profile, has_memory, now)
     :poll(_) => state.poll(caller, is_verified: profile is not none, now)
+    :leave(_) => state.leave(caller, is_verified: profile is not none)
     :move(_) => state.move(former, caller, route, profile, now)
     :report(findings) => state.report(caller, findings)
     :send(payload) => state.send(caller, payload)

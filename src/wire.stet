@@ -31,6 +31,7 @@ pub type Command =
   | probe
   | ask(Ask)
   | poll(stamp: Text)
+  | leave(stamp: Text)
   | move(Move)
   | report(List<Finding>)
   | send(payload: List<u8>)
@@ -68,7 +69,8 @@ pub fn parse(datagram: [u8]) -> Request? {
   command: Command? = match try verb.utf8() {
     "probe" => if datagram.size >= min_probe_size { :probe } else { none }
     "ask" => parse_ask(rest)
-    "poll" => parse_poll(rest)
+    "poll" => parse_stamp(rest).map(stamp => :poll(stamp))
+    "leave" => parse_stamp(rest).map(stamp => :leave(stamp))
     "move" => parse_move(id, rest)
     "report" => parse_report(rest)
     "send" => rest.strip_prefix(" ").map(payload => :send(payload))
@@ -107,9 +109,9 @@ fn parse_local(text: Str) -> Endpoint? {
 }
 
 // Any one word will do, since an unknown id is `gone` whatever its stamp.
-fn parse_poll(arguments: [u8]) -> Command? {
+fn parse_stamp(arguments: [u8]) -> Text? {
   [stamp] = arguments.words().list()[..] else return none
-  :poll(stamp.utf8_lossy())
+  stamp.utf8_lossy()
 }
 
 fn parse_report(arguments: [u8]) -> Command? {

@@ -31,6 +31,12 @@ test "a poll has one stamp, which needn't be text" {
   expect command_of("poll", [' ', 0xff]) is some(:poll(_))
 }
 
+test "a leave has one stamp, as a poll does" {
+  expect command_of("leave", "  a  ") == :leave("a")
+  expect command_of("leave", [' ', 0xff]) is some(:leave(_))
+  expect command_of("leave", each("", " ", " a b")) == :malformed
+}
+
 test "a report has a port or a failure for each attempt that it names" {
   expect command_of("report", " 2=failed 1=65535") == :report([
     Finding { number: 2, outcome: :failed },
@@ -69,7 +75,8 @@ test "an id is exactly 32 lower-case hex digits" {
 }
 
 test "any bytes can be parsed, and the request is long enough to be refused" (rest: List<u8>) {
-  datagram = concat([each("probe", "ask", "poll", "move", "report", "send"), " {id}", rest])
+  datagram =
+    concat([each("probe", "ask", "poll", "leave", "move", "report", "send"), " {id}", rest])
   command = parse(datagram)?.command else return
   refusal: Refusal = if command is :malformed { :bad } else { :gone }
   expect encode(id, :refused(refusal)).size <= datagram.size
