@@ -1,6 +1,7 @@
 #!/usr/bin/env python3
 """A small IPv4 caller. It's introduced to a peer, and greets it over the path that they get."""
 import argparse
+import contextlib
 import hashlib
 import secrets
 import socket
@@ -9,6 +10,8 @@ import time
 
 ROUND = 0.2  # seconds between repeats of anything that may be lost
 PING_ROUNDS = 10
+GREETING_ROUNDS = 5
+LEAVE_ROUNDS = 4  # which take under a second
 
 
 def parse_address(text):
@@ -35,19 +38,28 @@ class Caller:
         self.open_socket, self.socket = open_socket, open_socket()
         self.stamp = None  # the latest from the first port
         self.has_place = False  # whether it has a place at the server to keep
+        self.is_leaving = False
+        self.is_gone = False  # whether the server has confirmed that it has left
 
     def request(self, verb, arguments, position=0):
         text = f"{verb} {self.id} {arguments}"
         self.socket.sendto(text.encode(), (self.server[0], self.server[1] + position))
+
+    def send_leave(self):
+        with contextlib.suppress(OSError):  # With no route to the server, it's as if it were lost.
+            self.request("leave", self.stamp)
 
     def receive_round(self, seconds=ROUND, expects_refusal=False):
         """Yields the sender, verb and arguments of each datagram that arrives within a round.
 
         Once the caller has a place, this also keeps it in touch. It probes the first port, and
         polls as each stamp arrives, so a lost probe never leaves it polling with a stale one.
+        Once it's leaving, this repeats the leave instead, until that's answered.
         """
         if self.has_place:
             self.request("probe", " " * 256)
+        elif self.is_leaving and not self.is_gone:
+            self.send_leave()
         end = time.monotonic() + seconds
         while (left := end - time.monotonic()) > 0:
             self.socket.settimeout(left)
@@ -56,6 +68,13 @@ class Caller:
             except socket.timeout:
                 return
             match datagram.decode(errors="replace").split():
+                case ["gone", self.id] if self.is_leaving:
+                    self.is_gone = True
+                    yield sender, "gone", []
+                case ["refused", self.id, _] if self.is_leaving:  # The stamp has gone stale.
+                    self.request("probe", " " * 256)
+                case ["seen", self.id, _, stamp] if self.is_leaving and sender == self.server:
+                    self.stamp = stamp
                 case ["refused" | "gone" | "bad" as verb, self.id, *reason] if not expects_refusal:
                     sys.exit(" ".join(["the server said:", verb, *reason]))
                 case ["seen", self.id, _, stamp] if self.has_place and sender == self.server:
@@ -156,21 +175,47 @@ class Caller:
 
     def greet(self, path):
         """Returns the peer's greeting. It sends its own several times, in case some are lost."""
-        greeting = None
-        self.has_place = path is None  # A direct path doesn't need the server any more.
-        for rounds in range(50):
+        greeting, rounds_since = None, 0
+        if path:  # A direct path doesn't need the server any more.
+            self.start_leaving()
+        for _ in range(50):
             if path:
                 self.socket.sendto(f"hello from {self.name}".encode(), path)
             else:
                 self.request("send", f"hello from {self.name}")
-            for sender, verb, arguments in self.receive_round():
+            for sender, verb, arguments in self.receive_round(expects_refusal=True):
                 if verb == "data":
                     greeting = " ".join(arguments)
                 elif verb == "hello" and sender == path:
                     greeting = " ".join([verb, *arguments])
-            if greeting and rounds >= 4:
-                return greeting
-        sys.exit("the peer didn't answer")
+                elif verb == "gone" and not path:  # A peer that finishes first ends the relay.
+                    return greeting or sys.exit("the server said: gone")
+
+            # Until its greeting came, the peer may not have been listening for this one's.
+            if greeting and (rounds_since := rounds_since + 1) == GREETING_ROUNDS:
+                break
+        return greeting or sys.exit("the peer didn't answer")
+
+    def start_leaving(self):
+        self.has_place, self.is_leaving = False, True
+
+    def leave(self):
+        """Gives up any place at the server. An ask may have taken one without being answered."""
+        self.start_leaving()
+        for _ in range(LEAVE_ROUNDS):
+            if self.is_gone or not self.stamp:
+                return
+            for _ in self.receive_round(expects_refusal=True):
+                if self.is_gone:
+                    return
+
+    def run(self, is_blocked):
+        try:
+            path = self.settle(self.ask(), is_blocked)
+            print(f"path: direct to {path[0]}:{path[1]}" if path else "path: relay")
+            print(self.greet(path))
+        finally:
+            self.leave()
 
 
 def main():
@@ -181,10 +226,7 @@ def main():
     parser.add_argument("--blocked", action="store_true", help="act as if no attempt got through")
     options = parser.parse_args()
 
-    caller = Caller(options.server, options.name, options.peer)
-    path = caller.settle(caller.ask(), options.blocked)
-    print(f"path: direct to {path[0]}:{path[1]}" if path else "path: relay")
-    print(caller.greet(path))
+    Caller(options.server, options.name, options.peer).run(options.blocked)
 
 
 if __name__ == "__main__":
