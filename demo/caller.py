@@ -4,6 +4,7 @@ import argparse
 import contextlib
 import hashlib
 import secrets
+import signal
 import socket
 import sys
 import time
@@ -11,7 +12,8 @@ import time
 ROUND = 0.2  # seconds between repeats of anything that may be lost
 PING_ROUNDS = 10
 GREETING_ROUNDS = 5
-LEAVE_ROUNDS = 4  # which take under a second
+LEAVE_ROUNDS = 4
+LEAVE_SECONDS = 0.8  # the longest that leaving holds the caller up
 
 
 def parse_address(text):
@@ -38,6 +40,7 @@ class Caller:
         self.open_socket, self.socket = open_socket, open_socket()
         self.stamp = None  # the latest from the first port
         self.has_place = False  # whether it has a place at the server to keep
+        self.moving_to = None  # the caller at the new socket, while a move is unanswered
         self.is_leaving = False
         self.is_gone = False  # whether the server has confirmed that it has left
 
@@ -122,6 +125,7 @@ class Caller:
                 if verb == "refresh" and may_refresh:
                     may_refresh = False
                     verb, arguments = self.refresh()
+                    self.moving_to = None
                 if verb == "relay":
                     return {}
                 if verb == "plan":
@@ -134,6 +138,7 @@ class Caller:
         fresh, stamps = Caller(self.server, self.name, self.peer, self.open_socket), None
         while True:
             if stamps := stamps or fresh.probe():
+                self.moving_to = fresh
                 fresh.request("move", f"{self.id} {self.stamp} {fresh.local_address()} {stamps}")
                 for _, verb, arguments in fresh.receive_round(expects_refusal=True):
                     if verb in ("plan", "relay"):
@@ -141,10 +146,10 @@ class Caller:
                     if verb in ("plan", "relay", "refused", "gone", "bad"):
                         return verb, arguments
 
-            # A plan for the old socket means that it's too late. `gone` may only mean that the
-            # move's answer was lost, which repeating the move will show.
+            # A plan for the old socket means that it's too late. Once a move has been sent, `gone`
+            # may only mean that its answer was lost, which repeating the move will show.
             for _, verb, arguments in self.receive_round(ROUND / 10, expects_refusal=True):
-                if verb in ("plan", "relay"):
+                if verb in ("plan", "relay") or (verb == "gone" and not stamps):
                     return verb, arguments
 
     def settle(self, targets, is_blocked):
@@ -200,14 +205,21 @@ class Caller:
         self.has_place, self.is_leaving = False, True
 
     def leave(self):
-        """Gives up any place at the server. An ask may have taken one without being answered."""
+        """Gives up any place at the server, even one that an unanswered ask or move has taken."""
+        if not self.stamp:
+            return
+
+        # The old id goes first, since a move can't take effect after that.
+        callers = [self, self.moving_to] if self.moving_to else [self]
+        for caller in callers:
+            caller.leave_within(LEAVE_SECONDS / len(callers))
+
+    def leave_within(self, seconds):
         self.start_leaving()
         for _ in range(LEAVE_ROUNDS):
-            if self.is_gone or not self.stamp:
+            replies = self.receive_round(seconds / LEAVE_ROUNDS, expects_refusal=True)
+            if self.is_gone or any(verb == "gone" for _, verb, _ in replies):
                 return
-            for _ in self.receive_round(expects_refusal=True):
-                if self.is_gone:
-                    return
 
     def run(self, is_blocked):
         try:
@@ -218,6 +230,17 @@ class Caller:
             self.leave()
 
 
+def on_stop_signals(handler):
+    for number in (signal.SIGINT, signal.SIGTERM):
+        signal.signal(number, handler)
+
+
+def stop(number, _frame):
+    """Exits by way of the caller's leave, which a second signal mustn't cut short."""
+    on_stop_signals(lambda *_: None)
+    sys.exit(128 + number)
+
+
 def main():
     parser = argparse.ArgumentParser(description=__doc__)
     parser.add_argument("server", type=parse_address, help="HOST:PORT")
@@ -226,6 +249,7 @@ def main():
     parser.add_argument("--blocked", action="store_true", help="act as if no attempt got through")
     options = parser.parse_args()
 
+    on_stop_signals(stop)
     Caller(options.server, options.name, options.peer).run(options.blocked)
 
 

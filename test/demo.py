@@ -1,11 +1,13 @@
 #!/usr/bin/env python3
-"""Runs the built server with three pairs of demo callers.
+"""Runs the built server with pairs of demo callers.
 
-One pair can't connect directly, and in another a caller waits 45 seconds for its peer.
+One pair can't connect directly, and in another a caller waits 45 seconds for its peer. In two
+more, a waiting caller is stopped by a signal and started again.
 """
 import os
 import pathlib
 import re
+import signal
 import subprocess
 import sys
 import time
@@ -42,6 +44,17 @@ try:
 
     second_server = subprocess.run(COMMAND, capture_output=True, text=True, timeout=10)
     assert second_server.returncode == 1 and PORT in second_server.stderr, second_server
+
+    for stop in (signal.SIGTERM, signal.SIGINT):
+        callers += [stopped := start_caller("ed", "flo")]
+        time.sleep(3)
+        stopped.send_signal(stop)
+        assert stopped.wait(timeout=10) == 128 + stop
+        callers += [ed := start_caller("ed", "flo")]
+        time.sleep(1)
+        callers += [flo := start_caller("flo", "ed")]
+        expect_output(ed, "flo", r"direct to 127\.0\.0\.1:\d+")
+        expect_output(flo, "ed", r"direct to 127\.0\.0\.1:\d+")
 
     time.sleep(max(late_start - time.monotonic(), 0))
     callers += [late := start_caller("late", "early")]

@@ -62,6 +62,15 @@ class LateSocket(SocketBehindRouter):
         super().sendto(datagram, destination)
 
 
+class StoppedSocket(LossySocket):
+    """Stops its caller as a signal would, just after it has sent a move."""
+
+    def sendto(self, datagram, destination):
+        super().sendto(datagram, destination)
+        if datagram.startswith(b"move "):
+            sys.exit("stopped")
+
+
 def run(caller):
     path = caller.settle(caller.ask(), False)
     return path is not None, caller.greet(path)
@@ -88,6 +97,34 @@ def meet(number, case, is_late=False):
     assert results == expected and (ann.socket is new) == case.moves, (case, results)
 
 
+def exit_of(caller):
+    try:
+        caller.run(False)
+    except SystemExit as end:
+        return end.code
+
+
+def leave_during_pause(number, socket_type, new_losses):
+    """Ann is stopped if her new socket does that, and otherwise bob leaves. Both have to end."""
+    ann_name, bob_name = f"ann{number}", f"bob{number}"
+    host, ports = f"127.0.3.{number + 1}", itertools.count(2000)
+    sockets = [socket_type(host, ports, new_losses), SocketBehindRouter(host, ports)]
+    ann, bob = Caller(SERVER, ann_name, bob_name, sockets.pop), Caller(SERVER, bob_name, ann_name)
+
+    with ThreadPool(2) as pool:
+        runs = [pool.apply_async(exit_of, [ann])]
+        time.sleep(3)
+        runs.append(pool.apply_async(exit_of, [bob]))
+        if socket_type is not StoppedSocket:
+            while not bob.has_place:
+                time.sleep(0.05)
+            bob.send_leave()
+        results = [each.get(timeout=30) for each in runs]
+
+    gone = "the server said: gone"
+    assert results == ["stopped" if socket_type is StoppedSocket else gone, gone], (number, results)
+
+
 if sys.platform != "linux":
     with open(os.environ["SKIP_FILE"], "w") as file:
         file.write("it needs Linux's loopback addresses")
@@ -100,5 +137,11 @@ try:
     meetings = [*enumerate(CASES), (len(CASES), Case({}, {}, 0, False, True), True)]
     with ThreadPool(len(meetings)) as pool:
         pool.starmap(meet, meetings)
+        pool.starmap(leave_during_pause, [
+            (100, StoppedSocket, {}),
+            (101, StoppedSocket, {"move": ALL}),
+            (102, StoppedSocket, {"leave": 1}),
+            (103, LossySocket, {"seen": ALL}),
+        ])
 finally:
     server.kill()
