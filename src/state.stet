@@ -159,6 +159,9 @@ pub type State {
   // Only a move changes the id or the address of a meeting's caller.
   claim every method except [move, transfer] { keeps_parties(old self, self) }
 
+  // Only a leave parts a caller from its peer.
+  claim every method except [leave] { keeps_vacancies(old self, self) }
+
 fn State.visit_tables(edit self, edit visitor: Visitor) {
   @visits.visit(edit visitor)
   @by_last_heard.visit(edit visitor)
@@ -409,6 +412,41 @@ pub fn State.poll(edit self, caller: Caller, is_verified: Bool, now: MonotonicTi
 // Forgets the caller at once. That ends a pause, attempts or a relay, but a peer keeps a direct
 // path, since it may have yet to hear of it. `is_verified` is as for a poll.
 pub fn State.leave(edit self, caller: Caller, is_verified: Bool) -> List<Message> fails Refusal {
+  claim match ((old @visits).has(caller), is_verified) {
+    (false, _) => fails :gone
+    (true, false) => fails :unverified
+    (true, true) => succeeds
+  }
+
+  claim if fails { identical(self, old self) }
+
+  // The caller has no place left, and holds no names.
+  claim if succeeds {
+    not @visits.has(caller) and every names: Names { @waiting.get(names) != caller }
+  }
+
+  // It's answered with `gone`. Only a peer whose meeting can't go on is told too, and forgotten.
+  claim if succeeds {
+    match (old self).stranded_by(caller) {
+      some(peer) => result.size == 2
+        and (old self).tells_gone(caller, result[0])
+        and (old self).tells_gone(peer, result[1])
+        and not @visits.has(peer)
+      none => result.size == 1 and (old self).tells_gone(caller, result[0])
+    }
+  }
+
+  claim every other: Caller {
+    other == caller or (old self).peer_of(caller) == other or is_same_for(old self, self, other)
+  }
+
+  // Nobody else loses a direct path.
+  claim every other: Caller {
+    if other != caller and (old self).status_of(other) is some(:confirmed(:direct(_, _))) {
+      @status_of(other) == (old self).status_of(other)
+    }
+  }
+
   place = @place_of(caller)
   if not is_verified { fail :unverified }
   gone = Reply.refused(:gone)

@@ -27,6 +27,15 @@ pub fn poll_hides_others(
     == answer_of(() => b.poll(caller, is_verified, now))
 }
 
+pub fn leave_hides_others(edit a: State, edit b: State, caller: Caller, is_verified: Bool) -> Bool
+    fails nothing {
+  proved require is_same_for(a, b, caller)
+
+  claim result
+
+  answer_of(() => a.leave(caller, is_verified)) == answer_of(() => b.leave(caller, is_verified))
+}
+
 pub fn report_hides_others(
   edit a: State,
   edit b: State,

@@ -152,11 +152,24 @@ spec fn State.tells_only(self, caller: Caller, messages: [Message]) -> Bool {
 // Whether the messages give the caller and its peer each its own status, and nothing else.
 spec fn State.tells_both(self, caller: Caller, messages: [Message]) -> Bool {
   @seat_of(caller) is some((meeting, _))
+    and meeting.vacated is none
     and messages.size == 2
     and messages[0].to == meeting.first.caller
     and messages[1].to == meeting.second.caller
     and @is_status(messages[0])
     and @is_status(messages[1])
+}
+
+spec fn State.tells_gone(self, caller: Caller, message: Message) -> Bool {
+  message.to == caller and @route_to(caller) == message.route and message.reply is :refused(:gone)
+}
+
+// The caller's peer, if they're in a pause, attempts or a relay.
+spec fn State.stranded_by(self, caller: Caller) -> Caller? {
+  match try @status_of(caller) {
+    :refresh | :found | :plan(_, _, _) | :confirmed(:relay) => @peer_of(caller)
+    else => none
+  }
 }
 
 // Whether two states have the same record of the caller, and of its meeting.
@@ -344,6 +357,14 @@ spec fn keeps_parties(earlier: State, later: State) -> Bool {
   }
 }
 
+spec fn keeps_vacancies(earlier: State, later: State) -> Bool {
+  every id: MeetingId {
+    if earlier.meetings.get(id) is some(before) and later.meetings.get(id) is some(after) {
+      after.vacated == before.vacated
+    }
+  }
+}
+
 // A meeting that had a plan has the same routers, deadline and plan, and any path that it had.
 spec fn keeps_meeting(before: Meeting, after: Meeting) -> Bool {
   :planned(earlier) = before.stage else return true
@@ -356,12 +377,16 @@ spec fn keeps_meeting(before: Meeting, after: Meeting) -> Bool {
 }
 
 // Every method of the state meets these conditions. So none changes the plan or the path that a
-// caller has been told, except that a plan gives way to a path. Only a move changes its peer's id.
+// caller has been told, except that a plan gives way to a path. Only a move changes its peer's id,
+// and only a leave takes its peer away.
 pub proof fn nothing_told_is_revised(earlier: State, later: State, caller: Caller) {
   require keeps_places(earlier, later) and keeps_meetings(earlier, later)
-  require earlier.peer_of(caller) is not none and later.visits.has(caller)
+  require earlier.seat_of(caller) is not none and later.visits.has(caller)
 
-  claim if keeps_parties(earlier, later) { later.peer_of(caller) == earlier.peer_of(caller) }
+  claim if keeps_parties(earlier, later) and keeps_vacancies(earlier, later) {
+    later.peer_of(caller) == earlier.peer_of(caller)
+  }
+
   claim later.status_of(caller) == earlier.status_of(caller)
     or earlier.status_of(caller) is some(:refresh | :found)
     or (earlier.status_of(caller) is some(:plan(_, _, _))
