@@ -62,6 +62,11 @@ def move(old, new, numbers):
     ])
 
 
+def leave(client, numbers):
+    stamps = probe([client], numbers)
+    return exchange(client, [b"leave %s %s" % (id_of(n), stamps[n]) for n in numbers])
+
+
 def receive_all(client):
     client.setblocking(False)
     try:
@@ -225,6 +230,55 @@ def test_every_caller_refreshes():
     assert not log, log
 
 
+def gone(numbers):
+    return [b"gone " + id_of(n) for n in numbers]
+
+
+def test_leave_from_full_network():
+    with running_server() as log:
+        crowded = open_socket(0)
+        for evens in batches_in(0):
+            assert verbs(ask(crowded, evens)) == {b"waiting"}
+
+        newcomer = 10**9
+        assert ask(crowded, [newcomer])[0].endswith(b" full")
+        for _ in range(3):
+            assert leave(crowded, [14]) == gone([14])
+        assert verbs(ask(crowded, [newcomer])) == {b"waiting"}
+        assert ask(crowded, [newcomer + 2])[0].endswith(b" full")
+
+    assert not log, log
+
+
+def fill_with_relays(pairs):
+    for network, (left, right) in enumerate(pairs):
+        for evens in batches_in(network):
+            assert verbs(ask(left, evens)) == {b"waiting"}
+            replies = ask(right, [n + 1 for n in evens]) + [left.recv(2048) for _ in evens]
+            assert verbs(replies) == {b"plan"}
+            reports = [b"report %s 1=failed" % id_of(n) for n in evens]
+            assert verbs(exchange(left, reports) + [right.recv(2048) for _ in evens]) == {b"relay"}
+
+
+def end_relays(pairs):
+    """The newest leave first, since they're at the far end of each of the server's queues."""
+    for network, (left, right) in reversed(list(enumerate(pairs))):
+        for evens in reversed(batches_in(network)):
+            assert sorted(leave(left, evens)) == gone(evens)
+            assert sorted(right.recv(2048) for _ in evens) == gone(n + 1 for n in evens)
+
+
+def test_leaves_free_every_place():
+    with running_server() as log:
+        pairs = [(open_socket(n), open_socket(n + 1)) for n in range(0, NETWORKS, 2)]
+        fill_with_relays(pairs)
+        assert ask(open_socket(NETWORKS), [10**9])[0].endswith(b" full")
+        timed("50,000 leaves", end_relays, pairs)
+        fill_with_relays(pairs)
+
+    assert not log, log
+
+
 def add_callers_until_full():
     """Adds callers whose peers never come, until one is refused. Returns how many got a place."""
     for count in itertools.count(0, BATCH):
@@ -257,4 +311,6 @@ test_every_place_taken()
 test_awaited_peers()
 test_move_into_full_network()
 timed("50,000 refreshes", test_every_caller_refreshes)
+test_leave_from_full_network()
+test_leaves_free_every_place()
 test_short_of_memory(32)
