@@ -17,7 +17,8 @@ To try it, run each of these in a terminal of its own:
     python3 demo/caller.py 127.0.0.1:7000 bob ann
 
 Each prints the routers' types, its path and the other's greeting. Add `--blocked` to either to see
-them fall back on the relay.
+them fall back on the relay. A caller that's stopped by Ctrl-C or SIGTERM leaves the server first,
+so it can be started again at once.
 
 ## The protocol
 Each message is one datagram of words with spaces between them. For each introduction, a caller
@@ -31,6 +32,7 @@ Every message to or from it has that id, until it moves. Only probes go to the u
 | `report ID N=PORT N=failed …` | its status, if that fits |
 | `poll ID STAMP` | its status, or `refused ID unverified` |
 | `move ID OLD_ID OLD_STAMP LOCAL STAMP…` | its status, or `refused ID REASON` |
+| `leave ID STAMP` | `gone ID`, or `refused ID unverified` |
 | `send ID PAYLOAD` | `data ID PAYLOAD` to its peer if their path is the relay, or else its status, if that fits |
 
 | Status | Meaning |
@@ -66,7 +68,8 @@ or pad the report with spaces.
    port again from the same socket, and poll with the stamp that comes back. Only an accepted ask,
    poll or move counts, and a report or a send doesn't. The server forgets a caller and its peer 30
    seconds after either was last in touch, though an introduction starts the waiting caller's 30
-   seconds again. A direct path doesn't need the server any more.
+   seconds again.
+6. **Leave** as soon as you no longer need the server, as when you have a direct path.
 
 | `TYPE` | The probes showed | The plan tries |
 |-|-|-|
@@ -86,9 +89,9 @@ memory limit). That limit is the container's unless `STET_MEMORY` sets it, and `
 100,000. A caller whose peer is already waiting for it isn't refused for its network's 1,000, though
 it counts towards them once it's in.
 
-A poll with no stamp, or several, is `bad`, and one with an unknown id is `gone` whatever its stamp.
-Otherwise it's `unverified` unless the stamp is the first port's, for this id and this sender's
-address and port, and under 20 seconds old.
+A poll or a leave with no stamp, or several, is `bad`, and one with an unknown id is `gone` whatever
+its stamp. Otherwise it's `unverified` unless the stamp is the first port's, for this id and this
+sender's address and port, and under 20 seconds old.
 
 Names aren't authenticated, so pick ones that can't be guessed, and authenticate the peer over the
 path. Relayed packets aren't encrypted or rationed.
@@ -134,6 +137,31 @@ The answer is `relay`, and your peer is told nothing. Payloads that went to the 
 meanwhile are lost. If a repeat of the move is `unverified`, poll under the new id, since an earlier
 copy may have worked.
 
+### Leaving
+A caller that just goes quiet keeps its place for 30 seconds, and its peer may be introduced to it
+meanwhile. A leave has it forgotten at once, whatever its status, so it no longer counts towards any
+limit. A refused leave changes nothing.
+
+| If your status is | Your leave also |
+|-|-|
+| `waiting` | frees your names |
+| `refresh`, `found`, `plan` or `relay` | ends the meeting. Your peer is sent one `gone` with its own id, and is forgotten too |
+| `direct` | does nothing more. Your peer isn't told, and can still poll for the path |
+
+**When.** Leave once you're told `direct`, when you're done with the relay, and whenever you give up
+or quit, even if your ask is still unanswered. Don't leave just because an attempt has worked, since
+that ends the attempts for both of you. On the relay, first make sure that your peer has all that it
+needs from you, since nothing can be sent again afterwards.
+
+**How.** Send `leave` from your socket, with the latest stamp that you polled or asked with. Stop
+asking and polling, and repeat the leave until you get `gone`. If it's `unverified`, probe the first
+port for a new stamp. You can give up after a second or so, since your place runs out anyway. If a
+move is unanswered, leave under the old id and then under the new one, each from its own socket.
+
+**If your peer leaves,** you get `gone`, or if that's lost, your next poll does. You can ask again
+at once. Use a new id, as after your own leave, since late copies of the old one's requests would
+apply to the new place.
+
 ## What's proved and what's tested
 The proofs begin at a parsed request and the probes that its stamps were found to hold. They end at
 each message's addressee and contents, before those are written as text. They take it as given that
@@ -141,9 +169,9 @@ the library's shared state keeps each successful change and drops the others. Th
 those of the rules in NOTES.md.
 
 Proved, for all inputs:
-- **Every request counts.** Each ask, poll, move, report or send at the first port gets to its rule,
-  and only that rule refuses it. But a request is lost if its stamps can't be checked, as in a
-  shutdown.
+- **Every request counts.** Each ask, poll, move, leave, report or send at the first port gets to
+  its rule, and only that rule refuses it. But a request is lost if its stamps can't be checked, as
+  in a shutdown.
 - **The same plan and path (1, 2).** A caller and its peer have the same attempts in the same order,
   or the same path, mirrored, or else one has `refresh` and the other `found`. An accepted ask,
   poll, move or report is answered with the caller's own status, from its own side of its own
@@ -155,8 +183,9 @@ Proved, for all inputs:
   and is taken at its word.
 - **Nothing is undone (3).** While the server remembers a caller that it has introduced, its meeting
   and side never change, and nor do its plan and its path once it has them. Only a move changes its
-  peer's id or address. Unless it moves, an id is forgotten only 30 seconds or more after its
-  caller, or the peer, was last in touch.
+  peer's id or address, and only a leave takes its peer away. Unless it moves, or it or its peer
+  leaves, an id is forgotten only 30 seconds or more after its caller, or the peer, was last in
+  touch.
 - **No guess (4).** A caller's type is worked out from just the probes in the stamps of its first
   ask, or of its latest move before the plan, and its plan from that type. The type is unknown
   exactly when they cover fewer than three ports, and the plan then has only the caller's seen
@@ -191,6 +220,12 @@ Proved, for all inputs:
   ask or latest move is over a second old, and both have IPv4 or both IPv6. Its move then brings the
   plan from the new probes at once. The plan from the old ones comes no sooner than three seconds
   in. Either way, the ten seconds start with the plan.
+- **Leaving (11, 12, 13).** A leave is accepted exactly when its id is known at its sender's
+  address, and it has that address's stamp from the first port. Otherwise it changes nothing. The
+  caller is answered `gone`, and then has no place and holds no names, so the state writes nothing
+  more to it unless it takes a new place. A peer in a pause, attempts or a relay is sent one `gone`
+  and forgotten. A peer with a direct path keeps it, and isn't told. Nobody else is written to, or
+  has its status changed.
 
 Checked on every call: that one reply to a request without a good stamp, such as a probe, a report
 or a send, is no longer than the request. Nor is any refusal.
@@ -204,13 +239,16 @@ Only tested:
   are compared with a plain model. So the 80 seconds of rule 7 are tested too, against generated
   forgeries. Until they're up, a peer can still relay to an address that its caller has left without
   moving.
-- The quotas' sizes, counting each network's callers, and telling when memory is short. The proofs
-  would allow a server that was always `full`.
+- The quotas' sizes, counting each network's callers, and telling when memory is short. That
+  includes a leave freeing its network's place. The proofs would allow a server that was always
+  `full`.
 - That a late copy of an ask from before a meeting can't begin a second one once that's forgotten.
-  One with newer stamps can, and so can one after a move (see NOTES.md).
+  One with newer stamps can, and so can one after a move or a leave (see NOTES.md).
+- That the demo caller leaves when it's done or stopped, and waits under a second for the answer.
 - That the plans get through. That's tried on simulated routers of each type and filter, and with
   demo callers that share a router, or refresh behind a busy one. It has never been tried on real
   ones.
 - Load. The built server takes 100,000 callers and then relays full-size packets. Measured by hand,
   that takes about three seconds and 90 MB with one attempt in each plan, or 115 MB with eleven.
-  It's also filled with 50,000 pairs that all refresh, which takes about six seconds.
+  It's also filled with 50,000 pairs that all refresh, which takes about six seconds. Ending
+  50,000 relays by a leave each takes about two.
