@@ -163,12 +163,17 @@ at once. Use a new id, as after your own leave, since late copies of the old one
 apply to the new place.
 
 ## What's proved and what's tested
-The proofs begin at a parsed request and the probes that its stamps were found to hold. They end at
-each message's addressee and contents, before those are written as text. They take it as given that
-the library's shared state keeps each successful change and drops the others. The numbers below are
-those of the rules in NOTES.md.
+The proofs cover what the server decides, from a request that has been read to who is sent what. The
+numbers below are those of the rules in NOTES.md. Four limits apply to all of the proofs:
+- They don't show that the server stays up. When memory is short, it can lose requests or crash
+  (bug 1 in REVIEWS.md).
+- They show that each request is handed to its own rule, and what that rule does. That the server
+  does nothing else with it, such as counting a `send` as a poll, is only tested.
+- They don't show who a sender really is. Whoever knows both names can ask as your peer. A report or
+  a send has no stamp, so whoever knows your id and can forge your address can send one as you.
+- They trust Stet's library to keep each change that succeeds, and to drop each that fails.
 
-Proved, for all inputs:
+Proved, within those limits:
 - **Every request counts.** Each ask, poll, move, leave, report or send at the first port gets to
   its rule, and only that rule refuses it. But a request is lost if its stamps can't be checked, as
   in a shutdown.
@@ -190,42 +195,45 @@ Proved, for all inputs:
   ask, or of its latest move before the plan, and its plan from that type. The type is unknown
   exactly when they cover fewer than three ports, and the plan then has only the caller's seen
   address and its local one.
-- **The router's type.** With three ports or more, it's fixed exactly when they all saw one address.
-  It's stepping exactly when a step of 1 to 256 fits, and has the largest that does. A router that
-  climbs evenly gets its own step, even with one probe lost.
-- **The plan.** It has the local addresses if the callers are neighbors, then exactly the predicted
-  ports in their order, and then the seen addresses if they're new. Unless ports run out, it covers
-  up to eight steps of other traffic if one router climbs evenly, even with a probe lost. If both
-  step, it covers two steps each since their last stamps. It's empty exactly when one caller has
-  IPv4 and the other IPv6.
+- **The router's type.** With three ports or more, it's fixed exactly when they all saw the same
+  address and port. It's stepping exactly when a step of 1 to 256 fits, and has the largest that
+  does. A router that climbs evenly gets its own step, even with one probe lost.
+- **The plan.** It starts with the local addresses, if the callers share an outside IP address and
+  gave two different private ones of the same IP version. Then come exactly the predicted ports in
+  their order, and then the seen addresses if they're new. Unless ports run out, it covers up to
+  eight steps of other traffic if one router climbs evenly, even with a probe lost. If both step, it
+  covers two steps each since their last stamps. It's empty exactly when one caller has IPv4 and the
+  other IPv6.
 - **The relay (5).** A payload is passed on exactly when its sender's path is the relay, and then
   unchanged, to its peer alone.
 - **Privacy (6).** A meeting's callers each asked for the other's name. A new, verified caller is
-  introduced to whoever is waiting for it, unless its names are taken or there's no room. The
-  state's answer to a request, even a refusal, depends on no caller but the sender, the one that a
-  move's old stamp names, and their peers. But an ask shows whether its names are `taken`, and an
-  ask or a move whether it's `full`. No request changes the status of anyone else. How long a reply
-  takes isn't covered.
-- **No flood (7).** A caller is only added or kept in touch by an ask, a poll or a move with a stamp
-  from its own address at the first port, except that its introduction starts its time again, once.
-  The state only writes to such callers. A request without such a stamp brings one reply at most, or
-  else a relayed payload for the peer, or the notice of a new path to both callers.
+  introduced to whoever is waiting for it, unless its names are taken or there's no room. The answer
+  to a request, even a refusal, depends on no caller but the sender, the one that a move's old stamp
+  names, and their peers. But an ask shows whether its names are `taken`, and an ask or a move
+  whether it's `full`. No request changes the status of anyone else. How long a reply takes isn't
+  covered.
+- **Forged addresses (part of 7).** Only an ask, a poll or a move with a first port's stamp for its
+  sender's address can add a caller or keep it in touch. An introduction also starts its time again,
+  once. Statuses and payloads only go to callers that were added in that way. A request without such
+  a stamp brings one reply at most, or else a relayed payload for the peer, or the notice of a new
+  path to both callers. That the sending ever stops is only tested (see the 80 seconds below).
 - **An awaited peer gets in (8).** A new, verified caller whose peer is waiting for it is introduced
-  exactly when the server as a whole has a place and the memory, however full its network is.
+  exactly when the server as a whole has a place and the memory, however full its network is. But
+  someone with two addresses can take every place on the server (see NOTES.md).
 - **Moving (9, 10).** A move is refused in the order above, and then changes nothing. It only takes
   the place of the id and address that its old stamp was issued to, at the first port. That id is
-  then unknown there, so the state writes nothing more to it unless it takes a new place. The caller
-  keeps its names, its peer and any relay, and its peer is only told anything if a pause ends.
+  then unknown there, so it's sent nothing unasked unless it takes a new place. The caller keeps its
+  names, its peer and any relay, and its peer is only told anything if a pause ends.
 - **Refreshing.** An introduction pauses exactly when the waiting caller's router steps, its first
   ask or latest move is over a second old, and both have IPv4 or both IPv6. Its move then brings the
   plan from the new probes at once. The plan from the old ones comes no sooner than three seconds
   in. Either way, the ten seconds start with the plan.
 - **Leaving (11, 12, 13).** A leave is accepted exactly when its id is known at its sender's
   address, and it has that address's stamp from the first port. Otherwise it changes nothing. The
-  caller is answered `gone`, and then has no place and holds no names, so the state writes nothing
-  more to it unless it takes a new place. A peer in a pause, attempts or a relay is sent one `gone`
-  and forgotten. A peer with a direct path keeps it, and isn't told. Nobody else is written to, or
-  has its status changed.
+  caller is answered `gone`, and then has no place and holds no names, so it's sent nothing unasked
+  unless it takes a new place. An earlier ask that arrives late can give it one. A peer in a pause,
+  attempts or a relay is sent one `gone` and forgotten. A peer with a direct path keeps it, and
+  isn't told. Nobody else is written to, or has its status changed.
 
 Checked on every call: that one reply to a request without a good stamp, such as a probe, a report
 or a send, is no longer than the request. Nor is any refusal.
@@ -233,12 +241,11 @@ or a send, is no longer than the request. Nor is any refusal.
 Only tested:
 - Reading and writing the messages' text, and signing and checking a stamp, which is what verifies
   an address. That includes a stamp's 20 seconds, and that a move's two ids differ.
-- That the server gives each socket its position and each rule the time, passes on the state's
-  refusals as they are, and sends all that its timer returns.
-- That a pause's end, deadlines and forgetting come on time, and that the timer never panics. These
-  are compared with a plain model. So the 80 seconds of rule 7 are tested too, against generated
-  forgeries. Until they're up, a peer can still relay to an address that its caller has left without
-  moving.
+- That the server knows which port a request came to and what time it is, and sends the refusals and
+  the deadlines' notices that its rules call for.
+- That a pause's end, deadlines and forgetting come on time. These are compared with a plain model.
+  So the 80 seconds of rule 7 are tested too, against generated forgeries. Until they're up, a peer
+  can still relay to an address that its caller has given up without a move or a leave.
 - The quotas' sizes, counting each network's callers, and telling when memory is short. That
   includes a leave freeing its network's place. The proofs would allow a server that was always
   `full`.
