@@ -2,12 +2,20 @@
 import select
 import socket
 
+# Whether a port that has written to `destination` lets in a datagram from `sender`.
+FILTERS = {
+    "by port": lambda destination, sender: destination == sender,
+    "by host": lambda destination, sender: destination[0] == sender[0],
+    "open": lambda destination, sender: True,
+}
+
 
 class SocketBehindRouter:
-    """Takes the router's next port for each new destination, and lets only that destination in."""
+    """Takes the router's next port for each new destination."""
 
-    def __init__(self, host, ports):
+    def __init__(self, host, ports, filtering="by port"):
         self.host, self.ports, self.sockets, self.timeout = host, ports, {}, None
+        self.lets_in = FILTERS[filtering]
 
     def open(self, destination):
         if destination not in self.sockets:
@@ -23,7 +31,8 @@ class SocketBehindRouter:
         if not ready:
             raise socket.timeout
         datagram, sender = ready[0].recvfrom(size)
-        return datagram if self.sockets.get(sender) is ready[0] else b"", sender
+        written_to = [destination for destination, used in self.sockets.items() if used is ready[0]]
+        return datagram if any(self.lets_in(each, sender) for each in written_to) else b"", sender
 
     def settimeout(self, timeout):
         self.timeout = timeout
@@ -33,7 +42,7 @@ class SocketBehindRouter:
 
 
 class SocketBehindFixedRouter(SocketBehindRouter):
-    """Keeps one port, and lets in only the destinations that it has written to."""
+    """Keeps one port for all destinations."""
 
     def open(self, destination):
         shared = next(iter(self.sockets.values()), None) or super().open(destination)

@@ -1,0 +1,96 @@
+#!/usr/bin/env python3
+"""Runs pairs of demo callers behind routers, and checks that a path works as it was confirmed.
+
+The routers' ports are on loopback addresses of their own, which only Linux has without setting
+them up.
+"""
+import collections
+import itertools
+import multiprocessing
+import os
+import pathlib
+import subprocess
+import sys
+import time
+from multiprocessing.pool import ThreadPool
+
+sys.dont_write_bytecode = True
+sys.path.insert(0, str(pathlib.Path(__file__).resolve().parent.parent / "demo"))
+from caller import Caller
+from support.routers import SocketBehindRouter
+
+SERVER = ("127.0.0.1", int(os.environ["PORT"]))
+
+# `traffic` is how many of the router's ports other traffic takes after the caller's probes.
+Home = collections.namedtuple("Home", "type filtering traffic")
+CASES = [(Home("stepping", "by host", n), Home("stepping", "by host", 0)) for n in (0, 1)]
+
+
+class SlowSocket:
+    """Takes 20 ms over each send, and lets the other traffic through as its caller first asks."""
+
+    def __init__(self, socket, traffic):
+        self.socket, self.traffic = socket, traffic
+
+    def __getattr__(self, name):
+        return getattr(self.socket, name)
+
+    def sendto(self, datagram, destination):
+        while self.traffic and datagram.startswith(b"ask "):
+            next(self.socket.ports)
+            self.traffic -= 1
+        time.sleep(0.02)
+        self.socket.sendto(datagram, destination)
+
+
+def caller_behind(home, host, first_port, name, peer):
+    ports = itertools.count(first_port)
+    return Caller(
+        SERVER, name, peer,
+        lambda: SlowSocket(SocketBehindRouter(host, ports, home.filtering), home.traffic),
+    )
+
+
+def run(caller, delay):
+    """Returns the path, where the caller's packets on it come from, and the peer's greeting."""
+    time.sleep(delay)
+    path = caller.settle(caller.ask(), False)
+    source = path and caller.socket.open(path).getsockname()
+    try:
+        return path, source, caller.greet(path)
+    except SystemExit as end:
+        return path, source, end.code
+    finally:
+        caller.leave()
+
+
+def meet(number):
+    """Returns what went wrong, if anything did."""
+    homes, ann, bob = CASES[number], f"ann{number}", f"bob{number}"
+    host = f"{number // 250}.{number % 250 + 1}"
+    callers = [
+        caller_behind(homes[0], f"127.1.{host}", 2000, ann, bob),
+        caller_behind(homes[1], f"127.2.{host}", 3000, bob, ann),
+    ]
+    with ThreadPool(2) as pool:
+        results = pool.starmap_async(run, zip(callers, [0, 0.3])).get(timeout=40)
+
+    paths, sources, greetings = zip(*results)
+    works = paths == sources[::-1] and greetings == (f"hello from {bob}", f"hello from {ann}")
+    return None if works and all(paths) else f"{homes}: {results}"
+
+
+if sys.platform != "linux":
+    with open(os.environ["SKIP_FILE"], "w") as file:
+        file.write("it needs Linux's loopback addresses")
+    sys.exit(0)
+
+command = [os.environ["PROGRAM"], "--host", SERVER[0], "--port", str(SERVER[1])]
+server = subprocess.Popen(command, stdout=subprocess.PIPE, text=True)
+try:
+    assert server.stdout.readline() == "ready\n"
+    with multiprocessing.get_context("fork").Pool(len(CASES)) as pool:
+        failures = [failure for failure in pool.imap(meet, range(len(CASES))) if failure]
+    assert not failures, "\n".join([f"{len(failures)} of {len(CASES)} pairs failed:", *failures])
+finally:
+    server.kill()
