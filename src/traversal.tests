@@ -101,29 +101,42 @@ fn targets_of(session: Session, side: Side) -> List<Endpoint> {
   pairs.map(pair => pair.peer)
 }
 
-fn deliver(edit from: Home, edit to: Home, pings: [Packet]) {
-  for ping in pings {
-    if to.receive(ping) is some(pong) { _ = from.receive(pong) }
+// Runs ten rounds of pings. Packets arrive in any order, and in the first six rounds they may be
+// held up or lost.
+fn exchange_pings(edit ann: Home, edit bob: Home, seed: u64) {
+  var rng = random.new(seed), in_flight = List<Packet>()
+  for round in 0..10 {
+    is_rough = round < 6
+    in_flight += ann.ping_all() + bob.ping_all()
+    held_up = if is_rough { rng.below(in_flight.size + 1) } else { 0 }
+    while in_flight.size > held_up {
+      packet = in_flight.swap_remove(rng.below(in_flight.size))
+      if is_rough and rng.below(4) == 0 { continue }
+      edit receiver = if packet.to.address == :v4(ann.host) { ann } else { bob }
+      if receiver.receive(packet) is some(pong) { in_flight.push(pong) }
+    }
   }
 }
 
-// Returns whether the callers get a direct path, and checks that one carries packets both ways.
-fn connects(take first: Home, take second: Home, drifts: (Int, Int) = (0, 0)) -> Bool {
+// Returns whether the callers get a direct path. If so, what each sends on it has to get in, and to
+// come from the address that the other was told.
+fn connects(
+  take first: Home,
+  take second: Home,
+  drifts: (Int, Int) = (0, 0),
+  seed: u64 = 0,
+) -> Bool {
   var ann = first, bob = second
   var session = Session.new(plan.attempts(ann.probe(drifts.0), bob.probe(drifts.1)))
   ann.targets = targets_of(session, :first)
   bob.targets = targets_of(session, :second)
-  for _ in 0..4 {
-    (anns_pings, bobs_pings) = (ann.ping_all(), bob.ping_all())
-    deliver(edit ann, edit bob, anns_pings)
-    deliver(edit bob, edit ann, bobs_pings)
-  }
-
+  exchange_pings(edit ann, edit bob, seed)
   session.report(:first, ann.findings())
   session.report(:second, bob.findings())
   match session.path else panic("every attempt was reported") {
     :direct(_, Pair { own, peer }) => {
-      expect bob.lets_in(ann.open(peer), peer) and ann.lets_in(bob.open(own), own)
+      expect ann.open(peer) == own and bob.open(own) == peer
+      expect bob.lets_in(own, peer) and ann.lets_in(peer, own)
       true
     }
     :relay => false
@@ -169,8 +182,22 @@ test "strict routers get the relay if one is random" {
   expect not connects(home(1, :random), home(2, each(Ports.random, :stepping(1))))
 }
 
-test "whatever the routers are, a direct path carries packets both ways" {
+test "whatever the routers are, a direct path works as it was confirmed" {
   first = home(1, each(Ports.fixed, :stepping(1), :random), each(Filter.all))
   second = home(2, each(Ports.fixed, :stepping(1), :random), each(Filter.all))
   for drift in 0..16 { _ = connects(first, second, (drift / 4, drift % 4)) }
+}
+
+type Drift = Int where 0 <= it <= 4
+
+test "a direct path works as it was confirmed, however the pings are held up or lost" (
+  filters: (Filter, Filter),
+  drifts: (Drift, Drift),
+  seed: u64,
+) {
+  for anns in [Ports.fixed, :stepping(1), :random] {
+    for bobs in [Ports.fixed, :stepping(1), :random] {
+      _ = connects(home(1, anns, filters.0), home(2, bobs, filters.1), drifts, seed)
+    }
+  }
 }

@@ -1,5 +1,5 @@
 #!/usr/bin/env python3
-"""Runs pairs of demo callers behind routers, and checks that a path works as it was confirmed.
+"""Runs demo callers behind each pair of routers, and checks that a path works as it was confirmed.
 
 The routers' ports are on loopback addresses of their own, which only Linux has without setting
 them up.
@@ -9,6 +9,7 @@ import itertools
 import multiprocessing
 import os
 import pathlib
+import random
 import subprocess
 import sys
 import time
@@ -17,13 +18,19 @@ from multiprocessing.pool import ThreadPool
 sys.dont_write_bytecode = True
 sys.path.insert(0, str(pathlib.Path(__file__).resolve().parent.parent / "demo"))
 from caller import Caller
-from support.routers import SocketBehindRouter
+from support.routers import FILTERS, SocketBehindFixedRouter, SocketBehindRouter
 
 SERVER = ("127.0.0.1", int(os.environ["PORT"]))
 
 # `traffic` is how many of the router's ports other traffic takes after the caller's probes.
 Home = collections.namedtuple("Home", "type filtering traffic")
-CASES = [(Home("stepping", "by host", n), Home("stepping", "by host", 0)) for n in (0, 1)]
+HOMES = [
+    *(Home("fixed", filtering, 0) for filtering in FILTERS),
+    *(Home("stepping", filtering, traffic) for filtering in FILTERS for traffic in range(3)),
+    *(Home("random", filtering, 0) for filtering in FILTERS),
+]
+CASES = list(itertools.product(HOMES, HOMES))
+PAIRS_AT_ONCE = 45
 
 
 class SlowSocket:
@@ -45,10 +52,18 @@ class SlowSocket:
 
 def caller_behind(home, host, first_port, name, peer):
     ports = itertools.count(first_port)
+    if home.type == "random":
+        ports = iter(random.Random(host).sample(range(1024, 30_000), 1000))
+    router = SocketBehindFixedRouter if home.type == "fixed" else SocketBehindRouter
     return Caller(
-        SERVER, name, peer,
-        lambda: SlowSocket(SocketBehindRouter(host, ports, home.filtering), home.traffic),
+        SERVER, name, peer, lambda: SlowSocket(router(host, ports, home.filtering), home.traffic)
     )
+
+
+def must_be_direct(homes):
+    if any(home.type == "random" for home in homes):
+        return any(home.type == "fixed" and home.filtering != "by port" for home in homes)
+    return True
 
 
 def run(caller, delay):
@@ -77,7 +92,7 @@ def meet(number):
 
     paths, sources, greetings = zip(*results)
     works = paths == sources[::-1] and greetings == (f"hello from {bob}", f"hello from {ann}")
-    return None if works and all(paths) else f"{homes}: {results}"
+    return None if works and (all(paths) or not must_be_direct(homes)) else f"{homes}: {results}"
 
 
 if sys.platform != "linux":
@@ -89,7 +104,8 @@ command = [os.environ["PROGRAM"], "--host", SERVER[0], "--port", str(SERVER[1])]
 server = subprocess.Popen(command, stdout=subprocess.PIPE, text=True)
 try:
     assert server.stdout.readline() == "ready\n"
-    with multiprocessing.get_context("fork").Pool(len(CASES)) as pool:
+    sys.stdout = open(os.devnull, "w")  # Each caller prints its routers' types.
+    with multiprocessing.get_context("fork").Pool(PAIRS_AT_ONCE) as pool:
         failures = [failure for failure in pool.imap(meet, range(len(CASES))) if failure]
     assert not failures, "\n".join([f"{len(failures)} of {len(CASES)} pairs failed:", *failures])
 finally:
