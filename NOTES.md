@@ -11,7 +11,8 @@
 
 ## Rules that must always hold
 1. My peer and I get the same attempts in the same order, mirrored.
-2. My peer and I settle on the same path, and a direct one has worked for both of us.
+2. My peer and I settle on the same path, and a direct one has worked for both of us. If we both
+   follow README.md, what each of us sends on it arrives from the address that the other was told.
 3. Once my path is confirmed, no repeated, late or contrary report changes it.
 4. If I sent too few probes, my router's type is unknown, and none of my ports is guessed.
 5. My packets are relayed only after the direct attempts have failed, and only to my peer.

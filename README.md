@@ -56,14 +56,23 @@ or pad the report with spaces.
 2. **Ask** with all the stamps, which have to include the first port's. A name is 1 to 64 printable
    ASCII characters. `LOCAL` is the socket's own address, such as `192.168.0.2:5000`, or `-`. A
    repeated ask needs good stamps too.
-3. **Try** the plan. Ping each attempt's `PEER` address in one burst and in order, since a stepping
-   router's ports are predicted for that order, and repeat that for a few seconds. Answer the peer's
-   pings. If one comes from another port than planned, aim that attempt there. The server never sees
-   these packets, so their form is the app's choice. But each has to show its attempt and who sent
-   it. Ignore any that aren't the peer's, since a planned address may be a stranger's, or your own.
-4. **Report** `N=PORT` when attempt N's ping is answered from the port that it went to, and
-   `N=failed` on giving up. The server confirms the best attempt that worked for both, once each
-   better one has failed for either. Ten seconds after the plan it takes silence for failure.
+3. **Try** the plan. Ping each attempt's `PEER` address in one burst and in order, before you answer
+   anything, since a stepping router's ports are predicted for that order. Repeat that until there's
+   a path. The server never sees these packets, so their form is the app's choice. But each has to
+   show its attempt and who sent it. Ignore any that aren't the peer's, or come from another IP
+   address than planned, since a planned address may be a stranger's, or your own. The caller whose
+   name sorts first *leads*, so that both report the same pair of ports:
+   - The leader's pings say which port they went to. If the other's ping comes from another port
+     than planned, the leader aims that attempt there.
+   - The other never changes its aim. It answers each ping at the address that it came from, and
+     repeats the port that's in it.
+   - An attempt has worked for the leader once an answer comes from the very port that it repeats.
+     From then on the leader sends `use` in place of that attempt's ping, and only to that port.
+4. **Report** `N=PORT` once attempt N has worked. The leader gives the port that it sends `use` to,
+   and the other waits for a `use`, and gives the port that it came from. Only the leader reports
+   `N=failed`, after a few seconds of pinging one port in vain. The server confirms the best attempt
+   that worked for both, once each better one has failed for either. Ten seconds after the plan it
+   takes silence for failure.
 5. **Keep in touch** while waiting, trying or relaying. At least every five seconds, probe the first
    port again from the same socket, and poll with the stamp that comes back. Only an accepted ask,
    poll or move counts, and a report or a send doesn't. The server forgets a caller and its peer 30
@@ -252,9 +261,10 @@ Only tested:
 - That a late copy of an ask from before a meeting can't begin a second one once that's forgotten.
   One with newer stamps can, and so can one after a move or a leave (see NOTES.md).
 - That the demo caller leaves when it's done or stopped, and waits under a second for the answer.
-- That the plans get through. That's tried on simulated routers of each type and filter, and with
-  demo callers that share a router, or refresh behind a busy one. It has never been tried on real
-  ones.
+- That the plans get through, and that what's sent on a direct path comes from the confirmed
+  address (rule 2). That rests on the callers' attempts, which the server doesn't see. It's tried
+  with a model and with the demo behind simulated routers of each type and filter, and with demo
+  callers that share a router, or refresh behind a busy one. It has never been tried on real ones.
 - Load. The built server takes 100,000 callers and then relays full-size packets. Measured by hand,
   that takes about three seconds and 90 MB with one attempt in each plan, or 115 MB with eleven.
   It's also filled with 50,000 pairs that all refresh, which takes about six seconds. Ending

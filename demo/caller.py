@@ -22,7 +22,7 @@ def parse_address(text):
 
 
 def tag(sender, receiver):
-    """Marks who a ping or a pong is from. One may reach a stranger, so the names are hashed."""
+    """Marks who an attempt's packet is from. One may reach a stranger, so the names are hashed."""
     return hashlib.sha256(f"{sender} {receiver}".encode()).hexdigest()
 
 
@@ -85,7 +85,7 @@ class Caller:
                     self.request("poll", stamp)
                 case [verb, self.id, *arguments]:
                     yield sender, verb, arguments
-                case ["ping" | "pong" | "hello" as verb, *arguments]:
+                case ["ping" | "pong" | "use" | "hello" as verb, *arguments]:
                     yield sender, verb, arguments
 
     def probe(self):
@@ -153,29 +153,41 @@ class Caller:
                     return verb, arguments
 
     def settle(self, targets, is_blocked):
-        """Tries the attempts. Returns the peer's confirmed address, or none for the relay."""
-        results, rounds = {}, 0
-        while True:
+        """Tries the attempts. Returns the peer's confirmed address, or none for the relay.
+
+        Only the leader aims an attempt or judges it, so both callers report the same two ports.
+        """
+        is_leader = self.name < self.peer
+        heard, rounds_left = {}, dict.fromkeys(targets, PING_ROUNDS)
+
+        def send(verb, n, port, destination):
             if not is_blocked:
-                for number, target in targets.items():
-                    self.socket.sendto(f"ping {number} {self.own_tag}".encode(), target)
+                self.socket.sendto(f"{verb} {n} {self.own_tag} {port}".encode(), destination)
+
+        while True:
+            for n, target in targets.items():
+                send("use" if is_leader and n in heard else "ping", n, target[1], target)
+                rounds_left[n] -= 1
             for sender, verb, arguments in self.receive_round():
                 match verb, arguments:
                     case "relay", []:
                         return None
                     case "direct", [_, pair]:
                         return parse_address(pair.split(",")[1])
-                    case "ping", [n, self.peer_tag] if n in targets and sender[0] == targets[n][0]:
-                        if n not in results:
-                            targets[n] = sender
-                        if not is_blocked:
-                            self.socket.sendto(f"pong {n} {self.own_tag}".encode(), sender)
-                    case "pong", [n, self.peer_tag] if sender == targets.get(n):
-                        results[n] = sender[1]
-            rounds += 1
-            if rounds >= PING_ROUNDS:
-                results = {n: results.get(n, "failed") for n in targets}
-            if results:
+                    case _, [n, _, _] if n not in targets or sender[0] != targets[n][0]:
+                        pass
+                    case "ping", [n, self.peer_tag, port] if not is_leader:
+                        send("pong", n, port, sender)
+                    case "use", [n, self.peer_tag, _]:
+                        heard[n] = sender[1]
+                    case "ping", [n, self.peer_tag, _] if n not in heard and sender != targets[n]:
+                        targets[n], rounds_left[n] = sender, PING_ROUNDS
+                    case "pong", [n, self.peer_tag, port] if n not in heard:
+                        if port == str(sender[1]):  # It comes from where its own ping went.
+                            targets[n], heard[n] = sender, sender[1]
+                            send("use", n, port, sender)
+            failed = {n: "failed" for n in targets if is_leader and rounds_left[n] <= 0}
+            if results := failed | heard:
                 self.request("report", " ".join(f"{n}={result}" for n, result in results.items()))
 
     def greet(self, path):

@@ -11,7 +11,10 @@ type Ports = fixed | stepping(Int) | random
 // Who may send in through a port: anyone, the hosts that it has sent to, or just the ports there.
 type Filter = open | by_host | by_port
 
-data Packet { from: Endpoint, to: Endpoint, number: Int, is_pong: Bool }
+// A pong repeats the port that its ping was sent to.
+type Verb = ping | pong(pinged: u16) | use
+
+data Packet { from: Endpoint, to: Endpoint, number: Int, verb: Verb }
 
 type Home {
   host: u32,
@@ -22,7 +25,8 @@ type Home {
   last_port: Int = 20_000,
   port_for: Map<Endpoint, u16> = Map(),
   targets: List<Endpoint> = [],  // where each attempt's pings go
-  has_pong: Set<Int> = Set(),
+  is_leader: Bool = false,
+  heard: Map<Int, u16> = Map(),  // the peer's port for each attempt that has worked
 }
 
 fn home(host: u32, ports: Ports, filter: Filter = :by_port) -> Home {
@@ -70,30 +74,43 @@ fn Home.probe(edit self, drift: Int) -> Profile {
 fn Home.ping_all(edit self) -> List<Packet> {
   var pings = List<Packet>()
   for index, to in copy @targets {
-    pings.push(Packet { from: @open(to), to, number: index + 1, is_pong: false })
+    verb: Verb = if @is_leader and @heard.has(index + 1) { :use } else { :ping }
+    pings.push(Packet { from: @open(to), to, number: index + 1, verb })
   }
 
   pings
 }
 
-// Returns the pong, if the packet was a ping that got in.
+// Returns the pong, if the packet was a leader's ping that got in.
 fn Home.receive(edit self, packet: Packet) -> Packet? {
-  Packet { from, to, number, is_pong } = packet
+  Packet { from, to, number, verb } = packet
   if not @lets_in(from, to) { return none }
-  if is_pong {
-    if from == @targets[number - 1] { @has_pong.add(number) }
-    return none
+  if not @is_leader {
+    if verb is :ping {
+      return Packet { from: @open(from), to: from, number, verb: :pong(to.port) }
+    }
+
+    @heard[number] = from.port
+  } else if not @heard.has(number) {
+    has_worked = verb == :pong(from.port)
+    if verb is :ping or has_worked { @targets[number - 1] = from }
+    if has_worked { @heard[number] = from.port }
   }
 
-  if not @has_pong.has(number) { @targets[number - 1] = from }
-  Packet { from: @open(from), to: from, number, is_pong: true }
+  none
 }
 
 fn Home.findings(self) -> List<Finding> {
-  List.filled_by(@targets.size, index => {
-    outcome: Outcome = if @has_pong.has(index + 1) { :heard(@targets[index].port) } else { :failed }
-    Finding { number: index + 1, outcome }
-  })
+  var findings = List<Finding>()
+  for number in 1..=@targets.size {
+    if @heard.get(number) is some(port) {
+      findings.push(Finding { number, outcome: :heard(port) })
+    } else if @is_leader {
+      findings.push(Finding { number, outcome: :failed })
+    }
+  }
+
+  findings
 }
 
 fn targets_of(session: Session, side: Side) -> List<Endpoint> {
@@ -118,14 +135,16 @@ fn exchange_pings(edit ann: Home, edit bob: Home, seed: u64) {
   }
 }
 
-// Returns whether the callers get a direct path. If so, what each sends on it has to get in, and to
+// Returns whether the callers get a direct path, which mustn't depend on which of them leads.
+fn connects(first: Home, second: Home, drifts: (Int, Int) = (0, 0), seed: u64 = 0) -> Bool {
+  is_direct = meet(Home { ..first, is_leader: true }, second, drifts, seed)
+  expect meet(first, Home { ..second, is_leader: true }, drifts, seed) == is_direct
+  is_direct
+}
+
+// Returns whether the path is direct. If so, what each caller sends on it has to get in, and to
 // come from the address that the other was told.
-fn connects(
-  take first: Home,
-  take second: Home,
-  drifts: (Int, Int) = (0, 0),
-  seed: u64 = 0,
-) -> Bool {
+fn meet(take first: Home, take second: Home, drifts: (Int, Int), seed: u64) -> Bool {
   var ann = first, bob = second
   var session = Session.new(plan.attempts(ann.probe(drifts.0), bob.probe(drifts.1)))
   ann.targets = targets_of(session, :first)
@@ -162,7 +181,6 @@ test "two stepping routers connect after up to two steps of other traffic each" 
   expect connects(home(1, :stepping(1)), home(2, :stepping(each(1, 4))), drifts)
 }
 
-// NOTES.md has an open question about the cases that don't connect.
 test "if both routers step, a lost last probe takes one of the four steps that they have in all" {
   drifts = (each(0..=2), each(0..=2))
   for lost in [[1, 2], [3, 1], [2, 3], [3, 3]] {
@@ -200,4 +218,24 @@ test "a direct path works as it was confirmed, however the pings are held up or 
       _ = connects(home(1, anns, filters.0), home(2, bobs, filters.1), drifts, seed)
     }
   }
+}
+
+test "whatever the filters, callers connect unless a random router has no fixed one to let it in" (
+  filters: (Filter, Filter),
+  seed: u64,
+) {
+  (anns, bobs) = filters
+  for drift in 0..9 {
+    for ports in [Ports.fixed, :stepping(1)] {
+      expect connects(
+        home(1, :stepping(1), anns),
+        home(2, ports, bobs),
+        (drift / 3, drift % 3),
+        seed,
+      )
+    }
+  }
+
+  expect connects(home(1, :random, anns), home(2, :fixed, bobs), seed: seed)
+    == (bobs is not :by_port)
 }
