@@ -3,46 +3,23 @@
 
 The callers come from many loopback addresses, which only Linux has without setting them up.
 """
-import contextlib
 import itertools
 import os
 import random
-import socket
-import subprocess
 import sys
 import time
 
-PORT = int(os.environ["PORT"])
+sys.dont_write_bytecode = True
+from support.crowd import (
+    BATCH, PORT, exchange, id_of, open_socket_at, probe, receive_all, running_server, verbs,
+)
+
 NETWORKS, CALLERS_PER_NETWORK = 100, 1000
-BATCH = 50  # requests in flight, which is few enough that no socket's buffer overflows
 MOVED = 10**12
 
 
 def open_socket(network, port=0):
-    client = socket.socket(socket.AF_INET, socket.SOCK_DGRAM)
-    client.bind((f"127.0.1.{network + 1}", port))
-    client.settimeout(10)
-    return client
-
-
-def exchange(sender, requests, receiver=None, position=0):
-    for request in requests:
-        sender.sendto(request, ("127.0.0.1", PORT + position))
-    return [(receiver or sender).recv(2048) for _ in requests]
-
-
-def id_of(number):
-    return b"%032x" % number
-
-
-def probe(clients, numbers):
-    """Returns each caller's stamps, from a probe of the server's nth port by the nth socket."""
-    stamps = {id_of(n): [] for n in numbers}
-    for position, client in enumerate(clients):
-        probes = [(b"probe " + id_of(n)).ljust(256) for n in numbers]
-        for words in map(bytes.split, exchange(client, probes, position=position)):
-            stamps[words[1]].append(words[3])
-    return {n: b" ".join(stamps[id_of(n)]) for n in numbers}
+    return open_socket_at(f"127.0.1.{network + 1}", port)
 
 
 def ask(client, numbers, later_ports=()):
@@ -65,15 +42,6 @@ def move(old, new, numbers):
 def leave(client, numbers):
     stamps = probe([client], numbers)
     return exchange(client, [b"leave %s %s" % (id_of(n), stamps[n]) for n in numbers])
-
-
-def receive_all(client):
-    client.setblocking(False)
-    try:
-        while True:
-            client.recv(2048)
-    except BlockingIOError:
-        client.settimeout(10)
 
 
 def fill(clients):
@@ -129,22 +97,6 @@ def timed(label, work, *arguments):
     print(f"{label}: {time.monotonic() - start:.1f}s")
 
 
-@contextlib.contextmanager
-def running_server(**variables):
-    """Yields a list, which has the lines of the server's log once it has been stopped."""
-    command = [os.environ["PROGRAM"], "--host", "127.0.0.1", "--port", str(PORT)]
-    pipes = {"stdout": subprocess.PIPE, "stderr": subprocess.PIPE, "text": True}
-    server, log = subprocess.Popen(command, env=os.environ | variables, **pipes), []
-    try:
-        assert server.stdout.readline() == "ready\n"
-        yield log
-        server.terminate()
-        assert server.wait(timeout=10) == 0
-        log += server.stderr.read().splitlines()
-    finally:
-        server.kill()
-
-
 def test_every_place_taken():
     with running_server() as log:
         clients = [open_socket(network) for network in range(NETWORKS + 1)]
@@ -186,10 +138,6 @@ def batches_in(network):
     """The even callers that fill a network."""
     first, end = (2 * n * CALLERS_PER_NETWORK for n in (network, network + 1))
     return [range(start, start + 2 * BATCH, 2) for start in range(first, end, 2 * BATCH)]
-
-
-def verbs(replies):
-    return {reply.split()[0] for reply in replies}
 
 
 def test_move_into_full_network():

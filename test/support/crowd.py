@@ -1,0 +1,64 @@
+"""Runs the built server, and speaks to it for many numbered callers at each socket."""
+import contextlib
+import os
+import socket
+import subprocess
+
+PORT = int(os.environ["PORT"])
+BATCH = 50  # requests in flight, which is few enough that no socket's buffer overflows
+
+
+def open_socket_at(host, port=0):
+    client = socket.socket(socket.AF_INET, socket.SOCK_DGRAM)
+    client.bind((host, port))
+    client.settimeout(10)
+    return client
+
+
+def exchange(sender, requests, receiver=None, position=0):
+    for request in requests:
+        sender.sendto(request, ("127.0.0.1", PORT + position))
+    return [(receiver or sender).recv(2048) for _ in requests]
+
+
+def id_of(number):
+    return b"%032x" % number
+
+
+def probe(clients, numbers):
+    """Returns each caller's stamps, from a probe of the server's nth port by the nth socket."""
+    stamps = {id_of(n): [] for n in numbers}
+    for position, client in enumerate(clients):
+        probes = [(b"probe " + id_of(n)).ljust(256) for n in numbers]
+        for words in map(bytes.split, exchange(client, probes, position=position)):
+            stamps[words[1]].append(words[3])
+    return {n: b" ".join(stamps[id_of(n)]) for n in numbers}
+
+
+def receive_all(client):
+    client.setblocking(False)
+    try:
+        while True:
+            client.recv(2048)
+    except BlockingIOError:
+        client.settimeout(10)
+
+
+def verbs(replies):
+    return {reply.split()[0] for reply in replies}
+
+
+@contextlib.contextmanager
+def running_server(**variables):
+    """Yields a list, which has the lines of the server's log once it has been stopped."""
+    command = [os.environ["PROGRAM"], "--host", "127.0.0.1", "--port", str(PORT)]
+    pipes = {"stdout": subprocess.PIPE, "stderr": subprocess.PIPE, "text": True}
+    server, log = subprocess.Popen(command, env=os.environ | variables, **pipes), []
+    try:
+        assert server.stdout.readline() == "ready\n"
+        yield log
+        server.terminate()
+        assert server.wait(timeout=10) == 0
+        log += server.stderr.read().splitlines()
+    finally:
+        server.kill()
