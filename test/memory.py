@@ -1,0 +1,122 @@
+#!/usr/bin/env python3
+"""Fills the built server until its memory is short, and checks that it serves those it let in.
+
+The callers come from many loopback addresses, which only Linux has without setting them up.
+"""
+import contextlib
+import os
+import sys
+import time
+
+sys.dont_write_bytecode = True
+from support.crowd import (
+    BATCH, exchange, id_of, open_socket_at, probe, receive_all, running_server, verbs,
+)
+
+MOVED = 10**12
+RELAYED = 10**9
+
+
+def batches(items):
+    return [items[start:start + BATCH] for start in range(0, len(items), BATCH)]
+
+
+class Group:
+    """Callers behind one stepping router. Caller 2n asks for 2n + 1, and the other way round."""
+
+    def __init__(self, sockets, numbers):
+        self.sockets, self.numbers, self.stamps = sockets, list(numbers), {}
+        for batch in batches(self.numbers):
+            self.stamps |= probe(sockets, batch)
+
+    def request(self, request_of):
+        answers = {}
+        for batch in batches(self.numbers):
+            replies = exchange(self.sockets[0], [request_of(n) for n in batch])
+            answers |= {int(reply.split()[1], 16): reply for reply in replies}
+        assert answers.keys() == set(self.numbers)
+        return [answers[n] for n in self.numbers]
+
+    def ask(self, name_size):
+        """Keeps only the callers that aren't refused as `full`, and returns their answers."""
+        answers = self.request(lambda n: b"ask %s %0*d %0*d 10.0.0.%d:5 %s" % (
+            id_of(n), name_size, n, name_size, n ^ 1, 1 + n % 2, self.stamps[n]
+        ))
+        let_in = {n: each for n, each in zip(self.numbers, answers) if not each.endswith(b" full")}
+        self.numbers = list(let_in)
+        return list(let_in.values())
+
+    def first_stamp(self, number):
+        return self.stamps[number].split()[0]
+
+    def poll(self):
+        receive_all(self.sockets[0])
+        return self.request(lambda n: b"poll %s %s" % (id_of(n), self.first_stamp(n)))
+
+    def move_from(self, old):
+        """Caller MOVED + n takes the place of caller n."""
+        return self.request(lambda n: b"move %s %s %s 10.0.0.1:5 %s" % (
+            id_of(n), id_of(n - MOVED), old.first_stamp(n - MOVED), self.stamps[n]
+        ))
+
+
+@contextlib.contextmanager
+def server_with_relay(megabytes):
+    """Yields a function that makes a Group. A relay from before has to work afterwards."""
+    with running_server(STET_MEMORY=f"{megabytes}M") as log, contextlib.ExitStack() as stack:
+        def group_at(network, first_port, numbers):
+            ports = range(first_port, first_port + 3)
+            sockets = [open_socket_at(f"127.0.5.{network + 1}", port) for port in ports]
+            return Group([stack.enter_context(each) for each in sockets], numbers)
+
+        left, right = group_at(250, 2000, [RELAYED]), group_at(251, 2000, [RELAYED + 1])
+        assert verbs(left.ask(1) + right.ask(1)) == {b"waiting", b"plan"}
+        assert verbs([left.sockets[0].recv(2048)]) == {b"plan"}
+        failures = b" ".join(b"%d=failed" % n for n in range(1, 11))
+        assert verbs(left.request(lambda n: b"report %s %s" % (id_of(n), failures))) == {b"relay"}
+        assert verbs([right.sockets[0].recv(2048)]) == {b"relay"}
+
+        yield group_at
+
+        relayed = exchange(left.sockets[0], [b"send %s hi" % id_of(RELAYED)], right.sockets[0])
+        assert relayed == [b"data %s hi" % id_of(RELAYED + 1)]
+
+    # The runtime may warn that memory is short. Any other line would be a panic's.
+    assert all(line.startswith("memory: ") for line in log), log
+
+
+def evens_in(network):
+    return range(2000 * network, 2000 * (network + 1), 2)
+
+
+def test_burst_of_pauses(megabytes, networks, name_size, do_refresh):
+    with server_with_relay(megabytes) as group_at:
+        firsts = [group_at(network, 2000, evens_in(network)) for network in range(networks)]
+        assert verbs(answer for group in firsts for answer in group.ask(name_size)) == {b"waiting"}
+        peers = [
+            group_at(100 + network, 2000, [n + 1 for n in group.numbers])
+            for network, group in enumerate(firsts)
+        ]
+        time.sleep(1.1)
+        assert verbs(answer for group in peers for answer in group.ask(name_size)) == {b"found"}
+        assert sum(len(group.numbers) for group in peers) >= 50 * megabytes
+
+        for network, (old, their_peers) in enumerate(zip(firsts, peers)):
+            old.numbers = [n - 1 for n in their_peers.numbers]
+            if do_refresh:
+                firsts[network] = new = group_at(network, 2100, [MOVED + n for n in old.numbers])
+                assert verbs(new.move_from(old)) <= {b"plan"}
+
+        time.sleep(0 if do_refresh else 4)
+        for group in firsts + peers:
+            assert verbs(group.poll()) <= {b"plan"}
+
+
+if sys.platform != "linux":
+    with open(os.environ["SKIP_FILE"], "w") as file:
+        file.write("it needs Linux's loopback addresses")
+    sys.exit(0)
+
+for megabytes, networks, name_size in [(32, 12, 1), (32, 12, 64), (64, 26, 1)]:
+    for do_refresh in (False, True):
+        test_burst_of_pauses(megabytes, networks, name_size, do_refresh)
