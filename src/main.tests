@@ -923,6 +923,20 @@ fn plans_from(port: Int) -> (Text, Text) {
   ("plan stepping+1 fixed {anns_pairs.join(" ")}", "plan fixed stepping+1 {bobs_pairs.join(" ")}")
 }
 
+test "a shortage of memory doesn't stop a pause from ending, by a move or at its deadline" {
+  with_server(() => {
+    bring_ann_to(:refresh)
+    runtime.simulate_memory_shortage(true)
+    if each(true, false) {
+      moved = call("new", "move", move_from("ann", "new", climbing_from(20_100)))
+      expect (moved, next_for("bob")) == plans_from(20_100)
+    } else {
+      wait(3100ms)
+      expect (next_for("ann"), next_for("bob")) == plans_from(20_000)
+    }
+  })
+}
+
 test "a caller that refreshes is planned for from its new probes" {
   with_server(() => {
     start = leave_ann_waiting(40)

@@ -4,7 +4,9 @@
 The callers come from many loopback addresses, which only Linux has without setting them up.
 """
 import contextlib
+import copy
 import os
+import random
 import sys
 import time
 
@@ -45,6 +47,11 @@ class Group:
         let_in = {n: each for n, each in zip(self.numbers, answers) if not each.endswith(b" full")}
         self.numbers = list(let_in)
         return list(let_in.values())
+
+    def only(self, numbers):
+        part = copy.copy(self)
+        part.numbers = numbers
+        return part
 
     def first_stamp(self, number):
         return self.stamps[number].split()[0]
@@ -112,6 +119,48 @@ def test_burst_of_pauses(megabytes, networks, name_size, do_refresh):
             assert verbs(group.poll()) <= {b"plan"}
 
 
+def scatter(group):
+    """Moves each caller to a network of its own. Returns their answers."""
+    answers = []
+    for n in group.numbers:
+        with open_socket_at(f"127.6.{n // 500}.{n // 2 % 250 + 1}") as alone:
+            answers += Group([alone], [MOVED + n]).move_from(group)
+    return answers
+
+
+def test_drawn_crowd(seed):
+    """Fills the server with any mix of callers, which then all take what memory they can."""
+    rng = random.Random(seed)
+    megabytes, name_size = rng.randint(16, 24), rng.choice([1, 64])
+    print(f"seed {seed}: {megabytes}M")
+    with server_with_relay(megabytes) as group_at:
+        firsts = [group_at(n, 2000, evens_in(n)) for n in range(rng.randint(0, megabytes // 2))]
+        for group in firsts:
+            assert verbs(group.ask(name_size)) <= {b"waiting"}
+
+        # Neighbors get the longest plans.
+        time.sleep(1.1)
+        offset, paused, waiting = rng.choice([0, 100]), [], []
+        for network, group in enumerate(firsts):
+            peers = group_at(offset + network, 3000, [n + 1 for n in group.numbers])
+            assert verbs(peers.ask(name_size)) <= {b"found"}
+            met = [n - 1 for n in peers.numbers]
+            waiting.append(group.only(sorted(set(group.numbers) - set(met))))
+            paused += [group.only(met), peers]
+        pauses_end = time.monotonic() + 4
+
+        for network in range(len(firsts), 100):
+            waiting.append(group := group_at(network, 2000, evens_in(network)))
+            if len(group.ask(name_size)) < 1000:
+                break
+
+        for group in waiting:
+            assert verbs(scatter(group)) <= {b"waiting"}
+        time.sleep(max(pauses_end - time.monotonic(), 0))
+        for group in paused:
+            assert verbs(group.poll()) <= {b"plan"}
+
+
 if sys.platform != "linux":
     with open(os.environ["SKIP_FILE"], "w") as file:
         file.write("it needs Linux's loopback addresses")
@@ -120,3 +169,7 @@ if sys.platform != "linux":
 for megabytes, networks, name_size in [(32, 12, 1), (32, 12, 64), (64, 26, 1)]:
     for do_refresh in (False, True):
         test_burst_of_pauses(megabytes, networks, name_size, do_refresh)
+
+# To try more crowds, give their seeds as arguments.
+for seed in map(int, sys.argv[1:] or range(4)):
+    test_drawn_crowd(seed)
