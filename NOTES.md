@@ -30,6 +30,7 @@
     changes nothing.
 12. A leave changes the status of nobody but its sender and that caller's peer.
 13. Once I've left, the server only answers what I send, unless I take a new place.
+14. A shortage of memory only turns away new callers. It never stops the server.
 
 ## Other rules that a user would notice
 - Names aren't authenticated, so whoever knows both names of a pair can ask as either.

@@ -94,9 +94,10 @@ doesn't know the id at that address. It ignores a datagram with no known verb an
 1,438 bytes, which leaves 1,400 for a payload. An ask is refused as `unverified` (a stamp is forged,
 stale or missing), `taken` (someone is waiting with the same names), `id_in_use` (the id has asked
 with other names) or `full` (100,000 callers, 1,000 from one IPv4 address or IPv6 /48, or 65% of the
-memory limit). That limit is the container's unless `STET_MEMORY` sets it, and `200M` holds all
-100,000. A caller whose peer is already waiting for it isn't refused for its network's 1,000, though
-it counts towards them once it's in.
+memory limit). That counts the memory that's set aside for the callers that are in, for their plans
+and moves, so a shortage only turns away new ones. The limit is the container's unless `STET_MEMORY`
+sets it, and `256M` holds all 100,000. A caller whose peer is already waiting for it isn't refused
+for its network's 1,000, though it counts towards them once it's in.
 
 A poll or a leave with no stamp, or several, is `bad`, and one with an unknown id is `gone` whatever
 its stamp. Otherwise it's `unverified` unless the stamp is the first port's, for this id and this
@@ -174,8 +175,7 @@ apply to the new place.
 ## What's proved and what's tested
 The proofs cover what the server decides, from a request that has been read to who is sent what. The
 numbers below are those of the rules in NOTES.md. Four limits apply to all of the proofs:
-- They don't show that the server stays up. When memory is short, it can lose requests or crash
-  (bug 1 in REVIEWS.md).
+- They don't show that the server stays up, as it has to when memory is short.
 - They show that each request is handed to its own rule, and what that rule does. That the server
   does nothing else with it, such as counting a `send` as a poll, is only tested.
 - They don't show who a sender really is. Whoever knows both names can ask as your peer. A report or
@@ -258,6 +258,10 @@ Only tested:
 - The quotas' sizes, counting each network's callers, and telling when memory is short. That
   includes a leave freeing its network's place. The proofs would allow a server that was always
   `full`.
+- That a shortage of memory only turns away new callers (rule 14). What's set aside for each plan
+  and move is a measured size. The built server is filled with drawn mixes of callers at limits from
+  `16M` up, and they then take all the memory that they can. That `256M` holds 100,000 callers with
+  the longest names and plans, all paused at once, was measured by hand.
 - That a late copy of an ask from before a meeting can't begin a second one once that's forgotten.
   One with newer stamps can, and so can one after a move or a leave (see NOTES.md).
 - That the demo caller leaves when it's done or stopped, and waits under a second for the answer.

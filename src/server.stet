@@ -20,9 +20,12 @@ const tasks_per_socket = 64
 
 const timer_interval = 100ms
 
-// New callers are refused past this much of the process's memory limit. Past 75% the shared state
-// would panic on adding one, and the gap leaves room for its tables to double.
+// New callers are refused once those that are in could take this much of the process's memory
+// limit. Past 75% the shared state's changes begin to panic, and the gap leaves room for its tables
+// to double.
 const max_memory_percent = 65
+
+const page_size = 4096
 
 data Datagram { sender: net.Peer, bytes: List<u8> }
 
@@ -218,10 +221,15 @@ fn Listener.run(self, caller: Caller, route: net.Peer, command: Command) -> List
   }
 
   former = if command is :move(move) { @verify_former(move) } else { none }
-  has_memory = not serving.lasts_past(max_memory_percent, pages: 0)
+  has_memory = command is :ask(_) and has_memory_for_caller()
   change(
     (edit state, now) => apply(edit state, caller, route, command, profile, former, has_memory, now)
   )
+}
+
+fn has_memory_for_caller() -> Bool {
+  promised = shared_state.read(Shared, state => state.promised_bytes())
+  not serving.lasts_past(max_memory_percent, pages: promised.ceil_div(page_size))
 }
 
 fn apply(

@@ -24,6 +24,11 @@ const time_to_refresh = 3s
 // late reports would then apply. A move or a leave has an id forgotten at once, though.
 const max_silence = 30s
 
+// The most memory that a plan takes with its deadline, and a network with its count. Each is a
+// little over what was measured.
+const bytes_per_plan = 64 * plan.max_attempts
+const bytes_per_network = 100
+
 data Limits { callers: Int = 100_000, callers_per_network: Int = 1000 }
 
 pub shared port Shared = SharedState<State>
@@ -173,6 +178,12 @@ fn State.visit_tables(edit self, edit visitor: Visitor) {
 }
 
 pub fn new() -> SharedState<State> { shared_state.new(State {}, State.visit_tables) }
+
+// How much more memory the state may take with no new caller. Each pause ends in a plan, and each
+// caller may move to a network of its own. Nothing else makes it grow.
+pub fn State.promised_bytes(self) -> Int {
+  @by_pause_end.size() * bytes_per_plan + @visits.size() * bytes_per_network
+}
 
 // `profile` is none if the caller's stamps don't prove its address. `has_memory` is whether the
 // process can hold another caller.
