@@ -275,6 +275,61 @@ test "the end of a meeting that a caller has left spares its new place under the
   expect story.poll(ann) == ["ann at 1.1.1.1:1: waiting fixed"]
 }
 
+fn ann_at_a(round: Int) -> Caller { labeled("a{round}", "1.1.1.1:1") }
+fn bob_at_b(round: Int) -> Caller { labeled("b{round}", "2.2.2.2:1") }
+
+// Ann waits at address A, and bob asks from B. They get a direct path, and she leaves.
+fn Story.play_round(edit self, round: Int) {
+  (ann, bob) = (ann_at_a(round), bob_at_b(round))
+  expect @ask(ann, "ann", "bob") == ["a{round} at 1.1.1.1:1: waiting fixed"]
+  expect @ask(bob, "bob", "ann").size == 2
+  for caller in [ann, bob] {
+    _ = @state.report(caller, [Finding { number: 1, outcome: :heard(5) }])
+  }
+
+  expect @leave(ann) == ["a{round} at 1.1.1.1:1: gone"] and @poll(ann) == ["gone"]
+}
+
+// Returns whether a new caller at this address gets a place to wait.
+fn Story.lets_in(edit self, address: Str) -> Bool { @state.lets_in(address, @now) }
+
+test "a leaver counts towards its network while a peer that got in past its own stays" {
+  var story = Story()
+  for round in 0..2000 { story.play_round(round) }
+  expect story.ask(ann_at_a(2000), "ann", "bob") == ["full"]
+  for round in 0..2000 {
+    expect story.poll(bob_at_b(round)) == ["b{round} at 2.2.2.2:1: direct 1 2.2.2.2:5,1.1.1.1:5"]
+  }
+
+  expect story.lets_in("3.3.3.3:1")
+  expect story.leave(bob_at_b(0)) == ["b0 at 2.2.2.2:1: gone"]
+  expect story.ask(ann_at_a(2000), "ann", "bob") == ["full"]
+  expect story.leave(bob_at_b(1999)) == ["b1999 at 2.2.2.2:1: gone"]
+  expect story.leave(bob_at_b(1999)) == ["gone"]
+  expect story.ask(ann_at_a(2000), "ann", "bob") == ["a2000 at 1.1.1.1:1: waiting fixed"]
+  expect not story.lets_in("1.1.1.1:2")
+}
+
+test "a leaver whose peer got in within its own network's quota frees its place at once" {
+  var story = Story()
+  for port in 2..=1000 { expect story.lets_in("1.1.1.1:{port}") }
+  story.play_round(0)
+  expect story.lets_in("1.1.1.1:1001") and not story.lets_in("1.1.1.1:1002")
+}
+
+test "leavers that still count don't keep out an awaited peer, and are forgotten with their peers" {
+  var story = Story()
+  for round in 0..2000 { story.play_round(round) }
+  expect not story.lets_in("1.1.1.1:2")
+  _ = story.ask(labeled("cy", "3.3.3.3:1"), "cy", "di")
+  expect story.ask(labeled("di", "1.1.1.1:2"), "di", "cy")[1]
+    == "di at 1.1.1.1:2: plan fixed fixed 1.1.1.1:2,3.3.3.3:1"
+
+  _ = story.wait_until(31s)
+  for port in 1..=1000 { expect story.lets_in("1.1.1.1:{port}") }
+  expect not story.lets_in("1.1.1.1:1001")
+}
+
 // What follows is a plain model of the README's rules, for callers at eight sockets. Six are behind
 // one router, so their plans have two attempts, between local and then outside addresses. The last
 // two have a network each, and one of those has IPv6.
