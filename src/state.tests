@@ -330,6 +330,85 @@ test "leavers that still count don't keep out an awaited peer, and are forgotten
   expect not story.lets_in("1.1.1.1:1001")
 }
 
+// What someone with two networks can do. `Recent` counts back through the ids that they've used.
+type Trick =
+  | wait_at(Network)
+  | meet(first: Network, second: Network, has_worked: Bool?, leaver: Side?)
+  | join(Recent, Network)
+  | report(Recent, has_worked: Bool)
+  | leave(Recent)
+  | move(Recent, Network)
+  | pause(Pause)
+
+type Network = a | b
+type Recent = Int where 0 <= it < 4
+type Quota = Int where 1 <= it <= 3
+type Tricks = List<Trick> where it.size <= 12
+
+type Hoarder { story: Story, callers: List<Caller> = [] }
+
+fn Hoarder.new_caller(edit self, network: Network) -> Caller {
+  caller = labeled("{@callers.size}", if network is :a { "1.1.1.1:1" } else { "2.2.2.2:1" })
+  @callers.push(caller)
+  caller
+}
+
+fn Hoarder.recent(self, back: Recent) -> Caller? { @callers.get(@callers.size - 1 - back) }
+
+fn Hoarder.play(edit self, trick: Trick) {
+  match trick {
+    :wait_at(network) => {
+      caller = @new_caller(network)
+      _ = @story.ask(caller, caller.id, "peer")
+    }
+    :meet(first, second, outcome, leaver) => {
+      @play(:wait_at(first))
+      @play(:join(0, second))
+      if outcome is some(has_worked) {
+        for back in 0..2 { @play(:report(back, has_worked)) }
+      }
+
+      if leaver is some(side) {
+        @play(:leave(if side is :first { 1 } else { 0 }))
+      }
+    }
+    :join(back, network) => {
+      awaiting = @recent(back) else return
+      caller = @new_caller(network)
+      _ = @story.ask(caller, "peer", awaiting.id)
+    }
+    :report(back, has_worked) => {
+      finding = Finding { number: 1, outcome: if has_worked { :heard(5) } else { :failed } }
+      _ = @story.state.report(@recent(back) else return, [finding]) catch _ { return }
+    }
+    :leave(back) => _ = @story.leave(@recent(back) else return)
+    :move(back, network) => {
+      former = @recent(back) else return
+      caller = @new_caller(network)
+      _ = @story.move(former, caller)
+    }
+    :pause(seconds) => {
+      for caller in @story.state.visits.keys() { _ = @story.poll(caller) }
+      _ = @story.wait_until(@story.now - @story.start + 1s * seconds)
+    }
+  }
+}
+
+// The tricks are repeated, so that any gain from them adds up.
+test "whatever they send, two networks never hold more than four times a network's quota" (
+  tricks: Tricks,
+  quota: Quota,
+) {
+  state = State { limits: Limits { callers_per_network: quota } }
+  var hoarder = Hoarder { story: Story { ..Story(), state } }
+  for _ in 0..=4 * quota {
+    for trick in tricks {
+      hoarder.play(trick)
+      expect hoarder.story.state.visits.size() <= 4 * quota
+    }
+  }
+}
+
 // What follows is a plain model of the README's rules, for callers at eight sockets. Six are behind
 // one router, so their plans have two attempts, between local and then outside addresses. The last
 // two have a network each, and one of those has IPv6.
