@@ -1,13 +1,7 @@
 # Notes
 
 ## Open questions about the spec
-- **How long does a caller with a direct path keep its place once its peer has left?** A leave
-  doesn't end a direct path, and the peer may still have to poll for it (rule 2). We keep that peer
-  until it leaves too, or has itself been silent for 30 seconds.
-- **Should anything limit the callers that get in past their network's 1,000?** Each used to need a
-  peer that held a place within a quota. That peer can now leave once they've reported a direct
-  path, and wait for another. So someone with two addresses can take all 100,000 places. Rule 8 and
-  the rules for leaving call for each step of that, so we've added no limit.
+None.
 
 ## Rules that must always hold
 1. My peer and I get the same attempts in the same order, mirrored.
@@ -31,11 +25,15 @@
 12. A leave changes the status of nobody but its sender and that caller's peer.
 13. Once I've left, the server only answers what I send, unless I take a new place.
 14. A shortage of memory only turns away new callers. It never stops the server.
+15. Whatever they send, two networks on their own never hold more than 4,000 places.
 
 ## Other rules that a user would notice
 - Names aren't authenticated, so whoever knows both names of a pair can ask as either.
 - `taken` shows a caller that knows two names that someone is waiting with them, and `full` lets it
-  count the others on its own network. Neither counts as a leak under rule 6.
+  count the others on its own network. After it leaves a direct path, `full` can also show whether
+  its peer's network was full. None of these counts as a leak under rule 6.
+- A leaver that still counts towards its network's 1,000 does so for moves as well as asks, and in
+  deciding whether an awaited peer got in past them.
 - An attempt that's unreported ten seconds after the plan was sent has failed.
 - Probes of fewer than three different server ports are too few.
 - The relay isn't rationed.

@@ -150,13 +150,16 @@ copy may have worked.
 ### Leaving
 A caller that just goes quiet keeps its place for 30 seconds, and its peer may be introduced to it
 meanwhile. A leave has it forgotten at once, whatever its status, so it no longer counts towards any
-limit. A refused leave changes nothing.
+limit, with one exception. If it leaves a direct path, and its peer got in when the peer's own
+network already had 1,000 or more, it goes on counting towards its own network's 1,000 until that
+peer is forgotten. So two networks on their own never hold more than 4,000 places. A refused leave
+changes nothing.
 
 | If your status is | Your leave also |
 |-|-|
 | `waiting` | frees your names |
 | `refresh`, `found`, `plan` or `relay` | ends the meeting. Your peer is sent one `gone` with its own id, and is forgotten too |
-| `direct` | does nothing more. Your peer isn't told, and can still poll for the path |
+| `direct` | does nothing more. Your peer isn't told, and can poll for the path until it leaves, or is itself silent for 30 seconds |
 
 **When.** Leave once you're told `direct`, when you're done with the relay, and whenever you give up
 or quit, even if your ask is still unanswered. Don't leave just because an attempt has worked, since
@@ -227,8 +230,7 @@ Proved, within those limits:
   a stamp brings one reply at most, or else a relayed payload for the peer, or the notice of a new
   path to both callers. That the sending ever stops is only tested (see the 80 seconds below).
 - **An awaited peer gets in (8).** A new, verified caller whose peer is waiting for it is introduced
-  exactly when the server as a whole has a place and the memory, however full its network is. But
-  someone with two addresses can take every place on the server (see NOTES.md).
+  exactly when the server as a whole has a place and the memory, however full its network is.
 - **Moving (9, 10).** A move is refused in the order above, and then changes nothing. It only takes
   the place of the id and address that its old stamp was issued to, at the first port. That id is
   then unknown there, so it's sent nothing unasked unless it takes a new place. The caller keeps its
@@ -242,7 +244,9 @@ Proved, within those limits:
   caller is answered `gone`, and then has no place and holds no names, so it's sent nothing unasked
   unless it takes a new place. An earlier ask that arrives late can give it one. A peer in a pause,
   attempts or a relay is sent one `gone` and forgotten. A peer with a direct path keeps it, and
-  isn't told. Nobody else is written to, or has its status changed.
+  isn't told. Nobody else is written to, or has its status changed. Leaving a peer on a direct path
+  takes one off the leaver's network's count, unless the count of the peer's was at its quota or
+  over when the peer got in.
 
 Checked on every call: that one reply to a request without a good stamp, such as a probe, a report
 or a send, is no longer than the request. Nor is any refusal.
@@ -256,8 +260,10 @@ Only tested:
   So the 80 seconds of rule 7 are tested too, against generated forgeries. Until they're up, a peer
   can still relay to an address that its caller has given up without a move or a leave.
 - The quotas' sizes, counting each network's callers, and telling when memory is short. That
-  includes a leave freeing its network's place. The proofs would allow a server that was always
-  `full`.
+  includes any other leave freeing its network's place, and a leaver that still counts doing so only
+  until its peer is forgotten. The proofs would allow a server that was always `full`.
+- That two networks hold 4,000 places at most (rule 15). That's tried with drawn requests and
+  smaller quotas.
 - That a shortage of memory only turns away new callers (rule 14). What's set aside for each plan
   and move is a measured size. The built server is filled with drawn mixes of callers at limits from
   `16M` up, and they then take all the memory that they can. That `256M` holds 100,000 callers with

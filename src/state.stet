@@ -59,7 +59,12 @@ type Arrival { route: net.Peer, profile: Profile, at: MonotonicTime }
 
 type Place = waiting(Arrival) | introduced(meeting: MeetingId, side: Side)
 
-data Visit { names: Names, place: Place, last_heard: MonotonicTime }
+data Visit {
+  names: Names,
+  place: Place,
+  last_heard: MonotonicTime,
+  is_past_quota: Bool = false,  // whether its network was already full when it got in
+}
 
 type Party { caller: Caller, route: net.Peer, router: Router }
   claim @route.endpoint() == @caller.outside
@@ -78,8 +83,8 @@ data Meeting {
 pub type State {
   limits: Limits = Limits {},
   visits: Table<Caller, Visit> = Table(),
-  by_last_heard: KeyQueue<Caller> = KeyQueue(),  // earliest first
-  callers_by_network: Table<addr.Net, Int> = Table(),
+  by_last_heard: KeyQueue<Caller> = KeyQueue(),        // earliest first
+  callers_by_network: Table<addr.Net, Int> = Table(),  // with the leavers that still count
   waiting: Table<Names, Caller> = Table(),
   meetings: Table<MeetingId, Meeting> = Table(),
   meetings_begun: Int = 0,
@@ -270,6 +275,7 @@ fn State.introduce(
   claim introduces(old self, self, first, second, names, arrival, now)
 
   :waiting(first_arrival) = @place_of(first) else panic("the waiting list has only waiting callers")
+  is_past_quota = not @has_room_in(second.network())
 
   // The first caller's time starts again, so that the meeting lasts past its deadline.
   @hear_from(first, now)
@@ -278,7 +284,12 @@ fn State.introduce(
   edit first_visit = @visits.at_to_edit(first)
   first_visit.place = :introduced(id, :first)
   @waiting.remove(first_visit.names)
-  @visits.put(second, Visit { names, place: :introduced(id, :second), last_heard: now })
+  @visits.put(second, Visit {
+    names,
+    place: :introduced(id, :second),
+    last_heard: now,
+    is_past_quota,
+  })
 
   meeting = Meeting.new(first, first_arrival, second, arrival, now)
   @meetings.put(id, meeting)
@@ -451,6 +462,14 @@ pub fn State.leave(edit self, caller: Caller, is_verified: Bool) -> List<Message
     other == caller or (old self).peer_of(caller) == other or is_same_for(old self, self, other)
   }
 
+  // A caller that leaves a direct path counts on only if its peer got in past a quota.
+  claim if succeeds
+      and (old self).status_of(caller) is some(:confirmed(:direct(_, _)))
+      and (old self).peer_of(caller) is some(peer)
+      and (old @visits).get(peer) is some(peers_visit) {
+    @count_at(caller) == (old self).count_at(caller) - if peers_visit.is_past_quota { 0 } else { 1 }
+  }
+
   // Nobody else loses a direct path.
   claim every other: Caller {
     if other != caller and (old self).status_of(other) is some(:confirmed(:direct(_, _))) {
@@ -477,7 +496,11 @@ pub fn State.leave(edit self, caller: Caller, is_verified: Bool) -> List<Message
       if @meetings.at(id).vacated is none {
         @meetings.at_to_edit(id).vacated = side
         @visits.remove(caller)
-        @stop_tracking(caller)
+        @by_last_heard.remove(caller)
+
+        // Otherwise the same place could bring in one peer after another.
+        peer = @meetings.at(id).party(side.other()).caller
+        if not @visits.at(peer).is_past_quota { @stop_counting(caller) }
       } else {
         @end_visit(caller)
       }
@@ -625,6 +648,8 @@ fn State.end_visit(edit self, caller: Caller) {
       if not has_peer_left {
         @visits.remove(peer)
         @stop_tracking(peer)
+      } else if visit.is_past_quota {
+        @stop_counting(peer)
       }
     }
   }
@@ -633,7 +658,8 @@ fn State.end_visit(edit self, caller: Caller) {
 }
 
 // A network's quota only turns away a new caller that would have to wait. Each that's let in past
-// it joins one that was within its own network's quota.
+// it joins one that was within its own network's quota, and that counts there for as long as this
+// one stays, even if it leaves. So each place within a quota brings in one more at most.
 fn State.has_room_for(self, caller: Caller, is_awaited: Bool) -> Bool {
   @visits.size() < @limits.callers and (is_awaited or @has_room_in(caller.network()))
 }
@@ -655,6 +681,10 @@ fn State.start_tracking(edit self, caller: Caller) {
 
 fn State.stop_tracking(edit self, caller: Caller) {
   @by_last_heard.remove(caller)
+  @stop_counting(caller)
+}
+
+fn State.stop_counting(edit self, caller: Caller) {
   network = caller.network()
   edit count = @callers_by_network.at_to_edit(network)
   count -= 1

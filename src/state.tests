@@ -470,7 +470,8 @@ type Guest {
   arrived_at: Int = 0,
   peer: Who? = none,
   has_peer_left: Bool = false,
-  pause: (Text, Int)? = none,  // its status, and when the pause ends
+  came_to_crowd: Bool = false,  // whether its network was full when it got in
+  pause: (Text, Int)? = none,   // its status, and when the pause ends
   planned_at: Int = 0,
   attempts: List<Text> = [],
   was_heard: [Bool?; 2] = [none; 2],
@@ -485,7 +486,13 @@ type Model { in_all: Places, in_network: Places, guests: Map<Who, Guest> = Map()
 fn Model.names(self, who: Who) -> (Str, Str) { names_of[@guests[who].asked_as] }
 
 fn Model.is_crowded(self, who: Who) -> Bool {
-  @guests.keys().count(other => host_of(other) == host_of(who)) >= @in_network
+  leavers = @guests.count(
+    (_, guest) => guest.came_to_crowd
+      and guest.has_peer_left
+      and guest.peer is some(leaver)
+      and host_of(leaver) == host_of(who)
+  )
+  @guests.keys().count(other => host_of(other) == host_of(who)) + leavers >= @in_network
 }
 
 fn Model.status(self, who: Who) -> Text {
@@ -524,7 +531,8 @@ fn Model.ask(edit self, who: Who) -> List<Text> {
     return [@status(who)]
   }
 
-  @guests[who] = Guest { asked_as: who, last_heard: @now, peer }
+  came_to_crowd = @is_crowded(who)
+  @guests[who] = Guest { asked_as: who, last_heard: @now, peer, came_to_crowd }
   @guests[peer] = Guest { ..@guests[peer], last_heard: @now, peer: who }
   is_stale = is_stepping(peer) and @now - @guests[peer].arrived_at > 1
   if is_stale and not attempts_between(who, peer).is_empty() {

@@ -92,6 +92,11 @@ spec fn State.waiting_for(self, names: Names) -> Caller? {
   @waiting.get(Names { own: names.peer, peer: names.own })
 }
 
+// How many count towards the quota of the caller's network.
+spec fn State.count_at(self, caller: Caller) -> Int {
+  @callers_by_network.get(caller.network()) else 0
+}
+
 // Whether the caller is new, and someone else is waiting for it.
 spec fn State.is_awaited(self, caller: Caller, names: Names) -> Bool {
   not @visits.has(caller) and names.own != names.peer and @waiting_for(names) is not none
@@ -247,6 +252,8 @@ spec fn introduces(
     and later.seat_of(second) is some((meeting, :second))
     and is_new_meeting(meeting, first, first_arrival, second, arrival, now)
     and later.visits.get(second)?.names == names
+    and later.visits.get(second)?.is_past_quota
+      == (earlier.count_at(second) >= earlier.limits.callers_per_network)
     and later.visits.get(first)?.last_heard == now
     and later.visits.get(second)?.last_heard == now
     and every other: Caller {
@@ -329,12 +336,14 @@ spec fn keeps_silences(earlier: State, later: State) -> Bool {
   }
 }
 
-// Each caller that's still known has the same names. It's waiting with the same profile, or has
-// just been introduced, or is in the same meeting on the same side.
+// Each caller that's still known has the same names, and the same record of how it got in. It's
+// waiting with the same profile, or has just been introduced, or is in the same meeting on the same
+// side.
 spec fn keeps_places(earlier: State, later: State) -> Bool {
   every caller: Caller {
     if earlier.visits.get(caller) is some(before) and later.visits.get(caller) is some(after) {
       after.names == before.names
+        and after.is_past_quota == before.is_past_quota
         and (after.place == before.place
           or (before.place is :waiting(_) and after.place is :introduced(_, _)))
     }

@@ -198,6 +198,28 @@ def test_leave_from_full_network():
     assert not log, log
 
 
+def test_leavers_still_count():
+    """Callers wait at one address, and leave the direct paths that they get with the other."""
+    with running_server() as log:
+        left, right = open_socket(0), open_socket(1)
+        for evens in batches_in(0) + batches_in(1):
+            odds = [n + 1 for n in evens]
+            assert verbs(ask(left, evens)) == {b"waiting"}
+            assert verbs(ask(right, odds) + [left.recv(2048) for _ in evens]) == {b"plan"}
+            reports = [(b"report %s 1=5" % id_of(n)).ljust(128) for n in [*evens, *odds]]
+            assert verbs(exchange(left, reports[:BATCH])) == {b"plan"}
+            replies = exchange(right, reports[BATCH:]) + [left.recv(2048) for _ in evens]
+            assert verbs(replies) == {b"direct"} and leave(left, evens) == gone(evens)
+
+        newcomer = 10**9
+        assert ask(left, [newcomer])[0].endswith(b" full")
+        assert verbs(ask(open_socket(2), [newcomer + 2])) == {b"waiting"}
+        assert leave(right, odds[-1:]) == gone(odds[-1:])
+        assert verbs(ask(left, [newcomer])) == {b"waiting"}
+
+    assert not log, log
+
+
 def fill_with_relays(pairs):
     for network, (left, right) in enumerate(pairs):
         for evens in batches_in(network):
@@ -260,5 +282,6 @@ test_awaited_peers()
 test_move_into_full_network()
 timed("50,000 refreshes", test_every_caller_refreshes)
 test_leave_from_full_network()
+test_leavers_still_count()
 test_leaves_free_every_place()
 test_short_of_memory(32)
