@@ -1,0 +1,115 @@
+#!/usr/bin/env python3
+"""Runs the demo with sends that fail or are lost, and checks how it ends."""
+import collections
+import errno
+import multiprocessing
+import os
+import pathlib
+import re
+import secrets
+import socket
+import subprocess
+import sys
+import tempfile
+import time
+
+sys.dont_write_bytecode = True
+sys.path.insert(0, str(pathlib.Path(__file__).resolve().parent.parent / "demo"))
+import caller
+
+PORT = int(os.environ["PORT"])
+FORK = multiprocessing.get_context("fork")
+
+# `seconds` is the time since the caller started. Looking up a route is a send with no datagram.
+Send = collections.namedtuple("Send", "datagram is_to_server seconds")
+
+
+def no_fault(_send):
+    return False
+
+
+def fail(code):
+    raise OSError(code, os.strerror(code))
+
+
+class Demo:
+    """Runs the demo's main in a process of its own.
+
+    `fault` is given each Send on any of its sockets, and may raise an error, or say that it's lost.
+    """
+
+    def __init__(self, name, peer, fault=no_fault, *flags):
+        def is_lost(datagram, destination):
+            is_to_server = 0 <= destination[1] - PORT < 4
+            return fault(Send(datagram, is_to_server, time.monotonic() - self.start))
+
+        class FaultySocket(socket.socket):
+            def sendto(self, datagram, destination):
+                if not is_lost(datagram, destination):
+                    super().sendto(datagram, destination)
+
+            def connect(self, destination):
+                is_lost(b"", destination)
+                super().connect(destination)
+
+        def work():
+            socket.socket, sys.stdout, sys.stderr = FaultySocket, self.output, self.output
+            sys.argv[1:] = [f"127.0.0.1:{PORT}", name, peer, *flags]
+            caller.main()
+
+        self.peer, self.start, self.output = peer, time.monotonic(), tempfile.TemporaryFile("w+")
+        self.process = FORK.Process(target=work, daemon=True)
+        self.process.start()
+
+    def expect(self, status, pattern):
+        self.process.join(45)
+        self.output.seek(0)
+        ending = (self.process.exitcode, self.output.read())
+        assert ending[0] == status and re.fullmatch(pattern, ending[1]), ending
+
+    def expect_greeting(self, path):
+        self.expect(0, f"routers: .*\npath: ({path}).*\nhello from {self.peer}\n")
+
+
+def meet(path, anns_fault, bobs_fault=no_fault, bobs_delay=0, is_ann_leader=True):
+    ann, bob = sorted([secrets.token_hex(8), secrets.token_hex(8)], reverse=not is_ann_leader)
+    demos = [Demo(ann, bob, anns_fault)]
+    time.sleep(bobs_delay)
+    demos.append(Demo(bob, ann, bobs_fault))
+    for demo in demos:
+        demo.expect_greeting(path)
+
+
+def test_firewall(is_ann_leader):
+    def firewall(send):
+        return not send.is_to_server and fail(errno.EPERM)
+
+    meet("relay", firewall, is_ann_leader=is_ann_leader)
+
+
+def test_unreachable_while_waiting():
+    meet("direct", lambda send: 1 <= send.seconds < 1.5 and fail(errno.ENETUNREACH), bobs_delay=3.5)
+
+
+TESTS = [
+    (test_firewall, True),
+    (test_firewall, False),
+    (test_unreachable_while_waiting,),
+]
+
+command = [os.environ["PROGRAM"], "--host", "127.0.0.1", "--port", str(PORT)]
+server = subprocess.Popen(command, stdout=subprocess.PIPE, text=True)
+try:
+    assert server.stdout.readline() == "ready\n"
+    processes = [FORK.Process(target=test, args=arguments) for test, *arguments in TESTS]
+    for process in processes:
+        process.start()
+    for process in processes:
+        process.join()
+    failed = [
+        (test.__name__, *arguments)
+        for (test, *arguments), process in zip(TESTS, processes) if process.exitcode != 0
+    ]
+    assert not failed, f"{len(failed)} of {len(TESTS)} failed: {failed}"
+finally:
+    server.kill()
