@@ -2,6 +2,7 @@
 """Runs the demo with sends that fail or are lost, and checks how it ends."""
 import collections
 import errno
+import itertools
 import multiprocessing
 import os
 import pathlib
@@ -91,10 +92,24 @@ def test_unreachable_while_waiting():
     meet("direct", lambda send: 1 <= send.seconds < 1.5 and fail(errno.ENETUNREACH), bobs_delay=3.5)
 
 
+def test_every_kind_of_send_fails(path, code):
+    """The first two sends with each verb fail for both callers, whatever verbs there are."""
+    counts = collections.Counter()
+
+    def fault(send):
+        counts[verb := send.datagram.partition(b" ")[0]] += 1
+        return fail(code) if counts[verb] <= 2 else path == "relay" and not send.is_to_server
+
+    meet(path, fault, fault)
+
+
 TESTS = [
     (test_firewall, True),
     (test_firewall, False),
     (test_unreachable_while_waiting,),
+    *itertools.product(
+        [test_every_kind_of_send_fails], ["direct", "relay"], [errno.EHOSTUNREACH, errno.ENOBUFS]
+    ),
 ]
 
 command = [os.environ["PROGRAM"], "--host", "127.0.0.1", "--port", str(PORT)]
