@@ -46,7 +46,8 @@ Every message to or from it has that id, until it moves. Only probes go to the u
 
 A new status goes to both callers at once. Any request is safe to repeat, though a repeated `send`
 is delivered again. So repeat an ask until it's answered, and then poll about every second until
-there's a path. Ignore a status that arrives after a later one.
+there's a path. Ignore a status that arrives after a later one, and take a send that fails for a
+lost datagram.
 
 A report or a send has no stamp, so the status that would only answer one isn't sent if it's longer
 than that request. The request still takes effect. To learn of a path whose notice was lost, poll,
@@ -271,6 +272,7 @@ Only tested:
 - That a late copy of an ask from before a meeting can't begin a second one once that's forgotten.
   One with newer stamps can, and so can one after a move or a leave (see NOTES.md).
 - That the demo caller leaves when it's done or stopped, and waits under a second for the answer.
+  That it outlasts failed sends, which are injected, and don't come from a real firewall.
 - That the plans get through, and that what's sent on a direct path comes from the confirmed
   address (rule 2). That rests on the callers' attempts, which the server doesn't see. It's tried
   with a model and with the demo behind simulated routers of each type and filter, and with demo

@@ -44,13 +44,16 @@ class Caller:
         self.is_leaving = False
         self.is_gone = False  # whether the server has confirmed that it has left
 
+    def send(self, text, destination):
+        """A send that fails, as under a firewall or with no route, is one more lost datagram."""
+        with contextlib.suppress(OSError):
+            self.socket.sendto(text.encode(), destination)
+
     def request(self, verb, arguments, position=0):
-        text = f"{verb} {self.id} {arguments}"
-        self.socket.sendto(text.encode(), (self.server[0], self.server[1] + position))
+        self.send(f"{verb} {self.id} {arguments}", (self.server[0], self.server[1] + position))
 
     def send_leave(self):
-        with contextlib.suppress(OSError):  # With no route to the server, it's as if it were lost.
-            self.request("leave", self.stamp)
+        self.request("leave", self.stamp)
 
     def receive_round(self, seconds=ROUND, expects_refusal=False):
         """Yields the sender, verb and arguments of each datagram that arrives within a round.
@@ -70,6 +73,8 @@ class Caller:
                 datagram, sender = self.socket.recvfrom(2048)
             except socket.timeout:
                 return
+            except ConnectionError:  # Some systems say here that an earlier send has failed.
+                continue
             match datagram.decode(errors="replace").split():
                 case ["gone", self.id] if self.is_leaving:
                     self.is_gone = True
@@ -105,20 +110,23 @@ class Caller:
         return " ".join(stamps.values())
 
     def local_address(self):
+        """Returns "-" while there's no route to the server."""
         with socket.socket(socket.AF_INET, socket.SOCK_DGRAM) as route:
-            route.connect(self.server)
+            try:
+                route.connect(self.server)
+            except OSError:
+                return "-"
             return f"{route.getsockname()[0]}:{self.socket.getsockname()[1]}"
 
     def ask(self):
         """Returns where each attempt is to go, by its number."""
         stamps = self.probe() or sys.exit("the server didn't answer")
-        request = f"{self.name} {self.peer} {self.local_address()} {stamps}"
 
         # Each new socket takes more of the ports that the old one's plan counts on.
         may_refresh = True
         while True:
             if not self.has_place:
-                self.request("ask", request)
+                self.request("ask", f"{self.name} {self.peer} {self.local_address()} {stamps}")
             for _, verb, arguments in self.receive_round():
                 if verb in ("waiting", "refresh", "found", "plan", "relay"):
                     self.has_place = True
@@ -160,13 +168,13 @@ class Caller:
         is_leader = self.name < self.peer
         heard, rounds_left = {}, dict.fromkeys(targets, PING_ROUNDS)
 
-        def send(verb, n, port, destination):
+        def tell_peer(verb, n, port, destination):
             if not is_blocked:
-                self.socket.sendto(f"{verb} {n} {self.own_tag} {port}".encode(), destination)
+                self.send(f"{verb} {n} {self.own_tag} {port}", destination)
 
         while True:
             for n, target in targets.items():
-                send("use" if is_leader and n in heard else "ping", n, target[1], target)
+                tell_peer("use" if is_leader and n in heard else "ping", n, target[1], target)
                 rounds_left[n] -= 1
             for sender, verb, arguments in self.receive_round():
                 match verb, arguments:
@@ -177,7 +185,7 @@ class Caller:
                     case _, [n, _, _] if n not in targets or sender[0] != targets[n][0]:
                         pass
                     case "ping", [n, self.peer_tag, port] if not is_leader:
-                        send("pong", n, port, sender)
+                        tell_peer("pong", n, port, sender)
                     case "use", [n, self.peer_tag, _]:
                         heard[n] = sender[1]
                     case "ping", [n, self.peer_tag, _] if n not in heard and sender != targets[n]:
@@ -185,7 +193,7 @@ class Caller:
                     case "pong", [n, self.peer_tag, port] if n not in heard:
                         if port == str(sender[1]):  # It comes from where its own ping went.
                             targets[n], heard[n] = sender, sender[1]
-                            send("use", n, port, sender)
+                            tell_peer("use", n, port, sender)
             failed = {n: "failed" for n in targets if is_leader and rounds_left[n] <= 0}
             if results := failed | heard:
                 self.request("report", " ".join(f"{n}={result}" for n, result in results.items()))
@@ -197,7 +205,7 @@ class Caller:
             self.start_leaving()
         for _ in range(50):
             if path:
-                self.socket.sendto(f"hello from {self.name}".encode(), path)
+                self.send(f"hello from {self.name}", path)
             else:
                 self.request("send", f"hello from {self.name}")
             for sender, verb, arguments in self.receive_round(expects_refusal=True):
