@@ -12,6 +12,7 @@ import os
 import pathlib
 import re
 import secrets
+import signal
 import socket
 import subprocess
 import sys
@@ -20,7 +21,8 @@ import time
 
 sys.dont_write_bytecode = True
 sys.path.insert(0, str(pathlib.Path(__file__).resolve().parent.parent / "demo"))
-import caller
+from caller import Caller, open_socket
+from support.routers import SocketBehindRouter
 
 PORT = int(os.environ["PORT"])
 FORK = multiprocessing.get_context("fork")
@@ -43,7 +45,7 @@ class Demo:
     `fault` is given each Send on any of its sockets, and may raise an error, or say that it's lost.
     """
 
-    def __init__(self, name, peer, fault=no_fault, host="127.0.0.1"):
+    def __init__(self, name, peer, fault=no_fault, host="127.0.0.1", open_socket=open_socket):
         def is_lost(datagram, destination):
             is_to_server = 0 <= destination[1] - PORT < 4
             return fault(Send(datagram, is_to_server, time.monotonic() - self.start))
@@ -59,7 +61,7 @@ class Demo:
 
         def work():
             socket.socket, sys.stdout, sys.stderr = FaultySocket, self.output, self.output
-            caller.Caller((host, PORT), name, peer).run(False)
+            Caller((host, PORT), name, peer, open_socket).run(False)
 
         self.peer, self.start, self.output = peer, time.monotonic(), tempfile.TemporaryFile("w+")
         self.process = FORK.Process(target=work, daemon=True)
@@ -141,6 +143,43 @@ def test_cut_off_while_waiting():
     meet("direct", lambda send: 1 <= send.seconds < 16, bobs_delay=18)
 
 
+def test_outage(verb, seconds):
+    """Ann's sends are lost from her first such request, for nearly as long as she may wait."""
+    start = None
+
+    def fault(send):
+        nonlocal start
+        if start is None and send.datagram.startswith(verb):
+            start = send.seconds
+        return start is not None and send.seconds < start + seconds
+
+    meet("direct", fault, bobs_delay=seconds + 2)
+
+
+def test_server_stops_before(verb, number, bobs_delay):
+    """Ann's router steps, so she's told to refresh if bob is late. No attempt gets through."""
+    host, ports = f"127.0.7.{10 + number}", itertools.count(2000)
+    with server_at(host) as server:
+        def fault(send):
+            if send.datagram.startswith(verb):
+                os.kill(server.pid, signal.SIGKILL)
+                return True
+            return not send.is_to_server
+
+        ann = Demo("ann", "bob", fault, host, lambda: SocketBehindRouter(host, ports))
+        if bobs_delay is None:
+            return ann.expect_to_give_up(10 if verb == b"ask" else 30)
+        time.sleep(bobs_delay)
+        bob = Demo("bob", "ann", host=host)
+        ann.expect_to_give_up(bobs_delay + 30)
+        bob.expect_to_give_up(30)
+
+
+def test_only_probes_are_answered():
+    ann = Demo(secrets.token_hex(8), "nobody", lambda send: send.datagram.startswith(b"poll"))
+    ann.expect_to_give_up(30)
+
+
 def lose_first(count, word, path):
     """Loses that many datagrams with this word. The attempts are lost too, if that's the path."""
     counts = itertools.count()
@@ -153,8 +192,32 @@ def lose_first(count, word, path):
     return fault
 
 
-def test_first_greetings_lost(path):
-    meet(path, lose_first(8, b"hello", path))
+def test_first_greetings_lost(path, anns, bobs):
+    meet(path, lose_first(anns, b"hello", path), lose_first(bobs, b"hello", path))
+
+
+def test_every_greeting_lost(path):
+    """Ann has bob's greeting, so she succeeds once her ten seconds are up or her relay is gone."""
+    names = secrets.token_hex(8), secrets.token_hex(8)
+    ann, bob = Demo(*names, lose_first(10**9, b"hello", path)), Demo(*reversed(names))
+    ann.expect_greeting(path)
+    assert 10 <= time.monotonic() - ann.start < 16
+    reason = "the peer didn't answer" + ("|the server said: gone" if path == "relay" else "")
+    bob.expect(1, f"routers: .*\npath: {path}.*\n({reason})\n")
+
+
+def test_only_greetings_arrive(path):
+    """Bob never learns that his greeting has arrived, since only ann's greetings reach him."""
+    has_greeted = False
+
+    def fault(send):
+        nonlocal has_greeted
+        has_greeted |= (is_greeting := b"hello" in send.datagram)
+        if has_greeted:
+            return not is_greeting and (send.datagram.startswith(b"send") or not send.is_to_server)
+        return path == "relay" and not send.is_to_server
+
+    meet(path, fault)
 
 
 def test_prompt_exit(path):
@@ -179,7 +242,17 @@ TESTS = [
     (test_no_server,),
     (test_server_stops_while_waiting,),
     (test_cut_off_while_waiting,),
-    *itertools.product([test_first_greetings_lost, test_prompt_exit], PATHS),
+    (test_outage, b"probe", 9),
+    (test_outage, b"ask", 9),
+    (test_outage, b"poll", 27),
+    (test_server_stops_before, b"ask", 0, None),
+    (test_server_stops_before, b"poll", 1, None),
+    (test_server_stops_before, b"move", 2, 2),
+    (test_server_stops_before, b"ping", 3, 0.3),
+    (test_only_probes_are_answered,),
+    *itertools.product([test_first_greetings_lost], PATHS, [0, 8, 35], [0, 20]),
+    *itertools.product([test_every_greeting_lost, test_only_greetings_arrive], PATHS),
+    *itertools.product([test_prompt_exit], PATHS),
 ]
 
 if sys.platform != "linux":
