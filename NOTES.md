@@ -73,5 +73,7 @@ None.
 - A refusal that would be longer than its request isn't sent.
 - A refused request doesn't count as keeping in touch, and nor does a probe or receiving data.
 - A caller that's forgotten after a silence isn't told, until its next request gets `gone`.
+- Only a status renews a demo caller's 30 seconds, and an answer to a probe doesn't. Once the first
+  port has answered its probes, it gives the other three a second.
 - A demo caller whose peer leaves before they have a direct path, or before a relayed greeting has
   come, exits with status 1 and doesn't ask again. Ctrl-C gives status 130, and SIGTERM 143.

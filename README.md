@@ -20,6 +20,9 @@ Each prints the routers' types, its path and the other's greeting. Add `--blocke
 them fall back on the relay. A caller that's stopped by Ctrl-C or SIGTERM leaves the server first,
 so it can be started again at once.
 
+A caller says "the server didn't answer", and exits with 1, if its first probes go unanswered for
+ten seconds, or its ask does. From getting a place until it has a path, it allows 30 seconds.
+
 ## The protocol
 Each message is one datagram of words with spaces between them. For each introduction, a caller
 opens a new socket and makes up an `ID` of 32 random lower-case hex digits, which it keeps secret.
@@ -272,7 +275,8 @@ Only tested:
 - That a late copy of an ask from before a meeting can't begin a second one once that's forgotten.
   One with newer stamps can, and so can one after a move or a leave (see NOTES.md).
 - That the demo caller leaves when it's done or stopped, and waits under a second for the answer.
-  That it outlasts failed sends, which are injected, and don't come from a real firewall.
+  That it outlasts failed sends, which are injected, and don't come from a real firewall. How long
+  it keeps trying the server and greeting its peer.
 - That the plans get through, and that what's sent on a direct path comes from the confirmed
   address (rule 2). That rests on the callers' attempts, which the server doesn't see. It's tried
   with a model and with the demo behind simulated routers of each type and filter, and with demo

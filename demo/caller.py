@@ -3,6 +3,7 @@
 import argparse
 import contextlib
 import hashlib
+import math
 import secrets
 import signal
 import socket
@@ -10,10 +11,16 @@ import sys
 import time
 
 ROUND = 0.2  # seconds between repeats of anything that may be lost
+PROBE_SECONDS = 1  # how long the other ports get, once the first has answered
+START_SECONDS = 10  # how long the first probes are repeated, and then the ask
+SILENCE_SECONDS = 30  # how long a caller with a place goes without a status
 PING_ROUNDS = 10
 GREETING_ROUNDS = 5
 LEAVE_ROUNDS = 4
 LEAVE_SECONDS = 0.8  # the longest that leaving holds the caller up
+
+NO_ANSWER = "the server didn't answer"
+STATUSES = ("waiting", "refresh", "found", "plan", "direct", "relay")
 
 
 def parse_address(text):
@@ -40,6 +47,7 @@ class Caller:
         self.open_socket, self.socket = open_socket, open_socket()
         self.stamp = None  # the latest from the first port
         self.has_place = False  # whether it has a place at the server to keep
+        self.status_due = math.inf  # when it gives up on the server
         self.moving_to = None  # the caller at the new socket, while a move is unanswered
         self.is_leaving = False
         self.is_gone = False  # whether the server has confirmed that it has left
@@ -60,7 +68,8 @@ class Caller:
 
         Once the caller has a place, this also keeps it in touch. It probes the first port, and
         polls as each stamp arrives, so a lost probe never leaves it polling with a stale one.
-        Once it's leaving, this repeats the leave instead, until that's answered.
+        Once it's leaving, this repeats the leave instead, until that's answered. Otherwise it
+        exits if a status is overdue.
         """
         if self.has_place:
             self.request("probe", " " * 256)
@@ -72,7 +81,7 @@ class Caller:
             try:
                 datagram, sender = self.socket.recvfrom(2048)
             except socket.timeout:
-                return
+                break
             except ConnectionError:  # Some systems say here that an earlier send has failed.
                 continue
             match datagram.decode(errors="replace").split():
@@ -89,21 +98,25 @@ class Caller:
                     self.stamp = stamp
                     self.request("poll", stamp)
                 case [verb, self.id, *arguments]:
+                    if verb in STATUSES:
+                        self.status_due = time.monotonic() + SILENCE_SECONDS
                     yield sender, verb, arguments
                 case ["ping" | "pong" | "use" | "hello" as verb, *arguments]:
                     yield sender, verb, arguments
+        if time.monotonic() > self.status_due and not self.is_leaving:
+            sys.exit(NO_ANSWER)
 
-    def probe(self):
-        """Returns the stamps, or none if the first port didn't answer."""
-        stamps = {}
-        for _ in range(5):
+    def probe(self, seconds=PROBE_SECONDS):
+        """Returns the stamps, or none if the first port didn't answer in that time."""
+        stamps, end = {}, time.monotonic() + seconds
+        while len(stamps) < 4 and (round_start := time.monotonic()) < end:
             for position in range(4):
                 self.request("probe", " " * 256, position)
             for sender, verb, arguments in self.receive_round():
                 if verb == "seen":
                     stamps[sender] = arguments[1]
-            if len(stamps) == 4:
-                break
+            if self.server in stamps:
+                end = min(end, round_start + PROBE_SECONDS)
         if self.server not in stamps:
             return None
         self.stamp = stamps[self.server]
@@ -120,7 +133,8 @@ class Caller:
 
     def ask(self):
         """Returns where each attempt is to go, by its number."""
-        stamps = self.probe() or sys.exit("the server didn't answer")
+        stamps = self.probe(START_SECONDS) or sys.exit(NO_ANSWER)
+        self.status_due = time.monotonic() + START_SECONDS
 
         # Each new socket takes more of the ports that the old one's plan counts on.
         may_refresh = True
@@ -128,7 +142,7 @@ class Caller:
             if not self.has_place:
                 self.request("ask", f"{self.name} {self.peer} {self.local_address()} {stamps}")
             for _, verb, arguments in self.receive_round():
-                if verb in ("waiting", "refresh", "found", "plan", "relay"):
+                if verb in STATUSES:
                     self.has_place = True
                 if verb == "refresh" and may_refresh:
                     may_refresh = False
@@ -151,6 +165,7 @@ class Caller:
                 for _, verb, arguments in fresh.receive_round(expects_refusal=True):
                     if verb in ("plan", "relay"):
                         self.id, self.socket, self.stamp = fresh.id, fresh.socket, fresh.stamp
+                        self.status_due = fresh.status_due
                     if verb in ("plan", "relay", "refused", "gone", "bad"):
                         return verb, arguments
 
