@@ -21,7 +21,9 @@ them fall back on the relay. A caller that's stopped by Ctrl-C or SIGTERM leaves
 so it can be started again at once.
 
 A caller says "the server didn't answer", and exits with 1, if its first probes go unanswered for
-ten seconds, or its ask does. From getting a place until it has a path, it allows 30 seconds.
+ten seconds, or its ask does. From getting a place until it has a path, it allows 30 seconds. It
+then greets its peer until it knows that the greeting has arrived, its relay is `gone` or ten
+seconds are up. It exits with 0 if it has the peer's greeting by then.
 
 ## The protocol
 Each message is one datagram of words with spaces between them. For each introduction, a caller

@@ -15,7 +15,8 @@ PROBE_SECONDS = 1  # how long the other ports get, once the first has answered
 START_SECONDS = 10  # how long the first probes are repeated, and then the ask
 SILENCE_SECONDS = 30  # how long a caller with a place goes without a status
 PING_ROUNDS = 10
-GREETING_ROUNDS = 5
+GREETING_SECONDS = 10
+PARTING_ROUNDS = 3
 LEAVE_ROUNDS = 4
 LEAVE_SECONDS = 0.8  # the longest that leaving holds the caller up
 
@@ -101,7 +102,7 @@ class Caller:
                     if verb in STATUSES:
                         self.status_due = time.monotonic() + SILENCE_SECONDS
                     yield sender, verb, arguments
-                case ["ping" | "pong" | "use" | "hello" as verb, *arguments]:
+                case ["ping" | "pong" | "use" | "hello" | "thanks" as verb, *arguments]:
                     yield sender, verb, arguments
         if time.monotonic() > self.status_due and not self.is_leaving:
             sys.exit(NO_ANSWER)
@@ -214,26 +215,34 @@ class Caller:
                 self.request("report", " ".join(f"{n}={result}" for n, result in results.items()))
 
     def greet(self, path):
-        """Returns the peer's greeting. It sends its own several times, in case some are lost."""
-        greeting, rounds_since = None, 0
+        """Returns the peer's greeting. It repeats its own until the peer thanks it for that."""
+        def tell_peer(text):
+            if path:
+                self.send(text, path)
+            else:
+                self.request("send", text)
+
         if path:  # A direct path doesn't need the server any more.
             self.start_leaving()
-        for _ in range(50):
-            if path:
-                self.send(f"hello from {self.name}", path)
-            else:
-                self.request("send", f"hello from {self.name}")
+        greeting, is_thanked, parting_rounds = None, False, 0
+        end = time.monotonic() + GREETING_SECONDS
+        while parting_rounds < PARTING_ROUNDS and time.monotonic() < end:
+            if not is_thanked:
+                tell_peer(f"hello from {self.name}")
             for sender, verb, arguments in self.receive_round(expects_refusal=True):
-                if verb == "data":
-                    greeting = " ".join(arguments)
-                elif verb == "hello" and sender == path:
-                    greeting = " ".join([verb, *arguments])
-                elif verb == "gone" and not path:  # A peer that finishes first ends the relay.
+                if verb == "gone" and not path:  # A peer that finishes first ends the relay.
                     return greeting or sys.exit("the server said: gone")
+                if verb == "data" or (verb in ("hello", "thanks") and sender == path):
+                    text = " ".join(arguments if verb == "data" else [verb, *arguments])
+                    if text == "thanks":
+                        is_thanked = True
+                    else:
+                        greeting = text
+                        tell_peer("thanks")
 
-            # Until its greeting came, the peer may not have been listening for this one's.
-            if greeting and (rounds_since := rounds_since + 1) == GREETING_ROUNDS:
-                break
+            # If its own thanks were lost, the peer will greet it again.
+            if greeting and is_thanked:
+                parting_rounds += 1
         return greeting or sys.exit("the peer didn't answer")
 
     def start_leaving(self):
