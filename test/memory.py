@@ -100,22 +100,31 @@ def test_burst_of_pauses(megabytes, networks, name_size, do_refresh):
     with server_with_relay(megabytes) as group_at:
         firsts = [group_at(network, 2000, evens_in(network)) for network in range(networks)]
         assert verbs(answer for group in firsts for answer in group.ask(name_size)) == {b"waiting"}
+        stale_at = time.monotonic() + 1.1
         peers = [
             group_at(100 + network, 2000, [n + 1 for n in group.numbers])
             for network, group in enumerate(firsts)
         ]
-        time.sleep(1.1)
+
+        # The new probes are made first, so that the moves are in time on a slow machine too.
+        fresh = [
+            group_at(network, 2100, [MOVED + n for n in group.numbers if do_refresh])
+            for network, group in enumerate(firsts)
+        ]
+        time.sleep(max(stale_at - time.monotonic(), 0))
         assert verbs(answer for group in peers for answer in group.ask(name_size)) == {b"found"}
         assert sum(len(group.numbers) for group in peers) >= 50 * megabytes
 
-        for network, (old, their_peers) in enumerate(zip(firsts, peers)):
-            old.numbers = [n - 1 for n in their_peers.numbers]
-            if do_refresh:
-                firsts[network] = new = group_at(network, 2100, [MOVED + n for n in old.numbers])
+        met = [[n - 1 for n in group.numbers] for group in peers]
+        if do_refresh:
+            told = [new.only([MOVED + n for n in numbers]) for new, numbers in zip(fresh, met)]
+            for new, old in zip(told, firsts):
                 assert verbs(new.move_from(old)) <= {b"plan"}
+        else:
+            told = [old.only(numbers) for old, numbers in zip(firsts, met)]
+            time.sleep(4)
 
-        time.sleep(0 if do_refresh else 4)
-        for group in firsts + peers:
+        for group in told + peers:
             assert verbs(group.poll()) <= {b"plan"}
 
 
