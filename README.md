@@ -62,12 +62,12 @@ or pad the report with spaces.
 2. **Ask** with all the stamps, which have to include the first port's. A name is 1 to 64 printable
    ASCII characters. `LOCAL` is the socket's own address, such as `192.168.0.2:5000`, or `-`. A
    repeated ask needs good stamps too.
-3. **Try** the plan. Ping each attempt's `PEER` address in one burst and in order, before you answer
-   anything, since a stepping router's ports are predicted for that order. Repeat that until there's
-   a path. The server never sees these packets, so their form is the app's choice. But each has to
-   show its attempt and who sent it. Ignore any that aren't the peer's, or come from another IP
-   address than planned, since a planned address may be a stranger's, or your own. The caller whose
-   name sorts first *leads*, so that both report the same pair of ports:
+3. **Try** the plan. Ping each attempt's `PEER` address in one burst and in order, before you act on
+   the peer's pings, since a stepping router's ports are predicted for that order. Repeat that until
+   there's a path. The server never sees these packets, so their form is the app's choice. But each
+   has to show its attempt and who sent it. Ignore any that aren't the peer's, or come from another
+   IP address than planned, since a planned address may be a stranger's, or your own. The caller
+   whose name comes first in ASCII order *leads*, so that both report the same pair of ports:
    - The leader's pings say which port they went to. If the other's ping comes from another port
      than planned, the leader aims that attempt there.
    - The other never changes its aim. It answers each ping at the address that it came from, and
