@@ -21,9 +21,9 @@ them fall back on the relay. A caller that's stopped by Ctrl-C or SIGTERM leaves
 so it can be started again at once.
 
 A caller says "the server didn't answer", and exits with 1, if its first probes go unanswered for
-ten seconds, or its ask does. From getting a place until it has a path, it allows 30 seconds. It
-then greets its peer until it knows that the greeting has arrived, its relay is `gone` or ten
-seconds are up. It exits with 0 if it has the peer's greeting by then.
+ten seconds, or its ask does. From getting a place until it has a path, it allows 30 seconds
+without a status. It then greets its peer until it knows that the greeting has arrived, its relay is
+`gone` or ten seconds are up. It exits with 0 if it has the peer's greeting by then.
 
 ## The protocol
 Each message is one datagram of words with spaces between them. For each introduction, a caller
@@ -93,7 +93,8 @@ or pad the report with spaces.
 | `random` | anything else | the port that was seen |
 | `unknown` | fewer than three of the server's ports | the port that was seen |
 
-Callers behind the same outside address try their local addresses first.
+Callers behind the same outside address try their local addresses first. An IPv4 caller and an IPv6
+one have nothing to try, so they get the relay at once.
 
 The server answers `bad ID` to a request that's malformed or out of place, and `gone ID` if it
 doesn't know the id at that address. It ignores a datagram with no known verb and id, or of over
@@ -237,7 +238,7 @@ Proved, within those limits:
   path to both callers. That the sending ever stops is only tested (see the 80 seconds below).
 - **An awaited peer gets in (8).** A new, verified caller whose peer is waiting for it is introduced
   exactly when the server as a whole has a place and the memory, however full its network is.
-- **Moving (9, 10).** A move is refused in the order above, and then changes nothing. It only takes
+- **Moving (9).** A move is refused in the order above, and then changes nothing. It only takes
   the place of the id and address that its old stamp was issued to, at the first port. That id is
   then unknown there, so it's sent nothing unasked unless it takes a new place. The caller keeps its
   names, its peer and any relay, and its peer is only told anything if a pause ends.
@@ -245,7 +246,7 @@ Proved, within those limits:
   ask or latest move is over a second old, and both have IPv4 or both IPv6. Its move then brings the
   plan from the new probes at once. The plan from the old ones comes no sooner than three seconds
   in. Either way, the ten seconds start with the plan.
-- **Leaving (11, 12, 13).** A leave is accepted exactly when its id is known at its sender's
+- **Leaving (9, 10).** A leave is accepted exactly when its id is known at its sender's
   address, and it has that address's stamp from the first port. Otherwise it changes nothing. The
   caller is answered `gone`, and then has no place and holds no names, so it's sent nothing unasked
   unless it takes a new place. An earlier ask that arrives late can give it one. A peer in a pause,
@@ -268,9 +269,9 @@ Only tested:
 - The quotas' sizes, counting each network's callers, and telling when memory is short. That
   includes any other leave freeing its network's place, and a leaver that still counts doing so only
   until its peer is forgotten. The proofs would allow a server that was always `full`.
-- That two networks hold 4,000 places at most (rule 15). That's tried with drawn requests and
+- That two networks hold 4,000 places at most (rule 12). That's tried with drawn requests and
   smaller quotas.
-- That a shortage of memory only turns away new callers (rule 14). What's set aside for each plan
+- That a shortage of memory only turns away new callers (rule 11). What's set aside for each plan
   and move is a measured size. The built server is filled with drawn mixes of callers at limits from
   `16M` up, and they then take all the memory that they can. That `256M` holds 100,000 callers with
   the longest names and plans, all paused at once, was measured by hand.
