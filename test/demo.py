@@ -4,7 +4,7 @@
 One pair can't connect directly, and in another a caller waits 45 seconds for its peer. In two
 more, a waiting caller is stopped by a signal and started again.
 """
-import os
+import contextlib
 import pathlib
 import re
 import signal
@@ -12,14 +12,21 @@ import subprocess
 import sys
 import time
 
-PORT = os.environ["PORT"]
-COMMAND = [os.environ["PROGRAM"], "--host", "127.0.0.1", "--port", PORT]
+sys.dont_write_bytecode = True
+from support.server import HOST, PORT, running_server, server_command
+
 CALLER = pathlib.Path(__file__).resolve().parent.parent / "demo" / "caller.py"
+DIRECT = r"direct to 127\.0\.0\.1:\d+"
 
 
-def start_caller(*arguments):
-    command = [sys.executable, CALLER, f"127.0.0.1:{PORT}", *arguments]
-    return subprocess.Popen(command, stdout=subprocess.PIPE, text=True)
+@contextlib.contextmanager
+def started(*arguments):
+    command = [sys.executable, CALLER, f"{HOST}:{PORT}", *arguments]
+    caller = subprocess.Popen(command, stdout=subprocess.PIPE, text=True)
+    try:
+        yield caller
+    finally:
+        caller.kill()
 
 
 def expect_output(caller, peer, path):
@@ -28,41 +35,42 @@ def expect_output(caller, peer, path):
     assert caller.returncode == 0 and re.fullmatch(expected, output), output
 
 
-server = subprocess.Popen(COMMAND, stdout=subprocess.PIPE, text=True)
-callers = []
-try:
-    assert server.stdout.readline() == "ready\n"
-    callers += [start_caller("ann", "bob"), start_caller("bob", "ann")]
-    callers += [start_caller("cy", "di"), start_caller("di", "cy", "--blocked")]
-    callers += [start_caller("early", "late")]
-    late_start = time.monotonic() + 45
-    ann, bob, cy, di, early = callers
-    expect_output(ann, "bob", r"direct to 127\.0\.0\.1:\d+")
-    expect_output(bob, "ann", r"direct to 127\.0\.0\.1:\d+")
-    expect_output(cy, "di", "relay")
-    expect_output(di, "cy", "relay")
+def test_two_pairs():
+    with started("ann", "bob") as ann, started("bob", "ann") as bob:
+        with started("cy", "di") as cy, started("di", "cy", "--blocked") as di:
+            expect_output(ann, "bob", DIRECT)
+            expect_output(bob, "ann", DIRECT)
+            expect_output(cy, "di", "relay")
+            expect_output(di, "cy", "relay")
 
-    second_server = subprocess.run(COMMAND, capture_output=True, text=True, timeout=10)
-    assert second_server.returncode == 1 and PORT in second_server.stderr, second_server
 
-    for stop in (signal.SIGTERM, signal.SIGINT):
-        callers += [stopped := start_caller("ed", "flo")]
+def test_ports_in_use():
+    second_server = subprocess.run(server_command(), capture_output=True, text=True, timeout=10)
+    assert second_server.returncode == 1 and str(PORT) in second_server.stderr, second_server
+
+
+def test_restart_after(stop):
+    with started("ed", "flo") as stopped:
         time.sleep(3)
         stopped.send_signal(stop)
         assert stopped.wait(timeout=10) == 128 + stop
-        callers += [ed := start_caller("ed", "flo")]
+
+    with started("ed", "flo") as ed:
         time.sleep(1)
-        callers += [flo := start_caller("flo", "ed")]
-        expect_output(ed, "flo", r"direct to 127\.0\.0\.1:\d+")
-        expect_output(flo, "ed", r"direct to 127\.0\.0\.1:\d+")
+        with started("flo", "ed") as flo:
+            expect_output(ed, "flo", DIRECT)
+            expect_output(flo, "ed", DIRECT)
+
+
+# The other tests run while this caller waits.
+with running_server(), started("early", "late") as early:
+    late_start = time.monotonic() + 45
+    test_two_pairs()
+    test_ports_in_use()
+    test_restart_after(signal.SIGTERM)
+    test_restart_after(signal.SIGINT)
 
     time.sleep(max(late_start - time.monotonic(), 0))
-    callers += [late := start_caller("late", "early")]
-    expect_output(early, "late", r"direct to 127\.0\.0\.1:\d+")
-    expect_output(late, "early", r"direct to 127\.0\.0\.1:\d+")
-
-    server.terminate()
-    assert server.wait(timeout=10) == 0
-finally:
-    for process in [server, *callers]:
-        process.kill()
+    with started("late", "early") as late:
+        expect_output(early, "late", DIRECT)
+        expect_output(late, "early", DIRECT)

@@ -1,10 +1,9 @@
 #!/usr/bin/env python3
 """Runs the demo with sends that fail or are lost, or a server that stops, and checks how it ends.
 
-Some servers are on loopback addresses of their own, which only Linux has without setting them up.
+Some servers are on loopback addresses of their own.
 """
 import collections
-import contextlib
 import errno
 import itertools
 import multiprocessing
@@ -14,7 +13,6 @@ import re
 import secrets
 import signal
 import socket
-import subprocess
 import sys
 import tempfile
 import time
@@ -23,8 +21,8 @@ sys.dont_write_bytecode = True
 sys.path.insert(0, str(pathlib.Path(__file__).resolve().parent.parent / "demo"))
 from caller import Caller, open_socket
 from support.routers import SocketBehindRouter
+from support.server import HOST, PORT, killable_server, running_server, skip_unless_linux
 
-PORT = int(os.environ["PORT"])
 FORK = multiprocessing.get_context("fork")
 
 # `seconds` is the time since the caller started. Looking up a route is a send with no datagram.
@@ -45,7 +43,7 @@ class Demo:
     `fault` is given each Send on any of its sockets, and may raise an error, or say that it's lost.
     """
 
-    def __init__(self, name, peer, fault=no_fault, host="127.0.0.1", open_socket=open_socket):
+    def __init__(self, name, peer, fault=no_fault, host=HOST, open_socket=open_socket):
         def is_lost(datagram, destination):
             is_to_server = 0 <= destination[1] - PORT < 4
             return fault(Send(datagram, is_to_server, time.monotonic() - self.start))
@@ -80,17 +78,6 @@ class Demo:
 
     def expect_greeting(self, path):
         self.expect(0, f"routers: .*\npath: ({path}).*\nhello from {self.peer}\n")
-
-
-@contextlib.contextmanager
-def server_at(host):
-    command = [os.environ["PROGRAM"], "--host", host, "--port", str(PORT)]
-    server = subprocess.Popen(command, stdout=subprocess.PIPE, text=True)
-    try:
-        assert server.stdout.readline() == "ready\n"
-        yield server
-    finally:
-        server.kill()
 
 
 def meet(path, anns_fault, bobs_fault=no_fault, bobs_delay=0, is_ann_leader=True):
@@ -133,7 +120,7 @@ def test_no_server():
 
 
 def test_server_stops_while_waiting():
-    with server_at("127.0.7.2"):
+    with killable_server("127.0.7.2"):
         ann = Demo("ann", "bob", host="127.0.7.2")
         time.sleep(3)
     ann.expect_to_give_up(3 + 30)
@@ -159,7 +146,7 @@ def test_outage(verb, seconds):
 def test_server_stops_before(verb, number, bobs_delay):
     """Ann's router steps, so she's told to refresh if bob is late. No attempt gets through."""
     host, ports = f"127.0.7.{10 + number}", itertools.count(2000)
-    with server_at(host) as server:
+    with killable_server(host) as server:
         def fault(send):
             if send.datagram.startswith(verb):
                 os.kill(server.pid, signal.SIGKILL)
@@ -255,12 +242,8 @@ TESTS = [
     *itertools.product([test_prompt_exit], PATHS),
 ]
 
-if sys.platform != "linux":
-    with open(os.environ["SKIP_FILE"], "w") as file:
-        file.write("it needs Linux's loopback addresses")
-    sys.exit(0)
-
-with server_at("127.0.0.1"):
+skip_unless_linux()
+with running_server():
     processes = [FORK.Process(target=test, args=arguments) for test, *arguments in TESTS]
     for process in processes:
         process.start()

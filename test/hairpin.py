@@ -1,14 +1,11 @@
 #!/usr/bin/env python3
 """Runs two demo callers behind one stepping router, which loops their packets back to its network.
 
-The router's ports are sockets on a loopback address of its own, which only Linux has without
-setting it up.
+The router's ports are sockets on a loopback address of its own.
 """
 import functools
 import itertools
-import os
 import pathlib
-import subprocess
 import sys
 from concurrent.futures import ThreadPoolExecutor
 
@@ -16,8 +13,7 @@ sys.dont_write_bytecode = True
 sys.path.insert(0, str(pathlib.Path(__file__).resolve().parent.parent / "demo"))
 from caller import Caller
 from support.routers import SocketBehindRouter
-
-SERVER = ("127.0.0.1", int(os.environ["PORT"]))
+from support.server import SERVER, running_server, skip_unless_linux
 
 # How two bursts may reach the router, as a sort key for the nth packet of a side. Ann is side 0.
 ORDERS = {
@@ -57,15 +53,6 @@ def meet(case):
     assert greetings == [f"hello from {bob}", f"hello from {ann}"], (CASES[case], greetings)
 
 
-if sys.platform != "linux":
-    with open(os.environ["SKIP_FILE"], "w") as file:
-        file.write("it needs Linux's loopback addresses")
-    sys.exit(0)
-
-command = [os.environ["PROGRAM"], "--host", SERVER[0], "--port", str(SERVER[1])]
-server = subprocess.Popen(command, stdout=subprocess.PIPE, text=True)
-try:
-    assert server.stdout.readline() == "ready\n"
+skip_unless_linux()
+with running_server():
     side_by_side(meet, range(len(CASES)))
-finally:
-    server.kill()

@@ -2,10 +2,8 @@
 """Runs demo callers until they leave, and asks the server from their sockets whether they have."""
 import collections
 import multiprocessing
-import os
 import pathlib
 import secrets
-import subprocess
 import sys
 import tempfile
 import time
@@ -13,8 +11,8 @@ import time
 sys.dont_write_bytecode = True
 sys.path.insert(0, str(pathlib.Path(__file__).resolve().parent.parent / "demo"))
 from caller import Caller, open_socket
+from support.server import SERVER, running_server
 
-SERVER = ("127.0.0.1", int(os.environ["PORT"]))
 ALL = 10**9
 
 
@@ -120,10 +118,7 @@ def test_stale_stamp():
     assert status_of(ann) == "gone"
 
 
-command = [os.environ["PROGRAM"], "--host", SERVER[0], "--port", str(SERVER[1])]
-server = subprocess.Popen(command, stdout=subprocess.PIPE, text=True)
-try:
-    assert server.stdout.readline() == "ready\n"
+with running_server():
     test_relay(is_ann_blocked=True)
     test_relay(is_ann_blocked=True, data=2)
     test_relay(is_ann_blocked=False, data=2)
@@ -131,5 +126,3 @@ try:
     test_direct_path_outlasts_leave()
     test_unanswered_leave()
     test_stale_stamp()
-finally:
-    server.kill()

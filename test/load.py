@@ -1,7 +1,7 @@
 #!/usr/bin/env python3
 """Fills the built server with callers, and relays the largest packets through it while it's full.
 
-The callers come from many loopback addresses, which only Linux has without setting them up.
+The callers come from many loopback addresses.
 """
 import itertools
 import os
@@ -10,9 +10,8 @@ import sys
 import time
 
 sys.dont_write_bytecode = True
-from support.crowd import (
-    BATCH, PORT, exchange, id_of, open_socket_at, probe, receive_all, running_server, verbs,
-)
+from support.crowd import BATCH, exchange, id_of, open_socket_at, probe, receive_all, verbs
+from support.server import SERVER, running_server, server_with_memory, skip_unless_linux
 
 NETWORKS, CALLERS_PER_NETWORK = 100, 1000
 MOVED = 10**12
@@ -63,17 +62,17 @@ def send_junk(client):
         for _ in range(BATCH):
             verb = rng.choice([b"probe", b"ask", b"poll", b"report", b"send", b"\xff"])
             junk = bytes(rng.choices(b"  1=,-:[a\xff", k=rng.choice([0, 5, 40, 1400, 2000])))
-            client.sendto(b"%s %s %s" % (verb, id_of(7), junk), ("127.0.0.1", PORT))
+            client.sendto(b"%s %s %s" % (verb, id_of(7), junk), SERVER)
 
         # The server has read the batch by the time that it answers this.
-        client.sendto(b"poll %s x" % id_of(8), ("127.0.0.1", PORT))
+        client.sendto(b"poll %s x" % id_of(8), SERVER)
         while client.recv(2048) != b"gone " + id_of(8):
             pass
 
 
 def relay(left, right, number):
     expected = b"relay " + id_of(number)
-    left.sendto(b"report %s 1=failed" % id_of(number), ("127.0.0.1", PORT))
+    left.sendto(b"report %s 1=failed" % id_of(number), SERVER)
     while left.recv(2048) != expected:
         pass
     time.sleep(0.2)
@@ -84,7 +83,7 @@ def relay(left, right, number):
     payloads = [os.urandom(1400) for _ in range(20)]
     for _ in range(1000):
         for payload in payloads:
-            left.sendto(b"send %s %s" % (id_of(number), payload), ("127.0.0.1", PORT))
+            left.sendto(b"send %s %s" % (id_of(number), payload), SERVER)
         for payload in payloads:
             while (reply := right.recv(2048)).startswith(b"relay "):
                 pass
@@ -98,15 +97,13 @@ def timed(label, work, *arguments):
 
 
 def test_every_place_taken():
-    with running_server() as log:
+    # The runtime mentions the first oversized datagram.
+    with running_server(log_pattern=".*over the 1438 bytes.*\n"):
         clients = [open_socket(network) for network in range(NETWORKS + 1)]
         timed("100,000 callers", fill, clients)
         assert ask(clients[-1], [10**9])[0].endswith(b" full"), "the server has a quota"
         timed("20,000 packets", relay, clients[-3], clients[-2], NETWORKS * CALLERS_PER_NETWORK - 2)
         send_junk(clients[-1])
-
-    # The runtime mentions the first oversized datagram. Any other line would be a panic's.
-    assert len(log) == 1 and "over the 1438 bytes" in log[0], log
 
 
 def introduce(client, numbers):
@@ -117,7 +114,7 @@ def introduce(client, numbers):
 
 
 def test_awaited_peers():
-    with running_server() as log:
+    with running_server():
         crowded, elsewhere = open_socket(0), open_socket(1)
         batches = batches_in(0)
         for evens in batches:
@@ -131,8 +128,6 @@ def test_awaited_peers():
         assert ask(crowded, [near])[0].startswith(b"plan ")
         assert elsewhere.recv(2048).startswith(b"plan ")
 
-    assert not log, log
-
 
 def batches_in(network):
     """The even callers that fill a network."""
@@ -141,7 +136,7 @@ def batches_in(network):
 
 
 def test_move_into_full_network():
-    with running_server() as log:
+    with running_server():
         crowded, also_crowded, left, right = map(open_socket, [0, 0, 1, 2])
         for evens in batches_in(0):
             assert verbs(ask(crowded, evens)) == {b"waiting"}
@@ -155,11 +150,9 @@ def test_move_into_full_network():
         assert verbs(move(crowded, right, [2])) == {b"waiting"}
         assert verbs(move(left, also_crowded, [mover])) == {b"relay"}
 
-    assert not log, log
-
 
 def test_every_caller_refreshes():
-    with running_server() as log:
+    with running_server():
         waiting = range(NETWORKS // 2)
         steps = [[open_socket(network, port) for port in (2000, 2001, 2002)] for network in waiting]
         for network in waiting:
@@ -175,15 +168,13 @@ def test_every_caller_refreshes():
                 assert verbs(old.recv(2048) for _ in evens) == {b"refresh"}
                 assert verbs(move(old, new, evens) + [peer.recv(2048) for _ in evens]) == {b"plan"}
 
-    assert not log, log
-
 
 def gone(numbers):
     return [b"gone " + id_of(n) for n in numbers]
 
 
 def test_leave_from_full_network():
-    with running_server() as log:
+    with running_server():
         crowded = open_socket(0)
         for evens in batches_in(0):
             assert verbs(ask(crowded, evens)) == {b"waiting"}
@@ -195,12 +186,10 @@ def test_leave_from_full_network():
         assert verbs(ask(crowded, [newcomer])) == {b"waiting"}
         assert ask(crowded, [newcomer + 2])[0].endswith(b" full")
 
-    assert not log, log
-
 
 def test_leavers_still_count():
     """Callers wait at one address, and leave the direct paths that they get with the other."""
-    with running_server() as log:
+    with running_server():
         left, right = open_socket(0), open_socket(1)
         for evens in batches_in(0) + batches_in(1):
             odds = [n + 1 for n in evens]
@@ -216,8 +205,6 @@ def test_leavers_still_count():
         assert verbs(ask(open_socket(2), [newcomer + 2])) == {b"waiting"}
         assert leave(right, odds[-1:]) == gone(odds[-1:])
         assert verbs(ask(left, [newcomer])) == {b"waiting"}
-
-    assert not log, log
 
 
 def fill_with_relays(pairs):
@@ -239,14 +226,12 @@ def end_relays(pairs):
 
 
 def test_leaves_free_every_place():
-    with running_server() as log:
+    with running_server():
         pairs = [(open_socket(n), open_socket(n + 1)) for n in range(0, NETWORKS, 2)]
         fill_with_relays(pairs)
         assert ask(open_socket(NETWORKS), [10**9])[0].endswith(b" full")
         timed("50,000 leaves", end_relays, pairs)
         fill_with_relays(pairs)
-
-    assert not log, log
 
 
 def add_callers_until_full():
@@ -261,22 +246,15 @@ def add_callers_until_full():
 
 
 def test_short_of_memory(megabytes):
-    with running_server(STET_MEMORY=f"{megabytes}M") as log:
+    with server_with_memory(megabytes):
         left, right = open_socket(0), open_socket(1)
         assert ask(left, [0])[0].startswith(b"waiting ") and ask(right, [1])[0].startswith(b"plan ")
         assert 450 * megabytes <= add_callers_until_full() < NETWORKS * CALLERS_PER_NETWORK - 2
         relay(left, right, 0)
         assert verbs(move(left, open_socket(NETWORKS), [0])) == {b"relay"}
 
-    # The runtime may warn that memory is short.
-    assert all(line.startswith("memory: ") for line in log), log
 
-
-if sys.platform != "linux":
-    with open(os.environ["SKIP_FILE"], "w") as file:
-        file.write("it needs Linux's loopback addresses")
-    sys.exit(0)
-
+skip_unless_linux()
 test_every_place_taken()
 test_awaited_peers()
 test_move_into_full_network()

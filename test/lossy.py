@@ -3,17 +3,14 @@
 
 Their reports are too short to be answered with a direct path, so only a poll can bring that again.
 """
-import os
 import pathlib
-import subprocess
 import sys
 from concurrent.futures import ThreadPoolExecutor
 
 sys.dont_write_bytecode = True
 sys.path.insert(0, str(pathlib.Path(__file__).resolve().parent.parent / "demo"))
 from caller import Caller
-
-SERVER = ("127.0.0.1", int(os.environ["PORT"]))
+from support.server import SERVER, running_server
 
 
 class LossySocket:
@@ -41,12 +38,7 @@ def meet(name, peer):
     return path is not None and b"direct" not in caller.socket.to_lose, caller.greet(path)
 
 
-command = [os.environ["PROGRAM"], "--host", SERVER[0], "--port", str(SERVER[1])]
-server = subprocess.Popen(command, stdout=subprocess.PIPE, text=True)
-try:
-    assert server.stdout.readline() == "ready\n"
+with running_server():
     with ThreadPoolExecutor(2) as pool:
         results = list(pool.map(meet, ["ann", "bob"], ["bob", "ann"]))
     assert results == [(True, "hello from bob"), (True, "hello from ann")], results
-finally:
-    server.kill()

@@ -1,19 +1,17 @@
 #!/usr/bin/env python3
 """Fills the built server until its memory is short, and checks that it serves those it let in.
 
-The callers come from many loopback addresses, which only Linux has without setting them up.
+The callers come from many loopback addresses.
 """
 import contextlib
 import copy
-import os
 import random
 import sys
 import time
 
 sys.dont_write_bytecode = True
-from support.crowd import (
-    BATCH, exchange, id_of, open_socket_at, probe, receive_all, running_server, verbs,
-)
+from support.crowd import BATCH, exchange, id_of, open_socket_at, probe, receive_all, verbs
+from support.server import server_with_memory, skip_unless_linux
 
 MOVED = 10**12
 RELAYED = 10**9
@@ -70,7 +68,7 @@ class Group:
 @contextlib.contextmanager
 def server_with_relay(megabytes):
     """Yields a function that makes a Group. A relay from before has to work afterwards."""
-    with running_server(STET_MEMORY=f"{megabytes}M") as log, contextlib.ExitStack() as stack:
+    with server_with_memory(megabytes), contextlib.ExitStack() as stack:
         def group_at(network, first_port, numbers):
             ports = range(first_port, first_port + 3)
             sockets = [open_socket_at(f"127.0.5.{network + 1}", port) for port in ports]
@@ -87,9 +85,6 @@ def server_with_relay(megabytes):
 
         relayed = exchange(left.sockets[0], [b"send %s hi" % id_of(RELAYED)], right.sockets[0])
         assert relayed == [b"data %s hi" % id_of(RELAYED + 1)]
-
-    # The runtime may warn that memory is short. Any other line would be a panic's.
-    assert all(line.startswith("memory: ") for line in log), log
 
 
 def evens_in(network):
@@ -170,11 +165,7 @@ def test_drawn_crowd(seed):
             assert verbs(group.poll()) <= {b"plan"}
 
 
-if sys.platform != "linux":
-    with open(os.environ["SKIP_FILE"], "w") as file:
-        file.write("it needs Linux's loopback addresses")
-    sys.exit(0)
-
+skip_unless_linux()
 for megabytes, networks, name_size in [(32, 12, 1), (32, 12, 64), (64, 26, 1)]:
     for do_refresh in (False, True):
         test_burst_of_pauses(megabytes, networks, name_size, do_refresh)

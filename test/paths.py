@@ -1,8 +1,7 @@
 #!/usr/bin/env python3
 """Runs demo callers behind each pair of routers, and checks that a path works as it was confirmed.
 
-The routers' ports are on loopback addresses of their own, which only Linux has without setting
-them up.
+The routers' ports are on loopback addresses of their own.
 """
 import collections
 import itertools
@@ -10,7 +9,6 @@ import multiprocessing
 import os
 import pathlib
 import random
-import subprocess
 import sys
 import time
 from multiprocessing.pool import ThreadPool
@@ -19,8 +17,7 @@ sys.dont_write_bytecode = True
 sys.path.insert(0, str(pathlib.Path(__file__).resolve().parent.parent / "demo"))
 from caller import Caller
 from support.routers import FILTERS, SocketBehindFixedRouter, SocketBehindRouter
-
-SERVER = ("127.0.0.1", int(os.environ["PORT"]))
+from support.server import SERVER, running_server, skip_unless_linux
 
 # `traffic` is how many of the router's ports other traffic takes after the caller's probes.
 Home = collections.namedtuple("Home", "type filtering traffic")
@@ -95,18 +92,9 @@ def meet(number):
     return None if works and (all(paths) or not must_be_direct(homes)) else f"{homes}: {results}"
 
 
-if sys.platform != "linux":
-    with open(os.environ["SKIP_FILE"], "w") as file:
-        file.write("it needs Linux's loopback addresses")
-    sys.exit(0)
-
-command = [os.environ["PROGRAM"], "--host", SERVER[0], "--port", str(SERVER[1])]
-server = subprocess.Popen(command, stdout=subprocess.PIPE, text=True)
-try:
-    assert server.stdout.readline() == "ready\n"
+skip_unless_linux()
+with running_server():
     sys.stdout = open(os.devnull, "w")  # Each caller prints its routers' types.
     with multiprocessing.get_context("fork").Pool(PAIRS_AT_ONCE) as pool:
         failures = [failure for failure in pool.imap(meet, range(len(CASES))) if failure]
     assert not failures, "\n".join([f"{len(failures)} of {len(CASES)} pairs failed:", *failures])
-finally:
-    server.kill()

@@ -1,14 +1,11 @@
 #!/usr/bin/env python3
 """Runs demo callers that wait behind a busy stepping router, and so are told to refresh.
 
-The routers' ports are on loopback addresses of their own, which only Linux has without setting
-them up.
+The routers' ports are on loopback addresses of their own.
 """
 import collections
 import itertools
-import os
 import pathlib
-import subprocess
 import sys
 import time
 from multiprocessing.pool import ThreadPool
@@ -17,8 +14,8 @@ sys.dont_write_bytecode = True
 sys.path.insert(0, str(pathlib.Path(__file__).resolve().parent.parent / "demo"))
 from caller import Caller
 from support.routers import SocketBehindFixedRouter, SocketBehindRouter
+from support.server import SERVER, running_server, skip_unless_linux
 
-SERVER = ("127.0.0.1", int(os.environ["PORT"]))
 ALL = 10**9
 
 # How many datagrams with each verb are lost at ann's old socket and at her new one, how many ports
@@ -125,15 +122,8 @@ def leave_during_pause(number, socket_type, new_losses):
     assert results == ["stopped" if socket_type is StoppedSocket else gone, gone], (number, results)
 
 
-if sys.platform != "linux":
-    with open(os.environ["SKIP_FILE"], "w") as file:
-        file.write("it needs Linux's loopback addresses")
-    sys.exit(0)
-
-command = [os.environ["PROGRAM"], "--host", SERVER[0], "--port", str(SERVER[1])]
-server = subprocess.Popen(command, stdout=subprocess.PIPE, text=True)
-try:
-    assert server.stdout.readline() == "ready\n"
+skip_unless_linux()
+with running_server():
     meetings = [*enumerate(CASES), (len(CASES), Case({}, {}, 0, False, True), True)]
     with ThreadPool(len(meetings)) as pool:
         pool.starmap(meet, meetings)
@@ -143,5 +133,3 @@ try:
             (102, StoppedSocket, {"leave": 1}),
             (103, LossySocket, {"seen": ALL}),
         ])
-finally:
-    server.kill()

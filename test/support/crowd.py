@@ -1,10 +1,8 @@
-"""Runs the built server, and speaks to it for many numbered callers at each socket."""
-import contextlib
-import os
+"""Speaks to the server for many numbered callers at each socket."""
 import socket
-import subprocess
 
-PORT = int(os.environ["PORT"])
+from .server import HOST, PORT
+
 BATCH = 50  # requests in flight, which is few enough that no socket's buffer overflows
 
 
@@ -17,7 +15,7 @@ def open_socket_at(host, port=0):
 
 def exchange(sender, requests, receiver=None, position=0):
     for request in requests:
-        sender.sendto(request, ("127.0.0.1", PORT + position))
+        sender.sendto(request, (HOST, PORT + position))
     return [(receiver or sender).recv(2048) for _ in requests]
 
 
@@ -46,19 +44,3 @@ def receive_all(client):
 
 def verbs(replies):
     return {reply.split()[0] for reply in replies}
-
-
-@contextlib.contextmanager
-def running_server(**variables):
-    """Yields a list, which has the lines of the server's log once it has been stopped."""
-    command = [os.environ["PROGRAM"], "--host", "127.0.0.1", "--port", str(PORT)]
-    pipes = {"stdout": subprocess.PIPE, "stderr": subprocess.PIPE, "text": True}
-    server, log = subprocess.Popen(command, env=os.environ | variables, **pipes), []
-    try:
-        assert server.stdout.readline() == "ready\n"
-        yield log
-        server.terminate()
-        assert server.wait(timeout=10) == 0
-        log += server.stderr.read().splitlines()
-    finally:
-        server.kill()
