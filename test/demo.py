@@ -5,7 +5,6 @@ One pair can't connect directly, and in another a caller waits 45 seconds for it
 more, a waiting caller is stopped by a signal and started again.
 """
 import contextlib
-import pathlib
 import re
 import signal
 import subprocess
@@ -13,15 +12,15 @@ import sys
 import time
 
 sys.dont_write_bytecode = True
+from support.demos import DEMO_FILE
 from support.server import HOST, PORT, running_server, server_command
 
-CALLER = pathlib.Path(__file__).resolve().parent.parent / "demo" / "caller.py"
 DIRECT = r"direct to 127\.0\.0\.1:\d+"
 
 
 @contextlib.contextmanager
 def started(*arguments):
-    command = [sys.executable, CALLER, f"{HOST}:{PORT}", *arguments]
+    command = [sys.executable, DEMO_FILE, f"{HOST}:{PORT}", *arguments]
     caller = subprocess.Popen(command, stdout=subprocess.PIPE, text=True)
     try:
         yield caller

@@ -6,24 +6,18 @@ Some servers are on loopback addresses of their own.
 import collections
 import errno
 import itertools
-import multiprocessing
 import os
-import pathlib
-import re
 import secrets
 import signal
 import socket
 import sys
-import tempfile
 import time
 
 sys.dont_write_bytecode = True
-sys.path.insert(0, str(pathlib.Path(__file__).resolve().parent.parent / "demo"))
-from caller import Caller, open_socket
+from support.demos import FORK, Caller, Demo, open_socket
 from support.routers import SocketBehindRouter
 from support.server import HOST, PORT, killable_server, running_server, skip_unless_linux
-
-FORK = multiprocessing.get_context("fork")
+from support.sockets import ALL
 
 # `seconds` is the time since the caller started. Looking up a route is a send with no datagram.
 Send = collections.namedtuple("Send", "datagram is_to_server seconds")
@@ -37,56 +31,37 @@ def fail(code):
     raise OSError(code, os.strerror(code))
 
 
-class Demo:
-    """Runs a demo caller in a process of its own.
+def start_demo(name, peer, fault=no_fault, host=HOST, open_socket=open_socket):
+    """`fault` is given each Send on any socket, and may raise an error, or say that it's lost."""
+    start = time.monotonic()
 
-    `fault` is given each Send on any of its sockets, and may raise an error, or say that it's lost.
-    """
+    def is_lost(datagram, destination):
+        is_to_server = 0 <= destination[1] - PORT < 4
+        return fault(Send(datagram, is_to_server, time.monotonic() - start))
 
-    def __init__(self, name, peer, fault=no_fault, host=HOST, open_socket=open_socket):
-        def is_lost(datagram, destination):
-            is_to_server = 0 <= destination[1] - PORT < 4
-            return fault(Send(datagram, is_to_server, time.monotonic() - self.start))
+    class FaultySocket(socket.socket):
+        def sendto(self, datagram, destination):
+            if not is_lost(datagram, destination):
+                super().sendto(datagram, destination)
 
-        class FaultySocket(socket.socket):
-            def sendto(self, datagram, destination):
-                if not is_lost(datagram, destination):
-                    super().sendto(datagram, destination)
+        def connect(self, destination):
+            is_lost(b"", destination)
+            super().connect(destination)
 
-            def connect(self, destination):
-                is_lost(b"", destination)
-                super().connect(destination)
+    def new_caller():
+        socket.socket = FaultySocket
+        return Caller((host, PORT), name, peer, open_socket)
 
-        def work():
-            socket.socket, sys.stdout, sys.stderr = FaultySocket, self.output, self.output
-            Caller((host, PORT), name, peer, open_socket).run(False)
-
-        self.peer, self.start, self.output = peer, time.monotonic(), tempfile.TemporaryFile("w+")
-        self.process = FORK.Process(target=work, daemon=True)
-        self.process.start()
-
-    def expect(self, status, pattern):
-        self.process.join(45)
-        self.output.seek(0)
-        ending = (self.process.exitcode, self.output.read())
-        assert ending[0] == status and re.fullmatch(pattern, ending[1]), ending
-
-    def expect_to_give_up(self, seconds):
-        self.expect(1, "(routers: .*\n)?the server didn't answer\n")
-        taken = time.monotonic() - self.start
-        assert seconds - 1 <= taken < seconds + 3, taken
-
-    def expect_greeting(self, path):
-        self.expect(0, f"routers: .*\npath: ({path}).*\nhello from {self.peer}\n")
+    return Demo(new_caller, timeout=45)
 
 
 def meet(path, anns_fault, bobs_fault=no_fault, bobs_delay=0, is_ann_leader=True):
     ann, bob = sorted([secrets.token_hex(8), secrets.token_hex(8)], reverse=not is_ann_leader)
-    demos = [Demo(ann, bob, anns_fault)]
+    anns_run = start_demo(ann, bob, anns_fault)
     time.sleep(bobs_delay)
-    demos.append(Demo(bob, ann, bobs_fault))
-    for demo in demos:
-        demo.expect_greeting(path)
+    bobs_run = start_demo(bob, ann, bobs_fault)
+    anns_run.expect_greeting(bob, f"{path}.*")
+    bobs_run.expect_greeting(ann, f"{path}.*")
 
 
 def test_firewall(is_ann_leader):
@@ -116,12 +91,12 @@ def test_first_sends_lost():
 
 
 def test_no_server():
-    Demo("ann", "bob", host="127.0.7.1").expect_to_give_up(10)
+    start_demo("ann", "bob", host="127.0.7.1").expect_to_give_up(10)
 
 
 def test_server_stops_while_waiting():
     with killable_server("127.0.7.2"):
-        ann = Demo("ann", "bob", host="127.0.7.2")
+        ann = start_demo("ann", "bob", host="127.0.7.2")
         time.sleep(3)
     ann.expect_to_give_up(3 + 30)
 
@@ -153,17 +128,17 @@ def test_server_stops_before(verb, number, bobs_delay):
                 return True
             return not send.is_to_server
 
-        ann = Demo("ann", "bob", fault, host, lambda: SocketBehindRouter(host, ports))
+        ann = start_demo("ann", "bob", fault, host, lambda: SocketBehindRouter(host, ports))
         if bobs_delay is None:
             return ann.expect_to_give_up(10 if verb == b"ask" else 30)
         time.sleep(bobs_delay)
-        bob = Demo("bob", "ann", host=host)
+        bob = start_demo("bob", "ann", host=host)
         ann.expect_to_give_up(bobs_delay + 30)
         bob.expect_to_give_up(30)
 
 
 def test_only_probes_are_answered():
-    ann = Demo(secrets.token_hex(8), "nobody", lambda send: send.datagram.startswith(b"poll"))
+    ann = start_demo(secrets.token_hex(8), "nobody", lambda send: send.datagram.startswith(b"poll"))
     ann.expect_to_give_up(30)
 
 
@@ -186,8 +161,8 @@ def test_first_greetings_lost(path, anns, bobs):
 def test_every_greeting_lost(path):
     """Ann has bob's greeting, so she succeeds once her ten seconds are up or her relay is gone."""
     names = secrets.token_hex(8), secrets.token_hex(8)
-    ann, bob = Demo(*names, lose_first(10**9, b"hello", path)), Demo(*reversed(names))
-    ann.expect_greeting(path)
+    ann, bob = start_demo(*names, lose_first(ALL, b"hello", path)), start_demo(*reversed(names))
+    ann.expect_greeting(names[1], f"{path}.*")
     assert 10 <= time.monotonic() - ann.start < 16
     reason = "the peer didn't answer" + ("|the server said: gone" if path == "relay" else "")
     bob.expect(1, f"routers: .*\npath: {path}.*\n({reason})\n")

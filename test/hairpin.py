@@ -5,13 +5,11 @@ The router's ports are sockets on a loopback address of its own.
 """
 import functools
 import itertools
-import pathlib
 import sys
 from concurrent.futures import ThreadPoolExecutor
 
 sys.dont_write_bytecode = True
-sys.path.insert(0, str(pathlib.Path(__file__).resolve().parent.parent / "demo"))
-from caller import Caller
+from support.demos import Caller
 from support.routers import SocketBehindRouter
 from support.server import SERVER, running_server, skip_unless_linux
 

@@ -3,39 +3,30 @@
 
 Their reports are too short to be answered with a direct path, so only a poll can bring that again.
 """
-import pathlib
 import sys
 from concurrent.futures import ThreadPoolExecutor
 
 sys.dont_write_bytecode = True
-sys.path.insert(0, str(pathlib.Path(__file__).resolve().parent.parent / "demo"))
-from caller import Caller
+from support.demos import Caller, open_socket
 from support.server import SERVER, running_server
+from support.sockets import LossySocket
 
 
-class LossySocket:
-    def __init__(self, socket):
-        self.socket, self.to_lose = socket, {b"waiting", b"plan", b"direct"}
+class StampLosingSocket(LossySocket):
+    """Also loses the next stamp after a lost plan."""
 
-    def __getattr__(self, name):
-        return getattr(self.socket, name)
-
-    def recvfrom(self, size):
-        datagram, sender = self.socket.recvfrom(size)
-        verb = datagram.split()[0]
-        if verb not in self.to_lose:
-            return datagram, sender
-        self.to_lose.remove(verb)
-        if verb == b"plan":
-            self.to_lose.add(b"seen")
-        return b"", sender
+    def loses(self, datagram):
+        is_lost = super().loses(datagram)
+        if is_lost and datagram.startswith(b"plan "):
+            self.losses["seen"] = 1
+        return is_lost
 
 
 def meet(name, peer):
-    caller = Caller(SERVER, name, peer)
-    caller.socket = LossySocket(caller.socket)
+    socket = StampLosingSocket(open_socket(), waiting=1, plan=1, direct=1)
+    caller = Caller(SERVER, name, peer, lambda: socket)
     path = caller.settle(caller.ask(), False)
-    return path is not None and b"direct" not in caller.socket.to_lose, caller.greet(path)
+    return path is not None and socket.losses["direct"] <= 0, caller.greet(path)
 
 
 with running_server():

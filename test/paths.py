@@ -5,19 +5,17 @@ The routers' ports are on loopback addresses of their own.
 """
 import collections
 import itertools
-import multiprocessing
 import os
-import pathlib
 import random
 import sys
 import time
 from multiprocessing.pool import ThreadPool
 
 sys.dont_write_bytecode = True
-sys.path.insert(0, str(pathlib.Path(__file__).resolve().parent.parent / "demo"))
-from caller import Caller
+from support.demos import FORK, Caller
 from support.routers import FILTERS, SocketBehindFixedRouter, SocketBehindRouter
 from support.server import SERVER, running_server, skip_unless_linux
+from support.sockets import SocketWrapper
 
 # `traffic` is how many of the router's ports other traffic takes after the caller's probes.
 Home = collections.namedtuple("Home", "type filtering traffic")
@@ -30,14 +28,12 @@ CASES = list(itertools.product(HOMES, HOMES))
 PAIRS_AT_ONCE = 45
 
 
-class SlowSocket:
+class SlowSocket(SocketWrapper):
     """Takes 20 ms over each send, and lets the other traffic through as its caller first asks."""
 
     def __init__(self, socket, traffic):
-        self.socket, self.traffic = socket, traffic
-
-    def __getattr__(self, name):
-        return getattr(self.socket, name)
+        super().__init__(socket)
+        self.traffic = traffic
 
     def sendto(self, datagram, destination):
         while self.traffic and datagram.startswith(b"ask "):
@@ -95,6 +91,6 @@ def meet(number):
 skip_unless_linux()
 with running_server():
     sys.stdout = open(os.devnull, "w")  # Each caller prints its routers' types.
-    with multiprocessing.get_context("fork").Pool(PAIRS_AT_ONCE) as pool:
+    with FORK.Pool(PAIRS_AT_ONCE) as pool:
         failures = [failure for failure in pool.imap(meet, range(len(CASES))) if failure]
     assert not failures, "\n".join([f"{len(failures)} of {len(CASES)} pairs failed:", *failures])

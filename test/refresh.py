@@ -5,18 +5,15 @@ The routers' ports are on loopback addresses of their own.
 """
 import collections
 import itertools
-import pathlib
 import sys
 import time
 from multiprocessing.pool import ThreadPool
 
 sys.dont_write_bytecode = True
-sys.path.insert(0, str(pathlib.Path(__file__).resolve().parent.parent / "demo"))
-from caller import Caller
+from support.demos import Caller
 from support.routers import SocketBehindFixedRouter, SocketBehindRouter
 from support.server import SERVER, running_server, skip_unless_linux
-
-ALL = 10**9
+from support.sockets import ALL, LossySocket, SocketWrapper
 
 # How many datagrams with each verb are lost at ann's old socket and at her new one, how many ports
 # other traffic takes, and then whether she ends up on the new socket, and with a direct path.
@@ -31,32 +28,13 @@ CASES = [
 ]
 
 
-class LossySocket(SocketBehindRouter):
-    def __init__(self, host, ports, losses):
-        super().__init__(host, ports)
-        self.losses = collections.Counter(losses)
-
-    def loses(self, datagram):
-        verb = datagram.decode().partition(" ")[0]
-        self.losses[verb] -= 1
-        return self.losses[verb] >= 0
-
-    def sendto(self, datagram, destination):
-        if not self.loses(datagram):
-            super().sendto(datagram, destination)
-
-    def recvfrom(self, size):
-        datagram, sender = super().recvfrom(size)
-        return b"" if self.loses(datagram) else datagram, sender
-
-
-class LateSocket(SocketBehindRouter):
+class LateSocket(SocketWrapper):
     """Holds a move back until the pause is over, so that it's refused."""
 
     def sendto(self, datagram, destination):
         if datagram.startswith(b"move "):
             time.sleep(3.3)
-        super().sendto(datagram, destination)
+        self.socket.sendto(datagram, destination)
 
 
 class StoppedSocket(LossySocket):
@@ -76,8 +54,9 @@ def run(caller):
 def meet(number, case, is_late=False):
     ann_name, bob_name = f"ann{number}", f"bob{number}"
     host, ports = f"127.0.3.{number + 1}", itertools.count(2000)
-    old = LossySocket(host, ports, case.old_losses)
-    new = LateSocket(host, ports) if is_late else LossySocket(host, ports, case.new_losses)
+    old, new = SocketBehindRouter(host, ports), SocketBehindRouter(host, ports)
+    old = LossySocket(old, **case.old_losses)
+    new = LateSocket(new) if is_late else LossySocket(new, **case.new_losses)
     bobs = SocketBehindFixedRouter(f"127.0.4.{number + 1}", iter([3000]))
     ann = Caller(SERVER, ann_name, bob_name, [new, old].pop)
     bob = Caller(SERVER, bob_name, ann_name, [bobs].pop)
@@ -105,7 +84,8 @@ def leave_during_pause(number, socket_type, new_losses):
     """Ann is stopped if her new socket does that, and otherwise bob leaves. Both have to end."""
     ann_name, bob_name = f"ann{number}", f"bob{number}"
     host, ports = f"127.0.3.{number + 1}", itertools.count(2000)
-    sockets = [socket_type(host, ports, new_losses), SocketBehindRouter(host, ports)]
+    old, new = SocketBehindRouter(host, ports), SocketBehindRouter(host, ports)
+    sockets = [socket_type(new, **new_losses), old]
     ann, bob = Caller(SERVER, ann_name, bob_name, sockets.pop), Caller(SERVER, bob_name, ann_name)
 
     with ThreadPool(2) as pool:
