@@ -10,11 +10,12 @@ import sys
 import time
 
 sys.dont_write_bytecode = True
-from support.crowd import BATCH, exchange, id_of, open_socket_at, probe, receive_all, verbs
+from support.crowd import (
+    BATCH, MOVED, ask_of, exchange, id_of, move_of, open_socket_at, probe, receive_all, verbs,
+)
 from support.server import SERVER, running_server, server_with_memory, skip_unless_linux
 
 NETWORKS, CALLERS_PER_NETWORK = 100, 1000
-MOVED = 10**12
 
 
 def open_socket(network, port=0):
@@ -22,20 +23,14 @@ def open_socket(network, port=0):
 
 
 def ask(client, numbers, later_ports=()):
-    """Caller 2n asks for caller 2n + 1, and the other way round, by the longest names."""
+    """The callers have the longest names."""
     stamps = probe([client, *later_ports], numbers)
-    return exchange(client, [
-        b"ask %s %064d %064d - %s" % (id_of(n), n, n ^ 1, stamps[n]) for n in numbers
-    ])
+    return exchange(client, [ask_of(n, stamps[n], name_size=64) for n in numbers])
 
 
 def move(old, new, numbers):
-    """Caller n becomes caller MOVED + n."""
     before, after = probe([old], numbers), probe([new], [MOVED + n for n in numbers])
-    return exchange(new, [
-        b"move %s %s %s - %s" % (id_of(MOVED + n), id_of(n), before[n], after[MOVED + n])
-        for n in numbers
-    ])
+    return exchange(new, [move_of(n, before[n], after[MOVED + n]) for n in numbers])
 
 
 def leave(client, numbers):

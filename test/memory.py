@@ -10,11 +10,13 @@ import sys
 import time
 
 sys.dont_write_bytecode = True
-from support.crowd import BATCH, exchange, id_of, open_socket_at, probe, receive_all, verbs
+from support.crowd import (
+    BATCH, MOVED, ask_of, exchange, id_of, move_of, open_socket_at, probe, receive_all, verbs,
+)
 from support.server import server_with_memory, skip_unless_linux
 
-MOVED = 10**12
 RELAYED = 10**9
+LOCALS = b"10.0.0.1:5", b"10.0.0.2:5"  # of an even caller, and of its peer
 
 
 def batches(items):
@@ -22,7 +24,7 @@ def batches(items):
 
 
 class Group:
-    """Callers behind one stepping router. Caller 2n asks for 2n + 1, and the other way round."""
+    """Callers behind one stepping router."""
 
     def __init__(self, sockets, numbers):
         self.sockets, self.numbers, self.stamps = sockets, list(numbers), {}
@@ -39,9 +41,7 @@ class Group:
 
     def ask(self, name_size):
         """Keeps only the callers that aren't refused as `full`, and returns their answers."""
-        answers = self.request(lambda n: b"ask %s %0*d %0*d 10.0.0.%d:5 %s" % (
-            id_of(n), name_size, n, name_size, n ^ 1, 1 + n % 2, self.stamps[n]
-        ))
+        answers = self.request(lambda n: ask_of(n, self.stamps[n], name_size, LOCALS[n % 2]))
         let_in = {n: each for n, each in zip(self.numbers, answers) if not each.endswith(b" full")}
         self.numbers = list(let_in)
         return list(let_in.values())
@@ -59,10 +59,9 @@ class Group:
         return self.request(lambda n: b"poll %s %s" % (id_of(n), self.first_stamp(n)))
 
     def move_from(self, old):
-        """Caller MOVED + n takes the place of caller n."""
-        return self.request(lambda n: b"move %s %s %s 10.0.0.1:5 %s" % (
-            id_of(n), id_of(n - MOVED), old.first_stamp(n - MOVED), self.stamps[n]
-        ))
+        return self.request(
+            lambda n: move_of(n - MOVED, old.first_stamp(n - MOVED), self.stamps[n], LOCALS[0])
+        )
 
 
 @contextlib.contextmanager

@@ -4,6 +4,7 @@ import socket
 from .server import HOST, PORT
 
 BATCH = 50  # requests in flight, which is few enough that no socket's buffer overflows
+MOVED = 10**12
 
 
 def open_socket_at(host, port=0):
@@ -21,6 +22,16 @@ def exchange(sender, requests, receiver=None, position=0):
 
 def id_of(number):
     return b"%032x" % number
+
+
+def ask_of(n, stamps, name_size, local=b"-"):
+    """Caller 2n asks for caller 2n + 1, and the other way round."""
+    return b"ask %s %0*d %0*d %s %s" % (id_of(n), name_size, n, name_size, n ^ 1, local, stamps)
+
+
+def move_of(n, old_stamp, stamps, local=b"-"):
+    """Caller MOVED + n takes the place of caller n."""
+    return b"move %s %s %s %s %s" % (id_of(MOVED + n), id_of(n), old_stamp, local, stamps)
 
 
 def probe(clients, numbers):
