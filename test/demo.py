@@ -1,9 +1,5 @@
 #!/usr/bin/env python3
-"""Runs the built server with pairs of demo callers.
-
-One pair can't connect directly, and in another a caller waits 45 seconds for its peer. In two
-more, a waiting caller is stopped by a signal and started again.
-"""
+"""Runs the demo as a command, as README.md shows it, against the built server."""
 import contextlib
 import re
 import signal
@@ -18,10 +14,13 @@ from support.server import HOST, PORT, running_server, server_command
 DIRECT = r"direct to 127\.0\.0\.1:\d+"
 
 
+def demo_command(*arguments):
+    return [sys.executable, DEMO_FILE, f"{HOST}:{PORT}", *arguments]
+
+
 @contextlib.contextmanager
 def started(*arguments):
-    command = [sys.executable, DEMO_FILE, f"{HOST}:{PORT}", *arguments]
-    caller = subprocess.Popen(command, stdout=subprocess.PIPE, text=True)
+    caller = subprocess.Popen(demo_command(*arguments), stdout=subprocess.PIPE, text=True)
     try:
         yield caller
     finally:
@@ -34,6 +33,11 @@ def expect_output(caller, peer, path):
     assert caller.returncode == 0 and re.fullmatch(expected, output), output
 
 
+def expect_refusal(name, peer, reason):
+    run = subprocess.run(demo_command(name, peer), capture_output=True, text=True, timeout=10)
+    assert (run.returncode, run.stdout, run.stderr) == (1, "", f"the server said: {reason}\n"), run
+
+
 def test_two_pairs():
     with started("ann", "bob") as ann, started("bob", "ann") as bob:
         with started("cy", "di") as cy, started("di", "cy", "--blocked") as di:
@@ -41,6 +45,25 @@ def test_two_pairs():
             expect_output(bob, "ann", DIRECT)
             expect_output(cy, "di", "relay")
             expect_output(di, "cy", "relay")
+
+
+def test_refusals():
+    expect_refusal("ann", "ann", "bad")
+    with started("ann", "bob") as ann:
+        time.sleep(2)
+        expect_refusal("ann", "bob", "refused taken")
+        with started("bob", "ann") as bob:
+            expect_output(ann, "bob", DIRECT)
+            expect_output(bob, "ann", DIRECT)
+
+
+def test_prompt_relay(zeds_options, amys_options):
+    """Zed leads, since capitals come first. His report spares them the server's ten seconds."""
+    start = time.monotonic()
+    with started("Zed", "amy", *zeds_options) as zed, started("amy", "Zed", *amys_options) as amy:
+        expect_output(zed, "amy", "relay")
+        expect_output(amy, "Zed", "relay")
+    assert time.monotonic() - start < 8
 
 
 def test_ports_in_use():
@@ -65,6 +88,10 @@ def test_restart_after(stop):
 with running_server(), started("early", "late") as early:
     late_start = time.monotonic() + 45
     test_two_pairs()
+    test_refusals()
+    test_prompt_relay(["--blocked"], [])
+    test_prompt_relay([], ["--blocked"])
+    test_prompt_relay(["--blocked"], ["--blocked"])
     test_ports_in_use()
     test_restart_after(signal.SIGTERM)
     test_restart_after(signal.SIGINT)
