@@ -1,6 +1,9 @@
 #!/usr/bin/env python3
 """A small IPv4 caller. It's introduced to a peer, and greets it over the path that they get."""
+
+# Start reading at Caller.run. The numbered steps are those of the protocol in README.md.
 import argparse
+import collections
 import contextlib
 import hashlib
 import math
@@ -22,11 +25,20 @@ LEAVE_SECONDS = 0.8  # the longest that leaving holds the caller up
 
 NO_ANSWER = "the server didn't answer"
 STATUSES = ("waiting", "refresh", "found", "plan", "direct", "relay")
+REFUSALS = ("refused", "gone", "bad")
+PEER_VERBS = ("ping", "pong", "use", "hello", "thanks")
+
+# A datagram from the server, without its id, or one from the peer.
+Packet = collections.namedtuple("Packet", "sender verb arguments")
 
 
 def parse_address(text):
     host, port = text.rsplit(":", 1)
     return socket.gethostbyname(host), int(port)
+
+
+def peer_address(pair):
+    return parse_address(pair.split(",")[1])
 
 
 def tag(sender, receiver):
@@ -40,88 +52,25 @@ def open_socket():
     return opened
 
 
-class Caller:
-    def __init__(self, server, name, peer, open_socket=open_socket):
-        self.server, self.name, self.peer = server, name, peer
-        self.own_tag, self.peer_tag = tag(name, peer), tag(peer, name)
-        self.id = secrets.token_hex(16)
-        self.open_socket, self.socket = open_socket, open_socket()
+def exit_if_refused(packets):
+    for packet in packets:
+        if packet.verb in REFUSALS:
+            sys.exit(" ".join(["the server said:", packet.verb, *packet.arguments]))
+        yield packet
+
+
+def first_of(packets, *verbs):
+    return next((packet for packet in packets if packet.verb in verbs), None)
+
+
+class Channel:
+    """A socket, and the id that the server knows it by."""
+
+    def __init__(self, server, socket):
+        self.server, self.socket, self.id = server, socket, secrets.token_hex(16)
         self.stamp = None  # the latest from the first port
-        self.has_place = False  # whether it has a place at the server to keep
-        self.status_due = math.inf  # when it gives up on the server
-        self.moving_to = None  # the caller at the new socket, while a move is unanswered
-        self.is_leaving = False
-        self.is_gone = False  # whether the server has confirmed that it has left
-
-    def send(self, text, destination):
-        """A send that fails, as under a firewall or with no route, is one more lost datagram."""
-        with contextlib.suppress(OSError):
-            self.socket.sendto(text.encode(), destination)
-
-    def request(self, verb, arguments, position=0):
-        self.send(f"{verb} {self.id} {arguments}", (self.server[0], self.server[1] + position))
-
-    def send_leave(self):
-        self.request("leave", self.stamp)
-
-    def receive_round(self, seconds=ROUND, expects_refusal=False):
-        """Yields the sender, verb and arguments of each datagram that arrives within a round.
-
-        Once the caller has a place, this also keeps it in touch. It probes the first port, and
-        polls as each stamp arrives, so a lost probe never leaves it polling with a stale one.
-        Once it's leaving, this repeats the leave instead, until that's answered. Otherwise it
-        exits if a status is overdue.
-        """
-        if self.has_place:
-            self.request("probe", " " * 256)
-        elif self.is_leaving and not self.is_gone:
-            self.send_leave()
-        end = time.monotonic() + seconds
-        while (left := end - time.monotonic()) > 0:
-            self.socket.settimeout(left)
-            try:
-                datagram, sender = self.socket.recvfrom(2048)
-            except socket.timeout:
-                break
-            except ConnectionError:  # Some systems say here that an earlier send has failed.
-                continue
-            match datagram.decode(errors="replace").split():
-                case ["gone", self.id] if self.is_leaving:
-                    self.is_gone = True
-                    yield sender, "gone", []
-                case ["refused", self.id, _] if self.is_leaving:  # The stamp has gone stale.
-                    self.request("probe", " " * 256)
-                case ["seen", self.id, _, stamp] if self.is_leaving and sender == self.server:
-                    self.stamp = stamp
-                case ["refused" | "gone" | "bad" as verb, self.id, *reason] if not expects_refusal:
-                    sys.exit(" ".join(["the server said:", verb, *reason]))
-                case ["seen", self.id, _, stamp] if self.has_place and sender == self.server:
-                    self.stamp = stamp
-                    self.request("poll", stamp)
-                case [verb, self.id, *arguments]:
-                    if verb in STATUSES:
-                        self.status_due = time.monotonic() + SILENCE_SECONDS
-                    yield sender, verb, arguments
-                case ["ping" | "pong" | "use" | "hello" | "thanks" as verb, *arguments]:
-                    yield sender, verb, arguments
-        if time.monotonic() > self.status_due and not self.is_leaving:
-            sys.exit(NO_ANSWER)
-
-    def probe(self, seconds=PROBE_SECONDS):
-        """Returns the stamps, or none if the first port didn't answer in that time."""
-        stamps, end = {}, time.monotonic() + seconds
-        while len(stamps) < 4 and (round_start := time.monotonic()) < end:
-            for position in range(4):
-                self.request("probe", " " * 256, position)
-            for sender, verb, arguments in self.receive_round():
-                if verb == "seen":
-                    stamps[sender] = arguments[1]
-            if self.server in stamps:
-                end = min(end, round_start + PROBE_SECONDS)
-        if self.server not in stamps:
-            return None
-        self.stamp = stamps[self.server]
-        return " ".join(stamps.values())
+        self.status_due = math.inf  # when to give up on the server
+        self.has_left = False
 
     def local_address(self):
         """Returns "-" while there's no route to the server."""
@@ -132,104 +81,243 @@ class Caller:
                 return "-"
             return f"{route.getsockname()[0]}:{self.socket.getsockname()[1]}"
 
-    def ask(self):
-        """Returns where each attempt is to go, by its number."""
-        stamps = self.probe(START_SECONDS) or sys.exit(NO_ANSWER)
-        self.status_due = time.monotonic() + START_SECONDS
+    def send(self, text, destination):
+        """A send that fails, as under a firewall or with no route, is one more lost datagram."""
+        with contextlib.suppress(OSError):
+            self.socket.sendto(text.encode(), destination)
 
-        # Each new socket takes more of the ports that the old one's plan counts on.
-        may_refresh = True
+    def request(self, verb, arguments, position=0):
+        self.send(f"{verb} {self.id} {arguments}", (self.server[0], self.server[1] + position))
+
+    def send_probe(self, position=0):
+        self.request("probe", " " * 256, position)
+
+    def receive(self, seconds=ROUND):
+        """Yields each packet that arrives within a round."""
+        end = time.monotonic() + seconds
+        while (left := end - time.monotonic()) > 0:
+            self.socket.settimeout(left)
+            try:
+                datagram, sender = self.socket.recvfrom(2048)
+            except socket.timeout:
+                break
+            except ConnectionError:  # Some systems say here that an earlier send has failed.
+                continue
+            match datagram.decode(errors="replace").split():
+                case [verb, self.id, *arguments]:
+                    yield Packet(sender, verb, arguments)
+                case [verb, *arguments] if verb in PEER_VERBS:
+                    yield Packet(sender, verb, arguments)
+
+    def await_status(self, seconds=ROUND):
+        """Yields a round's packets, and then exits if a status is overdue."""
+        for packet in self.receive(seconds):
+            if packet.verb in STATUSES:
+                self.status_due = time.monotonic() + SILENCE_SECONDS
+            yield packet
+        if time.monotonic() > self.status_due:
+            sys.exit(NO_ANSWER)
+
+    def probe(self, seconds):
+        """Step 1. Returns the stamps, or none if the first port didn't answer in that time."""
+        stamps, end = {}, time.monotonic() + seconds
+        while len(stamps) < 4 and (round_start := time.monotonic()) < end:
+            for position in range(4):
+                self.send_probe(position)
+            for sender, verb, arguments in exit_if_refused(self.receive()):
+                if verb == "seen":
+                    stamps[sender] = arguments[1]
+            if self.server in stamps:
+                end = min(end, round_start + PROBE_SECONDS)
+        if self.server not in stamps:
+            return None
+        self.stamp = stamps[self.server]
+        return " ".join(stamps.values())
+
+    def keep_in_touch(self, seconds=ROUND):
+        """One round of step 5, which yields the other packets that arrive meanwhile.
+
+        It polls as each stamp arrives, so a lost probe never leaves it polling with a stale one.
+        """
+        self.send_probe()
+        for packet in self.await_status(seconds):
+            match packet:
+                case self.server, "seen", [_, stamp]:
+                    self.stamp = stamp
+                    self.request("poll", stamp)
+                case _:
+                    yield packet
+
+    def keep_leaving(self, seconds=ROUND):
+        """One round of step 6, which yields the packets that arrive meanwhile."""
+        if not self.has_left:
+            self.request("leave", self.stamp)
+        for packet in self.receive(seconds):
+            match packet:
+                case _, "gone", []:
+                    self.has_left = True
+                case _, "refused", [_]:  # The stamp has gone stale.
+                    self.send_probe()
+                case self.server, "seen", [_, stamp]:
+                    self.stamp = stamp
+            yield packet
+
+    def leave(self, seconds):
+        for _ in range(LEAVE_ROUNDS):
+            if self.has_left or first_of(self.keep_leaving(seconds / LEAVE_ROUNDS), "gone"):
+                return
+
+
+class Leader:
+    """Aims and judges each attempt, so that both callers report the same two ports."""
+
+    def __init__(self, targets, tell_peer):
+        self.targets, self.tell_peer = dict(targets), tell_peer
+        self.heard = {}  # the peer's port, for each attempt that has worked
+        self.rounds_left = dict.fromkeys(targets, PING_ROUNDS)
+
+    def send_burst(self):
+        for n, target in self.targets.items():
+            self.tell_peer("use" if n in self.heard else "ping", n, target[1], target)
+            self.rounds_left[n] -= 1
+
+    def hear(self, verb, n, port, sender):
+        if n in self.heard:
+            return
+        if verb == "ping" and sender != self.targets[n]:
+            self.targets[n], self.rounds_left[n] = sender, PING_ROUNDS
+        if verb == "pong" and port == str(sender[1]):  # It comes from where the ping went.
+            self.targets[n], self.heard[n] = sender, sender[1]
+            self.tell_peer("use", n, port, sender)
+
+    def findings(self):
+        return {n: "failed" for n, left in self.rounds_left.items() if left <= 0} | self.heard
+
+
+class Follower:
+    """Never changes its aim, answers each ping, and reports where a `use` came from."""
+
+    def __init__(self, targets, tell_peer):
+        self.targets, self.tell_peer = targets, tell_peer
+        self.heard = {}
+
+    def send_burst(self):
+        for n, target in self.targets.items():
+            self.tell_peer("ping", n, target[1], target)
+
+    def hear(self, verb, n, port, sender):
+        if verb == "ping":
+            self.tell_peer("pong", n, port, sender)
+        if verb == "use":
+            self.heard[n] = sender[1]
+
+    def findings(self):
+        return self.heard
+
+
+class Caller:
+    def __init__(self, server, name, peer, open_socket=open_socket):
+        self.server, self.name, self.peer, self.open_socket = server, name, peer, open_socket
+        self.own_tag, self.peer_tag = tag(name, peer), tag(peer, name)
+        self.channel = Channel(server, open_socket())
+        self.moving_to = None  # the new channel, while a move is unanswered
+
+    def run(self, is_blocked):
+        try:
+            targets = self.ask()
+            path = self.settle(targets, is_blocked)
+            print(f"path: direct to {path[0]}:{path[1]}" if path else "path: relay")
+            print(self.greet(path))
+        finally:
+            self.leave()
+
+    def ask(self):
+        """Steps 1 and 2. Returns where each attempt is to go, by its number."""
+        stamps = self.channel.probe(START_SECONDS) or sys.exit(NO_ANSWER)
+        replies = exit_if_refused(self.keep_asking(stamps))
+        status = first_of(replies, "refresh", "plan", "relay")
+
+        # It refreshes only once, since each new socket takes more of the old plan's ports.
+        if status.verb == "refresh":
+            answer, self.moving_to = self.refresh(), None
+            status = answer or first_of(replies, "plan", "relay")
+        if status.verb == "relay":
+            return {}
+
+        own_router, peers_router, *pairs = status.arguments
+        print(f"routers: mine is {own_router}, {self.peer}'s is {peers_router}")
+        return {str(n): peer_address(pair) for n, pair in enumerate(pairs, 1)}
+
+    def keep_asking(self, stamps):
+        """Repeats the ask until it has a place, and then keeps in touch. Yields the replies."""
+        channel, has_place = self.channel, False
+        channel.status_due = time.monotonic() + START_SECONDS
+        while not has_place:
+            channel.request("ask", f"{self.name} {self.peer} {channel.local_address()} {stamps}")
+            for packet in channel.await_status():
+                has_place |= packet.verb in STATUSES
+                yield packet
         while True:
-            if not self.has_place:
-                self.request("ask", f"{self.name} {self.peer} {self.local_address()} {stamps}")
-            for _, verb, arguments in self.receive_round():
-                if verb in STATUSES:
-                    self.has_place = True
-                if verb == "refresh" and may_refresh:
-                    may_refresh = False
-                    verb, arguments = self.refresh()
-                    self.moving_to = None
-                if verb == "relay":
-                    return {}
-                if verb == "plan":
-                    print(f"routers: mine is {arguments[0]}, {self.peer}'s is {arguments[1]}")
-                    pairs = enumerate(arguments[2:], 1)
-                    return {str(n): parse_address(pair.split(",")[1]) for n, pair in pairs}
+            yield from channel.keep_in_touch()
 
     def refresh(self):
-        """Moves to a new socket and id, unless it's too late. Returns the reply that decided it."""
-        fresh, stamps = Caller(self.server, self.name, self.peer, self.open_socket), None
+        """Moves to a new channel, unless it's too late. Returns the plan or relay, if one came."""
+        old, new, stamps = self.channel, Channel(self.server, self.open_socket()), None
         while True:
-            if stamps := stamps or fresh.probe():
-                self.moving_to = fresh
-                fresh.request("move", f"{self.id} {self.stamp} {fresh.local_address()} {stamps}")
-                for _, verb, arguments in fresh.receive_round(expects_refusal=True):
-                    if verb in ("plan", "relay"):
-                        self.id, self.socket, self.stamp = fresh.id, fresh.socket, fresh.stamp
-                        self.status_due = fresh.status_due
-                    if verb in ("plan", "relay", "refused", "gone", "bad"):
-                        return verb, arguments
+            if stamps := stamps or new.probe(PROBE_SECONDS):
+                self.moving_to = new
+                new.request("move", f"{old.id} {old.stamp} {new.local_address()} {stamps}")
+                for packet in new.await_status():
+                    if packet.verb in ("plan", "relay"):
+                        self.channel = new
+                        return packet
+                    if packet.verb in REFUSALS:
+                        return None
 
-            # A plan for the old socket means that it's too late. Once a move has been sent, `gone`
+            # A plan for the old channel means that it's too late. Once a move has been sent, `gone`
             # may only mean that its answer was lost, which repeating the move will show.
-            for _, verb, arguments in self.receive_round(ROUND / 10, expects_refusal=True):
-                if verb in ("plan", "relay") or (verb == "gone" and not stamps):
-                    return verb, arguments
+            for packet in old.keep_in_touch(ROUND / 10):
+                if packet.verb in ("plan", "relay"):
+                    return packet
+                if packet.verb == "gone" and not stamps:
+                    return None
 
     def settle(self, targets, is_blocked):
-        """Tries the attempts. Returns the peer's confirmed address, or none for the relay.
-
-        Only the leader aims an attempt or judges it, so both callers report the same two ports.
-        """
-        is_leader = self.name < self.peer
-        heard, rounds_left = {}, dict.fromkeys(targets, PING_ROUNDS)
-
+        """Steps 3 and 4. Returns the peer's confirmed address, or none for the relay."""
         def tell_peer(verb, n, port, destination):
             if not is_blocked:
-                self.send(f"{verb} {n} {self.own_tag} {port}", destination)
+                self.channel.send(f"{verb} {n} {self.own_tag} {port}", destination)
 
+        role = (Leader if self.name < self.peer else Follower)(targets, tell_peer)
         while True:
-            for n, target in targets.items():
-                tell_peer("use" if is_leader and n in heard else "ping", n, target[1], target)
-                rounds_left[n] -= 1
-            for sender, verb, arguments in self.receive_round():
+            role.send_burst()
+            for sender, verb, arguments in exit_if_refused(self.channel.keep_in_touch()):
                 match verb, arguments:
                     case "relay", []:
                         return None
                     case "direct", [_, pair]:
-                        return parse_address(pair.split(",")[1])
-                    case _, [n, _, _] if n not in targets or sender[0] != targets[n][0]:
-                        pass
-                    case "ping", [n, self.peer_tag, port] if not is_leader:
-                        tell_peer("pong", n, port, sender)
-                    case "use", [n, self.peer_tag, _]:
-                        heard[n] = sender[1]
-                    case "ping", [n, self.peer_tag, _] if n not in heard and sender != targets[n]:
-                        targets[n], rounds_left[n] = sender, PING_ROUNDS
-                    case "pong", [n, self.peer_tag, port] if n not in heard:
-                        if port == str(sender[1]):  # It comes from where its own ping went.
-                            targets[n], heard[n] = sender, sender[1]
-                            tell_peer("use", n, port, sender)
-            failed = {n: "failed" for n in targets if is_leader and rounds_left[n] <= 0}
-            if results := failed | heard:
-                self.request("report", " ".join(f"{n}={result}" for n, result in results.items()))
+                        return peer_address(pair)
+                    case _, [n, self.peer_tag, port] if n in targets and sender[0] == targets[n][0]:
+                        role.hear(verb, n, port, sender)
+            if findings := [f"{n}={result}" for n, result in role.findings().items()]:
+                self.channel.request("report", " ".join(findings))
 
     def greet(self, path):
         """Returns the peer's greeting. It repeats its own until the peer thanks it for that."""
         def tell_peer(text):
             if path:
-                self.send(text, path)
+                self.channel.send(text, path)
             else:
-                self.request("send", text)
+                self.channel.request("send", text)
 
-        if path:  # A direct path doesn't need the server any more.
-            self.start_leaving()
+        # A direct path doesn't need the server any more.
+        next_round = self.channel.keep_leaving if path else self.channel.keep_in_touch
         greeting, is_thanked, parting_rounds = None, False, 0
         end = time.monotonic() + GREETING_SECONDS
         while parting_rounds < PARTING_ROUNDS and time.monotonic() < end:
             if not is_thanked:
                 tell_peer(f"hello from {self.name}")
-            for sender, verb, arguments in self.receive_round(expects_refusal=True):
+            for sender, verb, arguments in next_round():
                 if verb == "gone" and not path:  # A peer that finishes first ends the relay.
                     return greeting or sys.exit("the server said: gone")
                 if verb == "data" or (verb in ("hello", "thanks") and sender == path):
@@ -245,33 +333,15 @@ class Caller:
                 parting_rounds += 1
         return greeting or sys.exit("the peer didn't answer")
 
-    def start_leaving(self):
-        self.has_place, self.is_leaving = False, True
-
     def leave(self):
-        """Gives up any place at the server, even one that an unanswered ask or move has taken."""
-        if not self.stamp:
+        """Step 6. Gives up any place, even one that an unanswered ask or move has taken."""
+        if not self.channel.stamp:
             return
 
         # The old id goes first, since a move can't take effect after that.
-        callers = [self, self.moving_to] if self.moving_to else [self]
-        for caller in callers:
-            caller.leave_within(LEAVE_SECONDS / len(callers))
-
-    def leave_within(self, seconds):
-        self.start_leaving()
-        for _ in range(LEAVE_ROUNDS):
-            replies = self.receive_round(seconds / LEAVE_ROUNDS, expects_refusal=True)
-            if self.is_gone or any(verb == "gone" for _, verb, _ in replies):
-                return
-
-    def run(self, is_blocked):
-        try:
-            path = self.settle(self.ask(), is_blocked)
-            print(f"path: direct to {path[0]}:{path[1]}" if path else "path: relay")
-            print(self.greet(path))
-        finally:
-            self.leave()
+        channels = [self.channel, self.moving_to] if self.moving_to else [self.channel]
+        for channel in channels:
+            channel.leave(LEAVE_SECONDS / len(channels))
 
 
 def on_stop_signals(handler):

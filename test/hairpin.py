@@ -33,7 +33,7 @@ def side_by_side(work, *columns):
 def open_ports(callers, bursts, order):
     packets = [(side, n) for side, burst in enumerate(bursts) for n in range(len(burst))]
     for side, n in sorted(packets, key=lambda packet: ORDERS[order](*packet)):
-        callers[side].socket.open(bursts[side][n])
+        callers[side].channel.socket.open(bursts[side][n])
 
 
 def meet(case):

@@ -6,7 +6,7 @@ import sys
 import time
 
 sys.dont_write_bytecode = True
-from support.demos import Caller, Demo, open_socket
+from support.demos import Caller, Channel, Demo, open_socket
 from support.server import SERVER, running_server
 from support.sockets import ALL, LossySocket
 
@@ -22,12 +22,12 @@ def new_pair(**anns_losses):
 
 def status_of(caller):
     """Polls with the caller's id and socket, and loses nothing."""
-    twin = Caller(SERVER, caller.name, caller.peer, lambda: caller.socket.socket)
-    twin.id = caller.id
-    list(twin.receive_round(expects_refusal=True))  # The caller may have left some replies unread.
-    twin.probe()
+    twin = Channel(SERVER, caller.channel.socket.socket)
+    twin.id = caller.channel.id
+    list(twin.receive())  # The caller may have left some replies unread.
+    twin.probe(seconds=1)
     twin.request("poll", twin.stamp)
-    return next(twin.receive_round(5, expects_refusal=True))[1]
+    return next(twin.receive(5)).verb
 
 
 def test_relay(is_ann_blocked, **anns_losses):
@@ -45,13 +45,14 @@ def test_direct_path_outlasts_leave():
     path = ann.settle(ann.ask(), False)
     assert path and ann.greet(path) == f"hello from {bob.name}"
     assert status_of(ann) == "gone", "she leaves while she greets"
-    anns_port = ann.socket.getsockname()[1]
+    anns_port = ann.channel.socket.getsockname()[1]
     bobs_run.expect_greeting(ann.name, re.escape(f"direct to 127.0.0.1:{anns_port}"))
     assert status_of(bob) == "gone"
 
 
 def start_waiting(caller):
-    caller.request("ask", f"{caller.name} {caller.peer} - {caller.probe()}")
+    stamps = caller.channel.probe(seconds=1)
+    caller.channel.request("ask", f"{caller.name} {caller.peer} - {stamps}")
     assert status_of(caller) == "waiting"
 
 
@@ -66,7 +67,7 @@ def test_unanswered_leave():
 def test_stale_stamp():
     ann, _ = new_pair()
     start_waiting(ann)
-    ann.stamp = "x" * len(ann.stamp)  # This is refused just as a stale one is.
+    ann.channel.stamp = "x" * len(ann.channel.stamp)  # This is refused just as a stale one is.
     ann.leave()
     assert status_of(ann) == "gone"
 

@@ -63,7 +63,7 @@ def run(caller, delay):
     """Returns the path, where the caller's packets on it come from, and the peer's greeting."""
     time.sleep(delay)
     path = caller.settle(caller.ask(), False)
-    source = path and caller.socket.open(path).getsockname()
+    source = path and caller.channel.socket.open(path).getsockname()
     try:
         return path, source, caller.greet(path)
     except SystemExit as end:

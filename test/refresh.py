@@ -6,11 +6,12 @@ The routers' ports are on loopback addresses of their own.
 import collections
 import itertools
 import sys
+import threading
 import time
 from multiprocessing.pool import ThreadPool
 
 sys.dont_write_bytecode = True
-from support.demos import Caller
+from support.demos import Caller, open_socket
 from support.routers import SocketBehindFixedRouter, SocketBehindRouter
 from support.server import SERVER, running_server, skip_unless_linux
 from support.sockets import ALL, LossySocket, SocketWrapper
@@ -46,6 +47,20 @@ class StoppedSocket(LossySocket):
             sys.exit("stopped")
 
 
+class WatchedSocket(SocketWrapper):
+    """Shows when its caller has been told `found`."""
+
+    def __init__(self, socket):
+        super().__init__(socket)
+        self.found = threading.Event()
+
+    def recvfrom(self, size):
+        datagram, sender = self.socket.recvfrom(size)
+        if datagram.startswith(b"found "):
+            self.found.set()
+        return datagram, sender
+
+
 def run(caller):
     path = caller.settle(caller.ask(), False)
     return path is not None, caller.greet(path)
@@ -70,7 +85,7 @@ def meet(number, case, is_late=False):
         results = [each.get(timeout=30) for each in runs]
 
     expected = [(case.is_direct, f"hello from {name}") for name in (bob_name, ann_name)]
-    assert results == expected and (ann.socket is new) == case.moves, (case, results)
+    assert results == expected and (ann.channel.socket is new) == case.moves, (case, results)
 
 
 def exit_of(caller):
@@ -86,16 +101,16 @@ def leave_during_pause(number, socket_type, new_losses):
     host, ports = f"127.0.3.{number + 1}", itertools.count(2000)
     old, new = SocketBehindRouter(host, ports), SocketBehindRouter(host, ports)
     sockets = [socket_type(new, **new_losses), old]
-    ann, bob = Caller(SERVER, ann_name, bob_name, sockets.pop), Caller(SERVER, bob_name, ann_name)
+    ann = Caller(SERVER, ann_name, bob_name, sockets.pop)
+    bob = Caller(SERVER, bob_name, ann_name, lambda: WatchedSocket(open_socket()))
 
     with ThreadPool(2) as pool:
         runs = [pool.apply_async(exit_of, [ann])]
         time.sleep(3)
         runs.append(pool.apply_async(exit_of, [bob]))
         if socket_type is not StoppedSocket:
-            while not bob.has_place:
-                time.sleep(0.05)
-            bob.send_leave()
+            assert bob.channel.socket.found.wait(10)
+            bob.channel.request("leave", bob.channel.stamp)
         results = [each.get(timeout=30) for each in runs]
 
     gone = "the server said: gone"

@@ -8,7 +8,7 @@ import time
 
 DEMO_FILE = pathlib.Path(__file__).resolve().parents[2] / "demo" / "caller.py"
 sys.path.insert(0, str(DEMO_FILE.parent))
-from caller import Caller, open_socket
+from caller import Caller, Channel, open_socket
 
 FORK = multiprocessing.get_context("fork")
 
