@@ -5,105 +5,21 @@ import ./stamp
 
 expect time_to_refresh + time_for_attempts < max_silence and stamp.lifetime < max_silence
 
-fn caller_at(text: Str) -> Caller {
-  outside = addr.parse_endpoint(text) else panic("bad address: {text}")
-  Caller { outside, id: "0123456789abcdef0123456789abcdef" }
+// Follows callers at any addresses through time. Each of its requests returns a line for every
+// message that's sent, or else the reason for a refusal.
+type Story { state: State, start: MonotonicTime, now: MonotonicTime }
+
+fn Story.new(limits: Limits = Limits {}) -> Story {
+  Story { state: State { limits }, start: Clock.monotonic(), now: Clock.monotonic() }
+}
+
+// A caller is known by a label, which stands for its id.
+fn labeled(label: Str, address: Str) -> Caller {
+  outside = addr.parse_endpoint(address) else panic("bad address: {address}")
+  Caller { outside, id: codec.hex(label.pad_end(16)) }
 }
 
 fn Caller.route(self) -> net.Peer { fake_sender(@outside.address.bytes(), @outside.port) }
-
-fn fixed_profile(caller: Caller) -> Profile {
-  Profile { outside: caller.outside, local: none, router: :fixed }
-}
-
-// Returns whether a new caller at this address gets a place to wait.
-fn State.lets_in(edit self, address: Str, now: MonotonicTime) -> Bool {
-  caller = caller_at(address)
-  names = Names { own: address, peer: "nobody" }
-  _ = @ask(
-    caller,
-    caller.route(),
-    names,
-    fixed_profile(caller),
-    has_memory: true,
-    now,
-  ) catch :full {
-    return false
-  }
-
-  true
-}
-
-fn State.run_timers(edit self, now: MonotonicTime) -> List<Message> {
-  var messages = List<Message>()
-  while @run_next_timer(now) is some(more) { messages.extend(more) }
-  messages
-}
-
-test "one network can't take every place, and a place is free again once its caller is forgotten" {
-  now = Clock.monotonic()
-  var state = State { limits: Limits { callers: 3, callers_per_network: 2 } }
-  expect state.lets_in("1.1.1.1:1", now) and state.lets_in("1.1.1.1:2", now + 1s)
-  expect not state.lets_in("1.1.1.1:3", now + 1s)
-  expect state.lets_in("1.1.1.2:1", now + 1s)
-  expect not state.lets_in("1.1.1.3:1", now + 1s)
-
-  // A caller that has a place isn't turned away.
-  expect state.lets_in("1.1.1.1:2", now + 1s)
-
-  _ = state.run_timers(now + 30s)
-  expect state.lets_in("1.1.1.1:3", now + 30s)
-  expect not state.lets_in("1.1.1.1:4", now + 30s)
-}
-
-test "IPv6 addresses share a quota across their /48" {
-  now = Clock.monotonic()
-  var state = State { limits: Limits { callers_per_network: 1 } }
-  expect state.lets_in("[2001:db8:1:1::1]:1", now)
-  expect not state.lets_in("[2001:db8:1:2::2]:1", now)
-  expect not state.lets_in("[2001:db8:1:ffff::2]:1", now)
-  expect state.lets_in("[2001:db8:0:1::1]:1", now)
-  expect state.lets_in("[2001:db8:2:1::1]:1", now)
-}
-
-// Asks from this address with an id of its own for each name, and returns each reply's first word.
-fn State.ask_from(edit self, address: Str, own: Str, peer: Str) -> Text {
-  caller = Caller { ..caller_at(address), id: codec.hex(own).pad_start(32, '0') }
-  messages = @ask(
-    caller,
-    caller.route(),
-    Names { own, peer },
-    fixed_profile(caller),
-    has_memory: true,
-    Clock.monotonic(),
-  ) catch reason {
-    return reason.name
-  }
-
-  messages.map(message => copy describe(message).words().list()[1]).join(" ")
-}
-
-test "a caller that's waited for gets in, though its network's places are all taken" {
-  (crowded, elsewhere) = ("1.1.1.1:1", "2.2.2.2:1")
-  var state = State {}
-  for n in 0..1000 { expect state.ask_from(crowded, "w{n}", "p{n}") == "waiting" }
-  for n in 0..1000 {
-    expect state.ask_from(crowded, "p{n}", "w{n}") == "plan plan"
-  }
-
-  expect state.ask_from(crowded, "near", "far") == "full"
-  expect state.ask_from(elsewhere, "far", "near") == "waiting"
-  expect state.ask_from(crowded, "near", "far") == "plan plan"
-}
-
-// Follows callers at any addresses through time. Each is known by a label, which stands for its id.
-type Story { state: State = State {}, start: MonotonicTime, now: MonotonicTime }
-
-fn Story.new() -> Story { Story { start: Clock.monotonic(), now: Clock.monotonic() } }
-
-fn labeled(label: Str, address: Str) -> Caller {
-  Caller { ..caller_at(address), id: codec.hex(label.pad_end(16)) }
-}
 
 fn lines_of(request: fn() -> List<Message> fails Refusal) -> List<Text> {
   messages = request() catch reason { return [reason.name] }
@@ -114,36 +30,106 @@ fn lines_of(request: fn() -> List<Message> fails Refusal) -> List<Text> {
   })
 }
 
-fn Story.wait_until(edit self, time: Duration) -> List<Text> {
-  @now = @start + time
-  lines_of(() => @state.run_timers(@now))
-}
-
 fn Story.ask(
   edit self,
   caller: Caller,
   own: Str,
   peer: Str,
   router: Router = :fixed,
+  local: Endpoint? = none,
+  is_verified: Bool = true,
 ) -> List<Text> {
-  profile = Profile { ..fixed_profile(caller), router }
-  lines_of(() => @state.ask(caller, caller.route(), Names { own, peer }, profile, true, @now))
+  profile = if is_verified { Profile { outside: caller.outside, local, router } } else { none }
+  names = Names { own, peer }
+  lines_of(() => @state.ask(caller, caller.route(), names, profile, has_memory: true, @now))
 }
 
-fn Story.move(edit self, former: Caller, caller: Caller, router: Router = :fixed) -> List<Text> {
-  profile = Profile { ..fixed_profile(caller), router }
+fn Story.move(
+  edit self,
+  former: Caller?,
+  caller: Caller,
+  router: Router = :fixed,
+  local: Endpoint? = none,
+  is_verified: Bool = true,
+) -> List<Text> {
+  profile = if is_verified { Profile { outside: caller.outside, local, router } } else { none }
   lines_of(() => @state.move(former, caller, caller.route(), profile, @now))
 }
 
-fn Story.poll(edit self, caller: Caller) -> List<Text> {
-  lines_of(() => @state.poll(caller, is_verified: true, @now))
+fn Story.poll(edit self, caller: Caller, is_verified: Bool = true) -> List<Text> {
+  lines_of(() => @state.poll(caller, is_verified, @now))
 }
 
-fn Story.leave(edit self, caller: Caller) -> List<Text> {
-  lines_of(() => @state.leave(caller, is_verified: true))
+fn Story.leave(edit self, caller: Caller, is_verified: Bool = true) -> List<Text> {
+  lines_of(() => @state.leave(caller, is_verified))
 }
 
-fn Story.send(self, caller: Caller) -> List<Text> { lines_of(() => @state.send(caller, "hi")) }
+fn Story.report(edit self, caller: Caller, findings: [Finding]) -> List<Text> {
+  lines_of(() => @state.report(caller, findings))
+}
+
+fn Story.send(self, caller: Caller, payload: Str = "hi") -> List<Text> {
+  lines_of(() => @state.send(caller, payload))
+}
+
+// Runs the timers, at this time since the story's start.
+fn Story.wait_until(edit self, time: Duration) -> List<Text> {
+  @now = @start + time
+  var messages = List<Message>()
+  while @state.run_next_timer(@now) is some(more) { messages.extend(more) }
+  lines_of(() => messages)
+}
+
+// Returns whether a new caller at this address gets a place to wait.
+fn Story.lets_in(edit self, address: Str) -> Bool {
+  lines = @ask(labeled("new", address), address, "nobody")
+  expect lines == ["new at {address}: waiting fixed"] or lines == ["full"]
+  lines != ["full"]
+}
+
+fn are_plans(lines: [Text]) -> Bool {
+  lines.size == 2 and lines.all(line => line.contains(": plan "))
+}
+
+test "one network can't take every place, and a place is free again once its caller is forgotten" {
+  var story = Story(Limits { callers: 3, callers_per_network: 2 })
+  expect story.lets_in("1.1.1.1:1")
+  _ = story.wait_until(1s)
+  expect story.lets_in("1.1.1.1:2") and not story.lets_in("1.1.1.1:3")
+  expect story.lets_in("1.1.1.2:1") and not story.lets_in("1.1.1.3:1")
+
+  // A caller that has a place isn't turned away.
+  expect story.lets_in("1.1.1.1:2")
+
+  _ = story.wait_until(30s)
+  expect story.lets_in("1.1.1.1:3") and not story.lets_in("1.1.1.1:4")
+}
+
+test "IPv6 addresses share a quota across their /48" {
+  var story = Story(Limits { callers_per_network: 1 })
+  expect story.lets_in("[2001:db8:1:1::1]:1")
+  expect not story.lets_in("[2001:db8:1:2::2]:1")
+  expect not story.lets_in("[2001:db8:1:ffff::2]:1")
+  expect story.lets_in("[2001:db8:0:1::1]:1")
+  expect story.lets_in("[2001:db8:2:1::1]:1")
+}
+
+test "a caller that's waited for gets in, though its network's places are all taken" {
+  var story = Story()
+  for n in 0..1000 {
+    expect story.ask(labeled("w{n}", "1.1.1.1:1"), "w{n}", "p{n}")
+      == ["w{n} at 1.1.1.1:1: waiting fixed"]
+  }
+
+  for n in 0..1000 {
+    expect are_plans(story.ask(labeled("p{n}", "1.1.1.1:1"), "p{n}", "w{n}"))
+  }
+
+  (near, far) = (labeled("near", "1.1.1.1:1"), labeled("far", "2.2.2.2:1"))
+  expect story.ask(near, "near", "far") == ["full"]
+  expect story.ask(far, "far", "near") == ["far at 2.2.2.2:1: waiting fixed"]
+  expect are_plans(story.ask(near, "near", "far"))
+}
 
 test "a caller that moves twice is planned for at its third address alone" {
   var story = Story()
@@ -160,7 +146,7 @@ test "a caller that moves twice is planned for at its third address alone" {
 }
 
 test "a move is only refused for the quota of a network that it enters" {
-  var story = Story { ..Story(), state: State { limits: Limits { callers: 1002 } } }
+  var story = Story(Limits { callers: 1002 })
   for n in 0..1000 {
     _ = story.ask(labeled("w{n}", "1.1.1.1:1"), "w{n}", "nobody")
   }
@@ -198,7 +184,7 @@ test "an introduction pauses only for a stepping router that arrived over a seco
   if router is :stepping(_, _) and age > 1s {
     expect lines == ["ann at 198.51.100.1:20000: refresh", "bob at 203.0.113.2:30000: found"]
   } else {
-    expect lines.size == 2 and lines.all(line => line.contains(": plan "))
+    expect are_plans(lines)
   }
 }
 
@@ -240,25 +226,28 @@ test "a leave frees one of its network's places, however often it's repeated" {
   expect story.ask(labeled("cy", "1.1.1.1:3"), "cy", "di") == ["full"]
 }
 
-// Gives ann and bob a direct path, and has her leave. Returns the two of them.
-fn Story.leave_direct_path(edit self) -> (Caller, Caller) {
-  (ann, bob) = (labeled("ann", "1.1.1.1:1"), labeled("bob", "2.2.2.2:1"))
-  _ = @ask(ann, "ann", "bob")
-  _ = @ask(bob, "bob", "ann")
+fn ann_at_a(round: Int) -> Caller { labeled("a{round}", "1.1.1.1:1") }
+fn bob_at_b(round: Int) -> Caller { labeled("b{round}", "2.2.2.2:1") }
+
+// Ann waits at address A, and bob asks from B. They get a direct path, and she leaves.
+fn Story.leave_direct_path(edit self, round: Int) {
+  (ann, bob) = (ann_at_a(round), bob_at_b(round))
+  expect @ask(ann, "ann", "bob") == ["a{round} at 1.1.1.1:1: waiting fixed"]
+  expect are_plans(@ask(bob, "bob", "ann"))
   for caller in [ann, bob] {
-    _ = @state.report(caller, [Finding { number: 1, outcome: :heard(1) }])
+    _ = @report(caller, [Finding { number: 1, outcome: :heard(5) }])
   }
 
-  expect @leave(ann) == ["ann at 1.1.1.1:1: gone"]
-  (ann, bob)
+  expect @leave(ann) == ["a{round} at 1.1.1.1:1: gone"] and @poll(ann) == ["gone"]
 }
 
 test "a caller whose peer has left keeps its direct path until its own silence" {
   var story = Story()
-  (_, bob) = story.leave_direct_path()
+  story.leave_direct_path(0)
+  bob = bob_at_b(0)
   for time in [0s, 29s, 58s] {
     expect story.wait_until(time) == []
-    expect story.poll(bob) == ["bob at 2.2.2.2:1: direct 1 2.2.2.2:1,1.1.1.1:1"]
+    expect story.poll(bob) == ["b0 at 2.2.2.2:1: direct 1 2.2.2.2:5,1.1.1.1:5"]
   }
 
   expect story.wait_until(88s) == [] and story.poll(bob) == ["gone"]
@@ -267,35 +256,18 @@ test "a caller whose peer has left keeps its direct path until its own silence" 
 
 test "the end of a meeting that a caller has left spares its new place under the same id" {
   var story = Story()
-  (ann, bob) = story.leave_direct_path()
+  story.leave_direct_path(0)
+  (ann, bob) = (ann_at_a(0), bob_at_b(0))
   _ = story.wait_until(5s)
-  expect story.ask(ann, "ann", "cy") == ["ann at 1.1.1.1:1: waiting fixed"]
-  if each(true, false) { expect story.leave(bob) == ["bob at 2.2.2.2:1: gone"] }
+  expect story.ask(ann, "ann", "cy") == ["a0 at 1.1.1.1:1: waiting fixed"]
+  if each(true, false) { expect story.leave(bob) == ["b0 at 2.2.2.2:1: gone"] }
   expect story.wait_until(30s) == [] and story.poll(bob) == ["gone"]
-  expect story.poll(ann) == ["ann at 1.1.1.1:1: waiting fixed"]
+  expect story.poll(ann) == ["a0 at 1.1.1.1:1: waiting fixed"]
 }
-
-fn ann_at_a(round: Int) -> Caller { labeled("a{round}", "1.1.1.1:1") }
-fn bob_at_b(round: Int) -> Caller { labeled("b{round}", "2.2.2.2:1") }
-
-// Ann waits at address A, and bob asks from B. They get a direct path, and she leaves.
-fn Story.play_round(edit self, round: Int) {
-  (ann, bob) = (ann_at_a(round), bob_at_b(round))
-  expect @ask(ann, "ann", "bob") == ["a{round} at 1.1.1.1:1: waiting fixed"]
-  expect @ask(bob, "bob", "ann").size == 2
-  for caller in [ann, bob] {
-    _ = @state.report(caller, [Finding { number: 1, outcome: :heard(5) }])
-  }
-
-  expect @leave(ann) == ["a{round} at 1.1.1.1:1: gone"] and @poll(ann) == ["gone"]
-}
-
-// Returns whether a new caller at this address gets a place to wait.
-fn Story.lets_in(edit self, address: Str) -> Bool { @state.lets_in(address, @now) }
 
 test "a leaver counts towards its network while a peer that got in past its own stays" {
   var story = Story()
-  for round in 0..2000 { story.play_round(round) }
+  for round in 0..2000 { story.leave_direct_path(round) }
   expect story.ask(ann_at_a(2000), "ann", "bob") == ["full"]
   for round in 0..2000 {
     expect story.poll(bob_at_b(round)) == ["b{round} at 2.2.2.2:1: direct 1 2.2.2.2:5,1.1.1.1:5"]
@@ -313,13 +285,13 @@ test "a leaver counts towards its network while a peer that got in past its own 
 test "a leaver whose peer got in within its own network's quota frees its place at once" {
   var story = Story()
   for port in 2..=1000 { expect story.lets_in("1.1.1.1:{port}") }
-  story.play_round(0)
+  story.leave_direct_path(0)
   expect story.lets_in("1.1.1.1:1001") and not story.lets_in("1.1.1.1:1002")
 }
 
 test "leavers that still count don't keep out an awaited peer, and are forgotten with their peers" {
   var story = Story()
-  for round in 0..2000 { story.play_round(round) }
+  for round in 0..2000 { story.leave_direct_path(round) }
   expect not story.lets_in("1.1.1.1:2")
   _ = story.ask(labeled("cy", "3.3.3.3:1"), "cy", "di")
   expect story.ask(labeled("di", "1.1.1.1:2"), "di", "cy")[1]
@@ -379,7 +351,7 @@ fn Hoarder.play(edit self, trick: Trick) {
     }
     :report(back, has_worked) => {
       finding = Finding { number: 1, outcome: if has_worked { :heard(5) } else { :failed } }
-      _ = @story.state.report(@recent(back) else return, [finding]) catch _ { return }
+      _ = @story.report(@recent(back) else return, [finding])
     }
     :leave(back) => _ = @story.leave(@recent(back) else return)
     :move(back, network) => {
@@ -399,8 +371,7 @@ test "whatever they send, two networks never hold more than four times a network
   tricks: Tricks,
   quota: Quota,
 ) {
-  state = State { limits: Limits { callers_per_network: quota } }
-  var hoarder = Hoarder { story: Story { ..Story(), state } }
+  var hoarder = Hoarder { story: Story(Limits { callers_per_network: quota }) }
   for _ in 0..=4 * quota {
     for trick in tricks {
       hoarder.play(trick)
@@ -435,6 +406,11 @@ table host_of(who: Who) -> Str {
 
 fn outside_of(who: Who) -> Text { "{host_of(who)}:{who + 1}" }
 fn local_of(who: Who) -> Text { "10.0.0.1:{who + 1}" }
+
+// They all have one id, so only their addresses tell them apart.
+const shared_label = "guest"
+
+fn line(who: Who, message: Str) -> Text { "{shared_label} at {outside_of(who)}: {message}" }
 
 // These routers have no ports left to predict, which keeps the plans short.
 fn is_stepping(who: Who) -> Bool { who is 0 | 1 | 2 | 6 | 7 }
@@ -496,15 +472,17 @@ fn Model.is_crowded(self, who: Who) -> Bool {
 }
 
 fn Model.status(self, who: Who) -> Text {
-  peer = @guests[who].peer else return "{who} waiting {type_of(who)}"
-  if @guests[who].pause is some((status, _)) { return "{who} {status}" }
+  peer = @guests[who].peer else return "waiting {type_of(who)}"
+  if @guests[who].pause is some((status, _)) { return status }
   pairs = @guests[who].attempts
   match @guests[who].verdict {
-    none => "{who} plan {type_of(who)} {type_of(peer)} {pairs.join(" ")}"
-    some(0) => "{who} relay"
-    some(number) => "{who} direct {number} {pairs[number - 1]}"
+    none => "plan {type_of(who)} {type_of(peer)} {pairs.join(" ")}"
+    some(0) => "relay"
+    some(number) => "direct {number} {pairs[number - 1]}"
   }
 }
+
+fn Model.tell(self, who: Who) -> Text { line(who, @status(who)) }
 
 // Returns true if that confirmed a path.
 fn Model.settle(edit self, who: Who) -> Bool {
@@ -522,13 +500,13 @@ fn Model.settle(edit self, who: Who) -> Bool {
 
 fn Model.ask(edit self, who: Who) -> List<Text> {
   waiting = @guests.keys().filter(other => @guests[other].peer is none)
-  if waiting.any(other => @names(other) == names_of[who]) { return ["{who} taken"] }
-  if @guests.size >= @in_all { return ["{who} full"] }
+  if waiting.any(other => @names(other) == names_of[who]) { return ["taken"] }
+  if @guests.size >= @in_all { return ["full"] }
   (own, wanted) = names_of[who]
   peer = waiting.first_where(other => @names(other) == (wanted, own)) else {
-    if @is_crowded(who) { return ["{who} full"] }
+    if @is_crowded(who) { return ["full"] }
     @guests[who] = Guest { asked_as: who, last_heard: @now, arrived_at: @now }
-    return [@status(who)]
+    return [@tell(who)]
   }
 
   came_to_crowd = @is_crowded(who)
@@ -538,7 +516,7 @@ fn Model.ask(edit self, who: Who) -> List<Text> {
   if is_stale and not attempts_between(who, peer).is_empty() {
     @guests[peer].pause = ("refresh", @now + 3)
     @guests[who].pause = ("found", @now + 3)
-    return [@status(who), @status(peer)]
+    return [@tell(who), @tell(peer)]
   }
 
   @plan(who, peer)
@@ -555,13 +533,13 @@ fn Model.plan(edit self, who: Who, peer: Who) -> List<Text> {
   }
 
   _ = @settle(who)
-  [@status(who), @status(peer)]
+  [@tell(who), @tell(peer)]
 }
 
 fn Model.move(edit self, from: Who, who: Who) -> List<Text> {
-  guest = copy (@guests.get(from) else return ["{who} gone"])
-  if @status(from).words().get(1) is some("found" | "plan" | "direct") { return ["{who} pinned"] }
-  if host_of(who) != host_of(from) and @is_crowded(who) { return ["{who} full"] }
+  guest = copy (@guests.get(from) else return ["gone"])
+  if @status(from).words().first() is some("found" | "plan" | "direct") { return ["pinned"] }
+  if host_of(who) != host_of(from) and @is_crowded(who) { return ["full"] }
   _ = @guests.swap_remove(from)
   @guests[who] = Guest { ..guest, last_heard: @now, arrived_at: @now }
   if guest.peer is some(peer) {
@@ -569,13 +547,13 @@ fn Model.move(edit self, from: Who, who: Who) -> List<Text> {
     if guest.pause is not none { return @plan(who, peer) }
   }
 
-  [@status(who)]
+  [@tell(who)]
 }
 
 fn Model.leave(edit self, who: Who) -> List<Text> {
   var forgotten: List<Who> = [who]
   if @guests[who].peer is some(peer) and not @guests[who].has_peer_left {
-    if @status(who).words().get(1) is some("refresh" | "found" | "plan" | "relay") {
+    if @status(who).words().first() is some("refresh" | "found" | "plan" | "relay") {
       forgotten.push(peer)
     } else {
       @guests[peer].has_peer_left = true
@@ -583,42 +561,42 @@ fn Model.leave(edit self, who: Who) -> List<Text> {
   }
 
   @guests.retain((other, _) => not forgotten.has(other))
-  forgotten.map(other => "{other} gone")
+  forgotten.map(other => line(other, "gone"))
 }
 
 fn Model.call(edit self, who: Who, action: Action) -> List<Text> {
   if action is :ask(_) and @guests.has(who) and @names(who) != names_of[who] {
-    return ["{who} id_in_use"]
+    return ["id_in_use"]
   }
 
-  if action is :ask(false) | :move(none, _) | :move(_, false) { return ["{who} unverified"] }
+  if action is :ask(false) | :move(none, _) | :move(_, false) { return ["unverified"] }
   if not @guests.has(who) {
     return match action {
       :ask(_) => @ask(who)
       :move(some(from), _) => @move(from, who)
-      else => ["{who} gone"]
+      else => ["gone"]
     }
   }
 
-  if action is :poll(false) | :leave(false) { return ["{who} unverified"] }
+  if action is :poll(false) | :leave(false) { return ["unverified"] }
   if action is :leave(_) { return @leave(who) }
   if action is :ask(_) | :poll(_) | :move(_, _) { @guests[who].last_heard = @now }
   if action is :report(first, second) {
-    peer = @guests[who].peer else return ["{who} bad"]
+    peer = @guests[who].peer else return ["bad"]
     is_outside_plan = [first, second][@guests[who].attempts.size..].any(said => said is not none)
-    if is_outside_plan or @guests[who].pause is not none { return ["{who} bad"] }
+    if is_outside_plan or @guests[who].pause is not none { return ["bad"] }
     for i, said in [first, second] {
       if said is not none and @guests[who].was_heard[i] != true { @guests[who].was_heard[i] = said }
     }
 
-    if @settle(who) { return [@status(who), @status(peer)] }
+    if @settle(who) { return [@tell(who), @tell(peer)] }
   }
 
   if action is :send and @guests[who].verdict == 0 and @guests[who].peer is some(peer) {
-    return ["{peer} data from {who}"]
+    return [line(peer, "data from {who}")]
   }
 
-  [@status(who)]
+  [@tell(who)]
 }
 
 fn Model.wait(edit self, seconds: Int) -> List<Text> {
@@ -629,9 +607,7 @@ fn Model.wait(edit self, seconds: Int) -> List<Text> {
       messages += @plan(who, peer)
     }
 
-    if @settle(who) and @guests[who].peer is some(peer) {
-      messages += [@status(who), @status(peer)]
-    }
+    if @settle(who) and @guests[who].peer is some(peer) { messages += [@tell(who), @tell(peer)] }
   }
 
   quiet = @guests.keys().filter(who => @now - @guests[who].last_heard >= 30)
@@ -642,25 +618,17 @@ fn Model.wait(edit self, seconds: Int) -> List<Text> {
   messages
 }
 
-fn describe(message: Message) -> Text {
-  text = wire.encode(message.to.id, message.reply).utf8_lossy().replace(" {message.to.id}", "")
-  "{message.to.outside.port - 1} {text.trim()}"
-}
+fn caller_of(who: Who) -> Caller { labeled(shared_label, outside_of(who)) }
 
 // `peer` is only used to say which port a report heard from.
-fn State.call(edit self, who: Who, action: Action, peer: Who, now: MonotonicTime) -> List<Message> {
-  caller = caller_at(outside_of(who))
+fn Story.act(edit self, who: Who, action: Action, peer: Who) -> List<Text> {
+  (caller, (own, wanted)) = (caller_of(who), names_of[who])
   router: Router = if is_stepping(who) { :stepping(1, 65_535) } else { :fixed }
-  profile = Profile { outside: caller.outside, local: addr.parse_endpoint(local_of(who)), router }
-  shown = if action is :ask(true) | :move(_, true) { profile } else { none }
+  local = addr.parse_endpoint(local_of(who))
   match action {
-    :ask(_) => {
-      names = Names { own: names_of[who].0, peer: names_of[who].1 }
-      @ask(caller, caller.route(), names, shown, has_memory: true, now)
-    }
-    :move(from, _) =>
-      @move(from.map(other => caller_at(outside_of(other))), caller, caller.route(), shown, now)
-    :poll(is_verified) => @poll(caller, is_verified, now)
+    :ask(is_verified) => @ask(caller, own, wanted, router, local, is_verified)
+    :move(from, is_verified) => @move(from.map(caller_of), caller, router, local, is_verified)
+    :poll(is_verified) => @poll(caller, is_verified)
     :leave(is_verified) => @leave(caller, is_verified)
     :send => @send(caller, "from {who}")
     :report(first, second) => {
@@ -677,35 +645,24 @@ fn State.call(edit self, who: Who, action: Action, peer: Who, now: MonotonicTime
 }
 
 fn compare_with_model(steps: [Step], in_all: Places, in_network: Places) {
-  start = Clock.monotonic()
-  var state = State { limits: Limits { callers: in_all, callers_per_network: in_network } }
+  var story = Story(Limits { callers: in_all, callers_per_network: in_network })
   var model = Model { in_all, in_network }
   for step in steps {
     match step {
       :call(who, action) => {
-        peer = model.guests.get(who)?.peer else who
-
-        // As in the server, a refused request changes nothing.
-        var draft = copy state
-        replies: List<Text> = {
-          messages = draft.call(who, action, peer, start + 1s * model.now)
-          state = draft
-          messages.map(describe)
-        } catch reason {
-          ["{who} {reason.name}"]
-        }
-
-        expect replies.sorted() == model.call(who, action).sorted()
+        lines = story.act(who, action, peer: model.guests.get(who)?.peer else who)
+        expect lines.sorted() == model.call(who, action).sorted()
       }
       :wait(seconds) => {
         expected = model.wait(seconds)
-        expect state.run_timers(start + 1s * model.now).map(describe).sorted() == expected.sorted()
+        expect story.wait_until(1s * model.now).sorted() == expected.sorted()
       }
     }
   }
 
   // Nothing is left once everyone has gone quiet.
-  _ = state.run_timers(start + 1s * model.now + 30s)
+  _ = story.wait_until(1s * model.now + 30s)
+  state = story.state
   expect state.visits.is_empty() and state.by_last_heard.is_empty() and state.waiting.is_empty()
   expect state.meetings.is_empty()
     and state.by_pause_end.is_empty()
