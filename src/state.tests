@@ -2,6 +2,10 @@ import codec
 import net { fake_sender }
 import random
 import ./stamp
+import ./state_model {
+  Action, Model, Pause, Places, Step, Who, is_stepping, local_of, names_of, outside_of,
+  shared_label,
+}
 
 expect time_to_refresh + time_for_attempts < max_silence and stamp.lifetime < max_silence
 
@@ -89,6 +93,93 @@ fn Story.lets_in(edit self, address: Str) -> Bool {
 
 fn are_plans(lines: [Text]) -> Bool {
   lines.size == 2 and lines.all(line => line.contains(": plan "))
+}
+
+fn caller_of(who: Who) -> Caller { labeled(shared_label, outside_of(who)) }
+
+// `peer` is only used to say which port a report heard from.
+fn Story.act(edit self, who: Who, action: Action, peer: Who) -> List<Text> {
+  (caller, (own, wanted)) = (caller_of(who), names_of[who])
+  router: Router = if is_stepping(who) { :stepping(1, 65_535) } else { :fixed }
+  local = addr.parse_endpoint(local_of(who))
+  match action {
+    :ask(is_verified) => @ask(caller, own, wanted, router, local, is_verified)
+    :move(from, is_verified) => @move(from.map(caller_of), caller, router, local, is_verified)
+    :poll(is_verified) => @poll(caller, is_verified)
+    :leave(is_verified) => @leave(caller, is_verified)
+    :send => @send(caller, "from {who}")
+    :report(first, second) => {
+      var findings = List<Finding>()
+      for i, said in [first, second] {
+        was_heard = said else continue
+        outcome: session.Outcome = if was_heard { :heard(u16(peer + 1)) } else { :failed }
+        findings.push(Finding { number: i + 1, outcome })
+      }
+
+      @report(caller, findings)
+    }
+  }
+}
+
+fn compare_with_model(steps: [Step], in_all: Places, in_network: Places) {
+  var story = Story(Limits { callers: in_all, callers_per_network: in_network })
+  var model = Model(in_all, in_network)
+  for step in steps {
+    match step {
+      :call(who, action) => {
+        lines = story.act(who, action, peer: model.peer_of(who) else who)
+        expect lines.sorted() == model.call(who, action).sorted()
+      }
+      :wait(seconds) => {
+        expected = model.wait(seconds)
+        expect story.wait_until(1s * model.now).sorted() == expected.sorted()
+      }
+    }
+  }
+
+  // Nothing is left once everyone has gone quiet.
+  _ = story.wait_until(1s * model.now + 30s)
+  state = story.state
+  expect state.visits.is_empty() and state.by_last_heard.is_empty() and state.waiting.is_empty()
+  expect state.meetings.is_empty()
+    and state.by_pause_end.is_empty()
+    and state.by_deadline.is_empty()
+  expect state.callers_by_network.is_empty()
+}
+
+test "the state agrees with the model" (steps: List<Step>) { compare_with_model(steps, 8, 8) }
+
+test "the state agrees with the model when places are short" (
+  steps: List<Step>,
+  in_all: Places,
+  in_network: Places,
+) {
+  compare_with_model(steps, in_all, in_network)
+}
+
+// Generated lists are seldom long enough to take several meetings from start to end.
+test "the state agrees with the model through a long run" {
+  var rng = random.new(1), steps = List<Step>()
+  said: [Bool?; 3] = [none, true, false]
+
+  // Leaves cut meetings short, so there's also a run without any.
+  kinds = each(14, 15)
+  for _ in 0..10_000 {
+    who = rng.below(8)
+    steps.push(match rng.below(kinds) {
+      0 => :wait(1 + rng.below(20))
+      1 | 2 | 3 => :call(who, :ask(rng.below(4) > 0))
+      4 => :call(who, :poll(rng.below(4) > 0))
+      5 => :call(who, :send)
+      6 | 7 | 8 => :call(who, :move(Who.of(rng.below(9)), rng.below(8) > 0))
+      9 => :wait(1 + rng.below(2))
+      14 => :call(who, :leave(rng.below(4) > 0))
+      else => :call(who, :report(said[rng.below(3)], said[rng.below(3)]))
+    })
+  }
+
+  (in_all, in_network) = each((8, 8), (8, 1), (8, 3), (3, 2))
+  compare_with_model(steps, in_all, in_network)
 }
 
 test "one network can't take every place, and a place is free again once its caller is forgotten" {
@@ -378,329 +469,4 @@ test "whatever they send, two networks never hold more than four times a network
       expect hoarder.story.state.visits.size() <= 4 * quota
     }
   }
-}
-
-// What follows is a plain model of the README's rules, for callers at eight sockets. Six are behind
-// one router, so their plans have two attempts, between local and then outside addresses. The last
-// two have a network each, and one of those has IPv6.
-
-// The names that each socket asks with. A caller that moves there brings its own.
-const names_of: [(Str, Str); 8] = [
-  ("ann", "bob"),
-  ("bob", "ann"),
-  ("ann", "bob"),
-  ("bob", "ann"),
-  ("cy", "ann"),
-  ("ann", "cy"),
-  ("bob", "ann"),
-  ("ann", "bob"),
-]
-
-type Who = Int where 0 <= it < 8
-
-table host_of(who: Who) -> Str {
-  6    => "2.2.2.2"
-  7    => "[2001:db8::1]"
-  else => "1.1.1.1"
-}
-
-fn outside_of(who: Who) -> Text { "{host_of(who)}:{who + 1}" }
-fn local_of(who: Who) -> Text { "10.0.0.1:{who + 1}" }
-
-// They all have one id, so only their addresses tell them apart.
-const shared_label = "guest"
-
-fn line(who: Who, message: Str) -> Text { "{shared_label} at {outside_of(who)}: {message}" }
-
-// These routers have no ports left to predict, which keeps the plans short.
-fn is_stepping(who: Who) -> Bool { who is 0 | 1 | 2 | 6 | 7 }
-
-fn type_of(who: Who) -> Str {
-  if is_stepping(who) { "stepping+1" } else { "fixed" }
-}
-
-fn attempts_between(who: Who, peer: Who) -> List<Text> {
-  if who == 7 or peer == 7 { return [] }
-  outside = "{outside_of(who)},{outside_of(peer)}"
-  if host_of(who) == host_of(peer) {
-    ["{local_of(who)},{local_of(peer)}", outside]
-  } else {
-    [outside]
-  }
-}
-
-type Action =
-  | ask(is_verified: Bool)
-  | poll(is_verified: Bool)
-  | leave(is_verified: Bool)
-  | move(from: Who?, is_verified: Bool)
-  | send
-  | report(first: Bool?, second: Bool?)
-
-type Step = call(Who, Action) | wait(seconds: Pause)
-type Pause = Int where 1 <= it <= 30
-
-type Guest {
-  asked_as: Who,
-  last_heard: Int,
-  arrived_at: Int = 0,
-  peer: Who? = none,
-  has_peer_left: Bool = false,
-  came_to_crowd: Bool = false,  // whether its network was full when it got in
-  pause: (Text, Int)? = none,   // its status, and when the pause ends
-  planned_at: Int = 0,
-  attempts: List<Text> = [],
-  was_heard: [Bool?; 2] = [none; 2],
-  verdict: Int? = none,  // an attempt's number, or 0 for the relay
-}
-
-// The server, or each network, has this many places.
-type Places = Int where 1 <= it <= 8
-
-type Model { in_all: Places, in_network: Places, guests: Map<Who, Guest> = Map(), now: Int = 0 }
-
-fn Model.names(self, who: Who) -> (Str, Str) { names_of[@guests[who].asked_as] }
-
-fn Model.is_crowded(self, who: Who) -> Bool {
-  leavers = @guests.count(
-    (_, guest) => guest.came_to_crowd
-      and guest.has_peer_left
-      and guest.peer is some(leaver)
-      and host_of(leaver) == host_of(who)
-  )
-  @guests.keys().count(other => host_of(other) == host_of(who)) + leavers >= @in_network
-}
-
-fn Model.status(self, who: Who) -> Text {
-  peer = @guests[who].peer else return "waiting {type_of(who)}"
-  if @guests[who].pause is some((status, _)) { return status }
-  pairs = @guests[who].attempts
-  match @guests[who].verdict {
-    none => "plan {type_of(who)} {type_of(peer)} {pairs.join(" ")}"
-    some(0) => "relay"
-    some(number) => "direct {number} {pairs[number - 1]}"
-  }
-}
-
-fn Model.tell(self, who: Who) -> Text { line(who, @status(who)) }
-
-// Returns true if that confirmed a path.
-fn Model.settle(edit self, who: Who) -> Bool {
-  guest = copy @guests[who]
-  peer = guest.peer else return false
-  if guest.verdict is not none or guest.pause is not none { return false }
-  reports =
-    List.filled_by(guest.attempts.size, i => [guest.was_heard[i], @guests[peer].was_heard[i]])
-  best = reports.find_where(both => both.all(said => said == true))
-  is_decided = reports[..best else reports.size].all(both => both.has(false))
-  if not is_decided and @now < guest.planned_at + 10 { return false }
-  for each_one in [who, peer] { @guests[each_one].verdict = (best else -1) + 1 }
-  true
-}
-
-fn Model.ask(edit self, who: Who) -> List<Text> {
-  waiting = @guests.keys().filter(other => @guests[other].peer is none)
-  if waiting.any(other => @names(other) == names_of[who]) { return ["taken"] }
-  if @guests.size >= @in_all { return ["full"] }
-  (own, wanted) = names_of[who]
-  peer = waiting.first_where(other => @names(other) == (wanted, own)) else {
-    if @is_crowded(who) { return ["full"] }
-    @guests[who] = Guest { asked_as: who, last_heard: @now, arrived_at: @now }
-    return [@tell(who)]
-  }
-
-  came_to_crowd = @is_crowded(who)
-  @guests[who] = Guest { asked_as: who, last_heard: @now, peer, came_to_crowd }
-  @guests[peer] = Guest { ..@guests[peer], last_heard: @now, peer: who }
-  is_stale = is_stepping(peer) and @now - @guests[peer].arrived_at > 1
-  if is_stale and not attempts_between(who, peer).is_empty() {
-    @guests[peer].pause = ("refresh", @now + 3)
-    @guests[who].pause = ("found", @now + 3)
-    return [@tell(who), @tell(peer)]
-  }
-
-  @plan(who, peer)
-}
-
-fn Model.plan(edit self, who: Who, peer: Who) -> List<Text> {
-  for (one, other) in [(who, peer), (peer, who)] {
-    @guests[one] = Guest {
-      ..@guests[one],
-      attempts: attempts_between(one, other),
-      planned_at: @now,
-      pause: none,
-    }
-  }
-
-  _ = @settle(who)
-  [@tell(who), @tell(peer)]
-}
-
-fn Model.move(edit self, from: Who, who: Who) -> List<Text> {
-  guest = copy (@guests.get(from) else return ["gone"])
-  if @status(from).words().first() is some("found" | "plan" | "direct") { return ["pinned"] }
-  if host_of(who) != host_of(from) and @is_crowded(who) { return ["full"] }
-  _ = @guests.swap_remove(from)
-  @guests[who] = Guest { ..guest, last_heard: @now, arrived_at: @now }
-  if guest.peer is some(peer) {
-    @guests[peer].peer = who
-    if guest.pause is not none { return @plan(who, peer) }
-  }
-
-  [@tell(who)]
-}
-
-fn Model.leave(edit self, who: Who) -> List<Text> {
-  var forgotten: List<Who> = [who]
-  if @guests[who].peer is some(peer) and not @guests[who].has_peer_left {
-    if @status(who).words().first() is some("refresh" | "found" | "plan" | "relay") {
-      forgotten.push(peer)
-    } else {
-      @guests[peer].has_peer_left = true
-    }
-  }
-
-  @guests.retain((other, _) => not forgotten.has(other))
-  forgotten.map(other => line(other, "gone"))
-}
-
-fn Model.call(edit self, who: Who, action: Action) -> List<Text> {
-  if action is :ask(_) and @guests.has(who) and @names(who) != names_of[who] {
-    return ["id_in_use"]
-  }
-
-  if action is :ask(false) | :move(none, _) | :move(_, false) { return ["unverified"] }
-  if not @guests.has(who) {
-    return match action {
-      :ask(_) => @ask(who)
-      :move(some(from), _) => @move(from, who)
-      else => ["gone"]
-    }
-  }
-
-  if action is :poll(false) | :leave(false) { return ["unverified"] }
-  if action is :leave(_) { return @leave(who) }
-  if action is :ask(_) | :poll(_) | :move(_, _) { @guests[who].last_heard = @now }
-  if action is :report(first, second) {
-    peer = @guests[who].peer else return ["bad"]
-    is_outside_plan = [first, second][@guests[who].attempts.size..].any(said => said is not none)
-    if is_outside_plan or @guests[who].pause is not none { return ["bad"] }
-    for i, said in [first, second] {
-      if said is not none and @guests[who].was_heard[i] != true { @guests[who].was_heard[i] = said }
-    }
-
-    if @settle(who) { return [@tell(who), @tell(peer)] }
-  }
-
-  if action is :send and @guests[who].verdict == 0 and @guests[who].peer is some(peer) {
-    return [line(peer, "data from {who}")]
-  }
-
-  [@tell(who)]
-}
-
-fn Model.wait(edit self, seconds: Int) -> List<Text> {
-  @now += seconds
-  var messages = List<Text>()
-  for who in @guests.keys() {
-    if @guests[who].pause is some((_, end)) and end <= @now and @guests[who].peer is some(peer) {
-      messages += @plan(who, peer)
-    }
-
-    if @settle(who) and @guests[who].peer is some(peer) { messages += [@tell(who), @tell(peer)] }
-  }
-
-  quiet = @guests.keys().filter(who => @now - @guests[who].last_heard >= 30)
-  @guests.retain(
-    (who, guest) => not quiet.has(who)
-      and (guest.has_peer_left or not quiet.any(other => guest.peer == other))
-  )
-  messages
-}
-
-fn caller_of(who: Who) -> Caller { labeled(shared_label, outside_of(who)) }
-
-// `peer` is only used to say which port a report heard from.
-fn Story.act(edit self, who: Who, action: Action, peer: Who) -> List<Text> {
-  (caller, (own, wanted)) = (caller_of(who), names_of[who])
-  router: Router = if is_stepping(who) { :stepping(1, 65_535) } else { :fixed }
-  local = addr.parse_endpoint(local_of(who))
-  match action {
-    :ask(is_verified) => @ask(caller, own, wanted, router, local, is_verified)
-    :move(from, is_verified) => @move(from.map(caller_of), caller, router, local, is_verified)
-    :poll(is_verified) => @poll(caller, is_verified)
-    :leave(is_verified) => @leave(caller, is_verified)
-    :send => @send(caller, "from {who}")
-    :report(first, second) => {
-      var findings = List<Finding>()
-      for i, said in [first, second] {
-        was_heard = said else continue
-        outcome: session.Outcome = if was_heard { :heard(u16(peer + 1)) } else { :failed }
-        findings.push(Finding { number: i + 1, outcome })
-      }
-
-      @report(caller, findings)
-    }
-  }
-}
-
-fn compare_with_model(steps: [Step], in_all: Places, in_network: Places) {
-  var story = Story(Limits { callers: in_all, callers_per_network: in_network })
-  var model = Model { in_all, in_network }
-  for step in steps {
-    match step {
-      :call(who, action) => {
-        lines = story.act(who, action, peer: model.guests.get(who)?.peer else who)
-        expect lines.sorted() == model.call(who, action).sorted()
-      }
-      :wait(seconds) => {
-        expected = model.wait(seconds)
-        expect story.wait_until(1s * model.now).sorted() == expected.sorted()
-      }
-    }
-  }
-
-  // Nothing is left once everyone has gone quiet.
-  _ = story.wait_until(1s * model.now + 30s)
-  state = story.state
-  expect state.visits.is_empty() and state.by_last_heard.is_empty() and state.waiting.is_empty()
-  expect state.meetings.is_empty()
-    and state.by_pause_end.is_empty()
-    and state.by_deadline.is_empty()
-  expect state.callers_by_network.is_empty()
-}
-
-test "the state agrees with the model" (steps: List<Step>) { compare_with_model(steps, 8, 8) }
-
-test "the state agrees with the model when places are short" (
-  steps: List<Step>,
-  in_all: Places,
-  in_network: Places,
-) {
-  compare_with_model(steps, in_all, in_network)
-}
-
-// Generated lists are seldom long enough to take several meetings from start to end.
-test "the state agrees with the model through a long run" {
-  var rng = random.new(1), steps = List<Step>()
-  said: [Bool?; 3] = [none, true, false]
-
-  // Leaves cut meetings short, so there's also a run without any.
-  kinds = each(14, 15)
-  for _ in 0..10_000 {
-    who = rng.below(8)
-    steps.push(match rng.below(kinds) {
-      0 => :wait(1 + rng.below(20))
-      1 | 2 | 3 => :call(who, :ask(rng.below(4) > 0))
-      4 => :call(who, :poll(rng.below(4) > 0))
-      5 => :call(who, :send)
-      6 | 7 | 8 => :call(who, :move(Who.of(rng.below(9)), rng.below(8) > 0))
-      9 => :wait(1 + rng.below(2))
-      14 => :call(who, :leave(rng.below(4) > 0))
-      else => :call(who, :report(said[rng.below(3)], said[rng.below(3)]))
-    })
-  }
-
-  (in_all, in_network) = each((8, 8), (8, 1), (8, 3), (3, 2))
-  compare_with_model(steps, in_all, in_network)
 }
