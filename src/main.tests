@@ -873,6 +873,17 @@ test "a move needs a fresh stamp of the first port's for each of its ids and add
   })
 }
 
+test "a move under an id that has a place is only a poll, whoever its old stamp names" {
+  with_server(() => {
+    expect ask("ann", "bob", 4000) == "waiting fixed" and ask("cy", "di", 6000) == "waiting fixed"
+    expect call("cy", "move", "{id_of("ann")} {new_stamp("ann", "ann")} - {new_stamp("cy", "cy")}")
+      == "waiting fixed"
+    expect ask("bob", "ann", 5000) == "plan fixed fixed 127.0.0.1:5000,127.0.0.1:4000"
+    expect next_for("ann") == "plan fixed fixed 127.0.0.1:4000,127.0.0.1:5000"
+    expect poll("cy") == "waiting fixed"
+  })
+}
+
 test "a caller with a plan or a direct path can't move" {
   with_server(() => {
     bring_ann_to(each(Stage.trying, :direct))

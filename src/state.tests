@@ -91,6 +91,11 @@ fn Story.lets_in(edit self, address: Str) -> Bool {
   lines != ["full"]
 }
 
+// Has this many new callers wait at the host, from its ports 1001 and up.
+fn Story.fill(edit self, host: Str, count: Int) {
+  for port in 1001..1001 + count { expect @lets_in("{host}:{port}") }
+}
+
 fn are_plans(lines: [Text]) -> Bool {
   lines.size == 2 and lines.all(line => line.contains(": plan "))
 }
@@ -260,6 +265,19 @@ test "a move is only refused for the quota of a network that it enters" {
   expect story.move(bob, labeled("bob2", "1.1.1.1:4")) == ["full"]
 }
 
+test "`taken` and `pinned` come before a network's `full`" {
+  var story = Story()
+  story.fill("1.1.1.1", 999)
+  _ = story.ask(labeled("ann", "1.1.1.1:1"), "ann", "bob")
+  expect not story.lets_in("1.1.1.1:2")
+  expect story.ask(labeled("eve", "1.1.1.1:2"), "ann", "bob") == ["taken"]
+
+  cy = labeled("cy", "2.2.2.2:1")
+  _ = story.ask(cy, "cy", "di")
+  expect are_plans(story.ask(labeled("di", "3.3.3.3:1"), "di", "cy"))
+  expect story.move(cy, labeled("cy2", "1.1.1.1:2")) == ["pinned"]
+}
+
 test "an introduction pauses only for a stepping router that arrived over a second ago" {
   var story = Story()
   router = each(Router.stepping(1, 20_003), :fixed, :random, :unknown)
@@ -320,15 +338,19 @@ test "a leave frees one of its network's places, however often it's repeated" {
 fn ann_at_a(round: Int) -> Caller { labeled("a{round}", "1.1.1.1:1") }
 fn bob_at_b(round: Int) -> Caller { labeled("b{round}", "2.2.2.2:1") }
 
-// Ann waits at address A, and bob asks from B. They get a direct path, and she leaves.
-fn Story.leave_direct_path(edit self, round: Int) {
-  (ann, bob) = (ann_at_a(round), bob_at_b(round))
-  expect @ask(ann, "ann", "bob") == ["a{round} at 1.1.1.1:1: waiting fixed"]
+// Bob asks for ann, who's waiting for him, and they get a direct path.
+fn Story.meet_directly(edit self, ann: Caller, bob: Caller) {
   expect are_plans(@ask(bob, "bob", "ann"))
   for caller in [ann, bob] {
     _ = @report(caller, [Finding { number: 1, outcome: :heard(5) }])
   }
+}
 
+// Ann waits at address A, and bob asks from B. They get a direct path, and she leaves.
+fn Story.leave_direct_path(edit self, round: Int) {
+  ann = ann_at_a(round)
+  expect @ask(ann, "ann", "bob") == ["a{round} at 1.1.1.1:1: waiting fixed"]
+  @meet_directly(ann, bob_at_b(round))
   expect @leave(ann) == ["a{round} at 1.1.1.1:1: gone"] and @poll(ann) == ["gone"]
 }
 
@@ -375,9 +397,9 @@ test "a leaver counts towards its network while a peer that got in past its own 
 
 test "a leaver whose peer got in within its own network's quota frees its place at once" {
   var story = Story()
-  for port in 2..=1000 { expect story.lets_in("1.1.1.1:{port}") }
+  story.fill("1.1.1.1", 999)
   story.leave_direct_path(0)
-  expect story.lets_in("1.1.1.1:1001") and not story.lets_in("1.1.1.1:1002")
+  expect story.lets_in("1.1.1.1:2") and not story.lets_in("1.1.1.1:3")
 }
 
 test "leavers that still count don't keep out an awaited peer, and are forgotten with their peers" {
@@ -389,8 +411,76 @@ test "leavers that still count don't keep out an awaited peer, and are forgotten
     == "di at 1.1.1.1:2: plan fixed fixed 1.1.1.1:2,3.3.3.3:1"
 
   _ = story.wait_until(31s)
-  for port in 1..=1000 { expect story.lets_in("1.1.1.1:{port}") }
-  expect not story.lets_in("1.1.1.1:1001")
+  story.fill("1.1.1.1", 1000)
+  expect not story.lets_in("1.1.1.1:2")
+}
+
+test "a leaver that still counts keeps a move out too" {
+  var story = Story()
+  for round in 0..2000 { story.leave_direct_path(round) }
+  (cy, moved) = (labeled("cy", "3.3.3.3:1"), labeled("cy2", "1.1.1.1:2"))
+  _ = story.ask(cy, "cy", "di")
+  expect story.move(cy, moved) == ["full"] and story.poll(cy) == ["cy at 3.3.3.3:1: waiting fixed"]
+
+  _ = story.leave(bob_at_b(1999))
+  expect story.move(cy, moved) == ["cy2 at 1.1.1.1:2: waiting fixed"]
+  expect story.poll(cy) == ["gone"] and not story.lets_in("1.1.1.1:3")
+}
+
+// Address A has one place left, and B has none.
+fn crowded_story() -> Story {
+  var story = Story()
+  story.fill("1.1.1.1", 999)
+  story.fill("2.2.2.2", 1000)
+  story
+}
+
+test "a caller that got in past its quota frees nothing of its peer's by leaving first" {
+  var story = crowded_story()
+  (ann, bob) = (ann_at_a(0), bob_at_b(0))
+  _ = story.ask(ann, "ann", "bob")
+  story.meet_directly(ann, bob)
+  expect story.leave(bob) == ["b0 at 2.2.2.2:1: gone"]
+  expect not story.lets_in("1.1.1.1:2") and not story.lets_in("2.2.2.2:2")
+  expect story.poll(ann) == ["a0 at 1.1.1.1:1: direct 1 1.1.1.1:5,2.2.2.2:5"]
+
+  _ = story.leave(ann)
+  expect story.lets_in("1.1.1.1:2") and not story.lets_in("1.1.1.1:3")
+  expect not story.lets_in("2.2.2.2:2")
+}
+
+test "a leave that ends a relay frees its place at once, though the peer got in past its quota" {
+  var story = crowded_story()
+  ann = ann_at_a(0)
+  _ = story.ask(ann, "ann", "bob")
+  _ = story.ask(bob_at_b(0), "bob", "ann")
+  expect story.report(ann, [Finding { number: 1, outcome: :failed }])
+    == ["a0 at 1.1.1.1:1: relay", "b0 at 2.2.2.2:1: relay"]
+  expect not story.lets_in("1.1.1.1:2")
+
+  expect story.leave(ann) == ["a0 at 1.1.1.1:1: gone", "b0 at 2.2.2.2:1: gone"]
+  expect story.lets_in("1.1.1.1:2") and not story.lets_in("1.1.1.1:3")
+  expect not story.lets_in("2.2.2.2:2")
+}
+
+test "a leaver that had moved counts towards its new network, for as long as its peer stays" {
+  var story = crowded_story()
+  (at_c, ann, bob) = (labeled("ann", "3.3.3.3:1"), ann_at_a(0), bob_at_b(0))
+  _ = story.ask(at_c, "ann", "bob")
+  expect story.move(at_c, ann) == ["a0 at 1.1.1.1:1: waiting fixed"]
+  story.meet_directly(ann, bob)
+  _ = story.leave(ann)
+  expect not story.lets_in("1.1.1.1:2")
+  story.fill("3.3.3.3", 1000)
+
+  for time in [15s, 31s] {
+    _ = story.wait_until(time)
+    _ = story.poll(bob)
+  }
+
+  story.fill("1.1.1.1", 999)
+  expect not story.lets_in("1.1.1.1:2")
+  expect story.poll(bob) == ["b0 at 2.2.2.2:1: direct 1 2.2.2.2:5,1.1.1.1:5"]
 }
 
 // What someone with two networks can do. `Recent` counts back through the ids that they've used.
