@@ -1,6 +1,7 @@
 // Who is waiting for whom, and who has been introduced. Each rule returns the messages to send.
+// This file has the state itself, and every request but a leave.
 
-part state_terms, state_privacy
+part state_meeting, state_quotas, state_timers, state_leaving, state_terms, state_privacy
 
 import addr { Endpoint }
 import net
@@ -10,37 +11,10 @@ import ./router { Router }
 import ./session { Finding, Session, Side }
 import ./wire { Id, Names, Refusal, Reply }
 
-// An attempt that both callers haven't reported on by then has failed.
-const time_for_attempts = 10s
-
-// Other traffic uses up a stepping router's predicted ports, so older probes are asked for again.
-const max_arrival_age = 1s
-
-// A caller that hasn't brought new probes by then is planned for from its old ones.
-const time_to_refresh = 3s
-
-// A caller is forgotten this long after it was last in touch. That's longer than a stamp lasts, so
-// a late copy of an ask from before a meeting can't begin a second one, to which the first one's
-// late reports would then apply. A move or a leave has an id forgotten at once, though.
-const max_silence = 30s
-
-// The most memory that a plan takes with its deadline, and a network with its count. Each is a
-// little over what was measured.
-const bytes_per_plan = 64 * plan.max_attempts
-const bytes_per_network = 100
-
-data Limits { callers: Int = 100_000, callers_per_network: Int = 1000 }
-
 pub shared port Shared = SharedState<State>
 
 // An id only counts from the address that it was verified at, so the two are one key.
 pub data Caller { outside: Endpoint, id: Id }
-
-// One customer has one IPv4 address, but may have a whole /48 of IPv6 addresses.
-fn Caller.network(self) -> addr.Net {
-  address = @outside.address
-  addr.Net.new(address, if address is :v4(_) { 32 } else { 48 }) else panic("the prefix fits")
-}
 
 // A socket can only send to a sender that it has heard, and not to any address. `route` is that
 // sender, from the ask or the move that put the caller where it is.
@@ -64,20 +38,6 @@ data Visit {
   place: Place,
   last_heard: MonotonicTime,
   is_past_quota: Bool = false,  // whether its network was already full when it got in
-}
-
-type Party { caller: Caller, route: net.Peer, router: Router }
-  claim @route.endpoint() == @caller.outside
-
-type Stage = paused(first: Profile, second: Profile) | planned(Session)
-
-// The first party is the one that was waiting. The deadline ends the pause, or else the attempts.
-data Meeting {
-  first: Party,
-  second: Party,
-  stage: Stage,
-  deadline: MonotonicTime,
-  vacated: Side? = none,  // the side whose caller has left, which only a direct path outlasts
 }
 
 pub type State {
@@ -183,12 +143,6 @@ fn State.visit_tables(edit self, edit visitor: Visitor) {
 }
 
 pub fn new() -> SharedState<State> { shared_state.new(State {}, State.visit_tables) }
-
-// How much more memory the state may take with no new caller. Each pause ends in a plan, and each
-// caller may move to a network of its own. Nothing else makes it grow.
-pub fn State.promised_bytes(self) -> Int {
-  @by_pause_end.size() * bytes_per_plan + @visits.size() * bytes_per_network
-}
 
 // `profile` is none if the caller's stamps don't prove its address. `has_memory` is whether the
 // process can hold another caller.
@@ -394,24 +348,6 @@ fn State.transfer(edit self, former: Caller, caller: Caller, arrival: Arrival) {
   @start_tracking(caller)
 }
 
-fn State.end_pause(edit self, id: MeetingId, now: MonotonicTime) -> List<Message> {
-  claim identical(@visits, old @visits)
-  claim every other: MeetingId {
-    other == id or identical(@meetings.get(other), (old @meetings).get(other))
-  }
-
-  claim (old @meetings).get(id) is some(before)
-    and @meetings.get(id) is some(after)
-    and ends_pause(before, after, now)
-    and @tells_both(after.first.caller, result)
-
-  @by_pause_end.remove(id)
-  @by_deadline.push_back(id)
-  edit meeting = @meetings.at_to_edit(id)
-  meeting.make_plan(now)
-  meeting.tell_both()
-}
-
 // Keeps the caller in touch, and repeats whatever it last needed to hear, in case that was lost.
 // `is_verified` is whether it has shown that it still receives at its address.
 pub fn State.poll(edit self, caller: Caller, is_verified: Bool, now: MonotonicTime) -> List<Message>
@@ -429,116 +365,6 @@ pub fn State.poll(edit self, caller: Caller, is_verified: Bool, now: MonotonicTi
   if not is_verified { fail :unverified }
   @hear_from(caller, now)
   [@status(caller, place)]
-}
-
-// Forgets the caller at once. That ends a pause, attempts or a relay, but a peer keeps a direct
-// path, since it may have yet to hear of it. `is_verified` is as for a poll.
-pub fn State.leave(edit self, caller: Caller, is_verified: Bool) -> List<Message> fails Refusal {
-  claim match ((old @visits).has(caller), is_verified) {
-    (false, _) => fails :gone
-    (true, false) => fails :unverified
-    (true, true) => succeeds
-  }
-
-  claim if fails { identical(self, old self) }
-
-  // The caller has no place left, and holds no names.
-  claim if succeeds {
-    not @visits.has(caller) and every names: Names { @waiting.get(names) != caller }
-  }
-
-  // It's answered with `gone`. Only a peer whose meeting can't go on is told too, and forgotten.
-  claim if succeeds {
-    match (old self).stranded_by(caller) {
-      some(peer) => result.size == 2
-        and (old self).tells_gone(caller, result[0])
-        and (old self).tells_gone(peer, result[1])
-        and not @visits.has(peer)
-      none => result.size == 1 and (old self).tells_gone(caller, result[0])
-    }
-  }
-
-  claim every other: Caller {
-    other == caller or (old self).peer_of(caller) == other or is_same_for(old self, self, other)
-  }
-
-  // A caller that leaves a direct path counts on only if its peer got in past a quota.
-  claim if succeeds
-      and (old self).status_of(caller) is some(:confirmed(:direct(_, _)))
-      and (old self).peer_of(caller) is some(peer)
-      and (old @visits).get(peer) is some(peers_visit) {
-    @count_at(caller) == (old self).count_at(caller) - if peers_visit.is_past_quota { 0 } else { 1 }
-  }
-
-  // Nobody else loses a direct path.
-  claim every other: Caller {
-    if other != caller and (old self).status_of(other) is some(:confirmed(:direct(_, _))) {
-      @status_of(other) == (old self).status_of(other)
-    }
-  }
-
-  place = @place_of(caller)
-  if not is_verified { fail :unverified }
-  gone = Reply.refused(:gone)
-  match place {
-    :waiting(arrival) => {
-      @end_visit(caller)
-      [Message { to: caller, route: arrival.route, reply: gone }]
-    }
-    :introduced(id, side) => {
-      answer = @meetings.at(id).party(side).message(gone)
-      if not @meetings.at(id).is_direct() {
-        notice = @meetings.at(id).party(side.other()).message(gone)
-        @end_visit(caller)
-        return [answer, notice]
-      }
-
-      if @meetings.at(id).vacated is none {
-        @meetings.at_to_edit(id).vacated = side
-        @visits.remove(caller)
-        @by_last_heard.remove(caller)
-
-        // Otherwise the same place could bring in one peer after another.
-        peer = @meetings.at(id).party(side.other()).caller
-        if not @visits.at(peer).is_past_quota { @stop_counting(caller) }
-      } else {
-        @end_visit(caller)
-      }
-
-      [answer]
-    }
-  }
-}
-
-fn State.place_of(self, caller: Caller) -> Place fails Refusal {
-  visit = @visits.get(caller) else fail :gone
-  visit.place
-}
-
-fn State.status(self, caller: Caller, place: Place) -> Message {
-  proved require @visits.get(caller)?.place == place
-
-  claim result.to == caller and @is_status(result)
-
-  match place {
-    :waiting(Arrival { route, profile, .. }) => Message {
-      to: caller,
-      route,
-      reply: :waiting(profile.router),
-    }
-    :introduced(id, side) => @meetings.at(id).tell(side)
-  }
-}
-
-// Puts off forgetting the caller.
-fn State.hear_from(edit self, caller: Caller, now: MonotonicTime) {
-  proved require @visits.has(caller)
-
-  claim only_hears_from(old self, self, caller, now)
-
-  @visits.at_to_edit(caller).last_heard = now
-  @by_last_heard.remove(caller)
-  @by_last_heard.push_back(caller)
 }
 
 // Both callers hear of a path as soon as it's confirmed. Otherwise a report is answered with its
@@ -590,87 +416,24 @@ pub fn State.send(self, caller: Caller, payload: [u8]) -> List<Message> fails Re
   [@status(caller, place)]
 }
 
-// Does one thing whose time has come, or returns none if there's nothing to do yet.
-pub fn State.run_next_timer(edit self, now: MonotonicTime) -> List<Message>? {
-  // Both callers are told of a plan or a path that a deadline brings, and nobody else is affected.
-  // Otherwise callers are only forgotten, after a silence of theirs or their peer's.
-  claim if result is some(messages) and messages.first() is some(Message { to, .. }) {
-    @tells_both(to, messages)
-      and not (old self).has_path(to)
-      and ((old self).is_paused(to) or @has_path(to))
-      and passes_deadline(old self, self, to, now)
-  } else {
-    every caller: Caller {
-      is_same_for(old self, self, caller)
-        or (not @visits.has(caller) and (old self).may_forget(caller, now))
+fn State.place_of(self, caller: Caller) -> Place fails Refusal {
+  visit = @visits.get(caller) else fail :gone
+  visit.place
+}
+
+fn State.status(self, caller: Caller, place: Place) -> Message {
+  proved require @visits.get(caller)?.place == place
+
+  claim result.to == caller and @is_status(result)
+
+  match place {
+    :waiting(Arrival { route, profile, .. }) => Message {
+      to: caller,
+      route,
+      reply: :waiting(profile.router),
     }
+    :introduced(id, side) => @meetings.at(id).tell(side)
   }
-
-  // Pauses go first, so that a meeting is never forgotten while it's still paused.
-  if @by_pause_end.first() is some(id) and @meetings.at(id).deadline <= now {
-    return @end_pause(id, now)
-  }
-
-  if @by_deadline.first() is some(id) and @meetings.at(id).deadline <= now {
-    _ = @by_deadline.pop_front()
-    return @meetings.at_to_edit(id).pass_deadline()
-  }
-
-  quietest = try @by_last_heard.first()
-  if now - @visits.at(quietest).last_heard < max_silence { return none }
-  @end_visit(quietest)
-  []
-}
-
-// Forgets the caller with its meeting, and any peer that's still in that, so nothing is relayed to
-// an address that has left.
-fn State.end_visit(edit self, caller: Caller) {
-  claim every other: Caller {
-    if other == caller or (old self).peer_of(other) == caller {
-      not @visits.has(other)
-    } else {
-      is_same_for(old self, self, other)
-    }
-  }
-
-  visit = copy @visits.at(caller)
-  @visits.remove(caller)
-  match visit.place {
-    :waiting(_) => @waiting.remove(visit.names)
-    :introduced(id, side) => {
-      peer = @meetings.at(id).party(side.other()).caller
-      has_peer_left = @meetings.at(id).vacated is not none
-      @meetings.remove(id)
-      @by_pause_end.remove(id)
-      @by_deadline.remove(id)
-
-      // A peer that has left may have a new place under the same id.
-      if not has_peer_left {
-        @visits.remove(peer)
-        @stop_tracking(peer)
-      } else if visit.is_past_quota {
-        @stop_counting(peer)
-      }
-    }
-  }
-
-  @stop_tracking(caller)
-}
-
-// A network's quota only turns away a new caller that would have to wait. Each that's let in past
-// it joins one that was within its own network's quota, and that counts there for as long as this
-// one stays, even if it leaves. So each place within a quota brings in one more at most.
-fn State.has_room_for(self, caller: Caller, is_awaited: Bool) -> Bool {
-  @visits.size() < @limits.callers and (is_awaited or @has_room_in(caller.network()))
-}
-
-// A move adds no caller, so only the quota of a network that it enters can stop it.
-fn State.has_room_to_move(self, former: Caller, caller: Caller) -> Bool {
-  caller.network() == former.network() or @has_room_in(caller.network())
-}
-
-fn State.has_room_in(self, network: addr.Net) -> Bool {
-  (@callers_by_network.get(network) else 0) < @limits.callers_per_network
 }
 
 // Counts the caller towards its network's quota, and begins to time its silence.
@@ -683,133 +446,3 @@ fn State.stop_tracking(edit self, caller: Caller) {
   @by_last_heard.remove(caller)
   @stop_counting(caller)
 }
-
-fn State.stop_counting(edit self, caller: Caller) {
-  network = caller.network()
-  edit count = @callers_by_network.at_to_edit(network)
-  count -= 1
-  if count == 0 { @callers_by_network.remove(network) }
-}
-
-fn Arrival.is_stale(self, now: MonotonicTime) -> Bool {
-  @profile.router is :stepping(_, _) and now - @at > max_arrival_age
-}
-
-fn Party.new(caller: Caller, arrival: Arrival) -> Party {
-  proved require caller.outside == arrival.profile.outside
-
-  Party { caller, route: arrival.route, router: arrival.profile.router }
-}
-
-fn Party.message(self, take reply: Reply) -> Message {
-  Message { to: @caller, route: @route, reply }
-}
-
-fn Meeting.new(
-  first: Caller,
-  first_arrival: Arrival,
-  second: Caller,
-  second_arrival: Arrival,
-  now: MonotonicTime,
-) -> Meeting {
-  proved require first.outside == first_arrival.profile.outside
-  proved require second.outside == second_arrival.profile.outside
-
-  claim is_new_meeting(result, first, first_arrival, second, second_arrival, now)
-
-  var meeting = Meeting {
-    first: Party.new(first, first_arrival),
-    second: Party.new(second, second_arrival),
-    stage: :paused(first_arrival.profile, second_arrival.profile),
-    deadline: now + time_to_refresh,
-  }
-
-  is_worth_pausing =
-    first_arrival.is_stale(now) and plan.has_attempts(first_arrival.profile, second_arrival.profile)
-  if not is_worth_pausing { meeting.make_plan(now) }
-  meeting
-}
-
-fn Meeting.make_plan(edit self, now: MonotonicTime) {
-  claim ends_pause(old self, self, now)
-
-  :paused(first, second) = @stage else panic("a meeting is only planned once")
-  @stage = :planned(Session.new(plan.attempts(first, second)))
-  @deadline = now + time_for_attempts
-}
-
-fn Meeting.is_paused(self) -> Bool { @stage is :paused(_, _) }
-
-fn Meeting.is_relaying(self) -> Bool {
-  @stage is :planned(session) and session.path is some(:relay)
-}
-
-fn Meeting.is_direct(self) -> Bool {
-  @stage is :planned(session) and session.path is some(:direct(_, _))
-}
-
-fn Meeting.lets_move(self, side: Side) -> Bool {
-  @is_relaying() or (@is_paused() and side is :first)
-}
-
-fn Meeting.move(edit self, side: Side, caller: Caller, arrival: Arrival) {
-  proved require @lets_move(side) and caller.outside == arrival.profile.outside
-
-  if @stage is :paused(_, second) {
-    @stage = :paused(arrival.profile, second)
-    @first = Party.new(caller, arrival)
-  } else {
-    party = Party { ..@party(side), caller, route: arrival.route }
-    if side is :first { @first = party } else { @second = party }
-  }
-}
-
-fn Meeting.report(edit self, side: Side, findings: [Finding]) -> List<Message> fails Refusal {
-  claim match after_report(old @stage, side, findings) {
-    some(session) => succeeds and self == Meeting { ..old self, stage: :planned(session) }
-    none => fails :bad and self == old self
-  }
-
-  claim keeps_meeting(old self, self)
-  claim if succeeds {
-    if path_in(self) == path_in(old self) {
-      result.size == 1 and is_status_in(result[0], self, side)
-    } else {
-      result.size == 2
-        and is_status_in(result[0], self, :first)
-        and is_status_in(result[1], self, :second)
-    }
-  }
-
-  :planned(session) = edit @stage else fail :bad
-  was_settled = session.is_settled()
-  session.report(side, findings) catch _ { fail :bad }
-  if session.is_settled() and not was_settled { @tell_both() } else { [@tell(side)] }
-}
-
-fn Meeting.pass_deadline(edit self) -> List<Message> {
-  :planned(session) = edit @stage else panic("the time for attempts starts with the plan")
-  if session.is_settled() { return [] }
-  session.pass_deadline()
-  @tell_both()
-}
-
-fn Meeting.party(self, side: Side) -> read Party {
-  if side is :first { @first } else { @second }
-}
-
-fn Meeting.tell(self, side: Side) -> Message {
-  claim is_status_in(result, self, side)
-
-  reply: Reply = match @stage {
-    :paused(_, _) => if side is :first { :refresh } else { :found }
-    :planned(session) => match session.status(side) {
-      :trying(pairs) => :plan(@party(side).router, @party(side.other()).router, pairs)
-      :settled(path) => :confirmed(path)
-    }
-  }
-
-  @party(side).message(reply)
-}
-
-fn Meeting.tell_both(self) -> List<Message> { [@tell(:first), @tell(:second)] }
