@@ -1,13 +1,10 @@
+// Drives the state, and compares it with a plain model. The examples are in each part's tests.
 import codec
 import net { fake_sender }
 import random
-import ./stamp
 import ./state_model {
-  Action, Model, Pause, Places, Step, Who, is_stepping, local_of, names_of, outside_of,
-  shared_label,
+  Action, Model, Places, Step, Who, is_stepping, local_of, names_of, outside_of, shared_label,
 }
-
-expect time_to_refresh + time_for_attempts < max_silence and stamp.lifetime < max_silence
 
 // Follows callers at any addresses through time. Each of its requests returns a line for every
 // message that's sent, or else the reason for a refusal.
@@ -185,378 +182,4 @@ test "the state agrees with the model through a long run" {
 
   (in_all, in_network) = each((8, 8), (8, 1), (8, 3), (3, 2))
   compare_with_model(steps, in_all, in_network)
-}
-
-test "one network can't take every place, and a place is free again once its caller is forgotten" {
-  var story = Story(Limits { callers: 3, callers_per_network: 2 })
-  expect story.lets_in("1.1.1.1:1")
-  _ = story.wait_until(1s)
-  expect story.lets_in("1.1.1.1:2") and not story.lets_in("1.1.1.1:3")
-  expect story.lets_in("1.1.1.2:1") and not story.lets_in("1.1.1.3:1")
-
-  // A caller that has a place isn't turned away.
-  expect story.lets_in("1.1.1.1:2")
-
-  _ = story.wait_until(30s)
-  expect story.lets_in("1.1.1.1:3") and not story.lets_in("1.1.1.1:4")
-}
-
-test "IPv6 addresses share a quota across their /48" {
-  var story = Story(Limits { callers_per_network: 1 })
-  expect story.lets_in("[2001:db8:1:1::1]:1")
-  expect not story.lets_in("[2001:db8:1:2::2]:1")
-  expect not story.lets_in("[2001:db8:1:ffff::2]:1")
-  expect story.lets_in("[2001:db8:0:1::1]:1")
-  expect story.lets_in("[2001:db8:2:1::1]:1")
-}
-
-test "a caller that's waited for gets in, though its network's places are all taken" {
-  var story = Story()
-  for n in 0..1000 {
-    expect story.ask(labeled("w{n}", "1.1.1.1:1"), "w{n}", "p{n}")
-      == ["w{n} at 1.1.1.1:1: waiting fixed"]
-  }
-
-  for n in 0..1000 {
-    expect are_plans(story.ask(labeled("p{n}", "1.1.1.1:1"), "p{n}", "w{n}"))
-  }
-
-  (near, far) = (labeled("near", "1.1.1.1:1"), labeled("far", "2.2.2.2:1"))
-  expect story.ask(near, "near", "far") == ["full"]
-  expect story.ask(far, "far", "near") == ["far at 2.2.2.2:1: waiting fixed"]
-  expect are_plans(story.ask(near, "near", "far"))
-}
-
-test "a caller that moves twice is planned for at its third address alone" {
-  var story = Story()
-  first = labeled("ann", "198.51.100.1:20000")
-  (second, third) = (labeled("ann2", "192.0.2.2:2"), labeled("ann3", "192.0.2.3:3"))
-  _ = story.ask(first, "ann", "bob", :unknown)
-  expect story.move(first, second) == ["ann2 at 192.0.2.2:2: waiting fixed"]
-  expect story.move(second, third, :random) == ["ann3 at 192.0.2.3:3: waiting random"]
-  expect story.move(first, second) == ["gone"] and story.poll(second) == ["gone"]
-  expect story.ask(labeled("bob", "203.0.113.2:30000"), "bob", "ann") == [
-    "ann3 at 192.0.2.3:3: plan random fixed 192.0.2.3:3,203.0.113.2:30000",
-    "bob at 203.0.113.2:30000: plan fixed random 203.0.113.2:30000,192.0.2.3:3",
-  ]
-}
-
-test "a move is only refused for the quota of a network that it enters" {
-  var story = Story(Limits { callers: 1002 })
-  for n in 0..1000 {
-    _ = story.ask(labeled("w{n}", "1.1.1.1:1"), "w{n}", "nobody")
-  }
-
-  (ann, bob) = (labeled("ann", "2.2.2.2:1"), labeled("bob", "[2001:db8::1]:1"))
-  _ = story.ask(ann, "ann", "bob")
-  _ = story.ask(bob, "bob", "ann")
-  expect story.move(labeled("w0", "1.1.1.1:1"), labeled("x0", "1.1.1.1:2"))
-    == ["x0 at 1.1.1.1:2: waiting fixed"]
-
-  in_crowd = labeled("ann2", "1.1.1.1:3")
-  expect story.move(ann, in_crowd) == ["full"]
-  expect story.send(ann) == ["bob at [2001:db8::1]:1: data hi"]
-  expect story.send(bob) == ["ann at 2.2.2.2:1: data hi"]
-
-  expect story.move(labeled("w1", "1.1.1.1:1"), labeled("x1", "3.3.3.3:1"))
-    == ["x1 at 3.3.3.3:1: waiting fixed"]
-  expect story.move(ann, in_crowd) == ["ann2 at 1.1.1.1:3: relay"]
-  expect story.send(bob) == ["ann2 at 1.1.1.1:3: data hi"]
-  expect story.move(bob, labeled("bob2", "1.1.1.1:4")) == ["full"]
-}
-
-test "`taken` and `pinned` come before a network's `full`" {
-  var story = Story()
-  story.fill("1.1.1.1", 999)
-  _ = story.ask(labeled("ann", "1.1.1.1:1"), "ann", "bob")
-  expect not story.lets_in("1.1.1.1:2")
-  expect story.ask(labeled("eve", "1.1.1.1:2"), "ann", "bob") == ["taken"]
-
-  cy = labeled("cy", "2.2.2.2:1")
-  _ = story.ask(cy, "cy", "di")
-  expect are_plans(story.ask(labeled("di", "3.3.3.3:1"), "di", "cy"))
-  expect story.move(cy, labeled("cy2", "1.1.1.1:2")) == ["pinned"]
-}
-
-test "an introduction pauses only for a stepping router that arrived over a second ago" {
-  var story = Story()
-  router = each(Router.stepping(1, 20_003), :fixed, :random, :unknown)
-  age = each(500ms, 1s, 1001ms, 29s)
-  _ = story.ask(labeled("ann", "198.51.100.1:20000"), "ann", "bob", router)
-  _ = story.wait_until(age)
-  lines = story.ask(
-    labeled("bob", "203.0.113.2:30000"),
-    "bob",
-    "ann",
-    each(Router.fixed, :stepping(1, 30_003)),
-  )
-  if router is :stepping(_, _) and age > 1s {
-    expect lines == ["ann at 198.51.100.1:20000: refresh", "bob at 203.0.113.2:30000: found"]
-  } else {
-    expect are_plans(lines)
-  }
-}
-
-test "IPv4 and IPv6 get the relay at once, at an introduction or after a refresh" {
-  var story = Story()
-  (ann, cy) = (labeled("ann", "198.51.100.1:20000"), labeled("cy", "198.51.100.2:20000"))
-  _ = story.ask(ann, "ann", "bob", :stepping(1, 20_003))
-  _ = story.ask(cy, "cy", "di", :stepping(1, 20_003))
-  _ = story.wait_until(20s)
-  expect story.ask(labeled("bob", "[2001:db8::1]:1"), "bob", "ann")
-    == ["ann at 198.51.100.1:20000: relay", "bob at [2001:db8::1]:1: relay"]
-
-  _ = story.ask(labeled("di", "203.0.113.2:30000"), "di", "cy")
-  expect story.move(cy, labeled("cy2", "[2001:db8::2]:1"))
-    == ["cy2 at [2001:db8::2]:1: relay", "di at 203.0.113.2:30000: relay"]
-}
-
-test "a server that stalls during a pause forgets the meeting's deadline along with it" {
-  var story = Story()
-  ann = labeled("ann", "198.51.100.1:20000")
-  _ = story.ask(ann, "ann", "bob", :stepping(1, 20_003))
-  _ = story.wait_until(2s)
-  _ = story.ask(labeled("bob", "203.0.113.2:30000"), "bob", "ann")
-  expect story.wait_until(40s).size == 2 and story.poll(ann) == ["gone"]
-  expect story.wait_until(60s) == []
-}
-
-test "a leave frees one of its network's places, however often it's repeated" {
-  var story = Story()
-  for n in 0..1000 {
-    _ = story.ask(labeled("w{n}", "1.1.1.1:1"), "w{n}", "nobody")
-  }
-
-  (leaver, ann) = (labeled("w7", "1.1.1.1:1"), labeled("ann", "1.1.1.1:2"))
-  expect story.ask(ann, "ann", "bob") == ["full"]
-  expect story.leave(leaver) == ["w7 at 1.1.1.1:1: gone"]
-  for _ in 0..2 { expect story.leave(leaver) == ["gone"] }
-  expect story.ask(ann, "ann", "bob") == ["ann at 1.1.1.1:2: waiting fixed"]
-  expect story.ask(labeled("cy", "1.1.1.1:3"), "cy", "di") == ["full"]
-}
-
-fn ann_at_a(round: Int) -> Caller { labeled("a{round}", "1.1.1.1:1") }
-fn bob_at_b(round: Int) -> Caller { labeled("b{round}", "2.2.2.2:1") }
-
-// Bob asks for ann, who's waiting for him, and they get a direct path.
-fn Story.meet_directly(edit self, ann: Caller, bob: Caller) {
-  expect are_plans(@ask(bob, "bob", "ann"))
-  for caller in [ann, bob] {
-    _ = @report(caller, [Finding { number: 1, outcome: :heard(5) }])
-  }
-}
-
-// Ann waits at address A, and bob asks from B. They get a direct path, and she leaves.
-fn Story.leave_direct_path(edit self, round: Int) {
-  ann = ann_at_a(round)
-  expect @ask(ann, "ann", "bob") == ["a{round} at 1.1.1.1:1: waiting fixed"]
-  @meet_directly(ann, bob_at_b(round))
-  expect @leave(ann) == ["a{round} at 1.1.1.1:1: gone"] and @poll(ann) == ["gone"]
-}
-
-test "a caller whose peer has left keeps its direct path until its own silence" {
-  var story = Story()
-  story.leave_direct_path(0)
-  bob = bob_at_b(0)
-  for time in [0s, 29s, 58s] {
-    expect story.wait_until(time) == []
-    expect story.poll(bob) == ["b0 at 2.2.2.2:1: direct 1 2.2.2.2:5,1.1.1.1:5"]
-  }
-
-  expect story.wait_until(88s) == [] and story.poll(bob) == ["gone"]
-  expect story.state.meetings.is_empty() and story.state.callers_by_network.is_empty()
-}
-
-test "the end of a meeting that a caller has left spares its new place under the same id" {
-  var story = Story()
-  story.leave_direct_path(0)
-  (ann, bob) = (ann_at_a(0), bob_at_b(0))
-  _ = story.wait_until(5s)
-  expect story.ask(ann, "ann", "cy") == ["a0 at 1.1.1.1:1: waiting fixed"]
-  if each(true, false) { expect story.leave(bob) == ["b0 at 2.2.2.2:1: gone"] }
-  expect story.wait_until(30s) == [] and story.poll(bob) == ["gone"]
-  expect story.poll(ann) == ["a0 at 1.1.1.1:1: waiting fixed"]
-}
-
-test "a leaver counts towards its network while a peer that got in past its own stays" {
-  var story = Story()
-  for round in 0..2000 { story.leave_direct_path(round) }
-  expect story.ask(ann_at_a(2000), "ann", "bob") == ["full"]
-  for round in 0..2000 {
-    expect story.poll(bob_at_b(round)) == ["b{round} at 2.2.2.2:1: direct 1 2.2.2.2:5,1.1.1.1:5"]
-  }
-
-  expect story.lets_in("3.3.3.3:1")
-  expect story.leave(bob_at_b(0)) == ["b0 at 2.2.2.2:1: gone"]
-  expect story.ask(ann_at_a(2000), "ann", "bob") == ["full"]
-  expect story.leave(bob_at_b(1999)) == ["b1999 at 2.2.2.2:1: gone"]
-  expect story.leave(bob_at_b(1999)) == ["gone"]
-  expect story.ask(ann_at_a(2000), "ann", "bob") == ["a2000 at 1.1.1.1:1: waiting fixed"]
-  expect not story.lets_in("1.1.1.1:2")
-}
-
-test "a leaver whose peer got in within its own network's quota frees its place at once" {
-  var story = Story()
-  story.fill("1.1.1.1", 999)
-  story.leave_direct_path(0)
-  expect story.lets_in("1.1.1.1:2") and not story.lets_in("1.1.1.1:3")
-}
-
-test "leavers that still count don't keep out an awaited peer, and are forgotten with their peers" {
-  var story = Story()
-  for round in 0..2000 { story.leave_direct_path(round) }
-  expect not story.lets_in("1.1.1.1:2")
-  _ = story.ask(labeled("cy", "3.3.3.3:1"), "cy", "di")
-  expect story.ask(labeled("di", "1.1.1.1:2"), "di", "cy")[1]
-    == "di at 1.1.1.1:2: plan fixed fixed 1.1.1.1:2,3.3.3.3:1"
-
-  _ = story.wait_until(31s)
-  story.fill("1.1.1.1", 1000)
-  expect not story.lets_in("1.1.1.1:2")
-}
-
-test "a leaver that still counts keeps a move out too" {
-  var story = Story()
-  for round in 0..2000 { story.leave_direct_path(round) }
-  (cy, moved) = (labeled("cy", "3.3.3.3:1"), labeled("cy2", "1.1.1.1:2"))
-  _ = story.ask(cy, "cy", "di")
-  expect story.move(cy, moved) == ["full"] and story.poll(cy) == ["cy at 3.3.3.3:1: waiting fixed"]
-
-  _ = story.leave(bob_at_b(1999))
-  expect story.move(cy, moved) == ["cy2 at 1.1.1.1:2: waiting fixed"]
-  expect story.poll(cy) == ["gone"] and not story.lets_in("1.1.1.1:3")
-}
-
-// Address A has one place left, and B has none.
-fn crowded_story() -> Story {
-  var story = Story()
-  story.fill("1.1.1.1", 999)
-  story.fill("2.2.2.2", 1000)
-  story
-}
-
-test "a caller that got in past its quota frees nothing of its peer's by leaving first" {
-  var story = crowded_story()
-  (ann, bob) = (ann_at_a(0), bob_at_b(0))
-  _ = story.ask(ann, "ann", "bob")
-  story.meet_directly(ann, bob)
-  expect story.leave(bob) == ["b0 at 2.2.2.2:1: gone"]
-  expect not story.lets_in("1.1.1.1:2") and not story.lets_in("2.2.2.2:2")
-  expect story.poll(ann) == ["a0 at 1.1.1.1:1: direct 1 1.1.1.1:5,2.2.2.2:5"]
-
-  _ = story.leave(ann)
-  expect story.lets_in("1.1.1.1:2") and not story.lets_in("1.1.1.1:3")
-  expect not story.lets_in("2.2.2.2:2")
-}
-
-test "a leave that ends a relay frees its place at once, though the peer got in past its quota" {
-  var story = crowded_story()
-  ann = ann_at_a(0)
-  _ = story.ask(ann, "ann", "bob")
-  _ = story.ask(bob_at_b(0), "bob", "ann")
-  expect story.report(ann, [Finding { number: 1, outcome: :failed }])
-    == ["a0 at 1.1.1.1:1: relay", "b0 at 2.2.2.2:1: relay"]
-  expect not story.lets_in("1.1.1.1:2")
-
-  expect story.leave(ann) == ["a0 at 1.1.1.1:1: gone", "b0 at 2.2.2.2:1: gone"]
-  expect story.lets_in("1.1.1.1:2") and not story.lets_in("1.1.1.1:3")
-  expect not story.lets_in("2.2.2.2:2")
-}
-
-test "a leaver that had moved counts towards its new network, for as long as its peer stays" {
-  var story = crowded_story()
-  (at_c, ann, bob) = (labeled("ann", "3.3.3.3:1"), ann_at_a(0), bob_at_b(0))
-  _ = story.ask(at_c, "ann", "bob")
-  expect story.move(at_c, ann) == ["a0 at 1.1.1.1:1: waiting fixed"]
-  story.meet_directly(ann, bob)
-  _ = story.leave(ann)
-  expect not story.lets_in("1.1.1.1:2")
-  story.fill("3.3.3.3", 1000)
-
-  for time in [15s, 31s] {
-    _ = story.wait_until(time)
-    _ = story.poll(bob)
-  }
-
-  story.fill("1.1.1.1", 999)
-  expect not story.lets_in("1.1.1.1:2")
-  expect story.poll(bob) == ["b0 at 2.2.2.2:1: direct 1 2.2.2.2:5,1.1.1.1:5"]
-}
-
-// What someone with two networks can do. `Recent` counts back through the ids that they've used.
-type Trick =
-  | wait_at(Network)
-  | meet(first: Network, second: Network, has_worked: Bool?, leaver: Side?)
-  | join(Recent, Network)
-  | report(Recent, has_worked: Bool)
-  | leave(Recent)
-  | move(Recent, Network)
-  | pause(Pause)
-
-type Network = a | b
-type Recent = Int where 0 <= it < 4
-type Quota = Int where 1 <= it <= 3
-type Tricks = List<Trick> where it.size <= 12
-
-type Hoarder { story: Story, callers: List<Caller> = [] }
-
-fn Hoarder.new_caller(edit self, network: Network) -> Caller {
-  caller = labeled("{@callers.size}", if network is :a { "1.1.1.1:1" } else { "2.2.2.2:1" })
-  @callers.push(caller)
-  caller
-}
-
-fn Hoarder.recent(self, back: Recent) -> Caller? { @callers.get(@callers.size - 1 - back) }
-
-fn Hoarder.play(edit self, trick: Trick) {
-  match trick {
-    :wait_at(network) => {
-      caller = @new_caller(network)
-      _ = @story.ask(caller, caller.id, "peer")
-    }
-    :meet(first, second, outcome, leaver) => {
-      @play(:wait_at(first))
-      @play(:join(0, second))
-      if outcome is some(has_worked) {
-        for back in 0..2 { @play(:report(back, has_worked)) }
-      }
-
-      if leaver is some(side) {
-        @play(:leave(if side is :first { 1 } else { 0 }))
-      }
-    }
-    :join(back, network) => {
-      awaiting = @recent(back) else return
-      caller = @new_caller(network)
-      _ = @story.ask(caller, "peer", awaiting.id)
-    }
-    :report(back, has_worked) => {
-      finding = Finding { number: 1, outcome: if has_worked { :heard(5) } else { :failed } }
-      _ = @story.report(@recent(back) else return, [finding])
-    }
-    :leave(back) => _ = @story.leave(@recent(back) else return)
-    :move(back, network) => {
-      former = @recent(back) else return
-      caller = @new_caller(network)
-      _ = @story.move(former, caller)
-    }
-    :pause(seconds) => {
-      for caller in @story.state.visits.keys() { _ = @story.poll(caller) }
-      _ = @story.wait_until(@story.now - @story.start + 1s * seconds)
-    }
-  }
-}
-
-// The tricks are repeated, so that any gain from them adds up.
-test "whatever they send, two networks never hold more than four times a network's quota" (
-  tricks: Tricks,
-  quota: Quota,
-) {
-  var hoarder = Hoarder { story: Story(Limits { callers_per_network: quota }) }
-  for _ in 0..=4 * quota {
-    for trick in tricks {
-      hoarder.play(trick)
-      expect hoarder.story.state.visits.size() <= 4 * quota
-    }
-  }
 }

@@ -58,7 +58,7 @@ pub type Action =
   | report(first: Bool?, second: Bool?)
 
 pub type Step = call(Who, Action) | wait(seconds: Pause)
-pub type Pause = Int where 1 <= it <= 30
+type Pause = Int where 1 <= it <= 30
 
 type Guest {
   asked_as: Who,
