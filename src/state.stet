@@ -44,7 +44,7 @@ pub type State {
   limits: Limits = Limits {},
   visits: Table<Caller, Visit> = Table(),
   by_last_heard: KeyQueue<Caller> = KeyQueue(),        // earliest first
-  callers_by_network: Table<addr.Net, Int> = Table(),  // with the leavers that still count
+  callers_by_network: Table<addr.Net, Int> = Table(),  // with some leavers: see leaver_counted_for
   waiting: Table<Names, Caller> = Table(),
   meetings: Table<MeetingId, Meeting> = Table(),
   meetings_begun: Int = 0,
@@ -116,7 +116,7 @@ pub type State {
   }
 
   // Only the timer or a leave forgets a caller, except that a move forgets its old id.
-  claim every method except [run_next_timer, leave, end_visit, move, transfer] {
+  claim every method except [run_next_timer, leave, vacate, end_visit, move, transfer] {
     every caller: Caller {
       if (old @visits).has(caller) { @visits.has(caller) }
     }
@@ -130,7 +130,7 @@ pub type State {
   claim every method except [move, transfer] { keeps_parties(old self, self) }
 
   // Only a leave parts a caller from its peer.
-  claim every method except [leave] { keeps_vacancies(old self, self) }
+  claim every method except [leave, vacate] { keeps_vacancies(old self, self) }
 
 fn State.visit_tables(edit self, edit visitor: Visitor) {
   @visits.visit(edit visitor)
@@ -438,7 +438,7 @@ fn State.status(self, caller: Caller, place: Place) -> Message {
 
 // Counts the caller towards its network's quota, and begins to time its silence.
 fn State.start_tracking(edit self, caller: Caller) {
-  @callers_by_network.get_or_insert(caller.network(), 0) += 1
+  @start_counting(caller)
   @by_last_heard.push_back(caller)
 }
 

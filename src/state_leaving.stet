@@ -2,6 +2,18 @@
 
 part of state
 
+// A caller stops counting towards its network when it's forgotten, with one exception. If it leaves
+// a direct path, and its peer got in past a quota, it counts for as long as that peer stays.
+// Otherwise one place could bring in one such peer after another.
+//
+// Returns the leaver that still counts because of this visit. `vacate` begins that count, and
+// `end_visit` ends it.
+fn State.leaver_counted_for(self, visit: Visit) -> Caller? {
+  :introduced(id, side) = visit.place else return none
+  if not visit.is_past_quota or @meetings.at(id).vacated is none { return none }
+  @meetings.at(id).party(side.other()).caller
+}
+
 // Forgets the caller at once. That ends a pause, attempts or a relay, but a peer keeps a direct
 // path, since it may have yet to hear of it. `is_verified` is as for a poll.
 pub fn State.leave(edit self, caller: Caller, is_verified: Bool) -> List<Message> fails Refusal {
@@ -34,11 +46,8 @@ pub fn State.leave(edit self, caller: Caller, is_verified: Bool) -> List<Message
   }
 
   // A caller that leaves a direct path counts on only if its peer got in past a quota.
-  claim if succeeds
-      and (old self).status_of(caller) is some(:confirmed(:direct(_, _)))
-      and (old self).peer_of(caller) is some(peer)
-      and (old @visits).get(peer) is some(peers_visit) {
-    @count_at(caller) == (old self).count_at(caller) - if peers_visit.is_past_quota { 0 } else { 1 }
+  claim if succeeds and (old self).status_of(caller) is some(:confirmed(:direct(_, _))) {
+    frees_place_unless_past_quota(old self, self, caller)
   }
 
   // Nobody else loses a direct path.
@@ -50,35 +59,49 @@ pub fn State.leave(edit self, caller: Caller, is_verified: Bool) -> List<Message
 
   place = @place_of(caller)
   if not is_verified { fail :unverified }
-  gone = Reply.refused(:gone)
-  match place {
-    :waiting(arrival) => {
-      @end_visit(caller)
-      [Message { to: caller, route: arrival.route, reply: gone }]
-    }
-    :introduced(id, side) => {
-      answer = @meetings.at(id).party(side).message(gone)
-      if not @meetings.at(id).is_direct() {
-        notice = @meetings.at(id).party(side.other()).message(gone)
-        @end_visit(caller)
-        return [answer, notice]
-      }
+  farewells: List<Message> = match place {
+    :waiting(arrival) => [Message { to: caller, route: arrival.route, reply: :refused(:gone) }]
+    :introduced(id, side) => @meetings.at(id).farewells(side)
+  }
 
-      if @meetings.at(id).vacated is none {
-        @meetings.at_to_edit(id).vacated = side
-        @visits.remove(caller)
-        @by_last_heard.remove(caller)
+  if place is :introduced(id, side) and @meetings.at(id).outlasts_leave() {
+    @vacate(caller, id, side)
+  } else {
+    @end_visit(caller)
+  }
 
-        // Otherwise the same place could bring in one peer after another.
-        peer = @meetings.at(id).party(side.other()).caller
-        if not @visits.at(peer).is_past_quota { @stop_counting(caller) }
-      } else {
-        @end_visit(caller)
-      }
+  farewells
+}
 
-      [answer]
+// The leaver is answered with `gone`. So is its peer, unless they have a direct path.
+fn Meeting.farewells(self, leaver: Side) -> List<Message> {
+  answer = @party(leaver).message(:refused(:gone))
+  if @is_direct() { [answer] } else { [answer, @party(leaver.other()).message(:refused(:gone))] }
+}
+
+fn Meeting.outlasts_leave(self) -> Bool { @is_direct() and @vacated is none }
+
+// Forgets the caller, and keeps its meeting for its peer.
+fn State.vacate(edit self, caller: Caller, id: MeetingId, side: Side) {
+  proved require @visits.get(caller)?.place == :introduced(id, side)
+  proved require @meetings.get(id) is some(meeting) and meeting.outlasts_leave()
+
+  claim not @visits.has(caller)
+  claim every other: Caller {
+    if (old self).peer_of(caller) == other {
+      @status_of(other) == (old self).status_of(other)
+    } else {
+      other == caller or is_same_for(old self, self, other)
     }
   }
+
+  claim frees_place_unless_past_quota(old self, self, caller)
+
+  @meetings.at_to_edit(id).vacated = side
+  @visits.remove(caller)
+  peer = @meetings.at(id).party(side.other()).caller
+  if @leaver_counted_for(@visits.at(peer)) is some(leaver) { @start_counting(leaver) }
+  @stop_tracking(caller)
 }
 
 // Forgets the caller with its meeting, and any peer that's still in that, so nothing is relayed to
@@ -93,6 +116,7 @@ fn State.end_visit(edit self, caller: Caller) {
   }
 
   visit = copy @visits.at(caller)
+  if @leaver_counted_for(visit) is some(leaver) { @stop_counting(leaver) }
   @visits.remove(caller)
   match visit.place {
     :waiting(_) => @waiting.remove(visit.names)
@@ -107,8 +131,6 @@ fn State.end_visit(edit self, caller: Caller) {
       if not has_peer_left {
         @visits.remove(peer)
         @stop_tracking(peer)
-      } else if visit.is_past_quota {
-        @stop_counting(peer)
       }
     }
   }

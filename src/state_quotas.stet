@@ -11,8 +11,7 @@ fn Caller.network(self) -> addr.Net {
 }
 
 // A network's quota only turns away a new caller that would have to wait. Each that's let in past
-// it joins one that was within its own network's quota, and that counts there for as long as this
-// one stays, even if it leaves. So each place within a quota brings in one more at most.
+// it joins one that was within its own network's quota.
 fn State.has_room_for(self, caller: Caller, is_awaited: Bool) -> Bool {
   @visits.size() < @limits.callers and (is_awaited or @has_room_in(caller.network()))
 }
@@ -24,6 +23,10 @@ fn State.has_room_to_move(self, former: Caller, caller: Caller) -> Bool {
 
 fn State.has_room_in(self, network: addr.Net) -> Bool {
   (@callers_by_network.get(network) else 0) < @limits.callers_per_network
+}
+
+fn State.start_counting(edit self, caller: Caller) {
+  @callers_by_network.get_or_insert(caller.network(), 0) += 1
 }
 
 fn State.stop_counting(edit self, caller: Caller) {

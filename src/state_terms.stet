@@ -177,6 +177,13 @@ spec fn State.stranded_by(self, caller: Caller) -> Caller? {
   }
 }
 
+// Whether the leaver's network counts one less, or just as many if its peer got in past a quota.
+spec fn frees_place_unless_past_quota(earlier: State, later: State, leaver: Caller) -> Bool {
+  if earlier.peer_of(leaver) is some(peer) and earlier.visits.get(peer) is some(visit) {
+    later.count_at(leaver) == earlier.count_at(leaver) - if visit.is_past_quota { 0 } else { 1 }
+  }
+}
+
 // Whether two states have the same record of the caller, and of its meeting.
 spec fn is_same_for(a: State, b: State, caller: Caller) -> Bool {
   identical(a.visits.get(caller), b.visits.get(caller))
