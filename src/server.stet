@@ -7,9 +7,10 @@ import shared_state
 import tasks
 import ./plan { Profile }
 import ./router { Position, Probe }
+import ./session { Finding }
 import ./stamp { Stamper }
 import ./state { Caller, Message, Shared, State, is_at }
-import ./wire { Command, Move, Refusal, Reply, Request }
+import ./wire { Command, Id, Names, Refusal, Reply, Request }
 
 // The other ports only answer probes. Many routers let in nothing but replies from the port that a
 // caller wrote to, so one port carries all the rest.
@@ -28,6 +29,17 @@ const max_memory_percent = 65
 const page_size = 4096
 
 data Datagram { sender: net.Peer, bytes: List<u8> }
+
+// A command, with what its stamps showed in their place. A profile or a former caller is none if
+// the stamps for it won't do.
+type Checked =
+  | ask(names: Names, profile: Profile?, has_memory: Bool)
+  | move(former: Caller?, profile: Profile?)
+  | poll(is_verified: Bool)
+  | leave(is_verified: Bool)
+  | report(findings: [Finding])
+  | send(payload: [u8])
+  | malformed
 
 // One of the server's ports.
 type Listener { socket: read net.Socket, position: Position, stamper: read Stamper }
@@ -135,7 +147,8 @@ fn Listener.handle(self, datagram: Datagram) {
   // Unless the request has a good stamp, all that's sent unmeasured is a payload on its way to the
   // peer, or a new path, which is the only status that goes to two callers.
   claim before send_to_callers(_, messages) {
-    last Listener.verify returned some(_) or is_payload_or_new_path(messages)
+    (last Listener.run(_, caller) returned _ and had_good_stamp(caller))
+      or is_payload_or_new_path(messages)
   }
 
   // Anything else is one reply at most, which is measured against the datagram that it answers.
@@ -161,14 +174,19 @@ fn Listener.handle(self, datagram: Datagram) {
   send_to_callers(@socket, messages)
 }
 
+// Whether the stamps that were last checked show that the caller is at its address.
+spec fn had_good_stamp(caller: Caller) -> Bool {
+  last Listener.verify returned some(_)
+    or (not Listener.verify called and last Listener.holder_of returned holder and holder == caller)
+}
+
 spec fn is_payload_or_new_path(messages: [Message]) -> Bool {
   (messages.size == 1 and messages[0].reply is :relayed(_))
     or (messages.size == 2 and every message in messages { message.reply is :confirmed(_) })
 }
 
-spec fn is_answer_without_stamp(messages: [Message], caller: Caller, command: Command) -> Bool {
-  command is :report(_) | :send(_)
-    and ((messages.size == 1 and messages[0].to == caller) or is_payload_or_new_path(messages))
+spec fn is_answer_without_stamp(messages: [Message], caller: Caller) -> Bool {
+  (messages.size == 1 and messages[0].to == caller) or is_payload_or_new_path(messages)
 }
 
 fn Listener.answer_probe(self, caller: Caller) -> Reply {
@@ -185,46 +203,59 @@ fn Listener.run(self, caller: Caller, route: net.Peer, command: Command) -> List
   proved require route.endpoint() == caller.outside
 
   // Only the main port takes commands, and each brings what its own stamps gave.
-  claim before apply(_, asker, _, applied, profile, former, _, _) {
-    @position == main_position and asker == caller and applied == command and match command {
-      :ask(ask) => last Listener.verify(_, verified, shown, local) returned given
-        and (verified, local, given) == (caller, ask.local, profile)
-        and shown == ask.stamps
-      :poll(stamp) | :leave(stamp) => last Listener.verify(_, verified, shown, _) returned given
-        and (verified, given) == (caller, profile)
-        and shown == [stamp]
-      :move(move) => last Listener.verify(_, verified, shown, local) returned given
-        and (verified, local, given) == (caller, move.local, profile)
-        and shown == move.stamps
-        and last Listener.verify_former(_, checked) returned found
-        and (checked, found) == (move, former)
-      else => profile is none
-    }
+  claim before apply(_, asker, _, checked, _) {
+    @position == main_position and asker == caller and is_checked_from(checked, caller, command)
   }
 
   // It leaves every refusal at that port to `apply`.
   claim if @position == main_position {
-    apply called or Listener.verify failed or Listener.verify_former failed
+    apply called or Listener.verify failed or Listener.holder_of failed
   }
 
   claim if succeeds { last apply returned answer and identical(answer, result) }
   claim if succeeds {
-    last Listener.verify returned some(_) or is_answer_without_stamp(result, caller, command)
+    had_good_stamp(caller)
+      or (command is :report(_) | :send(_) and is_answer_without_stamp(result, caller))
   }
 
   if @position != main_position { fail Refusal.bad }
-  profile = match command {
-    :ask(ask) => @verify(caller, ask.stamps, ask.local)
-    :poll(stamp) | :leave(stamp) => @verify(caller, [stamp], local: none)
-    :move(move) => @verify(caller, move.stamps, move.local)
-    else => none
+  checked: Checked = match command {
+    :ask(ask) => :ask(ask.names, @verify(caller, ask.stamps, ask.local), has_memory_for_caller())
+    :move(move) =>
+      :move(@holder_of(move.old_id, move.old_stamp), @verify(caller, move.stamps, move.local))
+    :poll(stamp) => :poll(is_verified: @holder_of(caller.id, stamp) == caller)
+    :leave(stamp) => :leave(is_verified: @holder_of(caller.id, stamp) == caller)
+    :report(findings) => :report(findings)
+    :send(payload) => :send(payload)
+    :probe | :malformed => :malformed
   }
 
-  former = if command is :move(move) { @verify_former(move) } else { none }
-  has_memory = command is :ask(_) and has_memory_for_caller()
-  change(
-    (edit state, now) => apply(edit state, caller, route, command, profile, former, has_memory, now)
-  )
+  change((edit state, now) => apply(edit state, caller, route, checked, now))
+}
+
+spec fn is_checked_from(checked: Checked, caller: Caller, command: Command) -> Bool {
+  match (command, checked) {
+    (:ask(ask), :ask(names, profile, _)) =>
+      names == ask.names and stamps_gave(caller, ask.stamps, ask.local, profile)
+    (:move(move), :move(former, profile)) => stamps_gave(caller, move.stamps, move.local, profile)
+      and last Listener.holder_of(_, id, shown) returned holder
+      and (id, holder) == (move.old_id, former)
+      and shown == move.old_stamp
+    (:poll(stamp), :poll(is_verified)) | (:leave(stamp), :leave(is_verified)) =>
+      last Listener.holder_of(_, id, shown) returned holder
+        and (id, is_verified) == (caller.id, holder == caller)
+        and shown == stamp
+    (:report(findings), :report(given)) => given == findings
+    (:send(payload), :send(given)) => given == payload
+    (:probe | :malformed, :malformed) => true
+    else => false
+  }
+}
+
+spec fn stamps_gave(caller: Caller, stamps: [Text], local: Endpoint?, profile: Profile?) -> Bool {
+  last Listener.verify(_, verified, shown, given_local) returned found
+    and (verified, given_local, found) == (caller, local, profile)
+    and shown == stamps
 }
 
 fn has_memory_for_caller() -> Bool {
@@ -236,15 +267,22 @@ fn apply(
   edit state: State,
   caller: Caller,
   route: net.Peer,
-  command: Command,
-  profile: Profile?,
-  former: Caller?,
-  has_memory: Bool,
+  command: Checked,
   now: MonotonicTime,
 ) -> List<Message> fails Refusal {
-  proved require is_at(caller, route, profile)
+  proved require route.endpoint() == caller.outside
+  proved require if command is :ask(_, profile, _) | :move(_, profile) {
+    is_at(caller, route, profile)
+  }
 
-  claim if succeeds and profile is none { is_answer_without_stamp(result, caller, command) }
+  // Only a report or a send is accepted without a good stamp.
+  claim if succeeds {
+    match command {
+      :ask(_, profile, _) | :move(_, profile) => profile is not none
+      :poll(is_verified) | :leave(is_verified) => is_verified
+      else => is_answer_without_stamp(result, caller)
+    }
+  }
 
   // A command makes one ask, leave, move or report at most, and is refused only if its own rule
   // refuses it.
@@ -254,29 +292,31 @@ fn apply(
       + State.report.calls.size
     <= 1
   claim fails == match command {
-    :ask(_) => State.ask failed
+    :ask(_, _, _) => State.ask failed
+    :move(_, _) => State.move failed
     :poll(_) => State.poll failed
     :leave(_) => State.leave failed
-    :move(_) => State.move failed
     :report(_) => State.report failed
     :send(_) => State.send failed
-    :probe | :malformed => true
+    :malformed => true
   }
 
   // Otherwise it gets the answer of that rule, as this caller's.
   claim if succeeds {
     match command {
-      :ask(ask) => last State.ask(_, asker, _, names, given, can_grow, at) returned answer
-        and (asker, names, given, can_grow, at) == (caller, ask.names, profile, has_memory, now)
+      :ask(names, profile, has_memory) => last State.ask(
+        _, asker, _, asked, given, can_grow, at,
+      ) returned answer
+        and (asker, asked, given, can_grow, at) == (caller, names, profile, has_memory, now)
         and identical(answer, result)
-      :poll(_) => last State.poll(_, asker, is_verified, at) returned answer
-        and (asker, is_verified, at) == (caller, profile is not none, now)
-        and identical(answer, result)
-      :leave(_) => last State.leave(_, leaver, is_verified) returned answer
-        and (leaver, is_verified) == (caller, profile is not none)
-        and identical(answer, result)
-      :move(_) => last State.move(_, from, to, _, given, at) returned answer
+      :move(former, profile) => last State.move(_, from, to, _, given, at) returned answer
         and (from, to, given, at) == (former, caller, profile, now)
+        and identical(answer, result)
+      :poll(is_verified) => last State.poll(_, asker, given, at) returned answer
+        and (asker, given, at) == (caller, is_verified, now)
+        and identical(answer, result)
+      :leave(is_verified) => last State.leave(_, leaver, given) returned answer
+        and (leaver, given) == (caller, is_verified)
         and identical(answer, result)
       :report(findings) => last State.report(_, asker, given) returned answer
         and asker == caller
@@ -286,18 +326,18 @@ fn apply(
         and asker == caller
         and given == payload
         and identical(answer, result)
-      :probe | :malformed => false
+      :malformed => false
     }
   }
 
   match command {
-    :ask(ask) => state.ask(caller, route, ask.names, profile, has_memory, now)
-    :poll(_) => state.poll(caller, is_verified: profile is not none, now)
-    :leave(_) => state.leave(caller, is_verified: profile is not none)
-    :move(_) => state.move(former, caller, route, profile, now)
+    :ask(names, profile, has_memory) => state.ask(caller, route, names, profile, has_memory, now)
+    :move(former, profile) => state.move(former, caller, route, profile, now)
+    :poll(is_verified) => state.poll(caller, is_verified, now)
+    :leave(is_verified) => state.leave(caller, is_verified)
     :report(findings) => state.report(caller, findings)
     :send(payload) => state.send(caller, payload)
-    :probe | :malformed => fail :bad
+    :malformed => fail :bad
   }
 }
 
@@ -327,22 +367,22 @@ fn Listener.verify(self, caller: Caller, stamps: [Text], local: Endpoint?) -> Pr
   Profile { outside, local, router: router.classify(probes) }
 }
 
-// Returns the caller that the move's old stamp was issued to, if that's a good one of this port's.
-fn Listener.verify_former(self, move: Move) -> Caller? {
+// Returns the caller that the stamp was issued to, if it's a good one of this port's for this id.
+fn Listener.holder_of(self, id: Id, stamp: Str) -> Caller? {
   claim if succeeds {
-    last Stamper.check(_, id, shown, _) returned checked
-      and id == move.old_id
-      and shown == move.old_stamp
+    last Stamper.check(_, checked_id, shown, _) returned checked
+      and checked_id == id
+      and shown == stamp
       and if checked is some(probe) and probe.position == @position {
-        result == Caller { outside: probe.outside, id: move.old_id }
+        result == Caller { outside: probe.outside, id }
       } else {
         result is none
       }
   }
 
-  probe = try @stamper.check(move.old_id, move.old_stamp, Clock.monotonic())
+  probe = try @stamper.check(id, stamp, Clock.monotonic())
   if probe.position != @position { return none }
-  Caller { outside: probe.outside, id: move.old_id }
+  Caller { outside: probe.outside, id }
 }
 
 // The state only has messages for callers whose addresses were verified. A send that fails is one
