@@ -82,25 +82,24 @@ pub fn parse(datagram: [u8]) -> Request? {
 
 fn parse_ask(arguments: [u8]) -> Command? {
   words = (try arguments.utf8()).words().list()
-  [own, peer, local, _, ..] = words[..] else return none
+  [own, peer, ..] = words[..] else return none
   if own == peer { return none }
-  :ask(Ask {
-    names: Names { own: try Name.of(own), peer: try Name.of(peer) },
-    local: if local == "-" { none } else { try parse_local(local) },
-    stamps: words[3..].map(word => copy word),
-  })
+  (local, stamps) = try parse_local_and_stamps(words[2..])
+  :ask(Ask { names: Names { own: try Name.of(own), peer: try Name.of(peer) }, local, stamps })
 }
 
 fn parse_move(id: Id, arguments: [u8]) -> Command? {
   words = (try arguments.utf8()).words().list()
-  [old_id, old_stamp, local, _, ..] = words[..] else return none
+  [old_id, old_stamp, ..] = words[..] else return none
   if old_id == id { return none }
-  :move(Move {
-    old_id: try Id.of(old_id),
-    old_stamp,
-    local: if local == "-" { none } else { try parse_local(local) },
-    stamps: words[3..].map(word => copy word),
-  })
+  (local, stamps) = try parse_local_and_stamps(words[2..])
+  :move(Move { old_id: try Id.of(old_id), old_stamp, local, stamps })
+}
+
+// An ask and a move both end with a local address or `-`, and then one stamp or more.
+fn parse_local_and_stamps(words: [Str]) -> (Endpoint?, List<Text>)? {
+  [local, _, ..] = words else return none
+  (if local == "-" { none } else { try parse_local(local) }, words[1..].map(word => copy word))
 }
 
 fn parse_local(text: Str) -> Endpoint? {
