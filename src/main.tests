@@ -1,6 +1,5 @@
 // These tests run the real main on a simulated network and clock.
 import codec
-import runtime
 import server/scenarios {
   checkpoint, close, run_command, send_sigterm, udp_connect_to, udp_listen_at, wait, write_bytes,
 }
@@ -10,20 +9,20 @@ with scenarios
 
 const ports: [net.Port; 4] = [8090, 8091, 8092, 8093]
 
-fn with_server(scenario: fn()) {
+pub fn with_server(scenario: fn()) {
   scenarios.run(main, settings: ["--host", "127.0.0.1", "--port", "8090"], scenario)
 }
 
 // Sends a datagram from the named socket to one of the server's ports, unless it's empty. Returns
 // the next one that arrives, or "" if none does.
-fn send(socket: Str, text: Str, position: Int = 0) -> Text {
+pub fn send(socket: Str, text: Str, position: Int = 0) -> Text {
   udp_connect_to(socket, ports[position])
   write_bytes(socket, text, 100ms).bytes().utf8_lossy()
 }
 
-fn id_of(name: Str) -> Text { codec.hex(name).pad_start(32, '0') }
+pub fn id_of(name: Str) -> Text { codec.hex(name).pad_start(32, '0') }
 
-fn probe(socket: Str, id: Str, position: Int) -> Text {
+pub fn probe(socket: Str, id: Str, position: Int) -> Text {
   send(socket, "probe {id}".pad_end(wire.min_probe_size), position)
 }
 
@@ -31,7 +30,7 @@ fn receive(socket: Str) -> Text { send(socket, "") }
 
 // Probes as if from behind a router, which gives the server's ports these outside ports in turn.
 // The caller's own name then stands for the first of them. Returns the stamps.
-fn probe_from(name: Str, outside_ports: [Int]) -> Text {
+pub fn probe_from(name: Str, outside_ports: [Int]) -> Text {
   var stamps = List<Text>()
   for position, port in outside_ports {
     socket = if port == outside_ports[0] { copy name } else { "{name}-{port}" }
@@ -46,33 +45,33 @@ fn probe_from(name: Str, outside_ports: [Int]) -> Text {
 }
 
 // Sends a request with the named caller's id, and returns the reply without that id.
-fn call(name: Str, verb: Str, arguments: Str = "") -> Text {
+pub fn call(name: Str, verb: Str, arguments: Str = "") -> Text {
   without_id(name, send(name, "{verb} {id_of(name)} {arguments}"))
 }
 
 // Pads a report or a send, so that its sender's status fits unless that's a long plan.
-fn call_padded(name: Str, verb: Str, arguments: Str) -> Text {
+pub fn call_padded(name: Str, verb: Str, arguments: Str) -> Text {
   call(name, verb, arguments.pad_end(256))
 }
 
-fn next_for(name: Str) -> Text { without_id(name, receive(name)) }
+pub fn next_for(name: Str) -> Text { without_id(name, receive(name)) }
 
-fn without_id(name: Str, reply: Str) -> Text {
+pub fn without_id(name: Str, reply: Str) -> Text {
   expect reply == "" or reply.words().get(1) == id_of(name)
   reply.replace(" {id_of(name)}", "")
 }
 
 // Probes the first port from the socket, with the named caller's id. Nothing may be left unread.
-fn new_stamp(socket: Str, name: Str) -> Text {
+pub fn new_stamp(socket: Str, name: Str) -> Text {
   seen = probe(socket, id_of(name), 0)
   expect seen.starts_with("seen ")
   seen.words().last() else panic("no stamp")
 }
 
 // Keeps in touch, and returns the reply.
-fn poll(name: Str) -> Text { call(name, "poll", new_stamp(name, name)) }
+pub fn poll(name: Str) -> Text { call(name, "poll", new_stamp(name, name)) }
 
-fn leave(name: Str) -> Text { call(name, "leave", new_stamp(name, name)) }
+pub fn leave(name: Str) -> Text { call(name, "leave", new_stamp(name, name)) }
 
 // Waits until this many seconds after `start`, which is a checkpoint's time.
 fn wait_until(start: Int, seconds: Int) {
@@ -81,36 +80,95 @@ fn wait_until(start: Int, seconds: Int) {
   wait(Duration.from_ms(left))
 }
 
-fn discard_unread(name: Str) {
+pub fn discard_unread(name: Str) {
   while receive(name) != "" {}
 }
 
 // Probes from behind a fixed router, and asks.
-fn ask(name: Str, peer: Str, port: Int) -> Text {
+pub fn ask(name: Str, peer: Str, port: Int) -> Text {
   call(name, "ask", "{name} {peer} - {probe_from(name, [port; 4])}")
 }
 
-fn climbing_from(port: Int) -> List<Int> { List.filled_by(4, position => port + position) }
+pub fn climbing_from(port: Int) -> List<Int> { List.filled_by(4, position => port + position) }
 
 // A move's arguments, with a new stamp for `former`, and probes from these ports as `name`.
-fn move_from(former: Str, name: Str, outside_ports: [Int], local: Str = "-") -> Text {
+pub fn move_from(former: Str, name: Str, outside_ports: [Int], local: Str = "-") -> Text {
   "{id_of(former)} {new_stamp(former, former)} {local} {probe_from(name, outside_ports)}"
 }
 
-// Leaves ann and bob with a plan of two attempts, between their local and their outside addresses.
-fn introduce_neighbors() {
+// Gives ann and bob a plan of two attempts, between their local and their outside addresses.
+pub fn introduce_neighbors() {
   _ = call("ann", "ask", "ann bob 10.0.0.2:7 {probe_from("ann", [4000; 4])}")
   expect call("bob", "ask", "bob ann 10.0.0.3:7 {probe_from("bob", [5000; 4])}").starts_with("plan")
   expect next_for("ann").starts_with("plan")
 }
 
-// Leaves ann, whose router steps, and bob with a plan of eleven attempts. Returns ann's.
+pub fn relay_neighbors() {
+  introduce_neighbors()
+  expect call("bob", "report", "1=failed 2=failed") == "relay" and next_for("ann") == "relay"
+}
+
+// Gives ann, whose router steps, and bob a plan of eleven attempts. Returns ann's.
 fn introduce_with_long_plan() -> Text {
   _ = call("ann", "ask", "ann bob - {probe_from("ann", [20_000, 20_001, 20_002, 20_003])}")
   expect ask("bob", "ann", 30_000).starts_with("plan")
   anns_plan = next_for("ann")
   expect anns_plan.starts_with("plan stepping+1 fixed ") and anns_plan.count(",") == 11
   anns_plan
+}
+
+// How far ann has got with bob.
+pub type Progress = waiting | refresh | found | trying | direct | relay
+
+pub fn bring_ann_to(progress: Progress) {
+  if progress is :waiting {
+    _ = ask("ann", "bob", 20_000)
+    return
+  }
+
+  if progress is :refresh | :found {
+    (first, second) = if progress is :refresh { ("ann", "bob") } else { ("bob", "ann") }
+    (firsts_port, seconds_port) = if progress is :refresh {
+      (20_000, 30_000)
+    } else {
+      (30_000, 20_000)
+    }
+
+    _ = call(first, "ask", "{first} {second} - {probe_from(first, climbing_from(firsts_port))}")
+    wait(1100ms)
+    expect ask(second, first, seconds_port) == "found" and next_for(first) == "refresh"
+    return
+  }
+
+  _ = introduce_with_long_plan()
+  if progress is :direct {
+    _ = call("ann", "report", "1=30000")
+    _ = call("bob", "report", "1=20004")
+  }
+
+  if progress is :relay { wait(11s) }
+  discard_unread("ann")
+}
+
+// Ann asks from behind a stepping router, and keeps in touch. Returns when she asked.
+pub fn keep_ann_waiting(seconds: Int) -> Int {
+  _ = call("ann", "ask", "ann bob - {probe_from("ann", climbing_from(20_000))}")
+  start = checkpoint().at
+  for second in 0..seconds by 5 {
+    wait_until(start, second + 1)
+    expect poll("ann") == "waiting stepping+1"
+  }
+
+  wait_until(start, seconds)
+  start
+}
+
+// Ann's plan and bob's, if her probes were seen from this port up.
+pub fn plans_from(port: Int) -> (Text, Text) {
+  tried = List.filled_by(10, n => port + 4 + n) + [port]
+  anns_pairs = tried.map(anns => "127.0.0.1:{anns},127.0.0.1:30000")
+  bobs_pairs = tried.map(anns => "127.0.0.1:30000,127.0.0.1:{anns}")
+  ("plan stepping+1 fixed {anns_pairs.join(" ")}", "plan fixed stepping+1 {bobs_pairs.join(" ")}")
 }
 
 test "each port tells a caller the address that it sees" {
@@ -195,7 +253,8 @@ type Forgery =
 
 type Shown = nothing | junk | anns_old | from_elsewhere | bobs
 type Forgeries = List<Forgery> where it.size <= 4
-type Arrival = Int where 0 <= it <= 50
+type SecondsLate = Int where 0 <= it <= 50
+type Padding = Int where 0 <= it <= 600
 
 // A deadline's notice may come at any time, so this reads past any status to the probe's reply.
 fn bobs_stamp() -> Text {
@@ -234,7 +293,7 @@ fn forge(forgery: Forgery, anns_old: Str) -> Text {
 // Bob is in league with the forger. He comes when he likes, and does all he can to stay.
 test "whatever is forged, a caller is forgotten within 80 seconds of its latest stamp" (
   forgeries: Forgeries,
-  bobs_arrival: Arrival,
+  bobs_delay: SecondsLate,
 ) {
   with_server(() => {
     udp_listen_at("bob", 5000)
@@ -243,7 +302,7 @@ test "whatever is forged, a caller is forgotten within 80 seconds of its latest 
     expect call("ann", "ask", "ann bob - {stamp}") == "waiting unknown"
     while checkpoint().at - issued < 80_200 {
       for forgery in forgeries { _ = send("ann", forge(forgery, stamp)) }
-      if checkpoint().at - issued >= 1000 * bobs_arrival {
+      if checkpoint().at - issued >= 1000 * bobs_delay {
         _ = call("bob", "ask", "bob ann - {bobs_stamp()}")
       }
 
@@ -271,42 +330,9 @@ test "a short report or send isn't answered with a longer status, but a new path
   })
 }
 
-type Stage = waiting | refresh | found | trying | direct | relay
-type Padding = Int where 0 <= it <= 600
-
-fn bring_ann_to(stage: Stage) {
-  if stage is :waiting {
-    _ = ask("ann", "bob", 20_000)
-    return
-  }
-
-  if stage is :refresh | :found {
-    (first, second) = if stage is :refresh { ("ann", "bob") } else { ("bob", "ann") }
-    (firsts_port, seconds_port) = if stage is :refresh {
-      (20_000, 30_000)
-    } else {
-      (30_000, 20_000)
-    }
-
-    _ = call(first, "ask", "{first} {second} - {probe_from(first, climbing_from(firsts_port))}")
-    wait(1100ms)
-    expect ask(second, first, seconds_port) == "found" and next_for(first) == "refresh"
-    return
-  }
-
-  _ = introduce_with_long_plan()
-  if stage is :direct {
-    _ = call("ann", "report", "1=30000")
-    _ = call("bob", "report", "1=20004")
-  }
-
-  if stage is :relay { wait(11s) }
-  discard_unread("ann")
-}
-
 // None of these forgeries can confirm a path, since bob reports nothing more.
 test "a request without a good stamp is only sent what fits in its own length" (
-  stage: Stage,
+  progress: Progress,
   forgery: Forgery,
   padding: Padding,
 ) {
@@ -315,10 +341,10 @@ test "a request without a good stamp is only sent what fits in its own length" (
     stale = new_stamp("ann", "ann")
     close("ann")
     wait(20s)
-    bring_ann_to(stage)
+    bring_ann_to(progress)
     id = id_of("ann")
     status = send("ann", "poll {id} {new_stamp("ann", "ann")}")
-    answer = match (forgery, stage) {
+    answer = match (forgery, progress) {
       (:poll(:nothing) | :leave(:nothing) | :ask(:nothing) | :move(:nothing), _)
         | (:report(_), :waiting | :refresh | :found) => "bad {id}"
       (:poll(_) | :leave(_) | :ask(_) | :move(_), _) => "refused {id} unverified"
@@ -644,8 +670,7 @@ test "nothing is relayed for callers with a direct path" {
 
 test "a payload can have up to 1,400 bytes" {
   with_server(() => {
-    introduce_neighbors()
-    expect call("bob", "report", "1=failed 2=failed") == "relay" and next_for("ann") == "relay"
+    relay_neighbors()
     for size in [0, 1400] {
       _ = call("ann", "send", "x".repeat(size))
       expect next_for("bob") == "data {"x".repeat(size)}"
@@ -684,8 +709,7 @@ test "a caller that was about to be forgotten gets the whole time for its attemp
 
 test "the relay lasts while both callers keep in touch, and ends when either goes quiet" {
   with_server(() => {
-    introduce_neighbors()
-    expect call("bob", "report", "1=failed 2=failed") == "relay" and next_for("ann") == "relay"
+    relay_neighbors()
     for _ in 0..3 {
       wait(25s)
       expect poll("ann") == "relay" and poll("bob") == "relay"
@@ -754,44 +778,6 @@ test "one stamp, and a peer that comes at the last moment, keep a caller for und
   })
 }
 
-test "a shortage of memory turns new callers away, and changes no other answer" {
-  with_server(() => {
-    anns_ask = "ann bob - {probe_from("ann", [4000; 4])}"
-    bobs_ask = "bob ann - {probe_from("bob", [5000; 4])}"
-    requests: List<(Text, Text)> = [
-      ("poll", new_stamp("ann", "ann")),
-      ("ask", anns_ask),
-      ("send", "too soon".pad_end(256)),
-    ]
-    anns_plan = "plan fixed fixed 127.0.0.1:4000,127.0.0.1:5000"
-
-    runtime.simulate_memory_shortage(true)
-    expect call("ann", "ask", anns_ask) == "refused full" and poll("ann") == "gone"
-    runtime.simulate_memory_shortage(false)
-    expect call("ann", "ask", anns_ask) == "waiting fixed"
-
-    runtime.simulate_memory_shortage(true)
-    for (verb, arguments) in requests { expect call("ann", verb, arguments) == "waiting fixed" }
-    expect call("bob", "ask", bobs_ask) == "refused full" and next_for("ann") == ""
-    runtime.simulate_memory_shortage(false)
-    expect call("bob", "ask", bobs_ask).starts_with("plan") and next_for("ann") == anns_plan
-
-    runtime.simulate_memory_shortage(true)
-    for (verb, arguments) in requests { expect call("ann", verb, arguments) == anns_plan }
-    if each(true, false) {
-      expect call("ann", "report", "1=failed") == "relay"
-    } else {
-      wait(10s)
-      expect next_for("ann") == "relay"
-    }
-
-    expect next_for("bob") == "relay"
-    expect call("ann", "send", "hi") == "" and next_for("bob") == "data hi"
-    wait(31s)
-    expect poll("ann") == "gone"
-  })
-}
-
 test "a waiting caller moves with its names, and the rest comes from its latest move alone" {
   with_server(() => {
     start = checkpoint().at
@@ -816,8 +802,7 @@ test "a waiting caller moves with its names, and the rest comes from its latest 
 test "a relay carries on through a move, which keeps its caller in touch" {
   with_server(() => {
     start = checkpoint().at
-    introduce_neighbors()
-    expect call("bob", "report", "1=failed 2=failed") == "relay" and next_for("ann") == "relay"
+    relay_neighbors()
     (mover, peer) = each(("ann", "bob"), ("bob", "ann"))
     wait_until(start, 10)
     old_stamp = new_stamp(mover, mover)
@@ -886,7 +871,7 @@ test "a move under an id that has a place is only a poll, whoever its old stamp 
 
 test "a caller with a plan or a direct path can't move" {
   with_server(() => {
-    bring_ann_to(each(Stage.trying, :direct))
+    bring_ann_to(each(Progress.trying, :direct))
     status = poll("ann")
     expect call("new", "move", move_from("ann", "new", [7000; 4])) == "refused pinned"
     expect poll("ann") == status and poll("new") == "gone"
@@ -904,53 +889,9 @@ test "an ask under the id that a move left behind is a first ask" {
   })
 }
 
-test "a shortage of memory doesn't stop a move" {
-  (stage, status) = each((Stage.waiting, "waiting fixed"), (:relay, "relay"))
-  with_server(() => {
-    bring_ann_to(stage)
-    runtime.simulate_memory_shortage(true)
-    expect call("new", "move", move_from("ann", "new", [7000; 4])) == status
-  })
-}
-
-// Ann asks from behind a stepping router, and keeps in touch. Returns when she asked.
-fn leave_ann_waiting(seconds: Int) -> Int {
-  _ = call("ann", "ask", "ann bob - {probe_from("ann", climbing_from(20_000))}")
-  start = checkpoint().at
-  for second in 0..seconds by 5 {
-    wait_until(start, second + 1)
-    expect poll("ann") == "waiting stepping+1"
-  }
-
-  wait_until(start, seconds)
-  start
-}
-
-// Ann's plan and bob's, if her probes were seen from this port up.
-fn plans_from(port: Int) -> (Text, Text) {
-  tried = List.filled_by(10, n => port + 4 + n) + [port]
-  anns_pairs = tried.map(anns => "127.0.0.1:{anns},127.0.0.1:30000")
-  bobs_pairs = tried.map(anns => "127.0.0.1:30000,127.0.0.1:{anns}")
-  ("plan stepping+1 fixed {anns_pairs.join(" ")}", "plan fixed stepping+1 {bobs_pairs.join(" ")}")
-}
-
-test "a shortage of memory doesn't stop a pause from ending, by a move or at its deadline" {
-  with_server(() => {
-    bring_ann_to(:refresh)
-    runtime.simulate_memory_shortage(true)
-    if each(true, false) {
-      moved = call("new", "move", move_from("ann", "new", climbing_from(20_100)))
-      expect (moved, next_for("bob")) == plans_from(20_100)
-    } else {
-      wait(3100ms)
-      expect (next_for("ann"), next_for("bob")) == plans_from(20_000)
-    }
-  })
-}
-
 test "a caller that refreshes is planned for from its new probes" {
   with_server(() => {
-    start = leave_ann_waiting(40)
+    start = keep_ann_waiting(40)
     expect ask("bob", "ann", 30_000) == "found" and next_for("ann") == "refresh"
     expect poll("ann") == "refresh" and poll("bob") == "found"
     expect call("bob", "report", "1=failed") == "bad"
@@ -972,7 +913,7 @@ test "a caller that refreshes is planned for from its new probes" {
 
 test "a caller that doesn't refresh in three seconds is planned for from its old probes" {
   with_server(() => {
-    start = leave_ann_waiting(40)
+    start = keep_ann_waiting(40)
     expect ask("bob", "ann", 30_000) == "found" and next_for("ann") == "refresh"
     wait_until(start, 41)
     expect call("bob2", "move", move_from("bob", "bob2", [31_000; 4])) == "refused pinned"
@@ -999,7 +940,7 @@ test "a caller that doesn't refresh in three seconds is planned for from its old
 
 test "a recent move spares a caller the pause, and a repeated ask doesn't" {
   with_server(() => {
-    start = leave_ann_waiting(39)
+    start = keep_ann_waiting(39)
     wait(500ms)
     has_moved = each(true, false)
     status = if has_moved {
@@ -1021,7 +962,7 @@ test "a recent move spares a caller the pause, and a repeated ask doesn't" {
 
 test "a repeated move doesn't spare a caller the pause" {
   with_server(() => {
-    _ = leave_ann_waiting(5)
+    _ = keep_ann_waiting(5)
     move = move_from("ann", "new", climbing_from(20_100))
     expect call("new", "move", move) == "waiting stepping+1"
     wait(2s)
@@ -1032,7 +973,7 @@ test "a repeated move doesn't spare a caller the pause" {
 
 test "a pause starts the waiting caller's 30 seconds again, and its end doesn't" {
   with_server(() => {
-    start = leave_ann_waiting(0)
+    start = keep_ann_waiting(0)
     wait_until(start, 29)
     expect ask("bob", "ann", 30_000) == "found"
     wait_until(start, 58)
@@ -1040,188 +981,6 @@ test "a pause starts the waiting caller's 30 seconds again, and its end doesn't"
     expect poll("bob") == "relay"
     wait_until(start, 60)
     expect poll("bob") == "gone"
-  })
-}
-
-test "of two moves that race each other and an introduction, one gets the place" {
-  with_server(() => {
-    _ = leave_ann_waiting(5)
-    requests: List<(Text, Text, Text)> = [
-      ("ann2", "move", move_from("ann", "ann2", climbing_from(20_100))),
-      ("ann3", "move", move_from("ann", "ann3", climbing_from(20_200))),
-      ("bob", "ask", "bob ann - {probe_from("bob", [30_000; 4])}"),
-    ]
-    simulate(only: [], () => {
-      _ = tasks.map(requests, ((name, verb, arguments)) => call(name, verb, arguments))
-    })
-
-    for name in ["ann", "ann2", "ann3", "bob"] { discard_unread(name) }
-    (winner, loser, port) = if poll("ann2") == "gone" {
-      ("ann3", "ann2", 20_200)
-    } else {
-      ("ann2", "ann3", 20_100)
-    }
-
-    expect (poll(winner), poll("bob")) == plans_from(port)
-    expect poll(loser) == "gone" and poll("ann") == "gone"
-  })
-}
-
-// Just the order of the tasks changes from run to run.
-test "callers that ask and report at the same time settle on one path" {
-  with_server(() => {
-    names: [Str; 3] = ["ann", "bob", "eve"]
-    asks = [
-      "ann bob - {probe_from("ann", [4000; 4])}",
-      "bob ann - {probe_from("bob", [5000; 4])}",
-      "eve ann - {probe_from("eve", [6000; 4])}",
-    ]
-    simulate(only: [], () => {
-      _ = tasks.map_index(3, i => call(names[i], "ask", asks[i]))
-      _ = tasks.map_index(3, i => {
-        _ = call(names[i], "report", "1={if i == 0 { 5000 } else { 4000 }}")
-        _ = call(names[i], "report", "1=failed")
-      })
-    })
-
-    for name in names { discard_unread(name) }
-    expect poll("ann") == "direct 1 127.0.0.1:4000,127.0.0.1:5000"
-    expect poll("bob") == "direct 1 127.0.0.1:5000,127.0.0.1:4000"
-    expect poll("eve") == "waiting fixed"
-  })
-}
-
-test "a waiting caller that leaves frees its names at once, and a late copy does no harm" {
-  with_server(() => {
-    expect ask("ann", "bob", 4000) == "waiting fixed"
-    stamp = new_stamp("ann", "ann")
-    for verb in ["leave", "leave", "poll"] { expect call("ann", verb, stamp) == "gone" }
-    expect call("new", "ask", "ann bob - {probe_from("new", [7000; 4])}") == "waiting fixed"
-    expect call("ann", "leave", stamp) == "gone" and poll("new") == "waiting fixed"
-    expect ask("bob", "ann", 5000) == "plan fixed fixed 127.0.0.1:5000,127.0.0.1:7000"
-    expect next_for("ann") == ""
-  })
-}
-
-test "a leave is checked as a poll is, and a refused one changes nothing" {
-  with_server(() => {
-    expect ask("ann", "bob", 4000) == "waiting fixed"
-    (id, stale) = (id_of("ann"), new_stamp("ann", "ann"))
-    wait(21s)
-    fresh = new_stamp("ann", "ann")
-    of_second_port = probe("ann", id, 1).words().last() else panic("no stamp")
-    udp_listen_at("eve", 4001)
-    leaves: List<(Text, Int, Text, Text)> = [
-      ("ann", 0, "", "bad"),
-      ("ann", 0, "{fresh} {fresh}", "bad"),
-      ("ann", 1, fresh, "bad"),
-      ("ann", 1, of_second_port, "bad"),
-      ("ann", 0, stale, "refused unverified"),
-      ("ann", 0, of_second_port, "refused unverified"),
-      ("ann", 0, new_stamp("ann", "amy"), "refused unverified"),
-      ("ann", 0, new_stamp("eve", "ann"), "refused unverified"),
-      ("eve", 0, fresh, "gone"),
-      ("eve", 0, new_stamp("eve", "ann"), "gone"),
-    ]
-    for (socket, position, stamps, reply) in leaves {
-      expect without_id("ann", send(socket, "leave {id} {stamps}", position)) == reply
-      expect poll("ann") == "waiting fixed"
-    }
-  })
-}
-
-test "a leave ends the attempts, and spares a third caller that's waiting with the same names" {
-  with_server(() => {
-    introduce_neighbors()
-    expect call("eve", "ask", "ann bob - {probe_from("eve", [6000; 4])}") == "waiting fixed"
-    expect leave("ann") == "gone" and next_for("bob") == "gone"
-    expect call("bob", "report", "1=7") == "gone"
-    wait(11s)
-    for name in ["ann", "bob", "eve"] { expect next_for(name) == "" }
-    expect call("bob2", "ask", "bob ann - {probe_from("bob2", [7000; 4])}")
-      == "plan fixed fixed 127.0.0.1:7000,127.0.0.1:6000"
-    expect next_for("eve") == "plan fixed fixed 127.0.0.1:6000,127.0.0.1:7000"
-  })
-}
-
-test "either caller's leave ends a pause, attempts or a relay, and each gets just one `gone`" {
-  stage = each(Stage.refresh, :trying, :relay)
-  (leaver, peer) = each(("ann", "bob"), ("bob", "ann"))
-  with_server(() => {
-    bring_ann_to(stage)
-    discard_unread("bob")
-    expect leave(leaver) == "gone" and next_for(peer) == "gone"
-    expect leave(leaver) == "gone"
-    expect call("new", "move", move_from("ann", "new", climbing_from(20_100))) == "gone"
-    wait(40s)
-    for name in ["ann", "bob", "new"] { expect next_for(name) == "" and poll(name) == "gone" }
-  })
-}
-
-test "after a move, only the new id can leave, or is told that its peer has left" {
-  with_server(() => {
-    introduce_neighbors()
-    expect call("bob", "report", "1=failed 2=failed") == "relay" and next_for("ann") == "relay"
-    expect call("new", "move", move_from("ann", "new", [7000])) == "relay"
-    expect leave("ann") == "gone"
-    expect call("new", "send", "hi") == "" and next_for("bob") == "data hi"
-    expect call("bob", "send", "ho") == "" and next_for("new") == "data ho"
-
-    expect leave("bob") == "gone" and next_for("new") == "gone" and next_for("ann") == ""
-    expect call("new", "send", "hi") == "gone" and next_for("bob") == ""
-  })
-}
-
-test "a caller that missed its direct path can still learn of it after its peer has left" {
-  (leaver, peer, path) = each(
-    ("ann", "bob", "direct 1 127.0.0.1:30000,127.0.0.1:20004"),
-    ("bob", "ann", "direct 1 127.0.0.1:20004,127.0.0.1:30000"),
-  )
-  with_server(() => {
-    bring_ann_to(:direct)
-    expect leave(leaver) == "gone" and next_for(peer) == "" and poll(leaver) == "gone"
-    expect poll(peer) == path
-    expect call_padded(peer, "report", "1=failed") == path
-      and call_padded(peer, "send", "hi") == path
-    wait(each(0s, 11s))
-    expect poll(peer) == path and leave(peer) == "gone" and poll(peer) == "gone"
-    wait(40s)
-    expect next_for(leaver) == "" and poll(peer) == "gone"
-  })
-}
-
-test "a shortage of memory doesn't stop a leave" {
-  with_server(() => {
-    bring_ann_to(each(Stage.all))
-    runtime.simulate_memory_shortage(true)
-    expect leave("ann") == "gone" and poll("ann") == "gone"
-  })
-}
-
-// Each request is a caller's name, a verb and its arguments. Their replies are thrown away.
-fn race(requests: [(Text, Text, Text)]) {
-  simulate(only: [], () => {
-    _ = tasks.map(requests, ((name, verb, arguments)) => call(name, verb, arguments))
-  })
-
-  for (name, _, _) in requests { discard_unread(name) }
-}
-
-test "a leave that races an introduction never leaves the peer with a plan for nobody" {
-  with_server(() => {
-    _ = ask("ann", "bob", 4000)
-    bobs_ask = "bob ann - {probe_from("bob", [5000; 4])}"
-    race([("ann", "leave", new_stamp("ann", "ann")), ("bob", "ask", bobs_ask)])
-    expect poll("ann") == "gone" and call("bob", "ask", bobs_ask) == "waiting fixed"
-  })
-}
-
-test "two callers that leave at the same time are both forgotten" {
-  with_server(() => {
-    bring_ann_to(each(Stage.refresh, :trying, :direct, :relay))
-    discard_unread("bob")
-    race([("ann", "leave", new_stamp("ann", "ann")), ("bob", "leave", new_stamp("bob", "bob"))])
-    expect poll("ann") == "gone" and poll("bob") == "gone"
   })
 }
 
