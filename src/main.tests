@@ -1,4 +1,5 @@
-// These tests run the real main on a simulated network and clock.
+// These tests run the real main on a simulated network and clock. This file has the helpers that
+// they share, and the tests of starting, stopping and probing. Each other topic has a main_*.tests.
 import codec
 import server/scenarios {
   checkpoint, close, run_command, send_sigterm, udp_connect_to, udp_listen_at, wait, write_bytes,
@@ -194,333 +195,6 @@ test "a datagram that isn't a request gets no reply" {
     for text in ["hello", "probe", "probe 12", "bad {id}", "seen {id} 127.0.0.1:4000"] {
       expect send("ann", text.pad_end(300)) == ""
     }
-  })
-}
-
-test "a caller that asks first waits, and is told its router's type" {
-  with_server(() => {
-    callers: List<(Text, List<Int>, Text)> = [
-      ("ann", [4000, 4000, 4000, 4000], "fixed"),
-      ("bob", [5000, 5002, 5004, 5006], "stepping+2"),
-      ("cy", [6000, 31_000, 2000, 45_000], "random"),
-      ("di", [7000, 7001], "unknown"),
-    ]
-    for (name, outside_ports, router) in callers {
-      stamps = probe_from(name, outside_ports)
-      expect call(name, "ask", "{name} zed - {stamps}") == "waiting {router}"
-      expect poll(name) == "waiting {router}"
-    }
-  })
-}
-
-test "two callers that ask for each other get mirrored plans, and can ask for them again" {
-  with_server(() => {
-    anns_ask = "ann bob 192.168.0.2:7 {probe_from("ann", [4000; 4])}"
-    bobs_ask = "bob ann 192.168.0.3:7 {probe_from("bob", [5000, 5001])}"
-    anns_plan = "plan fixed unknown 192.168.0.2:7,192.168.0.3:7 127.0.0.1:4000,127.0.0.1:5000"
-    bobs_plan = "plan unknown fixed 192.168.0.3:7,192.168.0.2:7 127.0.0.1:5000,127.0.0.1:4000"
-    expect call("ann", "ask", anns_ask) == "waiting fixed"
-    expect call("bob", "ask", bobs_ask) == bobs_plan
-    expect next_for("ann") == anns_plan
-
-    expect poll("ann") == anns_plan
-    expect call("bob", "ask", bobs_ask) == bobs_plan
-    expect next_for("ann") == ""
-  })
-}
-
-test "a stepping router's next ports are in both plans, whichever caller asks first" {
-  is_ann_first = each(true, false)
-  with_server(() => {
-    anns_ask = "ann bob - {probe_from("ann", [4000, 4002, 4004, 4006])}"
-    tried = [4008, 4010, 4012, 4014, 4016, 4018, 4020, 4022, 4024, 4026, 4000]
-    if is_ann_first { _ = call("ann", "ask", anns_ask) }
-    bobs_answer = ask("bob", "ann", 5000)
-    anns_plan = if is_ann_first { next_for("ann") } else { call("ann", "ask", anns_ask) }
-    bobs_plan = if is_ann_first { bobs_answer } else { next_for("bob") }
-    anns_pairs = tried.map(port => "127.0.0.1:{port},127.0.0.1:5000")
-    bobs_pairs = tried.map(port => "127.0.0.1:5000,127.0.0.1:{port}")
-    expect anns_plan == "plan stepping+2 fixed {anns_pairs.join(" ")}"
-    expect bobs_plan == "plan fixed stepping+2 {bobs_pairs.join(" ")}" and poll("bob") == bobs_plan
-  })
-}
-
-test "two ports' stamps get no prediction, even if they're repeated, or more come later" {
-  with_server(() => {
-    stamps = probe_from("ann", [4000, 4001, 4002, 4003])
-    two = stamps.words().list()[..2].join(" ")
-    expect call("ann", "ask", "ann bob - {two} {two}") == "waiting unknown"
-    expect call("ann", "ask", "ann bob - {stamps}") == "waiting unknown"
-    expect ask("bob", "ann", 5000) == "plan fixed unknown 127.0.0.1:5000,127.0.0.1:4000"
-    expect next_for("ann") == "plan unknown fixed 127.0.0.1:4000,127.0.0.1:5000"
-  })
-}
-
-test "a waiting caller keeps its place, and its id keeps its names" {
-  with_server(() => {
-    stamps = probe_from("ann", [4000; 4])
-    expect call("ann", "ask", "ann bob - {stamps}") == "waiting fixed"
-    expect call("eve", "ask", "ann bob - {probe_from("eve", [6000; 4])}") == "refused taken"
-    expect call("ann", "ask", "ann cy - {stamps}") == "refused id_in_use"
-    expect ask("bob", "ann", 5000) == "plan fixed fixed 127.0.0.1:5000,127.0.0.1:4000"
-  })
-}
-
-test "an ask needs fresh stamps of its own, with one from its address at the main port" {
-  with_server(() => {
-    stamps = probe_from("ann", [4000; 4])
-    id = id_of("ann")
-    expect send("eve", "ask {id} ann bob - {stamps}") == "refused {id} unverified"
-    expect call("ann", "ask", "ann bob - {stamps} x") == "refused unverified"
-    expect call("ann", "ask", "ann bob - {stamps.words().list()[1..].join(" ")}")
-      == "refused unverified"
-    expect send("ann", "ask {id} ann bob - {stamps}", position: 1) == "bad {id}"
-    wait(20s)
-    expect call("ann", "ask", "ann bob - {stamps}") == "refused unverified"
-    expect poll("ann") == "gone"
-  })
-}
-
-test "a poll needs one stamp, which lasts 20 seconds" {
-  with_server(() => {
-    start = checkpoint().at
-    stamps = probe_from("ann", [4000; 4])
-    [first, second, ..] = stamps.words().list()[..] else panic("too few stamps")
-    expect call("ann", "ask", "ann bob - {stamps}") == "waiting fixed"
-    expect call("ann", "poll") == "bad" and call("ann", "poll", "{first} {second}") == "bad"
-    wait_until(start, 19)
-    expect call("ann", "poll", first) == "waiting fixed"
-    wait_until(start, 21)
-    expect call("ann", "poll", first) == "refused unverified"
-    expect poll("ann") == "waiting fixed"
-  })
-}
-
-test "a poll's stamp has to be the first port's, for its own id and outside port" {
-  with_server(() => {
-    stamps = probe_from("ann", [4000; 4])
-    [first, second, ..] = stamps.words().list()[..] else panic("too few stamps")
-    expect call("ann", "ask", "ann bob - {stamps}") == "waiting fixed"
-    udp_listen_at("eve", 4001)
-    for stamp in [copy second, new_stamp("ann", "amy"), new_stamp("eve", "ann")] {
-      expect call("ann", "poll", stamp) == "refused unverified"
-    }
-
-    expect send("eve", "poll {id_of("ann")} {first}") == "gone {id_of("ann")}"
-  })
-}
-
-test "a repeated ask needs a good stamp too, and keeps the first one's type and local address" {
-  with_server(() => {
-    start = checkpoint().at
-    stamps = probe_from("ann", [4000, 4001, 4002, 4003])
-    expect call("ann", "ask", "ann bob 10.0.0.2:7 {stamps}") == "waiting stepping+1"
-    wait_until(start, 21)
-    expect call("ann", "ask", "ann bob 10.0.0.2:7 {stamps}") == "refused unverified"
-    expect call("ann", "ask", "ann cy 10.0.0.2:7 {stamps}") == "refused id_in_use"
-
-    fresh = new_stamp("ann", "ann")
-    expect call("ann", "ask", "ann bob - {fresh} {stamps}") == "refused unverified"
-    expect call("ann", "ask", "ann bob 10.0.0.9:7 {fresh}") == "waiting stepping+1"
-    expect call("bob", "ask", "bob ann 10.0.0.3:7 {probe_from("bob", [5000; 4])}") == "found"
-    wait(3100ms)
-    expect next_for("bob").starts_with("plan fixed stepping+1 10.0.0.3:7,10.0.0.2:7 ")
-  })
-}
-
-test "both callers are told the path, and no later report undoes it" {
-  with_server(() => {
-    introduce_neighbors()
-    anns_path = "direct 2 127.0.0.1:4000,127.0.0.1:5000"
-    bobs_path = "direct 2 127.0.0.1:5000,127.0.0.1:4000"
-    expect call_padded("ann", "report", "2=5000").starts_with("plan")
-    expect call("bob", "report", "2=4000 1=failed") == bobs_path
-    expect next_for("ann") == anns_path
-
-    for report in ["1=7", "2=failed", "2=5000", "1=7 2=failed"] {
-      expect call_padded("ann", "report", report) == anns_path
-      expect call_padded("bob", "report", report) == bobs_path
-    }
-
-    wait(15s)
-    expect next_for("ann") == "" and poll("bob") == bobs_path
-  })
-}
-
-test "late copies of its requests can't give a caller a second meeting, or another path" {
-  with_server(() => {
-    anns_ask = "ann bob - {probe_from("ann", [4000; 4])}"
-    anns_path = "direct 1 127.0.0.1:4000,127.0.0.1:5000"
-    _ = call("ann", "ask", anns_ask)
-    expect ask("bob", "ann", 5000).starts_with("plan") and next_for("ann").starts_with("plan")
-    _ = call("bob", "report", "1=4000")
-    expect call("ann", "report", "1=5000") == anns_path
-
-    // The names are free again, and someone else is waiting with bob's.
-    expect call("eve", "ask", "bob ann - {probe_from("eve", [6000; 4])}") == "waiting fixed"
-    expect call("ann", "ask", anns_ask) == anns_path
-    wait(20s)
-    expect call("ann", "ask", anns_ask) == "refused unverified"
-    expect poll("ann") == anns_path and poll("eve") == "waiting fixed"
-
-    // Bob has gone quiet, which ends the meeting.
-    wait(11s)
-    expect call("ann", "ask", anns_ask) == "refused unverified"
-    expect call("ann", "report", "1=failed") == "gone"
-    expect next_for("eve") == "" and poll("eve") == "waiting fixed"
-  })
-}
-
-test "a refused request doesn't count as keeping in touch" {
-  with_server(() => {
-    introduce_neighbors()
-    wait(25s)
-    expect next_for("ann") == "relay" and next_for("bob") == "relay"
-    expect poll("bob") == "relay"
-    expect call("ann", "report", "3=failed") == "bad"
-    expect call("ann", "ask", "ann cy - {probe_from("ann", [4000])}") == "refused id_in_use"
-    wait(6s)
-    expect poll("ann") == "gone"
-  })
-}
-
-test "callers that stay silent are given the relay after ten seconds" {
-  with_server(() => {
-    introduce_neighbors()
-    wait(9s)
-    expect next_for("ann") == ""
-    wait(1s)
-    expect next_for("ann") == "relay" and next_for("bob") == "relay"
-    expect call("ann", "report", "1=7") == "relay" and call("bob", "report", "1=7") == "relay"
-  })
-}
-
-test "many meetings that reach their deadline together are all told on time" {
-  with_server(() => {
-    for n in 0..20 {
-      _ = ask("a{n}", "b{n}", 4000 + n)
-      expect ask("b{n}", "a{n}", 5000 + n).starts_with("plan")
-    }
-
-    // The meeting that began last is the last in line.
-    wait(10_100ms)
-    for n in reverse 0..20 { expect next_for("b{n}") == "relay" }
-  })
-}
-
-test "a report needs an attempt to be about" {
-  with_server(() => {
-    expect call("cy", "report", "1=7") == "gone"
-    _ = ask("cy", "di", 6000)
-    expect call("cy", "report", "1=7") == "bad"
-    introduce_neighbors()
-    expect call("ann", "report", "1=failed 2=failed 3=failed") == "bad"
-    expect poll("ann").starts_with("plan")
-  })
-}
-
-test "packets are relayed only once every attempt has failed, and only to the peer" {
-  with_server(() => {
-    expect ask("eve", "ann", 6000) == "waiting fixed"
-    introduce_neighbors()
-    expect call_padded("ann", "report", "1=failed").starts_with("plan")
-    expect call_padded("ann", "send", "too soon").starts_with("plan")
-    expect next_for("bob") == ""
-
-    expect call("bob", "report", "2=failed") == "relay" and next_for("ann") == "relay"
-    expect call("ann", "send", " hello\n") == "" and next_for("bob") == "data  hello\n"
-    expect call("bob", "send", "hi") == "" and next_for("ann") == "data hi"
-
-    expect call_padded("eve", "send", "psst") == "waiting fixed"
-    expect send("eve", "send {id_of("ann")} psst") == "gone {id_of("ann")}"
-    expect next_for("ann") == "" and next_for("bob") == ""
-  })
-}
-
-test "nothing is relayed for callers with a direct path" {
-  with_server(() => {
-    introduce_neighbors()
-    _ = call("ann", "report", "1=7")
-    _ = call("bob", "report", "1=7")
-    expect next_for("ann").starts_with("direct 1")
-    expect call_padded("bob", "send", "hi").starts_with("direct 1") and next_for("ann") == ""
-  })
-}
-
-test "a payload can have up to 1,400 bytes" {
-  with_server(() => {
-    relay_neighbors()
-    for size in [0, 1400] {
-      _ = call("ann", "send", "x".repeat(size))
-      expect next_for("bob") == "data {"x".repeat(size)}"
-    }
-
-    expect call("ann", "send", "x".repeat(1401)) == "" and next_for("bob") == ""
-  })
-}
-
-test "a caller can wait for as long as it keeps asking, and its names are free once it stops" {
-  with_server(() => {
-    var request = "ann bob - {probe_from("ann", [4000; 4])}"
-    expect call("ann", "ask", request) == "waiting fixed"
-    for _ in 0..3 {
-      request = "ann bob - {new_stamp("ann", "ann")}"
-      expect call("ann", "ask", request) == "waiting fixed"
-      wait(29s)
-    }
-
-    wait(2s)
-    expect poll("ann") == "gone"
-    expect call("ann", "ask", request) == "refused unverified"
-    expect call("amy", "ask", "ann bob - {probe_from("amy", [6000; 4])}") == "waiting fixed"
-  })
-}
-
-test "a caller that was about to be forgotten gets the whole time for its attempts" {
-  with_server(() => {
-    _ = ask("ann", "bob", 4000)
-    wait(28s)
-    expect ask("bob", "ann", 5000).starts_with("plan") and next_for("ann").starts_with("plan")
-    wait(9s)
-    expect poll("ann").starts_with("plan")
-  })
-}
-
-test "the relay lasts while both callers keep in touch, and ends when either goes quiet" {
-  with_server(() => {
-    relay_neighbors()
-    for _ in 0..3 {
-      wait(25s)
-      expect poll("ann") == "relay" and poll("bob") == "relay"
-      expect call("ann", "send", "hi") == "" and next_for("bob") == "data hi"
-    }
-
-    wait(25s)
-    expect poll("ann") == "relay"
-    expect call("ann", "send", "hi") == "" and next_for("bob") == "data hi"
-    wait(5s)
-    expect call("ann", "send", "hi") == "gone" and next_for("bob") == ""
-    expect poll("bob") == "gone"
-  })
-}
-
-test "sending doesn't keep a caller in touch" {
-  with_server(() => {
-    stamps = (probe_from("ann", [4000; 4]), probe_from("bob", [5000; 4]))
-    _ = call("ann", "ask", "ann bob - {stamps.0}")
-    start = checkpoint().at
-    expect call("bob", "ask", "bob ann - {stamps.1}").starts_with("plan")
-    expect next_for("ann").starts_with("plan")
-    wait_until(start, 1)
-    expect call("bob", "report", "1=failed") == "relay" and next_for("ann") == "relay"
-    for second in 2..=29 {
-      wait_until(start, second)
-      expect call("ann", "send", "hi") == "" and next_for("bob") == "data hi"
-      if second % 5 == 0 { expect poll("bob") == "relay" }
-    }
-
-    wait_until(start, 31)
-    expect call("ann", "send", "hi") == "gone" and poll("bob") == "gone"
   })
 }
 
