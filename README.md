@@ -1,34 +1,68 @@
 # Direct Path Introducer
-A UDP rendezvous server. It works out how each caller's router rewrites ports, plans the direct
-connection attempts of two callers that ask for each other, and relays only when those fail.
+Peer-to-peer apps would rather talk directly, but home routers disguise their addresses. This UDP
+server helps two callers to get through. It works out how each one's router rewrites ports, and
+sends both the same list of address pairs to try. If none of those works, it relays their packets.
 
-## Running it
+## Trying it
+You need Stet to build the server, and Python 3.10 or later for the demo caller. Start the server,
+which prints `ready`:
+
     stet build
     tmp/main --host 127.0.0.1 --port 7000
 
-It listens on four ports in a row, here 7000 to 7003, prints `ready`, and runs until SIGTERM or
-SIGINT. It keeps nothing across a restart. In public, give it the address that callers write to.
-`::` serves both IPv4 and IPv6, but use it only on a machine with one address of each kind. With
-more, a busy server may send plans and relayed packets from the wrong one, which routers drop.
-
-To try it, run each of these in a terminal of its own:
+Then run each of these in a terminal of its own. The first is ann asking for bob, and the second is
+bob asking for ann.
 
     python3 demo/caller.py 127.0.0.1:7000 ann bob
     python3 demo/caller.py 127.0.0.1:7000 bob ann
 
-Each prints the routers' types, its path and the other's greeting. Add `--blocked` to either to see
-them fall back on the relay. A caller that's stopped by Ctrl-C or SIGTERM leaves the server first,
-so it can be started again at once.
+Ann's terminal shows this, though the port differs from run to run:
 
-A caller says "the server didn't answer", and exits with 1, if its first probes go unanswered for
-ten seconds, or its ask does. From getting a place until it has a path, it allows 30 seconds
-without a status. It then greets its peer until it knows that the greeting has arrived, its relay is
-`gone` or ten seconds are up. It exits with 0 if it has the peer's greeting by then.
+    routers: mine is fixed, bob's is fixed
+    path: direct to 127.0.0.1:44614
+    hello from bob
+
+Add `--blocked` to either caller, and it acts as if no attempt got through. The second line is then
+`path: relay`.
+
+The demo follows the protocol below step by step, so you can start your own app from it. If it's
+stopped by Ctrl-C or SIGTERM, it leaves the server first, so it can be started again at once. It
+says "the server didn't answer", and exits with 1, if its first probes go unanswered for ten
+seconds, or its ask does. From getting a place until it has a path, it allows 30 seconds without a
+status. It then greets its peer until it knows that the greeting has arrived, its relay is `gone` or
+ten seconds are up. It exits with 0 if it has the peer's greeting by then.
+
+## Running a server
+The server runs until SIGTERM or SIGINT, and keeps nothing across a restart. It exits with 2 for a
+bad option, and with 1 if it can't use its ports.
+
+| Setting | Meaning |
+|-|-|
+| `--host` | This is the address to listen on. In public, give it the one that callers write to. |
+| `--port` | This is the first of four UDP ports in a row, such as 7000 to 7003. Open all four in your firewall. |
+| `STET_MEMORY` | This environment variable sets the memory limit, which is otherwise the container's. `256M` holds all 100,000 callers. |
+
+**Addresses.** `0.0.0.0` listens on every IPv4 address, and `::` serves both IPv4 and IPv6. Use
+either only on a machine with one address of each kind that it serves. With more, the server may
+send plans and relayed packets from the wrong address, and routers drop those. That happens when
+it's busy, and a stranger can bring it about.
+
+**Room.** The server holds 100,000 callers, with a quota of 1,000 for each network, which is one
+IPv4 address or one IPv6 /48. It also stops taking callers at 65% of its memory limit. That counts
+the memory that's set aside for the plans and moves of those that are in, so a shortage only turns
+away new ones. Measured by hand, 100,000 callers take about 90 MB with one attempt in each plan, or
+115 MB with eleven.
+
+**Trust.** Anyone who can reach the server can use it. Relayed packets aren't encrypted or rationed.
 
 ## The protocol
 Each message is one datagram of words with spaces between them. For each introduction, a caller
 opens a new socket and makes up an `ID` of 32 random lower-case hex digits, which it keeps secret.
 Every message to or from it has that id, until it moves. Only probes go to the upper three ports.
+
+A `STAMP` is the server's signed note of one probe, and shows that a caller really receives at its
+address. Names aren't authenticated, so whoever knows both can ask as your peer, and learn your
+address. Pick names that can't be guessed, and authenticate the peer over the path.
 
 | A caller sends | The server answers |
 |-|-|
@@ -58,6 +92,7 @@ A report or a send has no stamp, so the status that would only answer one isn't 
 than that request. The request still takes effect. To learn of a path whose notice was lost, poll,
 or pad the report with spaces.
 
+### The steps
 1. **Probe** the four ports in one burst, lowest first, and keep the stamps. They last 20 seconds.
 2. **Ask** with all the stamps, which have to include the first port's. A name is 1 to 64 printable
    ASCII characters. `LOCAL` is the socket's own address, such as `192.168.0.2:5000`, or `-`. A
@@ -86,6 +121,7 @@ or pad the report with spaces.
    seconds again.
 6. **Leave** as soon as you no longer need the server, as when you have a direct path.
 
+### Router types and plans
 | `TYPE` | The probes showed | The plan tries |
 |-|-|-|
 | `fixed` | one outside port | that port |
@@ -96,22 +132,30 @@ or pad the report with spaces.
 Callers behind the same outside address try their local addresses first. An IPv4 caller and an IPv6
 one have nothing to try, so they get the relay at once.
 
+Other traffic uses up a stepping router's ports too. A plan allows for eight such steps after the
+probes if one router steps, or two each if both do. Steady traffic during the probes can give too
+large a step, since the server takes the largest that fits. A router that steps by 1, and gives one
+port to other traffic between each two probes, looks like `stepping+2`. The plan then skips the port
+that it really takes next, so its caller may get the relay.
+
+### Refusals
 The server answers `bad ID` to a request that's malformed or out of place, and `gone ID` if it
 doesn't know the id at that address. It ignores a datagram with no known verb and id, or of over
-1,438 bytes, which leaves 1,400 for a payload. An ask is refused as `unverified` (a stamp is forged,
-stale or missing), `taken` (someone is waiting with the same names), `id_in_use` (the id has asked
-with other names) or `full` (100,000 callers, 1,000 from one IPv4 address or IPv6 /48, or 65% of the
-memory limit). That counts the memory that's set aside for the callers that are in, for their plans
-and moves, so a shortage only turns away new ones. The limit is the container's unless `STET_MEMORY`
-sets it, and `256M` holds all 100,000. A caller whose peer is already waiting for it isn't refused
-for its network's 1,000, though it counts towards them once it's in.
+1,438 bytes, which leaves 1,400 for a payload. A refusal isn't sent if it's longer than its request.
+
+| An ask is refused as | If |
+|-|-|
+| `id_in_use` | The id has asked with other names. |
+| `unverified` | A stamp is forged, stale or missing. |
+| `taken` | Someone is waiting with the same names. |
+| `full` | The server has 100,000 callers or is short of memory, or the caller's network has 1,000. |
+
+A caller whose peer is already waiting for it isn't refused for its network's 1,000, though it
+counts towards them once it's in.
 
 A poll or a leave with no stamp, or several, is `bad`, and one with an unknown id is `gone` whatever
 its stamp. Otherwise it's `unverified` unless the stamp is the first port's, for this id and this
 sender's address and port, and under 20 seconds old.
-
-Names aren't authenticated, so pick ones that can't be guessed, and authenticate the peer over the
-path. Relayed packets aren't encrypted or rationed.
 
 ### Moving
 To take your place to a new socket or address, make up a new id, probe with it from there, and send
@@ -183,108 +227,43 @@ at once. Use a new id, as after your own leave, since late copies of the old one
 apply to the new place.
 
 ## What's proved and what's tested
-The proofs cover what the server decides, from a request that has been read to who is sent what. The
-numbers below are those of the rules in NOTES.md. Four limits apply to all of the proofs:
-- They don't show that the server stays up, as it has to when memory is short.
-- They show that each request is handed to its own rule, and what that rule does. That the server
-  does nothing else with it, such as counting a `send` as a poll, is only tested.
-- They don't show who a sender really is. Whoever knows both names can ask as your peer. A report or
-  a send has no stamp, so whoever knows your id and can forge your address can send one as you.
-- They trust Stet's library to keep each change that succeeds, and to drop each that fails.
+`stet prove --thorough` checks the proofs, and `stet test --thorough --scripts` runs the tests. The
+numbers below are those of the rules in NOTES.md.
 
-Proved, within those limits:
-- **Every request counts.** Each ask, poll, move, leave, report or send at the first port gets to
-  its rule, and only that rule refuses it. But a request is lost if its stamps can't be checked, as
-  in a shutdown.
-- **The same plan and path (1, 2).** A caller and its peer have the same attempts in the same order,
-  or the same path, mirrored, or else one has `refresh` and the other `found`. An accepted ask,
-  poll, move or report is answered with the caller's own status, from its own side of its own
-  meeting, unless that's too long for the report. A new pause, plan or path is addressed to both
-  callers, whether a request or a deadline brought it about.
-- **The right path (2, 5).** A direct path is the best attempt that both reported as working, with
-  the ports that they reported. The relay is chosen only if no attempt worked for both, and each was
-  reported as failed or ten seconds have passed. A report counts only for its sender's side,
-  and is taken at its word.
-- **Nothing is undone (3).** While the server remembers a caller that it has introduced, its meeting
-  and side never change, and nor do its plan and its path once it has them. Only a move changes its
-  peer's id or address, and only a leave takes its peer away. Unless it moves, or it or its peer
-  leaves, an id is forgotten only 30 seconds or more after its caller, or the peer, was last in
-  touch.
-- **No guess (4).** A caller's type is worked out from just the probes in the stamps of its first
-  ask, or of its latest move before the plan, and its plan from that type. The type is unknown
-  exactly when they cover fewer than three ports, and the plan then has only the caller's seen
-  address and its local one.
-- **The router's type.** With three ports or more, it's fixed exactly when they all saw the same
-  address and port. It's stepping exactly when a step of 1 to 256 fits, and has the largest that
-  does. A router that climbs evenly gets its own step, even with one probe lost.
-- **The plan.** It starts with the local addresses, if the callers share an outside IP address and
-  gave two different private ones of the same IP version. Then come exactly the predicted ports in
-  their order, and then the seen addresses if they're new. Unless ports run out, it covers up to
-  eight steps of other traffic if one router climbs evenly, even with a probe lost. If both step, it
-  covers two steps each since their last stamps. It's empty exactly when one caller has IPv4 and the
-  other IPv6.
-- **The relay (5).** A payload is passed on exactly when its sender's path is the relay, and then
-  unchanged, to its peer alone.
-- **Privacy (6).** A meeting's callers each asked for the other's name. A new, verified caller is
-  introduced to whoever is waiting for it, unless its names are taken or there's no room. The answer
-  to a request, even a refusal, depends on no caller but the sender, the one that a move's old stamp
-  names, and their peers. But an ask shows whether its names are `taken`, and an ask or a move
-  whether it's `full`. No request changes the status of anyone else. How long a reply takes isn't
-  covered.
-- **Forged addresses (part of 7).** Only an ask, a poll or a move with a first port's stamp for its
-  sender's address can add a caller or keep it in touch. An introduction also starts its time again,
-  once. Statuses and payloads only go to callers that were added in that way. A request without such
-  a stamp brings one reply at most, or else a relayed payload for the peer, or the notice of a new
-  path to both callers. That the sending ever stops is only tested (see the 80 seconds below).
-- **An awaited peer gets in (8).** A new, verified caller whose peer is waiting for it is introduced
-  exactly when the server as a whole has a place and the memory, however full its network is.
-- **Moving (9).** A move is refused in the order above, and then changes nothing. It only takes
-  the place of the id and address that its old stamp was issued to, at the first port. That id is
-  then unknown there, so it's sent nothing unasked unless it takes a new place. The caller keeps its
-  names, its peer and any relay, and its peer is only told anything if a pause ends.
-- **Refreshing.** An introduction pauses exactly when the waiting caller's router steps, its first
-  ask or latest move is over a second old, and both have IPv4 or both IPv6. Its move then brings the
-  plan from the new probes at once. The plan from the old ones comes no sooner than three seconds
-  in. Either way, the ten seconds start with the plan.
-- **Leaving (9, 10).** A leave is accepted exactly when its id is known at its sender's
-  address, and it has that address's stamp from the first port. Otherwise it changes nothing. The
-  caller is answered `gone`, and then has no place and holds no names, so it's sent nothing unasked
-  unless it takes a new place. An earlier ask that arrives late can give it one. A peer in a pause,
-  attempts or a relay is sent one `gone` and forgotten. A peer with a direct path keeps it, and
-  isn't told. Nobody else is written to, or has its status changed. Leaving a peer on a direct path
-  takes one off the leaver's network's count, unless the count of the peer's was at its quota or
-  over when the peer got in.
+The proofs cover what the server decides, from a request that has been read to who is sent what.
+They show that:
+- **Peers agree (1, part of 2).** Two peers get the same attempts in the same order, or the same
+  path, mirrored. Neither changes while the server remembers them (3).
+- **The path is right (5).** A direct path is the best attempt that both reported as working. The
+  relay is chosen only if there's none, and each attempt was reported as failed or ten seconds have
+  passed. A payload is passed on only over the relay, unchanged and to the peer alone.
+- **Nothing is guessed (4).** With fewer than three ports probed, a router's type is unknown, and
+  none of its ports is predicted. One that climbs evenly by 1 to 256 gets its own step.
+- **Addresses stay private (6).** Callers meet only if each asked for the other. An answer depends
+  on nobody but its caller, a mover's old id and their peers, except for `taken` and `full`.
+- **A place needs a stamp (part of 7, 9 and 10).** Only a request with a good stamp can take, keep,
+  move or leave one, though an introduction starts the waiting caller's time again. A refused move
+  or leave changes nothing, and no request changes the status of anyone but its caller and the peer.
+- **An awaited peer gets in (8).** With good stamps, it's introduced however full its network is, as
+  long as the server as a whole has room.
 
-Checked on every call: that one reply to a request without a good stamp, such as a probe, a report
-or a send, is no longer than the request. Nor is any refusal.
+They trust Stet's library, and take reports at their word. They don't show who a sender really is: a
+report or a send has no stamp, so whoever knows your id and can forge your address can send one as
+you. Nor do they cover what a reply's timing gives away.
 
-Only tested:
-- Reading and writing the messages' text, and signing and checking a stamp, which is what verifies
-  an address. That includes a stamp's 20 seconds, and that a move's two ids differ.
-- That the server knows which port a request came to and what time it is, and sends the refusals and
-  the deadlines' notices that its rules call for.
-- That a pause's end, deadlines and forgetting come on time. These are compared with a plain model.
-  So the 80 seconds of rule 7 are tested too, against generated forgeries. Until they're up, a peer
-  can still relay to an address that its caller has given up without a move or a leave.
-- The quotas' sizes, counting each network's callers, and telling when memory is short. That
-  includes any other leave freeing its network's place, and a leaver that still counts doing so only
-  until its peer is forgotten. The proofs would allow a server that was always `full`.
-- That two networks hold 4,000 places at most (rule 12). That's tried with drawn requests and
-  smaller quotas.
-- That a shortage of memory only turns away new callers (rule 11). What's set aside for each plan
-  and move is a measured size. The built server is filled with drawn mixes of callers at limits from
-  `16M` up, and they then take all the memory that they can. That `256M` holds 100,000 callers with
-  the longest names and plans, all paused at once, was measured by hand.
-- That a late copy of an ask from before a meeting can't begin a second one once that's forgotten.
-  One with newer stamps can, and so can one after a move or a leave (see NOTES.md).
-- That the demo caller leaves when it's done or stopped, and waits under a second for the answer.
-  That it outlasts failed sends, which are injected, and don't come from a real firewall. How long
-  it keeps trying the server and greeting its peer.
-- That the plans get through, and that what's sent on a direct path comes from the confirmed
-  address (rule 2). That rests on the callers' attempts, which the server doesn't see. It's tried
-  with a model and with the demo behind simulated routers of each type and filter, and with demo
-  callers that share a router, or refresh behind a busy one. It has never been tried on real ones.
-- Load. The built server takes 100,000 callers and then relays full-size packets. Measured by hand,
-  that takes about three seconds and 90 MB with one attempt in each plan, or 115 MB with eleven.
-  It's also filled with 50,000 pairs that all refresh, which takes about six seconds. Ending
-  50,000 relays by a leave each takes about two.
+The server checks on every call that a refusal, or its one reply to a request without a good stamp,
+is no longer than the request.
+
+Take the rest as only tested. That includes:
+- **Messages and stamps.** Reading and writing the text, and signing and checking a stamp, are
+  tested. So is that the server does nothing with a request but hand it to its own rule.
+- **Time.** That deadlines and forgetting come on time is compared with a plain model. Rule 7's 80
+  seconds are tried against generated forgeries. Until they're up, a peer can still relay to an
+  address that its caller has given up without a move or a leave.
+- **Room (11, 12).** The proofs would allow a server that was always `full`, or that stopped. The
+  quotas are tried with drawn requests, and the built server is filled with 100,000 callers, and
+  with drawn crowds at memory limits from `16M` up. That `256M` is enough was measured by hand.
+- **Getting through (the rest of 2).** That rests on the callers' attempts, which the server doesn't
+  see. It's tried with a model, and with the demo behind simulated routers of each type. It has
+  never been tried on real ones.
+- **The demo.** It's run with lost datagrams, injected failures and servers that stop.
